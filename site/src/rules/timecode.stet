@@ -1,0 +1,71 @@
+// Converts between a frame's label and its count. All the drill's sums are done on counts.
+import ./rate { Rate }
+
+pub type Field = Int where 0 <= it <= 99
+
+// A label is any four fields that someone could write. Whether it names a frame depends on the
+// rate.
+pub data Label { hours: Field, minutes: Field, seconds: Field, frames: Field }
+
+// Why a label names no frame.
+pub type Flaw = frames_too_high | clock_too_high | past_midnight | skipped
+
+pub fn Label.flaw(self, rate: Rate) -> Flaw? {
+  if @frames >= rate.per_second { return :frames_too_high }
+  if @seconds >= 60 or @minutes >= 60 { return :clock_too_high }
+  if @hours >= 24 { return :past_midnight }
+  if @seconds == 0 and @minutes % 10 != 0 and @frames < rate.skipped { return :skipped }
+  none
+}
+
+pub fn Label.exists(self, rate: Rate) -> Bool { @flaw(rate) is none }
+
+pub fn count_of(rate: Rate, label: Label) -> Int {
+  require label.exists(rate)
+  claim rate.has_frame(result)
+
+  minutes = label.hours * 60 + label.minutes
+  short_minutes = minutes - minutes / 10
+  (minutes * 60 + label.seconds) * rate.per_second + label.frames - short_minutes * rate.skipped
+}
+
+pub fn label_of(rate: Rate, count: Int) -> Label {
+  require rate.has_frame(count)
+  claim result.exists(rate)
+  claim count_of(rate, result) == count
+
+  place = count + skipped_before(rate, count)
+  seconds = place / rate.per_second
+  Label {
+    hours: seconds / 3600,
+    minutes: seconds / 60 % 60,
+    seconds: seconds % 60,
+    frames: place % rate.per_second,
+  }
+}
+
+// How many labels have been skipped by the time that this frame is reached.
+pub fn skipped_before(rate: Rate, count: Int) -> Int {
+  require rate.has_frame(count)
+
+  blocks = count / rate.per_ten_minutes()
+  rest = count % rate.per_ten_minutes()
+  per_short_minute = 60 * rate.per_second - rate.skipped
+  (9 * blocks + max(rest - rate.skipped, 0) / per_short_minute) * rate.skipped
+}
+
+pub proof fn every_label_converts_back(rate: Rate, label: Label) {
+  require label.exists(rate)
+  claim label_of(rate, count_of(rate, label)) == label
+}
+
+// Counts are in the order of their labels. Since every count of the day has a label and every label
+// has a count, that leaves just one way to number the frames, whatever formula is used above.
+pub proof fn counts_follow_labels(rate: Rate, a: Label, b: Label) {
+  require a.exists(rate) and b.exists(rate)
+  claim (count_of(rate, a) < count_of(rate, b)) == (as_digits(a) < as_digits(b))
+}
+
+spec fn as_digits(label: Label) -> Int {
+  ((label.hours * 100 + label.minutes) * 100 + label.seconds) * 100 + label.frames
+}
