@@ -44,6 +44,12 @@ pub fn label_of(rate: Rate, count: Int) -> Label {
   }
 }
 
+// The first label in this second.
+pub fn first_label_of(rate: Rate, hours: Field, minutes: Field, seconds: Field) -> Label {
+  label = Label { hours, minutes, seconds, frames: 0 }
+  if label.flaw(rate) == :skipped { Label { ..label, frames: rate.skipped } } else { label }
+}
+
 // How many labels have been skipped by the time that this frame is reached.
 pub fn skipped_before(rate: Rate, count: Int) -> Int {
   require rate.has_frame(count)
@@ -57,6 +63,17 @@ pub fn skipped_before(rate: Rate, count: Int) -> Int {
 pub proof fn every_label_converts_back(rate: Rate, label: Label) {
   require label.exists(rate)
   claim label_of(rate, count_of(rate, label)) == label
+}
+
+// Inside one second, each step moves just the frames field.
+pub proof fn steps_within_a_second(rate: Rate, label: Label, frames: Field) {
+  spec other = Label { ..label, frames }
+
+  require label.exists(rate) and other.exists(rate)
+
+  claim label_of(rate, count_of(rate, label) + frames - label.frames) == other
+
+  every_label_converts_back(rate, other)
 }
 
 // Counts are in the order of their labels. Since every count of the day has a label and every label

@@ -1,0 +1,66 @@
+// The kinds of boundary that people trip on, and where they fall in a question.
+//
+// A boundary lies between two frames. Such a place is called a seam, and goes by the count of the
+// frame that follows it.
+import ./question { Question }
+import ./rate { Rate }
+import ./timecode { label_of }
+
+// A new learner meets them in this order.
+pub table Boundary | title: Str {
+  skipped_labels   | "Skipped labels"
+  frame_carry      | "Frame carries"
+  end_frame        | "The end frame"
+  rollover         | "Minutes and hours"
+  tenth_minute     | "Tenth minutes"
+}
+
+// Where the question crosses this kind of boundary, or none if it doesn't. Of several, it's the one
+// nearest the answer, since that's where the carry falls when a sum is done in columns.
+pub fn seam_of(question: Question, boundary: Boundary) -> Int? {
+  claim if result is some(seam) { question.early < seam <= question.late + 1 }
+  claim if result is some(seam) and boundary != :end_frame {
+    seam <= question.late and is_at(question.rate, seam, boundary)
+  }
+
+  claim if result is none {
+    every seam in question.early + 1..=question.late { not is_at(question.rate, seam, boundary) }
+  }
+
+  if boundary == :end_frame { return clip_edge(question) }
+  (rate, early, late) = (question.rate, question.early, question.late)
+  if question.ask.looks_back {
+    for seam in early + 1..=late {
+      if is_at(rate, seam, boundary) { return seam }
+    }
+  } else {
+    for seam in reverse early + 1..=late {
+      if is_at(rate, seam, boundary) { return seam }
+    }
+  }
+
+  none
+}
+
+// Whether the labels do at this seam what the boundary's name says. No labels mark an end frame.
+pub fn is_at(rate: Rate, seam: Int, boundary: Boundary) -> Bool {
+  require seam > 0 and rate.has_frame(seam)
+
+  before = label_of(rate, seam - 1)
+  after = label_of(rate, seam)
+  is_new_minute = after.minutes != before.minutes
+  match boundary {
+    :frame_carry => after.seconds != before.seconds
+    :rollover => is_new_minute
+    :skipped_labels => is_new_minute and after.frames > 0
+    :tenth_minute => is_new_minute and rate.is_drop_frame() and after.minutes % 10 == 0
+    :end_frame => false
+  }
+}
+
+// The seam just after the clip's last frame. A move's answer doesn't depend on it.
+fn clip_edge(question: Question) -> Int? {
+  if question.ask.is_move { return none }
+  if question.ask == :next_frame or question.ending == :excluded { return question.late }
+  question.late + 1
+}

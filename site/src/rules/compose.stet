@@ -1,0 +1,133 @@
+// Makes up questions. Each is built outward from one seam, so that it has to cross it.
+import random { Rng }
+import ./boundary { Boundary, is_at, seam_of }
+import ./question { Ask, Ending, Question }
+import ./rate { Rate }
+import ./timecode { Label, count_of, first_label_of, label_of }
+
+// A short question spans a few frames, a medium one spans most of a second, and a long one has its
+// length written as timecode.
+pub type Level = short | medium | long
+
+pub fn question_about(boundary: Boundary, level: Level, edit rng: Rng) -> Question {
+  claim seam_of(result, boundary) is not none
+
+  rate = pick_rate(boundary, edit rng)
+  ask = pick_ask(boundary, level, edit rng)
+
+  // The first questions about the end frame have no carry, so that they test one thing.
+  seam = if boundary == :end_frame and level == :short {
+    pick_mid_second(rate, edit rng)
+  } else {
+    pick_seam(rate, boundary, edit rng)
+  }
+
+  if ask is :next_frame | :last_frame {
+    ending = if ask == :next_frame { Ending.included } else { :excluded }
+    return Question { rate, ask, ending, unit: :frames, early: seam - 1, late: seam }
+  }
+
+  Question {
+    rate,
+    ask,
+    ending: pick_ending(edit rng),
+    unit: if level == :long { :timecode } else { :frames },
+    early: seam - pick_reach(rate, boundary, level, edit rng),
+    late: seam + pick_reach(rate, boundary, level, edit rng),
+  }
+}
+
+// A small move inside one second.
+pub fn easy_question(edit rng: Rng) -> Question {
+  claim every boundary: Boundary { seam_of(result, boundary) is none }
+  claim result.distance() < 10
+
+  rate = pick(Rate.all, edit rng)
+  middle = pick_mid_second(rate, edit rng)
+  Question {
+    rate,
+    ask: pick([Ask.move_later, :move_earlier], edit rng),
+    ending: pick_ending(edit rng),
+    unit: :frames,
+    early: middle - rng.between(1, 4),
+    late: middle + rng.between(1, 5),
+  }
+}
+
+fn pick<T: Copy>(choices: [T], edit rng: Rng) -> T {
+  require choices.size > 0
+
+  choices[rng.below(choices.size)]
+}
+
+fn pick_ending(edit rng: Rng) -> Ending { pick(Ending.all, edit rng) }
+
+// A rate that's listed twice comes up more often. The rollovers favor 29.97 non-drop, where it's
+// tempting to skip labels.
+fn pick_rate(boundary: Boundary, edit rng: Rng) -> Rate {
+  match boundary {
+    :skipped_labels | :tenth_minute => pick([Rate.drop_29_97, :drop_29_97, :drop_59_94], edit rng)
+    :rollover =>
+      pick([Rate.fps_29_97, :fps_29_97, :fps_23_976, :fps_24, :fps_25, :fps_50], edit rng)
+    :frame_carry | :end_frame => pick(Rate.all, edit rng)
+  }
+}
+
+fn pick_ask(boundary: Boundary, level: Level, edit rng: Rng) -> Ask {
+  if boundary == :end_frame { return pick([Ask.length, :length, :end, :start], edit rng) }
+  if level == :short {
+    return pick([Ask.next_frame, :next_frame, :last_frame, :move_later, :move_earlier], edit rng)
+  }
+
+  pick([Ask.length, :length, :end, :start, :move_later, :move_earlier], edit rng)
+}
+
+// Questions stay hours away from midnight. A plain carry stays well inside its minute too.
+fn pick_seam(rate: Rate, boundary: Boundary, edit rng: Rng) -> Int {
+  require rate.is_drop_frame() or boundary is not :skipped_labels | :tenth_minute
+  claim rate.per_hour() <= result < 12 * rate.per_hour()
+  claim boundary == :end_frame or is_at(rate, result, boundary)
+
+  hours = rng.between(1, 11)
+  tens = 10 * rng.below(6)
+  (minutes, seconds) = match boundary {
+    :frame_carry | :end_frame => (tens + rng.below(10), rng.between(12, 48))
+    :skipped_labels => (tens + rng.between(1, 9), 0)
+    :tenth_minute => (tens, 0)
+    :rollover => (if rng.below(3) == 0 { 0 } else { tens + rng.below(10) }, 0)
+  }
+
+  label = first_label_of(rate, hours, minutes, seconds)
+  proof timecode.every_label_converts_back(rate, label)
+  count_of(rate, label)
+}
+
+fn pick_mid_second(rate: Rate, edit rng: Rng) -> Int {
+  claim rate.per_hour() <= result < 13 * rate.per_hour()
+  claim every seam in result - 4..=result + 5 { not is_at(rate, seam, :frame_carry) }
+
+  label = Label {
+    hours: rng.between(1, 11),
+    minutes: rng.below(60),
+    seconds: rng.between(1, 59),
+    frames: rng.between(6, rate.per_second - 7),
+  }
+
+  prove every step in -5..=5 {
+    label_of(rate, count_of(rate, label) + step).seconds == label.seconds
+  } by {
+    timecode.steps_within_a_second(rate, label, label.frames + step)
+  }
+
+  count_of(rate, label)
+}
+
+// How far a question goes on one side of its seam. The odd frames on the two sides come to less
+// than a second even with the end frame, so a long sum still needs a carry in its frames column.
+fn pick_reach(rate: Rate, boundary: Boundary, level: Level, edit rng: Rng) -> Int {
+  if level == :short { return rng.between(1, 4) }
+  frames = rng.between(3, rate.per_second / 2 - 3)
+  if level == :medium { return frames }
+  seconds = rng.between(1, if boundary == :rollover { 150 } else { 9 })
+  seconds * rate.per_second + frames
+}
