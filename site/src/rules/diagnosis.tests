@@ -1,0 +1,122 @@
+import random
+import ./compose { Level, question_about }
+import ./helpers { between, frame, label }
+
+fn found(question: Question, answer: Figure) -> (Boundary?, Slip?) {
+  stray = diagnose(question, none, answer)
+  (stray.boundary, stray.slip)
+}
+
+// Every wrong answer below was worked out by hand, by making the slip.
+test "an end frame that's taken the other way is found in each kind of question" {
+  other_ending: (Boundary?, Slip?) = (:end_frame, :other_ending)
+  included = between(:fps_25, :length, "00:00:10:20", "00:00:11:05")
+  excluded = Question { ..included, ending: :excluded }
+  expect found(included, :frames(10)) == other_ending
+  expect found(excluded, :frames(11)) == other_ending
+  expect found(Question { ..included, ask: :end }, label("00:00:11:06")) == other_ending
+  expect found(Question { ..excluded, ask: :end }, label("00:00:11:04")) == other_ending
+  expect found(Question { ..included, ask: :start }, label("00:00:10:19")) == other_ending
+  expect found(Question { ..excluded, ask: :start }, label("00:00:10:21")) == other_ending
+
+  next = between(:fps_25, :next_frame, "00:00:10:24", "00:00:11:00")
+  expect found(next, label("00:00:10:24")) == other_ending
+  last = Question { ..next, ask: :last_frame, ending: :excluded }
+  expect found(last, label("00:00:11:00")) == other_ending
+}
+
+test "slips in the frames column are found" {
+  later = between(:fps_25, :move_later, "00:00:10:20", "00:00:11:07")
+  expect found(later, label("00:00:10:32")) == (:frame_carry, :wrong_base(:frames, 100))
+  expect found(later, label("00:00:11:02")) == (:frame_carry, :wrong_base(:frames, 30))
+  expect found(later, label("00:00:11:06")) == (:frame_carry, :wrong_base(:frames, 26))
+  expect found(later, label("00:00:11:08")) == (:frame_carry, :wrong_base(:frames, 24))
+  expect found(later, label("00:00:10:07")) == (:frame_carry, :lost_carry(:frames))
+
+  earlier = between(:fps_25, :move_earlier, "00:00:10:23", "00:00:11:03")
+  expect found(earlier, label("00:00:10:28")) == (:frame_carry, :wrong_base(:frames, 30))
+  expect found(earlier, label("00:00:10:22")) == (:frame_carry, :wrong_base(:frames, 24))
+  expect found(earlier, label("00:00:11:23")) == (:frame_carry, :lost_carry(:frames))
+}
+
+test "a long sum strays at the carry nearest its answer" {
+  question =
+    between(:fps_24, :end, "00:00:10:20", "00:00:14:08", ending: :excluded, unit: :timecode)
+  expect diagnose(question, none, label("00:00:14:02")) == Stray {
+    boundary: :frame_carry,
+    seam: frame(:fps_24, "00:00:14:00"),
+    slip: :wrong_base(:frames, 30),
+  }
+}
+
+test "slips at a drop-frame minute are found" {
+  later = between(:drop_29_97, :move_later, "00:00:59;28", "00:01:00;05")
+  expect found(later, label("00:01:00;03")) == (:skipped_labels, :skipped(0))
+  expect found(later, label("00:01:00;07")) == (:skipped_labels, :skipped(4))
+  expect found(Question { ..later, ask: :length }, :frames(8)) == (:skipped_labels, :skipped(0))
+
+  last = between(:drop_59_94, :last_frame, "00:00:59;59", "00:01:00;04", ending: :excluded)
+  expect found(last, label("00:01:00;03")) == (:skipped_labels, :skipped(0))
+  next = Question { ..last, ask: :next_frame, ending: :included }
+  expect found(next, label("00:01:00;02")) == (:skipped_labels, :skipped(2))
+}
+
+test "skipping labels where none are skipped is found" {
+  tenth = between(:drop_29_97, :move_later, "00:09:59;28", "00:10:00;03")
+  expect found(tenth, label("00:10:00;05")) == (:tenth_minute, :skipped(2))
+  expect found(Question { ..tenth, ask: :move_earlier }, label("00:09:59;26"))
+    == (:tenth_minute, :skipped(2))
+
+  non_drop = between(:fps_29_97, :next_frame, "00:00:59:29", "00:01:00:00")
+  expect found(non_drop, label("00:01:00:02")) == (:rollover, :skipped(2))
+}
+
+test "nobody is said to have skipped a label that the question shows" {
+  last = between(:drop_29_97, :last_frame, "00:09:59;29", "00:10:00;00", ending: :excluded)
+  expect found(last, label("00:09:59;27")) == (none, none)
+}
+
+test "slips in the seconds and minutes columns are found" {
+  hour = between(:fps_25, :move_later, "00:59:58:00", "01:00:03:00", unit: :timecode)
+  expect found(hour, label("00:59:63:00")) == (:rollover, :wrong_base(:seconds, 100))
+  expect found(hour, label("00:59:03:00")) == (:rollover, :lost_carry(:seconds))
+  expect found(hour, label("00:60:03:00")) == (:rollover, :wrong_base(:minutes, 100))
+  expect found(hour, label("00:00:03:00")) == (:rollover, :lost_carry(:minutes))
+  length = Question { ..hour, ask: :length, ending: :excluded }
+  expect found(length, label("00:00:45:00")) == (:rollover, :wrong_base(:seconds, 100))
+}
+
+test "a move that's one short or backward is found" {
+  later = between(:fps_25, :move_later, "00:00:10:10", "00:00:10:15")
+  expect found(later, label("00:00:10:14")) == (:end_frame, :counted_origin)
+  expect found(later, label("00:00:10:05")) == (none, :wrong_way)
+  expect found(Question { ..later, ask: :move_earlier }, label("00:00:10:11"))
+    == (:end_frame, :counted_origin)
+}
+
+test "an answer that no slip gives is blamed on its flaw, or else on the topic" {
+  question = between(:drop_29_97, :move_later, "00:00:59;20", "00:01:00;09")
+  seam = frame(:drop_29_97, "00:01:00;02")
+  expect diagnose(question, :skipped_labels, label("00:05:00;44"))
+    == Stray { boundary: :frame_carry, seam, slip: none }
+  expect diagnose(question, :skipped_labels, label("00:05:00;14"))
+    == Stray { boundary: :skipped_labels, seam, slip: none }
+  expect diagnose(question, :skipped_labels, none)
+    == Stray { boundary: :skipped_labels, seam, slip: none }
+  expect diagnose(question, none, label("99:00:00;00")).boundary is none
+}
+
+test "no slip gives the right answer" (seed: u32, boundary: Boundary, level: Level) {
+  var rng = random.new(seed)
+  question = question_about(boundary, level, edit rng)
+  expect possible_miscounts(question)
+    .all(miscount => miscount.answer(question) != question.right_answer())
+}
+
+test "any answer to any question can be diagnosed" (
+  question: Question,
+  topic: Boundary?,
+  answer: Figure?,
+) {
+  expect question.early <= diagnose(question, topic, answer).seam <= question.late + 1
+}

@@ -1,0 +1,177 @@
+// The usual ways to miscount, and the answer that each one leads to.
+//
+// Most slips amount to believing in too many labels at one seam, or too few. Someone who counts on
+// to :29 at 25 fps believes in five extra labels, so past that seam they're always five frames out.
+import ./boundary { Boundary, seam_of }
+import ./notation { Figure }
+import ./question { Question, figure_of }
+import ./rate { Rate }
+import ./timecode { Field, Label, label_of }
+
+pub type Column = frames | seconds | minutes
+
+pub type Slip =
+  | other_ending  // Took an included end frame as excluded, or the reverse.
+  | counted_origin  // Counted the frame that a move starts from as its first step.
+  | skipped(labels: Field)  // Skipped this many labels at a new minute.
+  | lost_carry(Column)  // Wrapped the column round, but left the one before it unchanged.
+  | wrong_base(Column, base: Int)  // Wrapped the column round at this number.
+  | wrong_way
+
+// How many values a column has before it wraps round.
+pub fn Column.base(self, rate: Rate) -> Int {
+  if self == :frames { rate.per_second } else { 60 }
+}
+
+fn Column.frames_in_one(self, rate: Rate) -> Int {
+  match self {
+    :frames => 1
+    :seconds => rate.per_second
+    :minutes => 60 * rate.per_second
+  }
+}
+
+// A slip, at the seam where it's made.
+pub data Miscount { slip: Slip, seam: Int }
+
+// The slips that could be made in a question, with the likelier ones first.
+pub fn possible_miscounts(question: Question) -> List<Miscount> {
+  var found = List<Miscount>()
+  if seam_of(question, :end_frame) is some(seam) {
+    found.push(Miscount { slip: :other_ending, seam })
+  }
+
+  if seam_of(question, :rollover) is some(seam) {
+    found += slips_at_minute(question.rate, seam).map(slip => Miscount { slip, seam })
+  }
+
+  if seam_of(question, :frame_carry) is some(seam) {
+    found += slips_at_second(question).map(slip => Miscount { slip, seam })
+  }
+
+  first_step = if question.ask.looks_back { question.late } else { question.early + 1 }
+  if question.ask.is_move {
+    found.push(Miscount { slip: :counted_origin, seam: first_step })
+  }
+
+  if question.ask != :length { found.push(Miscount { slip: :wrong_way, seam: first_step }) }
+  found.filter(miscount => not overlooks_given(miscount, question))
+}
+
+// Nobody skips a label that the question itself shows.
+fn overlooks_given(miscount: Miscount, question: Question) -> Bool {
+  (from, to) = miscount.overlooked(question.rate)
+  from <= question.origin() < to or (question.ask == :length and from <= question.target() < to)
+}
+
+fn slips_at_minute(rate: Rate, seam: Int) -> List<Slip> {
+  after = label_of(rate, seam)
+  skips: List<Field> = if rate.is_drop_frame() {
+    [0, 2, 4]
+  } else if rate.runs_slow {
+    [2]
+  } else {
+    []
+  }
+
+  var slips = skips.filter(labels => labels != after.frames).map(labels => Slip.skipped(labels))
+  slips += [:lost_carry(:seconds), :wrong_base(:seconds, 100)]
+  if after.minutes == 0 { slips += [:lost_carry(:minutes), :wrong_base(:minutes, 100)] }
+  slips
+}
+
+// Nobody takes a second to have 25 frames if the question shows a frame numbered :28.
+fn slips_at_second(question: Question) -> List<Slip> {
+  right = question.rate.per_second
+  shown = label_of(question.rate, question.origin()).frames
+  bases =
+    [right + 1, 100, 30, 25, 24, 60, 50, right - 1].filter(base => base != right and base > shown)
+  [Slip.lost_carry(:frames)] + bases.map(base => Slip.wrong_base(:frames, base))
+}
+
+// The answer that this miscount leads to, or none if that would lie outside the day.
+pub fn Miscount.answer(self, question: Question) -> Figure? {
+  count = match @slip {
+    :other_ending => question.right_count() + other_ending_error(question)
+    :wrong_way => 2 * question.origin() - question.target()
+    _ if question.ask == :length => question.distance() + @extra_labels(question.rate)
+    else => return :timecode(try @label_for(question, question.target()))
+  }
+
+  if not question.rate.has_frame(count) { return none }
+  figure_of(question.rate, question.answer_unit(), count)
+}
+
+fn other_ending_error(question: Question) -> Int {
+  // Taking an included end frame as excluded cuts a frame off the clip, and the reverse adds one.
+  edge_moves = if question.ending == :included { -1 } else { 1 }
+  if question.ask == :end { -edge_moves } else { edge_moves }
+}
+
+// How many more labels the person believes in than there are. It's negative if they leave some out.
+pub fn Miscount.extra_labels(self, rate: Rate) -> Int {
+  match @slip {
+    :other_ending | :wrong_way => 0
+    :counted_origin => 1
+    :skipped(labels) => label_of(rate, @seam).frames - labels
+    :lost_carry(column) => column.base(rate) * column.frames_in_one(rate)
+    :wrong_base(column, base) => (base - column.base(rate)) * column.frames_in_one(rate)
+  }
+}
+
+// The frames, from one count up to another, whose labels the person doesn't believe in. If there
+// are none, both counts are the seam.
+pub fn Miscount.overlooked(self, rate: Rate) -> (Int, Int) {
+  missing = max(-@extra_labels(rate), 0)
+  if @slip is :skipped(_) { (@seam, @seam + missing) } else { (@seam - missing, @seam) }
+}
+
+// The label that the person gives a frame, as they count to it from the question's origin.
+pub fn Miscount.label_for(self, question: Question, frame: Int) -> Label? {
+  rate = question.rate
+  extra = @extra_labels(rate)
+  (from, to) = @overlooked(rate)
+  looks_back = question.ask.looks_back
+  steps_past = if looks_back { to - 1 - frame } else { frame - from }
+  if 0 <= steps_past < extra {
+    index = if looks_back { extra - 1 - steps_past } else { steps_past }
+    if @imagined_label(rate, index) is some(label) { return label }
+  }
+
+  named = if steps_past < 0 { frame } else if looks_back { frame + extra } else { frame - extra }
+  if rate.has_frame(named) { label_of(rate, named) } else { none }
+}
+
+// One of the extra labels, in order. The slips that give none go over real labels a second time.
+fn Miscount.imagined_label(self, rate: Rate, index: Int) -> Label? {
+  before = label_of(rate, @seam - 1)
+  (seconds, frames) = (index / rate.per_second, index % rate.per_second)
+  match @slip {
+    :skipped(labels) => Label { ..label_of(rate, @seam), frames: labels + index }
+    :wrong_base(:frames, _) => Label { ..before, frames: rate.per_second + index }
+    :wrong_base(:seconds, _) => Label { ..before, seconds: 60 + seconds, frames }
+    :wrong_base(:minutes, _) => Label {
+      ..before,
+      minutes: 60 + seconds / 60,
+      seconds: seconds % 60,
+      frames,
+    }
+    else => none
+  }
+}
+
+// The kind of boundary that needs practice after this miscount. Someone who skips labels at a
+// non-drop rate needs more non-drop minutes, and not more drop-frame.
+pub fn Miscount.boundary(self, rate: Rate) -> Boundary? {
+  match @slip {
+    :other_ending | :counted_origin => :end_frame
+    :skipped(_) if not rate.is_drop_frame() => :rollover
+    :skipped(_) => if label_of(rate, @seam).frames > 0 { :skipped_labels } else { :tenth_minute }
+    :lost_carry(column) | :wrong_base(column, _) => if column == :frames {
+      :frame_carry
+    } else {
+      :rollover
+    }
+    :wrong_way => none
+  }
+}
