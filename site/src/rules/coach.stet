@@ -1,0 +1,119 @@
+// Keeps track of what someone finds hard, and chooses what to ask them next.
+import json { Json }
+import random { Rng }
+import ./boundary { Boundary }
+import ./compose { Level }
+
+// This many right answers in a row, one at each level, make a skill solid.
+pub const solid_streak = 3
+
+// This many questions on a trouble spot are followed by an easier one.
+const practice_run = 2
+
+pub type Streak = Int where 0 <= it <= solid_streak
+
+pub data Skill { streak: Streak = 0, right: Size = 0, slips: Size = 0 }
+
+// Why a question is asked. A `check` looks for trouble, and `practice` works on trouble that's
+// been found.
+pub type Plan = check(Boundary) | practice(Boundary) | easier
+
+pub fn Plan.topic(self) -> Boundary? {
+  match self {
+    :check(boundary) | :practice(boundary) => boundary
+    :easier => none
+  }
+}
+
+// `troubles` has the latest first. `run` counts the practice questions since the last easier one.
+pub type Coach {
+  skills: Map<Boundary, Skill> = Map(),
+  pub readonly troubles: List<Boundary> = [],
+  run: Int = 0,
+} where 0 <= run <= practice_run
+
+pub Coach is Json
+
+pub fn Coach.new() -> Coach { Coach {} }
+
+pub fn Coach.skill(self, boundary: Boundary) -> Skill { @skills.get(boundary) else Skill {} }
+
+pub fn Coach.note_slip(edit self, boundary: Boundary) {
+  claim @troubles.first() == boundary and @skill(boundary).streak == 0
+  claim every other in old @troubles { @troubles.has(other) }
+  claim @run == old @run
+
+  skill = @skill(boundary)
+  @skills[boundary] = Skill { ..skill, streak: 0, slips: skill.slips + 1 }
+  @troubles = [boundary] + @troubles.filter(other => other != boundary)
+}
+
+pub fn Coach.note_right(edit self, boundary: Boundary) {
+  // Trouble is only forgotten once its own streak is complete.
+  claim @skill(boundary).streak == min(old @skill(boundary).streak + 1, solid_streak)
+  claim every other: Boundary {
+    spec is_cleared = other == boundary and @skill(boundary).streak == solid_streak
+    @troubles.has(other) == ((old @troubles).has(other) and not is_cleared)
+  }
+
+  claim @run == old @run
+
+  skill = @skill(boundary)
+  streak = min(skill.streak + 1, solid_streak)
+  @skills[boundary] = Skill { ..skill, streak, right: skill.right + 1 }
+  if streak == solid_streak { @troubles = @troubles.filter(other => other != boundary) }
+}
+
+pub fn Coach.plan_next(edit self, edit rng: Rng) -> Plan {
+  claim @troubles == old @troubles
+  claim (result is :check(_)) == @troubles.is_empty()
+  claim if result is :practice(boundary) { @troubles.first() == boundary }
+
+  trouble = @troubles.first() else {
+    @run = 0
+    return :check(@least_proven(edit rng))
+  }
+
+  if @run == practice_run {
+    @run = 0
+    return :easier
+  }
+
+  @run += 1
+  :practice(trouble)
+}
+
+// Boundaries that have never been tried come first, in order. After that the order is random, so
+// that a tenth minute can't be told from any other by when it's asked.
+fn Coach.least_proven(self, edit rng: Rng) -> Boundary {
+  if Boundary.all.first_where(boundary => not @skills.has(boundary)) is some(untried) {
+    return untried
+  }
+
+  var shuffled = Boundary.all.map(boundary => boundary)
+  rng.shuffle(edit shuffled)
+  shuffled.min_by(boundary => @skill(boundary).streak) else panic("there are no boundaries")
+}
+
+pub fn Coach.level_for(self, boundary: Boundary, edit rng: Rng) -> Level {
+  match @skill(boundary).streak {
+    0 => :short
+    1 => :medium
+    2 => :long
+    else => if rng.below(3) == 0 { :medium } else { :long }
+  }
+}
+
+// Even for someone who slips every time, any three questions in a row have two on the boundary that
+// they last slipped at, and one that's easier. The page never calls this.
+pub fn plans_after_slips(take coach: Coach, slips: [Boundary; 3], edit rng: Rng) -> [Plan; 3] {
+  claim every at in 0..3 { result[at] == :easier or result[at] == :practice(slips[at]) }
+  claim result.count(plan => plan == :easier) == 1
+
+  coach.note_slip(slips[0])
+  first = coach.plan_next(edit rng)
+  coach.note_slip(slips[1])
+  second = coach.plan_next(edit rng)
+  coach.note_slip(slips[2])
+  [first, second, coach.plan_next(edit rng)]
+}
