@@ -1,0 +1,116 @@
+// A drill in progress: the round's questions, what was answered, and what the coach has learned.
+import json { Json }
+import random { Rng }
+import ./boundary { Boundary, seam_of }
+import ./coach { Coach, Plan }
+import ./compose { easy_question, question_about }
+import ./diagnosis { Stray, diagnose }
+import ./notation { Figure }
+import ./question { Question }
+
+pub const round_length = 12
+
+pub type Reply = waiting | answered(Figure) | asked_to_see
+
+pub data Turn { plan: Plan, question: Question, reply: Reply = :waiting }
+
+pub fn Turn.answer(self) -> Figure? {
+  if @reply is :answered(figure) { figure } else { none }
+}
+
+pub fn Turn.is_right(self) -> Bool { @answer() is some(figure) and @question.is_right(figure) }
+
+// Where the answer strayed, or none if it's right or hasn't been given.
+pub fn Turn.stray(self) -> Stray? {
+  claim (result is none) == (@reply == :waiting or @is_right())
+
+  if @reply == :waiting or @is_right() { return none }
+  diagnose(@question, @plan.topic(), @answer())
+}
+
+// `earlier` has the round's turns before the current one.
+pub type Drill {
+  pub readonly round: Size = 1,
+  pub readonly earlier: List<Turn> = [],
+  pub readonly current: Turn,
+  pub readonly is_round_over: Bool = false,
+  pub readonly coach: Coach = Coach(),
+} where earlier.size < round_length
+
+pub Drill is Json
+
+// Everyone begins with the frame after 00:00:59;29, which is the one that catches most people out.
+pub fn Drill.new() -> Drill {
+  question = Question {
+    rate: :drop_29_97,
+    ask: :next_frame,
+    ending: :included,
+    unit: :frames,
+    early: 1799,
+    late: 1800,
+  }
+
+  Drill { current: Turn { plan: :check(:skipped_labels), question } }
+}
+
+pub fn Drill.turns(self) -> List<Turn> { @earlier + [@current] }
+
+pub fn Drill.score(self) -> Int { @turns().count(turn => turn.is_right()) }
+
+// `question` is the one that the person was looking at, since another tab may have moved on.
+pub fn Drill.reply(edit self, question: Question, reply: Reply) {
+  // Each question takes one reply, and it can't be changed.
+  spec is_open = old @current.reply == :waiting and old @current.question == question
+  claim if not is_open { identical(self, old self) }
+  claim if is_open { @current == Turn { ..old @current, reply } }
+
+  // The boundary where an answer strayed goes to the front of the queue.
+  claim if is_open and @current.stray()?.boundary is some(boundary) {
+    @coach.troubles.first() == boundary
+  }
+
+  if @current.reply != :waiting or @current.question != question { return }
+  @current.reply = reply
+  if @current.stray() is some(stray) {
+    if stray.boundary is some(boundary) { @coach.note_slip(boundary) }
+  } else if @current.is_right() and @current.plan.topic() is some(boundary) {
+    @coach.note_right(boundary)
+  }
+}
+
+// Goes on to the next question, or after the last one to the round's results.
+pub fn Drill.move_on(edit self, edit rng: Rng) {
+  claim if old @current.reply == :waiting { identical(self, old self) }
+
+  if @current.reply == :waiting { return }
+  if @earlier.size + 1 == round_length {
+    @is_round_over = true
+  } else {
+    @earlier.push(replace(edit @current, next_turn(edit @coach, edit rng)))
+  }
+}
+
+pub fn Drill.start_next_round(edit self, edit rng: Rng) {
+  if not @is_round_over { return }
+  current = next_turn(edit @coach, edit rng)
+  self = Drill { round: @round + 1, current, coach: @coach }
+}
+
+fn next_turn(edit coach: Coach, edit rng: Rng) -> Turn {
+  // While there's trouble, a question either crosses the latest trouble's boundary or crosses none.
+  claim if old coach.troubles.first() is some(trouble) {
+    if result.plan == :easier {
+      every kind: Boundary { seam_of(result.question, kind) is none }
+    } else {
+      seam_of(result.question, trouble) is not none
+    }
+  }
+
+  plan = coach.plan_next(edit rng)
+  question = match plan.topic() {
+    some(topic) => question_about(topic, coach.level_for(topic, edit rng), edit rng)
+    none => easy_question(edit rng)
+  }
+
+  Turn { plan, question }
+}

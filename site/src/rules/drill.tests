@@ -1,0 +1,54 @@
+import ./helpers { label }
+
+fn answer_rightly(edit drill: Drill) {
+  question = copy drill.current.question
+  drill.reply(question, :answered(question.right_answer()))
+}
+
+test "a round ends after twelve questions, and the next keeps what the coach has learned" {
+  var drill = Drill(), rng = random.new(1)
+  for _ in 0..12 {
+    expect not drill.is_round_over
+    answer_rightly(edit drill)
+    drill.move_on(edit rng)
+  }
+
+  expect drill.is_round_over and drill.score() == 12
+  drill.start_next_round(edit rng)
+  expect drill.round == 2 and drill.turns().size == 1 and not drill.is_round_over
+  expect Boundary.all.sum(boundary => drill.coach.skill(boundary).right) == 12
+}
+
+test "a slip is charged to the boundary where it strayed, and not to the question's topic" {
+  var drill = Drill()
+  drill.reply(Drill().current.question, :answered(label("00:00:59;30")))
+  expect drill.coach.troubles == [:frame_carry]
+  expect drill.coach.skill(:skipped_labels) == coach.Skill {}
+}
+
+type Step = right | wrong(Figure) | see | move_on | next_round
+
+test "whatever is done, the drill reads back as it was saved" (seed: u32, steps: List<Step>) {
+  var drill = Drill(), rng = random.new(seed)
+  for step in steps {
+    question = copy drill.current.question
+    match step {
+      :right => answer_rightly(edit drill)
+      :wrong(figure) => drill.reply(question, :answered(figure))
+      :see => drill.reply(question, :asked_to_see)
+      :move_on => drill.move_on(edit rng)
+      :next_round => drill.start_next_round(edit rng)
+    }
+
+    expect drill.earlier.all(turn => turn.reply != :waiting)
+  }
+
+  expect json.decode<Drill>(json.encode(drill)) == drill
+}
+
+test "a saved question that breaks the rules isn't loaded" {
+  saved = json.encode(Drill())
+  expect json.try_decode<Drill>(saved) is not none
+  expect json.try_decode<Drill>(saved.replace("1799", "-1")) is none
+  expect json.try_decode<Drill>(saved.replace("included", "excluded")) is none
+}
