@@ -13,6 +13,7 @@ pub const round_length = 12
 pub type Reply = waiting | answered(Figure) | asked_to_see
 
 pub data Turn { plan: Plan, question: Question, reply: Reply = :waiting }
+pub Turn is Json
 
 pub fn Turn.answer(self) -> Figure? {
   if @reply is :answered(figure) { figure } else { none }

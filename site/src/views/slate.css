@@ -1,0 +1,42 @@
+.slate {
+  display: flex;
+  flex-wrap: wrap;
+  gap: 1px;
+  margin: 0;
+  overflow: hidden;
+  border: 1px solid var(--line);
+  border-radius: 10px;
+  background: var(--line);
+}
+
+.slate > div {
+  flex: 1 1 calc(50% - 1px);
+  padding: 0.7rem 1rem 0.8rem;
+  background: var(--well);
+}
+
+/* A lone figure takes the whole top row. */
+.slate > .figure:first-child:has(+ .term) { flex-basis: 100% }
+
+dt {
+  color: var(--muted-foreground);
+  font: var(--caption);
+  letter-spacing: 0.09em;
+  text-transform: uppercase;
+}
+
+dd { margin: 0.15rem 0 0 }
+
+.figure dd {
+  font: 500 clamp(1.15rem, 4.6vw, 2.2rem) / 1.25 var(--mono);
+  white-space: nowrap;
+}
+
+.term dd { font-size: 1.05rem; font-weight: 600 }
+.term b { display: inline-block; font-weight: inherit; text-transform: capitalize }
+.term small { display: block; color: var(--muted-foreground); font-size: 0.82rem; font-weight: 400 }
+
+@media (width < 560px) {
+  .slate > div { padding-inline: 0.7rem }
+  .term dd { font-size: 0.95rem }
+}

@@ -1,0 +1,18 @@
+// A question, laid out like a clapperboard.
+import ../rules/question { Question }
+import ../words/asking
+
+pub view Slate(question: Question) {
+  <dl class="slate">
+    for fact in asking.facts(question) {
+      <div class="figure"><dt>{fact.name}</dt><dd>{fact.value}</dd></div>
+    }
+    <div class="term rate"><dt>"Rate"</dt><dd>{question.rate.title}</dd></div>
+    <div class="term ending">
+      <dt>"End frame"</dt>
+      <dd>
+        <b>{question.ending.name}</b> " " <small>{asking.ending_meaning(question.ending)}</small>
+      </dd>
+    </div>
+  </dl>
+}

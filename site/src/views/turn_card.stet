@@ -1,0 +1,41 @@
+// The current question, and after a reply, how it went.
+import ../rules/drill { Drill, round_length }
+import ../session
+import ../words/asking
+import ./answer_form { AnswerForm }
+import ./slate { Slate }
+import ./verdict { Verdict }
+
+pub view TurnCard(drill: Drill) {
+  live turn = drill.current
+  live number = drill.earlier.size + 1
+
+  <section class="panel clapper" aria-labelledby="prompt">
+    <header>
+      <p class="caption progress">"Round {drill.round} · Question {@number} of {round_length}"</p>
+      if asking.reason_for(@turn.plan) is some(reason) { <p class="badge reason">{reason}</p> }
+    </header>
+    <h2 id="prompt">{asking.prompt(@turn.question)}</h2>
+    <Slate question={@turn.question}/>
+    if @turn.reply == :waiting {
+      <AnswerForm
+        key={@turn.question}
+        question={@turn.question}
+        on.reply={session.reply(@turn.question, value)}
+      />
+    } else {
+      <Verdict turn={@turn}>
+        // Someone who holds Enter down to check an answer would otherwise never see how it went.
+        <button
+          class="primary"
+          autofocus
+          aria-describedby="verdict"
+          on.keydown={if event.repeat and event.key == "Enter" { event.prevent_default() }}
+          on.click={session.move_on()}
+        >
+          "Next question"
+        </button>
+      </Verdict>
+    }
+  </section>
+}

@@ -1,0 +1,23 @@
+// Says whether an answer was right.
+import icons { Icon }
+import ../rules/drill { Turn }
+
+// `children` is the button that leads on.
+pub view Verdict(turn: Turn, children: view()) {
+  live rate = turn.question.rate
+  live right_answer = turn.question.right_answer().write(@rate)
+
+  <div class="outcome" class.right={turn.is_right()}>
+    <Icon name={if turn.is_right() { icons.circle_check } else { icons.circle_alert }}/>
+    <p id="verdict" role="status">
+      if turn.is_right() {
+        "Right. It’s " <b>{@right_answer}</b> "."
+      } else if turn.answer() is some(answer) {
+        "It’s " <b>{@right_answer}</b> ", not " <s>{answer.write(@rate)}</s> "."
+      } else {
+        "It’s " <b>{@right_answer}</b> "."
+      }
+    </p>
+    children()
+  </div>
+}

@@ -1,0 +1,65 @@
+// The words of a question, and of what to do when an answer can't be read.
+import ../rules/coach { Plan }
+import ../rules/notation { Figure, read_count, read_label, read_timecode_length }
+import ../rules/question { Ending, Question }
+
+pub fn prompt(question: Question) -> Str {
+  match question.ask {
+    :next_frame => "What’s the label of the next frame after this clip?"
+    :last_frame => "What’s the label of this clip’s last frame?"
+    :length if question.unit == :frames => "How many frames long is this clip?"
+    :length => "How long is this clip, as timecode?"
+    :end => "Where does this clip end?"
+    :start => "Where does this clip start?"
+    :move_later => "This clip is moved later. Where does it end now?"
+    :move_earlier => "This clip is moved earlier. Where does it end now?"
+  }
+}
+
+pub table ending_meaning(ending: Ending) -> Str {
+  :included => "The end label is the clip’s last frame."
+  :excluded => "The end label is the first frame after the clip."
+}
+
+pub data Fact { key name: Text, value: Text }
+
+pub fn facts(question: Question) -> List<Fact> {
+  givens = question.givens()
+  named = [
+    ("Start", givens.start),
+    (if question.ask.is_move { "End before the move" } else { "End" }, givens.end),
+    ("Length", givens.length),
+    (if question.ask.looks_back { "Moved earlier by" } else { "Moved later by" }, givens.shift),
+  ]
+
+  named.filter_map(((name, figure)) => Fact { name, value: (try figure).write(question.rate) })
+}
+
+// A check doesn't name its boundary, since that would give the answer away.
+pub fn reason_for(plan: Plan) -> Text? {
+  match plan {
+    :check(_) => none
+    :practice(boundary) => "Practice: {boundary.title.lower_ascii()}"
+    :easier => "An easier one"
+  }
+}
+
+// How an answer has to be typed. `advice` is for someone who has typed something else.
+pub table Format | field: Str                 | placeholder: Str | advice: Str {
+  label          | "Your answer, as a label"  | "hh:mm:ss:ff"    | "Type all four fields, such as 01:02:03:04, or just their eight digits."
+  length         | "Your answer, as timecode" | "hh:mm:ss:ff"    | "Type the length as timecode, such as 00:00:03:12, or 3:12 for short."
+  count          | "Your answer, in frames"   | "0"              | "Type a whole number of frames, such as 12."
+}
+
+pub fn format_for(question: Question) -> Format {
+  if question.ask != :length { return :label }
+  if question.unit == :timecode { :length } else { :count }
+}
+
+pub fn Format.read(self, text: Str) -> Figure? {
+  match self {
+    :label => :timecode(try read_label(text))
+    :length => :timecode(try read_timecode_length(text))
+    :count => :frames(try read_count(text))
+  }
+}
