@@ -1,0 +1,105 @@
+// What the filmstrip shows at each frame: the right count, and beside it the person's own.
+import ./boundary { seam_of }
+import ./drill { Turn }
+import ./question { Question }
+import ./slip { Miscount }
+import ./timecode { Label, label_of }
+
+// A turn, made ready to draw. `named` is the frame that a wrong answer names, if there is one.
+pub data Strip { question: Question, miscount: Miscount?, named: Int? }
+
+pub fn strip_of(turn: Turn) -> Strip {
+  question = copy turn.question
+  named = match turn.answer() {
+    some(answer) if question.ask != :length and not turn.is_right() => question.count_in(answer)
+    else => none
+  }
+
+  Strip { question, miscount: turn.stray()?.miscount(), named }
+}
+
+// The seam that the filmstrip opens at. After a right answer, it's the one that was being tested.
+pub fn opening_seam(turn: Turn) -> Int {
+  if turn.stray() is some(stray) { return stray.seam }
+  topic = turn.plan.topic() else return turn.question.target()
+  seam_of(turn.question, topic) else turn.question.target()
+}
+
+pub type Flag = start | end | answer
+
+pub fn Strip.flag(self, frame: Int) -> Flag? {
+  (ask, early, late) = (@question.ask, @question.early, @question.late)
+  if frame != early and frame != late { return none }
+  if frame == @question.target() and ask != :length { return :answer }
+  if frame == early and ask is :length | :end { :start } else { :end }
+}
+
+// Whether a frame is part of the clip, or else one that a move passes over.
+pub fn Strip.is_lit(self, frame: Int) -> Bool {
+  if @question.ask is :next_frame | :last_frame { return frame < @question.late }
+  @question.early <= frame <= last_counted(@question)
+}
+
+fn last_counted(question: Question) -> Int {
+  if question.ending == :excluded and not question.ask.is_move {
+    question.late - 1
+  } else {
+    question.late
+  }
+}
+
+// How far the counting has got by this frame. A clip's frames are counted from 1, and a move's
+// steps from 0.
+pub fn Strip.tally(self, frame: Int) -> Int? {
+  claim if result is some(count) { 0 <= count <= @question.distance() }
+
+  if @question.ask is :next_frame | :last_frame or not @is_lit(frame) { return none }
+  if @question.ask.is_move { return (frame - @question.origin()).abs() }
+  if @question.ask.looks_back {
+    last_counted(@question) - frame + 1
+  } else {
+    frame - @question.early + 1
+  }
+}
+
+// What the person made of a frame.
+pub type Reading = label(Label) | tally(Int) | not_counted | their_answer
+
+pub fn Strip.reading(self, frame: Int) -> Reading? {
+  match @miscount {
+    some(Miscount { slip: :other_ending, .. }) if @question.ask is :length | :start =>
+      @with_other_ending(frame)
+    some(miscount) if miscount.extra_labels(@question.rate) != 0 => @with_miscount(miscount, frame)
+    else => if @named == frame { :their_answer } else { none }
+  }
+}
+
+// The person counted a clip whose last frame is one out. For a start, its first is one out too.
+fn Strip.with_other_ending(self, frame: Int) -> Reading? {
+  shift = if @question.ending == :included { -1 } else { 1 }
+  last = last_counted(@question) + shift
+  first = @question.early + (if @question.ask == :start { shift } else { 0 })
+  if not (first <= frame <= last) {
+    return if @is_lit(frame) { :not_counted } else { none }
+  }
+
+  :tally(if @question.ask == :start { last - frame + 1 } else { frame - first + 1 })
+}
+
+fn Strip.with_miscount(self, miscount: Miscount, frame: Int) -> Reading? {
+  if not (@question.early <= frame <= @question.late) { return none }
+  if @question.ask != :length { return :label(try miscount.label_for(@question, frame)) }
+  tally = try @tally(frame)
+  (from, to) = miscount.overlooked(@question.rate)
+  if frame < from { return :tally(tally) }
+  if frame < to { :not_counted } else { :tally(tally + miscount.extra_labels(@question.rate)) }
+}
+
+pub fn Strip.is_astray(self, frame: Int) -> Bool {
+  match @reading(frame) {
+    some(:label(label)) => label != label_of(@question.rate, frame)
+    some(:tally(count)) => @tally(frame) != count
+    some(:not_counted | :their_answer) => true
+    none => false
+  }
+}

@@ -1,0 +1,78 @@
+import random
+import ./boundary { Boundary }
+import ./compose { Level, question_about }
+import ./helpers { between, label }
+import ./notation { Figure }
+import ./slip { possible_miscounts }
+
+fn answered(question: Question, answer: Figure) -> Turn {
+  Turn { plan: :easier, question, reply: :answered(answer) }
+}
+
+fn readings(question: Question, answer: Figure) -> List<Reading?> {
+  strip = strip_of(answered(question, answer))
+  List.filled_by(question.late - question.early + 1, step => strip.reading(question.early + step))
+}
+
+test "a clip's frames are counted up to its length, from whichever end is known" {
+  clip = between(:fps_25, :end, "00:00:00:10", "00:00:00:12")
+  frames = [9, 10, 11, 12, 13]
+  (question, tallies): (Question, List<Int?>) = each(
+    (clip, [none, 1, 2, 3, none]),
+    (Question { ..clip, ending: :excluded }, [none, 1, 2, none, none]),
+    (Question { ..clip, ask: :start }, [none, 3, 2, 1, none]),
+    (Question { ..clip, ask: :start, ending: :excluded }, [none, 2, 1, none, none]),
+    (Question { ..clip, ask: :move_later, ending: :excluded }, [none, 0, 1, 2, none]),
+    (Question { ..clip, ask: :move_earlier }, [none, 2, 1, 0, none]),
+  )
+
+  strip = Strip { question, miscount: none, named: none }
+  expect frames.map(frame => strip.tally(frame)) == tallies
+}
+
+test "a length that counts skipped labels jumps at the seam" {
+  question = between(:drop_29_97, :length, "00:00:59;28", "00:01:00;03")
+  expect readings(question, :frames(6)) == [:tally(1), :tally(2), :tally(5), :tally(6)]
+}
+
+test "a length that skips labels at a tenth minute misses two frames" {
+  question = between(:drop_29_97, :length, "00:09:59;29", "00:10:00;02")
+  expect readings(question, :frames(2)) == [:tally(1), :not_counted, :not_counted, :tally(2)]
+}
+
+test "an end frame that's taken the other way is left out, or counted, or named" {
+  clip = between(:fps_25, :length, "00:00:00:10", "00:00:00:12")
+  expect readings(clip, :frames(2)) == [:tally(1), :tally(2), :not_counted]
+  expect readings(Question { ..clip, ask: :start }, label("00:00:00:09"))
+    == [:tally(2), :tally(1), :not_counted]
+  excluded = Question { ..clip, ending: :excluded }
+  expect readings(excluded, :frames(3)) == [:tally(1), :tally(2), :tally(3)]
+  expect readings(Question { ..excluded, ask: :end }, label("00:00:00:11"))
+    == [none, :their_answer, none]
+}
+
+test "the person's count is right until the slip, and ends on what they typed" (
+  seed: u32,
+  boundary: Boundary,
+  level: Level,
+) {
+  var rng = random.new(seed)
+  question = question_about(boundary, level, edit rng)
+  for miscount in possible_miscounts(question) {
+    if miscount.extra_labels(question.rate) == 0 { continue }
+    answer = miscount.answer(question) else continue
+    strip = Strip { question, miscount, named: none }
+    (from, to) = miscount.overlooked(question.rate)
+    (before, after) = if question.ask.looks_back { (to, to - 1) } else { (from - 1, from) }
+    expect not strip.is_astray(question.origin()) and not strip.is_astray(before)
+    expect strip.is_astray(after)
+    if question.ask == :length {
+      // A clip can end on frames that the person didn't count.
+      var last = last_counted(question)
+      while strip.reading(last) == :not_counted { last -= 1 }
+      expect strip.reading(last) == :tally(question.count_in(answer) else -1)
+    } else {
+      expect strip.reading(question.target()) is some(:label(last)) and answer == :timecode(last)
+    }
+  }
+}
