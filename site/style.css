@@ -17,6 +17,7 @@
 }
 
 body { background: var(--room) }
+:where(.suite) :is(p, h2, h3) { margin: 0 }
 
 .suite {
   display: grid;

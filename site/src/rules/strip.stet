@@ -20,10 +20,15 @@ pub fn strip_of(turn: Turn) -> Strip {
 
 // The seam that the filmstrip opens at. After a right answer, it's the one that was being tested.
 pub fn opening_seam(turn: Turn) -> Int {
-  if turn.stray() is some(stray) { return stray.seam }
-  topic = turn.plan.topic() else return turn.question.target()
-  seam_of(turn.question, topic) else turn.question.target()
+  claim turn.question.rate.has_frame(result)
+
+  seam = turn.stray()?.seam else tested_seam(turn) else turn.question.target()
+
+  // A clip that includes the day's last frame has no frame after its edge.
+  min(seam, turn.question.rate.per_day() - 1)
 }
+
+fn tested_seam(turn: Turn) -> Int? { seam_of(turn.question, try turn.plan.topic()) }
 
 pub type Flag = start | end | answer
 

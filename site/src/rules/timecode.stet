@@ -50,6 +50,15 @@ pub fn first_label_of(rate: Rate, hours: Field, minutes: Field, seconds: Field) 
   if label.flaw(rate) == :skipped { Label { ..label, frames: rate.skipped } } else { label }
 }
 
+// The frame numbers that were skipped between this frame and the one before it.
+pub fn labels_skipped_at(rate: Rate, count: Int) -> List<Int> {
+  require rate.has_frame(count)
+
+  label = label_of(rate, count)
+  is_first = label == first_label_of(rate, label.hours, label.minutes, label.seconds)
+  List.filled_by(if is_first { label.frames } else { 0 }, frames => frames)
+}
+
 // How many labels have been skipped by the time that this frame is reached.
 pub fn skipped_before(rate: Rate, count: Int) -> Int {
   require rate.has_frame(count)

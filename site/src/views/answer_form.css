@@ -1,5 +1,5 @@
 form { display: grid; gap: 0.45rem; max-width: none }
-p { margin: 0; font-size: 0.85rem }
+p { font-size: 0.85rem }
 
 .entry { display: flex; flex-wrap: wrap; gap: 0.6rem }
 .entry > * { height: 3.4rem }

@@ -28,13 +28,17 @@ dt {
 dd { margin: 0.15rem 0 0 }
 
 .figure dd {
-  font: 500 clamp(1.15rem, 4.6vw, 2.2rem) / 1.25 var(--mono);
+  font: 500 clamp(1.15rem, 4.6vw, 2rem) / 1.25 var(--mono);
   white-space: nowrap;
 }
 
 .term dd { font-size: 1.05rem; font-weight: 600 }
 .term b { display: inline-block; font-weight: inherit; text-transform: capitalize }
 .term small { display: block; color: var(--muted-foreground); font-size: 0.82rem; font-weight: 400 }
+
+@media (width >= 1000px) {
+  .slate > div, .slate > .figure:first-child:has(+ .term) { flex: 1 1 auto }
+}
 
 @media (width < 560px) {
   .slate > div { padding-inline: 0.7rem }

@@ -24,7 +24,7 @@ pub view TurnCard(drill: Drill) {
         on.reply={session.reply(@turn.question, value)}
       />
     } else {
-      <Verdict turn={@turn}>
+      <Verdict key={@turn} turn={@turn}>
         // Someone who holds Enter down to check an answer would otherwise never see how it went.
         <button
           class="primary"

@@ -1,6 +1,7 @@
-// Says whether an answer was right.
+// Says whether an answer was right, and opens the filmstrip if it wasn't.
 import icons { Icon }
 import ../rules/drill { Turn }
+import ./replay { Replay }
 
 // `children` is the button that leads on.
 pub view Verdict(turn: Turn, children: view()) {
@@ -20,4 +21,5 @@ pub view Verdict(turn: Turn, children: view()) {
     </p>
     children()
   </div>
+  if not turn.is_right() { <Replay turn={turn}/> }
 }

@@ -1,0 +1,49 @@
+// A question played out on the filmstrip, with the right count and the person's own under it.
+import ../rules/drill { Turn }
+import ../rules/strip { Strip, opening_seam, strip_of }
+import ../words/captions
+import ./filmstrip { Filmstrip, Frame }
+
+// The strip runs this many frames past each end of the question.
+const run_off = 3
+
+pub view Replay(turn: Turn) {
+  var seam = opening_seam(turn)
+  live opening = opening_seam(turn)
+  live strip = strip_of(turn)
+  live (rate, early, late) = (turn.question.rate, turn.question.early, turn.question.late)
+
+  <Filmstrip
+    rate={@rate}
+    first={max(@early - run_off, 0)}
+    last={min(@late + run_off, @rate.per_day() - 1)}
+    seam={edit @seam}
+  >
+    view frame(count) {
+      <div class="headroom">
+        if count == @opening and captions.seam(turn) is some(caption) {
+          <p class="seam" class.strayed={turn.stray()?.slip is not none}><span>{caption}</span></p>
+        }
+      </div>
+      <Frame rate={@rate} count={count} is_lit={@strip.is_lit(count)}/>
+      <Notes strip={@strip} count={count}/>
+    }
+    <button class="small" on.click={@seam = @early}>{captions.jump(@strip, @early)}</button>
+    <button class="small" on.click={@seam = @opening}>"To the boundary"</button>
+    <button class="small" on.click={@seam = @late}>{captions.jump(@strip, @late)}</button>
+  </Filmstrip>
+}
+
+view Notes(strip: Strip, count: Int) {
+  if strip.flag(count) is some(flag) { <p class="flag flag-{flag.name}">{flag.name}</p> }
+  <div class="notes">
+    if strip.tally(count) is some(tally) {
+      <p class="tally">{captions.tally(strip.question, tally)}</p>
+    }
+    if strip.reading(count) is some(reading) {
+      <p class="reading" class.astray={strip.is_astray(count)}>
+        <small>"You"</small> " " {captions.reading(strip.question, reading)}
+      </p>
+    }
+  </div>
+}

@@ -1,0 +1,99 @@
+import test_tabs { BrowserTab, css, open_tab }
+import ../page_helpers { answer, open_with, text_of }
+import ../rules/helpers { between }
+
+with test_tabs
+
+// The labels on each side of the middle of the strip.
+fn middle(tab: BrowserTab) -> Text { tab.texts(css(".label"))[6..8].join(" ") }
+
+fn label_under(tab: BrowserTab, mark: Str) -> Text { text_of(tab, "li:has({mark}) .label") }
+
+test "a skipped label opens the strip at the skip, with what was typed under the right frame" {
+  tab = open_tab("/")
+  expect tab.count(css(".filmstrip")) == 0
+  answer(tab, "00:01:00;00")
+  expect middle(tab) == "00:00:59;29 00:01:00;02"
+  expect text_of(tab, ".seam") == "You strayed here" and label_under(tab, ".seam") == "00:01:00;02"
+  expect text_of(tab, ".skipped").trim() == "Skipped ;00 ;01"
+    and label_under(tab, ".skipped") == "00:01:00;02"
+  expect label_under(tab, ".flag-end") == "00:00:59;29"
+    and label_under(tab, ".flag-answer") == "00:01:00;02"
+  expect text_of(tab, ".reading") == "You 00:00:59;29 | You 00:01:00;00"
+  expect label_under(tab, ".astray") == "00:01:00;02"
+}
+
+test "one question opens at different seams, by how it went wrong" {
+  (typed, seam) = each(("8", "00:00:59;29 00:01:00;02"), ("5", "00:01:00;05 00:01:00;06"))
+
+  tab = open_with(between(:drop_29_97, :length, "00:00:59;28", "00:01:00;05"))
+  answer(tab, typed)
+  expect middle(tab) == seam
+}
+
+test "an excluded end frame is dark, and is counted only by the person" {
+  tab = open_with(between(:fps_25, :length, "10:00:00:10", "10:00:00:13", ending: :excluded))
+  answer(tab, "4")
+  expect text_of(tab, ".lit .label") == "10:00:00:10 | 10:00:00:11 | 10:00:00:12"
+  expect text_of(tab, ".tally") == "1 | 2 | 3"
+  expect text_of(tab, ".reading") == "You 1 | You 2 | You 3 | You 4"
+  expect label_under(tab, ".astray") == "10:00:00:13"
+    and label_under(tab, ".flag-end") == "10:00:00:13"
+  expect label_under(tab, ".flag-start") == "10:00:00:10"
+}
+
+test "counting back at the wrong rate shows the labels that were imagined" {
+  tab = open_with(between(:fps_24, :move_earlier, "01:00:09:22", "01:00:10:01"))
+  answer(tab, "01:00:09:23")
+  expect text_of(tab, ".tally") == "−3 | −2 | −1 | 0"
+  expect text_of(tab, ".astray") == "You 01:00:09:23 | You 01:00:09:24"
+}
+
+test "a long clip is counted in seconds and frames, and the buttons jump along it" {
+  tab = open_with(between(:fps_25, :end, "10:00:10:20", "10:01:14:06", unit: :timecode))
+  answer(tab, "10:01:14:01")
+  expect middle(tab) == "10:01:13:24 10:01:14:00"
+  expect text_of(tab, "li:has(.flag-answer) .tally") == "1m 3s 12f"
+  tab.click("To the start")
+  expect middle(tab) == "10:00:10:19 10:00:10:20"
+    and text_of(tab, "li:has(.flag-start) .tally") == "0s 1f"
+  tab.click("To the answer")
+  expect middle(tab) == "10:01:14:05 10:01:14:06"
+  tab.click("To the boundary")
+  expect middle(tab) == "10:01:13:24 10:01:14:00"
+}
+
+test "the strip steps and scrubs, and stops a little past the question" {
+  tab = open_tab("/")
+  tab.click("Show me")
+  expect text_of(tab, ".seam") == "The boundary" and tab.count(css(".reading")) == 0
+  tab.click("Back a frame")
+  expect middle(tab) == "00:00:59;28 00:00:59;29"
+  for _ in 0..9 { tab.click("On a frame") }
+  expect middle(tab) == "00:01:00;04 00:01:00;05"
+  tab.type("Place on the filmstrip", "1797")
+  expect middle(tab) == "00:00:59;26 00:00:59;27"
+}
+
+test "the strip follows a drag, and stays put once it's let go" {
+  tab = open_tab("/")
+  tab.click("Show me")
+  film = css(".filmstrip ol")
+  tab.point_at(film, 500.0, 80.0)
+  tab.pointer_down()
+  tab.point_at(film, 270.0, 80.0)
+  expect middle(tab) == "00:01:00;03 00:01:00;04"
+  tab.pointer_up()
+  tab.point_at(film, 700.0, 80.0)
+  expect middle(tab) == "00:01:00;03 00:01:00;04"
+}
+
+test "the strip stops at both ends of the day" {
+  (early, late) = each(("00:00:00:00", "00:00:00:01"), ("23:59:59:23", "23:59:59:24"))
+  tab = open_with(between(:fps_25, :length, early, late))
+  answer(tab, "1")
+  for step in ["On a frame", "Back a frame"] {
+    for _ in 0..6 { tab.click(step) }
+    expect text_of(tab, ".lit .label") == "{early} | {late}"
+  }
+}
