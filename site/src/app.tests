@@ -76,10 +76,23 @@ test "a length as timecode can be typed in short" {
   expect text_of(tab, "#verdict") == "Right. It’s 00:00:03:12."
 }
 
-test "a wrong answer is shown beside the right one" {
+test "a wrong answer is shown beside the right one, and explained" {
   tab = open_tab("/")
   answer(tab, "00010000")
   expect text_of(tab, "#verdict") == "It’s 00:01:00;02, not 00:01:00;00."
+  expect text_of(tab, ".why")
+    == "You get that by counting labels that are skipped. Each minute starts by skipping the labels ;00 and ;01, except every tenth minute. So 00:00:59;29 is followed by 00:01:00;02."
+  expect text_of(tab, ".working li")
+    == "00:00:59;29 is frame 1,799 | 1,799 + 1 = 1,800 | which is 00:01:00;02"
+}
+
+test "a right answer opens the filmstrip only if it's asked for" {
+  tab = open_tab("/")
+  answer(tab, "00010002")
+  expect tab.count(css(".filmstrip")) == 0
+  tab.click("Filmstrip")
+  expect text_of(tab, "li:has(.seam) .label") == "00:01:00;02"
+    and tab.count(css(".why, .reading")) == 0
 }
 
 test "an answer that can't be read isn't marked, and can be mended" {

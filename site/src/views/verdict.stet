@@ -1,10 +1,11 @@
 // Says whether an answer was right, and opens the filmstrip if it wasn't.
 import icons { Icon }
 import ../rules/drill { Turn }
-import ./replay { Replay }
+import ./explanation { Explanation }
 
 // `children` is the button that leads on.
 pub view Verdict(turn: Turn, children: view()) {
+  var is_curious = false
   live rate = turn.question.rate
   live right_answer = turn.question.right_answer().write(@rate)
 
@@ -19,7 +20,13 @@ pub view Verdict(turn: Turn, children: view()) {
         "It’s " <b>{@right_answer}</b> "."
       }
     </p>
+    if turn.is_right() {
+      <button class="ghost" aria-expanded={@is_curious} on.click={@is_curious = not @is_curious}>
+        <Icon name={icons.film}/>
+        "Filmstrip"
+      </button>
+    }
     children()
   </div>
-  if not turn.is_right() { <Replay turn={turn}/> }
+  if not turn.is_right() or @is_curious { <Explanation turn={turn}/> }
 }

@@ -1,0 +1,63 @@
+import ../rules/diagnosis { diagnose }
+import ../rules/helpers { between, label }
+
+fn explained(question: Question, answer: Figure) -> Text {
+  stray = diagnose(question, none, answer)
+  boundary = stray.boundary else return cause(question, answer, stray)
+  "{cause(question, answer, stray)} {rule(question, boundary, stray.seam)}"
+}
+
+test "a slip is explained with the rule at its seam" {
+  carry = between(:fps_23_976, :move_later, "01:00:10:20", "01:00:11:06")
+  expect explained(carry, label("01:00:11:00"))
+    == "You get that by letting a second’s frames run to :29. At 23.976 fps, a second’s frames run from :00 to :23. So 01:00:10:23 is followed by 01:00:11:00."
+  expect explained(carry, label("01:00:10:06"))
+    .starts_with("You get that by forgetting to carry one to the seconds.")
+  expect explained(Question { ..carry, ask: :move_earlier }, label("01:00:11:20"))
+    .starts_with("You get that by borrowing without taking one off the seconds.")
+
+  skip = between(:drop_59_94, :next_frame, "00:00:59;59", "00:01:00;04")
+  expect explained(skip, label("00:01:00;02"))
+    == "You get that by skipping 2 labels at the new minute. Each minute starts by skipping the labels ;00 to ;03, except every tenth minute. So 00:00:59;59 is followed by 00:01:00;04."
+
+  non_drop = between(:fps_29_97, :next_frame, "00:00:59:29", "00:01:00:00")
+  expect explained(non_drop, label("00:00:60:00"))
+    == "You get that by treating the seconds as an ordinary number, which runs to 99. Seconds and minutes run from 00 to 59, and this rate never skips a label. So 00:00:59:29 is followed by 00:01:00:00."
+}
+
+test "the end frame is explained by its own label" {
+  clip = between(:fps_25, :length, "00:00:00:10", "00:00:00:13")
+  expect explained(clip, :frames(3))
+    == "You get that by taking the end frame as excluded. The end frame is included, so 00:00:00:13 is the clip’s last frame."
+  expect explained(Question { ..clip, ending: :excluded }, :frames(4))
+    == "You get that by taking the end frame as included. The end frame is excluded, so the clip stops just before 00:00:00:13, at 00:00:00:12."
+  next = between(:fps_25, :next_frame, "00:00:00:10", "00:00:00:11")
+  expect explained(next, label("00:00:00:10")).ends_with("so 00:00:00:10 is the clip’s last frame.")
+}
+
+test "an answer that no slip gives is measured" {
+  clip = between(:fps_25, :length, "00:00:00:10", "00:00:00:13")
+  expect explained(clip, :frames(5))
+    == "That’s 1 frame too long, and none of the usual slips gives it."
+  end = Question { ..clip, ask: :end }
+  expect explained(end, label("00:00:00:02")).starts_with("That’s 11 frames too early,")
+  expect explained(end, label("25:00:00:02")) == "There’s no such timecode at 25 fps."
+}
+
+test "the working adds up for each ask and ending" {
+  clip = between(:fps_25, :length, "00:01:00:20", "00:01:02:05")
+  excluded = Question { ..clip, ending: :excluded }
+  expect working(clip)
+    == ["00:01:00:20 is frame 1,520", "00:01:02:05 is frame 1,555", "1,555 − 1,520 + 1 = 36"]
+  expect working(excluded)[2] == "1,555 − 1,520 = 35"
+  expect working(Question { ..clip, ask: :end, unit: :timecode }) == [
+    "00:01:00:20 is frame 1,520",
+    "00:00:01:11 is 36 frames",
+    "1,520 + 36 − 1 = 1,555",
+    "which is 00:01:02:05",
+  ]
+  expect working(Question { ..excluded, ask: :end })[1] == "1,520 + 35 = 1,555"
+  expect working(Question { ..clip, ask: :start })[1] == "1,555 − 36 + 1 = 1,520"
+  expect working(Question { ..excluded, ask: :start })[1] == "1,555 − 35 = 1,520"
+  expect working(Question { ..clip, ask: :move_earlier })[1] == "1,555 − 35 = 1,520"
+}
