@@ -62,3 +62,5 @@ body { background: var(--room) }
   letter-spacing: 0.09em;
   text-transform: uppercase;
 }
+
+.sections { display: grid; grid-template-columns: minmax(0, 1fr); gap: 1.25rem }

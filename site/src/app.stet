@@ -1,5 +1,7 @@
 // Timecode Sums is a drill in adding and subtracting video timecodes.
+import widgets/dialog
 import ./session
+import ./views/skills { Skills }
 import ./views/turn_card { TurnCard }
 
 view Page() {
@@ -10,8 +12,10 @@ view Page() {
         <p>"Add and subtract timecodes, and find the frame where your count goes wrong."</p>
       </hgroup>
     </header>
-    <main>
+    <main class="sections">
       <TurnCard drill={session.drill}/>
+      <Skills coach={session.drill.coach}/>
     </main>
+    <dialog.ConfirmDialog/>
   </div>
 }

@@ -1,6 +1,7 @@
 // Steps that the page tests share.
 import json
 import test_tabs { BrowserTab, css, open_blank_tab }
+import ./by_hand
 import ./rules/coach { Plan }
 import ./rules/drill { Drill, Turn }
 import ./rules/question { Question }
@@ -20,3 +21,17 @@ pub fn answer(tab: BrowserTab, text: Str) {
 }
 
 pub fn text_of(tab: BrowserTab, selector: Str) -> Text { tab.texts(css(selector)).join(" | ") }
+
+// Works out the answer from the words on the slate alone, as a careful person would. It steps from
+// label to label, and shares no arithmetic with the page.
+pub fn solve(tab: BrowserTab) -> Text {
+  (names, values) = (tab.texts(css(".slate dt")), tab.texts(css(".slate dd")))
+  var slate = Map<Text, Text>()
+  for at, name in names { slate[name] = values[at] }
+  by_hand.solve(text_of(tab, "#prompt"), slate)
+}
+
+pub fn get_right(tab: BrowserTab) {
+  answer(tab, solve(tab))
+  expect text_of(tab, "#verdict").starts_with("Right.")
+}

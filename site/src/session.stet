@@ -14,6 +14,8 @@ pub fn reply(question: Question, reply: Reply) {
 
 pub fn move_on() { change_by_chance((saved, rng) => saved.move_on(edit rng)) }
 
+pub fn start_over() { @store.set(Drill()) }
+
 // A save may run its change twice, so the seed is drawn once, beforehand.
 fn change_by_chance(change: pure fn(edit Drill, edit random.Rng)) {
   seed = Random.below(1 << 48)

@@ -38,6 +38,19 @@ pub fn Coach.new() -> Coach { Coach {} }
 
 pub fn Coach.skill(self, boundary: Boundary) -> Skill { @skills.get(boundary) else Skill {} }
 
+pub table Standing | title: Str {
+  untried          | "Not tried yet"
+  trouble          | "Trouble spot"
+  building         | "On the way"
+  solid            | "Solid"
+}
+
+pub fn Coach.standing(self, boundary: Boundary) -> Standing {
+  if @troubles.has(boundary) { return :trouble }
+  if not @skills.has(boundary) { return :untried }
+  if @skill(boundary).streak == solid_streak { :solid } else { :building }
+}
+
 pub fn Coach.note_slip(edit self, boundary: Boundary) {
   claim @troubles.first() == boundary and @skill(boundary).streak == 0
   claim every other in old @troubles { @troubles.has(other) }

@@ -1,5 +1,6 @@
 // The current question, and after a reply, how it went.
-import ../rules/drill { Drill, round_length }
+import icons { Icon }
+import ../rules/drill { Drill, Turn, round_length }
 import ../session
 import ../words/asking
 import ./answer_form { AnswerForm }
@@ -14,6 +15,7 @@ pub view TurnCard(drill: Drill) {
     <header>
       <p class="caption progress">"Round {drill.round} · Question {@number} of {round_length}"</p>
       if asking.reason_for(@turn.plan) is some(reason) { <p class="badge reason">{reason}</p> }
+      <Marks turns={drill.turns()}/>
     </header>
     <h2 id="prompt">{asking.prompt(@turn.question)}</h2>
     <Slate question={@turn.question}/>
@@ -38,4 +40,21 @@ pub view TurnCard(drill: Drill) {
       </Verdict>
     }
   </section>
+}
+
+// A small frame for each question of the round.
+view Marks(turns: [Turn]) {
+  right = turns.count(turn => turn.is_right())
+  answered = turns.count(turn => turn.reply != :waiting)
+
+  <div class="marks" role="img" aria-label="{right} of {answered} right so far">
+    for at in 0..round_length {
+      match turns.get(at) {
+        none => <i></i>
+        some(turn) if turn.reply == :waiting => <i class="now"></i>
+        some(turn) if turn.is_right() => <i class="hit"><Icon name={icons.check}/></i>
+        some(_) => <i class="miss"><Icon name={icons.x}/></i>
+      }
+    }
+  </div>
 }

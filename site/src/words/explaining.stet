@@ -69,7 +69,7 @@ pub fn skip_rule(rate: Rate) -> Text {
     ";00 to {write_frames(rate, rate.skipped - 1)}"
   }
 
-  "Each minute starts by skipping the labels {labels}, except every tenth minute."
+  "Drop-frame skips the labels {labels} at the start of each minute, except every tenth."
 }
 
 fn ending_rule(question: Question) -> Text {

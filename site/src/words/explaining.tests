@@ -18,7 +18,7 @@ test "a slip is explained with the rule at its seam" {
 
   skip = between(:drop_59_94, :next_frame, "00:00:59;59", "00:01:00;04")
   expect explained(skip, label("00:01:00;02"))
-    == "You get that by skipping 2 labels at the new minute. Each minute starts by skipping the labels ;00 to ;03, except every tenth minute. So 00:00:59;59 is followed by 00:01:00;04."
+    == "You get that by skipping 2 labels at the new minute. Drop-frame skips the labels ;00 to ;03 at the start of each minute, except every tenth. So 00:00:59;59 is followed by 00:01:00;04."
 
   non_drop = between(:fps_29_97, :next_frame, "00:00:59:29", "00:01:00:00")
   expect explained(non_drop, label("00:00:60:00"))

@@ -1,0 +1,91 @@
+// A slow model of someone who answers from the words of a question, by stepping a counter from
+// label to label. It imports none of the page's rules, so that it can check them.
+
+// `place` has the hours, minutes, seconds and frames.
+data Counter { place: List<Int>, per_second: Int, skips: Int }
+
+fn counter_at(text: Str, rate: Str) -> Counter {
+  fps = (rate.cut(' ').0.to_float() else panic("that isn't a rate")).round().to_int() else 0
+  place = text.replace(";", ":")
+    .split(':')
+    .list()
+    .map(field => field.to_int() else panic("that isn't a label"))
+  counter = Counter {
+    place,
+    per_second: fps,
+    skips: if rate.ends_with("drop-frame") { fps / 15 } else { 0 },
+  }
+
+  if counter.is_on_skipped_label() { panic("the question shows {text}, which is skipped") }
+  counter
+}
+
+fn Counter.is_on_skipped_label(self) -> Bool {
+  @place[1] % 10 != 0 and @place[2] == 0 and @place[3] < @skips
+}
+
+// `direction` is 1 or -1.
+fn Counter.step(edit self, direction: Int) {
+  sizes = [24, 60, 60, @per_second]
+  for column in reverse 0..4 {
+    moved = @place[column] + direction
+    @place[column] = moved.floor_mod(sizes[column])
+    if @place[column] == moved { break }
+  }
+
+  if @is_on_skipped_label() { @step(direction) }
+}
+
+fn walk(from: Str, steps: Int, rate: Str) -> Text {
+  var counter = counter_at(from, rate)
+  for _ in 0..steps.abs() {
+    counter.step(if steps < 0 { -1 } else { 1 })
+  }
+
+  counter.place.map(field => field.zero_pad(2)).join(":")
+}
+
+fn steps_between(from: Str, to: Str, rate: Str) -> Int {
+  var counter = counter_at(from, rate), steps = 0
+  goal = counter_at(to, rate)
+  while counter != goal {
+    counter.step(1)
+    steps += 1
+  }
+
+  steps
+}
+
+fn frames_in(length: Str, rate: Str) -> Int {
+  length.cut(' ').0.to_int() else steps_between("00:00:00:00", length, rate)
+}
+
+pub fn solve(prompt: Str, slate: Map<Text, Text>) -> Text {
+  rate = slate["Rate"]
+  end_counts = match slate["End frame"].cut(' ').0 {
+    "included" => 1
+    "excluded" => 0
+    else => panic("the question doesn't say whether its end frame is included")
+  }
+
+  if slate.get("Moved later by") is some(shift) {
+    return walk(slate["End before the move"], frames_in(shift, rate), rate)
+  }
+
+  if slate.get("Moved earlier by") is some(shift) {
+    return walk(slate["End before the move"], -frames_in(shift, rate), rate)
+  }
+
+  if prompt.contains("next frame") { return walk(slate["End"], end_counts, rate) }
+  if prompt.contains("last frame") { return walk(slate["End"], end_counts - 1, rate) }
+  if prompt.contains("clip end?") {
+    return walk(slate["Start"], frames_in(slate["Length"], rate) - end_counts, rate)
+  }
+
+  if prompt.contains("clip start?") {
+    return walk(slate["End"], end_counts - frames_in(slate["Length"], rate), rate)
+  }
+
+  length = steps_between(slate["Start"], slate["End"], rate) + end_counts
+  if prompt.contains("as timecode") { walk("00:00:00:00", length, rate) } else { "{length}" }
+}

@@ -1,0 +1,22 @@
+import random
+import ../by_hand
+import ../rules/boundary { Boundary }
+import ../rules/compose { Level, easy_question, question_about }
+
+fn is_solved_by_hand(question: Question) -> Bool {
+  var slate = Map.of(facts(question), fact => (fact.name, fact.value))
+  slate["Rate"] = question.rate.title
+  slate["End frame"] = question.ending.name
+  format_for(question).read(by_hand.solve(prompt(question), slate)) is some(answer)
+    and question.is_right(answer)
+}
+
+test "an answer that's counted out by hand from a question's words is marked right" (
+  seed: u32,
+  boundary: Boundary,
+  level: Level,
+) {
+  var rng = random.new(seed)
+  expect is_solved_by_hand(question_about(boundary, level, edit rng))
+  expect is_solved_by_hand(easy_question(edit rng))
+}
