@@ -1,6 +1,7 @@
 // Timecode Sums is a drill in adding and subtracting video timecodes.
 import widgets/dialog
 import ./session
+import ./views/round_results { RoundResults }
 import ./views/skills { Skills }
 import ./views/turn_card { TurnCard }
 
@@ -13,7 +14,11 @@ view Page() {
       </hgroup>
     </header>
     <main class="sections">
-      <TurnCard drill={session.drill}/>
+      if session.drill.is_round_over {
+        <RoundResults drill={session.drill}/>
+      } else {
+        <TurnCard drill={session.drill}/>
+      }
       <Skills coach={session.drill.coach}/>
     </main>
     <dialog.ConfirmDialog/>

@@ -138,3 +138,12 @@ test "two tabs share one drill, and a half-typed answer doesn't outlive its ques
   expect text_of(second, ".slate dd") == text_of(first, ".slate dd")
   expect second.value(css("#answer")) == ""
 }
+
+test "a double click neither skips a verdict nor gives up on the next question" {
+  tab = open_tab("/")
+  tab.double_click("Show me")
+  expect text_of(tab, "#verdict") == "It’s 00:01:00;02."
+  tab.double_click("Next question")
+  expect text_of(tab, ".progress") == "Round 1 · Question 2 of 12"
+    and tab.count(css("#answer")) == 1
+}

@@ -14,6 +14,10 @@ pub fn reply(question: Question, reply: Reply) {
 
 pub fn move_on() { change_by_chance((saved, rng) => saved.move_on(edit rng)) }
 
+pub fn start_next_round() {
+  change_by_chance((saved, rng) => saved.start_next_round(edit rng))
+}
+
 pub fn start_over() { @store.set(Drill()) }
 
 // A save may run its change twice, so the seed is drawn once, beforehand.

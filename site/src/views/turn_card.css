@@ -1,6 +1,5 @@
 header { display: flex; flex-wrap: wrap; align-items: center; gap: 0.5rem 0.8rem; min-height: 1.5rem }
 h2 { margin-top: -0.4rem }
-button { height: 2.75rem; padding-inline: 1.25rem; font-size: 1rem }
 
 .reason { background: #3d2e10; color: var(--amber) }
 

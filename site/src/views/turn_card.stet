@@ -4,6 +4,7 @@ import ../rules/drill { Drill, Turn, round_length }
 import ../session
 import ../words/asking
 import ./answer_form { AnswerForm }
+import ./lead_on { LeadOn }
 import ./slate { Slate }
 import ./verdict { Verdict }
 
@@ -27,16 +28,9 @@ pub view TurnCard(drill: Drill) {
       />
     } else {
       <Verdict key={@turn} turn={@turn}>
-        // Someone who holds Enter down to check an answer would otherwise never see how it went.
-        <button
-          class="primary"
-          autofocus
-          aria-describedby="verdict"
-          on.keydown={if event.repeat and event.key == "Enter" { event.prevent_default() }}
-          on.click={session.move_on()}
-        >
-          "Next question"
-        </button>
+        <LeadOn aria-describedby="verdict" on.press={session.move_on()}>
+          if @number == round_length { "See the round" } else { "Next question" }
+        </LeadOn>
       </Verdict>
     }
   </section>

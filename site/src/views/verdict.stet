@@ -6,20 +6,8 @@ import ./explanation { Explanation }
 // `children` is the button that leads on.
 pub view Verdict(turn: Turn, children: view()) {
   var is_curious = false
-  live rate = turn.question.rate
-  live right_answer = turn.question.right_answer().write(@rate)
 
-  <div class="outcome" class.right={turn.is_right()}>
-    <Icon name={if turn.is_right() { icons.circle_check } else { icons.circle_alert }}/>
-    <p id="verdict" role="status">
-      if turn.is_right() {
-        "Right. It’s " <b>{@right_answer}</b> "."
-      } else if turn.answer() is some(answer) {
-        "It’s " <b>{@right_answer}</b> ", not " <s>{answer.write(@rate)}</s> "."
-      } else {
-        "It’s " <b>{@right_answer}</b> "."
-      }
-    </p>
+  <Outcome turn={turn}>
     if turn.is_right() {
       <button class="ghost" aria-expanded={@is_curious} on.click={@is_curious = not @is_curious}>
         <Icon name={icons.film}/>
@@ -27,6 +15,23 @@ pub view Verdict(turn: Turn, children: view()) {
       </button>
     }
     children()
-  </div>
+  </Outcome>
   if not turn.is_right() or @is_curious { <Explanation turn={turn}/> }
+}
+
+pub view Outcome(turn: Turn, children: view()) {
+  rate = turn.question.rate
+
+  <div class="outcome" class.right={turn.is_right()}>
+    <Icon name={if turn.is_right() { icons.circle_check } else { icons.circle_alert }}/>
+    <p id="verdict" role="status">
+      if turn.is_right() { "Right. " }
+      "It’s " <b>{turn.question.right_answer().write(rate)}</b>
+      if not turn.is_right() and turn.answer() is some(answer) {
+        ", not " <s>{answer.write(rate)}</s>
+      }
+      "."
+    </p>
+    children()
+  </div>
 }

@@ -1,0 +1,1 @@
+button { height: 2.75rem; padding-inline: 1.25rem; font-size: 1rem }

@@ -1,0 +1,7 @@
+header { display: flex; flex-wrap: wrap; align-items: center; justify-content: space-between; gap: 1rem }
+#score { margin-block: 0.2rem; color: var(--amber); font: 700 2.2rem / 1.2 var(--mono); letter-spacing: -0.04em }
+#outlook { color: #cfc8bb }
+
+section :global(td.timecode) { font-family: var(--mono) }
+
+.review { width: min(70rem, 100vw - 1rem); max-width: none; padding: 0; border: 0; border-radius: 14px }

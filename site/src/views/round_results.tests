@@ -1,0 +1,64 @@
+import test_tabs { BrowserTab, css, open_tab }
+import ../page_helpers { answer, get_right, text_of }
+
+with test_tabs
+
+// Answers the rest of the round rightly, from this question on.
+fn finish_round(tab: BrowserTab, from: Int) {
+  for number in from..=12 {
+    get_right(tab)
+    tab.click(if number == 12 { "See the round" } else { "Next question" })
+  }
+}
+
+fn first_row(tab: BrowserTab) -> List<Text> { tab.texts(css("tbody td"))[..6] }
+
+test "the results list every question, and any can be played again" {
+  set_time_limit(120s)
+  tab = open_tab("/")
+  answer(tab, "00010000")
+  tab.click("Next question")
+  finish_round(tab, 2)
+  expect text_of(tab, "#score") == "11 of 12 right"
+  expect text_of(tab, "#outlook").starts_with("You have no trouble spots.")
+  expect text_of(tab, ".status") == "Skipped labels" + " | Right".repeat(11)
+  expect first_row(tab)
+    == ["1", "Next frame", "29.97 fps drop-frame", "00:01:00;00", "00:01:00;02", "Skipped labels"]
+
+  // Sorting moves the first question to the end, and its button has to go with it.
+  tab.click("Result")
+  expect first_row(tab)[5] == "Right"
+  tab.click("Filmstrip for question 1")
+  expect text_of(tab, "dialog #verdict") == "It’s 00:01:00;02, not 00:01:00;00."
+  expect text_of(tab, "dialog li:has(.seam) .label") == "00:01:00;02"
+  tab.click("Close")
+  expect tab.count(css("dialog")) == 0
+}
+
+test "trouble is carried into the next round" {
+  set_time_limit(120s)
+  tab = open_tab("/")
+  for number in 1..=12 {
+    tab.click("Show me")
+    tab.click(if number == 12 { "See the round" } else { "Next question" })
+  }
+
+  tab.reload()
+  expect text_of(tab, "#score") == "0 of 12 right" and first_row(tab)[3] == "Shown"
+  expect text_of(tab, "#outlook")
+    == "The next round works on skipped labels, with easier questions mixed in."
+  expect tab.texts(css(".status")).count(result => result == "Skipped labels") == 9
+  tab.click("Next round")
+  expect text_of(tab, ".progress") == "Round 2 · Question 1 of 12"
+  expect text_of(tab, ".is-trouble .record") == "Trouble spot 0 right, 9 slips"
+}
+
+test "two clean rounds make every boundary solid" {
+  set_time_limit(120s)
+  tab = open_tab("/")
+  finish_round(tab, 1)
+  tab.click("Next round")
+  finish_round(tab, 1)
+  expect text_of(tab, "#score") == "12 of 12 right" and tab.count(css(".is-solid")) == 5
+  expect text_of(tab, "#outlook").starts_with("Every boundary is solid.")
+}
