@@ -64,3 +64,4 @@ body { background: var(--room) }
 }
 
 .sections { display: grid; grid-template-columns: minmax(0, 1fr); gap: 1.25rem }
+.sections[hidden] { display: none }

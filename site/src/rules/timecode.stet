@@ -50,6 +50,19 @@ pub fn first_label_of(rate: Rate, hours: Field, minutes: Field, seconds: Field) 
   if label.flaw(rate) == :skipped { Label { ..label, frames: rate.skipped } } else { label }
 }
 
+// The frame that has this frame's label at another rate, or else the nearest one in the same
+// second.
+pub fn same_label_at(other: Rate, rate: Rate, count: Int) -> Int {
+  require rate.has_frame(count)
+  claim if label_of(rate, count).exists(other) { label_of(other, result) == label_of(rate, count) }
+
+  label = label_of(rate, count)
+  first = first_label_of(other, label.hours, label.minutes, label.seconds)
+  nearest = Label { ..label, frames: label.frames.clamp(first.frames, other.per_second - 1) }
+  proof every_label_converts_back(other, nearest)
+  count_of(other, nearest)
+}
+
 // The frame numbers that were skipped between this frame and the one before it.
 pub fn labels_skipped_at(rate: Rate, count: Int) -> List<Int> {
   require rate.has_frame(count)
@@ -60,7 +73,7 @@ pub fn labels_skipped_at(rate: Rate, count: Int) -> List<Int> {
 }
 
 // How many labels have been skipped by the time that this frame is reached.
-pub fn skipped_before(rate: Rate, count: Int) -> Int {
+fn skipped_before(rate: Rate, count: Int) -> Int {
   require rate.has_frame(count)
 
   blocks = count / rate.per_ten_minutes()

@@ -1,0 +1,28 @@
+// How well a rate's labels keep pace with the clock.
+import ./rate { Rate }
+import ./timecode { label_of }
+
+// How many milliseconds the label is behind a clock that was started at 00:00:00:00. It's negative
+// if the label is ahead, and is rounded toward zero.
+pub fn lag_ms(rate: Rate, count: Int) -> Int {
+  require rate.has_frame(count)
+
+  // This is what drop-frame is for, and it would fail if the wrong number of labels were skipped.
+  claim if rate.is_drop_frame() { -150 < result < 150 }
+  claim if not rate.runs_slow { result == 0 }
+
+  label = label_of(rate, count)
+  labeled =
+    ((label.hours * 60 + label.minutes) * 60 + label.seconds) * rate.per_second + label.frames
+  played = count * (if rate.runs_slow { 1001 } else { 1000 })
+  (played - labeled * 1000) / rate.per_second
+}
+
+test "an hour of non-drop labels takes 3.6 seconds too long, and of drop-frame 3.6 ms too little" {
+  expect lag_ms(:fps_29_97, 108_000) == 3600 and lag_ms(:fps_23_976, 86_400) == 3600
+  expect lag_ms(:drop_29_97, 107_892) == -3
+}
+
+test "drop-frame falls behind through a minute, and catches up at the skip" {
+  expect lag_ms(:drop_29_97, 1799) == 59 and lag_ms(:drop_29_97, 1800) == -6
+}
