@@ -1,4 +1,4 @@
-import test_tabs { css, open_tab }
+import test_tabs { css, open_tab, wait }
 import ./page_helpers { answer, open_with, text_of }
 import ./rules/helpers { between }
 import ./rules/question { Ask }
@@ -146,4 +146,26 @@ test "a double click neither skips a verdict nor gives up on the next question" 
   tab.double_click("Next question")
   expect text_of(tab, ".progress") == "Round 1 · Question 2 of 12"
     and tab.count(css("#answer")) == 1
+}
+
+test "an Enter that's held down checks the answer, and doesn't go on past the verdict" {
+  tab = open_tab("/")
+  tab.type(css("#answer"), "00010000")
+  tab.key_down("enter")
+  for _ in 0..3 { tab.key_repeat("enter") }
+  tab.key_up("enter")
+  expect text_of(tab, "#verdict") == "It’s 00:01:00;02, not 00:01:00;00."
+}
+
+test "on a phone, a wrong answer brings the filmstrip onto the screen, and nothing overflows" {
+  tab = open_with(between(:drop_59_94, :length, "01:03:57;22", "01:04:02;04", unit: :timecode))
+  tab.resize(360, 740)
+  expect not tab.overflows_horizontally(css(".slate"))
+  answer(tab, "4:43")
+  wait(1s)
+  film = tab.bounding_box(css(".filmstrip"))
+  expect 0.0 <= film.y and film.y + film.height <= 741.0
+  expect not tab.overflows_horizontally(css("html"))
+  tab.click("Light table")
+  expect not tab.overflows_horizontally(css("html"))
 }

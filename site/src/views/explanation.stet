@@ -12,7 +12,7 @@ pub view Explanation(turn: Turn) {
       if stray.boundary is some(boundary) { {explaining.rule(turn.question, boundary, stray.seam)} }
     </p>
   }
-  <Replay turn={turn}/>
+  <div id="replay"><Replay turn={turn}/></div>
   <div class="working">
     <p class="caption">"In whole frames"</p>
     <ol>

@@ -64,3 +64,7 @@ li {
 .transport { display: flex; flex-wrap: wrap; align-items: center; gap: 0.4rem; margin-top: 0.5rem }
 .transport input { flex: 1 1 11rem; width: auto; min-width: 0 }
 .jumps { display: flex; flex-wrap: wrap; justify-content: center; gap: 0.4rem; margin-inline: auto }
+
+@media (width < 560px) {
+  .jumps :global(button) { padding-inline: 0.5rem; font-size: 0.8rem }
+}

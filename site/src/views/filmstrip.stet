@@ -59,7 +59,7 @@ pub view Filmstrip(
         max={last}
         value={edit @seam}
       />
-      <button class="icon ghost" aria-label="On a frame" on.click={go_to(@seam + 1)}>
+      <button class="icon ghost" aria-label="Forward a frame" on.click={go_to(@seam + 1)}>
         <Icon name={icons.step_forward}/>
       </button>
       <div class="jumps">children()</div>

@@ -1,5 +1,6 @@
 form { display: flex; flex-flow: row wrap; align-items: end; gap: 0.6rem; max-width: none }
 label { flex: 0 1 14rem }
+form > button { align-self: end }
 input { font-family: var(--mono) }
 .note { flex: 1 1 16rem; padding-bottom: 0.4rem; color: var(--amber); font-size: 0.9rem }
 

@@ -39,10 +39,10 @@ pub view LightTable() {
         <Frame rate={@rate} count={count}/>
         <p class="count" class.chosen={count == @place}>{count.with_commas()}</p>
       }
-      <button class="small" on.click={jump(0, 0, 1)}>"One second"</button>
-      <button class="small" on.click={jump(0, 1, 0)}>"One minute"</button>
-      <button class="small" on.click={jump(0, 10, 0)}>"Ten minutes"</button>
-      <button class="small" on.click={jump(1, 0, 0)}>"One hour"</button>
+      <button class="small" on.click={jump(0, 0, 1)}>"At 1 second"</button>
+      <button class="small" on.click={jump(0, 1, 0)}>"At 1 minute"</button>
+      <button class="small" on.click={jump(0, 10, 0)}>"At 10 minutes"</button>
+      <button class="small" on.click={jump(1, 0, 0)}>"At 1 hour"</button>
     </Filmstrip>
     <dl class="readout">
       <div>

@@ -27,11 +27,11 @@ test "a label and its count lead to the same frame" {
 
 test "a change of rate keeps the label, or the nearest that exists" {
   tab = open_light_table()
-  tab.click("One hour")
+  tab.click("At 1 hour")
   expect readout(tab) == "01:00:00;00 | 107,892 | 0.003 s ahead"
   tab.type("Rate", "29.97 fps non-drop")
   expect readout(tab) == "01:00:00:00 | 108,000 | 3.600 s behind"
-  tab.click("One minute")
+  tab.click("At 1 minute")
   tab.type("Rate", "59.94 fps drop-frame")
   expect readout(tab) == "00:01:00;04 | 3,600 | 0.006 s ahead"
   expect text_of(tab, ".skipped s") == ";00 | ;01 | ;02 | ;03"

@@ -69,7 +69,7 @@ test "the strip steps and scrubs, and stops a little past the question" {
   expect text_of(tab, ".seam") == "The boundary" and tab.count(css(".reading")) == 0
   tab.click("Back a frame")
   expect middle(tab) == "00:00:59;28 00:00:59;29"
-  for _ in 0..9 { tab.click("On a frame") }
+  for _ in 0..9 { tab.click("Forward a frame") }
   expect middle(tab) == "00:01:00;04 00:01:00;05"
   tab.type("Place on the filmstrip", "1797")
   expect middle(tab) == "00:00:59;26 00:00:59;27"
@@ -92,7 +92,7 @@ test "the strip stops at both ends of the day" {
   (early, late) = each(("00:00:00:00", "00:00:00:01"), ("23:59:59:23", "23:59:59:24"))
   tab = open_with(between(:fps_25, :length, early, late))
   answer(tab, "1")
-  for step in ["On a frame", "Back a frame"] {
+  for step in ["Forward a frame", "Back a frame"] {
     for _ in 0..6 { tab.click(step) }
     expect text_of(tab, ".lit .label") == "{early} | {late}"
   }

@@ -15,13 +15,13 @@ pub view RoundResults(drill: Drill) {
   var reviewed: Turn? = none
   live turns = drill.turns()
   live columns = [
-    data_table.column("number", "No."),
+    data_table.column("number", "No.", width: 72),
     data_table.column("question", "Question"),
-    data_table.column("rate", "Rate"),
-    data_table.column("given", "You said", sortable: false, cell_class: "timecode"),
-    data_table.column("right", "Answer", sortable: false, cell_class: "timecode"),
+    data_table.column("rate", "Rate", width: 200),
+    data_table.column("given", "You said", sortable: false),
+    data_table.column("right", "Answer", sortable: false),
     data_table.column("result", "Result"),
-    data_table.actions_column("Filmstrip"),
+    data_table.actions_column("Filmstrip", width: 124),
   ]
   live table =
     data_table.table(results.rows(@turns), row => "{row.number}", @columns, is_paged: false)
@@ -54,6 +54,7 @@ pub view RoundResults(drill: Drill) {
             <Icon name={icons.film}/>
             "Filmstrip"
           </button>
+          "given" | "right" => <span class="timecode">"{@table.cell_text(row, field)}"</span>
           else => "{@table.cell_text(row, field)}"
         }
       }

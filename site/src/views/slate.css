@@ -28,15 +28,24 @@ dt {
 dd { margin: 0.15rem 0 0 }
 
 .figure dd {
-  font: 500 clamp(1.15rem, 4.6vw, 2rem) / 1.25 var(--mono);
+  font: 500 clamp(1.1rem, 5.4vw, 1.85rem) / 1.25 var(--mono);
   white-space: nowrap;
 }
 
-.term dd { font-size: 1.05rem; font-weight: 600 }
+.term dd { font-size: 1.05rem; font-weight: 600; text-wrap: balance }
 .term b { display: inline-block; font-weight: inherit; text-transform: capitalize }
 .term small { display: block; color: var(--muted-foreground); font-size: 0.82rem; font-weight: 400 }
 
-@media (width >= 1000px) {
+.still { display: none }
+
+@media (width >= 760px) {
+  .figure:has(.still) { position: relative; padding-left: 7.2rem }
+  .still { display: block; position: absolute; top: 50%; left: 0.9rem; width: 5.4rem; translate: 0 -50% }
+}
+
+@media (width >= 1150px) {
+  .slate { flex-wrap: nowrap }
+  .slate > .figure, .slate > .rate { flex-shrink: 0 }
   .slate > div, .slate > .figure:first-child:has(+ .term) { flex: 1 1 auto }
 }
 

@@ -1,11 +1,18 @@
 // A question, laid out like a clapperboard.
 import ../rules/question { Question }
 import ../words/asking
+import ./scene { Scene }
 
 pub view Slate(question: Question) {
   <dl class="slate">
     for fact in asking.facts(question) {
-      <div class="figure"><dt>{fact.name}</dt><dd>{fact.value}</dd></div>
+      <div class="figure">
+        <dt>{fact.name}</dt>
+        <dd>
+          if fact.frame is some(frame) { <span class="still"><Scene frame={frame}/></span> }
+          {fact.value}
+        </dd>
+      </div>
     }
     <div class="term rate"><dt>"Rate"</dt><dd>{question.rate.title}</dd></div>
     <div class="term ending">

@@ -7,6 +7,11 @@ import ./explanation { Explanation }
 pub view Verdict(turn: Turn, children: view()) {
   var is_curious = false
 
+  // On a phone, the filmstrip would otherwise open below the bottom of the screen.
+  task bring_into_view {
+    if not turn.is_right() { Window.scroll_into_view("replay") }
+  }
+
   <Outcome turn={turn}>
     if turn.is_right() {
       <button class="ghost" aria-expanded={@is_curious} on.click={@is_curious = not @is_curious}>
@@ -28,7 +33,7 @@ pub view Outcome(turn: Turn, children: view()) {
       if turn.is_right() { "Right. " }
       "It’s " <b>{turn.question.right_answer().write(rate)}</b>
       if not turn.is_right() and turn.answer() is some(answer) {
-        ", not " <s>{answer.write(rate)}</s>
+        ", not " <b class="given">{answer.write(rate)}</b>
       }
       "."
     </p>

@@ -21,18 +21,25 @@ pub table ending_meaning(ending: Ending) -> Str {
   :excluded => "The end label is the first frame after the clip."
 }
 
-pub data Fact { key name: Text, value: Text }
+// `frame` is the one that a position names, whose picture goes beside it.
+pub data Fact { key name: Text, value: Text, frame: Int? }
 
 pub fn facts(question: Question) -> List<Fact> {
   givens = question.givens()
-  named = [
-    ("Start", givens.start),
-    (if question.ask.is_move { "End before the move" } else { "End" }, givens.end),
-    ("Length", givens.length),
-    (if question.ask.looks_back { "Moved earlier by" } else { "Moved later by" }, givens.shift),
-  ]
+  end_name = if question.ask.is_move { "End before the move" } else { "End" }
+  shift_name = if question.ask.looks_back { "Moved earlier by" } else { "Moved later by" }
+  [
+    fact(question, "Start", givens.start, is_position: true),
+    fact(question, end_name, givens.end, is_position: true),
+    fact(question, "Length", givens.length),
+    fact(question, shift_name, givens.shift),
+  ].filter_map(found => found)
+}
 
-  named.filter_map(((name, figure)) => Fact { name, value: (try figure).write(question.rate) })
+fn fact(question: Question, name: Str, given: Figure?, is_position: Bool = false) -> Fact? {
+  figure = try given
+  frame = if is_position { question.count_in(figure) } else { none }
+  Fact { name, value: figure.write(question.rate), frame }
 }
 
 // A check doesn't name its boundary, since that would give the answer away.

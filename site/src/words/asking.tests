@@ -4,7 +4,7 @@ import ../rules/boundary { Boundary }
 import ../rules/compose { Level, easy_question, question_about }
 
 fn is_solved_by_hand(question: Question) -> Bool {
-  var slate = Map.of(facts(question), fact => (fact.name, fact.value))
+  var slate = Map.of(facts(question), shown => (shown.name, shown.value))
   slate["Rate"] = question.rate.title
   slate["End frame"] = question.ending.name
   format_for(question).read(by_hand.solve(prompt(question), slate)) is some(answer)
