@@ -52,3 +52,15 @@ test "a saved question that breaks the rules isn't loaded" {
   expect json.try_decode<Drill>(saved.replace("1799", "-1")) is none
   expect json.try_decode<Drill>(saved.replace("included", "excluded")) is none
 }
+
+test "of two tabs that answer at once, only the first counts, even after the drill has moved on" {
+  var drill = Drill(), rng = random.new(1)
+  on_both_screens = copy drill.current.question
+  answer_rightly(edit drill)
+  drill.reply(on_both_screens, :asked_to_see)
+  drill.move_on(edit rng)
+  drill.reply(on_both_screens, :asked_to_see)
+  drill.move_on(edit rng)
+  expect drill.score() == 1 and drill.turns().size == 2 and drill.current.reply == :waiting
+  expect drill.coach.troubles.is_empty()
+}

@@ -97,3 +97,14 @@ test "the strip stops at both ends of the day" {
     expect text_of(tab, ".lit .label") == "{early} | {late}"
   }
 }
+
+test "a drag that the browser takes over is dropped" {
+  tab = open_tab("/")
+  tab.click("Show me")
+  film = css(".filmstrip ol")
+  tab.point_at(film, 500.0, 80.0)
+  tab.pointer_down()
+  tab.fire_event(film, "pointercancel")
+  tab.point_at(film, 270.0, 80.0)
+  expect middle(tab) == "00:00:59;29 00:01:00;02"
+}

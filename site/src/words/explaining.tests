@@ -1,5 +1,7 @@
 import ../rules/diagnosis { diagnose }
+import ../rules/drill { Turn }
 import ../rules/helpers { between, label }
+import ../rules/strip { opening_seam, strip_of }
 
 fn explained(question: Question, answer: Figure) -> Text {
   stray = diagnose(question, none, answer)
@@ -60,4 +62,17 @@ test "the working adds up for each ask and ending" {
   expect working(Question { ..clip, ask: :start })[1] == "1,555 − 36 + 1 = 1,520"
   expect working(Question { ..excluded, ask: :start })[1] == "1,555 − 35 = 1,520"
   expect working(Question { ..clip, ask: :move_earlier })[1] == "1,555 − 35 = 1,520"
+}
+
+test "any reply to any question can be explained and drawn" (turn: Turn) {
+  question = copy turn.question
+  expect working(question).size >= 2
+  if turn.stray() is some(stray) {
+    if turn.answer() is some(answer) { expect cause(question, answer, stray).ends_with(".") }
+    if stray.boundary is some(boundary) {
+      expect rule(question, boundary, stray.seam).ends_with(".")
+    }
+  }
+
+  _ = strip_of(turn).is_astray(opening_seam(turn))
 }
