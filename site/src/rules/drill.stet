@@ -82,6 +82,7 @@ pub fn Drill.reply(edit self, question: Question, reply: Reply) {
 // Goes on to the next question, or after the last one to the round's results.
 pub fn Drill.move_on(edit self, edit rng: Rng) {
   claim if old @current.reply == :waiting { identical(self, old self) }
+  claim if @earlier.size > old @earlier.size { answers_trouble(@current, old @coach.troubles) }
 
   if @current.reply == :waiting { return }
   if @earlier.size + 1 == round_length {
@@ -92,20 +93,15 @@ pub fn Drill.move_on(edit self, edit rng: Rng) {
 }
 
 pub fn Drill.start_next_round(edit self, edit rng: Rng) {
+  claim if old @is_round_over { answers_trouble(@current, old @coach.troubles) }
+
   if not @is_round_over { return }
   current = next_turn(edit @coach, edit rng)
   self = Drill { round: @round + 1, current, coach: @coach }
 }
 
 fn next_turn(edit coach: Coach, edit rng: Rng) -> Turn {
-  // While there's trouble, a question either crosses the latest trouble's boundary or crosses none.
-  claim if old coach.troubles.first() is some(trouble) {
-    if result.plan == :easier {
-      every kind: Boundary { seam_of(result.question, kind) is none }
-    } else {
-      seam_of(result.question, trouble) is not none
-    }
-  }
+  claim answers_trouble(result, old coach.troubles)
 
   plan = coach.plan_next(edit rng)
   question = match plan.topic() {
@@ -114,4 +110,12 @@ fn next_turn(edit coach: Coach, edit rng: Rng) -> Turn {
   }
 
   Turn { plan, question }
+}
+
+// While there's trouble, a question either crosses the latest trouble's boundary, or is an easier
+// one that crosses none.
+spec fn answers_trouble(turn: Turn, troubles: [Boundary]) -> Bool {
+  trouble = troubles.first() else return true
+  if turn.plan != :easier { return seam_of(turn.question, trouble) is not none }
+  every boundary: Boundary { seam_of(turn.question, boundary) is none }
 }
