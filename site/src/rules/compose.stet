@@ -82,7 +82,7 @@ fn pick_ask(boundary: Boundary, level: Level, edit rng: Rng) -> Ask {
   pick([Ask.length, :length, :end, :start, :move_later, :move_earlier], edit rng)
 }
 
-// Questions stay hours away from midnight. A plain carry stays well inside its minute too.
+// Questions stay well away from midnight. A plain carry stays well inside its minute too.
 fn pick_seam(rate: Rate, boundary: Boundary, edit rng: Rng) -> Int {
   require rate.is_drop_frame() or boundary is not :skipped_labels | :tenth_minute
   claim rate.per_hour() <= result < 12 * rate.per_hour()

@@ -10,6 +10,7 @@ const run_off = 3
 pub view Replay(turn: Turn) {
   var seam = opening_seam(turn)
   live opening = opening_seam(turn)
+  live caption = captions.seam(turn)
   live strip = strip_of(turn)
   live (rate, early, late) = (turn.question.rate, turn.question.early, turn.question.late)
 
@@ -21,7 +22,7 @@ pub view Replay(turn: Turn) {
   >
     view frame(count) {
       <div class="headroom">
-        if count == @opening and captions.seam(turn) is some(caption) {
+        if count == @opening and @caption is some(caption) {
           <p class="seam" class.strayed={turn.stray()?.slip is not none}><span>{caption}</span></p>
         }
       </div>
@@ -29,7 +30,9 @@ pub view Replay(turn: Turn) {
       <Notes strip={@strip} count={count}/>
     }
     <button class="small" on.click={@seam = @early}>{captions.jump(@strip, @early)}</button>
-    <button class="small" on.click={@seam = @opening}>"To the boundary"</button>
+    if @caption is not none {
+      <button class="small" on.click={@seam = @opening}>"To the boundary"</button>
+    }
     <button class="small" on.click={@seam = @late}>{captions.jump(@strip, @late)}</button>
   </Filmstrip>
 }

@@ -108,3 +108,13 @@ test "a drag that the browser takes over is dropped" {
   tab.point_at(film, 270.0, 80.0)
   expect middle(tab) == "00:00:59;29 00:01:00;02"
 }
+
+test "a miscount with no boundary to blame opens at the answer, and marks the frame that was named" {
+  tab = open_with(between(:fps_25, :move_later, "10:00:00:10", "10:00:00:15"))
+  answer(tab, "10:00:00:17")
+  expect middle(tab) == "10:00:00:14 10:00:00:15"
+  expect text_of(tab, ".reading") == "You chose this"
+    and label_under(tab, ".reading") == "10:00:00:17"
+  expect tab.count(css(".seam")) == 0 and not tab.is_visible("To the boundary")
+  expect tab.count(css(".is-trouble")) == 0
+}
