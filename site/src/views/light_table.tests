@@ -73,3 +73,20 @@ test "a half-typed answer survives a look at the light table" {
   tab.click("Drill")
   expect tab.is_visible("Check") and tab.value(css("#answer")) == "00:01"
 }
+
+test "each rate's rules are spelled out" {
+  (title, rules) = each(
+    (
+      "25 fps",
+      "At 25 fps, a second’s frames run from :00 to :24. No label is ever skipped. The labels keep exact time.",
+    ),
+    (
+      "23.976 fps",
+      "At 23.976 fps, a second’s frames run from :00 to :23. No label is ever skipped. The video runs a little slow, so the labels lose 3.6 seconds an hour.",
+    ),
+  )
+
+  tab = open_light_table()
+  tab.type("Rate", title)
+  expect text_of(tab, ".rules") == rules
+}

@@ -21,6 +21,7 @@ test "a skipped label opens the strip at the skip, with what was typed under the
     and label_under(tab, ".flag-answer") == "00:01:00;02"
   expect text_of(tab, ".reading") == "You 00:00:59;29 | You 00:01:00;00"
   expect label_under(tab, ".astray") == "00:01:00;02"
+  expect tab.texts(css(".lit .label")).last() == "00:00:59;29"
 }
 
 test "one question opens at different seams, by how it went wrong" {

@@ -33,6 +33,9 @@ test "the results list every question, and any can be played again" {
   expect text_of(tab, "dialog li:has(.seam) .label") == "00:01:00;02"
   tab.click("Close")
   expect tab.count(css("dialog")) == 0
+  second_answer = first_row(tab)[4]
+  tab.click("Filmstrip for question 2")
+  expect text_of(tab, "dialog #verdict") == "Right. It’s {second_answer}."
 }
 
 test "trouble is carried into the next round" {

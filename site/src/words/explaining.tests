@@ -22,6 +22,10 @@ test "a slip is explained with the rule at its seam" {
   expect explained(skip, label("00:01:00;02"))
     == "You get that by skipping 2 labels at the new minute. Drop-frame skips the labels ;00 to ;03 at the start of each minute, except every tenth. So 00:00:59;59 is followed by 00:01:00;04."
 
+  tenth = between(:drop_29_97, :next_frame, "00:09:59;29", "00:10:00;00")
+  expect explained(tenth, label("00:10:00;02"))
+    == "You get that by skipping 2 labels at the new minute. Minutes 00, 10, 20, 30, 40 and 50 keep all their labels, even in drop-frame. So 00:09:59;29 is followed by 00:10:00;00."
+
   non_drop = between(:fps_29_97, :next_frame, "00:00:59:29", "00:01:00:00")
   expect explained(non_drop, label("00:00:60:00"))
     == "You get that by treating the seconds as an ordinary number, which runs to 99. Seconds and minutes run from 00 to 59, and this rate never skips a label. So 00:00:59:29 is followed by 00:01:00:00."
