@@ -65,3 +65,10 @@ body { background: var(--room) }
 
 .sections { display: grid; grid-template-columns: minmax(0, 1fr); gap: 1.25rem }
 .sections[hidden] { display: none }
+
+/* The button that leads to the next question or round. */
+.lead-on { height: 2.75rem; padding-inline: 1.25rem; font-size: 1rem }
+
+@media (width < 560px) {
+  .lead-on { flex-grow: 1 }
+}

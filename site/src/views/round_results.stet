@@ -7,7 +7,6 @@ import ../session
 import ../words/asking
 import ../words/results
 import ./explanation { Explanation }
-import ./lead_on { LeadOn }
 import ./slate { Slate }
 import ./verdict { Outcome }
 
@@ -33,9 +32,14 @@ pub view RoundResults(drill: Drill) {
         <h2 id="score">"{drill.score()} of {round_length} right"</h2>
         <p id="outlook">{results.outlook(drill.coach)}</p>
       </div>
-      <LeadOn aria-describedby="score outlook" on.press={session.start_next_round()}>
+      <button
+        class="primary lead-on"
+        autofocus
+        aria-describedby="score outlook"
+        on.click={session.start_next_round()}
+      >
         "Next round"
-      </LeadOn>
+      </button>
     </header>
     <data_table.Table table={@table} label="This round’s questions">
       view cell(row, field) {

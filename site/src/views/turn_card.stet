@@ -4,7 +4,6 @@ import ../rules/drill { Drill, Turn, round_length }
 import ../session
 import ../words/asking
 import ./answer_form { AnswerForm }
-import ./lead_on { LeadOn }
 import ./slate { Slate }
 import ./verdict { Verdict }
 
@@ -28,9 +27,14 @@ pub view TurnCard(drill: Drill) {
       />
     } else {
       <Verdict key={@turn} turn={@turn}>
-        <LeadOn aria-describedby="verdict" on.press={session.move_on()}>
+        <button
+          class="primary lead-on"
+          autofocus
+          aria-describedby="verdict"
+          on.click={session.move_on()}
+        >
           if @number == round_length { "See the round" } else { "Next question" }
-        </LeadOn>
+        </button>
       </Verdict>
     }
   </section>
