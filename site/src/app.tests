@@ -169,3 +169,10 @@ test "on a phone, a wrong answer brings the filmstrip onto the screen, and nothi
   tab.click("Light table")
   expect not tab.overflows_horizontally(css("html"))
 }
+
+test "the largest count that can be typed is just a wrong answer" {
+  tab = open_with(between(:fps_25, :length, "00:00:00:10", "00:00:00:13"))
+  answer(tab, "9223372036854775807")
+  tab.reload()
+  expect text_of(tab, "#verdict") == "It’s 4 frames, not 9,223,372,036,854,775,807 frames."
+}

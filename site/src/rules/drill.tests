@@ -64,3 +64,11 @@ test "of two tabs that answer at once, only the first counts, even after the dri
   expect drill.score() == 1 and drill.turns().size == 2 and drill.current.reply == :waiting
   expect drill.coach.troubles.is_empty()
 }
+
+test "a saved answer that's a negative count isn't loaded, since nobody can type one" {
+  var drill = Drill()
+  drill.reply(Drill().current.question, :answered(:frames(4242)))
+  saved = json.encode(drill)
+  expect json.try_decode<Drill>(saved) is not none
+  expect json.try_decode<Drill>(saved.replace("4242", "-9223372036854775808")) is none
+}

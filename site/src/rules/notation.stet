@@ -6,7 +6,9 @@ import ./timecode { Field, Label }
 // A length can be written either way, and a position is always timecode.
 pub type Unit = timecode | frames
 
-pub type Figure = timecode(Label) | frames(Int)
+pub type Count = Int where it >= 0
+
+pub type Figure = timecode(Label) | frames(Count)
 pub Figure is Json
 
 // Drop-frame has a semicolon before its frames.
