@@ -31,8 +31,8 @@ been tried in Chromium.
 - A slip makes its boundary a trouble spot until three questions on it in a row are right, each longer
   than the last. The latest trouble is practiced first, and every third question is an easier one.
 - The page can't see how an answer was reached. It tries the usual slips, and names the first that
-  gives exactly that answer. Two can give the same one, and an answer that's one frame out is put down
-  to the end frame whenever that fits.
+  gives exactly that answer. Two can give the same one, and then taking the end frame the other way
+  is preferred.
 - If no single slip fits, the page says so and doesn't claim to know where you strayed. It blames the
   boundary that an impossible label points to, or else the one that the question was testing. An easier
   question tests none, so such an answer there brings no practice.

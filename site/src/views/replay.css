@@ -46,6 +46,7 @@
 .tally { border-top: 3px solid var(--amber); margin-inline: -4px; color: var(--amber); font: 600 0.85rem / 1.5 var(--mono) }
 
 .reading {
+  margin-top: auto;
   padding: 0.15rem 0;
   border-radius: 6px;
   background: #2b2825;
