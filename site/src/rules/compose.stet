@@ -5,12 +5,38 @@ import ./question { Ask, Ending, Question }
 import ./rate { Rate }
 import ./timecode { Label, count_of, first_label_of, label_of }
 
-// A short question spans a few frames, a medium one spans most of a second, and a long one has its
+// A short question spans a few frames, a medium one spans much of a second, and a long one has its
 // length written as timecode.
 pub type Level = short | medium | long
 
+pub spec fn has_level(question: Question, level: Level) -> Bool {
+  (frames, second) = (question.distance(), question.rate.per_second)
+  match level {
+    :short => question.unit == :frames and frames < 10
+    :medium => question.unit == :frames and 2 * second <= 5 * frames and frames <= second - 5
+    :long => question.unit == :timecode and frames >= 2 * second + 10
+  }
+}
+
+// The three questions may be at different rates, so "longer" has to hold both ways.
+pub proof fn each_level_is_longer(short: Question, medium: Question, long: Question) {
+  require has_level(short, :short) and has_level(medium, :medium) and has_level(long, :long)
+  claim is_longer(medium, short) and is_longer(long, medium)
+}
+
+// Whether one question spans more frames than another, and also takes more time to play.
+pub spec fn is_longer(one: Question, other: Question) -> Bool {
+  one.distance() > other.distance() and playing_ms(one) > playing_ms(other)
+}
+
+spec fn playing_ms(question: Question) -> Int {
+  question.distance() * (if question.rate.runs_slow { 1001 } else { 1000 })
+    / question.rate.per_second
+}
+
 pub fn question_about(boundary: Boundary, level: Level, edit rng: Rng) -> Question {
   claim seam_of(result, boundary) is not none
+  claim has_level(result, level)
 
   rate = pick_rate(boundary, edit rng)
   ask = pick_ask(boundary, level, edit rng)
@@ -126,7 +152,9 @@ fn pick_mid_second(rate: Rate, edit rng: Rng) -> Int {
 // than a second even with the end frame, so a long sum still needs a carry in its frames column.
 fn pick_reach(rate: Rate, boundary: Boundary, level: Level, edit rng: Rng) -> Int {
   if level == :short { return rng.between(1, 4) }
-  frames = rng.between(3, rate.per_second / 2 - 3)
+
+  // A fifth of a second on each side outlasts any short question, even one at the slowest rate.
+  frames = rng.between(rate.per_second.ceil_div(5), rate.per_second / 2 - 3)
   if level == :medium { return frames }
   seconds = rng.between(1, if boundary == :rollover { 150 } else { 9 })
   seconds * rate.per_second + frames

@@ -30,3 +30,18 @@ test "each level reaches further than the one before" {
   expect sample(boundary, :medium).all(question => question.distance() < question.rate.per_second)
   expect sample(boundary, :long).all(question => question.distance() > question.rate.per_second)
 }
+
+fn running_ms(question: Question) -> Int {
+  question.distance() * (if question.rate.runs_slow { 1001 } else { 1000 })
+    / question.rate.per_second
+}
+
+test "the shortest question at a level is longer than any at the one before, whatever their rates" {
+  boundary = each(Boundary.all)
+  (lower, higher) = each((Level.short, Level.medium), (:medium, :long))
+  (before, after) = (sample(boundary, lower), sample(boundary, higher))
+  longest = before.map(question => question.distance()).max() else panic("there's no sample")
+  slowest = before.map(running_ms).max() else panic("there's no sample")
+  expect after.all(question => question.distance() > longest)
+  expect after.all(question => running_ms(question) > slowest)
+}
