@@ -24,6 +24,64 @@ test "the questions cover every rate, every ask and both endings" {
   expect Ending.all.all(ending => lengths.any(question => question.ending == ending))
 }
 
+table rates_for(boundary: Boundary) -> List<Rate> {
+  :skipped_labels or :tenth_minute => [:drop_29_97, :drop_59_94]
+  :rollover                        => [:fps_23_976, :fps_24, :fps_25, :fps_29_97, :fps_50]
+  :frame_carry or :end_frame       => [:fps_23_976, :fps_24, :fps_25, :fps_29_97, :drop_29_97, :fps_50, :drop_59_94]
+}
+
+fn asks_for(boundary: Boundary, level: Level) -> List<Ask> {
+  if boundary == :end_frame { return [:length, :end, :start] }
+  if level == :short {
+    return [:next_frame, :last_frame, :move_later, :move_earlier]
+  }
+
+  [:length, :end, :start, :move_later, :move_earlier]
+}
+
+test "each boundary is met at all of its rates, with each ask and ending, at every level" {
+  (boundary, level) = (each(Boundary.all), each(Level.all))
+  questions = sample(boundary, level)
+  expect Rate.all.filter(rate => questions.any(question => question.rate == rate))
+    == rates_for(boundary)
+  expect Ask.all.filter(ask => questions.any(question => question.ask == ask))
+    == asks_for(boundary, level)
+  for ask in asks_for(boundary, level) {
+    if ask is :next_frame | :last_frame { continue }
+    expect Ending.all.all(
+      ending => questions.any(question => question.ask == ask and question.ending == ending)
+    )
+  }
+}
+
+// The labels just after the seams that a boundary's questions are built on.
+fn seam_labels(boundary: Boundary, level: Level) -> List<Label> {
+  sample(boundary, level).map(
+    question => label_of(question.rate, seam_of(question, boundary) else panic("it isn't crossed"))
+  )
+}
+
+test "labels are skipped by twos and by fours, at each of the nine short minutes" {
+  labels = seam_labels(:skipped_labels, each(Level.all))
+  expect Set.of(labels.map(label => label.frames)) == Set.of([2, 4])
+  expect Set.of(labels.map(label => label.minutes % 10)) == Set.of([1, 2, 3, 4, 5, 6, 7, 8, 9])
+}
+
+test "every tenth minute comes up, and a rollover is sometimes a new hour" {
+  level = each(Level.all)
+  expect Set.of(seam_labels(:tenth_minute, level).map(label => label.minutes))
+    == Set.of([0, 10, 20, 30, 40, 50])
+  new_hours = seam_labels(:rollover, level).count(label => label.minutes == 0)
+  expect 30 <= new_hours <= 150
+}
+
+test "easier questions come at every rate, in both directions" {
+  var rng = random.new(7)
+  questions = List.filled_by(300, _ => easy_question(edit rng))
+  expect Rate.all.all(rate => questions.any(question => question.rate == rate))
+  expect Set.of(questions.map(question => question.ask)) == Set.of([Ask.move_later, :move_earlier])
+}
+
 test "each level reaches further than the one before" {
   boundary = each(Boundary.all)
   expect sample(boundary, :short).all(question => question.distance() < 10)
