@@ -61,6 +61,11 @@ pub fn Coach.note_slip(edit self, boundary: Boundary) {
   @troubles = [boundary] + @troubles.filter(other => other != boundary)
 }
 
+// A wrong answer ends a row of right ones, even if the slip belongs to another boundary or to none.
+pub fn Coach.break_streak(edit self, boundary: Boundary) {
+  @skills[boundary] = Skill { ..@skill(boundary), streak: 0 }
+}
+
 pub fn Coach.note_right(edit self, boundary: Boundary) {
   // Trouble is only forgotten once its own streak is complete.
   claim @skill(boundary).streak == min(old @skill(boundary).streak + 1, solid_streak)

@@ -73,6 +73,7 @@ pub fn Drill.reply(edit self, question: Question, reply: Reply) {
   if @current.reply != :waiting or @current.question != question { return }
   @current.reply = reply
   if @current.stray() is some(stray) {
+    if @current.plan is :practice(practiced) { @coach.break_streak(practiced) }
     if stray.boundary is some(boundary) { @coach.note_slip(boundary) }
   } else if @current.is_right() and @current.plan.topic() is some(boundary) {
     @coach.note_right(boundary)

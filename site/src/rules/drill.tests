@@ -1,4 +1,5 @@
-import ./helpers { label }
+import ./coach { Skill }
+import ./helpers { between, label }
 
 fn answer_rightly(edit drill: Drill) {
   question = copy drill.current.question
@@ -23,7 +24,23 @@ test "a slip is charged to the boundary where it strayed, and not to the questio
   var drill = Drill()
   drill.reply(Drill().current.question, :answered(label("00:00:59;30")))
   expect drill.coach.troubles == [:frame_carry]
-  expect drill.coach.skill(:skipped_labels) == coach.Skill {}
+  expect drill.coach.skill(:skipped_labels) == Skill {}
+}
+
+test "a wrong answer in practice breaks the three in a row, whatever it's blamed on" {
+  question = between(:drop_29_97, :move_later, "00:00:59;28", "00:01:00;05")
+  (typed, troubles): (Text, List<Boundary>) = each(
+    ("00:00:59;23", [:skipped_labels]),  // This goes the wrong way, which is no boundary's fault.
+    ("00:00:59;03", [:frame_carry, :skipped_labels]),
+  )
+
+  var coach = Coach()
+  coach.note_slip(:skipped_labels)
+  for _ in 0..2 { coach.note_right(:skipped_labels) }
+  var drill = Drill { current: Turn { plan: :practice(:skipped_labels), question }, coach }
+  drill.reply(question, :answered(label(typed)))
+  expect drill.coach.troubles == troubles
+  expect drill.coach.skill(:skipped_labels) == Skill { streak: 0, right: 2, slips: 1 }
 }
 
 type Step = right | wrong(Figure) | see | move_on | next_round
