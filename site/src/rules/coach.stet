@@ -38,6 +38,8 @@ pub fn Coach.new() -> Coach { Coach {} }
 
 pub fn Coach.skill(self, boundary: Boundary) -> Skill { @skills.get(boundary) else Skill {} }
 
+pub spec fn Coach.practiced_since_easier(self) -> Int { @run }
+
 pub table Standing | title: Str {
   untried          | "Not tried yet"
   trouble          | "Trouble spot"

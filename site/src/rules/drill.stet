@@ -64,10 +64,21 @@ pub fn Drill.reply(edit self, question: Question, reply: Reply) {
   spec is_open = old @current.reply == :waiting and old @current.question == question
   claim if not is_open { identical(self, old self) }
   claim if is_open { @current == Turn { ..old @current, reply } }
+  claim identical(self, Drill { ..old self, current: @current, coach: @coach })
+  claim @coach.practiced_since_easier() == (old @coach).practiced_since_easier()
 
   // The boundary where an answer strayed goes to the front of the queue.
   claim if is_open and @current.stray()?.boundary is some(boundary) {
     @coach.troubles.first() == boundary
+  }
+
+  // Otherwise, the trouble that was at the front stays there until it's cleared.
+  claim if @current.stray()?.boundary is none and (old @coach.troubles).first() is some(latest) {
+    @coach.troubles.first() == latest or not @coach.troubles.has(latest)
+  }
+
+  claim if is_open {
+    every boundary: Boundary { has_learned(@current, boundary, old @coach, @coach) }
   }
 
   if @current.reply != :waiting or @current.question != question { return }
@@ -78,6 +89,27 @@ pub fn Drill.reply(edit self, question: Question, reply: Reply) {
   } else if @current.is_right() and @current.plan.topic() is some(boundary) {
     @coach.note_right(boundary)
   }
+}
+
+// What a reply does to one boundary's streak, and to whether it's a trouble spot. So only a right
+// answer on that very boundary can clear it, and only by completing its streak.
+spec fn has_learned(turn: Turn, boundary: Boundary, before: Coach, after: Coach) -> Bool {
+  is_blamed = turn.stray()?.boundary == boundary
+  is_missed = turn.stray() is not none and turn.plan == :practice(boundary)
+  is_earned = turn.is_right() and turn.plan.topic() == boundary
+  earlier = before.skill(boundary).streak
+  streak = if is_blamed or is_missed {
+    0
+  } else if is_earned {
+    min(earlier + 1, 3)
+  } else {
+    earlier
+  }
+
+  is_cleared = is_earned and streak == 3
+  after.skill(boundary).streak == streak
+    and after.troubles.has(boundary)
+      == (is_blamed or (before.troubles.has(boundary) and not is_cleared))
 }
 
 // Goes on to the next question, or after the last one to the round's results.
