@@ -123,17 +123,3 @@ pub fn Coach.level_for(self, boundary: Boundary, edit rng: Rng) -> Level {
     else => if rng.below(3) == 0 { :medium } else { :long }
   }
 }
-
-// Even for someone who slips every time, any three questions in a row have two on the boundary that
-// they last slipped at, and one that's easier. The page never calls this.
-pub fn plans_after_slips(take coach: Coach, slips: [Boundary; 3], edit rng: Rng) -> [Plan; 3] {
-  claim every at in 0..3 { result[at] == :easier or result[at] == :practice(slips[at]) }
-  claim result.count(plan => plan == :easier) == 1
-
-  coach.note_slip(slips[0])
-  first = coach.plan_next(edit rng)
-  coach.note_slip(slips[1])
-  second = coach.plan_next(edit rng)
-  coach.note_slip(slips[2])
-  [first, second, coach.plan_next(edit rng)]
-}

@@ -66,7 +66,7 @@ pub fn question_about(boundary: Boundary, level: Level, edit rng: Rng) -> Questi
 // A small move inside one second.
 pub fn easy_question(edit rng: Rng) -> Question {
   claim every boundary: Boundary { seam_of(result, boundary) is none }
-  claim result.distance() < 10
+  claim has_level(result, :short)
 
   rate = pick(Rate.all, edit rng)
   middle = pick_mid_second(rate, edit rng)

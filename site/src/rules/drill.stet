@@ -3,7 +3,7 @@ import json { Json }
 import random { Rng }
 import ./boundary { Boundary, seam_of }
 import ./coach { Coach, Plan }
-import ./compose { easy_question, question_about }
+import ./compose { easy_question, has_level, question_about }
 import ./diagnosis { Stray, diagnose }
 import ./notation { Figure }
 import ./question { Question }
@@ -114,8 +114,15 @@ spec fn has_learned(turn: Turn, boundary: Boundary, before: Coach, after: Coach)
 
 // Goes on to the next question, or after the last one to the round's results.
 pub fn Drill.move_on(edit self, edit rng: Rng) {
-  claim if old @current.reply == :waiting { identical(self, old self) }
-  claim if @earlier.size > old @earlier.size { answers_trouble(@current, old @coach.troubles) }
+  spec is_answered = old @current.reply != :waiting
+  spec is_last = old @earlier.size + 1 == round_length
+  claim if not is_answered { identical(self, old self) }
+  claim if is_answered and is_last { identical(self, Drill { ..old self, is_round_over: true }) }
+  claim if is_answered and not is_last {
+    @earlier == old @earlier + [old @current] and is_coached(@current, old @coach, @coach)
+  }
+
+  claim @round == old @round and (is_last or @is_round_over == old @is_round_over)
 
   if @current.reply == :waiting { return }
   if @earlier.size + 1 == round_length {
@@ -126,7 +133,13 @@ pub fn Drill.move_on(edit self, edit rng: Rng) {
 }
 
 pub fn Drill.start_next_round(edit self, edit rng: Rng) {
-  claim if old @is_round_over { answers_trouble(@current, old @coach.troubles) }
+  claim if not old @is_round_over { identical(self, old self) }
+  claim if old @is_round_over {
+    @round == old @round + 1
+      and @earlier.is_empty()
+      and not @is_round_over
+      and is_coached(@current, old @coach, @coach)
+  }
 
   if not @is_round_over { return }
   current = next_turn(edit @coach, edit rng)
@@ -134,7 +147,7 @@ pub fn Drill.start_next_round(edit self, edit rng: Rng) {
 }
 
 fn next_turn(edit coach: Coach, edit rng: Rng) -> Turn {
-  claim answers_trouble(result, old coach.troubles)
+  claim is_coached(result, old coach, coach)
 
   plan = coach.plan_next(edit rng)
   question = match plan.topic() {
@@ -145,10 +158,38 @@ fn next_turn(edit coach: Coach, edit rng: Rng) -> Turn {
   Turn { plan, question }
 }
 
-// While there's trouble, a question either crosses the latest trouble's boundary, or is an easier
-// one that crosses none.
-spec fn answers_trouble(turn: Turn, troubles: [Boundary]) -> Bool {
-  trouble = troubles.first() else return true
-  if turn.plan != :easier { return seam_of(turn.question, trouble) is not none }
-  every boundary: Boundary { seam_of(turn.question, boundary) is none }
+// All that a new turn owes to the coach, who is given as it was before and after choosing the turn.
+spec fn is_coached(turn: Turn, before: Coach, after: Coach) -> Bool {
+  turn.reply == :waiting
+    and keeps_pattern(turn.plan, before, after)
+    and suits_plan(turn, before)
+    and after.troubles == before.troubles
+    and every boundary: Boundary { after.skill(boundary) == before.skill(boundary) }
+}
+
+// While there's trouble, two questions practice the latest, and then one is easier.
+spec fn keeps_pattern(plan: Plan, before: Coach, after: Coach) -> Bool {
+  (run, next_run) = (before.practiced_since_easier(), after.practiced_since_easier())
+  latest = before.troubles.first() else return plan is :check(_) and next_run == 0
+  if run < 2 {
+    plan == :practice(latest) and next_run == run + 1
+  } else {
+    plan == :easier and next_run == 0
+  }
+}
+
+// An easier question is short and crosses no boundary. Any other crosses its own, at the level that
+// the streak there has earned.
+spec fn suits_plan(turn: Turn, coach: Coach) -> Bool {
+  question = turn.question
+  topic = turn.plan.topic()
+    else return has_level(question, :short)
+      and every boundary: Boundary { seam_of(question, boundary) is none }
+
+  seam_of(question, topic) is not none and match coach.skill(topic).streak {
+    0 => has_level(question, :short)
+    1 => has_level(question, :medium)
+    2 => has_level(question, :long)
+    else => has_level(question, :medium) or has_level(question, :long)
+  }
 }

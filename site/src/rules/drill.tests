@@ -27,6 +27,29 @@ test "a slip is charged to the boundary where it strayed, and not to the questio
   expect drill.coach.skill(:skipped_labels) == Skill {}
 }
 
+test "a slip is worked off by a few frames, then part of a second, then a sum in timecode" (
+  seed: u32,
+  trouble: Boundary,
+) {
+  var drill = Drill(), rng = random.new(seed)
+  drill.current.reply = :asked_to_see
+  drill.coach.note_slip(trouble)
+  for _ in 0..5 {
+    drill.move_on(edit rng)
+    answer_rightly(edit drill)
+  }
+
+  [_, short, medium, easier, long, after] = drill.turns() else panic("there should be six turns")
+  expect [short, medium, long].all(turn => turn.plan == :practice(trouble))
+  expect easier.plan == :easier and after.plan is :check(_)
+  expect short.question.distance()
+    < 10
+    <= medium.question.distance()
+    < medium.question.rate.per_second
+  expect long.question.distance() > 2 * long.question.rate.per_second
+    and long.question.unit == :timecode
+}
+
 test "a wrong answer in practice breaks the three in a row, whatever it's blamed on" {
   question = between(:drop_29_97, :move_later, "00:00:59;28", "00:01:00;05")
   (typed, troubles): (Text, List<Boundary>) = each(

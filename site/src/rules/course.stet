@@ -1,0 +1,85 @@
+// Rules about several questions in a row. A claim can't make a call that edits, so each rule is a
+// function that plays the drill with the same calls as the page's buttons, and any replies at all.
+// The page never calls these.
+import random { Rng }
+import ./boundary { Boundary }
+import ./compose { Level, has_level, is_longer }
+import ./drill { Drill, Reply, Turn }
+
+type Given = Reply where it != :waiting
+
+// Goes on to the next question, through the round's results if they come first, and replies to it.
+fn play_turn(edit drill: Drill, reply: Given, edit rng: Rng) -> Turn {
+  drill.move_on(edit rng)
+  drill.start_next_round(edit rng)
+  question = copy drill.current.question
+  drill.reply(question, reply)
+  drill.current
+}
+
+// Of any three questions in a row that are asked while there's trouble, one is easier, and the
+// other two practice what was then the latest trouble.
+pub fn one_in_three_is_easier(take drill: Drill, replies: [Given; 3], edit rng: Rng) -> Bool {
+  require drill.current.reply != :waiting and not drill.is_round_over
+  claim result
+
+  var easier = 0, practiced = 0
+  for reply in replies {
+    latest = drill.coach.troubles.first() else return true
+    plan = play_turn(edit drill, reply, edit rng).plan
+    if plan == :easier { easier += 1 }
+    if plan == :practice(latest) { practiced += 1 }
+  }
+
+  easier == 1 and practiced == 2
+}
+
+// However long it takes after a slip, and whatever else is asked in between, the last three
+// questions on a trouble spot before it clears were all answered rightly, and each was longer than
+// the last.
+pub fn three_in_a_row_clear_trouble(
+  take drill: Drill,
+  trouble: Boundary,
+  replies: [Given],
+  edit rng: Rng,
+) -> ProofOnly<Bool> {
+  require drill.current.reply != :waiting and not drill.is_round_over
+  require drill.coach.troubles.has(trouble) and drill.coach.skill(trouble).streak == 0
+  claim result
+
+  var asked = List<Turn>()
+  for reply in replies {
+    invariant drill.current.reply != :waiting and not drill.is_round_over
+    invariant drill.coach.troubles.has(trouble)
+    invariant ends_with_streak(asked, drill.coach.skill(trouble).streak)
+
+    turn = play_turn(edit drill, reply, edit rng)
+    if turn.plan.topic() == trouble { asked.push(turn) }
+    if not drill.coach.troubles.has(trouble) { return proof_only(ends_with_three_rising(asked)) }
+  }
+
+  proof_only(true)
+}
+
+spec fn ends_with_three_rising(asked: [Turn]) -> Bool {
+  if asked.size < 3 { return false }
+  (first, second, third) = (asked[asked.size - 3], asked[asked.size - 2], asked[asked.size - 1])
+  first.is_right()
+    and second.is_right()
+    and third.is_right()
+    and is_longer(second.question, first.question)
+    and is_longer(third.question, second.question)
+}
+
+// An unfinished streak stands for the latest questions, one at each level so far.
+spec fn ends_with_streak(asked: [Turn], streak: Int) -> Bool {
+  from = asked.size - streak
+  from >= 0
+    and streak < 3
+    and (streak < 1 or is_right_at(asked[from], :short))
+    and (streak < 2 or is_right_at(asked[from + 1], :medium))
+}
+
+spec fn is_right_at(turn: Turn, level: Level) -> Bool {
+  turn.is_right() and has_level(turn.question, level)
+}
