@@ -1,5 +1,6 @@
 import random
 import ./compose { Level, question_about }
+import ./habit { Habit }
 import ./helpers { between, frame, label }
 
 fn found(question: Question, answer: Figure) -> (Boundary?, Slip?) {
@@ -69,6 +70,30 @@ test "skipping labels where none are skipped is found" {
 
   non_drop = between(:fps_29_97, :next_frame, "00:00:59:29", "00:01:00:00")
   expect found(non_drop, label("00:01:00:02")) == (:rollover, :skipped(2))
+}
+
+test "skipping at several non-drop minutes is found, at the first that was skipped" {
+  end = between(:fps_29_97, :end, "06:58:16:27", "07:01:58:08", unit: :timecode)
+  expect end.givens().length == label("00:03:41:12")
+  (start, length) = (Question { ..end, ask: :start }, Question { ..end, ask: :length })
+  from_the_hour = between(:fps_23_976, :move_later, "06:59:16:20", "07:02:03:08", unit: :timecode)
+  (question, typed, habit, seam) = each(
+    (end, "07:01:58:12", Habit.like_drop_frame, "06:59:00:00"),
+    (end, "07:01:58:14", Habit.every_minute, "06:59:00:00"),
+    (start, "06:58:16:23", Habit.like_drop_frame, "07:01:00:00"),
+    (length, "00:03:41:08", Habit.like_drop_frame, "06:59:00:00"),
+    (from_the_hour, "07:02:03:12", Habit.like_drop_frame, "07:01:00:00"),
+    (from_the_hour, "07:02:03:14", Habit.every_minute, "07:00:00:00"),
+  )
+
+  expect diagnose(question, none, label(typed))
+    == Stray { boundary: :rollover, seam: frame(question.rate, seam), slip: :kept_skipping(habit) }
+}
+
+test "one skip among several minutes is put at the one nearest the answer" {
+  end = between(:fps_29_97, :end, "06:58:16:27", "07:01:58:08", unit: :timecode)
+  expect diagnose(end, none, label("07:01:58:10"))
+    == Stray { boundary: :rollover, seam: frame(:fps_29_97, "07:01:00:00"), slip: :skipped(2) }
 }
 
 test "nobody is said to have skipped a label that the question shows" {

@@ -3,6 +3,7 @@
 // Most slips amount to believing in too many labels at one seam, or too few. Someone who counts on
 // to :29 at 25 fps believes in five extra labels, so past that seam they're always five frames out.
 import ./boundary { Boundary, seam_of }
+import ./habit { Habit, per_minute, skipped_by_habit }
 import ./notation { Figure }
 import ./question { Question, figure_of }
 import ./rate { Rate }
@@ -14,6 +15,7 @@ pub type Slip =
   | other_ending  // Took an included end frame as excluded, or the reverse.
   | counted_origin  // Counted the frame that a move starts from as its first step.
   | skipped(labels: Field)  // Skipped this many labels at a new minute.
+  | kept_skipping(Habit)  // Skipped labels at several non-drop minutes.
   | lost_carry(Column)  // Wrapped the column round, but left the one before it unchanged.
   | wrong_base(Column, base: Int)  // Wrapped the column round at this number.
   | wrong_way
@@ -31,7 +33,7 @@ fn Column.frames_in_one(self, rate: Rate) -> Int {
   }
 }
 
-// A slip, at the seam where it's made.
+// A slip, at the seam where it's made. For one that's repeated, that's the first.
 pub data Miscount { slip: Slip, seam: Int }
 
 // The slips that could be made in a question, with the likelier ones first.
@@ -42,6 +44,7 @@ pub fn possible_miscounts(question: Question) -> List<Miscount> {
   }
 
   if seam_of(question, :rollover) is some(seam) {
+    found += habits_over_minutes(question)
     found += slips_at_minute(question.rate, seam).map(slip => Miscount { slip, seam })
   }
 
@@ -60,8 +63,20 @@ pub fn possible_miscounts(question: Question) -> List<Miscount> {
 
 // Nobody skips a label that the question itself shows.
 fn overlooks_given(miscount: Miscount, question: Question) -> Bool {
-  (from, to) = miscount.overlooked(question.rate)
-  from <= question.origin() < to or (question.ask == :length and from <= question.target() < to)
+  miscount.overlooks(question.rate, question.origin())
+    or (question.ask == :length and miscount.overlooks(question.rate, question.target()))
+}
+
+// Only a slow rate is mistaken for drop-frame. Over a single minute, a habit is just one skip.
+fn habits_over_minutes(question: Question) -> List<Miscount> {
+  rate = question.rate
+  (first, last) = (question.early / per_minute(rate) + 1, question.late / per_minute(rate))
+  if rate.is_drop_frame() or not rate.runs_slow or last <= first { return [] }
+  (nearest, next) = if question.ask.looks_back { (last, last - 1) } else { (first, first + 1) }
+  Habit.all.map(habit => Miscount {
+    slip: :kept_skipping(habit),
+    seam: (if habit.skips_at(nearest) { nearest } else { next }) * per_minute(rate),
+  })
 }
 
 fn slips_at_minute(rate: Rate, seam: Int) -> List<Slip> {
@@ -94,7 +109,7 @@ pub fn Miscount.answer(self, question: Question) -> Figure? {
   count = match @slip {
     :other_ending => question.right_count() + other_ending_error(question)
     :wrong_way => 2 * question.origin() - question.target()
-    _ if question.ask == :length => question.distance() + @extra_labels(question.rate)
+    _ if question.ask == :length => question.distance() + @extra_by(question, question.late)
     else => return :timecode(try @label_for(question, question.target()))
   }
 
@@ -108,27 +123,54 @@ fn other_ending_error(question: Question) -> Int {
   if question.ask == :end { -edge_moves } else { edge_moves }
 }
 
-// How many more labels the person believes in than there are. It's negative if they leave some out.
+// How many more labels the person believes in at the seam than there are. It's negative if they
+// leave some out.
 pub fn Miscount.extra_labels(self, rate: Rate) -> Int {
   match @slip {
     :other_ending | :wrong_way => 0
     :counted_origin => 1
     :skipped(labels) => label_of(rate, @seam).frames - labels
+    :kept_skipping(_) => -skipped_by_habit
     :lost_carry(column) => column.base(rate) * column.frames_in_one(rate)
     :wrong_base(column, base) => (base - column.base(rate)) * column.frames_in_one(rate)
   }
 }
 
-// The frames, from one count up to another, whose labels the person doesn't believe in. If there
-// are none, both counts are the seam.
+// How far ahead of the right count the person's has got by this frame, as they measure a length.
+pub fn Miscount.extra_by(self, question: Question, frame: Int) -> Int {
+  (rate, early) = (question.rate, question.early)
+  if @slip is :kept_skipping(habit) {
+    return habit.number_of(rate, frame) - habit.number_of(rate, early) - (frame - early)
+  }
+
+  if frame < @overlooked(rate).0 { 0 } else { @extra_labels(rate) }
+}
+
+pub fn Miscount.overlooks(self, rate: Rate, frame: Int) -> Bool {
+  if @slip is :kept_skipping(habit) { return habit.overlooks(rate, frame) }
+  (from, to) = @overlooked(rate)
+  from <= frame < to
+}
+
+// The frames at the seam, from one count up to another, whose labels the person doesn't believe in.
+// If there are none, both counts are the seam.
 pub fn Miscount.overlooked(self, rate: Rate) -> (Int, Int) {
   missing = max(-@extra_labels(rate), 0)
-  if @slip is :skipped(_) { (@seam, @seam + missing) } else { (@seam - missing, @seam) }
+  if @slip is :skipped(_) | :kept_skipping(_) {
+    (@seam, @seam + missing)
+  } else {
+    (@seam - missing, @seam)
+  }
 }
 
 // The label that the person gives a frame, as they count to it from the question's origin.
 pub fn Miscount.label_for(self, question: Question, frame: Int) -> Label? {
   rate = question.rate
+  if @slip is :kept_skipping(habit) {
+    number = habit.number_of(rate, question.origin()) + frame - question.origin()
+    return label_of(rate, try habit.frame_numbered(rate, number))
+  }
+
   extra = @extra_labels(rate)
   (from, to) = @overlooked(rate)
   looks_back = question.ask.looks_back
@@ -165,6 +207,7 @@ fn Miscount.imagined_label(self, rate: Rate, index: Int) -> Label? {
 pub fn Miscount.boundary(self, rate: Rate) -> Boundary? {
   match @slip {
     :other_ending | :counted_origin => :end_frame
+    :kept_skipping(_) => :rollover
     :skipped(_) if not rate.is_drop_frame() => :rollover
     :skipped(_) => if label_of(rate, @seam).frames > 0 { :skipped_labels } else { :tenth_minute }
     :lost_carry(column) | :wrong_base(column, _) => if column == :frames {

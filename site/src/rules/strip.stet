@@ -95,9 +95,8 @@ fn Strip.with_miscount(self, miscount: Miscount, frame: Int) -> Reading? {
   if not (@question.early <= frame <= @question.late) { return none }
   if @question.ask != :length { return :label(try miscount.label_for(@question, frame)) }
   tally = try @tally(frame)
-  (from, to) = miscount.overlooked(@question.rate)
-  if frame < from { return :tally(tally) }
-  if frame < to { :not_counted } else { :tally(tally + miscount.extra_labels(@question.rate)) }
+  if miscount.overlooks(@question.rate, frame) { return :not_counted }
+  :tally(tally + miscount.extra_by(@question, frame))
 }
 
 pub fn Strip.is_astray(self, frame: Int) -> Bool {

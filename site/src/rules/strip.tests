@@ -40,6 +40,13 @@ test "a length that skips labels at a tenth minute misses two frames" {
   expect readings(question, :frames(2)) == [:tally(1), :not_counted, :not_counted, :tally(2)]
 }
 
+test "a length that skips at several minutes misses two frames at each" {
+  question = between(:fps_29_97, :length, "00:00:59:29", "00:02:00:02")
+  counted = readings(question, :frames(1800))
+  expect counted[..4] == [:tally(1), :not_counted, :not_counted, :tally(2)]
+  expect counted[1800..] == [:tally(1799), :not_counted, :not_counted, :tally(1800)]
+}
+
 test "an end frame that's taken the other way is left out, or counted, or named" {
   clip = between(:fps_25, :length, "00:00:00:10", "00:00:00:12")
   expect readings(clip, :frames(2)) == [:tally(1), :tally(2), :not_counted]

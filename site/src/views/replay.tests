@@ -32,6 +32,18 @@ test "one question opens at different seams, by how it went wrong" {
   expect middle(tab) == seam
 }
 
+test "skipping at several non-drop minutes opens at the first, and the gap grows to the answer" {
+  tab = open_with(between(:fps_29_97, :end, "06:58:16:27", "07:01:58:08", unit: :timecode))
+  answer(tab, "07:01:58:12")
+  expect text_of(tab, ".why")
+    == "You get that by skipping 2 labels at each new minute but the tenths, as drop-frame does. Seconds and minutes run from 00 to 59, and this rate never skips a label. So 06:58:59:29 is followed by 06:59:00:00."
+  expect middle(tab) == "06:58:59:29 06:59:00:00" and text_of(tab, ".seam") == "You strayed here"
+  expect tab.texts(css(".reading"))[6..8] == ["You 06:58:59:29", "You 06:59:00:02"]
+  tab.click("To the answer")
+  expect text_of(tab, "li:has(.flag-answer) .reading") == "You 07:01:58:12"
+  expect text_of(tab, ".is-trouble h3") == "Minutes and hours"
+}
+
 test "an excluded end frame is dark, and is counted only by the person" {
   tab = open_with(between(:fps_25, :length, "10:00:00:10", "10:00:00:13", ending: :excluded))
   answer(tab, "4")

@@ -26,6 +26,9 @@ fn making(question: Question, slip: Slip) -> Text {
     :counted_origin => "counting the frame that you start from as a step"
     :skipped(0) => "counting labels that are skipped"
     :skipped(labels) => "skipping {labels} labels at the new minute"
+    :kept_skipping(:like_drop_frame) =>
+      "skipping 2 labels at each new minute but the tenths, as drop-frame does"
+    :kept_skipping(:every_minute) => "skipping 2 labels at every new minute"
     :lost_carry(column) if question.ask.looks_back or question.ask == :length =>
       "borrowing without taking one off the {column_before(column)}"
     :lost_carry(column) => "forgetting to carry one to the {column_before(column)}"
