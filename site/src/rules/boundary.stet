@@ -23,6 +23,8 @@ pub fn seam_of(question: Question, boundary: Boundary) -> Int? {
     seam <= question.late and is_at(question.rate, seam, boundary)
   }
 
+  claim if result is some(seam) { is_crossed_at(question, boundary, seam) }
+  claim if boundary == :end_frame { (result is none) == question.ask.is_move }
   claim if result is none {
     every seam in question.early + 1..=question.late { not is_at(question.rate, seam, boundary) }
   }
@@ -40,6 +42,27 @@ pub fn seam_of(question: Question, boundary: Boundary) -> Int? {
   }
 
   none
+}
+
+// This is said in terms of the labels that someone sees on each side of the seam, and so checks
+// `is_at`.
+pub spec fn is_crossed_at(question: Question, boundary: Boundary, seam: Int) -> Bool {
+  rate = question.rate
+  if boundary == :end_frame {
+    end = if question.ask == :next_frame { question.early } else { question.late }
+    return seam == end + (if question.ending == :included { 1 } else { 0 })
+  }
+
+  if not (question.early < seam <= question.late) { return false }
+  (before, after) = (label_of(rate, seam - 1), label_of(rate, seam))
+  ends_second = before.frames == rate.per_second - 1
+  ends_minute = ends_second and before.seconds == 59
+  match boundary {
+    :frame_carry => ends_second
+    :skipped_labels => ends_minute and rate.is_drop_frame() and after.frames == rate.skipped
+    :tenth_minute => ends_minute and rate.is_drop_frame() and after.frames == 0
+    else => ends_minute
+  }
 }
 
 // Whether the labels do at this seam what the boundary's name says. No labels mark an end frame.

@@ -1,5 +1,5 @@
 // Works out where a wrong answer strayed.
-import ./boundary { Boundary, seam_of }
+import ./boundary { Boundary, is_crossed_at, seam_of }
 import ./notation { Figure }
 import ./question { Question }
 import ./slip { Miscount, Slip, possible_miscounts }
@@ -19,6 +19,23 @@ pub fn diagnose(question: Question, topic: Boundary?, answer: Figure?) -> Stray 
     answer is not none and miscount.answer(question) == answer
   }
 
+  // If any of the usual slips gives that answer, the likeliest is named.
+  claim if answer is some(given) {
+    result.miscount()
+      == possible_miscounts(question).first_where(miscount => miscount.answer(question) == given)
+  }
+
+  claim if result.miscount() is some(miscount) {
+    result.boundary == miscount.boundary(question.rate)
+  }
+
+  claim if result.slip is none { is_best_guess(result, question, topic, answer) }
+
+  // The question really has the boundary that's blamed, at the seam that's given.
+  claim if result.boundary is some(boundary) {
+    result.slip == :counted_origin or is_crossed_at(question, boundary, result.seam)
+  }
+
   claim question.early <= result.seam <= question.late + 1
 
   if answer is some(given) {
@@ -36,6 +53,30 @@ pub fn diagnose(question: Question, topic: Boundary?, answer: Figure?) -> Stray 
   }
 
   at_boundary(question, topic) else Stray { boundary: none, seam: question.target(), slip: none }
+}
+
+// With no slip to go by, the blame goes to the boundary that an impossible label points to, or else
+// to the topic, provided that the question crosses it.
+spec fn is_best_guess(stray: Stray, question: Question, topic: Boundary?, answer: Figure?) -> Bool {
+  flaw = if answer is some(:timecode(label)) { label.flaw(question.rate) } else { none }
+  suspect: Boundary? = match flaw {
+    some(:frames_too_high) => :frame_carry
+    some(:clock_too_high) => :rollover
+    some(:skipped) => :skipped_labels
+    else => none
+  }
+
+  blamed = if suspect is some(boundary) and seam_of(question, boundary) is not none {
+    suspect
+  } else {
+    topic
+  }
+
+  if blamed is some(boundary) and seam_of(question, boundary) is some(seam) {
+    stray.boundary == blamed and stray.seam == seam
+  } else {
+    stray.boundary is none and stray.seam == question.target()
+  }
 }
 
 fn at_boundary(question: Question, boundary: Boundary?) -> Stray? {

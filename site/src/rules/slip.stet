@@ -2,7 +2,7 @@
 //
 // Most slips amount to believing in too many labels at one seam, or too few. Someone who counts on
 // to :29 at 25 fps believes in five extra labels, so past that seam they're always five frames out.
-import ./boundary { Boundary, seam_of }
+import ./boundary { Boundary, is_crossed_at, seam_of }
 import ./habit { Habit, per_minute, skipped_by_habit }
 import ./notation { Figure }
 import ./question { Question, figure_of }
@@ -38,19 +38,18 @@ pub data Miscount { slip: Slip, seam: Int }
 
 // The slips that could be made in a question, with the likelier ones first.
 pub fn possible_miscounts(question: Question) -> List<Miscount> {
+  claim every miscount in result { can_be_made(miscount, question) }
+
   var found = List<Miscount>()
   if seam_of(question, :end_frame) is some(seam) {
     found.push(Miscount { slip: :other_ending, seam })
   }
 
   if seam_of(question, :rollover) is some(seam) {
-    found += habits_over_minutes(question)
-    found += slips_at_minute(question.rate, seam).map(slip => Miscount { slip, seam })
+    found += habits_over_minutes(question) + slips_at_minute(question, seam)
   }
 
-  if seam_of(question, :frame_carry) is some(seam) {
-    found += slips_at_second(question).map(slip => Miscount { slip, seam })
-  }
+  if seam_of(question, :frame_carry) is some(seam) { found += slips_at_second(question, seam) }
 
   first_step = if question.ask.looks_back { question.late } else { question.early + 1 }
   if question.ask.is_move {
@@ -61,6 +60,47 @@ pub fn possible_miscounts(question: Question) -> List<Miscount> {
   found.filter(miscount => not overlooks_given(miscount, question))
 }
 
+// Each slip is put at a seam where it could be made.
+pub spec fn can_be_made(miscount: Miscount, question: Question) -> Bool {
+  (rate, seam) = (question.rate, miscount.seam)
+  is_first_step = seam == if question.ask.looks_back { question.late } else { question.early + 1 }
+  match miscount.slip {
+    :other_ending => not question.ask.is_move and is_crossed_at(question, :end_frame, seam)
+    :counted_origin => question.ask.is_move and is_first_step
+    :wrong_way => question.ask != :length and is_first_step
+    :skipped(labels) => is_crossed_at(question, :rollover, seam)
+      and labels <= 4
+      and labels != label_of(rate, seam).frames
+    :kept_skipping(habit) =>
+      is_crossed_at(question, :rollover, seam) and is_first_skip(habit, question, seam)
+    :lost_carry(column) => wraps_at(question, column, seam)
+    :wrong_base(column, base) => wraps_at(question, column, seam)
+      and base != column.base(rate)
+      and (base == 100 or (column == :frames and 23 <= base <= 61))
+  }
+}
+
+spec fn wraps_at(question: Question, column: Column, seam: Int) -> Bool {
+  is_crossed_at(question, if column == :frames { :frame_carry } else { :rollover }, seam)
+    and (column != :minutes or label_of(question.rate, seam).minutes == 0)
+}
+
+// A habit that spares the nearest minute skips at the one beyond it.
+spec fn is_first_skip(habit: Habit, question: Question, seam: Int) -> Bool {
+  length = per_minute(question.rate)
+  minute = seam / length
+  nearest = if question.ask.looks_back {
+    question.late / length
+  } else {
+    question.early / length + 1
+  }
+
+  not question.rate.is_drop_frame()
+    and seam % length == 0
+    and habit.skips_at(minute)
+    and (minute == nearest or ((minute - nearest).abs() == 1 and not habit.skips_at(nearest)))
+}
+
 // Nobody skips a label that the question itself shows.
 fn overlooks_given(miscount: Miscount, question: Question) -> Bool {
   miscount.overlooks(question.rate, question.origin())
@@ -69,6 +109,8 @@ fn overlooks_given(miscount: Miscount, question: Question) -> Bool {
 
 // Only a slow rate is mistaken for drop-frame. Over a single minute, a habit is just one skip.
 fn habits_over_minutes(question: Question) -> List<Miscount> {
+  claim every miscount in result { can_be_made(miscount, question) }
+
   rate = question.rate
   (first, last) = (question.early / per_minute(rate) + 1, question.late / per_minute(rate))
   if rate.is_drop_frame() or not rate.runs_slow or last <= first { return [] }
@@ -79,7 +121,11 @@ fn habits_over_minutes(question: Question) -> List<Miscount> {
   })
 }
 
-fn slips_at_minute(rate: Rate, seam: Int) -> List<Slip> {
+fn slips_at_minute(question: Question, seam: Int) -> List<Miscount> {
+  proved require is_crossed_at(question, :rollover, seam)
+  claim every miscount in result { can_be_made(miscount, question) }
+
+  rate = question.rate
   after = label_of(rate, seam)
   skips: List<Field> = if rate.is_drop_frame() {
     [0, 2, 4]
@@ -92,16 +138,20 @@ fn slips_at_minute(rate: Rate, seam: Int) -> List<Slip> {
   var slips = skips.filter(labels => labels != after.frames).map(labels => Slip.skipped(labels))
   slips += [:lost_carry(:seconds), :wrong_base(:seconds, 100)]
   if after.minutes == 0 { slips += [:lost_carry(:minutes), :wrong_base(:minutes, 100)] }
-  slips
+  slips.map(slip => Miscount { slip, seam })
 }
 
 // Nobody takes a second to have 25 frames if the question shows a frame numbered :28.
-fn slips_at_second(question: Question) -> List<Slip> {
+fn slips_at_second(question: Question, seam: Int) -> List<Miscount> {
+  proved require is_crossed_at(question, :frame_carry, seam)
+  claim every miscount in result { can_be_made(miscount, question) }
+
   right = question.rate.per_second
   shown = label_of(question.rate, question.origin()).frames
   bases =
     [right + 1, 100, 30, 25, 24, 60, 50, right - 1].filter(base => base != right and base > shown)
-  [Slip.lost_carry(:frames)] + bases.map(base => Slip.wrong_base(:frames, base))
+  slips = [Slip.lost_carry(:frames)] + bases.map(base => Slip.wrong_base(:frames, base))
+  slips.map(slip => Miscount { slip, seam })
 }
 
 // The answer that this miscount leads to, or none if that would lie outside the day.

@@ -21,6 +21,16 @@ pub fn strip_of(turn: Turn) -> Strip {
 // The seam that the filmstrip opens at. After a right answer, it's the one that was being tested.
 pub fn opening_seam(turn: Turn) -> Int {
   claim turn.question.rate.has_frame(result)
+  claim turn.question.early <= result <= turn.question.late + 1
+  claim if turn.stray() is some(stray) and turn.question.rate.has_frame(stray.seam) {
+    result == stray.seam
+  }
+
+  claim if turn.is_right()
+      and turn.plan.topic() is some(topic)
+      and seam_of(turn.question, topic) is some(tested) {
+    result == tested or tested == turn.question.rate.per_day()
+  }
 
   seam = turn.stray()?.seam else tested_seam(turn) else turn.question.target()
 
