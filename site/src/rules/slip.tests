@@ -1,0 +1,129 @@
+// Models of someone who slips, which share no arithmetic with slip.stet. Each answers generated
+// questions, and the diagnosis has to say what it did and where.
+import random
+import ./compose { Level, question_about }
+import ./diagnosis { diagnose }
+import ./drill { Turn }
+import ./strip { opening_seam, strip_of }
+
+fn sample(boundary: Boundary, level: Level, seed: u32) -> Question {
+  var rng = random.new(seed)
+  question_about(boundary, level, edit rng)
+}
+
+// `place` has a label's hours, minutes, seconds and frames.
+fn place_of(rate: Rate, count: Int) -> List<Int> {
+  label = label_of(rate, count)
+  [label.hours, label.minutes, label.seconds, label.frames]
+}
+
+fn label_at(place: [Int]) -> Label {
+  Label { hours: place[0], minutes: place[1], seconds: place[2], frames: place[3] }
+}
+
+// Adds, or with a `sign` of -1 subtracts, from the right. The carry out of column `lost` is
+// forgotten.
+fn in_columns(from: [Int], sign: Int, amount: [Int], bases: [Int], lost: Int? = none) -> List<Int> {
+  var place = List.filled(4, 0), carry = 0
+  for column in reverse 0..4 {
+    total = from[column] + sign * amount[column] + carry
+    place[column] = total.floor_mod(bases[column])
+    carry = if lost == column { 0 } else { total.floor_div(bases[column]) }
+  }
+
+  place
+}
+
+// This person counts from label to label, and is wrong about which are skipped.
+data Belief { skips: Int, spares_tenths: Bool }
+
+fn Belief.leaves_out(self, place: [Int]) -> Bool {
+  place[2] == 0 and place[3] < @skips and not (@spares_tenths and place[1] % 10 == 0)
+}
+
+fn Belief.step(self, rate: Rate, from: [Int], sign: Int) -> List<Int> {
+  next = in_columns(from, sign, [0, 0, 0, 1], [24, 60, 60, rate.per_second])
+  if @leaves_out(next) { @step(rate, next, sign) } else { next }
+}
+
+fn wrong_beliefs(rate: Rate) -> List<Belief> {
+  beliefs: List<(Int, Bool)> = match rate {
+    :drop_29_97 => [(0, true), (4, true), (2, false)]
+    :drop_59_94 => [(0, true), (2, true), (4, false)]
+    :fps_29_97 | :fps_23_976 => [(2, true), (2, false)]
+    else => []
+  }
+
+  beliefs.map(((skips, spares_tenths)) => Belief { skips, spares_tenths })
+}
+
+type Minute = Boundary where it is :skipped_labels | :tenth_minute | :rollover
+
+test "someone who's wrong about skips is shown their own count, from the minute where it strayed" (
+  seed: u32,
+  boundary: Minute,
+  level: Level,
+) {
+  question = sample(boundary, level, seed)
+  if question.ask == :length { return }
+  (rate, sign) = (question.rate, if question.ask.looks_back { -1 } else { 1 })
+  for belief in wrong_beliefs(rate) {
+    var counted = [place_of(rate, question.origin())].list()
+    if belief.leaves_out(counted[0]) { continue }
+    for step in 0..question.late - question.early {
+      counted.push(belief.step(rate, counted[step], sign))
+    }
+
+    frames = List.filled_by(counted.size, step => question.origin() + sign * step)
+    astray = frames.find_where(
+      frame => counted[(frame - question.origin()).abs()] != place_of(rate, frame)
+    ) else continue
+
+    turn = Turn {
+      plan: :easier,
+      question,
+      reply: :answered(:timecode(label_at(counted[counted.size - 1]))),
+    }
+
+    strip = strip_of(turn)
+    expect turn.stray()?.boundary == boundary
+    expect opening_seam(turn) == start_of_minute_near(rate, frames[astray])
+    for step, frame in frames {
+      expect strip.reading(frame) == :label(label_at(counted[step]))
+    }
+  }
+}
+
+// Counting back, someone goes wrong on one side of a minute's start or the other.
+fn start_of_minute_near(rate: Rate, frame: Int) -> Int {
+  var start = frame + 1
+  while place_of(rate, start)[1] == place_of(rate, start - 1)[1] { start -= 1 }
+  start
+}
+
+test "someone who's wrong about skips has their length explained" (
+  seed: u32,
+  boundary: Minute,
+  level: Level,
+) {
+  question = Question { ..sample(boundary, level, seed), ask: :length }
+  rate = question.rate
+  for belief in wrong_beliefs(rate) {
+    var place = place_of(rate, question.early), steps = 0, astray: Int? = none
+    end = place_of(rate, question.late)
+    if belief.leaves_out(place) or belief.leaves_out(end) { continue }
+    while place != end {
+      place = belief.step(rate, place, 1)
+      steps += 1
+      if astray is none and place != place_of(rate, question.early + steps) {
+        astray = question.early + steps
+      }
+    }
+
+    seam = astray else continue
+    length = steps + (if question.ending == :included { 1 } else { 0 })
+    stray = diagnose(question, none, figure_of(rate, question.unit, length))
+    expect stray.slip is some(:skipped(_) | :kept_skipping(_))
+    expect stray.boundary == boundary and stray.seam == seam
+  }
+}
