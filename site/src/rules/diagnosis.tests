@@ -111,6 +111,27 @@ test "slips in the seconds and minutes columns are found" {
   expect found(length, label("00:00:45:00")) == (:rollover, :wrong_base(:seconds, 100))
 }
 
+test "a slip at the hour is found there, though other minutes come between it and the answer" {
+  question = between(:fps_29_97, :move_earlier, "04:58:10:21", "05:00:51:06", unit: :timecode)
+  (typed, slip) = each(
+    ("05:58:10:21", Slip.lost_carry(:minutes)),
+    ("04:98:10:21", Slip.wrong_base(:minutes, 100)),
+  )
+  expect diagnose(question, none, label(typed))
+    == Stray { boundary: :rollover, seam: frame(:fps_29_97, "05:00:00:00"), slip }
+}
+
+test "a lost carry is found in drop-frame, where minutes and hours are short" {
+  later = between(:drop_59_94, :move_later, "09:59:59;58", "10:00:00;01")
+  expect found(later, label("09:59:00;01")) == (:rollover, :lost_carry(:seconds))
+  expect found(later, label("09:00:00;01")) == (:rollover, :lost_carry(:minutes))
+  expect found(Question { ..later, ask: :move_earlier }, label("10:59:59;58"))
+    == (:rollover, :lost_carry(:minutes))
+  length =
+    between(:drop_29_97, :length, "00:09:58;10", "00:10:01;20", ending: :excluded, unit: :timecode)
+  expect found(length, label("00:01:03;10")) == (:rollover, :lost_carry(:seconds))
+}
+
 test "a move that's one short or backward is found" {
   later = between(:fps_25, :move_later, "00:00:10:10", "00:00:10:15")
   expect found(later, label("00:00:10:14")) == (:end_frame, :counted_origin)

@@ -7,7 +7,7 @@ import ./habit { Habit, per_minute, skipped_by_habit }
 import ./notation { Figure }
 import ./question { Question, figure_of }
 import ./rate { Rate }
-import ./timecode { Field, Label, label_of }
+import ./timecode { Field, Label, label_of, plain_count, plain_label }
 
 pub type Column = frames | seconds | minutes
 
@@ -49,6 +49,7 @@ pub fn possible_miscounts(question: Question) -> List<Miscount> {
     found += habits_over_minutes(question) + slips_at_minute(question, seam)
   }
 
+  found += slips_at_hour(question)
   if seam_of(question, :frame_carry) is some(seam) { found += slips_at_second(question, seam) }
 
   first_step = if question.ask.looks_back { question.late } else { question.early + 1 }
@@ -137,8 +138,16 @@ fn slips_at_minute(question: Question, seam: Int) -> List<Miscount> {
 
   var slips = skips.filter(labels => labels != after.frames).map(labels => Slip.skipped(labels))
   slips += [:lost_carry(:seconds), :wrong_base(:seconds, 100)]
-  if after.minutes == 0 { slips += [:lost_carry(:minutes), :wrong_base(:minutes, 100)] }
   slips.map(slip => Miscount { slip, seam })
+}
+
+// A question crosses at most one hour, which needn't be the minute that's nearest its answer.
+fn slips_at_hour(question: Question) -> List<Miscount> {
+  claim every miscount in result { can_be_made(miscount, question) }
+
+  seam = question.late - question.late % question.rate.per_hour()
+  if seam <= question.early { return [] }
+  [Slip.lost_carry(:minutes), :wrong_base(:minutes, 100)].map(slip => Miscount { slip, seam })
 }
 
 // Nobody takes a second to have 25 frames if the question shows a frame numbered :28.
@@ -164,6 +173,12 @@ pub fn Miscount.answer(self, question: Question) -> Figure? {
   }
 
   if not question.rate.has_frame(count) { return none }
+
+  // A length that's gone wrong can pass a minute, and nobody skips labels as they write it down.
+  if question.ask == :length and question.unit == :timecode {
+    return :timecode(plain_label(question.rate, count))
+  }
+
   figure_of(question.rate, question.answer_unit(), count)
 }
 
@@ -225,6 +240,10 @@ pub fn Miscount.label_for(self, question: Question, frame: Int) -> Label? {
   (from, to) = @overlooked(rate)
   looks_back = question.ask.looks_back
   steps_past = if looks_back { to - 1 - frame } else { frame - from }
+  if steps_past >= 0 and @slip is :lost_carry(_) {
+    return @label_after_lost_carry(question, steps_past)
+  }
+
   if 0 <= steps_past < extra {
     index = if looks_back { extra - 1 - steps_past } else { steps_past }
     if @imagined_label(rate, index) is some(label) { return label }
@@ -234,7 +253,22 @@ pub fn Miscount.label_for(self, question: Question, frame: Int) -> Label? {
   if rate.has_frame(named) { label_of(rate, named) } else { none }
 }
 
-// One of the extra labels, in order. The slips that give none go over real labels a second time.
+// The person goes round the same second, minute or hour again. They haven't seen it end, so they
+// skip nothing.
+fn Miscount.label_after_lost_carry(self, question: Question, steps_past: Int) -> Label {
+  rate = question.rate
+  moved = steps_past + 1 - @extra_labels(rate)
+  plain_label(
+    rate,
+    if question.ask.looks_back {
+      plain_count(rate, @seam) - moved
+    } else {
+      plain_count(rate, @seam - 1) + moved
+    },
+  )
+}
+
+// One of the extra labels, in order, or none if the person goes over a real label a second time.
 fn Miscount.imagined_label(self, rate: Rate, index: Int) -> Label? {
   before = label_of(rate, @seam - 1)
   (seconds, frames) = (index / rate.per_second, index % rate.per_second)

@@ -2,7 +2,7 @@
 // questions, and the diagnosis has to say what it did and where.
 import random
 import ./compose { Level, question_about }
-import ./diagnosis { diagnose }
+import ./diagnosis { Stray, diagnose }
 import ./drill { Turn }
 import ./strip { opening_seam, strip_of }
 
@@ -125,5 +125,110 @@ test "someone who's wrong about skips has their length explained" (
     stray = diagnose(question, none, figure_of(rate, question.unit, length))
     expect stray.slip is some(:skipped(_) | :kept_skipping(_))
     expect stray.boundary == boundary and stray.seam == seam
+  }
+}
+
+fn slips_in(column: Column, rate: Rate) -> List<Slip> {
+  bases: List<Int> = if column == :frames {
+    [100, 24, 25, 30, 50, 60, rate.per_second - 1, rate.per_second + 1]
+  } else {
+    [100]
+  }
+
+  [Slip.lost_carry(column)] + bases.map(base => Slip.wrong_base(column, base))
+}
+
+fn blamed_for(column: Column) -> Boundary {
+  if column == :frames { :frame_carry } else { :rollover }
+}
+
+// This person does the sum in columns. It's none if the figures would show them their slip.
+fn sum_with(slip: Slip?, question: Question) -> List<Int>? {
+  (rate, steps) = (question.rate, question.late - question.early)
+  var bases: List<Int> = [24, 60, 60, rate.per_second], lost: Int? = none
+  if slip is some(:wrong_base(column, base)) { bases[3 - Int(column)] = base }
+  if slip is some(:lost_carry(column)) { lost = 3 - Int(column) }
+  (from, sign, amount) = if question.ask == :length {
+    (place_of(rate, question.late), -1, place_of(rate, question.early))
+  } else {
+    (
+      place_of(rate, question.origin()),
+      if question.ask.looks_back { -1 } else { 1 },
+      place_of(rate, steps),
+    )
+  }
+
+  if from[3] >= bases[3] or amount[3] >= bases[3] { return none }
+  in_columns(from, sign, amount, bases, lost)
+}
+
+// Where the column wraps round, nearest the answer. It's none if the question has no such place.
+fn carry_seam(question: Question, column: Column) -> Int? {
+  seams = List
+    .filled_by(question.late - question.early, step => question.early + 1 + step)
+    .filter(seam => place_of(question.rate, seam)[3 - Int(column)..].all(field => field == 0))
+  if question.ask.looks_back { seams.first() } else { seams.last() }
+}
+
+// Whether the diagnosis may name a likelier slip that gives the same answer, which is `error`
+// frames out.
+fn is_tie(named: Slip?, made: Slip, question: Question, written: [Int], error: Int?) -> Bool {
+  match named {
+    some(:other_ending) => error is some(1 | -1)
+    some(:kept_skipping(_)) => made == :wrong_base(:frames, 24) and question.rate == :fps_29_97
+    some(:wrong_base(:frames, _)) =>
+      made is :wrong_base(:frames, _) and written[3] >= question.rate.per_second
+    else => false
+  }
+}
+
+// Where labels are skipped, a sum in columns needs a second step, which this model doesn't take.
+type Plain = Boundary where it != :skipped_labels
+
+test "a slip in any column of a sum is named, at that column's carry" (
+  seed: u32,
+  boundary: Plain,
+  level: Level,
+) {
+  question = sample(boundary, level, seed)
+  if question.ask == :length { return }
+  right = place_of(question.rate, question.target())
+  expect sum_with(none, question) == right
+  for column in Column.all {
+    seam = carry_seam(question, column) else continue
+    for slip in slips_in(column, question.rate) {
+      written = sum_with(slip, question) else continue
+      if written == right { continue }
+      answer = Figure.timecode(label_at(written))
+      stray = diagnose(question, none, answer)
+      error = question.count_in(answer).map(count => count - question.target())
+      expect stray == Stray { boundary: blamed_for(column), seam, slip }
+        or is_tie(stray.slip, slip, question, written, error)
+    }
+  }
+}
+
+test "a slip in any column of a length is put at that column's borrow" (
+  seed: u32,
+  boundary: Plain,
+) {
+  question = Question { ..sample(boundary, :long, seed), ask: :length, ending: :excluded }
+  right = place_of(question.rate, question.distance())
+  expect sum_with(none, question) == right
+  for column in Column.all {
+    seam = carry_seam(question, column) else continue
+    for slip in slips_in(column, question.rate) {
+      written = sum_with(slip, question) else continue
+      if written == right { continue }
+      answer = Figure.timecode(label_at(written))
+      stray = diagnose(question, none, answer)
+      error = question.count_in(answer).map(count => count - question.distance())
+
+      // A column that's left too high, as in 00:00:03:87, is blamed without naming the slip.
+      is_too_high = written[3] >= question.rate.per_second or written[2] >= 60
+      named: Slip? = if is_too_high { none } else { slip }
+      expect stray == Stray { boundary: blamed_for(column), seam, slip: named }
+        or is_tie(stray.slip, slip, question, written, error)
+    }
   }
 }

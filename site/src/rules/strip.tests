@@ -14,6 +14,16 @@ fn readings(question: Question, answer: Figure) -> List<Reading?> {
   List.filled_by(question.late - question.early + 1, step => strip.reading(question.early + step))
 }
 
+// The strip shows a length in plain columns, so 00:01:03;24 has to appear as 1m 3s 24f.
+fn frames_typed(question: Question, length: Figure) -> Int {
+  match length {
+    :frames(count) => count
+    :timecode(typed) => ((typed.hours * 60 + typed.minutes) * 60 + typed.seconds)
+        * question.rate.per_second
+      + typed.frames
+  }
+}
+
 test "a clip's frames are counted up to its length, from whichever end is known" {
   clip = between(:fps_25, :end, "00:00:00:10", "00:00:00:12")
   frames = [9, 10, 11, 12, 13]
@@ -77,7 +87,7 @@ test "the person's count is right until the slip, and ends on what they typed" (
       // A clip can end on frames that the person didn't count.
       var last = last_counted(question)
       while strip.reading(last) == :not_counted { last -= 1 }
-      expect strip.reading(last) == :tally(question.count_in(answer) else -1)
+      expect strip.reading(last) == :tally(frames_typed(question, answer))
     } else {
       expect strip.reading(question.target()) is some(:label(last)) and answer == :timecode(last)
     }

@@ -34,7 +34,20 @@ pub fn label_of(rate: Rate, count: Int) -> Label {
   claim result.exists(rate)
   claim count_of(rate, result) == count
 
-  place = count + skipped_before(rate, count)
+  plain_label(rate, plain_count(rate, count))
+}
+
+// What this frame's count would be if the labels that are skipped had frames too.
+pub fn plain_count(rate: Rate, count: Int) -> Int {
+  require rate.has_frame(count)
+
+  count + skipped_before(rate, count)
+}
+
+// Writes a number of frames in columns, with no thought for skipped labels or for midnight.
+pub fn plain_label(rate: Rate, place: Int) -> Label {
+  require 0 <= place < 100 * 3600 * rate.per_second
+
   seconds = place / rate.per_second
   Label {
     hours: seconds / 3600,
