@@ -55,3 +55,8 @@ pub proof fn numbers_count_believed_frames(habit: Habit, rate: Rate, frame: Int)
   claim habit.number_of(rate, frame + 1) - habit.number_of(rate, frame)
     == if habit.overlooks(rate, frame) { 0 } else { 1 }
 }
+
+pub proof fn believed_frames_number_back(habit: Habit, rate: Rate, frame: Int) {
+  require rate.has_frame(frame) and not habit.overlooks(rate, frame)
+  claim habit.frame_numbered(rate, habit.number_of(rate, frame)) == frame
+}

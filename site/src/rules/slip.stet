@@ -39,6 +39,7 @@ pub data Miscount { slip: Slip, seam: Int }
 // The slips that could be made in a question, with the likelier ones first.
 pub fn possible_miscounts(question: Question) -> List<Miscount> {
   claim every miscount in result { can_be_made(miscount, question) }
+  claim every miscount in result { not miscount.overlooks(question.rate, question.origin()) }
 
   var found = List<Miscount>()
   if seam_of(question, :end_frame) is some(seam) {
