@@ -24,6 +24,14 @@ pub fn seam_of(question: Question, boundary: Boundary) -> Int? {
   }
 
   claim if result is some(seam) { is_crossed_at(question, boundary, seam) }
+  claim if result is some(seam) and boundary != :end_frame {
+    every other in question.early + 1..=question.late {
+      if is_at(question.rate, other, boundary) {
+        (other - question.target()).abs() >= (seam - question.target()).abs()
+      }
+    }
+  }
+
   claim if boundary == :end_frame { (result is none) == question.ask.is_move }
   claim if result is none {
     every seam in question.early + 1..=question.late { not is_at(question.rate, seam, boundary) }
@@ -63,6 +71,12 @@ pub spec fn is_crossed_at(question: Question, boundary: Boundary, seam: Int) -> 
     :tenth_minute => ends_minute and rate.is_drop_frame() and after.frames == 0
     else => ends_minute
   }
+}
+
+pub proof fn crosses_one_drop_frame_minute(question: Question, one: Int, other: Int) {
+  require question.rate.is_drop_frame()
+  require is_crossed_at(question, :rollover, one) and is_crossed_at(question, :rollover, other)
+  claim one == other
 }
 
 // Whether the labels do at this seam what the boundary's name says. No labels mark an end frame.

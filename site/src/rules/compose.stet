@@ -35,6 +35,7 @@ spec fn playing_ms(question: Question) -> Int {
 }
 
 pub fn question_about(boundary: Boundary, level: Level, edit rng: Rng) -> Question {
+  claim never panics
   claim seam_of(result, boundary) is not none
   claim has_level(result, level)
 
@@ -65,6 +66,7 @@ pub fn question_about(boundary: Boundary, level: Level, edit rng: Rng) -> Questi
 
 // A small move inside one second.
 pub fn easy_question(edit rng: Rng) -> Question {
+  claim never panics
   claim every boundary: Boundary { seam_of(result, boundary) is none }
   claim has_level(result, :short)
 

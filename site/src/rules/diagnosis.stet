@@ -14,6 +14,8 @@ pub fn Stray.miscount(self) -> Miscount? { Miscount { slip: try @slip, seam: @se
 // `topic` is the boundary that the question was made to test, which takes the blame if the answer
 // points to no other. Someone who asked to be shown has no answer.
 pub fn diagnose(question: Question, topic: Boundary?, answer: Figure?) -> Stray {
+  claim never panics
+
   // A slip is only named if making it gives exactly the answer that was typed.
   claim if result.miscount() is some(miscount) {
     answer is not none and miscount.answer(question) == answer

@@ -23,6 +23,7 @@ pub fn Turn.is_right(self) -> Bool { @answer() is some(figure) and @question.is_
 
 // Where the answer strayed, or none if it's right or hasn't been given.
 pub fn Turn.stray(self) -> Stray? {
+  claim never panics
   claim (result is none) == (@reply == :waiting or @is_right())
 
   if @reply == :waiting or @is_right() { return none }

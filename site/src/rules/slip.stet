@@ -2,7 +2,7 @@
 //
 // Most slips amount to believing in too many labels at one seam, or too few. Someone who counts on
 // to :29 at 25 fps believes in five extra labels, so past that seam they're always five frames out.
-import ./boundary { Boundary, is_crossed_at, seam_of }
+import ./boundary { Boundary, crosses_one_drop_frame_minute, is_crossed_at, seam_of }
 import ./habit { Habit, per_minute, skipped_by_habit }
 import ./notation { Figure }
 import ./question { Question, figure_of }
@@ -41,12 +41,22 @@ pub fn possible_miscounts(question: Question) -> List<Miscount> {
   claim every miscount in result { can_be_made(miscount, question) }
   claim every miscount in result { not miscount.overlooks(question.rate, question.origin()) }
 
+  // The end frame comes first, and a skip that's ignored comes next.
+  claim if not question.ask.is_move { result.first()?.slip == :other_ending }
+  claim if seam_of(question, :skipped_labels) is some(seam) {
+    result.get(if question.ask.is_move { 0 } else { 1 }) == Miscount { slip: :skipped(0), seam }
+  }
+
   var found = List<Miscount>()
   if seam_of(question, :end_frame) is some(seam) {
     found.push(Miscount { slip: :other_ending, seam })
   }
 
   if seam_of(question, :rollover) is some(seam) {
+    proof if seam_of(question, :skipped_labels) is some(skip) {
+      crosses_one_drop_frame_minute(question, seam, skip)
+    }
+
     found += habits_over_minutes(question) + slips_at_minute(question, seam)
   }
 
@@ -59,6 +69,11 @@ pub fn possible_miscounts(question: Question) -> List<Miscount> {
   }
 
   if question.ask != :length { found.push(Miscount { slip: :wrong_way, seam: first_step }) }
+  prove if seam_of(question, :skipped_labels) is some(seam) {
+    found.get(if question.ask.is_move { 0 } else { 1 }) == Miscount { slip: :skipped(0), seam }
+      and not overlooks_given(Miscount { slip: :skipped(0), seam }, question)
+  }
+
   found.filter(miscount => not overlooks_given(miscount, question))
 }
 
@@ -111,6 +126,7 @@ fn overlooks_given(miscount: Miscount, question: Question) -> Bool {
 
 // Only a slow rate is mistaken for drop-frame. Over a single minute, a habit is just one skip.
 fn habits_over_minutes(question: Question) -> List<Miscount> {
+  claim if question.rate.is_drop_frame() { result.is_empty() }
   claim every miscount in result { can_be_made(miscount, question) }
 
   rate = question.rate
@@ -126,6 +142,9 @@ fn habits_over_minutes(question: Question) -> List<Miscount> {
 fn slips_at_minute(question: Question, seam: Int) -> List<Miscount> {
   proved require is_crossed_at(question, :rollover, seam)
   claim every miscount in result { can_be_made(miscount, question) }
+  claim if is_crossed_at(question, :skipped_labels, seam) {
+    result.first() == Miscount { slip: :skipped(0), seam }
+  }
 
   rate = question.rate
   after = label_of(rate, seam)

@@ -9,6 +9,8 @@ import ./timecode { Label, label_of }
 pub data Strip { question: Question, miscount: Miscount?, named: Int? }
 
 pub fn strip_of(turn: Turn) -> Strip {
+  claim never panics
+
   question = copy turn.question
   named = match turn.answer() {
     some(answer) if question.ask != :length and not turn.is_right() => question.count_in(answer)
@@ -20,6 +22,7 @@ pub fn strip_of(turn: Turn) -> Strip {
 
 // The seam that the filmstrip opens at. After a right answer, it's the one that was being tested.
 pub fn opening_seam(turn: Turn) -> Int {
+  claim never panics
   claim turn.question.rate.has_frame(result)
   claim turn.question.early <= result <= turn.question.late + 1
   claim if turn.stray() is some(stray) and turn.question.rate.has_frame(stray.seam) {

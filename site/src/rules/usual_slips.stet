@@ -1,0 +1,72 @@
+// Proofs that the brief's three kinds of trouble are always found. Each says what the person did in
+// their own terms, and doesn't go by the list of slips or by how their answers are worked out.
+import ./boundary { Boundary, is_crossed_at, seam_of }
+import ./diagnosis { diagnose }
+import ./question { Question }
+import ./slip { Miscount }
+import ./timecode { Label, plain_count, plain_label }
+
+// `twin` has the same figures, and says the opposite about its end frame.
+pub proof fn finds_the_other_ending(question: Question, twin: Question, topic: Boundary?) {
+  spec stray = diagnose(question, topic, twin.right_answer())
+
+  require question.ask is :length | :end | :start and twin.ending != question.ending
+  require twin.ask == question.ask and twin.rate == question.rate and twin.unit == question.unit
+  require twin.givens() == question.givens()
+
+  claim stray.slip == :other_ending and stray.boundary == :end_frame
+}
+
+// The person counts to a label across a drop-frame minute as if nothing were skipped.
+pub proof fn finds_ignored_skips(question: Question, topic: Boundary?, seam: Int) {
+  spec stray = diagnose(question, topic, :timecode(without_skipping(question)))
+
+  require question.ask != :length and seam_of(question, :skipped_labels) == seam
+
+  claim stray.slip == :skipped(0) and stray.boundary == :skipped_labels and stray.seam == seam
+
+  only_this_skip_is_crossed(question, seam, question.origin())
+  ignoring_it_gives_the_answer(question, seam)
+  prove Miscount { slip: :other_ending, seam: seam_of(question, :end_frame) else 0 }.answer(
+    question
+  ) != :timecode(without_skipping(question))
+}
+
+spec fn without_skipping(question: Question) -> Label {
+  start = plain_count(question.rate, question.origin())
+  plain_label(question.rate, start + question.target() - question.origin())
+}
+
+proof fn ignoring_it_gives_the_answer(question: Question, seam: Int) {
+  spec rate = question.rate
+
+  require is_crossed_at(question, :skipped_labels, seam)
+
+  claim Miscount { slip: :skipped(0), seam }.label_for(question, question.target())
+    == without_skipping(question)
+
+  only_this_skip_is_crossed(question, seam, question.origin())
+  moved = if question.ask.looks_back {
+    question.target() + rate.skipped
+  } else {
+    question.target() - rate.skipped
+  }
+
+  only_this_skip_is_crossed(question, seam, moved)
+}
+
+proof fn only_this_skip_is_crossed(question: Question, seam: Int, frame: Int) {
+  spec rate = question.rate
+
+  require is_crossed_at(question, :skipped_labels, seam)
+    and question.early - 4 <= frame <= question.late + 4
+
+  claim plain_count(rate, frame) - frame
+    == plain_count(rate, seam) - seam - (if frame < seam { rate.skipped } else { 0 })
+}
+
+// The answer has more frames than a second does, whatever else is wrong with it.
+pub proof fn finds_uncarried_frames(question: Question, topic: Boundary?, typed: Label) {
+  require typed.frames >= question.rate.per_second and seam_of(question, :frame_carry) is not none
+  claim diagnose(question, topic, :timecode(typed)).boundary == :frame_carry
+}
