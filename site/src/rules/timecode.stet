@@ -95,6 +95,29 @@ fn skipped_before(rate: Rate, count: Int) -> Int {
   (9 * blocks + max(rest - rate.skipped, 0) / per_short_minute) * rate.skipped
 }
 
+pub proof fn the_standard_labels_exist(rate: Rate, label: Label) {
+  claim label.exists(rate) == is_standard(rate, label)
+}
+
+// The labels that the standard gives each rate. This is written out, so that it checks the table of
+// rates.
+spec fn is_standard(rate: Rate, label: Label) -> Bool {
+  is_short = label.seconds == 0 and label.minutes is not 0 | 10 | 20 | 30 | 40 | 50
+  (first, last) = match rate {
+    :fps_23_976 | :fps_24 => (0, 23)
+    :fps_25 => (0, 24)
+    :fps_29_97 => (0, 29)
+    :drop_29_97 => (if is_short { 2 } else { 0 }, 29)
+    :fps_50 => (0, 49)
+    :drop_59_94 => (if is_short { 4 } else { 0 }, 59)
+  }
+
+  label.hours <= 23
+    and label.minutes <= 59
+    and label.seconds <= 59
+    and first <= label.frames <= last
+}
+
 pub proof fn every_label_converts_back(rate: Rate, label: Label) {
   require label.exists(rate)
   claim label_of(rate, count_of(rate, label)) == label
