@@ -35,3 +35,15 @@ test "no run of clicks, typing and reloads makes the page panic" {
   set_time_limit(120s)
   open_tab("/").run_random_steps(150)
 }
+
+test "the questions aren't the same each time" {
+  var slates = Set<Text>()
+  for browser in ["first", "second", "third"] {
+    tab = open_tab("/", browser: browser)
+    tab.click("Show me")
+    tab.click("Next question")
+    slates.add(text_of(tab, ".slate dd"))
+  }
+
+  expect slates.size > 1
+}

@@ -45,3 +45,20 @@ test "the level rises with the streak, and a slip starts it again" {
   expect coach.level_for(:rollover, edit rng) == :short
   expect coach.skill(:rollover) == Skill { streak: 0, right: 3, slips: 1 }
 }
+
+test "a boundary is only solid after its third right answer" {
+  var coach = Coach()
+  for standing in [Standing.untried, :building, :building, :solid] {
+    expect coach.standing(:rollover) == standing
+    coach.note_right(:rollover)
+  }
+}
+
+test "once every boundary is solid, any may be checked next, and mostly in a long sum" {
+  var coach = Coach(), rng = random.new(1)
+  _ = get_right(edit coach, 15)
+  plans = get_right(edit coach, 100)
+  expect Boundary.all.all(boundary => plans.has(:check(boundary)))
+  levels = List.filled_by(300, _ => coach.level_for(:rollover, edit rng))
+  expect levels.count(level => level == :long) > 150 and levels.has(:medium)
+}

@@ -103,3 +103,15 @@ test "the shortest question at a level is longer than any at the one before, wha
   expect after.all(question => question.distance() > longest)
   expect after.all(question => running_ms(question) > slowest)
 }
+
+test "the first question about the end frame has no carry, and the later ones do" {
+  level = each(Level.all)
+  for question in sample(:end_frame, level) {
+    expect (seam_of(question, :frame_carry) is none) == (level == :short)
+  }
+}
+
+test "a long rollover can span several minutes" {
+  expect sample(:rollover, :long)
+    .any(question => question.distance() > 3 * 60 * question.rate.per_second)
+}

@@ -93,3 +93,8 @@ test "the person's count is right until the slip, and ends on what they typed" (
     }
   }
 }
+
+test "a wrong length isn't taken for a frame's count" {
+  clip = between(:fps_25, :length, "00:00:00:10", "00:00:00:12")
+  expect readings(clip, :frames(11)) == [none, none, none]
+}

@@ -131,3 +131,15 @@ test "a miscount with no boundary to blame opens at the answer, and marks the fr
   expect tab.count(css(".seam")) == 0 and not tab.is_visible("To the boundary")
   expect tab.count(css(".is-trouble")) == 0
 }
+
+test "an answer that no slip gives opens at the boundary that was tested, and isn't said to have strayed there" {
+  tab = open_tab("/")
+  answer(tab, "00:01:00;09")
+  expect middle(tab) == "00:00:59;29 00:01:00;02" and text_of(tab, ".seam") == "The boundary"
+}
+
+test "frames that a length missed are said to be left out" {
+  tab = open_with(between(:drop_29_97, :length, "00:09:59;29", "00:10:00;02"))
+  answer(tab, "2")
+  expect text_of(tab, ".reading") == "You 1 | You left it out | You left it out | You 2"
+}

@@ -30,6 +30,8 @@ test "the results list every question, and any can be played again" {
   expect first_row(tab)[5] == "Right"
   tab.click("Filmstrip for question 1")
   expect text_of(tab, "dialog #verdict") == "It’s 00:01:00;02, not 00:01:00;00."
+  expect text_of(tab, "dialog .slate dd")
+    == "00:00:59;29 | 29.97 fps drop-frame | included The end label is the clip’s last frame."
   expect text_of(tab, "dialog li:has(.seam) .label") == "00:01:00;02"
   tab.click("Close")
   expect tab.count(css("dialog")) == 0

@@ -31,6 +31,25 @@ test "a slip is explained with the rule at its seam" {
     == "You get that by treating the seconds as an ordinary number, which runs to 99. Seconds and minutes run from 00 to 59, and this rate never skips a label. So 00:00:59:29 is followed by 00:01:00:00."
 }
 
+test "each slip in a longer sum has its own words" {
+  question = between(:fps_29_97, :move_later, "06:58:46:20", "07:01:10:08", unit: :timecode)
+  (typed, making) = each(
+    ("07:01:10:14", "skipping 2 labels at every new minute"),
+    ("07:00:10:08", "forgetting to carry one to the minutes"),
+    ("06:01:10:08", "forgetting to carry one to the hours"),
+    ("06:61:10:08", "treating the minutes as an ordinary number, which runs to 99"),
+    ("06:56:23:02", "counting in the wrong direction"),
+  )
+
+  expect explained(question, label(typed)).starts_with("You get that by {making}.")
+}
+
+test "a move that's a step short is explained from the frame that it starts at" {
+  question = between(:fps_25, :move_earlier, "00:00:10:10", "00:00:10:15")
+  expect explained(question, label("00:00:10:11"))
+    == "You get that by counting the frame that you start from as a step. A move counts steps, so 00:00:10:15 is step 0."
+}
+
 test "the end frame is explained by its own label" {
   clip = between(:fps_25, :length, "00:00:00:10", "00:00:00:13")
   expect explained(clip, :frames(3))
@@ -47,6 +66,8 @@ test "an answer that no slip gives is measured" {
     == "That’s 1 frame too long, and none of the usual slips gives it."
   end = Question { ..clip, ask: :end }
   expect explained(end, label("00:00:00:02")).starts_with("That’s 11 frames too early,")
+  expect explained(Question { ..clip, ask: :start }, label("00:00:00:12"))
+    .starts_with("That’s 2 frames too late,")
   expect explained(end, label("25:00:00:02")) == "There’s no such timecode at 25 fps."
 }
 
