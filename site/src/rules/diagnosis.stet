@@ -2,7 +2,7 @@
 import ./boundary { Boundary, is_crossed_at, seam_of }
 import ./notation { Figure }
 import ./question { Question }
-import ./slip { Miscount, Slip, possible_miscounts }
+import ./slip { Miscount, Slip, blames_a_crossed_boundary, possible_miscounts }
 import ./timecode { Flaw }
 
 // `slip` is none if no usual slip gives the answer, and `boundary` is none if no kind of boundary
@@ -27,6 +27,12 @@ pub fn diagnose(question: Question, topic: Boundary?, answer: Figure?) -> Stray 
       == possible_miscounts(question).first_where(miscount => miscount.answer(question) == given)
   }
 
+  claim if explains(:other_ending, :end_frame, question, answer) { result.slip == :other_ending }
+  claim if explains(:skipped(0), :skipped_labels, question, answer)
+      and result.slip != :other_ending {
+    result.slip == :skipped(0) and seam_of(question, :skipped_labels) == result.seam
+  }
+
   claim if result.miscount() is some(miscount) {
     result.boundary == miscount.boundary(question.rate)
   }
@@ -43,6 +49,7 @@ pub fn diagnose(question: Question, topic: Boundary?, answer: Figure?) -> Stray 
   if answer is some(given) {
     for miscount in possible_miscounts(question) {
       if miscount.answer(question) == given {
+        proof blames_a_crossed_boundary(miscount, question)
         return Stray {
           boundary: miscount.boundary(question.rate),
           seam: miscount.seam,
@@ -55,6 +62,12 @@ pub fn diagnose(question: Question, topic: Boundary?, answer: Figure?) -> Stray 
   }
 
   at_boundary(question, topic) else Stray { boundary: none, seam: question.target(), slip: none }
+}
+
+// Whether making this slip, where the question crosses this boundary, gives the answer.
+spec fn explains(slip: Slip, boundary: Boundary, question: Question, answer: Figure?) -> Bool {
+  seam = seam_of(question, boundary) else return false
+  answer is not none and Miscount { slip, seam }.answer(question) == answer
 }
 
 // With no slip to go by, the blame goes to the boundary that an impossible label points to, or else

@@ -42,7 +42,7 @@ pub fn possible_miscounts(question: Question) -> List<Miscount> {
   claim every miscount in result { not miscount.overlooks(question.rate, question.origin()) }
 
   // The end frame comes first, and a skip that's ignored comes next.
-  claim if not question.ask.is_move { result.first()?.slip == :other_ending }
+  claim if not question.ask.is_move { result.size > 0 and result[0].slip == :other_ending }
   claim if seam_of(question, :skipped_labels) is some(seam) {
     result.get(if question.ask.is_move { 0 } else { 1 }) == Miscount { slip: :skipped(0), seam }
   }
@@ -320,5 +320,14 @@ pub fn Miscount.boundary(self, rate: Rate) -> Boundary? {
       :rollover
     }
     :wrong_way => none
+  }
+}
+
+// A move has no clip's edge to cross, though counting its origin is practiced with the end frame.
+pub proof fn blames_a_crossed_boundary(miscount: Miscount, question: Question) {
+  require can_be_made(miscount, question)
+  claim question.early <= miscount.seam <= question.late + 1
+  claim if miscount.slip != :counted_origin and miscount.boundary(question.rate) is some(boundary) {
+    is_crossed_at(question, boundary, miscount.seam)
   }
 }

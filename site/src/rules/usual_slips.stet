@@ -6,15 +6,16 @@ import ./question { Question }
 import ./slip { Miscount }
 import ./timecode { Label, plain_count, plain_label }
 
-// `twin` has the same figures, and says the opposite about its end frame.
+// The person gives what would be the right answer if the question said the opposite about its end
+// frame.
 pub proof fn finds_the_other_ending(question: Question, twin: Question, topic: Boundary?) {
   spec stray = diagnose(question, topic, twin.right_answer())
 
-  require question.ask is :length | :end | :start and twin.ending != question.ending
-  require twin.ask == question.ask and twin.rate == question.rate and twin.unit == question.unit
-  require twin.givens() == question.givens()
+  require question.ask is :length | :end | :start and is_twin(twin, question)
 
   claim stray.slip == :other_ending and stray.boundary == :end_frame
+
+  other_ending_gives_the_twin(question, twin, seam_of(question, :end_frame) else 0)
 }
 
 // The person counts to a label across a drop-frame minute as if nothing were skipped.
@@ -25,16 +26,40 @@ pub proof fn finds_ignored_skips(question: Question, topic: Boundary?, seam: Int
 
   claim stray.slip == :skipped(0) and stray.boundary == :skipped_labels and stray.seam == seam
 
-  only_this_skip_is_crossed(question, seam, question.origin())
   ignoring_it_gives_the_answer(question, seam)
-  prove Miscount { slip: :other_ending, seam: seam_of(question, :end_frame) else 0 }.answer(
-    question
-  ) != :timecode(without_skipping(question))
+  other_ending_gives_another(question, seam, stray.seam)
+}
+
+// The answer has more frames than a second does, whatever else is wrong with it.
+pub proof fn finds_uncarried_frames(question: Question, topic: Boundary?, typed: Label) {
+  require typed.frames >= question.rate.per_second and seam_of(question, :frame_carry) is not none
+  claim diagnose(question, topic, :timecode(typed)).boundary == :frame_carry
+}
+
+spec fn is_twin(twin: Question, question: Question) -> Bool {
+  (twin.ask, twin.rate, twin.unit) == (question.ask, question.rate, question.unit)
+    and twin.givens() == question.givens()
+    and twin.ending != question.ending
 }
 
 spec fn without_skipping(question: Question) -> Label {
   start = plain_count(question.rate, question.origin())
   plain_label(question.rate, start + question.target() - question.origin())
+}
+
+proof fn other_ending_gives_the_twin(question: Question, twin: Question, seam: Int) {
+  require question.ask is :length | :end | :start and is_twin(twin, question)
+  claim Miscount { slip: :other_ending, seam }.answer(question) == twin.right_answer()
+}
+
+proof fn other_ending_gives_another(question: Question, skip: Int, edge: Int) {
+  require question.ask != :length and is_crossed_at(question, :skipped_labels, skip)
+  claim Miscount { slip: :other_ending, seam: edge }.answer(question)
+    != :timecode(without_skipping(question))
+
+  only_this_skip_is_crossed(question, skip, question.origin())
+  only_this_skip_is_crossed(question, skip, question.target() - 1)
+  only_this_skip_is_crossed(question, skip, question.target() + 1)
 }
 
 proof fn ignoring_it_gives_the_answer(question: Question, seam: Int) {
@@ -63,10 +88,4 @@ proof fn only_this_skip_is_crossed(question: Question, seam: Int, frame: Int) {
 
   claim plain_count(rate, frame) - frame
     == plain_count(rate, seam) - seam - (if frame < seam { rate.skipped } else { 0 })
-}
-
-// The answer has more frames than a second does, whatever else is wrong with it.
-pub proof fn finds_uncarried_frames(question: Question, topic: Boundary?, typed: Label) {
-  require typed.frames >= question.rate.per_second and seam_of(question, :frame_carry) is not none
-  claim diagnose(question, topic, :timecode(typed)).boundary == :frame_carry
 }
