@@ -70,7 +70,6 @@ proof fn ignoring_it_gives_the_answer(question: Question, seam: Int) {
   claim Miscount { slip: :skipped(0), seam }.label_for(question, question.target())
     == without_skipping(question)
 
-  only_this_skip_is_crossed(question, seam, question.origin())
   moved = if question.ask.looks_back {
     question.target() + rate.skipped
   } else {
