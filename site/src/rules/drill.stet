@@ -19,12 +19,19 @@ pub fn Turn.answer(self) -> Figure? {
   if @reply is :answered(figure) { figure } else { none }
 }
 
-pub fn Turn.is_right(self) -> Bool { @answer() is some(figure) and @question.is_right(figure) }
+pub fn Turn.is_right(self) -> Bool {
+  claim result == (@reply is :answered(typed) and @question.is_right(typed))
+
+  @answer() is some(figure) and @question.is_right(figure)
+}
 
 // Where the answer strayed, or none if it's right or hasn't been given.
 pub fn Turn.stray(self) -> Stray? {
   claim never panics
   claim (result is none) == (@reply == :waiting or @is_right())
+  claim if @reply is :answered(typed) and result is some(stray) {
+    stray == diagnose(@question, @plan.topic(), typed)
+  }
 
   if @reply == :waiting or @is_right() { return none }
   diagnose(@question, @plan.topic(), @answer())

@@ -10,6 +10,7 @@ pub data Strip { question: Question, miscount: Miscount?, named: Int? }
 
 pub fn strip_of(turn: Turn) -> Strip {
   claim never panics
+  claim result.question == turn.question and result.miscount == turn.stray()?.miscount()
 
   question = copy turn.question
   named = match turn.answer() {
