@@ -18,6 +18,20 @@ pub fn lag_ms(rate: Rate, count: Int) -> Int {
   (played - labeled * 1000) / rate.per_second
 }
 
+// This goes by the label and the clock alone, since the claims above would hold of a `lag_ms` that
+// always said 0. Times are in 60,000ths of a second.
+pub proof fn drop_frame_keeps_pace(rate: Rate, count: Int) {
+  spec label = label_of(rate, count)
+  spec per_label = if rate == :drop_29_97 { 2000 } else { 1000 }
+  spec per_frame = if rate == :drop_29_97 { 2002 } else { 1001 }
+  spec labeled =
+    (label.hours * 3600 + label.minutes * 60 + label.seconds) * 60_000 + label.frames * per_label
+
+  require rate is :drop_29_97 | :drop_59_94 and rate.has_frame(count)
+
+  claim (count * per_frame - labeled).abs() < 9000
+}
+
 test "an hour of non-drop labels takes 3.6 seconds too long, and of drop-frame 3.6 ms too little" {
   expect lag_ms(:fps_29_97, 108_000) == 3600 and lag_ms(:fps_23_976, 86_400) == 3600
   expect lag_ms(:drop_29_97, 107_892) == -3
