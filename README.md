@@ -29,13 +29,21 @@ been tried in Chromium.
 - There are five kinds of boundary: skipped labels, frame carries, the end frame, minutes and hours,
   and drop-frame's tenth minutes.
 - A slip makes its boundary a trouble spot until three questions on it in a row are right, each longer
-  than the last. The latest trouble is practiced first, and every third question is an easier one.
+  than the last. Any wrong answer in practice starts the three again, even if it's blamed on another
+  boundary. The latest trouble is practiced first, and every third question is an easier one.
 - The page can't see how an answer was reached. It tries the usual slips, and names the first that
-  gives exactly that answer. Two can give the same one, and then taking the end frame the other way
-  is preferred.
+  gives exactly that answer. Two can give the same one, and then the end frame is preferred, then
+  minutes and hours, then frames.
+- Skipping labels at minute after minute of a non-drop sum is one slip, and opens at the first minute
+  that was skipped. Any other slip that could have been made at several places opens at the one nearest
+  the answer, which is where a sum in columns carries.
 - If no single slip fits, the page says so and doesn't claim to know where you strayed. It blames the
   boundary that an impossible label points to, or else the one that the question was testing. An easier
   question tests none, so such an answer there brings no practice.
+- These go unnamed, unless another slip happens to give the same answer: two different slips at once,
+  skipping at just some of several minutes or at 24, 25 or 50 fps, reading a non-drop length as
+  drop-frame, and a carry where none is due. A length with too high a column, such as 00:00:03:87, is
+  unnamed too, though it opens at that column's borrow.
 - No question crosses midnight. A drop-frame length is always under a minute, since a longer one can't
   be written as timecode without saying which minutes it covers.
 
@@ -45,34 +53,47 @@ These are proved for every input. The claims are in site/src/rules.
 
 | Rule | Where |
 |-|-|
-| Every label converts to a count and back unchanged, and so does every count of the day. A later label always has a higher count. | timecode.stet |
+| Each rate has just the labels that the standard gives it. Every label converts to a count and back unchanged, and so does every count of the day. A later label always has a higher count. | timecode.stet |
 | An answer is marked right exactly when it equals, in whole frames, what follows from the question's figures and its end frame. A skipped or uncarried label is never right. | question.stet |
 | No figure that a question gives is a skipped label. | question.stet |
 | A question takes one reply, which can't be changed. | drill.stet |
-| The boundary that an answer is blamed on becomes the latest trouble. While there's trouble, each new question crosses that boundary, or is an easier one that crosses none. | drill.stet, compose.stet |
-| Even after a slip every time, three questions in a row are two of practice and one easier. A right answer only clears trouble if it completes that boundary's streak. | coach.stet |
+| A slip is named exactly when one on the page's list gives the answer, and then it's the first that does. Otherwise the blame goes by the impossible label or the topic, as above. | diagnosis.stet |
+| Three slips are always found: the other end frame in a length, a start or an end; a label that was counted across a drop-frame skip as if there were none; and frames that are too high in a question with a carry, which at least get the right boundary. | usual_slips.stet |
+| The filmstrip opens at a place where the question has the boundary that's blamed. A move that's one step short opens at its first step. | diagnosis.stet, slip.stet, strip.stet |
+| If labels were miscounted, the person's count on the filmstrip is right up to that place, or up to any labels that they left out just before it. It's wrong at the next frame, unless that's an excluded end. If the answer is a position, their count ends on what they typed. | straying.stet |
+| The boundary that an answer is blamed on becomes the latest trouble. A reply only clears trouble if it's right, is on that boundary and completes its streak, and then it always does. | drill.stet |
+| Of any three questions in a row while there's trouble, two cross the latest trouble's boundary, and one is short and crosses none. | drill.stet, course.stet |
+| After a slip, the last three questions on its boundary before it clears were all right, and each was longer than the last, both in frames and in playing time. | drill.stet, compose.stet, course.stet |
+| Making a question, finding the slip and choosing where the filmstrip opens never panic. | compose.stet, diagnosis.stet, strip.stet |
 | Drop-frame labels stay within 0.15 s of the clock all day. | pace.stet |
 
-A slip is only named if making it gives the answer that was typed, which is checked on every call. The
-proofs say nothing of a call that panics, and those about slips assume that working one out doesn't.
+The proofs stop at the views. The rules about practice are proved of `Drill.reply`, `move_on` and
+`start_next_round`, and it's only tested that the buttons call those. Apart from the row about panics,
+they say nothing of a call that panics, as working out the person's count at a frame in principle could.
+
+A saved drill is checked when it's loaded, so that its questions stay inside the day and its streaks
+in range. That its history could really have happened isn't checked.
 
 These are only tested.
 
-- **Which labels exist at each rate.** The proofs take that as given. It's compared with well-known
-  counts, and with a plain walk through the labels.
 - **Writing and reading timecode, and the words of a question.** A model that shares no code with the
   page reads generated questions, steps from label to label, and has to be marked right.
 - **That each question says whether its end frame is included.** A question can't be made without an
   ending, and that model won't answer one on the page that doesn't show it.
-- **Finding the slip and its boundary,** against wrong answers that were worked out by hand.
-- **All that's drawn or saved:** where the filmstrip opens, its labels and counts, the explanations, the
-  results, the light table, reloads, two tabs and damaged saves.
+- **That the list has the other usual slips, and gives each the answer that a person would.** Two models
+  make those slips in generated questions, one by counting and one in columns, and other wrong answers
+  were worked out by hand. Nothing models a slip in columns across skipped labels.
+- **The variety of questions:** that each boundary comes up at all of its rates, with each ask and ending,
+  and the order in which boundaries are checked and earlier troubles are taken up.
+- **All that's drawn or saved:** the filmstrip on the screen, its counts for an end frame that's taken the
+  other way, the explanations, the results, the light table, reloads, two tabs and damaged saves.
 
 ## The code
 
 In site/src, rules/ has plain functions with their claims, words/ turns their results into sentences,
 views/ draws them, and session.stet saves the drill. Start with rules/timecode.stet, rules/question.stet
-and rules/slip.stet.
+and rules/slip.stet. The page doesn't use course.stet, straying.stet or usual_slips.stet, which hold
+only proofs.
 
 The page uses Stet's look, icons, tabs, dialogs and data table. Two other parts might have fitted.
 extra/zoomable pans one finished picture, whereas the filmstrip moves by whole frames through millions,
