@@ -66,6 +66,18 @@ test "a wrong answer in practice breaks the three in a row, whatever it's blamed
   expect drill.coach.skill(:skipped_labels) == Skill { streak: 0, right: 2, slips: 1 }
 }
 
+test "a wrong answer to a check breaks the three in a row too" {
+  question = between(:drop_29_97, :move_later, "00:00:59;28", "00:01:00;05")
+  typed = each("00:00:59;23", "00:00:59;03")  // One is no boundary's fault, and one is a carry's.
+
+  var coach = Coach()
+  for _ in 0..each(2, 3) { coach.note_right(:skipped_labels) }
+  var drill = Drill { current: Turn { plan: :check(:skipped_labels), question }, coach }
+  drill.reply(question, :answered(label(typed)))
+  expect drill.coach.skill(:skipped_labels).streak == 0
+  expect drill.coach.standing(:skipped_labels) == :building
+}
+
 type Step = right | wrong(Figure) | see | move_on | next_round
 
 test "whatever is done, the drill reads back as it was saved" (seed: u32, steps: List<Step>) {
