@@ -34,6 +34,31 @@ pub fn one_in_three_is_easier(take drill: Drill, replies: [Given; 3], edit rng: 
   easier == 1 and practiced == 2
 }
 
+// The page shows a streak as so many "in a row". It's never more than the questions on its boundary
+// that have been right since the last wrong one, whatever they were asked for.
+pub fn a_streak_is_in_a_row(
+  take drill: Drill,
+  boundary: Boundary,
+  replies: [Given],
+  edit rng: Rng,
+) -> Bool {
+  require drill.current.reply != :waiting and not drill.is_round_over
+  claim result
+
+  var in_a_row: Int = drill.coach.skill(boundary).streak
+  for reply in replies {
+    invariant drill.current.reply != :waiting and not drill.is_round_over
+    invariant drill.coach.skill(boundary).streak <= in_a_row
+
+    turn = play_turn(edit drill, reply, edit rng)
+    if turn.plan.topic() == boundary {
+      in_a_row = if turn.is_right() { in_a_row + 1 } else { 0 }
+    }
+  }
+
+  drill.coach.skill(boundary).streak <= in_a_row
+}
+
 // However long it takes after a slip, and whatever else is asked in between, the last three
 // questions on a trouble spot before it clears were all answered rightly, and each was longer than
 // the last.
