@@ -29,8 +29,9 @@ been tried in Chromium.
 - There are five kinds of boundary: skipped labels, frame carries, the end frame, minutes and hours,
   and drop-frame's tenth minutes.
 - A slip makes its boundary a trouble spot until three questions on it in a row are right, each longer
-  than the last. Any wrong answer in practice starts the three again, even if it's blamed on another
-  boundary. The latest trouble is practiced first, and every third question is an easier one.
+  than the last. The latest trouble is practiced first, and every third question is an easier one.
+- Any wrong answer to a question on a boundary starts its three again, even if it's blamed on another
+  boundary. So one that was solid goes back to "On the way".
 - The page can't see how an answer was reached. It tries the usual slips, and names the first that
   gives exactly that answer. Two can give the same one, and then the end frame is preferred, then
   minutes and hours, then frames.
@@ -62,6 +63,7 @@ These are proved for every input. The claims are in site/src/rules.
 | The filmstrip opens at a place where the question has the boundary that's blamed. A move that's one step short opens at its first step. | diagnosis.stet, slip.stet, strip.stet |
 | If labels were miscounted, the person's count on the filmstrip is right up to that place, or up to any labels that they left out just before it. It's wrong at the next frame, unless that's an excluded end. If the answer is a position, their count ends on what they typed. | straying.stet |
 | The boundary that an answer is blamed on becomes the latest trouble. A reply only clears trouble if it's right, is on that boundary and completes its streak, and then it always does. | drill.stet |
+| A boundary's "in a row" is never more than the questions on it that have been right since the last wrong one. | course.stet |
 | Of any three questions in a row while there's trouble, two cross the latest trouble's boundary, and one is short and crosses none. | drill.stet, course.stet |
 | After a slip, the last three questions on its boundary before it clears were all right, and each was longer than the last, both in frames and in playing time. | drill.stet, compose.stet, course.stet |
 | Making a question, finding the slip and choosing where the filmstrip opens never panic. | compose.stet, diagnosis.stet, strip.stet |

@@ -64,8 +64,9 @@ pub fn Coach.note_slip(edit self, boundary: Boundary) {
 }
 
 // A wrong answer ends a row of right ones, even if the slip belongs to another boundary or to none.
+// A boundary that's untried stays so, and will be checked again.
 pub fn Coach.break_streak(edit self, boundary: Boundary) {
-  @skills[boundary] = Skill { ..@skill(boundary), streak: 0 }
+  if edit @skills.get(boundary) is some(skill) { skill.streak = 0 }
 }
 
 pub fn Coach.note_right(edit self, boundary: Boundary) {

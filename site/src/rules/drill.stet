@@ -92,7 +92,7 @@ pub fn Drill.reply(edit self, question: Question, reply: Reply) {
   if @current.reply != :waiting or @current.question != question { return }
   @current.reply = reply
   if @current.stray() is some(stray) {
-    if @current.plan is :practice(practiced) { @coach.break_streak(practiced) }
+    if @current.plan.topic() is some(topic) { @coach.break_streak(topic) }
     if stray.boundary is some(boundary) { @coach.note_slip(boundary) }
   } else if @current.is_right() and @current.plan.topic() is some(boundary) {
     @coach.note_right(boundary)
@@ -103,7 +103,7 @@ pub fn Drill.reply(edit self, question: Question, reply: Reply) {
 // answer on that very boundary can clear it, and only by completing its streak.
 spec fn has_learned(turn: Turn, boundary: Boundary, before: Coach, after: Coach) -> Bool {
   is_blamed = turn.stray()?.boundary == boundary
-  is_missed = turn.stray() is not none and turn.plan == :practice(boundary)
+  is_missed = turn.stray() is not none and turn.plan.topic() == boundary
   is_earned = turn.is_right() and turn.plan.topic() == boundary
   earlier = before.skill(boundary).streak
   streak = if is_blamed or is_missed {
