@@ -31,6 +31,18 @@ test "a slip is explained with the rule at its seam" {
     == "You get that by treating the seconds as an ordinary number, which runs to 99. Seconds and minutes run from 00 to 59, and this rate never skips a label. So 00:00:59:29 is followed by 00:01:00:00."
 }
 
+test "a carry that's missed at a skip is explained with the skip too" {
+  skip = between(:drop_29_97, :next_frame, "00:00:59;29", "00:01:00;02")
+  (typed, carry) = each(
+    ("00:00:59;30", "At 29.97 fps drop-frame, a second’s frames run from ;00 to ;29."),
+    ("00:00:60;00", "Seconds and minutes run from 00 to 59."),
+  )
+
+  expect explained(skip, label(typed)).ends_with(
+    "{carry} Drop-frame skips the labels ;00 and ;01 at the start of each minute, except every tenth. So 00:00:59;29 is followed by 00:01:00;02."
+  )
+}
+
 test "each slip in a longer sum has its own words" {
   question = between(:fps_29_97, :move_later, "06:58:46:20", "07:01:10:08", unit: :timecode)
   (typed, making) = each(
