@@ -1,3 +1,6 @@
+import random
+import ../rules/boundary { seam_of }
+import ../rules/compose { Level, question_about }
 import ../rules/diagnosis { diagnose }
 import ../rules/drill { Turn }
 import ../rules/helpers { between, label }
@@ -41,6 +44,21 @@ test "a carry that's missed at a skip is explained with the skip too" {
   expect explained(skip, label(typed)).ends_with(
     "{carry} Drop-frame skips the labels ;00 and ;01 at the start of each minute, except every tenth. So 00:00:59;29 is followed by 00:01:00;02."
   )
+}
+
+type Carry = Boundary where it != :end_frame
+
+test "a rule speaks of skipping just where its new second doesn't start at frame 0" (
+  seed: u32,
+  topic: Boundary,
+  level: Level,
+  blamed: Carry,
+) {
+  var rng = random.new(seed)
+  question = question_about(topic, level, edit rng)
+  seam = seam_of(question, blamed) else return
+  said = rule(question, blamed, seam)
+  expect said.contains("skips the labels") == not said.ends_with("00.")
 }
 
 test "each slip in a longer sum has its own words" {
