@@ -1,5 +1,5 @@
 // Says what went wrong with an answer, what the rule is, and how the sum works in whole frames.
-import ../rules/boundary { Boundary }
+import ../rules/boundary { Boundary, is_at }
 import ../rules/diagnosis { Stray }
 import ../rules/notation { Figure, write_frames, write_label }
 import ../rules/question { Question }
@@ -57,7 +57,10 @@ pub fn rule(question: Question, boundary: Boundary, seam: Int) -> Text {
     :rollover => "Seconds and minutes run from 00 to 59, and this rate never skips a label."
   }
 
-  "{general} So {label_at(rate, seam - 1)} is followed by {label_at(rate, seam)}."
+  // A carry alone would lead to a label that's skipped.
+  also_skips = boundary != :skipped_labels and is_at(rate, seam, :skipped_labels)
+  rules = if also_skips { "{general} {skip_rule(rate)}" } else { general }
+  "{rules} So {label_at(rate, seam - 1)} is followed by {label_at(rate, seam)}."
 }
 
 pub fn frames_rule(rate: Rate) -> Text {
