@@ -132,6 +132,45 @@ test "a lost carry is found in drop-frame, where minutes and hours are short" {
   expect found(length, label("00:01:03;10")) == (:rollover, :lost_carry(:seconds))
 }
 
+test "nobody is said to have fumbled a carry that the sum doesn't have" {
+  // The move is 00:03:02:13, so its seconds come to 09 and don't carry.
+  later = between(:fps_24, :move_later, "04:59:06:17", "05:02:09:06", unit: :timecode)
+  length = Question { ..later, ask: :length, ending: :excluded }
+  (question, typed) = each(
+    (later, "05:01:09:06"),
+    (later, "05:01:69:06"),
+    (Question { ..later, ask: :move_earlier }, "05:00:06:17"),
+    (length, "00:04:02:13"),
+    (length, "00:03:42:13"),
+  )
+
+  expect diagnose(question, :rollover, label(typed)).slip is none
+}
+
+test "nobody is said to have counted to a frame that their own seconds don't have" {
+  // With 30 frames to a second, :28 and 44 more come to :12, two seconds on.
+  later = between(:fps_50, :move_later, "07:00:10:28", "07:00:11:22")
+  expect found(later, label("07:00:11:42")) == (none, none)
+  earlier = between(:drop_59_94, :move_earlier, "04:21:16;35", "04:21:17;14")
+  expect found(earlier, label("04:21:15;59")) == (none, none)
+}
+
+test "a length that borrows the wrong amount is known by what's written in its columns" {
+  frames = between(:fps_25, :length, "01:00:10:17", "01:00:14:09", unit: :timecode)
+  expect found(frames, label("00:00:03:93")) == (:frame_carry, :wrong_base(:frames, 100))
+  expect found(frames, label("00:00:06:18")) == (none, none)
+  seconds = between(:fps_25, :length, "01:02:40:17", "01:03:14:09", unit: :timecode)
+  expect found(seconds, label("00:00:73:18")) == (:rollover, :wrong_base(:seconds, 100))
+  expect found(seconds, label("00:01:13:18")) == (none, none)
+}
+
+test "a lost borrow at a skip is found, though the skip itself was got right" {
+  last = between(:drop_29_97, :last_frame, "00:02:59;29", "00:03:00;02", ending: :excluded)
+  expect found(last, label("00:03:59;29")) == (:rollover, :lost_carry(:seconds))
+  expect found(last, label("00:03:00;29")) == (:frame_carry, :lost_carry(:frames))
+  expect found(last, label("00:03:01;01")) == (none, none)
+}
+
 test "a move that's one short or backward is found" {
   later = between(:fps_25, :move_later, "00:00:10:10", "00:00:10:15")
   expect found(later, label("00:00:10:14")) == (:end_frame, :counted_origin)
