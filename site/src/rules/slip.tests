@@ -142,31 +142,54 @@ fn blamed_for(column: Column) -> Boundary {
   if column == :frames { :frame_carry } else { :rollover }
 }
 
-// This person does the sum in columns. It's none if the figures would show them their slip.
-fn sum_with(slip: Slip?, question: Question) -> List<Int>? {
-  (rate, steps) = (question.rate, question.late - question.early)
-  var bases: List<Int> = [24, 60, 60, rate.per_second], lost: Int? = none
+fn bases_with(slip: Slip?, rate: Rate) -> List<Int> {
+  var bases: List<Int> = [24, 60, 60, rate.per_second]
   if slip is some(:wrong_base(column, base)) { bases[3 - Int(column)] = base }
-  if slip is some(:lost_carry(column)) { lost = 3 - Int(column) }
-  (from, sign, amount) = if question.ask == :length {
-    (place_of(rate, question.late), -1, place_of(rate, question.early))
-  } else {
-    (
-      place_of(rate, question.origin()),
-      if question.ask.looks_back { -1 } else { 1 },
-      place_of(rate, steps),
-    )
+  bases
+}
+
+// The figure that a sum starts from, its sign, and the figure that's added or taken away.
+fn terms_of(question: Question) -> (List<Int>, Int, List<Int>) {
+  rate = question.rate
+  if question.ask == :length {
+    return (place_of(rate, question.late), -1, place_of(rate, question.early))
   }
 
-  if from[3] >= bases[3] or amount[3] >= bases[3] { return none }
-  in_columns(from, sign, amount, bases, lost)
+  (
+    place_of(rate, question.origin()),
+    if question.ask.looks_back { -1 } else { 1 },
+    place_of(rate, question.late - question.early),
+  )
+}
+
+// This person does the sum in columns, and knows which labels are skipped. Going forward, they only
+// allow for those if their sum has reached a new minute.
+fn written_with(slip: Slip?, question: Question) -> List<Int> {
+  (from, sign, amount) = terms_of(question)
+  bases = bases_with(slip, question.rate)
+  lost: Int? = if slip is some(:lost_carry(column)) { 3 - Int(column) } else { none }
+  plain = in_columns(from, sign, amount, bases, lost)
+  if sign == 1 and plain[..2] == from[..2] { return plain }
+
+  (early, late) = (place_of(question.rate, question.early), place_of(question.rate, question.late))
+  skips = if late[1] != early[1] and late[1] % 10 != 0 { question.rate.skipped } else { 0 }
+  counts_end = if question.ask == :length and question.ending == :included { 1 } else { 0 }
+  in_columns(from, sign, amount[..3] + [amount[3] + skips - counts_end], bases, lost)
+}
+
+// It's none if the figures would show the person their slip.
+fn sum_with(slip: Slip?, question: Question) -> List<Int>? {
+  (from, _, amount) = terms_of(question)
+  if max(from[3], amount[3]) >= bases_with(slip, question.rate)[3] { return none }
+  written_with(slip, question)
 }
 
 // Where the column wraps round, nearest the answer. It's none if the question has no such place.
 fn carry_seam(question: Question, column: Column) -> Int? {
+  (rate, before) = (question.rate, 2 - Int(column))
   seams = List
     .filled_by(question.late - question.early, step => question.early + 1 + step)
-    .filter(seam => place_of(question.rate, seam)[3 - Int(column)..].all(field => field == 0))
+    .filter(seam => place_of(rate, seam)[before] != place_of(rate, seam - 1)[before])
   if question.ask.looks_back { seams.first() } else { seams.last() }
 }
 
@@ -182,12 +205,29 @@ fn is_tie(named: Slip?, made: Slip, question: Question, written: [Int], error: I
   }
 }
 
-// Where labels are skipped, a sum in columns needs a second step, which this model doesn't take.
-type Plain = Boundary where it != :skipped_labels
+test "each slip in columns that the page could name gives just the answer that it says" (
+  seed: u32,
+  boundary: Boundary,
+) {
+  for level in Level.all {
+    question = sample(boundary, level, seed)
+    for miscount in possible_miscounts(question) {
+      if miscount.slip is not :lost_carry(_) | :wrong_base(_, _) { continue }
+      written = written_with(miscount.slip, question)
+      bases = bases_with(miscount.slip, question.rate)
+      expect miscount.answer(question) == match question.answer_unit() {
+        :timecode => Figure.timecode(label_at(written))
+        :frames => :frames(
+          ((written[0] * bases[1] + written[1]) * bases[2] + written[2]) * bases[3] + written[3]
+        )
+      }
+    }
+  }
+}
 
 test "a slip in any column of a sum is named, at that column's carry" (
   seed: u32,
-  boundary: Plain,
+  boundary: Boundary,
   level: Level,
 ) {
   question = sample(boundary, level, seed)
@@ -210,7 +250,7 @@ test "a slip in any column of a sum is named, at that column's carry" (
 
 test "a slip in any column of a length is put at that column's borrow" (
   seed: u32,
-  boundary: Plain,
+  boundary: Boundary,
 ) {
   question = Question { ..sample(boundary, :long, seed), ask: :length, ending: :excluded }
   right = place_of(question.rate, question.distance())
@@ -223,11 +263,7 @@ test "a slip in any column of a length is put at that column's borrow" (
       answer = Figure.timecode(label_at(written))
       stray = diagnose(question, none, answer)
       error = question.count_in(answer).map(count => count - question.distance())
-
-      // A column that's left too high, as in 00:00:03:87, is blamed without naming the slip.
-      is_too_high = written[3] >= question.rate.per_second or written[2] >= 60
-      named: Slip? = if is_too_high { none } else { slip }
-      expect stray == Stray { boundary: blamed_for(column), seam, slip: named }
+      expect stray == Stray { boundary: blamed_for(column), seam, slip }
         or is_tie(stray.slip, slip, question, written, error)
     }
   }
