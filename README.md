@@ -43,8 +43,8 @@ been tried in Chromium.
   question tests none, so such an answer there brings no practice.
 - These go unnamed, unless another slip happens to give the same answer: two different slips at once,
   skipping at just some of several minutes or at 24, 25 or 50 fps, reading a non-drop length as
-  drop-frame, and a carry where none is due. A length with too high a column, such as 00:00:03:87, is
-  unnamed too, though it opens at that column's borrow.
+  drop-frame, a carry where none is due, and a second that's taken to be so short that the frames carry
+  twice.
 - No question crosses midnight. A drop-frame length is always under a minute, since a longer one can't
   be written as timecode without saying which minutes it covers.
 
@@ -84,7 +84,7 @@ These are only tested.
   ending, and that model won't answer one on the page that doesn't show it.
 - **That the list has the other usual slips, and gives each the answer that a person would.** Two models
   make those slips in generated questions, one by counting and one in columns, and other wrong answers
-  were worked out by hand. Nothing models a slip in columns across skipped labels.
+  were worked out by hand. Every slip in columns on the list has to give the answer that the model does.
 - **The variety of questions:** that each boundary comes up at all of its rates, with each ask and ending,
   and the order in which boundaries are checked and earlier troubles are taken up.
 - **All that's drawn or saved:** the filmstrip on the screen, its counts for an end frame that's taken the

@@ -33,6 +33,14 @@ fn Column.frames_in_one(self, rate: Rate) -> Int {
   }
 }
 
+// Whether a sum in columns carries out of this one. Adding whole minutes crosses several of them
+// with no carry from the seconds.
+fn Column.carries_in(self, question: Question) -> Bool {
+  rate = question.rate
+  cycle = @base(rate) * @frames_in_one(rate)
+  plain_count(rate, question.late) % cycle < plain_count(rate, question.early) % cycle
+}
+
 // A slip, at the seam where it's made. For one that's repeated, that's the first.
 pub data Miscount { slip: Slip, seam: Int }
 
@@ -157,7 +165,10 @@ fn slips_at_minute(question: Question, seam: Int) -> List<Miscount> {
   }
 
   var slips = skips.filter(labels => labels != after.frames).map(labels => Slip.skipped(labels))
-  slips += [:lost_carry(:seconds), :wrong_base(:seconds, 100)]
+  if Column.seconds.carries_in(question) {
+    slips += [:lost_carry(:seconds), :wrong_base(:seconds, 100)]
+  }
+
   slips.map(slip => Miscount { slip, seam })
 }
 
@@ -175,12 +186,22 @@ fn slips_at_second(question: Question, seam: Int) -> List<Miscount> {
   proved require is_crossed_at(question, :frame_carry, seam)
   claim every miscount in result { can_be_made(miscount, question) }
 
+  if not Column.frames.carries_in(question) { return [] }
   right = question.rate.per_second
   shown = label_of(question.rate, question.origin()).frames
-  bases =
-    [right + 1, 100, 30, 25, 24, 60, 50, right - 1].filter(base => base != right and base > shown)
+  bases = [right + 1, 100, 30, 25, 24, 60, 50, right - 1].filter(
+    base => base != right and base > shown and not carries_twice(question, base)
+  )
   slips = [Slip.lost_carry(:frames)] + bases.map(base => Slip.wrong_base(:frames, base))
   slips.map(slip => Miscount { slip, seam })
+}
+
+// With too few frames to a second, a sum can carry two seconds, which isn't a slip at one seam.
+fn carries_twice(question: Question, base: Int) -> Bool {
+  if question.ask == :length { return false }
+  reached = label_of(question.rate, question.target()).frames
+  missing = question.rate.per_second - base
+  if question.ask.looks_back { reached < missing } else { reached + missing >= base }
 }
 
 // The answer that this miscount leads to, or none if that would lie outside the day.
@@ -196,10 +217,28 @@ pub fn Miscount.answer(self, question: Question) -> Figure? {
 
   // A length that's gone wrong can pass a minute, and nobody skips labels as they write it down.
   if question.ask == :length and question.unit == :timecode {
-    return :timecode(plain_label(question.rate, count))
+    overfull = @overfull_length(question.rate, question.distance())
+    return :timecode(overfull else plain_label(question.rate, count))
   }
 
   figure_of(question.rate, question.answer_unit(), count)
+}
+
+// How the person writes this length if they borrow so much that a column is left too high, as in
+// 00:00:03:87. It's none if they don't.
+pub fn Miscount.overfull_length(self, rate: Rate, length: Int) -> Label? {
+  require rate.has_frame(length)
+
+  :wrong_base(column, base) = @slip else return none
+  right = plain_label(rate, length)
+  surplus = base - column.base(rate)
+  written = match column {
+    :frames => Label { ..right, frames: try Field.of(right.frames + surplus) }
+    :seconds => Label { ..right, seconds: try Field.of(right.seconds + surplus) }
+    :minutes => Label { ..right, minutes: try Field.of(right.minutes + surplus) }
+  }
+
+  if written.flaw(rate) is some(:frames_too_high | :clock_too_high) { written } else { none }
 }
 
 fn other_ending_error(question: Question) -> Int {
@@ -273,19 +312,13 @@ pub fn Miscount.label_for(self, question: Question, frame: Int) -> Label? {
   if rate.has_frame(named) { label_of(rate, named) } else { none }
 }
 
-// The person goes round the same second, minute or hour again. They haven't seen it end, so they
-// skip nothing.
+// The person goes round the same second, minute or hour again. Going forward they haven't seen it
+// end, so they skip nothing. Going back, they've passed any skipped labels before they borrow.
 fn Miscount.label_after_lost_carry(self, question: Question, steps_past: Int) -> Label {
   rate = question.rate
-  moved = steps_past + 1 - @extra_labels(rate)
-  plain_label(
-    rate,
-    if question.ask.looks_back {
-      plain_count(rate, @seam) - moved
-    } else {
-      plain_count(rate, @seam - 1) + moved
-    },
-  )
+  before = plain_count(rate, @seam - 1)
+  moved = steps_past - @extra_labels(rate)
+  plain_label(rate, if question.ask.looks_back { before - moved } else { before + 1 + moved })
 }
 
 // One of the extra labels, in order, or none if the person goes over a real label a second time.

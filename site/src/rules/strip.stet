@@ -81,8 +81,8 @@ pub fn Strip.tally(self, frame: Int) -> Int? {
   }
 }
 
-// What the person made of a frame.
-pub type Reading = label(Label) | tally(Int) | not_counted | their_answer
+// What the person made of a frame. An `overfull` tally has too high a column, as in 3s 87f.
+pub type Reading = label(Label) | tally(Int) | overfull(Label) | not_counted | their_answer
 
 pub fn Strip.reading(self, frame: Int) -> Reading? {
   match @miscount {
@@ -110,14 +110,21 @@ fn Strip.with_miscount(self, miscount: Miscount, frame: Int) -> Reading? {
   if @question.ask != :length { return :label(try miscount.label_for(@question, frame)) }
   tally = try @tally(frame)
   if miscount.overlooks(@question.rate, frame) { return :not_counted }
-  :tally(tally + miscount.extra_by(@question, frame))
+  extra = miscount.extra_by(@question, frame)
+  if extra != 0
+      and @question.unit == :timecode
+      and miscount.overfull_length(@question.rate, tally) is some(written) {
+    return :overfull(written)
+  }
+
+  :tally(tally + extra)
 }
 
 pub fn Strip.is_astray(self, frame: Int) -> Bool {
   match @reading(frame) {
     some(:label(label)) => label != label_of(@question.rate, frame)
     some(:tally(count)) => @tally(frame) != count
-    some(:not_counted | :their_answer) => true
+    some(:overfull(_) | :not_counted | :their_answer) => true
     none => false
   }
 }

@@ -3,6 +3,7 @@ import ./boundary { Boundary }
 import ./compose { Level, question_about }
 import ./helpers { between, label }
 import ./notation { Figure }
+import ./rate { Rate }
 import ./slip { possible_miscounts }
 
 fn answered(question: Question, answer: Figure) -> Turn {
@@ -14,13 +15,17 @@ fn readings(question: Question, answer: Figure) -> List<Reading?> {
   List.filled_by(question.late - question.early + 1, step => strip.reading(question.early + step))
 }
 
-// The strip shows a length in plain columns, so 00:01:03;24 has to appear as 1m 3s 24f.
-fn frames_typed(question: Question, length: Figure) -> Int {
+// The strip shows a length in plain columns, so 00:01:03;24 has to appear as 1m 3s 24f. One with
+// too high a column has to appear as it was typed.
+fn length_typed(rate: Rate, length: Figure) -> Reading {
   match length {
-    :frames(count) => count
-    :timecode(typed) => ((typed.hours * 60 + typed.minutes) * 60 + typed.seconds)
-        * question.rate.per_second
-      + typed.frames
+    :frames(count) => :tally(count)
+    :timecode(typed)
+      if typed.frames >= rate.per_second or max(typed.minutes, typed.seconds) >= 60 =>
+        :overfull(typed)
+    :timecode(typed) => :tally(
+      ((typed.hours * 60 + typed.minutes) * 60 + typed.seconds) * rate.per_second + typed.frames
+    )
   }
 }
 
@@ -87,7 +92,7 @@ test "the person's count is right until the slip, and ends on what they typed" (
       // A clip can end on frames that the person didn't count.
       var last = last_counted(question)
       while strip.reading(last) == :not_counted { last -= 1 }
-      expect strip.reading(last) == :tally(frames_typed(question, answer))
+      expect strip.reading(last) == length_typed(question.rate, answer)
     } else {
       expect strip.reading(question.target()) is some(:label(last)) and answer == :timecode(last)
     }

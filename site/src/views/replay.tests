@@ -76,6 +76,15 @@ test "a long clip is counted in seconds and frames, and the buttons jump along i
   expect middle(tab) == "10:01:13:24 10:01:14:00"
 }
 
+test "a length that borrows 100 frames is counted in the person's own columns" {
+  tab = open_with(between(:fps_25, :length, "01:00:10:17", "01:00:14:01", unit: :timecode))
+  answer(tab, "3:85")
+  expect text_of(tab, ".why")
+    .starts_with("You get that by treating the frames as an ordinary number")
+  expect middle(tab) == "01:00:13:24 01:00:14:00"
+  expect tab.texts(css(".reading"))[6..] == ["You 3s 8f", "You 3s 84f", "You 3s 85f"]
+}
+
 test "the strip steps and scrubs, and stops a little past the question" {
   tab = open_tab("/")
   tab.click("Show me")

@@ -3,6 +3,7 @@ import ../rules/drill { Turn }
 import ../rules/notation { write_label }
 import ../rules/question { Question }
 import ../rules/strip { Reading, Strip }
+import ../rules/timecode { Label, plain_label }
 
 // The seam is only called the place where someone strayed if a slip there gives their answer.
 pub fn seam(turn: Turn) -> Str? {
@@ -16,21 +17,27 @@ pub fn jump(strip: Strip, frame: Int) -> Text {
 }
 
 pub fn tally(question: Question, count: Int) -> Text {
-  amount = if question.unit == :frames { "{count}" } else { in_columns(question, count) }
+  amount = if question.unit == :frames {
+    "{count}"
+  } else {
+    in_columns(plain_label(question.rate, count))
+  }
+
   if not question.ask.is_move or count == 0 { return amount }
   "{if question.ask.looks_back { "−" } else { "+" }}{amount}"
 }
 
 // A length as timecode is written like "3s 12f" here, so that it can't be taken for a label.
-fn in_columns(question: Question, count: Int) -> Text {
-  (seconds, frames) = (count / question.rate.per_second, count % question.rate.per_second)
-  if seconds < 60 { "{seconds}s {frames}f" } else { "{seconds / 60}m {seconds % 60}s {frames}f" }
+fn in_columns(length: Label) -> Text {
+  minutes = length.hours * 60 + length.minutes
+  "{if minutes > 0 { "{minutes}m " } else { "" }}{length.seconds}s {length.frames}f"
 }
 
 pub fn reading(question: Question, reading: Reading) -> Text {
   match reading {
     :label(label) => write_label(question.rate, label)
     :tally(count) => tally(question, count)
+    :overfull(length) => in_columns(length)
     :not_counted => "left it out"
     :their_answer => "chose this"
   }
