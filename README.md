@@ -66,12 +66,12 @@ These are proved for every input. The claims are in site/src/rules.
 | A boundary's "in a row" is never more than the questions on it that have been right since the last wrong one. | course.stet |
 | Of any three questions in a row while there's trouble, two cross the latest trouble's boundary, and one is short and crosses none. | drill.stet, course.stet |
 | After a slip, the last three questions on its boundary before it clears were all right, and each was longer than the last, both in frames and in playing time. | drill.stet, compose.stet, course.stet |
-| Making a question, finding the slip and choosing where the filmstrip opens never panic. | compose.stet, diagnosis.stet, strip.stet |
+| Making a question, finding the slip, choosing where the filmstrip opens and working out the counts at any of its frames never panic. | compose.stet, diagnosis.stet, strip.stet, straying.stet |
 | Drop-frame labels stay within 0.15 s of the clock all day. | pace.stet |
 
 The proofs stop at the views. The rules about practice are proved of `Drill.reply`, `move_on` and
 `start_next_round`, and it's only tested that the buttons call those. Apart from the row about panics,
-they say nothing of a call that panics, as working out the person's count at a frame in principle could.
+they say nothing of a call that panics.
 
 A saved drill is checked when it's loaded, so that its questions stay inside the day and its streaks
 in range. That its history could really have happened isn't checked.

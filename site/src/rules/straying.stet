@@ -1,10 +1,10 @@
-// Proofs that the filmstrip opens where an answer strayed.
+// Proofs that the filmstrip opens where an answer strayed, and can be moved anywhere from there.
 import ./drill { Turn }
 import ./habit { Habit, believed_frames_number_back }
 import ./question { Question }
 import ./slip { Miscount, can_be_made }
-import ./strip { Strip, opening_seam, strip_of }
-import ./timecode { label_of }
+import ./strip { Reading, Strip, opening_seam, strip_of }
+import ./timecode { label_of, plain_count }
 
 // Where the labels were miscounted, the person's count on the filmstrip is right at every frame
 // until it reaches the seam that's opened, and wrong at the next.
@@ -129,4 +129,28 @@ proof fn nothing_is_skipped_before(question: Question, habit: Habit, seam: Int, 
 
   claim not habit.overlooks(rate, frame)
   claim habit.number_of(rate, frame) - habit.number_of(rate, origin) == frame - origin
+}
+
+// Works out all that the filmstrip shows under a frame, as its view does.
+pub fn any_frame_can_be_counted(turn: Turn, frame: Int) -> Reading? {
+  require turn.question.rate.has_frame(frame)
+  claim never panics
+  claim if result is some(:tally(count)) { turn.question.rate.has_frame(count) }
+
+  strip = strip_of(turn)
+  prove if strip.miscount is some(miscount) { can_be_made(miscount, strip.question) }
+  proof if strip.miscount is some(miscount) and miscount.slip is :lost_carry(_) {
+    a_lost_carry_stays_in_the_day(strip.question, miscount)
+  }
+
+  _ = (strip.flag(frame), strip.tally(frame), strip.is_astray(frame))
+  strip.reading(frame)
+}
+
+proof fn a_lost_carry_stays_in_the_day(question: Question, miscount: Miscount) {
+  spec (rate, before) = (question.rate, plain_count(question.rate, miscount.seam - 1))
+
+  require can_be_made(miscount, question) and miscount.slip is :lost_carry(_)
+
+  claim miscount.extra_labels(rate) <= before + 1 <= 24 * 3600 * rate.per_second
 }
