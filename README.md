@@ -79,7 +79,8 @@ in range. That its history could really have happened isn't checked.
 These are only tested.
 
 - **Writing and reading timecode, and the words of a question.** A model that shares no code with the
-  page reads generated questions, steps from label to label, and has to be marked right.
+  page reads generated questions, steps from label to label, and has to be marked right. Every label of
+  the day is also written and read back, at every rate.
 - **That each question says whether its end frame is included.** A question can't be made without an
   ending, and that model won't answer one on the page that doesn't show it.
 - **That the list has the other usual slips, and gives each the answer that a person would.** Two models

@@ -13,6 +13,15 @@ test "whatever is written reads back" (rate: Rate, label: Label, count: u32) {
   expect read_count(Figure.frames(count).write(rate)) == Int(count)
 }
 
+test "every label of the day reads back, at every rate" {
+  set_time_limit(120s)
+  rate = each(Rate.all)
+  for count in 0..rate.per_day() {
+    label = timecode.label_of(rate, count)
+    expect read_label(write_label(rate, label)) == label
+  }
+}
+
 test "a label can be typed in the usual ways" {
   text = each("01:02:03:04", "01;02;03;04", "1.2.3.4", "1,2,3,4", " 01 02 03 04 ", "01020304")
   expect read_label(text) == sample
