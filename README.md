@@ -13,6 +13,19 @@ been tried in Chromium.
     stet prove          # proves the claims
     stet release        # writes the site to site/dist
 
+## Questions for the owner
+
+1. **Should practice repeat the rate and the ending that caused the slip?** Today it keeps just the kind
+   of boundary, and draws those afresh. So three in a row can be right without meeting the mistake again.
+   Of 1,000 simulated people who take 29.97 non-drop for drop-frame and never learn, 657 have every
+   boundary marked solid after two rounds. So do 553 who skip only two labels at 59.94. Of those who always
+   include the end frame, 621 clear that trouble at least once, though it nearly always comes back. The
+   alternative is to save the slip's rate and ending, and to ask at least one of the three that way.
+   Until that's settled, don't take "Solid" as a pass mark.
+2. **Should the page look for two slips at once?** Today it doesn't. At 29.97 drop-frame, ignoring a skip
+   and leaving out an included end frame can look just like one slip in the frames column. Then it names
+   that, and practices frame carries. Trying pairs would name more answers, but more of them by chance.
+
 ## Using it
 
 - Type an answer and press Enter. `01:02:03:04`, `1.2.3.4` and `01020304` are the same label, and a
@@ -22,7 +35,8 @@ been tried in Chromium.
 - A round has twelve questions. Its results can replay any of them.
 - The light table is a whole day of film at any rate. It converts labels and counts, and shows how far
   the labels are from the clock.
-- Progress is kept in the browser and shared by its tabs, until you choose "Start over".
+- Progress is kept in the browser and shared by its tabs, until you choose "Start over". A browser that's
+  killed can lose the last minute of it, and a save that can't be read gives a new drill.
 
 ## What the brief left open
 
@@ -33,8 +47,9 @@ been tried in Chromium.
 - Any wrong answer to a question on a boundary starts its three again, even if it's blamed on another
   boundary. So one that was solid goes back to "On the way".
 - The page can't see how an answer was reached. It tries the usual slips, and names the first that
-  gives exactly that answer. Two can give the same one, and then the end frame is preferred, then
-  minutes and hours, then frames.
+  gives exactly that answer. Two can give the same one, and then the other end frame is preferred, then
+  minutes and hours, then frames, and last a move that counts its first frame or goes the wrong way. So a
+  move that's one step short across a carry is blamed on the carry.
 - Skipping labels at minute after minute of a non-drop sum is one slip, and opens at the first minute
   that was skipped. Any other slip that could have been made at several places opens at the one nearest
   the answer, which is where a sum in columns carries.
@@ -60,7 +75,7 @@ These are proved for every input. The claims are in site/src/rules.
 | A question takes one reply, which can't be changed. | drill.stet |
 | A slip is named exactly when one on the page's list gives the answer, and then it's the first that does. Otherwise the blame goes by the impossible label or the topic, as above. | diagnosis.stet |
 | Three slips are always found: the other end frame in a length, a start or an end; a label that was counted across a drop-frame skip as if there were none; and frames that are too high in a question with a carry, which at least get the right boundary. | usual_slips.stet |
-| The filmstrip opens at a place where the question has the boundary that's blamed. A move that's one step short opens at its first step. | diagnosis.stet, slip.stet, strip.stet |
+| The filmstrip opens at a place where the question has the boundary that's blamed. If the slip that's named is counting the frame that a move starts from, it opens at the first step. | diagnosis.stet, slip.stet, strip.stet |
 | If labels were miscounted, the person's count on the filmstrip is right up to that place, or up to any labels that they left out just before it. It's wrong at the next frame, unless that's an excluded end. If the answer is a position, their count ends on what they typed. | straying.stet |
 | The boundary that an answer is blamed on becomes the latest trouble. A reply only clears trouble if it's right, is on that boundary and completes its streak, and then it always does. | drill.stet |
 | A boundary's "in a row" is never more than the questions on it that have been right since the last wrong one. | course.stet |
