@@ -11,6 +11,34 @@ test "a save that can't be read gives a new drill" {
   get_right(tab)
 }
 
+// The first version of the page saved this. Its rows have only their counts.
+const first_save: Str = embed "first_save.json"
+
+test "a save from the first version opens as it was left, and its rows go on from their counts" {
+  tab = open_blank_tab()
+  tab.store(:local, "drill", first_save)
+  tab.visit("/")
+  expect text_of(tab, ".progress") == "Round 2 · Question 4 of 12"
+  expect tab.attribute(css(".marks"), "aria-label") == "2 of 3 right so far"
+  expect text_of(tab, ".slate dd")
+    == "09:44:26:18 | 09:44:27:05 | 25 fps | included The end label is the clip’s last frame."
+  expect tab.texts(css(".record")) == [
+    "Solid 3 right, 0 slips",
+    "Solid 3 right, 0 slips",
+    "Trouble spot 3 right, 1 slip",
+    "On the way 2 right, 0 slips",
+    "Solid 3 right, 0 slips",
+  ]
+  expect tab.count(css(".is-trouble .earned")) == 1
+
+  // These are the second on the end frame, an easier one, its third, and the last of another row.
+  for solid in [3, 3, 4, 5] {
+    get_right(tab)
+    expect tab.count(css(".is-solid")) == solid
+    tab.click("Next question")
+  }
+}
+
 test "the drill goes on when nothing can be saved" {
   tab = open_tab("/")
   tab.set_storage_full(true)

@@ -20,6 +20,17 @@ test "a round ends after twelve questions, and the next keeps what the coach has
   expect Boundary.all.sum(boundary => drill.coach.skill(boundary).right) == 12
 }
 
+test "fifteen right answers make all five boundaries solid" (seed: u32) {
+  var drill = Drill(), rng = random.new(seed)
+  for _ in 0..15 {
+    answer_rightly(edit drill)
+    drill.move_on(edit rng)
+    drill.start_next_round(edit rng)
+  }
+
+  expect Boundary.all.all(boundary => drill.coach.standing(boundary) == :solid)
+}
+
 test "a slip is charged to the boundary where it strayed, and not to the question's topic" {
   var drill = Drill()
   drill.reply(Drill().current.question, :answered(label("00:00:59;30")))
