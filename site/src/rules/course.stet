@@ -5,6 +5,7 @@ import random { Rng }
 import ./boundary { Boundary }
 import ./compose { Level, has_level, is_longer }
 import ./drill { Drill, Reply, Turn }
+import ./question { Question }
 
 type Given = Reply where it != :waiting
 
@@ -107,4 +108,52 @@ spec fn ends_with_streak(asked: [Turn], streak: Int) -> Bool {
 
 spec fn is_right_at(turn: Turn, level: Level) -> Bool {
   turn.is_right() and has_level(turn.question, level)
+}
+
+// A trouble spot never clears until the first and the third of its three in a row were right at the
+// rate, and with the ending, of the latest question that was blamed on it. That question may have
+// been asked for any reason, and anything may happen in between.
+pub fn practice_goes_back_to_the_slip(
+  take drill: Drill,
+  trouble: Boundary,
+  replies: [Given],
+  edit rng: Rng,
+) -> ProofOnly<Bool> {
+  require not drill.is_round_over
+  claim result
+
+  var slipped: Question? = none, asked = List<Turn>()
+  for reply in replies {
+    invariant not drill.is_round_over
+    invariant if slipped is some(slip) {
+      streak = drill.coach.skill(trouble).streak
+      drill.current.reply != :waiting
+        and drill.coach.troubles.has(trouble)
+        and streak < 3
+        and streak <= asked.size
+        and (streak == 0 or makes_up_for(asked[asked.size - streak], slip))
+    }
+
+    turn = play_turn(edit drill, reply, edit rng)
+    if turn.stray()?.boundary == trouble {
+      slipped = turn.question
+      asked.clear()
+    } else if turn.plan.topic() == trouble {
+      asked.push(turn)
+    }
+
+    if slipped is some(slip) and not drill.coach.troubles.has(trouble) {
+      return proof_only(
+        asked.size >= 3
+          and makes_up_for(asked[asked.size - 3], slip)
+          and makes_up_for(asked[asked.size - 1], slip)
+      )
+    }
+  }
+
+  proof_only(true)
+}
+
+spec fn makes_up_for(turn: Turn, slip: Question) -> Bool {
+  turn.is_right() and turn.question.rate == slip.rate and turn.question.ending == slip.ending
 }
