@@ -13,19 +13,6 @@ been tried in Chromium.
     stet prove          # proves the claims
     stet release        # writes the site to site/dist
 
-## Questions for the owner
-
-1. **Should practice repeat the rate and the ending that caused the slip?** Today it keeps just the kind
-   of boundary, and draws those afresh. So three in a row can be right without meeting the mistake again.
-   Of 1,000 simulated people who take 29.97 non-drop for drop-frame and never learn, 657 have every
-   boundary marked solid after two rounds. So do 553 who skip only two labels at 59.94. Of those who always
-   include the end frame, 621 clear that trouble at least once, though it nearly always comes back. The
-   alternative is to save the slip's rate and ending, and to ask at least one of the three that way.
-   Until that's settled, don't take "Solid" as a pass mark.
-2. **Should the page look for two slips at once?** Today it doesn't. At 29.97 drop-frame, ignoring a skip
-   and leaving out an included end frame can look just like one slip in the frames column. Then it names
-   that, and practices frame carries. Trying pairs would name more answers, but more of them by chance.
-
 ## Using it
 
 - Type an answer and press Enter. `01:02:03:04`, `1.2.3.4` and `01020304` are the same label, and a
@@ -44,8 +31,11 @@ been tried in Chromium.
   and drop-frame's tenth minutes.
 - A slip makes its boundary a trouble spot until three questions on it in a row are right, each longer
   than the last. The latest trouble is practiced first, and every third question is an easier one.
+- A trouble spot keeps the rate and the ending of the latest question that was blamed on it, whatever
+  that was asked for, and "Show me" counts. The first and the third of its three have that rate and
+  ending. It keeps them until it clears, or until you start over.
 - Any wrong answer to a question on a boundary starts its three again, even if it's blamed on another
-  boundary. So one that was solid goes back to "On the way".
+  boundary or on none, which leaves what it keeps alone. So one that was solid goes back to "On the way".
 - The page can't see how an answer was reached. It tries the usual slips, and names the first that
   gives exactly that answer. Two can give the same one, and then the other end frame is preferred, then
   minutes and hours, then frames, and last a move that counts its first frame or goes the wrong way. So a
@@ -56,10 +46,12 @@ been tried in Chromium.
 - If no single slip fits, the page says so and doesn't claim to know where you strayed. It blames the
   boundary that an impossible label points to, or else the one that the question was testing. An easier
   question tests none, so such an answer there brings no practice.
-- These go unnamed, unless another slip happens to give the same answer: two different slips at once,
-  skipping at just some of several minutes or at 24, 25 or 50 fps, reading a non-drop length as
-  drop-frame, a carry where none is due, and a second that's taken to be so short that the frames carry
-  twice.
+- The page doesn't look for two slips at once, since one answer can't tell them from a single slip or
+  from chance. At 29.97 drop-frame, ignoring a skip and leaving out an included end frame can look just
+  like one slip in the frames column. Then it names that, and practices frame carries.
+- These go unnamed too, unless another slip happens to give the same answer: skipping at just some of
+  several minutes or at 24, 25 or 50 fps, reading a non-drop length as drop-frame, a carry where none is
+  due, and a second that's taken to be so short that the frames carry twice.
 - No question crosses midnight. A drop-frame length is always under a minute, since a longer one can't
   be written as timecode without saying which minutes it covers.
 
@@ -81,6 +73,7 @@ These are proved for every input. The claims are in site/src/rules.
 | A boundary's "in a row" is never more than the questions on it that have been right since the last wrong one. | course.stet |
 | Of any three questions in a row while there's trouble, two cross the latest trouble's boundary, and one is short and crosses none. | drill.stet, course.stet |
 | After a slip, the last three questions on its boundary before it clears were all right, and each was longer than the last, both in frames and in playing time. | drill.stet, compose.stet, course.stet |
+| The first and the third of those had the rate and the ending of the latest question that was blamed on that boundary. | drill.stet, compose.stet, course.stet |
 | Making a question, finding the slip, choosing where the filmstrip opens and working out the counts at any of its frames never panic. | compose.stet, diagnosis.stet, strip.stet, straying.stet |
 | Drop-frame labels stay within 0.15 s of the clock all day. | pace.stet |
 

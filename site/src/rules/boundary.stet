@@ -15,6 +15,10 @@ pub table Boundary | title: Str {
   tenth_minute     | "Tenth minutes"
 }
 
+pub fn Boundary.occurs_at(self, rate: Rate) -> Bool {
+  rate.is_drop_frame() or self is not :skipped_labels | :tenth_minute
+}
+
 // Where the question crosses this kind of boundary, or none if it doesn't. Of several, it's the one
 // nearest the answer, since that's where the carry falls when a sum is done in columns.
 pub fn seam_of(question: Question, boundary: Boundary) -> Int? {

@@ -2,7 +2,8 @@
 import json { Json }
 import random { Rng }
 import ./boundary { Boundary }
-import ./compose { Level }
+import ./compose { Focus, Level }
+import ./question { Question, Setting }
 
 // This many right answers in a row, one at each level, make a skill solid.
 pub const solid_streak = 3
@@ -12,7 +13,19 @@ const practice_run = 2
 
 pub type Streak = Int where 0 <= it <= solid_streak
 
-pub data Skill { streak: Streak = 0, right: Size = 0, slips: Size = 0 }
+// While its boundary is a trouble spot, `slipped_on` has the setting of the latest question that
+// was blamed on it. The page's first version didn't save that.
+pub data Skill { streak: Streak = 0, right: Size = 0, slips: Size = 0, slipped_on: Setting? = none }
+
+// Whether what's kept can be asked on this boundary, as it might not be in a damaged save.
+fn Skill.suits(self, boundary: Boundary) -> Bool {
+  if @slipped_on is some(setting) { boundary.occurs_at(setting.rate) } else { true }
+}
+
+// The first and the third of three in a row go back to the slip.
+pub fn Skill.focus(self) -> Focus {
+  if @streak != 1 and @slipped_on is some(setting) { :setting(setting) } else { :free }
+}
 
 // Why a question is asked. A `check` looks for trouble, and `practice` works on trouble that's
 // been found.
@@ -30,7 +43,7 @@ pub type Coach {
   skills: Map<Boundary, Skill> = Map(),
   pub readonly troubles: List<Boundary> = [],
   run: Int = 0,
-} where 0 <= run <= practice_run
+} where 0 <= run <= practice_run and skills.all((boundary, skill) => skill.suits(boundary))
 
 pub Coach is Json
 
@@ -53,13 +66,20 @@ pub fn Coach.standing(self, boundary: Boundary) -> Standing {
   if @skill(boundary).streak == solid_streak { :solid } else { :building }
 }
 
-pub fn Coach.note_slip(edit self, boundary: Boundary) {
+pub fn Coach.note_slip(edit self, boundary: Boundary, question: Question) {
+  proved require boundary.occurs_at(question.rate)
   claim @troubles.first() == boundary and @skill(boundary).streak == 0
   claim every other in old @troubles { @troubles.has(other) }
   claim @run == old @run
 
   skill = @skill(boundary)
-  @skills[boundary] = Skill { ..skill, streak: 0, slips: skill.slips + 1 }
+  @skills[boundary] = Skill {
+    ..skill,
+    streak: 0,
+    slips: skill.slips + 1,
+    slipped_on: question.setting(),
+  }
+
   @troubles = [boundary] + @troubles.filter(other => other != boundary)
 }
 
@@ -81,7 +101,8 @@ pub fn Coach.note_right(edit self, boundary: Boundary) {
 
   skill = @skill(boundary)
   streak = min(skill.streak + 1, solid_streak)
-  @skills[boundary] = Skill { ..skill, streak, right: skill.right + 1 }
+  slipped_on = if streak == solid_streak { none } else { skill.slipped_on }
+  @skills[boundary] = Skill { ..skill, streak, right: skill.right + 1, slipped_on }
   if streak == solid_streak { @troubles = @troubles.filter(other => other != boundary) }
 }
 

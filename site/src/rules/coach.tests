@@ -1,3 +1,5 @@
+import ./helpers { drop_frame_step }
+
 // Answers this many questions rightly, and returns why each was asked.
 fn get_right(edit coach: Coach, count: Int) -> List<Plan> {
   var rng = random.new(1), plans = List<Plan>()
@@ -19,7 +21,7 @@ test "someone who never slips meets every boundary at every level" {
 
 test "a slip brings three questions on its boundary, with an easier one among them" {
   var coach = Coach()
-  coach.note_slip(:rollover)
+  coach.note_slip(:rollover, drop_frame_step())
   practice = Plan.practice(:rollover)
   expect get_right(edit coach, 5)
     == [practice, practice, :easier, practice, :check(:skipped_labels)]
@@ -27,7 +29,10 @@ test "a slip brings three questions on its boundary, with an easier one among th
 
 test "the latest trouble comes first, and an earlier one is taken up afterward" {
   var coach = Coach()
-  for boundary in [Boundary.end_frame, :rollover, :end_frame] { coach.note_slip(boundary) }
+  for boundary in [Boundary.end_frame, :rollover, :end_frame] {
+    coach.note_slip(boundary, drop_frame_step())
+  }
+
   expect coach.troubles == [:end_frame, :rollover]
   topics = get_right(edit coach, 8).filter_map(plan => plan.topic())
   expect topics == [:end_frame, :end_frame, :end_frame, :rollover, :rollover, :rollover]
@@ -41,9 +46,10 @@ test "the level rises with the streak, and a slip starts it again" {
     coach.note_right(:rollover)
   }
 
-  coach.note_slip(:rollover)
+  coach.note_slip(:rollover, drop_frame_step())
   expect coach.level_for(:rollover, edit rng) == :short
-  expect coach.skill(:rollover) == Skill { streak: 0, right: 3, slips: 1 }
+  expect coach.skill(:rollover)
+    == Skill { streak: 0, right: 3, slips: 1, slipped_on: drop_frame_step().setting() }
 }
 
 test "a boundary is only solid after its third right answer" {

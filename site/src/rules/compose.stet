@@ -1,7 +1,7 @@
 // Makes up questions. Each is built outward from one seam, so that it has to cross it.
 import random { Rng }
 import ./boundary { Boundary, is_at, seam_of }
-import ./question { Ask, Ending, Question }
+import ./question { Ask, Ending, Question, Setting, longest_stretch }
 import ./rate { Rate }
 import ./timecode { Label, count_of, first_label_of, label_of }
 
@@ -34,12 +34,44 @@ spec fn playing_ms(question: Question) -> Int {
     / question.rate.per_second
 }
 
-pub fn question_about(boundary: Boundary, level: Level, edit rng: Rng) -> Question {
+// What a question has to have, beyond its boundary and its level. All else is left to chance.
+pub type Focus = free | setting(Setting)
+
+pub fn Focus.suits(self, boundary: Boundary) -> Bool {
+  match self {
+    :free => true
+    :setting(setting) => boundary.occurs_at(setting.rate)
+  }
+}
+
+pub spec fn has_focus(question: Question, focus: Focus) -> Bool {
+  match focus {
+    :free => true
+    :setting(setting) => question.setting() == setting
+  }
+}
+
+fn Focus.rate(self) -> Rate? {
+  if self is :setting(setting) { setting.rate } else { none }
+}
+
+fn Focus.ending(self) -> Ending? {
+  if self is :setting(setting) { setting.ending } else { none }
+}
+
+pub fn question_about(
+  boundary: Boundary,
+  level: Level,
+  edit rng: Rng,
+  focus: Focus = :free,
+) -> Question {
+  proved require focus.suits(boundary)
   claim never panics
   claim seam_of(result, boundary) is not none
   claim has_level(result, level)
+  claim has_focus(result, focus)
 
-  rate = pick_rate(boundary, edit rng)
+  rate = focus.rate() else pick_rate(boundary, edit rng)
   ask = pick_ask(boundary, level, edit rng)
 
   // The first questions about the end frame have no carry, so that they test one thing.
@@ -49,15 +81,17 @@ pub fn question_about(boundary: Boundary, level: Level, edit rng: Rng) -> Questi
     pick_seam(rate, boundary, edit rng)
   }
 
+  // Each of these asks goes with one ending, so an ending that's fixed decides between them.
   if ask is :next_frame | :last_frame {
-    ending = if ask == :next_frame { Ending.included } else { :excluded }
-    return Question { rate, ask, ending, unit: :frames, early: seam - 1, late: seam }
+    ending = focus.ending() else (if ask == :next_frame { Ending.included } else { :excluded })
+    step = if ending == :included { Ask.next_frame } else { :last_frame }
+    return Question { rate, ask: step, ending, unit: :frames, early: seam - 1, late: seam }
   }
 
   Question {
     rate,
     ask,
-    ending: pick_ending(edit rng),
+    ending: focus.ending() else pick_ending(edit rng),
     unit: if level == :long { :timecode } else { :frames },
     early: seam - pick_reach(rate, boundary, level, edit rng),
     late: seam + pick_reach(rate, boundary, level, edit rng),
@@ -112,7 +146,7 @@ fn pick_ask(boundary: Boundary, level: Level, edit rng: Rng) -> Ask {
 
 // Questions stay well away from midnight. A plain carry stays well inside its minute too.
 fn pick_seam(rate: Rate, boundary: Boundary, edit rng: Rng) -> Int {
-  require rate.is_drop_frame() or boundary is not :skipped_labels | :tenth_minute
+  require boundary.occurs_at(rate)
   claim rate.per_hour() <= result < 12 * rate.per_hour()
   claim boundary == :end_frame or is_at(rate, result, boundary)
 
@@ -158,6 +192,7 @@ fn pick_reach(rate: Rate, boundary: Boundary, level: Level, edit rng: Rng) -> In
   // A fifth of a second on each side outlasts any short question, even one at the slowest rate.
   frames = rng.between(rate.per_second.ceil_div(5), rate.per_second / 2 - 3)
   if level == :medium { return frames }
-  seconds = rng.between(1, if boundary == :rollover { 150 } else { 9 })
+  most_seconds = if boundary == :rollover { min(150, (longest_stretch(rate) - 1) / 2) } else { 9 }
+  seconds = rng.between(1, most_seconds)
   seconds * rate.per_second + frames
 }

@@ -1,6 +1,6 @@
-fn sample(boundary: Boundary, level: Level) -> List<Question> {
+fn sample(boundary: Boundary, level: Level, focus: Focus = :free) -> List<Question> {
   var rng = random.new(7)
-  List.filled_by(300, _ => question_about(boundary, level, edit rng))
+  List.filled_by(300, _ => question_about(boundary, level, edit rng, focus: focus))
 }
 
 test "a question about a carry or the end frame has no new minute to distract from it" {
@@ -51,6 +51,22 @@ test "each boundary is met at all of its rates, with each ask and ending, at eve
     expect Ending.all.all(
       ending => questions.any(question => question.ask == ask and question.ending == ending)
     )
+  }
+}
+
+test "a question at a slip's rate and ending still has each ask that goes with that ending" {
+  (boundary, level, ending) = (each(Boundary.all), each(Level.all), each(Ending.all))
+  questions = sample(boundary, level, focus: :setting(Setting { rate: :drop_59_94, ending }))
+  unsound = if ending == :included { Ask.last_frame } else { :next_frame }
+  expect Ask.all.filter(ask => questions.any(question => question.ask == ask))
+    == asks_for(boundary, level).filter(ask => ask != unsound)
+}
+
+test "a long rollover in drop-frame is under a minute, and still needs a carry in its frames" {
+  (rate, ending) = (each(Rate.drop_29_97, :drop_59_94), each(Ending.all))
+  for question in sample(:rollover, :long, focus: :setting(Setting { rate, ending })) {
+    expect running_ms(question) < 60_000
+    expect label_of(rate, question.late).frames < label_of(rate, question.early).frames
   }
 }
 

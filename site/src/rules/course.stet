@@ -129,6 +129,7 @@ pub fn practice_goes_back_to_the_slip(
       streak = drill.coach.skill(trouble).streak
       drill.current.reply != :waiting
         and drill.coach.troubles.has(trouble)
+        and drill.coach.skill(trouble).slipped_on == slip.setting()
         and streak < 3
         and streak <= asked.size
         and (streak == 0 or makes_up_for(asked[asked.size - streak], slip))

@@ -3,7 +3,7 @@ import json { Json }
 import random { Rng }
 import ./boundary { Boundary, seam_of }
 import ./coach { Coach, Plan }
-import ./compose { easy_question, has_level, question_about }
+import ./compose { easy_question, has_focus, has_level, question_about }
 import ./diagnosis { Stray, diagnose }
 import ./notation { Figure }
 import ./question { Question }
@@ -93,14 +93,15 @@ pub fn Drill.reply(edit self, question: Question, reply: Reply) {
   @current.reply = reply
   if @current.stray() is some(stray) {
     if @current.plan.topic() is some(topic) { @coach.break_streak(topic) }
-    if stray.boundary is some(boundary) { @coach.note_slip(boundary) }
+    if stray.boundary is some(boundary) { @coach.note_slip(boundary, question) }
   } else if @current.is_right() and @current.plan.topic() is some(boundary) {
     @coach.note_right(boundary)
   }
 }
 
-// What a reply does to one boundary's streak, and to whether it's a trouble spot. So only a right
-// answer on that very boundary can clear it, and only by completing its streak.
+// What a reply does to one boundary's streak, to the slip that it keeps, and to whether it's a
+// trouble spot. So only a right answer on that very boundary can clear it, and only by completing
+// its streak.
 spec fn has_learned(turn: Turn, boundary: Boundary, before: Coach, after: Coach) -> Bool {
   is_blamed = turn.stray()?.boundary == boundary
   is_missed = turn.stray() is not none and turn.plan.topic() == boundary
@@ -115,7 +116,16 @@ spec fn has_learned(turn: Turn, boundary: Boundary, before: Coach, after: Coach)
   }
 
   is_cleared = is_earned and streak == 3
+  slipped_on = if is_blamed {
+    some(turn.question.setting())
+  } else if is_cleared {
+    none
+  } else {
+    before.skill(boundary).slipped_on
+  }
+
   after.skill(boundary).streak == streak
+    and after.skill(boundary).slipped_on == slipped_on
     and after.troubles.has(boundary)
       == (is_blamed or (before.troubles.has(boundary) and not is_cleared))
 }
@@ -159,7 +169,12 @@ fn next_turn(edit coach: Coach, edit rng: Rng) -> Turn {
 
   plan = coach.plan_next(edit rng)
   question = match plan.topic() {
-    some(topic) => question_about(topic, coach.level_for(topic, edit rng), edit rng)
+    some(topic) => question_about(
+      topic,
+      coach.level_for(topic, edit rng),
+      edit rng,
+      focus: coach.skill(topic).focus(),
+    )
     none => easy_question(edit rng)
   }
 
@@ -187,17 +202,20 @@ spec fn keeps_pattern(plan: Plan, before: Coach, after: Coach) -> Bool {
 }
 
 // An easier question is short and crosses no boundary. Any other crosses its own, at the level that
-// the streak there has earned.
+// the streak there has earned, and with the focus that's due.
 spec fn suits_plan(turn: Turn, coach: Coach) -> Bool {
   question = turn.question
   topic = turn.plan.topic()
     else return has_level(question, :short)
       and every boundary: Boundary { seam_of(question, boundary) is none }
 
-  seam_of(question, topic) is not none and match coach.skill(topic).streak {
-    0 => has_level(question, :short)
-    1 => has_level(question, :medium)
-    2 => has_level(question, :long)
-    else => has_level(question, :medium) or has_level(question, :long)
-  }
+  skill = coach.skill(topic)
+  seam_of(question, topic) is not none
+    and has_focus(question, skill.focus())
+    and match skill.streak {
+      0 => has_level(question, :short)
+      1 => has_level(question, :medium)
+      2 => has_level(question, :long)
+      else => has_level(question, :medium) or has_level(question, :long)
+    }
 }

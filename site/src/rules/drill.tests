@@ -1,5 +1,5 @@
 import ./coach { Skill }
-import ./helpers { between, label }
+import ./helpers { between, drop_frame_step, label }
 
 fn answer_rightly(edit drill: Drill) {
   question = copy drill.current.question
@@ -44,7 +44,7 @@ test "a slip is worked off by a few frames, then part of a second, then a sum in
 ) {
   var drill = Drill(), rng = random.new(seed)
   drill.current.reply = :asked_to_see
-  drill.coach.note_slip(trouble)
+  drill.coach.note_slip(trouble, drop_frame_step())
   for _ in 0..5 {
     drill.move_on(edit rng)
     answer_rightly(edit drill)
@@ -61,20 +61,43 @@ test "a slip is worked off by a few frames, then part of a second, then a sum in
     and long.question.unit == :timecode
 }
 
-test "a wrong answer in practice breaks the three in a row, whatever it's blamed on" {
+test "a wrong answer in practice that's blamed elsewhere breaks the row, and leaves its slip kept" {
   question = between(:drop_29_97, :move_later, "00:00:59;28", "00:01:00;05")
   (typed, troubles): (Text, List<Boundary>) = each(
     ("00:00:59;23", [:skipped_labels]),  // This goes the wrong way, which is no boundary's fault.
     ("00:00:59;03", [:frame_carry, :skipped_labels]),
   )
 
+  slip = between(:drop_59_94, :last_frame, "00:00:59;59", "00:01:00;04", ending: :excluded)
   var coach = Coach()
-  coach.note_slip(:skipped_labels)
+  coach.note_slip(:skipped_labels, slip)
   for _ in 0..2 { coach.note_right(:skipped_labels) }
   var drill = Drill { current: Turn { plan: :practice(:skipped_labels), question }, coach }
   drill.reply(question, :answered(label(typed)))
   expect drill.coach.troubles == troubles
-  expect drill.coach.skill(:skipped_labels) == Skill { streak: 0, right: 2, slips: 1 }
+  expect drill.coach.skill(:skipped_labels)
+    == Skill { streak: 0, right: 2, slips: 1, slipped_on: slip.setting() }
+}
+
+test "each trouble spot keeps its own slip into the next round, until it clears" (seed: u32) {
+  carry = between(:fps_50, :move_later, "00:00:10:48", "00:00:11:02", ending: :excluded)
+  clip = between(:fps_24, :length, "00:00:10:20", "00:00:11:05")
+  var drill = Drill(), rng = random.new(seed)
+  drill.current.reply = :asked_to_see
+  drill.is_round_over = true
+  drill.coach.note_slip(:frame_carry, carry)
+  drill.coach.note_slip(:end_frame, clip)
+  drill.start_next_round(edit rng)
+  for _ in 0..8 {
+    answer_rightly(edit drill)
+    drill.move_on(edit rng)
+  }
+
+  for (trouble, slip) in [(Boundary.end_frame, clip), (Boundary.frame_carry, carry)] {
+    asked = drill.earlier.filter(turn => turn.plan == :practice(trouble))
+    expect asked.size == 3 and drill.coach.skill(trouble).slipped_on is none
+    expect [asked[0], asked[2]].all(turn => turn.question.setting() == slip.setting())
+  }
 }
 
 test "a wrong answer to a check breaks the three in a row too" {
@@ -114,6 +137,17 @@ test "a saved question that breaks the rules isn't loaded" {
   expect json.try_decode<Drill>(saved) is not none
   expect json.try_decode<Drill>(saved.replace("1799", "-1")) is none
   expect json.try_decode<Drill>(saved.replace("included", "excluded")) is none
+}
+
+test "a saved slip isn't loaded if its boundary can't be asked at its rate" {
+  var drill = Drill()
+  drill.coach.note_slip(
+    each(Boundary.skipped_labels, :tenth_minute),
+    between(:drop_59_94, :next_frame, "00:00:59;59", "00:01:00;04"),
+  )
+  saved = json.encode(drill)
+  expect json.try_decode<Drill>(saved) == drill
+  expect json.try_decode<Drill>(saved.replace("drop_59_94", "fps_25")) is none
 }
 
 test "of two tabs that answer at once, only the first counts, even after the drill has moved on" {

@@ -10,6 +10,11 @@ pub fn frame(rate: Rate, text: Str) -> Int {
 
 pub fn label(text: Str) -> Figure { :timecode(read_label(text) else panic("that isn't a label")) }
 
+// Any kind of boundary can be practiced at this question's rate.
+pub fn drop_frame_step() -> Question {
+  between(:drop_29_97, :next_frame, "00:00:59;29", "00:01:00;02")
+}
+
 pub fn between(
   rate: Rate,
   ask: Ask,

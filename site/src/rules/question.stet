@@ -38,6 +38,11 @@ fn is_sound(rate: Rate, ask: Ask, ending: Ending, early: Int, late: Int) -> Bool
   }
 }
 
+// The two things that every question states beside its figures.
+pub data Setting { rate: Rate, ending: Ending }
+
+pub fn Question.setting(self) -> Setting { Setting { rate: @rate, ending: @ending } }
+
 // The length of the clip, or else how far the question moves.
 pub fn Question.distance(self) -> Int {
   counts_end = @ask is :length | :end | :start and @ending == :included

@@ -1,7 +1,7 @@
 import random
 import ../by_hand
 import ../rules/boundary { Boundary }
-import ../rules/compose { Level, easy_question, question_about }
+import ../rules/compose { Focus, Level, easy_question, question_about }
 
 fn is_solved_by_hand(question: Question) -> Bool {
   var slate = Map.of(facts(question), shown => (shown.name, shown.value))
@@ -15,8 +15,12 @@ test "an answer that's counted out by hand from a question's words is marked rig
   seed: u32,
   boundary: Boundary,
   level: Level,
+  focus: Focus,
 ) {
   var rng = random.new(seed)
   expect is_solved_by_hand(question_about(boundary, level, edit rng))
   expect is_solved_by_hand(easy_question(edit rng))
+  if focus.suits(boundary) {
+    expect is_solved_by_hand(question_about(boundary, level, edit rng, focus: focus))
+  }
 }

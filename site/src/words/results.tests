@@ -1,5 +1,5 @@
 import ../rules/drill { Reply }
-import ../rules/helpers { between, label }
+import ../rules/helpers { between, drop_frame_step, label }
 import ../rules/question { Question }
 
 fn turn(question: Question, reply: Reply) -> Turn { Turn { plan: :easier, question, reply } }
@@ -33,7 +33,7 @@ test "each row says what was asked, what was answered and what went wrong" {
 
 test "of two trouble spots, the outlook names the latest, which is the one that's practiced next" {
   var coach = Coach()
-  coach.note_slip(:rollover)
-  coach.note_slip(:frame_carry)
+  coach.note_slip(:rollover, drop_frame_step())
+  coach.note_slip(:frame_carry, drop_frame_step())
   expect outlook(coach) == "The next round works on frame carries, with easier questions mixed in."
 }
