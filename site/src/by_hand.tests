@@ -1,21 +1,22 @@
 // A slow model of someone who answers from the words of a question, by stepping a counter from
 // label to label. It imports none of the page's rules, so that it can check them.
 
+data Counting { per_second: Int, skips: Int }
+
 // `place` has the hours, minutes, seconds and frames.
 data Counter { place: List<Int>, per_second: Int, skips: Int }
 
-fn counter_at(text: Str, rate: Str) -> Counter {
+fn counting_at(rate: Str, skips: Int?) -> Counting {
   fps = (rate.cut(' ').0.to_float() else panic("that isn't a rate")).round().to_int() else 0
+  Counting { per_second: fps, skips: skips else (if rate.ends_with("drop-frame") { fps / 15 } else { 0 }) }
+}
+
+fn counter_at(text: Str, rate: Counting) -> Counter {
   place = text.replace(";", ":")
     .split(':')
     .list()
     .map(field => field.to_int() else panic("that isn't a label"))
-  counter = Counter {
-    place,
-    per_second: fps,
-    skips: if rate.ends_with("drop-frame") { fps / 15 } else { 0 },
-  }
-
+  counter = Counter { place, per_second: rate.per_second, skips: rate.skips }
   if counter.is_on_skipped_label() { panic("the question shows {text}, which is skipped") }
   counter
 }
@@ -36,7 +37,7 @@ fn Counter.step(edit self, direction: Int) {
   if @is_on_skipped_label() { @step(direction) }
 }
 
-fn walk(from: Str, steps: Int, rate: Str) -> Text {
+fn walk(from: Str, steps: Int, rate: Counting) -> Text {
   var counter = counter_at(from, rate)
   for _ in 0..steps.abs() {
     counter.step(if steps < 0 { -1 } else { 1 })
@@ -45,7 +46,7 @@ fn walk(from: Str, steps: Int, rate: Str) -> Text {
   counter.place.map(field => field.zero_pad(2)).join(":")
 }
 
-fn steps_between(from: Str, to: Str, rate: Str) -> Int {
+fn steps_between(from: Str, to: Str, rate: Counting) -> Int {
   var counter = counter_at(from, rate), steps = 0
   goal = counter_at(to, rate)
   while counter != goal {
@@ -56,12 +57,13 @@ fn steps_between(from: Str, to: Str, rate: Str) -> Int {
   steps
 }
 
-fn frames_in(length: Str, rate: Str) -> Int {
+fn frames_in(length: Str, rate: Counting) -> Int {
   length.cut(' ').0.to_int() else steps_between("00:00:00:00", length, rate)
 }
 
-pub fn solve(prompt: Str, slate: Map<Text, Text>) -> Text {
-  rate = slate["Rate"]
+// Someone who's wrong about the rate skips `skips` labels at all but every tenth minute.
+pub fn solve(prompt: Str, slate: Map<Text, Text>, skips: Int? = none) -> Text {
+  rate = counting_at(slate["Rate"], skips)
   end_counts = match slate["End frame"].cut(' ').0 {
     "included" => 1
     "excluded" => 0

@@ -4,7 +4,9 @@ import test_tabs { BrowserTab, css, open_blank_tab }
 import ./by_hand
 import ./rules/coach { Plan }
 import ./rules/drill { Drill, Turn }
-import ./rules/question { Question }
+import ./rules/notation { Figure }
+import ./rules/question { Ending, Question }
+import ./words/asking
 
 // Opens a new drill whose first question is this one.
 pub fn open_with(question: Question, plan: Plan = :easier) -> BrowserTab {
@@ -29,6 +31,16 @@ pub fn solve(tab: BrowserTab) -> Text {
   var slate = Map<Text, Text>()
   for at, name in names { slate[name] = values[at] }
   by_hand.solve(text_of(tab, "#prompt"), slate)
+}
+
+// The same, from a question's words with no page. A mistaken person goes by their own `ending` or
+// `skips`, whatever the question says.
+pub fn count_out(question: Question, ending: Ending? = none, skips: Int? = none) -> Figure {
+  var slate = Map.of(asking.facts(question), shown => (shown.name, shown.value))
+  slate["Rate"] = question.rate.title
+  slate["End frame"] = (ending else question.ending).name
+  typed = by_hand.solve(asking.prompt(question), slate, skips: skips)
+  asking.format_for(question).read(typed) else panic("{typed} can't be read")
 }
 
 pub fn get_right(tab: BrowserTab) {

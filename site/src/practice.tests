@@ -36,25 +36,28 @@ fn clear(tab: BrowserTab, trouble: Str) -> List<Text> {
   settings
 }
 
-test "two labels skipped at 59.94 are practiced at 59.94" {
+test "two labels skipped at 59.94 are practiced at 59.94, with 29.97 in between" {
   tab = open_with(between(:drop_59_94, :next_frame, "01:00:59;59", "01:01:00;04"))
   answer(tab, "01:01:00;02")
   settings = clear(tab, "skipped labels")
   expect settings[0] == "59.94 fps drop-frame, included" and settings[2] == settings[0]
+  expect settings[1].starts_with("29.97 fps drop-frame")
 }
 
-test "an excluded end that was counted is practiced with the end excluded" {
+test "an excluded end that was counted is practiced excluded, included and excluded" {
   tab = open_with(between(:fps_25, :length, "10:00:10:05", "10:00:10:12", ending: :excluded))
   answer(tab, "8")
   settings = clear(tab, "the end frame")
   expect settings[0] == "25 fps, excluded" and settings[2] == settings[0]
+  expect settings[1].ends_with("included")
 }
 
-test "a minute that's lost in drop-frame is practiced in drop-frame" {
+test "a minute that's lost in drop-frame is practiced in drop-frame, with non-drop in between" {
   tab = open_with(between(:drop_29_97, :next_frame, "01:00:59;29", "01:01:00;02"))
   answer(tab, "01:00:00;00")
   settings = clear(tab, "minutes and hours")
   expect settings[0] == "29.97 fps drop-frame, included" and settings[2] == settings[0]
+  expect settings[1].starts_with("29.97 fps non-drop")
 }
 
 test "a slip's rate and ending outlast a reload, until Show me puts others in their place" {

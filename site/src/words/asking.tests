@@ -1,15 +1,9 @@
 import random
-import ../by_hand
+import ../page_helpers { count_out }
 import ../rules/boundary { Boundary }
 import ../rules/compose { Focus, Level, easy_question, question_about }
 
-fn is_solved_by_hand(question: Question) -> Bool {
-  var slate = Map.of(facts(question), shown => (shown.name, shown.value))
-  slate["Rate"] = question.rate.title
-  slate["End frame"] = question.ending.name
-  format_for(question).read(by_hand.solve(prompt(question), slate)) is some(answer)
-    and question.is_right(answer)
-}
+fn is_solved_by_hand(question: Question) -> Bool { question.is_right(count_out(question)) }
 
 test "an answer that's counted out by hand from a question's words is marked right" (
   seed: u32,
