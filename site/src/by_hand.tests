@@ -8,7 +8,10 @@ data Counter { place: List<Int>, per_second: Int, skips: Int }
 
 fn counting_at(rate: Str, skips: Int?) -> Counting {
   fps = (rate.cut(' ').0.to_float() else panic("that isn't a rate")).round().to_int() else 0
-  Counting { per_second: fps, skips: skips else (if rate.ends_with("drop-frame") { fps / 15 } else { 0 }) }
+  Counting {
+    per_second: fps,
+    skips: skips else (if rate.ends_with("drop-frame") { fps / 15 } else { 0 }),
+  }
 }
 
 fn counter_at(text: Str, rate: Counting) -> Counter {

@@ -2,10 +2,10 @@
 // function that plays the drill with the same calls as the page's buttons, and any replies at all.
 // The page never calls these.
 import random { Rng }
-import ./boundary { Boundary }
+import ./boundary { Boundary, seam_of }
 import ./compose { Level, has_level, is_longer }
 import ./drill { Drill, Reply, Turn }
-import ./question { Question }
+import ./question { Question, drop_frame_gets_it_wrong }
 
 type Given = Reply where it != :waiting
 
@@ -157,4 +157,57 @@ pub fn practice_goes_back_to_the_slip(
 
 spec fn makes_up_for(turn: Turn, slip: Question) -> Bool {
   turn.is_right() and turn.question.rate == slip.rate and turn.question.ending == slip.ending
+}
+
+// From wherever a row starts afresh, with a slip or without, its boundary doesn't become solid
+// until three questions on it in a row were right and met its traps. The first may be on the screen
+// already, as it is in a new drill.
+pub fn solid_means_the_traps_were_met(
+  take drill: Drill,
+  boundary: Boundary,
+  replies: [Given],
+  edit rng: Rng,
+) -> ProofOnly<Bool> {
+  require drill.coach.skill(boundary).streak == 0
+  require not drill.is_round_over and is_on_topic(drill.current)
+  claim result
+
+  var row = List<Question>()
+  for reply in replies {
+    invariant not drill.is_round_over and is_on_topic(drill.current)
+    invariant row.size == drill.coach.skill(boundary).streak < 3
+    invariant row.is_empty() or drill.current.reply != :waiting
+
+    turn = play_turn(edit drill, reply, edit rng)
+    if turn.is_right() {
+      if turn.plan.topic() == boundary { row.push(turn.question) }
+    } else if turn.plan.topic() == boundary or turn.stray()?.boundary == boundary {
+      row.clear()
+    }
+
+    if drill.coach.standing(boundary) == :solid {
+      return proof_only(row.size == 3 and meets_the_traps(row, boundary))
+    }
+
+    if row.size == 3 { return proof_only(false) }
+  }
+
+  proof_only(true)
+}
+
+fn is_on_topic(turn: Turn) -> Bool {
+  if turn.plan.topic() is some(topic) { seam_of(turn.question, topic) is not none } else { true }
+}
+
+spec fn meets_the_traps(row: [Question], boundary: Boundary) -> Bool {
+  match boundary {
+    :skipped_labels => (any question in row { question.rate == :drop_29_97 })
+      and (any question in row { question.rate == :drop_59_94 })
+    :end_frame => (any question in row { question.ending == :included })
+      and (any question in row { question.ending == :excluded })
+    :rollover => any question in row {
+      question.rate == :fps_29_97 and drop_frame_gets_it_wrong(question)
+    }
+    :frame_carry | :tenth_minute => true
+  }
 }

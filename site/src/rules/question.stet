@@ -125,17 +125,31 @@ spec fn can_show(rate: Rate, given: Figure?) -> Bool {
   if given is some(:timecode(label)) { label.exists(rate) } else { true }
 }
 
-// An answer is marked right exactly when it follows from the figures that were shown. This is
-// written from the reader's side, and uses nothing that the question keeps to itself.
+// An answer is marked right exactly when it follows from the figures that were shown.
 pub proof fn marking_is_fair(question: Question, answer: Figure) {
-  spec rate = question.rate
-  spec shown = question.givens()
-  spec start = frames_in(rate, shown.start)
-  spec end = frames_in(rate, shown.end)
-  spec length = frames_in(rate, shown.length)
-  spec shift = frames_in(rate, shown.shift)
-  spec after_clip = if question.ending == :included { 1 } else { 0 }
-  spec expected = match question.ask {
+  claim question.is_right(answer) == follows_at(question.rate, question, answer)
+}
+
+// Someone can take all the figures for 29.97 drop-frame, and then won't reach the right answer.
+pub spec fn drop_frame_gets_it_wrong(question: Question) -> Bool {
+  shown = question.givens()
+  can_show(:drop_29_97, shown.start)
+    and can_show(:drop_29_97, shown.end)
+    and can_show(:drop_29_97, shown.length)
+    and can_show(:drop_29_97, shown.shift)
+    and not follows_at(:drop_29_97, question, question.right_answer())
+}
+
+// Whether this is the answer when the figures are counted at this rate. It's written from the
+// reader's side, and uses nothing that the question keeps to itself.
+spec fn follows_at(rate: Rate, question: Question, answer: Figure) -> Bool {
+  shown = question.givens()
+  start = frames_in(rate, shown.start)
+  end = frames_in(rate, shown.end)
+  length = frames_in(rate, shown.length)
+  shift = frames_in(rate, shown.shift)
+  after_clip = if question.ending == :included { 1 } else { 0 }
+  expected = match question.ask {
     :next_frame => end + after_clip
     :last_frame => end + after_clip - 1
     :length => end + after_clip - start
@@ -145,8 +159,7 @@ pub proof fn marking_is_fair(question: Question, answer: Figure) {
     :move_earlier => end - shift
   }
 
-  claim question.is_right(answer)
-    == (can_show(rate, answer) and frames_in(rate, answer) == expected)
+  can_show(rate, answer) and frames_in(rate, answer) == expected
 }
 
 spec fn frames_in(rate: Rate, figure: Figure?) -> Int {
