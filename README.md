@@ -34,8 +34,18 @@ been tried in Chromium.
 - A trouble spot keeps the rate and the ending of the latest question that was blamed on it, whatever
   that was asked for, and "Show me" counts. The first and the third of its three have that rate and
   ending. It keeps them until it clears, or until you start over.
+- Any three that make a boundary solid meet its traps, with a slip or without: both drop-frame rates for
+  skipped labels, both endings for the end frame, and for minutes and hours, a question at 29.97 non-drop
+  that counting in drop-frame gets wrong. A trap is left to chance until the last question that's free to
+  meet it, which is the second after a slip, and otherwise the third.
+- A non-drop question only counts as that trap if it's under a minute long, and shows no label that
+  drop-frame skips. Reading a longer length as drop-frame can cancel the mistake.
+- A drill that was saved before slips and traps were kept still has what's solid, and its rows keep
+  their counts. A row that had begun can finish without its traps, and a trouble spot keeps nothing until
+  its next slip.
 - Any wrong answer to a question on a boundary starts its three again, even if it's blamed on another
   boundary or on none, which leaves what it keeps alone. So one that was solid goes back to "On the way".
+  A wrong answer to any other question only starts the three of the boundary that it's blamed on.
 - The page can't see how an answer was reached. It tries the usual slips, and names the first that
   gives exactly that answer. Two can give the same one, and then the other end frame is preferred, then
   minutes and hours, then frames, and last a move that counts its first frame or goes the wrong way. So a
@@ -74,6 +84,7 @@ These are proved for every input. The claims are in site/src/rules.
 | Of any three questions in a row while there's trouble, two cross the latest trouble's boundary, and one is short and crosses none. | drill.stet, course.stet |
 | After a slip, the last three questions on its boundary before it clears were all right, and each was longer than the last, both in frames and in playing time. | drill.stet, compose.stet, course.stet |
 | The first and the third of those had the rate and the ending of the latest question that was blamed on that boundary. | drill.stet, compose.stet, course.stet |
+| Once a row starts afresh, its boundary is only solid after three right answers in a row that meet its traps. The non-drop question's figures all exist in drop-frame, and counted that way, they don't give its answer. | trap.stet, question.stet, course.stet |
 | Making a question, finding the slip, choosing where the filmstrip opens and working out the counts at any of its frames never panic. | compose.stet, diagnosis.stet, strip.stet, straying.stet |
 | Drop-frame labels stay within 0.15 s of the clock all day. | pace.stet |
 
@@ -81,8 +92,9 @@ The proofs stop at the views. The rules about practice are proved of `Drill.repl
 `start_next_round`, and it's only tested that the buttons call those. Apart from the row about panics,
 they say nothing of a call that panics.
 
-A saved drill is checked when it's loaded, so that its questions stay inside the day and its streaks
-in range. That its history could really have happened isn't checked.
+A saved drill is checked when it's loaded, so that its questions stay inside the day, its streaks are
+in range, and each boundary can be asked in the way that it has kept. That its history could really have
+happened isn't checked.
 
 These are only tested.
 
@@ -95,9 +107,14 @@ These are only tested.
   make those slips in generated questions, one by counting and one in columns, and other wrong answers
   were worked out by hand. Every slip in columns on the list has to give the answer that the model does.
 - **The variety of questions:** that each boundary comes up at all of its rates, with each ask and ending,
-  and the order in which boundaries are checked and earlier troubles are taken up.
+  that what a slip or a trap leaves free still varies, and the order in which boundaries are checked and
+  earlier troubles are taken up.
+- **That someone who keeps making a mistake never sees "Solid" on its boundary.** Four such people play
+  ten rounds, counting by hand. One skips two labels at 59.94, one always includes the end frame, one always
+  excludes it, and one counts 29.97 non-drop as drop-frame. Other habits, such as a wrong carry at just one
+  rate, can reach "Solid" before a question shows them up.
 - **All that's drawn or saved:** the filmstrip on the screen, its counts for an end frame that's taken the
-  other way, the explanations, the results, the light table, reloads, two tabs and damaged saves.
+  other way, the explanations, the results, the light table, reloads, two tabs, and damaged or older saves.
 
 ## The code
 

@@ -4,6 +4,7 @@ import random { Rng }
 import ./boundary { Boundary }
 import ./compose { Focus, Level }
 import ./question { Question, Setting }
+import ./trap { Trap, trap_left_out }
 
 // This many right answers in a row, one at each level, make a skill solid.
 pub const solid_streak = 3
@@ -14,17 +15,28 @@ const practice_run = 2
 pub type Streak = Int where 0 <= it <= solid_streak
 
 // While its boundary is a trouble spot, `slipped_on` has the setting of the latest question that
-// was blamed on it. The page's first version didn't save that.
-pub data Skill { streak: Streak = 0, right: Size = 0, slips: Size = 0, slipped_on: Setting? = none }
+// was blamed on it. `owed` is the trap that a row which has begun has yet to meet. The page's first
+// version saved neither, so a row that it began owes nothing.
+pub data Skill {
+  streak: Streak = 0,
+  right: Size = 0,
+  slips: Size = 0,
+  slipped_on: Setting? = none,
+  owed: Trap? = none,
+}
 
 // Whether what's kept can be asked on this boundary, as it might not be in a damaged save.
 fn Skill.suits(self, boundary: Boundary) -> Bool {
+  if @owed is some(trap) and trap.boundary != boundary { return false }
   if @slipped_on is some(setting) { boundary.occurs_at(setting.rate) } else { true }
 }
 
-// The first and the third of three in a row go back to the slip.
+// The first and the third of three in a row go back to the slip. A trap is left to chance until the
+// last question that's free to meet it, so that it can come anywhere in the row.
 pub fn Skill.focus(self) -> Focus {
-  if @streak != 1 and @slipped_on is some(setting) { :setting(setting) } else { :free }
+  if @streak != 1 and @slipped_on is some(setting) { return :setting(setting) }
+  last_chance = if @slipped_on is none { 2 } else { 1 }
+  if @streak == last_chance and @owed is some(trap) { :trap(trap) } else { :free }
 }
 
 // Why a question is asked. A `check` looks for trouble, and `practice` works on trouble that's
@@ -78,6 +90,7 @@ pub fn Coach.note_slip(edit self, boundary: Boundary, question: Question) {
     streak: 0,
     slips: skill.slips + 1,
     slipped_on: question.setting(),
+    owed: none,
   }
 
   @troubles = [boundary] + @troubles.filter(other => other != boundary)
@@ -86,10 +99,10 @@ pub fn Coach.note_slip(edit self, boundary: Boundary, question: Question) {
 // A wrong answer ends a row of right ones, even if the slip belongs to another boundary or to none.
 // A boundary that's untried stays so, and will be checked again.
 pub fn Coach.break_streak(edit self, boundary: Boundary) {
-  if edit @skills.get(boundary) is some(skill) { skill.streak = 0 }
+  if edit @skills.get(boundary) is some(skill) { skill = Skill { ..skill, streak: 0, owed: none } }
 }
 
-pub fn Coach.note_right(edit self, boundary: Boundary) {
+pub fn Coach.note_right(edit self, boundary: Boundary, question: Question) {
   // Trouble is only forgotten once its own streak is complete.
   claim @skill(boundary).streak == min(old @skill(boundary).streak + 1, solid_streak)
   claim every other: Boundary {
@@ -102,7 +115,15 @@ pub fn Coach.note_right(edit self, boundary: Boundary) {
   skill = @skill(boundary)
   streak = min(skill.streak + 1, solid_streak)
   slipped_on = if streak == solid_streak { none } else { skill.slipped_on }
-  @skills[boundary] = Skill { ..skill, streak, right: skill.right + 1, slipped_on }
+  owed = if skill.streak == 0 {
+    trap_left_out(boundary, question)
+  } else if skill.owed is some(trap) and not trap.is_in(question) {
+    trap
+  } else {
+    none
+  }
+
+  @skills[boundary] = Skill { ..skill, streak, right: skill.right + 1, slipped_on, owed }
   if streak == solid_streak { @troubles = @troubles.filter(other => other != boundary) }
 }
 

@@ -1,11 +1,19 @@
-import ./helpers { drop_frame_step }
+import ./compose { question_about }
+import ./helpers { between, drop_frame_step }
+
+fn get_one_right(edit coach: Coach, boundary: Boundary, edit rng: Rng) -> Question {
+  level = coach.level_for(boundary, edit rng)
+  question = question_about(boundary, level, edit rng, focus: coach.skill(boundary).focus())
+  coach.note_right(boundary, question)
+  question
+}
 
 // Answers this many questions rightly, and returns why each was asked.
 fn get_right(edit coach: Coach, count: Int) -> List<Plan> {
   var rng = random.new(1), plans = List<Plan>()
   for _ in 0..count {
     plan = coach.plan_next(edit rng)
-    if plan.topic() is some(boundary) { coach.note_right(boundary) }
+    if plan.topic() is some(boundary) { _ = get_one_right(edit coach, boundary, edit rng) }
     plans.push(plan)
   }
 
@@ -43,7 +51,7 @@ test "the level rises with the streak, and a slip starts it again" {
   var coach = Coach(), rng = random.new(1)
   for level in Level.all {
     expect coach.level_for(:rollover, edit rng) == level
-    coach.note_right(:rollover)
+    coach.note_right(:rollover, drop_frame_step())
   }
 
   coach.note_slip(:rollover, drop_frame_step())
@@ -52,11 +60,65 @@ test "the level rises with the streak, and a slip starts it again" {
     == Skill { streak: 0, right: 3, slips: 1, slipped_on: drop_frame_step().setting() }
 }
 
+// The three in a row on a boundary that each of many people is asked, after this slip if there is
+// one.
+fn rows_on(boundary: Boundary, slip: Question? = none) -> List<List<Question>> {
+  var rng = random.new(7)
+  List.filled_by(300, _ => {
+    var coach = Coach()
+    if slip is some(question) { coach.note_slip(boundary, question) }
+    List.filled_by(3, _ => get_one_right(edit coach, boundary, edit rng))
+  })
+}
+
+fn rates_at(rows: [List<Question>], at: Int) -> Int { Set.of(rows.map(row => row[at].rate)).size }
+
+fn endings_at(rows: [List<Question>], at: Int) -> Int {
+  Set.of(rows.map(row => row[at].ending)).size
+}
+
+test "with no slip, a pair of traps comes in each of the six orders that has both" {
+  rates = Set.of(rows_on(:skipped_labels).map(row => row.map(question => question.rate)))
+  endings = Set.of(rows_on(:end_frame).map(row => row.map(question => question.ending)))
+  expect rates.size == 6 and endings.size == 6
+}
+
+test "with no slip, each of the three comes at all of its boundary's rates and with both endings" {
+  (boundary, rates) = each(
+    (Boundary.skipped_labels, 2),
+    (:frame_carry, 7),
+    (:end_frame, 7),
+    (:rollover, 5),
+    (:tenth_minute, 2),
+  )
+  rows = rows_on(boundary)
+  for at in 0..3 {
+    expect rates_at(rows, at) == rates and endings_at(rows, at) == 2
+  }
+}
+
+test "after a slip, the second of the three varies in all that its trap leaves free" {
+  (boundary, rates, endings) = each(
+    (Boundary.skipped_labels, 1, 2),
+    (:frame_carry, 7, 2),
+    (:end_frame, 7, 1),
+    (:rollover, 1, 2),
+    (:tenth_minute, 2, 2),
+  )
+  rows = rows_on(boundary, slip: drop_frame_step())
+  expect rates_at(rows, 1) == rates and endings_at(rows, 1) == endings
+}
+
+test "after a slip at 29.97 non-drop, the first can meet the trap and leave the second free" {
+  slip = between(:fps_29_97, :next_frame, "00:00:59:29", "00:01:00:00")
+  expect rates_at(rows_on(:rollover, slip: slip), 1) == 5
+}
+
 test "a boundary is only solid after its third right answer" {
   var coach = Coach()
   for standing in [Standing.untried, :building, :building, :solid] {
     expect coach.standing(:rollover) == standing
-    coach.note_right(:rollover)
+    coach.note_right(:rollover, drop_frame_step())
   }
 }
 

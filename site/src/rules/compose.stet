@@ -4,6 +4,7 @@ import ./boundary { Boundary, is_at, seam_of }
 import ./question { Ask, Ending, Question, Setting, longest_stretch }
 import ./rate { Rate }
 import ./timecode { Label, count_of, first_label_of, label_of }
+import ./trap { Trap }
 
 // A short question spans a few frames, a medium one spans much of a second, and a long one has its
 // length written as timecode.
@@ -35,12 +36,13 @@ spec fn playing_ms(question: Question) -> Int {
 }
 
 // What a question has to have, beyond its boundary and its level. All else is left to chance.
-pub type Focus = free | setting(Setting)
+pub type Focus = free | setting(Setting) | trap(Trap)
 
-pub fn Focus.suits(self, boundary: Boundary) -> Bool {
+pub fn Focus.suits(self, boundary: Boundary, level: Level) -> Bool {
   match self {
     :free => true
     :setting(setting) => boundary.occurs_at(setting.rate)
+    :trap(trap) => trap.boundary == boundary and level != :short
   }
 }
 
@@ -48,15 +50,24 @@ pub spec fn has_focus(question: Question, focus: Focus) -> Bool {
   match focus {
     :free => true
     :setting(setting) => question.setting() == setting
+    :trap(trap) => trap.is_in(question)
   }
 }
 
 fn Focus.rate(self) -> Rate? {
-  if self is :setting(setting) { setting.rate } else { none }
+  match self {
+    :free => none
+    :setting(setting) => setting.rate
+    :trap(trap) => trap.rate
+  }
 }
 
 fn Focus.ending(self) -> Ending? {
-  if self is :setting(setting) { setting.ending } else { none }
+  match self {
+    :free => none
+    :setting(setting) => setting.ending
+    :trap(trap) => trap.ending
+  }
 }
 
 pub fn question_about(
@@ -65,7 +76,7 @@ pub fn question_about(
   edit rng: Rng,
   focus: Focus = :free,
 ) -> Question {
-  proved require focus.suits(boundary)
+  proved require focus.suits(boundary, level)
   claim never panics
   claim seam_of(result, boundary) is not none
   claim has_level(result, level)
@@ -74,11 +85,16 @@ pub fn question_about(
   rate = focus.rate() else pick_rate(boundary, edit rng)
   ask = pick_ask(boundary, level, edit rng)
 
+  // To tempt a skip at non-drop, a question keeps to drop-frame's short minutes and to its limit.
+  tempts_a_skip = focus == :trap(:none_skipped)
+  limit = longest_stretch(if tempts_a_skip { :drop_29_97 } else { rate })
+  most_seconds = if boundary == :rollover { min(150, (limit - 1) / 2) } else { 9 }
+
   // The first questions about the end frame have no carry, so that they test one thing.
   seam = if boundary == :end_frame and level == :short {
     pick_mid_second(rate, edit rng)
   } else {
-    pick_seam(rate, boundary, edit rng)
+    pick_seam(rate, boundary, tempts_a_skip, edit rng)
   }
 
   // Each of these asks goes with one ending, so an ending that's fixed decides between them.
@@ -93,8 +109,8 @@ pub fn question_about(
     ask,
     ending: focus.ending() else pick_ending(edit rng),
     unit: if level == :long { :timecode } else { :frames },
-    early: seam - pick_reach(rate, boundary, level, edit rng),
-    late: seam + pick_reach(rate, boundary, level, edit rng),
+    early: seam - pick_reach(rate, level, most_seconds, edit rng),
+    late: seam + pick_reach(rate, level, most_seconds, edit rng),
   }
 }
 
@@ -145,10 +161,11 @@ fn pick_ask(boundary: Boundary, level: Level, edit rng: Rng) -> Ask {
 }
 
 // Questions stay well away from midnight. A plain carry stays well inside its minute too.
-fn pick_seam(rate: Rate, boundary: Boundary, edit rng: Rng) -> Int {
+fn pick_seam(rate: Rate, boundary: Boundary, tempts_a_skip: Bool, edit rng: Rng) -> Int {
   require boundary.occurs_at(rate)
   claim rate.per_hour() <= result < 12 * rate.per_hour()
   claim boundary == :end_frame or is_at(rate, result, boundary)
+  claim if boundary == :rollover and tempts_a_skip { label_of(rate, result).minutes % 10 != 0 }
 
   hours = rng.between(1, 11)
   tens = 10 * rng.below(6)
@@ -156,6 +173,7 @@ fn pick_seam(rate: Rate, boundary: Boundary, edit rng: Rng) -> Int {
     :frame_carry | :end_frame => (tens + rng.below(10), rng.between(12, 48))
     :skipped_labels => (tens + rng.between(1, 9), 0)
     :tenth_minute => (tens, 0)
+    :rollover if tempts_a_skip => (tens + rng.between(1, 9), 0)
     :rollover => (if rng.below(3) == 0 { 0 } else { tens + rng.below(10) }, 0)
   }
 
@@ -186,13 +204,12 @@ fn pick_mid_second(rate: Rate, edit rng: Rng) -> Int {
 
 // How far a question goes on one side of its seam. The odd frames on the two sides come to less
 // than a second even with the end frame, so a long sum still needs a carry in its frames column.
-fn pick_reach(rate: Rate, boundary: Boundary, level: Level, edit rng: Rng) -> Int {
+fn pick_reach(rate: Rate, level: Level, most_seconds: Int, edit rng: Rng) -> Int {
   if level == :short { return rng.between(1, 4) }
 
   // A fifth of a second on each side outlasts any short question, even one at the slowest rate.
   frames = rng.between(rate.per_second.ceil_div(5), rate.per_second / 2 - 3)
   if level == :medium { return frames }
-  most_seconds = if boundary == :rollover { min(150, (longest_stretch(rate) - 1) / 2) } else { 9 }
   seconds = rng.between(1, most_seconds)
   seconds * rate.per_second + frames
 }

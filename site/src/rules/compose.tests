@@ -70,6 +70,13 @@ test "a long rollover in drop-frame is under a minute, and still needs a carry i
   }
 }
 
+test "a question that's made for a trap still has each ask" {
+  (trap, level) = (each(Trap.all), each(Level.medium, :long))
+  questions = sample(trap.boundary, level, focus: :trap(trap))
+  expect Ask.all.filter(ask => questions.any(question => question.ask == ask))
+    == asks_for(trap.boundary, level)
+}
+
 // The labels just after the seams that a boundary's questions are built on.
 fn seam_labels(boundary: Boundary, level: Level) -> List<Label> {
   sample(boundary, level).map(

@@ -3,14 +3,25 @@
 // The page never calls these.
 import random { Rng }
 import ./boundary { Boundary, seam_of }
+import ./coach { Skill }
 import ./compose { Level, has_level, is_longer }
-import ./drill { Drill, Reply, Turn }
+import ./drill { Drill, Reply, Turn, has_learned, suits_plan }
 import ./question { Question, drop_frame_gets_it_wrong }
+import ./trap { Trap }
 
 type Given = Reply where it != :waiting
 
 // Goes on to the next question, through the round's results if they come first, and replies to it.
 fn play_turn(edit drill: Drill, reply: Given, edit rng: Rng) -> Turn {
+  proved require not drill.is_round_over
+  claim result == drill.current and result.reply == reply and not drill.is_round_over
+  claim every boundary: Boundary { has_learned(result, boundary, old drill.coach, drill.coach) }
+  claim if old drill.current.reply == :waiting {
+    result == Turn { ..old drill.current, reply }
+  } else {
+    suits_plan(result, old drill.coach)
+  }
+
   drill.move_on(edit rng)
   drill.start_next_round(edit rng)
   question = copy drill.current.question
@@ -177,6 +188,7 @@ pub fn solid_means_the_traps_were_met(
     invariant not drill.is_round_over and is_on_topic(drill.current)
     invariant row.size == drill.coach.skill(boundary).streak < 3
     invariant row.is_empty() or drill.current.reply != :waiting
+    invariant row.is_empty() or is_on_course(row, boundary, drill.coach.skill(boundary))
 
     turn = play_turn(edit drill, reply, edit rng)
     if turn.is_right() {
@@ -197,6 +209,17 @@ pub fn solid_means_the_traps_were_met(
 
 fn is_on_topic(turn: Turn) -> Bool {
   if turn.plan.topic() is some(topic) { seam_of(turn.question, topic) is not none } else { true }
+}
+
+// A row that has begun has met every trap but the one that it owes, and has a question left for
+// that.
+spec fn is_on_course(row: [Question], boundary: Boundary, skill: Skill) -> Bool {
+  (row.size < 2 or skill.owed is none or skill.slipped_on is none) and every trap: Trap {
+    trap.boundary != boundary
+      or skill.owed == trap
+      or trap.is_in(row[0])
+      or (row.size > 1 and trap.is_in(row[1]))
+  }
 }
 
 spec fn meets_the_traps(row: [Question], boundary: Boundary) -> Bool {

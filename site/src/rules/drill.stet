@@ -7,6 +7,7 @@ import ./compose { easy_question, has_focus, has_level, question_about }
 import ./diagnosis { Stray, diagnose }
 import ./notation { Figure }
 import ./question { Question }
+import ./trap { trap_left_out }
 
 pub const round_length = 12
 
@@ -95,14 +96,14 @@ pub fn Drill.reply(edit self, question: Question, reply: Reply) {
     if @current.plan.topic() is some(topic) { @coach.break_streak(topic) }
     if stray.boundary is some(boundary) { @coach.note_slip(boundary, question) }
   } else if @current.is_right() and @current.plan.topic() is some(boundary) {
-    @coach.note_right(boundary)
+    @coach.note_right(boundary, question)
   }
 }
 
 // What a reply does to one boundary's streak, to the slip that it keeps, and to whether it's a
 // trouble spot. So only a right answer on that very boundary can clear it, and only by completing
 // its streak.
-spec fn has_learned(turn: Turn, boundary: Boundary, before: Coach, after: Coach) -> Bool {
+pub spec fn has_learned(turn: Turn, boundary: Boundary, before: Coach, after: Coach) -> Bool {
   is_blamed = turn.stray()?.boundary == boundary
   is_missed = turn.stray() is not none and turn.plan.topic() == boundary
   is_earned = turn.is_right() and turn.plan.topic() == boundary
@@ -124,7 +125,19 @@ spec fn has_learned(turn: Turn, boundary: Boundary, before: Coach, after: Coach)
     before.skill(boundary).slipped_on
   }
 
+  owed = before.skill(boundary).owed
+  still_owed = if is_blamed or is_missed {
+    none
+  } else if is_earned and earlier == 0 {
+    trap_left_out(boundary, turn.question)
+  } else if is_earned and owed is some(trap) and trap.is_in(turn.question) {
+    none
+  } else {
+    owed
+  }
+
   after.skill(boundary).streak == streak
+    and after.skill(boundary).owed == still_owed
     and after.skill(boundary).slipped_on == slipped_on
     and after.troubles.has(boundary)
       == (is_blamed or (before.troubles.has(boundary) and not is_cleared))
@@ -203,7 +216,7 @@ spec fn keeps_pattern(plan: Plan, before: Coach, after: Coach) -> Bool {
 
 // An easier question is short and crosses no boundary. Any other crosses its own, at the level that
 // the streak there has earned, and with the focus that's due.
-spec fn suits_plan(turn: Turn, coach: Coach) -> Bool {
+pub spec fn suits_plan(turn: Turn, coach: Coach) -> Bool {
   question = turn.question
   topic = turn.plan.topic()
     else return has_level(question, :short)

@@ -71,7 +71,7 @@ test "a wrong answer in practice that's blamed elsewhere breaks the row, and lea
   slip = between(:drop_59_94, :last_frame, "00:00:59;59", "00:01:00;04", ending: :excluded)
   var coach = Coach()
   coach.note_slip(:skipped_labels, slip)
-  for _ in 0..2 { coach.note_right(:skipped_labels) }
+  for _ in 0..2 { coach.note_right(:skipped_labels, question) }
   var drill = Drill { current: Turn { plan: :practice(:skipped_labels), question }, coach }
   drill.reply(question, :answered(label(typed)))
   expect drill.coach.troubles == troubles
@@ -105,7 +105,7 @@ test "a wrong answer to a check breaks the three in a row too" {
   typed = each("00:00:59;23", "00:00:59;03")  // One is no boundary's fault, and one is a carry's.
 
   var coach = Coach()
-  for _ in 0..each(2, 3) { coach.note_right(:skipped_labels) }
+  for _ in 0..each(2, 3) { coach.note_right(:skipped_labels, question) }
   var drill = Drill { current: Turn { plan: :check(:skipped_labels), question }, coach }
   drill.reply(question, :answered(label(typed)))
   expect drill.coach.skill(:skipped_labels).streak == 0
@@ -148,6 +148,14 @@ test "a saved slip isn't loaded if its boundary can't be asked at its rate" {
   saved = json.encode(drill)
   expect json.try_decode<Drill>(saved) == drill
   expect json.try_decode<Drill>(saved.replace("drop_59_94", "fps_25")) is none
+}
+
+test "a saved trap isn't loaded if it's another boundary's" {
+  var drill = Drill()
+  answer_rightly(edit drill)
+  saved = json.encode(drill)
+  expect json.try_decode<Drill>(saved) == drill
+  expect json.try_decode<Drill>(saved.replace("four_skipped", "none_skipped")) is none
 }
 
 test "of two tabs that answer at once, only the first counts, even after the drill has moved on" {

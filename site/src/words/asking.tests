@@ -14,7 +14,7 @@ test "an answer that's counted out by hand from a question's words is marked rig
   var rng = random.new(seed)
   expect is_solved_by_hand(question_about(boundary, level, edit rng))
   expect is_solved_by_hand(easy_question(edit rng))
-  if focus.suits(boundary) {
+  if focus.suits(boundary, level) {
     expect is_solved_by_hand(question_about(boundary, level, edit rng, focus: focus))
   }
 }
