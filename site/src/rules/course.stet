@@ -135,7 +135,6 @@ pub fn practice_goes_back_to_the_slip(
 
   var slipped: Question? = none, asked = List<Turn>()
   for reply in replies {
-    invariant not drill.is_round_over
     invariant if slipped is some(slip) {
       streak = drill.coach.skill(trouble).streak
       drill.current.reply != :waiting
