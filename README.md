@@ -83,7 +83,7 @@ These are proved for every input. The claims are in site/src/rules.
 | A boundary's "in a row" is never more than the questions on it that have been right since the last wrong one. | course.stet |
 | Of any three questions in a row while there's trouble, two cross the latest trouble's boundary, and one is short and crosses none. | drill.stet, course.stet |
 | After a slip, the last three questions on its boundary before it clears were all right, and each was longer than the last, both in frames and in playing time. | drill.stet, compose.stet, course.stet |
-| The first and the third of those had the rate and the ending of the latest question that was blamed on that boundary. | drill.stet, compose.stet, course.stet |
+| After a slip, its trouble spot doesn't clear until the first and the third of three were right at the rate, and with the ending, of the latest question that was blamed on it. A slip in an older save is left out. | drill.stet, compose.stet, course.stet |
 | Once a row starts afresh, its boundary is only solid after three right answers in a row that meet its traps. The non-drop question's figures all exist in drop-frame, and counted that way, they don't give its answer. | trap.stet, question.stet, course.stet |
 | Making a question, finding the slip, choosing where the filmstrip opens and working out the counts at any of its frames never panic. | compose.stet, diagnosis.stet, strip.stet, straying.stet |
 | Drop-frame labels stay within 0.15 s of the clock all day. | pace.stet |
