@@ -62,8 +62,35 @@ been tried in Chromium.
 - These go unnamed too, unless another slip happens to give the same answer: skipping at just some of
   several minutes or at 24, 25 or 50 fps, reading a non-drop length as drop-frame, a carry where none is
   due, and a second that's taken to be so short that the frames carry twice.
-- No question crosses midnight. A drop-frame length is always under a minute, since a longer one can't
-  be written as timecode without saying which minutes it covers.
+- No question crosses midnight. Outside a programme sum, a drop-frame length is always under a minute.
+
+## Programme sums
+
+- A programme sum spans at least 6 minutes and under 3 hours. It asks for a length, a start, an end or a
+  move, in timecode. A drop-frame length or move is written as the label that its count of frames has,
+  from 00:00:00;00, and the question says so.
+- While all five boundaries are solid, every new question is one, and tests a boundary without naming it.
+  A line by the tiles counts those that were right, until you start over.
+- Once one is blamed on a boundary, "Show me" included, the third of that trouble spot's three is a
+  programme sum too, through later slips, until it clears.
+- After the other end frame, and before the slips above, the page tries these in order. It leaves out a
+  slip under which a given figure wouldn't exist.
+
+  | Slip | Blamed on |
+  |-|-|
+  | 1. Never skipping | Skipped labels |
+  | 2. Skipping at tenth minutes too | Tenth minutes |
+  | 3. Skipping two labels at 59.94, or four at 29.97 drop-frame | Skipped labels |
+  | 4. Counting the film rightly, but the length as non-drop | Skipped labels |
+  | 5. Counting 29.97 non-drop as drop-frame | Minutes and hours |
+
+- In all but the fourth, the person treats the length that way too, and the filmstrip opens at the first
+  minute where the slip matters, counting from the given frame, or from the start for a length. The fourth
+  opens at the first skip, and shows no count of theirs.
+- Slip 1 gets every programme sum on skipped labels wrong, and is blamed on that boundary. So does slip 2
+  on tenth minutes, and slip 5 on minutes and hours at 29.97 non-drop.
+- After any programme sum, and in its replay, the page shows how to do it by hand: the sum in columns,
+  the labels that the film and the length skip, and the correction.
 
 ## The rules, and how they're checked
 
