@@ -21,22 +21,30 @@ pub table Ask  | looks_back: Bool | is_move: Bool {
 // Every question is about the stretch between two frames, which are kept as counts. So it has no
 // way to hold a skipped label, or to run past midnight.
 pub data Question { rate: Rate, ask: Ask, ending: Ending, unit: Unit, early: Int, late: Int }
-  where is_sound(rate, ask, ending, early, late)
+  where is_sound(rate, ask, ending, unit, early, late)
 
-// The longest stretch, in seconds. Drop-frame's is under a minute, since a length that's written as
-// timecode would otherwise depend on which minutes it covers.
+// The longest stretch outside a programme sum, in seconds. Drop-frame's is under a minute, so that
+// its length reads the same whether or not labels are skipped in it.
 pub fn longest_stretch(rate: Rate) -> Int {
   if rate.is_drop_frame() { 59 } else { 3599 }
 }
 
-fn is_sound(rate: Rate, ask: Ask, ending: Ending, early: Int, late: Int) -> Bool {
+fn is_sound(rate: Rate, ask: Ask, ending: Ending, unit: Unit, early: Int, late: Int) -> Bool {
   if not (0 <= early < late < rate.per_day()) { return false }
   match ask {
     :next_frame => ending == :included and late - early == 1
     :last_frame => ending == :excluded and late - early == 1
     else => late - early < longest_stretch(rate) * rate.per_second
+      or is_programme_length(rate, unit, late - early + end_frames(ask, ending))
   }
 }
+
+// A programme's length is written as timecode, and reads at least 6 minutes and under 3 hours.
+fn is_programme_length(rate: Rate, unit: Unit, frames: Int) -> Bool {
+  unit == :timecode and rate.start_of_minute(6) <= frames < 3 * rate.per_hour()
+}
+
+pub fn Question.is_programme(self) -> Bool { is_programme_length(@rate, @unit, @distance()) }
 
 // The two things that every question states beside its figures.
 pub data Setting { rate: Rate, ending: Ending }
@@ -44,9 +52,11 @@ pub data Setting { rate: Rate, ending: Ending }
 pub fn Question.setting(self) -> Setting { Setting { rate: @rate, ending: @ending } }
 
 // The length of the clip, or else how far the question moves.
-pub fn Question.distance(self) -> Int {
-  counts_end = @ask is :length | :end | :start and @ending == :included
-  @late - @early + (if counts_end { 1 } else { 0 })
+pub fn Question.distance(self) -> Int { @late - @early + end_frames(@ask, @ending) }
+
+// It's 1 if the end frame counts toward the distance.
+pub fn end_frames(ask: Ask, ending: Ending) -> Int {
+  if ask is :length | :end | :start and ending == :included { 1 } else { 0 }
 }
 
 // The frame that the counting starts from, and the one that it arrives at.

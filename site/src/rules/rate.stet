@@ -21,5 +21,11 @@ pub fn Rate.per_hour(self) -> Int { 6 * @per_ten_minutes() }
 
 pub fn Rate.per_day(self) -> Int { 24 * @per_hour() }
 
+// The count of a minute's first frame. `minute` is counted from midnight.
+pub fn Rate.start_of_minute(self, minute: Int) -> Int {
+  short_minutes = minute - minute.ceil_div(10)
+  minute * 60 * @per_second - short_minutes * @skipped
+}
+
 // A count says how many frames come before this one, since 00:00:00:00.
 pub fn Rate.has_frame(self, count: Int) -> Bool { 0 <= count < @per_day() }

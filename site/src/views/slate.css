@@ -36,6 +36,8 @@ dd { margin: 0.15rem 0 0 }
 .term b { display: inline-block; font-weight: inherit; text-transform: capitalize }
 .term small { display: block; color: var(--muted-foreground); font-size: 0.82rem; font-weight: 400 }
 
+.length-note { color: var(--muted-foreground); font-size: 0.88rem }
+
 .still { display: none }
 
 @media (width >= 760px) {

@@ -22,4 +22,5 @@ pub view Slate(question: Question) {
       </dd>
     </div>
   </dl>
+  if asking.length_note(question) is some(note) { <p class="length-note">{note}</p> }
 }

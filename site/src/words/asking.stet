@@ -21,6 +21,17 @@ pub table ending_meaning(ending: Ending) -> Str {
   :excluded => "The end label is the first frame after the clip."
 }
 
+// Only a programme is long enough for its length to skip labels.
+pub fn length_note(question: Question) -> Text? {
+  if not question.is_programme() or not question.rate.is_drop_frame() { return none }
+  example = question.rate.per_ten_minutes().with_commas()
+  "A drop-frame {span_name(question)} is written as the label that its count of frames has, from 00:00:00;00. So {example} frames is 00:10:00;00."
+}
+
+pub fn span_name(question: Question) -> Str {
+  if question.ask.is_move { "move" } else { "length" }
+}
+
 // `frame` is the one that a position names, whose picture goes beside it.
 pub data Fact { key name: Text, value: Text, frame: Int? }
 
