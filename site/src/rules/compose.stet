@@ -132,17 +132,17 @@ pub fn easy_question(edit rng: Rng) -> Question {
   }
 }
 
-fn pick<T: Copy>(choices: [T], edit rng: Rng) -> T {
+pub fn pick<T: Copy>(choices: [T], edit rng: Rng) -> T {
   require choices.size > 0
 
   choices[rng.below(choices.size)]
 }
 
-fn pick_ending(edit rng: Rng) -> Ending { pick(Ending.all, edit rng) }
+pub fn pick_ending(edit rng: Rng) -> Ending { pick(Ending.all, edit rng) }
 
 // A rate that's listed twice comes up more often. The rollovers favor 29.97 non-drop, where it's
 // tempting to skip labels.
-fn pick_rate(boundary: Boundary, edit rng: Rng) -> Rate {
+pub fn pick_rate(boundary: Boundary, edit rng: Rng) -> Rate {
   match boundary {
     :skipped_labels | :tenth_minute => pick([Rate.drop_29_97, :drop_29_97, :drop_59_94], edit rng)
     :rollover =>
@@ -151,7 +151,7 @@ fn pick_rate(boundary: Boundary, edit rng: Rng) -> Rate {
   }
 }
 
-fn pick_ask(boundary: Boundary, level: Level, edit rng: Rng) -> Ask {
+pub fn pick_ask(boundary: Boundary, level: Level, edit rng: Rng) -> Ask {
   if boundary == :end_frame { return pick([Ask.length, :length, :end, :start], edit rng) }
   if level == :short {
     return pick([Ask.next_frame, :next_frame, :last_frame, :move_later, :move_earlier], edit rng)

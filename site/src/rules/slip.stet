@@ -35,7 +35,7 @@ fn Column.frames_in_one(self, rate: Rate) -> Int {
 
 // Whether a sum in columns carries out of this one. Adding whole minutes crosses several of them
 // with no carry from the seconds.
-fn Column.carries_in(self, question: Question) -> Bool {
+pub fn Column.carries_in(self, question: Question) -> Bool {
   rate = question.rate
   cycle = @base(rate) * @frames_in_one(rate)
   plain_count(rate, question.late) % cycle < plain_count(rate, question.early) % cycle

@@ -1,0 +1,60 @@
+// Makes up programme sums. One that long crosses nearly every kind of boundary, so sums are drawn
+// until one is a fair test of the boundary that's wanted. About one in four is, at the worst.
+import random { Rng }
+import ./boundary { Boundary, seam_of }
+import ./compose { pick, pick_ask, pick_ending, pick_rate }
+import ./question { Question, Setting }
+import ./rate { Rate }
+import ./slip { Column }
+import ./timecode { Label, count_of }
+
+// With no `setting`, the rate and the ending are left to chance.
+pub fn programme_about(boundary: Boundary, edit rng: Rng, setting: Setting? = none) -> Question {
+  proved require if setting is some(kept) { boundary.occurs_at(kept.rate) }
+  claim never panics
+  claim result.is_programme() and seam_of(result, boundary) is not none
+  claim setting is none or setting == result.setting()
+
+  rate = setting?.rate else pick_rate(boundary, edit rng)
+  ending = setting?.ending else pick_ending(edit rng)
+  ask = pick_ask(boundary, :long, edit rng)
+  loop {
+    early = pick_start(rate, edit rng)
+    late = early + pick_span(rate, edit rng)
+    question = Question { rate, ask, ending, unit: :timecode, early, late }
+    if is_fair_test(question, boundary) and seam_of(question, boundary) is not none {
+      return question
+    }
+  }
+}
+
+// This is well away from midnight.
+fn pick_start(rate: Rate, edit rng: Rng) -> Int {
+  claim rate.per_hour() <= result < 12 * rate.per_hour()
+
+  label = Label {
+    hours: rng.between(1, 11),
+    minutes: rng.below(60),
+    seconds: rng.between(1, 59),
+    frames: rng.below(rate.per_second),
+  }
+
+  count_of(rate, label)
+}
+
+// Acts, episodes and films come up as often as each other.
+fn pick_span(rate: Rate, edit rng: Rng) -> Int {
+  claim 6 * 60 * rate.per_second <= result <= 179 * 60 * rate.per_second
+
+  minute = 60 * rate.per_second
+  (least, most) = pick([(6, 20), (20, 60), (60, 179)], edit rng)
+  rng.between(least * minute, most * minute)
+}
+
+fn is_fair_test(question: Question, boundary: Boundary) -> Bool {
+  match boundary {
+    :frame_carry => Column.frames.carries_in(question)
+    :rollover => Column.seconds.carries_in(question) or Column.minutes.carries_in(question)
+    :skipped_labels | :tenth_minute | :end_frame => true
+  }
+}
