@@ -78,7 +78,7 @@ pub spec fn is_crossed_at(question: Question, boundary: Boundary, seam: Int) -> 
 }
 
 pub proof fn crosses_one_drop_frame_minute(question: Question, one: Int, other: Int) {
-  require question.rate.is_drop_frame()
+  require question.rate.is_drop_frame() and not question.is_programme()
   require is_crossed_at(question, :rollover, one) and is_crossed_at(question, :rollover, other)
   claim one == other
 }

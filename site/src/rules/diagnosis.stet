@@ -28,7 +28,8 @@ pub fn diagnose(question: Question, topic: Boundary?, answer: Figure?) -> Stray 
   }
 
   claim if explains(:other_ending, :end_frame, question, answer) { result.slip == :other_ending }
-  claim if explains(:skipped(0), :skipped_labels, question, answer)
+  claim if not question.is_programme()
+      and explains(:skipped(0), :skipped_labels, question, answer)
       and result.slip != :other_ending {
     result.slip == :skipped(0) and seam_of(question, :skipped_labels) == result.seam
   }

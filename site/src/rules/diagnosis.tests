@@ -1,7 +1,7 @@
 import random
 import ./compose { Level, question_about }
 import ./habit { Habit }
-import ./helpers { between, frame, label }
+import ./helpers { between, episode, film, film_at_25, frame, label, non_drop_episode, long_sum }
 
 fn found(question: Question, answer: Figure) -> (Boundary?, Slip?) {
   stray = diagnose(question, none, answer)
@@ -191,6 +191,42 @@ test "an answer that no slip gives is blamed on its flaw, or else on the topic" 
   expect diagnose(question, none, label("99:00:00;00")).boundary is none
 }
 
+test "the usual slips are found in a programme sum, with its length written as drop-frame" {
+  end = long_sum(:drop_29_97, :end, "01:50:40;20", "04:23:10;10", :excluded)
+  expect end.givens().length == label("02:32:29;18")
+  (start, length) = (Question { ..end, ask: :start }, Question { ..end, ask: :length })
+  (question, typed, slip, seam) = each(
+    (episode(), "00:22:30;09", Slip.other_ending, "01:23:10;20"),
+    (episode(), "00:23:30;08", Slip.lost_carry(:seconds), "01:23:00;02"),
+    (episode(), "00:22:70;08", Slip.wrong_base(:seconds, 100), "01:23:00;02"),
+    (film(), "01:02:40;17", Slip.other_ending, "02:47:10;30"),
+    (end, "03:23:10;10", Slip.lost_carry(:minutes), "04:00:00;00"),
+    (end, "03:83:10;10", Slip.wrong_base(:minutes, 100), "04:00:00;00"),
+    (end, "04:23:09;10", Slip.lost_carry(:frames), "04:23:10;00"),
+    (start, "02:50:40;20", Slip.lost_carry(:minutes), "02:00:00;00"),
+    (start, "01:90:40;20", Slip.wrong_base(:minutes, 100), "02:00:00;00"),
+    (length, "03:32:29;18", Slip.lost_carry(:minutes), "04:00:00;00"),
+    (length, "02:72:29;18", Slip.wrong_base(:minutes, 100), "04:00:00;00"),
+    (length, "02:32:29;88", Slip.wrong_base(:frames, 100), "04:23:10;00"),
+    (film_at_25(), "03:05:39:11", Slip.lost_carry(:minutes), "12:00:00:00"),
+    (non_drop_episode(), "01:23:12:02", Slip.kept_skipping(:like_drop_frame), "01:01:00:00"),
+  )
+
+  stray = diagnose(question, none, label(typed))
+  expect stray.slip == slip and stray.seam == frame(question.rate, seam)
+}
+
+test "a programme sum that crosses an hour with no carry has no slip in its minutes" {
+  expect found(film(), label(each("02:02:40;16", "01:42:40;16"))) == (none, none)
+}
+
+test "nobody is said to have 25 frames to a second if a programme's length shows more" {
+  end = long_sum(:fps_50, :end, "01:00:10:10", "01:10:11:05", :excluded)
+  expect end.givens().length == label("00:10:00:45")
+  expect found(end, label("01:10:11:25")) == (none, none)
+  expect found(end, label("01:10:11:06")) == (:frame_carry, :wrong_base(:frames, 49))
+}
+
 test "no slip gives the right answer" (seed: u32, boundary: Boundary, level: Level) {
   var rng = random.new(seed)
   question = question_about(boundary, level, edit rng)
@@ -204,4 +240,10 @@ test "any answer to any question can be diagnosed" (
   answer: Figure?,
 ) {
   expect question.early <= diagnose(question, topic, answer).seam <= question.late + 1
+}
+
+test "nobody is said to have fumbled a borrow that a programme's end frame undoes" {
+  length = long_sum(:fps_25, :length, "01:00:10:05", "01:20:20:04", :included)
+  expect length.right_answer() == label("00:20:10:00")
+  expect diagnose(length, none, label(each("00:20:11:00", "00:20:10:75"))).slip is none
 }

@@ -26,35 +26,35 @@ pub fn between(
   Question { rate, ask, ending, unit, early: frame(rate, early), late: frame(rate, late) }
 }
 
-pub fn programme(rate: Rate, ask: Ask, early: Str, late: Str, ending: Ending) -> Question {
+pub fn long_sum(rate: Rate, ask: Ask, early: Str, late: Str, ending: Ending) -> Question {
   between(rate, ask, early, late, ending: ending, unit: :timecode)
 }
 
 // These are the sums that the owner worked out, when asking for programme sums.
 pub fn episode() -> Question {
-  programme(:drop_29_97, :length, "01:00:40;10", "01:23:10;20", :excluded)
+  long_sum(:drop_29_97, :length, "01:00:40;10", "01:23:10;20", :excluded)
 }
 
 pub fn act() -> Question {
-  programme(:drop_59_94, :end, "01:08:45;20", "01:22:15;29", :included)
+  long_sum(:drop_59_94, :end, "01:08:45;20", "01:22:15;29", :included)
 }
 
 pub fn film() -> Question {
-  programme(:drop_59_94, :start, "01:02:40;16", "02:47:10;30", :excluded)
+  long_sum(:drop_59_94, :start, "01:02:40;16", "02:47:10;30", :excluded)
 }
 
 pub fn long_move() -> Question {
-  programme(:drop_29_97, :move_later, "01:00:30;00", "01:07:00;02", :included)
+  long_sum(:drop_29_97, :move_later, "01:00:30;00", "01:07:00;02", :included)
 }
 
 pub fn round_episode() -> Question {
-  programme(:drop_29_97, :length, "01:00:00;00", "01:21:59;29", :included)
+  long_sum(:drop_29_97, :length, "01:00:00;00", "01:21:59;29", :included)
 }
 
 pub fn non_drop_episode() -> Question {
-  programme(:fps_29_97, :end, "01:00:40:10", "01:23:10:20", :excluded)
+  long_sum(:fps_29_97, :end, "01:00:40:10", "01:23:10:20", :excluded)
 }
 
 pub fn film_at_25() -> Question {
-  programme(:fps_25, :length, "09:58:30:20", "12:04:10:05", :included)
+  long_sum(:fps_25, :length, "09:58:30:20", "12:04:10:05", :included)
 }

@@ -41,16 +41,17 @@ test "a programme sum can be made on any boundary at any rate and ending that it
   }
 }
 
+// The start's field and the length's come to something other than the end's, but for a carry.
 test "a programme sum on a carry needs one in its columns" {
-  for question in sample(:frame_carry) {
-    expect label_of(question.rate, question.late).frames
-      < label_of(question.rate, question.early).frames
-  }
-
-  for question in sample(:rollover) {
-    (early, late) =
-      (label_of(question.rate, question.early), label_of(question.rate, question.late))
-    expect (late.seconds, late.frames) < (early.seconds, early.frames)
-      or late.minutes < early.minutes
+  boundary = each(Boundary.frame_carry, :rollover)
+  for question in sample(boundary) {
+    [early, length, late] = [question.early, question.distance(), question.late].map(
+      count => label_of(question.rate, count)
+    ) else panic("there are three")
+    expect if boundary == :frame_carry {
+      (early.seconds + length.seconds + 1) % 60 == late.seconds
+    } else {
+      early.minutes + length.minutes != late.minutes
+    }
   }
 }

@@ -1,5 +1,5 @@
 import ./helpers {
-  act, between, episode, film, film_at_25, label, long_move, programme, round_episode,
+  act, between, episode, film, film_at_25, label, long_move, long_sum, round_episode,
 }
 
 test "a length counts the end frame only if it's included" {
@@ -41,7 +41,7 @@ test "a drop-frame programme's length is the label that its count of frames has"
   expect film().givens() == Givens { end: label("02:47:10;30"), length: label("01:44:30;10") }
   expect long_move().givens() == Givens { end: label("01:00:30;00"), shift: label("00:06:30;00") }
   expect film_at_25().right_answer() == label("02:05:39:11")
-  ten_minutes = programme(:drop_29_97, :length, "01:03:20;00", "01:13:20;00", :excluded)
+  ten_minutes = long_sum(:drop_29_97, :length, "01:03:20;00", "01:13:20;00", :excluded)
   expect ten_minutes.right_count() == 17_982 and ten_minutes.right_answer() == label("00:10:00;00")
 }
 

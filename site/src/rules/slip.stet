@@ -34,11 +34,14 @@ fn Column.frames_in_one(self, rate: Rate) -> Int {
 }
 
 // Whether a sum in columns carries out of this one. Adding whole minutes crosses several of them
-// with no carry from the seconds.
+// with no carry from the seconds. A programme's length can have any frames, so its end frame and
+// its skipped labels can make a carry or undo one.
 pub fn Column.carries_in(self, question: Question) -> Bool {
   rate = question.rate
   cycle = @base(rate) * @frames_in_one(rate)
-  plain_count(rate, question.late) % cycle < plain_count(rate, question.early) % cycle
+  (early, late) = (plain_count(rate, question.early), plain_count(rate, question.late))
+  if not question.is_programme() { return late % cycle < early % cycle }
+  late / cycle == early / cycle + plain_count(rate, question.distance()) / cycle + 1
 }
 
 // A slip, at the seam where it's made. For one that's repeated, that's the first.
@@ -49,9 +52,9 @@ pub fn possible_miscounts(question: Question) -> List<Miscount> {
   claim every miscount in result { can_be_made(miscount, question) }
   claim every miscount in result { not miscount.overlooks(question.rate, question.origin()) }
 
-  // The end frame comes first, and a skip that's ignored comes next.
+  // The end frame comes first, and in a shorter question a skip that's ignored comes next.
   claim if not question.ask.is_move { result.size > 0 and result[0].slip == :other_ending }
-  claim if seam_of(question, :skipped_labels) is some(seam) {
+  claim if not question.is_programme() and seam_of(question, :skipped_labels) is some(seam) {
     result.get(if question.ask.is_move { 0 } else { 1 }) == Miscount { slip: :skipped(0), seam }
   }
 
@@ -61,7 +64,7 @@ pub fn possible_miscounts(question: Question) -> List<Miscount> {
   }
 
   if seam_of(question, :rollover) is some(seam) {
-    proof if seam_of(question, :skipped_labels) is some(skip) {
+    proof if not question.is_programme() and seam_of(question, :skipped_labels) is some(skip) {
       crosses_one_drop_frame_minute(question, seam, skip)
     }
 
@@ -77,7 +80,7 @@ pub fn possible_miscounts(question: Question) -> List<Miscount> {
   }
 
   if question.ask != :length { found.push(Miscount { slip: :wrong_way, seam: first_step }) }
-  prove if seam_of(question, :skipped_labels) is some(seam) {
+  prove if not question.is_programme() and seam_of(question, :skipped_labels) is some(seam) {
     found.get(if question.ask.is_move { 0 } else { 1 }) == Miscount { slip: :skipped(0), seam }
       and not overlooks_given(Miscount { slip: :skipped(0), seam }, question)
   }
@@ -172,12 +175,14 @@ fn slips_at_minute(question: Question, seam: Int) -> List<Miscount> {
   slips.map(slip => Miscount { slip, seam })
 }
 
-// A question crosses at most one hour, which needn't be the minute that's nearest its answer.
+// The hour that's nearest the answer needn't be the minute that's nearest it.
 fn slips_at_hour(question: Question) -> List<Miscount> {
   claim every miscount in result { can_be_made(miscount, question) }
 
-  seam = question.late - question.late % question.rate.per_hour()
-  if seam <= question.early { return [] }
+  if not Column.minutes.carries_in(question) { return [] }
+  hour = question.rate.per_hour()
+  seam = hour
+    * if question.ask.looks_back { question.early / hour + 1 } else { question.late / hour }
   [Slip.lost_carry(:minutes), :wrong_base(:minutes, 100)].map(slip => Miscount { slip, seam })
 }
 
@@ -188,7 +193,7 @@ fn slips_at_second(question: Question, seam: Int) -> List<Miscount> {
 
   if not Column.frames.carries_in(question) { return [] }
   right = question.rate.per_second
-  shown = label_of(question.rate, question.origin()).frames
+  shown = highest_frames_shown(question)
   bases = [right + 1, 100, 30, 25, 24, 60, 50, right - 1].filter(
     base => base != right and base > shown and not carries_twice(question, base)
   )
@@ -196,12 +201,20 @@ fn slips_at_second(question: Question, seam: Int) -> List<Miscount> {
   slips.map(slip => Miscount { slip, seam })
 }
 
+// A length is only looked at in a programme sum, so that shorter ones are diagnosed as they were.
+fn highest_frames_shown(question: Question) -> Int {
+  given = label_of(question.rate, question.origin()).frames
+  if question.ask == :length or not question.is_programme() { return given }
+  max(given, label_of(question.rate, question.distance()).frames)
+}
+
 // With too few frames to a second, a sum can carry two seconds, which isn't a slip at one seam.
 fn carries_twice(question: Question, base: Int) -> Bool {
-  if question.ask == :length { return false }
-  reached = label_of(question.rate, question.target()).frames
+  if question.ask == :length and not question.is_programme() { return false }
+  reached = label_of(question.rate, question.right_count()).frames
   missing = question.rate.per_second - base
-  if question.ask.looks_back { reached < missing } else { reached + missing >= base }
+  borrows = question.ask.looks_back or question.ask == :length
+  if borrows { reached < missing } else { reached + missing >= base }
 }
 
 // The answer that this miscount leads to, or none if that would lie outside the day.
@@ -214,23 +227,31 @@ pub fn Miscount.answer(self, question: Question) -> Figure? {
   }
 
   if not question.rate.has_frame(count) { return none }
-
-  // A length that's gone wrong can pass a minute, and nobody skips labels as they write it down.
-  if question.ask == :length and question.unit == :timecode {
-    overfull = @overfull_length(question.rate, question.distance())
-    return :timecode(overfull else plain_label(question.rate, count))
+  if question.ask == :length
+      and question.unit == :timecode
+      and @length_in_columns(question.rate, question.distance()) is some(written) {
+    return :timecode(written)
   }
 
   figure_of(question.rate, question.answer_unit(), count)
 }
 
-// How the person writes this length if they borrow so much that a column is left too high, as in
-// 00:00:03:87. It's none if they don't.
-pub fn Miscount.overfull_length(self, rate: Rate, length: Int) -> Label? {
+// How the person writes this length after a slip in a column, or none if their slip is another
+// kind. What goes wrong in a column doesn't change how many labels they allow for as skipped.
+pub fn Miscount.length_in_columns(self, rate: Rate, length: Int) -> Label? {
+  require rate.has_frame(length)
+
+  if @slip is not :lost_carry(_) | :wrong_base(_, _) { return none }
+  @overfull_length(rate, length)
+    else plain_label(rate, plain_count(rate, length) + @extra_labels(rate))
+}
+
+// It's none unless they borrow so much that a column is left too high, as in 00:00:03:87.
+fn Miscount.overfull_length(self, rate: Rate, length: Int) -> Label? {
   require rate.has_frame(length)
 
   :wrong_base(column, base) = @slip else return none
-  right = plain_label(rate, length)
+  right = label_of(rate, length)
   surplus = base - column.base(rate)
   written = match column {
     :frames => Label { ..right, frames: try Field.of(right.frames + surplus) }
@@ -299,6 +320,10 @@ pub fn Miscount.label_for(self, question: Question, frame: Int) -> Label? {
   (from, to) = @overlooked(rate)
   looks_back = question.ask.looks_back
   steps_past = if looks_back { to - 1 - frame } else { frame - from }
+  if steps_past >= 0 and @slip is :lost_carry(:minutes) | :wrong_base(:minutes, _) {
+    return @label_past_the_hour(question, frame)
+  }
+
   if steps_past >= 0 and @slip is :lost_carry(_) {
     return @label_after_lost_carry(question, steps_past)
   }
@@ -312,7 +337,17 @@ pub fn Miscount.label_for(self, question: Question, frame: Int) -> Label? {
   if rate.has_frame(named) { label_of(rate, named) } else { none }
 }
 
-// The person goes round the same second, minute or hour again. Going forward they haven't seen it
+// The person is out by whole tens of minutes, so they go on skipping just where the film does.
+fn Miscount.label_past_the_hour(self, question: Question, frame: Int) -> Label {
+  right = label_of(question.rate, frame)
+  sign = if question.ask.looks_back { 1 } else { -1 }
+  :wrong_base(_, base) = @slip else return Label { ..right, hours: right.hours + sign }
+  minutes = right.minutes + sign * (base - 60)
+  if minutes >= 0 { return Label { ..right, minutes } }
+  Label { ..right, hours: right.hours - 1, minutes: minutes + base }
+}
+
+// The person goes round the same second or minute again. Going forward they haven't seen it
 // end, so they skip nothing. Going back, they've passed any skipped labels before they borrow.
 fn Miscount.label_after_lost_carry(self, question: Question, steps_past: Int) -> Label {
   rate = question.rate
@@ -329,12 +364,6 @@ fn Miscount.imagined_label(self, rate: Rate, index: Int) -> Label? {
     :skipped(labels) => Label { ..label_of(rate, @seam), frames: labels + index }
     :wrong_base(:frames, _) => Label { ..before, frames: rate.per_second + index }
     :wrong_base(:seconds, _) => Label { ..before, seconds: 60 + seconds, frames }
-    :wrong_base(:minutes, _) => Label {
-      ..before,
-      minutes: 60 + seconds / 60,
-      seconds: seconds % 60,
-      frames,
-    }
     else => none
   }
 }

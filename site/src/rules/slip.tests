@@ -4,6 +4,7 @@ import random
 import ./compose { Level, question_about }
 import ./diagnosis { Stray, diagnose }
 import ./drill { Turn }
+import ./programme { programme_about }
 import ./strip { opening_seam, strip_of }
 
 fn sample(boundary: Boundary, level: Level, seed: u32) -> Question {
@@ -266,5 +267,48 @@ test "a slip in any column of a length is put at that column's borrow" (
       expect stray == Stray { boundary: blamed_for(column), seam, slip }
         or is_tie(stray.slip, slip, question, written, error)
     }
+  }
+}
+
+// This person does a programme sum in columns, and allows for just the labels that are skipped. As
+// above, a slip that keeps them out of the last minute keeps them from its skip.
+fn programme_with(slip: Slip?, question: Question) -> List<Int> {
+  (rate, is_length) = (question.rate, question.ask == :length)
+  (early, late) = (place_of(rate, question.early), place_of(rate, question.late))
+  length = place_of(rate, question.distance())
+  skips =
+    rate.skipped * (short_minutes_to(late) - short_minutes_to(early) - short_minutes_to(length))
+  counts_end = if question.ending == :included and not question.ask.is_move { 1 } else { 0 }
+  (from, sign, amount) = if is_length {
+    (late, -1, early)
+  } else if question.ask.looks_back {
+    (late, -1, length)
+  } else {
+    (early, 1, length)
+  }
+
+  lost: Int? = if slip is some(:lost_carry(column)) { 3 - Int(column) } else { none }
+  bases = bases_with(slip, rate)
+  correction = skips - counts_end
+  last_skip = if late[1] % 10 != 0 { rate.skipped } else { 0 }
+  short = in_columns(from, sign, amount[..3] + [amount[3] + correction - last_skip], bases, lost)
+  if sign == 1 and short[..2] == [late[0], late[1] - 1] { return short }
+  in_columns(from, sign, amount[..3] + [amount[3] + correction], bases, lost)
+}
+
+fn short_minutes_to(place: [Int]) -> Int {
+  List.filled_by(60 * place[0] + place[1], before => before + 1).count(minute => minute % 10 != 0)
+}
+
+test "each slip in a programme sum's columns gives just the answer that the page says" (
+  seed: u32,
+  boundary: Boundary,
+) {
+  var rng = random.new(seed)
+  question = programme_about(boundary, edit rng)
+  expect question.is_right(:timecode(label_at(programme_with(none, question))))
+  for miscount in possible_miscounts(question) {
+    if miscount.slip is not :lost_carry(_) | :wrong_base(_, _) { continue }
+    expect miscount.answer(question) == :timecode(label_at(programme_with(miscount.slip, question)))
   }
 }

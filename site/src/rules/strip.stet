@@ -81,8 +81,9 @@ pub fn Strip.tally(self, frame: Int) -> Int? {
   }
 }
 
-// What the person made of a frame. An `overfull` tally has too high a column, as in 3s 87f.
-pub type Reading = label(Label) | tally(Int) | overfull(Label) | not_counted | their_answer
+// What the person made of a frame. After a slip `in_columns`, their tally can have too high a
+// column, as in 3s 87f, or be a label that's skipped.
+pub type Reading = label(Label) | tally(Int) | in_columns(Label) | not_counted | their_answer
 
 pub fn Strip.reading(self, frame: Int) -> Reading? {
   match @miscount {
@@ -108,23 +109,32 @@ fn Strip.with_other_ending(self, frame: Int) -> Reading? {
 fn Strip.with_miscount(self, miscount: Miscount, frame: Int) -> Reading? {
   if not (@question.early <= frame <= @question.late) { return none }
   if @question.ask != :length { return :label(try miscount.label_for(@question, frame)) }
-  tally = try @tally(frame)
+  tally = try @tally_to_show(miscount, frame)
   if miscount.overlooks(@question.rate, frame) { return :not_counted }
   extra = miscount.extra_by(@question, frame)
   if extra != 0
       and @question.unit == :timecode
-      and miscount.overfull_length(@question.rate, tally) is some(written) {
-    return :overfull(written)
+      and miscount.length_in_columns(@question.rate, tally) is some(written) {
+    return :in_columns(written)
   }
 
   :tally(tally + extra)
+}
+
+// A programme's excluded end can be the very frame after a slip. It has no tally of its own, so it
+// shows the length that the person reached.
+fn Strip.tally_to_show(self, miscount: Miscount, frame: Int) -> Int? {
+  if @tally(frame) is some(tally) { return tally }
+  is_just_past = miscount.overlooks(@question.rate, frame - 1)
+    or miscount.extra_by(@question, frame) != miscount.extra_by(@question, frame - 1)
+  if @question.is_programme() and is_just_past { @question.distance() } else { none }
 }
 
 pub fn Strip.is_astray(self, frame: Int) -> Bool {
   match @reading(frame) {
     some(:label(label)) => label != label_of(@question.rate, frame)
     some(:tally(count)) => @tally(frame) != count
-    some(:overfull(_) | :not_counted | :their_answer) => true
+    some(:in_columns(_) | :not_counted | :their_answer) => true
     none => false
   }
 }

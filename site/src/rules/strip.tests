@@ -1,9 +1,9 @@
 import random
 import ./boundary { Boundary }
 import ./compose { Level, question_about }
-import ./helpers { between, label }
+import ./helpers { between, label, long_sum }
 import ./notation { Figure }
-import ./rate { Rate }
+import ./programme { programme_about }
 import ./slip { possible_miscounts }
 
 fn answered(question: Question, answer: Figure) -> Turn {
@@ -15,18 +15,13 @@ fn readings(question: Question, answer: Figure) -> List<Reading?> {
   List.filled_by(question.late - question.early + 1, step => strip.reading(question.early + step))
 }
 
-// The strip shows a length in plain columns, so 00:01:03;24 has to appear as 1m 3s 24f. One with
-// too high a column has to appear as it was typed.
-fn length_typed(rate: Rate, length: Figure) -> Reading {
-  match length {
-    :frames(count) => :tally(count)
-    :timecode(typed)
-      if typed.frames >= rate.per_second or max(typed.minutes, typed.seconds) >= 60 =>
-        :overfull(typed)
-    :timecode(typed) => :tally(
-      ((typed.hours * 60 + typed.minutes) * 60 + typed.seconds) * rate.per_second + typed.frames
-    )
+// After a slip in columns, a length has to appear just as it was typed.
+fn length_typed(question: Question, miscount: Miscount, length: Figure) -> Reading {
+  if length is :timecode(typed) and miscount.slip is :lost_carry(_) | :wrong_base(_, _) {
+    return :in_columns(typed)
   }
+
+  :tally(question.count_in(length) else panic("there's no such length"))
 }
 
 test "a clip's frames are counted up to its length, from whichever end is known" {
@@ -79,7 +74,11 @@ test "the person's count is right until the slip, and ends on what they typed" (
   level: Level,
 ) {
   var rng = random.new(seed)
-  question = question_about(boundary, level, edit rng)
+  expect_counts_to_part(question_about(boundary, level, edit rng))
+  expect_counts_to_part(programme_about(boundary, edit rng))
+}
+
+fn expect_counts_to_part(question: Question) {
   for miscount in possible_miscounts(question) {
     if miscount.extra_labels(question.rate) == 0 { continue }
     answer = miscount.answer(question) else continue
@@ -90,9 +89,9 @@ test "the person's count is right until the slip, and ends on what they typed" (
     expect strip.is_astray(after)
     if question.ask == :length {
       // A clip can end on frames that the person didn't count.
-      var last = last_counted(question)
-      while strip.reading(last) == :not_counted { last -= 1 }
-      expect strip.reading(last) == length_typed(question.rate, answer)
+      var last = question.late
+      while strip.reading(last) is none | some(:not_counted) { last -= 1 }
+      expect strip.reading(last) == length_typed(question, miscount, answer)
     } else {
       expect strip.reading(question.target()) is some(:label(last)) and answer == :timecode(last)
     }
@@ -102,4 +101,12 @@ test "the person's count is right until the slip, and ends on what they typed" (
 test "a wrong length isn't taken for a frame's count" {
   clip = between(:fps_25, :length, "00:00:00:10", "00:00:00:12")
   expect readings(clip, :frames(11)) == [none, none, none]
+}
+
+test "a slip just before a programme's excluded end shows under that end" {
+  clip = long_sum(:drop_29_97, :length, "11:03:26;27", "13:30:02;00", :excluded)
+  strip = strip_of(answered(clip, label("02:26:36;03")))
+  expect strip.reading(clip.late - 1) == :tally(clip.distance())
+  expect strip.reading(clip.late)
+    == :in_columns(Label { hours: 2, minutes: 26, seconds: 36, frames: 3 })
 }

@@ -22,6 +22,7 @@ pub proof fn finds_the_other_ending(question: Question, twin: Question, topic: B
 pub proof fn finds_ignored_skips(question: Question, topic: Boundary?, seam: Int) {
   spec stray = diagnose(question, topic, :timecode(without_skipping(question)))
 
+  require not question.is_programme()
   require question.ask != :length and seam_of(question, :skipped_labels) == seam
 
   claim stray.slip == :skipped(0) and stray.boundary == :skipped_labels and stray.seam == seam
@@ -53,6 +54,7 @@ proof fn other_ending_gives_the_twin(question: Question, twin: Question, seam: I
 }
 
 proof fn other_ending_gives_another(question: Question, skip: Int, edge: Int) {
+  require not question.is_programme()
   require question.ask != :length and is_crossed_at(question, :skipped_labels, skip)
   claim Miscount { slip: :other_ending, seam: edge }.answer(question)
     != :timecode(without_skipping(question))
@@ -65,7 +67,7 @@ proof fn other_ending_gives_another(question: Question, skip: Int, edge: Int) {
 proof fn ignoring_it_gives_the_answer(question: Question, seam: Int) {
   spec rate = question.rate
 
-  require is_crossed_at(question, :skipped_labels, seam)
+  require not question.is_programme() and is_crossed_at(question, :skipped_labels, seam)
 
   claim Miscount { slip: :skipped(0), seam }.label_for(question, question.target())
     == without_skipping(question)
@@ -82,6 +84,7 @@ proof fn ignoring_it_gives_the_answer(question: Question, seam: Int) {
 proof fn only_this_skip_is_crossed(question: Question, seam: Int, frame: Int) {
   spec rate = question.rate
 
+  require not question.is_programme()
   require is_crossed_at(question, :skipped_labels, seam)
     and question.early - 4 <= frame <= question.late + 4
 

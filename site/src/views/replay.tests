@@ -1,6 +1,6 @@
 import test_tabs { BrowserTab, css, open_tab }
 import ../page_helpers { answer, open_with, text_of }
-import ../rules/helpers { between }
+import ../rules/helpers { between, episode, film }
 
 with test_tabs
 
@@ -151,4 +151,18 @@ test "frames that a length missed are said to be left out" {
   tab = open_with(between(:drop_29_97, :length, "00:09:59;29", "00:10:00;02"))
   answer(tab, "2")
   expect text_of(tab, ".reading") == "You 1 | You left it out | You left it out | You 2"
+}
+
+test "a programme is counted in drop-frame lengths" {
+  tab = open_with(episode())
+  answer(tab, "00:22:30;09")
+  expect tab.texts(css(".tally")).last() == "22m 30s 8f"
+  expect text_of(tab, ".astray") == "You 22m 30s 9f"
+}
+
+test "a film's count has its hours" {
+  tab = open_with(film())
+  answer(tab, "01:02:40;17")
+  tab.click("To the answer")
+  expect text_of(tab, "li:has(.flag-answer) .tally") == "1h 44m 30s 10f"
 }

@@ -3,7 +3,7 @@ import ../rules/drill { Turn }
 import ../rules/notation { write_label }
 import ../rules/question { Question }
 import ../rules/strip { Reading, Strip }
-import ../rules/timecode { Label, plain_label }
+import ../rules/timecode { Label, label_of }
 
 // The seam is only called the place where someone strayed if a slip there gives their answer.
 pub fn seam(turn: Turn) -> Str? {
@@ -20,7 +20,7 @@ pub fn tally(question: Question, count: Int) -> Text {
   amount = if question.unit == :frames {
     "{count}"
   } else {
-    in_columns(plain_label(question.rate, count))
+    in_columns(question, label_of(question.rate, count))
   }
 
   if not question.ask.is_move or count == 0 { return amount }
@@ -28,16 +28,21 @@ pub fn tally(question: Question, count: Int) -> Text {
 }
 
 // A length as timecode is written like "3s 12f" here, so that it can't be taken for a label.
-fn in_columns(length: Label) -> Text {
+fn in_columns(question: Question, length: Label) -> Text {
+  rest = "{length.seconds}s {length.frames}f"
+  if question.is_programme() and length.hours > 0 {
+    return "{length.hours}h {length.minutes}m {rest}"
+  }
+
   minutes = length.hours * 60 + length.minutes
-  "{if minutes > 0 { "{minutes}m " } else { "" }}{length.seconds}s {length.frames}f"
+  if minutes > 0 { "{minutes}m {rest}" } else { rest }
 }
 
 pub fn reading(question: Question, reading: Reading) -> Text {
   match reading {
     :label(label) => write_label(question.rate, label)
     :tally(count) => tally(question, count)
-    :overfull(length) => in_columns(length)
+    :in_columns(length) => in_columns(question, length)
     :not_counted => "left it out"
     :their_answer => "chose this"
   }

@@ -24,6 +24,7 @@ fn making(question: Question, slip: Slip) -> Text {
     :other_ending if question.ending == :included => "taking the end frame as excluded"
     :other_ending => "taking the end frame as included"
     :counted_origin => "counting the frame that you start from as a step"
+    :skipped(0) if question.is_programme() => "counting the labels that are skipped at one minute"
     :skipped(0) => "counting labels that are skipped"
     :skipped(labels) => "skipping {labels} labels at the new minute"
     :kept_skipping(:like_drop_frame) =>
