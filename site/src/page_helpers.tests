@@ -1,7 +1,7 @@
 // Steps that the page tests share.
 import json
 import test_tabs { BrowserTab, css, open_blank_tab }
-import ./by_hand
+import ./by_hand { Mistake }
 import ./rules/coach { Plan }
 import ./rules/drill { Drill, Turn }
 import ./rules/notation { Figure }
@@ -36,10 +36,16 @@ pub fn solve(tab: BrowserTab) -> Text {
 // The same, from a question's words with no page. A mistaken person goes by their own `ending` or
 // `skips`, whatever the question says.
 pub fn count_out(question: Question, ending: Ending? = none, skips: Int? = none) -> Figure {
+  count_with(question, Mistake { skips }, ending: ending) else panic("a figure is a skipped label")
+}
+
+// It's none if the question shows a figure that doesn't exist for this person.
+pub fn count_with(question: Question, mistake: Mistake, ending: Ending? = none) -> Figure? {
   var slate = Map.of(asking.facts(question), shown => (shown.name, shown.value))
   slate["Rate"] = question.rate.title
   slate["End frame"] = (ending else question.ending).name
-  typed = by_hand.solve(asking.prompt(question), slate, skips: skips)
+  if not by_hand.can_read(slate, mistake) { return none }
+  typed = by_hand.solve(asking.prompt(question), slate, mistake: mistake)
   asking.format_for(question).read(typed) else panic("{typed} can't be read")
 }
 

@@ -1,7 +1,11 @@
 import random
 import ./compose { Level, question_about }
 import ./habit { Habit }
-import ./helpers { between, episode, film, film_at_25, frame, label, non_drop_episode, long_sum }
+import ./helpers {
+  act, round_episode, between, episode, film, film_at_25, frame, label, non_drop_episode, long_sum,
+}
+import ./question { Ask }
+import ./rate { Rate }
 
 fn found(question: Question, answer: Figure) -> (Boundary?, Slip?) {
   stray = diagnose(question, none, answer)
@@ -189,6 +193,41 @@ test "an answer that no slip gives is blamed on its flaw, or else on the topic" 
   expect diagnose(question, :skipped_labels, none)
     == Stray { boundary: :skipped_labels, seam, slip: none }
   expect diagnose(question, none, label("99:00:00;00")).boundary is none
+}
+
+test "each slip that runs through a programme is found, at the first minute where it matters" {
+  (no_skips, non_drop) = (Slip.counted_by(:never_skips), Slip.non_drop_length)
+  back = Question { ..episode(), ask: :start }
+  from_a_ninth = long_sum(:drop_29_97, :end, "01:09:40;10", "01:16:10;20", :excluded)
+  (question, typed, slip, boundary, seam): (Question, Text, Slip, Boundary, Text) = each(
+    (episode(), "00:22:30;10", no_skips, :skipped_labels, "01:01:00;02"),
+    (episode(), "00:22:28;28", non_drop, :skipped_labels, "01:01:00;02"),
+    (episode(), "00:22:30;06", :counted_by(:skips_four), :skipped_labels, "01:01:00;02"),
+    (act(), "01:22:15;33", :counted_by(:four_every_minute), :tenth_minute, "01:10:00;00"),
+    (film(), "01:02:40;18", :counted_by(:like_drop_frame), :skipped_labels, "02:47:00;04"),
+    (round_episode(), "00:22:00;00", no_skips, :skipped_labels, "01:01:00;02"),
+    (non_drop_episode(), "01:23:10:22", :counted_by(:like_drop_frame), :rollover, "01:01:00:00"),
+    (back, "01:00:39;00", non_drop, :skipped_labels, "01:23:00;02"),
+    (from_a_ninth, "01:16:11;02", non_drop, :skipped_labels, "01:11:00;02"),
+  )
+
+  expect diagnose(question, none, label(typed))
+    == Stray { boundary, seam: frame(question.rate, seam), slip }
+}
+
+test "a slip is left out if the programme's start, end or length wouldn't exist under it" {
+  (rate, ask, early, late, habit) = each(
+    (Rate.drop_29_97, Ask.end, "01:10:00;01", "01:31:10;20", Habit.every_minute),
+    (Rate.drop_29_97, Ask.length, "01:08:40;10", "01:30:00;00", Habit.every_minute),
+    (Rate.drop_29_97, Ask.move_later, "01:08:40;10", "01:28:40;11", Habit.every_minute),
+    (Rate.drop_29_97, Ask.start, "01:08:40;10", "01:31:00;03", Habit.skips_four),
+    (Rate.fps_29_97, Ask.end, "01:08:40:10", "01:15:40:10", Habit.like_drop_frame),
+  )
+
+  question = long_sum(rate, ask, early, late, :excluded)
+  expect not possible_miscounts(question).any(miscount => miscount.slip == :counted_by(habit))
+  later = Question { ..question, early: question.early + 5, late: question.late + 10 }
+  expect possible_miscounts(later).any(miscount => miscount.slip == :counted_by(habit))
 }
 
 test "the usual slips are found in a programme sum, with its length written as drop-frame" {

@@ -1,62 +1,74 @@
-// The habit of skipping two labels at minute after minute, at a rate that skips none.
+// Habits of skipping labels at minute after minute, whatever the rate really does.
 //
-// Someone with the habit believes in fewer frames than there are. Their own numbering of the day
-// leaves out the rest, and their sums are right in that numbering.
+// A label's place is what its count would be if nothing were skipped. Someone with a habit numbers
+// just the places that they believe in, and their sums are right in that numbering.
 import ./rate { Rate }
+import ./timecode { Label, plain_label }
 
-pub type Habit = like_drop_frame | every_minute
-
-pub const skipped_by_habit = 2
+pub table Habit     | skips: Int | spares_tenths: Bool {
+  like_drop_frame   | 2          | true
+  every_minute      | 2          | false
+  never_skips       | 0          | true
+  skips_four        | 4          | true
+  four_every_minute | 4          | false
+}
 
 pub fn per_minute(rate: Rate) -> Int { 60 * rate.per_second }
 
+pub fn is_place(rate: Rate, place: Int) -> Bool { 0 <= place < 24 * 60 * per_minute(rate) }
+
 // `minute` is counted from midnight.
 pub fn Habit.skips_at(self, minute: Int) -> Bool {
-  minute > 0 and (self == :every_minute or minute % 10 != 0)
+  minute > 0 and (not @spares_tenths or minute % 10 != 0)
 }
 
-pub fn Habit.overlooks(self, rate: Rate, frame: Int) -> Bool {
-  @skips_at(frame / per_minute(rate)) and frame % per_minute(rate) < skipped_by_habit
+pub fn Habit.overlooks(self, rate: Rate, place: Int) -> Bool {
+  @skips_at(place / per_minute(rate)) and place % per_minute(rate) < @skips
 }
 
-// How many of the frames before this one the person believes in.
-pub fn Habit.number_of(self, rate: Rate, frame: Int) -> Int {
-  require rate.has_frame(frame)
+// How many of the places before this one the person believes in.
+pub fn Habit.number_of(self, rate: Rate, place: Int) -> Int {
+  require is_place(rate, place)
 
-  (minute, place) = (frame / per_minute(rate), frame % per_minute(rate))
-  skips = if self == :every_minute { minute } else { minute - minute / 10 }
-  yet_to_skip = if @overlooks(rate, frame) { skipped_by_habit - place } else { 0 }
-  frame - skips * skipped_by_habit + yet_to_skip
+  (minute, rest) = (place / per_minute(rate), place % per_minute(rate))
+  short_minutes = if @spares_tenths { minute - minute / 10 } else { minute }
+  yet_to_skip = if @overlooks(rate, place) { @skips - rest } else { 0 }
+  place - short_minutes * @skips + yet_to_skip
 }
 
-// The frame that the person gives this number, or none if that would lie outside the day.
-pub fn Habit.frame_numbered(self, rate: Rate, number: Int) -> Int? {
-  claim if result is some(frame) {
-    rate.has_frame(frame) and not @overlooks(rate, frame) and @number_of(rate, frame) == number
+// The place that the person gives this number, or none if that would lie outside the day.
+pub fn Habit.place_numbered(self, rate: Rate, number: Int) -> Int? {
+  claim if result is some(place) {
+    is_place(rate, place) and not @overlooks(rate, place) and @number_of(rate, place) == number
   }
 
-  if not rate.has_frame(number) { return none }
-  per_short_minute = per_minute(rate) - skipped_by_habit
+  if not is_place(rate, number) { return none }
+  per_short_minute = per_minute(rate) - @skips
   per_ten_minutes = per_minute(rate) + 9 * per_short_minute
-  (tens, rest) = if self == :every_minute {
-    (0, number)
-  } else {
+  (tens, rest) = if @spares_tenths {
     (number / per_ten_minutes, number % per_ten_minutes)
+  } else {
+    (0, number)
   }
 
-  skips = 9 * tens + max(rest - skipped_by_habit, 0) / per_short_minute
-  frame = number + skips * skipped_by_habit
-  if rate.has_frame(frame) { frame } else { none }
+  short_minutes = 9 * tens + max(rest - @skips, 0) / per_short_minute
+  place = number + short_minutes * @skips
+  if is_place(rate, place) { place } else { none }
 }
 
-// The numbering goes up by one at each frame that's believed in, and at no other.
-pub proof fn numbers_count_believed_frames(habit: Habit, rate: Rate, frame: Int) {
-  require rate.has_frame(frame) and rate.has_frame(frame + 1)
-  claim habit.number_of(rate, frame + 1) - habit.number_of(rate, frame)
-    == if habit.overlooks(rate, frame) { 0 } else { 1 }
+// The label that the person writes for this number, as a position or as a length.
+pub fn Habit.label_numbered(self, rate: Rate, number: Int) -> Label? {
+  plain_label(rate, try @place_numbered(rate, number))
 }
 
-pub proof fn believed_frames_number_back(habit: Habit, rate: Rate, frame: Int) {
-  require rate.has_frame(frame) and not habit.overlooks(rate, frame)
-  claim habit.frame_numbered(rate, habit.number_of(rate, frame)) == frame
+// The numbering goes up by one at each place that's believed in, and at no other.
+pub proof fn numbers_count_believed_places(habit: Habit, rate: Rate, place: Int) {
+  require is_place(rate, place) and is_place(rate, place + 1)
+  claim habit.number_of(rate, place + 1) - habit.number_of(rate, place)
+    == if habit.overlooks(rate, place) { 0 } else { 1 }
+}
+
+pub proof fn believed_places_number_back(habit: Habit, rate: Rate, place: Int) {
+  require is_place(rate, place) and not habit.overlooks(rate, place)
+  claim habit.place_numbered(rate, habit.number_of(rate, place)) == place
 }

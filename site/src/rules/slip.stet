@@ -3,7 +3,7 @@
 // Most slips amount to believing in too many labels at one seam, or too few. Someone who counts on
 // to :29 at 25 fps believes in five extra labels, so past that seam they're always five frames out.
 import ./boundary { Boundary, crosses_one_drop_frame_minute, is_crossed_at, seam_of }
-import ./habit { Habit, per_minute, skipped_by_habit }
+import ./habit { Habit, per_minute }
 import ./notation { Figure }
 import ./question { Question, figure_of }
 import ./rate { Rate }
@@ -16,6 +16,8 @@ pub type Slip =
   | counted_origin  // Counted the frame that a move starts from as its first step.
   | skipped(labels: Field)  // Skipped this many labels at a new minute.
   | kept_skipping(Habit)  // Skipped labels at several non-drop minutes.
+  | counted_by(Habit)  // Counted a whole programme by this habit, and its length too.
+  | non_drop_length  // Counted a programme rightly, but took its length for non-drop.
   | lost_carry(Column)  // Wrapped the column round, but left the one before it unchanged.
   | wrong_base(Column, base: Int)  // Wrapped the column round at this number.
   | wrong_way
@@ -47,6 +49,10 @@ pub fn Column.carries_in(self, question: Question) -> Bool {
 // A slip, at the seam where it's made. For one that's repeated, that's the first.
 pub data Miscount { slip: Slip, seam: Int }
 
+pub fn Miscount.habit(self) -> Habit? {
+  if @slip is :kept_skipping(habit) | :counted_by(habit) { habit } else { none }
+}
+
 // The slips that could be made in a question, with the likelier ones first.
 pub fn possible_miscounts(question: Question) -> List<Miscount> {
   claim every miscount in result { can_be_made(miscount, question) }
@@ -63,6 +69,7 @@ pub fn possible_miscounts(question: Question) -> List<Miscount> {
     found.push(Miscount { slip: :other_ending, seam })
   }
 
+  found += slips_over_programme(question)
   if seam_of(question, :rollover) is some(seam) {
     proof if not question.is_programme() and seam_of(question, :skipped_labels) is some(skip) {
       crosses_one_drop_frame_minute(question, seam, skip)
@@ -99,8 +106,14 @@ pub spec fn can_be_made(miscount: Miscount, question: Question) -> Bool {
     :skipped(labels) => is_crossed_at(question, :rollover, seam)
       and labels <= 4
       and labels != label_of(rate, seam).frames
-    :kept_skipping(habit) =>
-      is_crossed_at(question, :rollover, seam) and is_first_skip(habit, question, seam)
+    :kept_skipping(habit) => is_crossed_at(question, :rollover, seam)
+      and habit.skips == 2
+      and is_first_skip(habit, question, seam)
+    :counted_by(habit) => question.is_programme()
+      and is_wrong_at(rate, habit)
+      and is_first_minute(question, not habit.spares_tenths, seam)
+    :non_drop_length =>
+      question.is_programme() and rate.is_drop_frame() and is_first_minute(question, false, seam)
     :lost_carry(column) => wraps_at(question, column, seam)
     :wrong_base(column, base) => wraps_at(question, column, seam)
       and base != column.base(rate)
@@ -129,10 +142,66 @@ spec fn is_first_skip(habit: Habit, question: Question, seam: Int) -> Bool {
     and (minute == nearest or ((minute - nearest).abs() == 1 and not habit.skips_at(nearest)))
 }
 
+// A habit is wrong about the tenth minutes, or else about all the others.
+spec fn is_wrong_at(rate: Rate, habit: Habit) -> Bool {
+  if not rate.is_drop_frame() { return rate == :fps_29_97 and habit == :like_drop_frame }
+  (habit.skips == rate.skipped) != habit.spares_tenths
+}
+
+// Counting from the question's origin, the seam starts the first minute that's a tenth, or else the
+// first that isn't.
+spec fn is_first_minute(question: Question, is_tenth: Bool, seam: Int) -> Bool {
+  if not is_crossed_at(question, :rollover, seam) { return false }
+  rate = question.rate
+  minute = plain_count(rate, seam) / per_minute(rate)
+  given = plain_count(rate, question.origin()) / per_minute(rate)
+  (from, to) = if question.ask.looks_back { (minute + 1, given + 1) } else { (given + 1, minute) }
+  (minute % 10 == 0) == is_tenth and every passed in from..to { (passed % 10 == 0) != is_tenth }
+}
+
 // Nobody skips a label that the question itself shows.
 fn overlooks_given(miscount: Miscount, question: Question) -> Bool {
-  miscount.overlooks(question.rate, question.origin())
-    or (question.ask == :length and miscount.overlooks(question.rate, question.target()))
+  rate = question.rate
+  miscount.overlooks(rate, question.origin())
+    or if question.ask == :length {
+      miscount.overlooks(rate, question.target())
+    } else {
+      miscount.slip is :counted_by(_) and miscount.overlooks(rate, question.distance())
+    }
+}
+
+// The slips that run right through a programme, in the order that they're tried.
+table programme_slips(rate: Rate) -> List<Slip> {
+  :drop_29_97 => [:counted_by(:never_skips), :counted_by(:every_minute), :counted_by(:skips_four), :non_drop_length]
+  :drop_59_94 => [:counted_by(:never_skips), :counted_by(:four_every_minute), :counted_by(:like_drop_frame), :non_drop_length]
+  :fps_29_97  => [:counted_by(:like_drop_frame)]
+  else        => []
+}
+
+fn slips_over_programme(question: Question) -> List<Miscount> {
+  claim every miscount in result { can_be_made(miscount, question) }
+
+  if not question.is_programme() { return [] }
+  programme_slips(question.rate).filter_map(slip => {
+    is_tenth = slip is :counted_by(habit) and not habit.spares_tenths
+    Miscount { slip, seam: try first_minute(question, is_tenth) }
+  })
+}
+
+fn first_minute(question: Question, is_tenth: Bool) -> Int? {
+  claim if result is some(seam) { is_first_minute(question, is_tenth, seam) }
+
+  rate = question.rate
+  first = plain_count(rate, question.early) / per_minute(rate) + 1
+  last = plain_count(rate, question.late) / per_minute(rate)
+  minute = match (question.ask.looks_back, is_tenth) {
+    (false, false) => if first % 10 == 0 { first + 1 } else { first }
+    (true, false) => if last % 10 == 0 { last - 1 } else { last }
+    (false, true) => first.ceil_div(10) * 10
+    (true, true) => last / 10 * 10
+  }
+
+  if first <= minute <= last { rate.start_of_minute(minute) } else { none }
 }
 
 // Only a slow rate is mistaken for drop-frame. Over a single minute, a habit is just one skip.
@@ -144,7 +213,7 @@ fn habits_over_minutes(question: Question) -> List<Miscount> {
   (first, last) = (question.early / per_minute(rate) + 1, question.late / per_minute(rate))
   if rate.is_drop_frame() or not rate.runs_slow or last <= first { return [] }
   (nearest, next) = if question.ask.looks_back { (last, last - 1) } else { (first, first + 1) }
-  Habit.all.map(habit => Miscount {
+  [Habit.like_drop_frame, :every_minute].map(habit => Miscount {
     slip: :kept_skipping(habit),
     seam: (if habit.skips_at(nearest) { nearest } else { next }) * per_minute(rate),
   })
@@ -222,8 +291,15 @@ pub fn Miscount.answer(self, question: Question) -> Figure? {
   count = match @slip {
     :other_ending => question.right_count() + other_ending_error(question)
     :wrong_way => 2 * question.origin() - question.target()
+    :non_drop_length if question.ask == :length =>
+      return :timecode(plain_label(question.rate, question.distance()))
+    :non_drop_length => @last_frame(question)
     _ if question.ask == :length => question.distance() + @extra_by(question, question.late)
-    else => return :timecode(try @label_for(question, question.target()))
+    else => return :timecode(try @label_for(question, @last_frame(question)))
+  }
+
+  if @slip is :counted_by(habit) {
+    return :timecode(try habit.label_numbered(question.rate, count))
   }
 
   if not question.rate.has_frame(count) { return none }
@@ -234,6 +310,23 @@ pub fn Miscount.answer(self, question: Question) -> Figure? {
   }
 
   figure_of(question.rate, question.answer_unit(), count)
+}
+
+// How many frames the person takes the question's length or move to be.
+pub fn Miscount.distance_read(self, question: Question) -> Int {
+  place = plain_count(question.rate, question.distance())
+  match @slip {
+    _ if question.ask == :length => question.distance()
+    :counted_by(habit) => habit.number_of(question.rate, place)
+    :non_drop_length => place
+    else => question.distance()
+  }
+}
+
+// Where the person stops counting. Someone who misreads the length doesn't stop at the answer.
+pub fn Miscount.last_frame(self, question: Question) -> Int {
+  beyond = @distance_read(question) - question.distance()
+  question.target() + if question.ask.looks_back { -beyond } else { beyond }
 }
 
 // How the person writes this length after a slip in a column, or none if their slip is another
@@ -272,10 +365,10 @@ fn other_ending_error(question: Question) -> Int {
 // leave some out.
 pub fn Miscount.extra_labels(self, rate: Rate) -> Int {
   match @slip {
-    :other_ending | :wrong_way => 0
+    :other_ending | :wrong_way | :non_drop_length => 0
     :counted_origin => 1
     :skipped(labels) => label_of(rate, @seam).frames - labels
-    :kept_skipping(_) => -skipped_by_habit
+    :kept_skipping(habit) | :counted_by(habit) => label_of(rate, @seam).frames - habit.skips
     :lost_carry(column) => column.base(rate) * column.frames_in_one(rate)
     :wrong_base(column, base) => (base - column.base(rate)) * column.frames_in_one(rate)
   }
@@ -284,15 +377,17 @@ pub fn Miscount.extra_labels(self, rate: Rate) -> Int {
 // How far ahead of the right count the person's has got by this frame, as they measure a length.
 pub fn Miscount.extra_by(self, question: Question, frame: Int) -> Int {
   (rate, early) = (question.rate, question.early)
-  if @slip is :kept_skipping(habit) {
-    return habit.number_of(rate, frame) - habit.number_of(rate, early) - (frame - early)
+  if @habit() is some(habit) {
+    counted = habit.number_of(rate, plain_count(rate, frame))
+      - habit.number_of(rate, plain_count(rate, early))
+    return counted - (frame - early)
   }
 
   if frame < @overlooked(rate).0 { 0 } else { @extra_labels(rate) }
 }
 
 pub fn Miscount.overlooks(self, rate: Rate, frame: Int) -> Bool {
-  if @slip is :kept_skipping(habit) { return habit.overlooks(rate, frame) }
+  if @habit() is some(habit) { return habit.overlooks(rate, plain_count(rate, frame)) }
   (from, to) = @overlooked(rate)
   from <= frame < to
 }
@@ -301,7 +396,7 @@ pub fn Miscount.overlooks(self, rate: Rate, frame: Int) -> Bool {
 // If there are none, both counts are the seam.
 pub fn Miscount.overlooked(self, rate: Rate) -> (Int, Int) {
   missing = max(-@extra_labels(rate), 0)
-  if @slip is :skipped(_) | :kept_skipping(_) {
+  if @slip is :skipped(_) | :kept_skipping(_) | :counted_by(_) {
     (@seam, @seam + missing)
   } else {
     (@seam - missing, @seam)
@@ -311,9 +406,9 @@ pub fn Miscount.overlooked(self, rate: Rate) -> (Int, Int) {
 // The label that the person gives a frame, as they count to it from the question's origin.
 pub fn Miscount.label_for(self, question: Question, frame: Int) -> Label? {
   rate = question.rate
-  if @slip is :kept_skipping(habit) {
-    number = habit.number_of(rate, question.origin()) + frame - question.origin()
-    return label_of(rate, try habit.frame_numbered(rate, number))
+  if @habit() is some(habit) {
+    given = habit.number_of(rate, plain_count(rate, question.origin()))
+    return habit.label_numbered(rate, given + frame - question.origin())
   }
 
   extra = @extra_labels(rate)
@@ -374,7 +469,9 @@ pub fn Miscount.boundary(self, rate: Rate) -> Boundary? {
   match @slip {
     :other_ending | :counted_origin => :end_frame
     :kept_skipping(_) => :rollover
-    :skipped(_) if not rate.is_drop_frame() => :rollover
+    :skipped(_) | :counted_by(_) if not rate.is_drop_frame() => :rollover
+    :counted_by(habit) => if habit.spares_tenths { :skipped_labels } else { :tenth_minute }
+    :non_drop_length => :skipped_labels
     :skipped(_) => if label_of(rate, @seam).frames > 0 { :skipped_labels } else { :tenth_minute }
     :lost_carry(column) | :wrong_base(column, _) => if column == :frames {
       :frame_carry

@@ -1,6 +1,8 @@
 // Models of someone who slips, which share no arithmetic with slip.stet. Each answers generated
 // questions, and the diagnosis has to say what it did and where.
 import random
+import ../by_hand { Mistake }
+import ../page_helpers { count_with }
 import ./compose { Level, question_about }
 import ./diagnosis { Stray, diagnose }
 import ./drill { Turn }
@@ -310,5 +312,49 @@ test "each slip in a programme sum's columns gives just the answer that the page
   for miscount in possible_miscounts(question) {
     if miscount.slip is not :lost_carry(_) | :wrong_base(_, _) { continue }
     expect miscount.answer(question) == :timecode(label_at(programme_with(miscount.slip, question)))
+  }
+}
+
+// The mistakes that run through a programme, in the order that they're tried, and what's to blame.
+fn programme_mistakes(rate: Rate) -> List<(Mistake, Boundary)> {
+  if rate == :fps_29_97 { return [(Mistake { skips: 2 }, :rollover)] }
+  if not rate.is_drop_frame() { return [] }
+  [
+    (Mistake { skips: 0 }, :skipped_labels),
+    (Mistake { skips_tenths: true }, :tenth_minute),
+    (Mistake { skips: if rate == :drop_59_94 { 2 } else { 4 } }, :skipped_labels),
+    (Mistake { has_non_drop_lengths: true }, :skipped_labels),
+  ]
+}
+
+// Walks from the given frame to the first new minute that's a tenth, or that isn't.
+fn walk_to_minute(question: Question, is_tenth: Bool) -> Int {
+  (rate, looks_back) = (question.rate, question.ask.looks_back)
+  var seam = if looks_back { question.late } else { question.early + 1 }
+  loop {
+    minutes = label_of(rate, seam).minutes
+    if minutes != label_of(rate, seam - 1).minutes and (minutes % 10 == 0) == is_tenth {
+      return seam
+    }
+
+    seam += if looks_back { -1 } else { 1 }
+  }
+}
+
+test "a mistake that's counted right through a programme is named, unless an earlier one fits" (
+  seed: u32,
+  boundary: Minute,
+) {
+  var rng = random.new(seed)
+  question = programme_about(boundary, edit rng)
+  var taken = [question.right_answer()].list()
+  for (mistake, blamed) in programme_mistakes(question.rate) {
+    answer = count_with(question, mistake) else continue
+    if taken.has(answer) { continue }
+    taken.push(answer)
+    stray = diagnose(question, none, answer)
+    expect stray.boundary == blamed and stray.seam == walk_to_minute(question, mistake.skips_tenths)
+    expect stray.slip is some(:non_drop_length | :counted_by(_))
+    expect (stray.slip == :non_drop_length) == mistake.has_non_drop_lengths
   }
 }

@@ -1,6 +1,6 @@
 // Proofs that the filmstrip opens where an answer strayed, and can be moved anywhere from there.
 import ./drill { Turn }
-import ./habit { Habit, believed_frames_number_back }
+import ./habit { Habit, believed_places_number_back }
 import ./question { Question }
 import ./slip { Miscount, can_be_made }
 import ./strip { Reading, Strip, opening_seam, strip_of }
@@ -67,7 +67,7 @@ proof fn counts_agree_before_the_slip(strip: Strip, miscount: Miscount, frame: I
 
   if miscount.slip is :kept_skipping(habit) and question.early <= frame <= question.late {
     nothing_is_skipped_before(question, habit, miscount.seam, frame)
-    believed_frames_number_back(habit, question.rate, frame)
+    believed_places_number_back(habit, question.rate, frame)
   }
 }
 
@@ -116,7 +116,7 @@ proof fn a_habit_mislabels(question: Question, habit: Habit, seam: Int) {
   }
 
   nothing_is_skipped_before(question, habit, seam, last_right)
-  believed_frames_number_back(habit, question.rate, landing)
+  believed_places_number_back(habit, question.rate, landing)
 }
 
 proof fn nothing_is_skipped_before(question: Question, habit: Habit, seam: Int, frame: Int) {

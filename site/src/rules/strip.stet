@@ -83,12 +83,20 @@ pub fn Strip.tally(self, frame: Int) -> Int? {
 
 // What the person made of a frame. After a slip `in_columns`, their tally can have too high a
 // column, as in 3s 87f, or be a label that's skipped.
-pub type Reading = label(Label) | tally(Int) | in_columns(Label) | not_counted | their_answer
+// Someone who counts a programme by a habit also writes its length their `own_way`.
+pub type Reading =
+  | label(Label)
+  | tally(Int)
+  | in_columns(Label)
+  | own_way(count: Int, written: Label)
+  | not_counted
+  | their_answer
 
 pub fn Strip.reading(self, frame: Int) -> Reading? {
   match @miscount {
     some(Miscount { slip: :other_ending, .. }) if @question.ask is :length | :start =>
       @with_other_ending(frame)
+    some(Miscount { slip: :non_drop_length, .. }) => none
     some(miscount) if miscount.extra_labels(@question.rate) != 0 => @with_miscount(miscount, frame)
     else => if @named == frame { :their_answer } else { none }
   }
@@ -107,11 +115,16 @@ fn Strip.with_other_ending(self, frame: Int) -> Reading? {
 }
 
 fn Strip.with_miscount(self, miscount: Miscount, frame: Int) -> Reading? {
-  if not (@question.early <= frame <= @question.late) { return none }
+  (origin, last) = (@question.origin(), miscount.last_frame(@question))
+  if not (min(origin, last) <= frame <= max(origin, last)) { return none }
   if @question.ask != :length { return :label(try miscount.label_for(@question, frame)) }
   tally = try @tally_to_show(miscount, frame)
   if miscount.overlooks(@question.rate, frame) { return :not_counted }
   extra = miscount.extra_by(@question, frame)
+  if miscount.slip is :counted_by(habit) {
+    return :own_way(tally + extra, try habit.label_numbered(@question.rate, tally + extra))
+  }
+
   if extra != 0
       and @question.unit == :timecode
       and miscount.length_in_columns(@question.rate, tally) is some(written) {
@@ -133,7 +146,7 @@ fn Strip.tally_to_show(self, miscount: Miscount, frame: Int) -> Int? {
 pub fn Strip.is_astray(self, frame: Int) -> Bool {
   match @reading(frame) {
     some(:label(label)) => label != label_of(@question.rate, frame)
-    some(:tally(count)) => @tally(frame) != count
+    some(:tally(count) | :own_way(count, _)) => @tally(frame) != count
     some(:in_columns(_) | :not_counted | :their_answer) => true
     none => false
   }

@@ -15,13 +15,14 @@ fn readings(question: Question, answer: Figure) -> List<Reading?> {
   List.filled_by(question.late - question.early + 1, step => strip.reading(question.early + step))
 }
 
-// After a slip in columns, a length has to appear just as it was typed.
-fn length_typed(question: Question, miscount: Miscount, length: Figure) -> Reading {
-  if length is :timecode(typed) and miscount.slip is :lost_carry(_) | :wrong_base(_, _) {
-    return :in_columns(typed)
+// Where the person writes lengths in a way of their own, it has to appear just as it was typed.
+fn shows_length(strip: Strip, miscount: Miscount, frame: Int, length: Figure) -> Bool {
+  reading = strip.reading(frame)
+  match (miscount.slip, length) {
+    (:lost_carry(_) | :wrong_base(_, _), :timecode(typed)) => reading == :in_columns(typed)
+    (:counted_by(_), :timecode(typed)) => reading is some(:own_way(_, written)) and written == typed
+    else => reading is some(:tally(count)) and strip.question.count_in(length) == count
   }
-
-  :tally(question.count_in(length) else panic("there's no such length"))
 }
 
 test "a clip's frames are counted up to its length, from whichever end is known" {
@@ -91,9 +92,12 @@ fn expect_counts_to_part(question: Question) {
       // A clip can end on frames that the person didn't count.
       var last = question.late
       while strip.reading(last) is none | some(:not_counted) { last -= 1 }
-      expect strip.reading(last) == length_typed(question, miscount, answer)
+      expect shows_length(strip, miscount, last, answer)
     } else {
-      expect strip.reading(question.target()) is some(:label(last)) and answer == :timecode(last)
+      stop = miscount.last_frame(question)
+      expect strip.reading(stop) is some(:label(last)) and answer == :timecode(last)
+      expect strip.reading(stop + if question.ask.looks_back { -1 } else { 1 }) is none
+      expect stop == question.target() or miscount.slip is :counted_by(_)
     }
   }
 }

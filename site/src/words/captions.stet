@@ -42,7 +42,7 @@ pub fn reading(question: Question, reading: Reading) -> Text {
   match reading {
     :label(label) => write_label(question.rate, label)
     :tally(count) => tally(question, count)
-    :in_columns(length) => in_columns(question, length)
+    :in_columns(length) | :own_way(_, length) => in_columns(question, length)
     :not_counted => "left it out"
     :their_answer => "chose this"
   }

@@ -1,11 +1,13 @@
 // Says what went wrong with an answer, what the rule is, and how the sum works in whole frames.
 import ../rules/boundary { Boundary, is_at }
 import ../rules/diagnosis { Stray }
+import ../rules/habit { Habit }
 import ../rules/notation { Figure, write_frames, write_label }
 import ../rules/question { Question }
 import ../rules/rate { Rate }
 import ../rules/slip { Column, Slip }
 import ../rules/timecode { label_of }
+import ./asking { span_name }
 
 fn label_at(rate: Rate, count: Int) -> Text { write_label(rate, label_of(rate, count)) }
 
@@ -27,9 +29,15 @@ fn making(question: Question, slip: Slip) -> Text {
     :skipped(0) if question.is_programme() => "counting the labels that are skipped at one minute"
     :skipped(0) => "counting labels that are skipped"
     :skipped(labels) => "skipping {labels} labels at the new minute"
-    :kept_skipping(:like_drop_frame) =>
+    :kept_skipping(habit) if habit.spares_tenths =>
       "skipping 2 labels at each new minute but the tenths, as drop-frame does"
-    :kept_skipping(:every_minute) => "skipping 2 labels at every new minute"
+    :kept_skipping(_) => "skipping 2 labels at every new minute"
+    :counted_by(habit) =>
+      "{keeping(question.rate, habit)}, in both the film and the {span_name(question)}"
+    :non_drop_length if question.ask == :length =>
+      "counting the film rightly, but writing the length as non-drop"
+    :non_drop_length =>
+      "counting the film rightly, but reading the {span_name(question)} as non-drop"
     :lost_carry(column) if question.ask.looks_back or question.ask == :length =>
       "borrowing without taking one off the {column_before(column)}"
     :lost_carry(column) => "forgetting to carry one to the {column_before(column)}"
@@ -38,6 +46,13 @@ fn making(question: Question, slip: Slip) -> Text {
       "letting a second’s frames run to {write_frames(question.rate, base - 1)}"
     :wrong_way => "counting in the wrong direction"
   }
+}
+
+fn keeping(rate: Rate, habit: Habit) -> Text {
+  if not rate.is_drop_frame() { return "skipping labels as drop-frame does" }
+  if habit == :never_skips { return "never skipping a label" }
+  if not habit.spares_tenths { return "skipping labels at tenth minutes too" }
+  "skipping {habit.skips} labels at a time instead of {rate.skipped}"
 }
 
 table column_before(column: Column) -> Str {

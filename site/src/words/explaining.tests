@@ -3,7 +3,7 @@ import ../rules/boundary { seam_of }
 import ../rules/compose { Level, question_about }
 import ../rules/diagnosis { diagnose }
 import ../rules/drill { Turn }
-import ../rules/helpers { between, label }
+import ../rules/helpers { act, between, episode, film, label, long_move, non_drop_episode }
 import ../rules/strip { opening_seam, strip_of }
 
 fn explained(question: Question, answer: Figure) -> Text {
@@ -69,6 +69,33 @@ test "each slip in a longer sum has its own words" {
     ("06:01:10:08", "forgetting to carry one to the hours"),
     ("06:61:10:08", "treating the minutes as an ordinary number, which runs to 99"),
     ("06:56:23:02", "counting in the wrong direction"),
+  )
+
+  expect explained(question, label(typed)).starts_with("You get that by {making}.")
+}
+
+test "each slip that runs through a programme has its own words" {
+  (question, typed, making) = each(
+    (episode(), "00:22:30;10", "never skipping a label, in both the film and the length"),
+    (act(), "01:22:15;33", "skipping labels at tenth minutes too, in both the film and the length"),
+    (
+      film(),
+      "01:02:40;18",
+      "skipping 2 labels at a time instead of 4, in both the film and the length",
+    ),
+    (
+      long_move(),
+      "01:07:00;04",
+      "skipping 4 labels at a time instead of 2, in both the film and the move",
+    ),
+    (episode(), "00:22:28;28", "counting the film rightly, but writing the length as non-drop"),
+    (long_move(), "01:07:00;14", "counting the film rightly, but reading the move as non-drop"),
+    (
+      non_drop_episode(),
+      "01:23:10:22",
+      "skipping labels as drop-frame does, in both the film and the length",
+    ),
+    (act(), "01:22:15;25", "counting the labels that are skipped at one minute"),
   )
 
   expect explained(question, label(typed)).starts_with("You get that by {making}.")
