@@ -11,6 +11,9 @@ pub data Stray { boundary: Boundary?, seam: Int, slip: Slip? }
 
 pub fn Stray.miscount(self) -> Miscount? { Miscount { slip: try @slip, seam: @seam } }
 
+// Whether a slip was made at the seam. A length that's taken for non-drop isn't wrong at any frame.
+pub fn Stray.is_on_film(self) -> Bool { @slip is not none and @slip != :non_drop_length }
+
 // `topic` is the boundary that the question was made to test, which takes the blame if the answer
 // points to no other. Someone who asked to be shown has no answer.
 pub fn diagnose(question: Question, topic: Boundary?, answer: Figure?) -> Stray {

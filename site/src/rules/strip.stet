@@ -44,6 +44,14 @@ pub fn opening_seam(turn: Turn) -> Int {
 
 fn tested_seam(turn: Turn) -> Int? { seam_of(turn.question, try turn.plan.topic()) }
 
+// The frame where the person's count ends, if a misread length takes it away from the answer.
+pub fn Strip.own_stop(self) -> Int? {
+  miscount = try @miscount
+  last = miscount.last_frame(@question)
+  is_elsewhere = last != @question.target() and @question.rate.has_frame(last)
+  if miscount.slip is :counted_by(_) and is_elsewhere { last } else { none }
+}
+
 pub type Flag = start | end | answer
 
 pub fn Strip.flag(self, frame: Int) -> Flag? {

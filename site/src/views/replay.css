@@ -42,6 +42,7 @@
 
 /* The height is fixed, so that the controls stay put as frames come and go. */
 .notes { display: flex; flex-direction: column; gap: 4px; height: 4.4rem; padding: 4px 4px 0; text-align: center }
+.notes.tall { height: 6.4rem }
 
 .tally { border-top: 3px solid var(--amber); margin-inline: -4px; color: var(--amber); font: 600 0.85rem / 1.5 var(--mono) }
 
@@ -56,3 +57,11 @@
 
 .reading small { display: block; color: inherit; font: var(--caption); font-size: 0.62rem; letter-spacing: 0.09em; text-transform: uppercase }
 .reading.astray { background: #4a1e1a; color: #ffb4ab }
+.reading.stop { box-shadow: inset 0 0 0 2px var(--wrong) }
+
+/* A count such as "−2h 44m 30s 10f" has to fit under one frame. */
+.long .tally { font-size: 0.75rem; line-height: 1.7; white-space: nowrap; word-spacing: -0.2em }
+.long .reading { font-size: 0.78rem; white-space: nowrap; word-spacing: -0.25em }
+
+.frames { display: block; font: 0.72rem / 1.2 var(--mono); word-spacing: -0.2em }
+.tally + .frames { margin-top: -4px; color: var(--amber) }

@@ -4,7 +4,7 @@ import ../rules/strip { Strip, opening_seam, strip_of }
 import ../words/captions
 import ./filmstrip { Filmstrip, Frame }
 
-// The strip runs this many frames past each end of the question.
+// The strip runs this many frames past each end of the question, or of the person's count.
 const run_off = 3
 
 pub view Replay(turn: Turn) {
@@ -13,17 +13,20 @@ pub view Replay(turn: Turn) {
   live caption = captions.seam(turn)
   live strip = strip_of(turn)
   live (rate, early, late) = (turn.question.rate, turn.question.early, turn.question.late)
+  live own_stop = @strip.own_stop()
 
   <Filmstrip
     rate={@rate}
-    first={max(@early - run_off, 0)}
-    last={min(@late + run_off, @rate.per_day() - 1)}
+    first={max(min(@early, @own_stop else @early) - run_off, 0)}
+    last={min(max(@late, @own_stop else @late) + run_off, @rate.per_day() - 1)}
     seam={edit @seam}
   >
     view frame(count) {
       <div class="headroom">
         if count == @opening and @caption is some(caption) {
-          <p class="seam" class.strayed={turn.stray()?.slip is not none}><span>{caption}</span></p>
+          <p class="seam" class.strayed={turn.stray()?.is_on_film() == true}>
+            <span>{caption}</span>
+          </p>
         }
       </div>
       <Frame rate={@rate} count={count} is_lit={@strip.is_lit(count)}/>
@@ -34,18 +37,33 @@ pub view Replay(turn: Turn) {
       <button class="small" on.click={@seam = @opening}>"To the boundary"</button>
     }
     <button class="small" on.click={@seam = @late}>{captions.jump(@strip, @late)}</button>
+    if @own_stop is some(stop) {
+      <button class="small" on.click={@seam = stop}>"To your answer"</button>
+    }
   </Filmstrip>
 }
 
 view Notes(strip: Strip, count: Int) {
   if strip.flag(count) is some(flag) { <p class="flag flag-{flag.name}">{flag.name}</p> }
-  <div class="notes">
+
+  // Two ways of writing a length can hide a miscount, so then both are given in frames too.
+  shows_frames = strip.question.ask == :length and strip.miscount?.slip is some(:counted_by(_))
+
+  <div class="notes" class.tall={shows_frames} class.long={strip.question.is_programme()}>
     if strip.tally(count) is some(tally) {
       <p class="tally">{captions.tally(strip.question, tally)}</p>
+      if shows_frames { <p class="frames">{tally.with_noun("frame", "frames")}</p> }
     }
     if strip.reading(count) is some(reading) {
-      <p class="reading" class.astray={strip.is_astray(count)}>
+      <p
+        class="reading"
+        class.astray={strip.is_astray(count)}
+        class.stop={strip.own_stop() == count}
+      >
         <small>"You"</small> " " {captions.reading(strip.question, reading)}
+        if reading is :own_way(frames, _) {
+          " " <span class="frames">{frames.with_noun("frame", "frames")}</span>
+        }
       </p>
     }
   </div>

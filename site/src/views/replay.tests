@@ -1,6 +1,8 @@
 import test_tabs { BrowserTab, css, open_tab }
 import ../page_helpers { answer, open_with, text_of }
-import ../rules/helpers { between, episode, film }
+import ../rules/helpers {
+  act, between, episode, film, long_move, long_sum, non_drop_episode, round_episode,
+}
 
 with test_tabs
 
@@ -165,4 +167,74 @@ test "a film's count has its hours" {
   answer(tab, "01:02:40;17")
   tab.click("To the answer")
   expect text_of(tab, "li:has(.flag-answer) .tally") == "1h 44m 30s 10f"
+}
+
+test "a slip that runs through a programme opens at its first minute, with the person's count" {
+  (question, typed, seam, counts) = each(
+    (
+      episode(),
+      "00:22:30;10",
+      "01:00:59;29 01:01:00;02",
+      "You 19s 20f 590 frames | You 19s 23f 593 frames",
+    ),
+    (
+      round_episode(),
+      "00:22:00;00",
+      "01:00:59;29 01:01:00;02",
+      "You 1m 0s 0f 1,800 frames | You 1m 0s 3f 1,803 frames",
+    ),
+    (act(), "01:22:15;33", "01:09:59;59 01:10:00;00", "You 01:09:59;59 | You 01:10:00;04"),
+    (film(), "01:02:40;18", "02:46:59;59 02:47:00;04", "You 02:47:00;03 | You 02:47:00;04"),
+    (
+      non_drop_episode(),
+      "01:23:10:22",
+      "01:00:59:29 01:01:00:00",
+      "You 01:00:59:29 | You 01:01:00:02",
+    ),
+  )
+
+  tab = open_with(question)
+  answer(tab, typed)
+  expect middle(tab) == seam and text_of(tab, ".seam.strayed") == "You strayed here"
+  expect tab.texts(css(".reading"))[6..8].join(" | ") == counts
+}
+
+test "a misread length takes the person's count to another frame, where it's what they typed" {
+  (question, typed, stop, frames) = each(
+    (act(), "01:22:15;33", "01:22:15;25", "length 48,558 frames, when it’s 48,562"),
+    (film(), "01:02:40;18", "01:02:37;08", "length 376,022 frames, when it’s 375,834"),
+    (long_move(), "01:07:00;00", "01:07:00;14", "move 11,700 frames, when it’s 11,688"),
+    (non_drop_episode(), "01:23:10:22", "01:23:09:10", "length 40,470 frames, when it’s 40,510"),
+  )
+
+  tab = open_with(question)
+  answer(tab, typed)
+  expect text_of(tab, ".why strong").ends_with(" That makes the {frames}.")
+  tab.click("To your answer")
+  expect label_under(tab, ".stop") == stop and text_of(tab, ".stop") == "You {typed}"
+}
+
+test "a programme's length is counted up to what was typed, even past a skip at its very end" {
+  clip = long_sum(:drop_29_97, :length, "01:00:40;10", "01:23:00;02", :excluded)
+  (question, typed, right, theirs) = each(
+    (episode(), "00:22:30;10", "22m 30s 8f", "You 22m 30s 10f 40,510 frames"),
+    (clip, "00:22:19;22", "22m 19s 20f", "You 22m 19s 22f 40,192 frames"),
+  )
+
+  tab = open_with(question)
+  answer(tab, typed)
+  tab.click("To the end")
+  expect tab.texts(css(".tally")).last() == right and tab.texts(css(".reading")).last() == theirs
+  expect not tab.is_visible("To your answer")
+}
+
+test "a length that's taken for non-drop opens at the first skip, and strays nowhere" {
+  (question, typed) = each((episode(), "00:22:28;28"), (long_move(), "01:07:00;14"))
+  tab = open_with(question)
+  answer(tab, typed)
+  expect middle(tab) == "01:00:59;29 01:01:00;02" and text_of(tab, ".seam") == "The boundary"
+  expect tab.count(css(".strayed, .reading")) == 0
+  expect text_of(tab, ".is-trouble h3") == "Skipped labels"
+  tab.type("Place on the filmstrip", "{question.late + 3}")
+  expect tab.count(css(".reading")) == 0
 }

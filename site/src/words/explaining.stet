@@ -5,7 +5,7 @@ import ../rules/habit { Habit }
 import ../rules/notation { Figure, write_frames, write_label }
 import ../rules/question { Question }
 import ../rules/rate { Rate }
-import ../rules/slip { Column, Slip }
+import ../rules/slip { Column, Miscount, Slip }
 import ../rules/timecode { label_of }
 import ./asking { span_name }
 
@@ -13,12 +13,22 @@ fn label_at(rate: Rate, count: Int) -> Text { write_label(rate, label_of(rate, c
 
 // Two slips can give the same answer, so this says what leads to it, and not what the person did.
 pub fn cause(question: Question, answer: Figure, stray: Stray) -> Text {
-  if stray.slip is some(slip) { return "You get that by {making(question, slip)}." }
+  if stray.miscount() is some(miscount) {
+    return "You get that by {making(question, miscount.slip)}.{misreading(question, miscount)}"
+  }
+
   given = question.count_in(answer) else return "There’s no such timecode at {question.rate.title}."
   error = given - question.right_count()
   (under, over) = if question.ask == :length { ("short", "long") } else { ("early", "late") }
   amount = "{error.abs().with_noun("frame", "frames")} too {if error < 0 { under } else { over }}"
   "That’s {amount}, and none of the usual slips gives it."
+}
+
+// This is why the person's count on the filmstrip doesn't stop at the answer.
+fn misreading(question: Question, miscount: Miscount) -> Text {
+  (taken, right) = (miscount.distance_read(question), question.distance())
+  if taken == right { return "" }
+  " That makes the {span_name(question)} {taken.with_commas()} frames, when it’s {right.with_commas()}."
 }
 
 fn making(question: Question, slip: Slip) -> Text {
