@@ -1,6 +1,8 @@
 // Everything that's shown about an answered question, in the order that it's read.
 import ../rules/drill { Turn }
+import ../rules/question { Question }
 import ../words/explaining
+import ./on_paper { OnPaper }
 import ./replay { Replay }
 
 pub view Explanation(turn: Turn) {
@@ -13,10 +15,15 @@ pub view Explanation(turn: Turn) {
     </p>
   }
   <div id="replay"><Replay turn={turn}/></div>
+  <Workings question={turn.question}/>
+}
+
+pub view Workings(question: Question) {
+  <OnPaper question={question}/>
   <div class="working">
     <p class="caption">"In whole frames"</p>
     <ol>
-      for at, line in explaining.working(turn.question) key at { <li>{line}</li> }
+      for at, line in explaining.working(question) key at { <li>{line}</li> }
     </ol>
   </div>
 }

@@ -1,7 +1,7 @@
 // Says whether an answer was right, and opens the filmstrip if it wasn't.
 import icons { Icon }
 import ../rules/drill { Turn }
-import ./explanation { Explanation }
+import ./explanation { Explanation, Workings }
 
 // `children` is the button that leads on.
 pub view Verdict(turn: Turn, children: view()) {
@@ -21,7 +21,11 @@ pub view Verdict(turn: Turn, children: view()) {
     }
     children()
   </Outcome>
-  if not turn.is_right() or @is_curious { <Explanation turn={turn}/> }
+  if not turn.is_right() or @is_curious {
+    <Explanation turn={turn}/>
+  } else if turn.question.is_programme() {
+    <Workings question={turn.question}/>
+  }
 }
 
 pub view Outcome(turn: Turn, children: view()) {
