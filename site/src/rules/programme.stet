@@ -3,9 +3,11 @@
 import random { Rng }
 import ./boundary { Boundary, seam_of }
 import ./compose { pick, pick_ask, pick_ending, pick_rate }
+import ./diagnosis { diagnose }
+import ./habit { Habit }
 import ./question { Question, Setting }
 import ./rate { Rate }
-import ./slip { Column }
+import ./slip { Column, possible_miscounts }
 import ./timecode { Label, count_of }
 
 // With no `setting`, the rate and the ending are left to chance.
@@ -22,7 +24,9 @@ pub fn programme_about(boundary: Boundary, edit rng: Rng, setting: Setting? = no
     early = pick_start(rate, edit rng)
     late = early + pick_span(rate, edit rng)
     question = Question { rate, ask, ending, unit: :timecode, early, late }
-    if is_fair_test(question, boundary) and seam_of(question, boundary) is not none {
+    if has_its_carry(question, boundary)
+        and catches_its_habit(question, boundary)
+        and seam_of(question, boundary) is not none {
       return question
     }
   }
@@ -51,10 +55,28 @@ fn pick_span(rate: Rate, edit rng: Rng) -> Int {
   rng.between(least * minute, most * minute)
 }
 
-fn is_fair_test(question: Question, boundary: Boundary) -> Bool {
+fn has_its_carry(question: Question, boundary: Boundary) -> Bool {
   match boundary {
     :frame_carry => Column.frames.carries_in(question)
     :rollover => Column.seconds.carries_in(question) or Column.minutes.carries_in(question)
     :skipped_labels | :tenth_minute | :end_frame => true
   }
+}
+
+// The habit that a programme sum on this boundary has to catch. In half of all sums or so, a
+// habit's errors in the film and in the length would cancel.
+table habit_to_catch(boundary: Boundary, rate: Rate) -> Habit? {
+  :skipped_labels | _           => :never_skips
+  :tenth_minute   | :drop_29_97 => :every_minute
+  :tenth_minute   | _           => :four_every_minute
+  :rollover       | :fps_29_97  => :like_drop_frame
+  _               | _           => none
+}
+
+fn catches_its_habit(question: Question, boundary: Boundary) -> Bool {
+  habit = habit_to_catch(boundary, question.rate) else return true
+  miscount = possible_miscounts(question).first_where(made => made.slip == :counted_by(habit))
+    else return false
+  answer = miscount.answer(question) else return false
+  not question.is_right(answer) and diagnose(question, none, answer).miscount() == miscount
 }

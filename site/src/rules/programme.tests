@@ -1,4 +1,7 @@
 import random
+import ../by_hand { Mistake }
+import ../page_helpers { count_with }
+import ./longhand { longhand_of }
 import ./question { Ask, Ending }
 import ./timecode { label_of }
 
@@ -54,4 +57,29 @@ test "a programme sum on a carry needs one in its columns" {
       early.minutes + length.minutes != late.minutes
     }
   }
+}
+
+test "someone who makes a boundary's mistake by hand gets its programme sum wrong, and is told why" (
+  seed: u32,
+  ending: Ending,
+) {
+  var rng = random.new(seed)
+  for (boundary, rate, mistake) in [
+    (Boundary.skipped_labels, Rate.drop_29_97, Mistake { skips: 0 }),
+    (Boundary.skipped_labels, Rate.drop_59_94, Mistake { skips: 0 }),
+    (Boundary.tenth_minute, Rate.drop_29_97, Mistake { skips_tenths: true }),
+    (Boundary.tenth_minute, Rate.drop_59_94, Mistake { skips_tenths: true }),
+    (Boundary.rollover, Rate.fps_29_97, Mistake { skips: 2 }),
+  ] {
+    question = programme_about(boundary, edit rng, setting: Setting { rate, ending })
+    answer = count_with(question, mistake) else panic("a figure gives the mistake away")
+    stray = diagnose(question, none, answer)
+    expect not question.is_right(answer)
+    expect stray.boundary == boundary and stray.slip is some(:counted_by(_))
+  }
+}
+
+test "a programme sum on skipped labels can be corrected either way" {
+  corrections = sample(:skipped_labels).map(question => longhand_of(question).correction)
+  expect Set.of(corrections) == Set.of([-4, -2, 2, 4])
 }
