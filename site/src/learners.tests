@@ -1,6 +1,7 @@
 // People who make one mistake wherever they can, get all else right, and never learn.
 import random
-import ./page_helpers { count_out }
+import ./by_hand { Mistake }
+import ./page_helpers { count_out, count_with }
 import ./rules/boundary { Boundary }
 import ./rules/drill { Drill, round_length }
 import ./rules/notation { Figure }
@@ -46,4 +47,39 @@ test "someone who keeps making a mistake never sees Solid on its boundary" (
   }
 
   expect drill.round == 11 and drill.coach.troubles == [learner.weak_on]
+}
+
+// These people get every shorter question right.
+table Crammer      | weak_on: Boundary | mistake: Mistake {
+  never_skips      | :skipped_labels   | Mistake { skips: 0 }
+  skips_tenths     | :tenth_minute     | Mistake { skips_tenths: true }
+  drops_programmes | :rollover         | Mistake { skips: 2 }
+}
+
+fn Crammer.answer(self, question: Question) -> Figure {
+  is_tempted = if self == :drops_programmes {
+    question.rate == :fps_29_97
+  } else {
+    question.rate.is_drop_frame()
+  }
+
+  if not is_tempted or not question.is_programme() { return question.right_answer() }
+  count_with(question, @mistake) else question.right_answer()
+}
+
+test "once a programme sum has found someone's mistake, they never see Solid on its boundary again" (
+  seed: u32,
+  crammer: Crammer,
+) {
+  var drill = Drill(), rng = random.new(seed), is_found = false
+  for _ in 0..10 * round_length {
+    question = copy drill.current.question
+    drill.reply(question, :answered(crammer.answer(question)))
+    is_found = is_found or drill.coach.troubles.has(crammer.weak_on)
+    expect not is_found or drill.coach.standing(crammer.weak_on) == :trouble
+    drill.move_on(edit rng)
+    drill.start_next_round(edit rng)
+  }
+
+  expect is_found or crammer != :never_skips
 }

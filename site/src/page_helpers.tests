@@ -10,7 +10,13 @@ import ./words/asking
 
 // Opens a new drill whose first question is this one.
 pub fn open_with(question: Question, plan: Plan = :easier) -> BrowserTab {
-  saved = json.fill(`{"current": ?}`, Turn { plan, question })
+  open_saved(json.fill(`{"current": ?}`, Turn { plan, question }))
+}
+
+// The page saved this, wholly solid, before it had programme sums.
+pub const solid_save: Str = embed "solid_save.json"
+
+pub fn open_saved(saved: Str) -> BrowserTab {
   tab = open_blank_tab()
   tab.store(:local, "drill", saved)
   tab.visit("/")

@@ -1,7 +1,9 @@
 // Which questions follow a slip, as they're read off the page.
+import json
 import test_tabs { BrowserTab, css, open_tab }
-import ./page_helpers { answer, get_right, open_with, text_of }
-import ./rules/helpers { between }
+import ./page_helpers { answer, get_right, open_saved, open_with, solid_save, text_of }
+import ./rules/drill { Drill, Turn }
+import ./rules/helpers { between, episode }
 
 with test_tabs
 
@@ -12,14 +14,14 @@ fn setting_of(tab: BrowserTab) -> Text {
 }
 
 // Goes on to the next question that practices the trouble, past an easier one.
-fn go_to_practice(tab: BrowserTab, trouble: Str) {
+fn go_to_practice(tab: BrowserTab, trouble: Str, heading: Str = "") {
   tab.click("Next question")
   if text_of(tab, ".reason") == "An easier one" {
     get_right(tab)
     tab.click("Next question")
   }
 
-  expect text_of(tab, ".reason") == "Practice: {trouble}"
+  expect text_of(tab, ".reason") == "{heading}Practice: {trouble}"
 }
 
 // Gets three in a row right, which makes the trouble solid, and returns their rates and endings.
@@ -80,4 +82,34 @@ test "a slip in an easier question is practiced as it was made, in another tab t
   answer(first, "10:00:10:09")
   go_to_practice(second, "the end frame")
   expect setting_of(second) == "25 fps, excluded"
+}
+
+// Someone who's wholly solid never skips a label in an episode, and reloads.
+fn slip_in_episode() -> BrowserTab {
+  turn = Turn { plan: :check(:skipped_labels), question: episode() }
+  coach = json.decode<Drill>(solid_save).coach
+  tab = open_saved(json.fill(`{"current": ?, "coach": ?}`, turn, coach))
+  answer(tab, "00:22:30;10")
+  tab.reload()
+  tab
+}
+
+test "a slip in a programme sum is cleared by two shorter ones and another, even after a second slip" {
+  tab = slip_in_episode()
+  if each(false, true) {
+    go_to_practice(tab, "skipped labels")
+    tab.click("Show me")
+    tab.reload()
+  }
+
+  for setting in ["29.97 fps drop-frame, excluded", "59.94 fps drop-frame"] {
+    go_to_practice(tab, "skipped labels")
+    expect setting_of(tab).starts_with(setting)
+    get_right(tab)
+  }
+
+  go_to_practice(tab, "skipped labels", heading: "Programme sum | ")
+  expect setting_of(tab) == "29.97 fps drop-frame, excluded" and tab.count(css(".is-solid")) == 4
+  get_right(tab)
+  expect tab.count(css(".is-solid")) == 5 and text_of(tab, ".programmes b") == "1 right of 2"
 }

@@ -1,5 +1,5 @@
 import test_tabs { css, open_blank_tab, open_tab }
-import ./page_helpers { answer, get_right, text_of }
+import ./page_helpers { answer, get_right, open_saved, solid_save, text_of }
 
 with test_tabs
 
@@ -74,4 +74,15 @@ test "the questions aren't the same each time" {
   }
 
   expect slates.size > 1
+}
+
+test "a wholly solid save from before programme sums opens as it was left, and then asks one" {
+  tab = open_saved(solid_save)
+  expect text_of(tab, ".progress") == "Round 2 · Question 4 of 12"
+    and tab.count(css(".is-solid")) == 5
+  expect text_of(tab, ".figure dd") == "08:00:59;36 | 44 frames" and tab.count(css(".reason")) == 0
+  get_right(tab)
+  expect text_of(tab, ".programmes b") == "0 right of 0"
+  tab.click("Next question")
+  expect text_of(tab, ".reason") == "Programme sum"
 }

@@ -16,19 +16,23 @@ pub type Streak = Int where 0 <= it <= solid_streak
 
 // While its boundary is a trouble spot, `slipped_on` has the setting of the latest question that
 // was blamed on it. `owed` is the trap that a row which has begun has yet to meet. The page's first
-// version saved neither, so a row that it began owes nothing.
+// version saved neither, so a row that it began owes nothing. A trouble spot `needs_programme` once
+// a programme sum has been blamed on it.
 pub data Skill {
   streak: Streak = 0,
   right: Size = 0,
   slips: Size = 0,
   slipped_on: Setting? = none,
   owed: Trap? = none,
+  needs_programme: Bool = false,
 }
+
+pub data Score { right: Size = 0, asked: Size = 0 } where right <= asked
 
 // Whether what's kept can be asked on this boundary, as it might not be in a damaged save.
 fn Skill.suits(self, boundary: Boundary) -> Bool {
   if @owed is some(trap) and trap.boundary != boundary { return false }
-  if @slipped_on is some(setting) { boundary.occurs_at(setting.rate) } else { true }
+  if @slipped_on is some(setting) { boundary.occurs_at(setting.rate) } else { not @needs_programme }
 }
 
 // The first and the third of three in a row go back to the slip. A trap is left to chance until the
@@ -55,6 +59,7 @@ pub type Coach {
   skills: Map<Boundary, Skill> = Map(),
   pub readonly troubles: List<Boundary> = [],
   run: Int = 0,
+  pub readonly programmes: Score = Score {},
 } where 0 <= run <= practice_run and skills.all((boundary, skill) => skill.suits(boundary))
 
 pub Coach is Json
@@ -78,6 +83,23 @@ pub fn Coach.standing(self, boundary: Boundary) -> Standing {
   if @skill(boundary).streak == solid_streak { :solid } else { :building }
 }
 
+pub fn Coach.is_wholly_solid(self) -> Bool {
+  Boundary.all.all(boundary => @standing(boundary) == :solid)
+}
+
+// Whether the next question on this boundary is a programme sum.
+pub fn Coach.is_programme_due(self, boundary: Boundary) -> Bool {
+  skill = @skill(boundary)
+  @is_wholly_solid() or (skill.needs_programme and skill.streak == solid_streak - 1)
+}
+
+pub fn Coach.note_programme(edit self, is_right: Bool) {
+  @programmes = Score {
+    right: @programmes.right + (if is_right { 1 } else { 0 }),
+    asked: @programmes.asked + 1,
+  }
+}
+
 pub fn Coach.note_slip(edit self, boundary: Boundary, question: Question) {
   proved require boundary.occurs_at(question.rate)
   claim @troubles.first() == boundary and @skill(boundary).streak == 0
@@ -91,6 +113,7 @@ pub fn Coach.note_slip(edit self, boundary: Boundary, question: Question) {
     slips: skill.slips + 1,
     slipped_on: question.setting(),
     owed: none,
+    needs_programme: skill.needs_programme or question.is_programme(),
   }
 
   @troubles = [boundary] + @troubles.filter(other => other != boundary)
@@ -123,7 +146,16 @@ pub fn Coach.note_right(edit self, boundary: Boundary, question: Question) {
     none
   }
 
-  @skills[boundary] = Skill { ..skill, streak, right: skill.right + 1, slipped_on, owed }
+  needs_programme = skill.needs_programme and streak < solid_streak
+  @skills[boundary] = Skill {
+    ..skill,
+    streak,
+    right: skill.right + 1,
+    slipped_on,
+    owed,
+    needs_programme,
+  }
+
   if streak == solid_streak { @troubles = @troubles.filter(other => other != boundary) }
 }
 
@@ -158,11 +190,10 @@ fn Coach.least_proven(self, edit rng: Rng) -> Boundary {
   shuffled.min_by(boundary => @skill(boundary).streak) else panic("there are no boundaries")
 }
 
-pub fn Coach.level_for(self, boundary: Boundary, edit rng: Rng) -> Level {
+pub fn Coach.level_for(self, boundary: Boundary) -> Level {
   match @skill(boundary).streak {
     0 => :short
     1 => :medium
-    2 => :long
-    else => if rng.below(3) == 0 { :medium } else { :long }
+    else => :long
   }
 }

@@ -2,7 +2,7 @@ import ./compose { question_about }
 import ./helpers { between, drop_frame_step }
 
 fn get_one_right(edit coach: Coach, boundary: Boundary, edit rng: Rng) -> Question {
-  level = coach.level_for(boundary, edit rng)
+  level = coach.level_for(boundary)
   question = question_about(boundary, level, edit rng, focus: coach.skill(boundary).focus())
   coach.note_right(boundary, question)
   question
@@ -48,14 +48,14 @@ test "the latest trouble comes first, and an earlier one is taken up afterward" 
 }
 
 test "the level rises with the streak, and a slip starts it again" {
-  var coach = Coach(), rng = random.new(1)
+  var coach = Coach()
   for level in Level.all {
-    expect coach.level_for(:rollover, edit rng) == level
+    expect coach.level_for(:rollover) == level
     coach.note_right(:rollover, drop_frame_step())
   }
 
   coach.note_slip(:rollover, drop_frame_step())
-  expect coach.level_for(:rollover, edit rng) == :short
+  expect coach.level_for(:rollover) == :short
   expect coach.skill(:rollover)
     == Skill { streak: 0, right: 3, slips: 1, slipped_on: drop_frame_step().setting() }
 }
@@ -122,11 +122,13 @@ test "a boundary is only solid after its third right answer" {
   }
 }
 
-test "once every boundary is solid, any may be checked next, and mostly in a long sum" {
-  var coach = Coach(), rng = random.new(1)
-  _ = get_right(edit coach, 15)
+test "once every boundary is solid, any may be checked next, and in a programme sum" {
+  var coach = Coach()
+  _ = get_right(edit coach, 14)
+  expect not Boundary.all.any(boundary => coach.is_programme_due(boundary))
+  _ = get_right(edit coach, 1)
   plans = get_right(edit coach, 100)
-  expect Boundary.all.all(boundary => plans.has(:check(boundary)))
-  levels = List.filled_by(300, _ => coach.level_for(:rollover, edit rng))
-  expect levels.count(level => level == :long) > 150 and levels.has(:medium)
+  expect Boundary.all.all(
+    boundary => plans.has(:check(boundary)) and coach.is_programme_due(boundary)
+  )
 }

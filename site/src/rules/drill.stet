@@ -6,6 +6,7 @@ import ./coach { Coach, Plan }
 import ./compose { easy_question, has_focus, has_level, question_about }
 import ./diagnosis { Stray, diagnose }
 import ./notation { Figure }
+import ./programme { programme_about }
 import ./question { Question }
 import ./trap { trap_left_out }
 
@@ -90,8 +91,15 @@ pub fn Drill.reply(edit self, question: Question, reply: Reply) {
     every boundary: Boundary { has_learned(@current, boundary, old @coach, @coach) }
   }
 
+  // Each programme sum is counted once, and as right only if it was.
+  spec is_counted = is_open and reply != :waiting and question.is_programme()
+  claim @coach.programmes.asked == old @coach.programmes.asked + (if is_counted { 1 } else { 0 })
+  claim @coach.programmes.right
+    == old @coach.programmes.right + (if is_counted and @current.is_right() { 1 } else { 0 })
+
   if @current.reply != :waiting or @current.question != question { return }
   @current.reply = reply
+  if question.is_programme() and reply != :waiting { @coach.note_programme(@current.is_right()) }
   if @current.stray() is some(stray) {
     if @current.plan.topic() is some(topic) { @coach.break_streak(topic) }
     if stray.boundary is some(boundary) { @coach.note_slip(boundary, question) }
@@ -136,7 +144,11 @@ pub spec fn has_learned(turn: Turn, boundary: Boundary, before: Coach, after: Co
     owed
   }
 
+  needs_programme = (is_blamed and turn.question.is_programme())
+    or (before.skill(boundary).needs_programme and not is_cleared)
+
   after.skill(boundary).streak == streak
+    and after.skill(boundary).needs_programme == needs_programme
     and after.skill(boundary).owed == still_owed
     and after.skill(boundary).slipped_on == slipped_on
     and after.troubles.has(boundary)
@@ -182,12 +194,10 @@ fn next_turn(edit coach: Coach, edit rng: Rng) -> Turn {
 
   plan = coach.plan_next(edit rng)
   question = match plan.topic() {
-    some(topic) => question_about(
-      topic,
-      coach.level_for(topic, edit rng),
-      edit rng,
-      focus: coach.skill(topic).focus(),
-    )
+    some(topic) if coach.is_programme_due(topic) =>
+      programme_about(topic, edit rng, setting: coach.skill(topic).slipped_on)
+    some(topic) =>
+      question_about(topic, coach.level_for(topic), edit rng, focus: coach.skill(topic).focus())
     none => easy_question(edit rng)
   }
 
@@ -200,6 +210,7 @@ spec fn is_coached(turn: Turn, before: Coach, after: Coach) -> Bool {
     and keeps_pattern(turn.plan, before, after)
     and suits_plan(turn, before)
     and after.troubles == before.troubles
+    and after.programmes == before.programmes
     and every boundary: Boundary { after.skill(boundary) == before.skill(boundary) }
 }
 
@@ -215,7 +226,7 @@ spec fn keeps_pattern(plan: Plan, before: Coach, after: Coach) -> Bool {
 }
 
 // An easier question is short and crosses no boundary. Any other crosses its own, at the level that
-// the streak there has earned, and with the focus that's due.
+// the streak there has earned, and with the focus that's due. A programme sum counts as long.
 pub spec fn suits_plan(turn: Turn, coach: Coach) -> Bool {
   question = turn.question
   topic = turn.plan.topic()
@@ -225,10 +236,10 @@ pub spec fn suits_plan(turn: Turn, coach: Coach) -> Bool {
   skill = coach.skill(topic)
   seam_of(question, topic) is not none
     and has_focus(question, skill.focus())
+    and question.is_programme() == coach.is_programme_due(topic)
     and match skill.streak {
       0 => has_level(question, :short)
       1 => has_level(question, :medium)
-      2 => has_level(question, :long)
-      else => has_level(question, :medium) or has_level(question, :long)
+      else => has_level(question, :long)
     }
 }

@@ -1,5 +1,5 @@
-import ./coach { Skill }
-import ./helpers { between, drop_frame_step, label }
+import ./coach { Score, Skill }
+import ./helpers { between, drop_frame_step, episode, label }
 
 fn answer_rightly(edit drill: Drill) {
   question = copy drill.current.question
@@ -176,4 +176,97 @@ test "a saved answer that's a negative count isn't loaded, since nobody can type
   saved = json.encode(drill)
   expect json.try_decode<Drill>(saved) is not none
   expect json.try_decode<Drill>(saved.replace("4242", "-9223372036854775808")) is none
+}
+
+fn go_on(edit drill: Drill, edit rng: Rng) {
+  drill.move_on(edit rng)
+  drill.start_next_round(edit rng)
+}
+
+test "someone who's always right gets fifteen shorter questions, and then programme sums" (
+  seed: u32,
+) {
+  var drill = Drill(), rng = random.new(seed)
+  for number in 1..=24 {
+    expect drill.current.question.is_programme() == (number > 15)
+      and drill.current.plan is :check(_)
+    answer_rightly(edit drill)
+    go_on(edit drill, edit rng)
+  }
+
+  expect drill.coach.programmes == Score { right: 9, asked: 9 }
+}
+
+// Someone who's wholly solid, and is being asked the episode's length.
+fn solid_at_episode(topic: Boundary, edit rng: Rng) -> Drill {
+  var drill = Drill()
+  for _ in 0..15 {
+    answer_rightly(edit drill)
+    go_on(edit drill, edit rng)
+  }
+
+  drill.current = Turn { plan: :check(topic), question: episode() }
+  drill
+}
+
+// Gets everything right until all five are solid, and returns the questions on this boundary.
+fn work_back(edit drill: Drill, boundary: Boundary, edit rng: Rng) -> List<Question> {
+  var asked = List<Question>()
+  while not drill.coach.is_wholly_solid() {
+    go_on(edit drill, edit rng)
+    if drill.current.plan.topic() == boundary { asked.push(drill.current.question) }
+    answer_rightly(edit drill)
+  }
+
+  asked
+}
+
+test "Show me on a programme sum makes the third on its boundary one, at the same rate and ending" (
+  seed: u32,
+  topic: Boundary,
+) {
+  var rng = random.new(seed), drill = solid_at_episode(topic, edit rng)
+  drill.reply(episode(), :asked_to_see)
+  asked = work_back(edit drill, topic, edit rng)
+  expect asked.map(question => question.is_programme()) == [false, false, true]
+  expect asked[2].setting() == episode().setting()
+  expect drill.coach.programmes == Score { right: 1, asked: 2 }
+
+  // Once it has cleared, a slip in a shorter question is worked off as it always was.
+  drill.coach.note_slip(topic, drop_frame_step())
+  expect not work_back(edit drill, topic, edit rng).any(question => question.is_programme())
+}
+
+test "a later slip changes the rate and ending of the third, which is still a programme sum" (
+  seed: u32,
+) {
+  slip = between(:drop_59_94, :next_frame, "00:00:59;59", "00:01:00;04")
+  var rng = random.new(seed), drill = solid_at_episode(:skipped_labels, edit rng)
+  drill.reply(episode(), :asked_to_see)
+  drill.coach.note_slip(:skipped_labels, slip)
+  third = work_back(edit drill, :skipped_labels, edit rng)[2]
+  expect third.is_programme() and third.setting() == slip.setting()
+}
+
+test "a boundary that a programme sum tested, but wasn't blamed on, is made solid by shorter ones" (
+  seed: u32,
+) {
+  var rng = random.new(seed), drill = solid_at_episode(:frame_carry, edit rng)
+  drill.reply(episode(), :answered(label("00:22:30;10")))
+  expect drill.coach.troubles == [:skipped_labels]
+    and drill.coach.standing(:frame_carry) == :building
+  asked = work_back(edit drill, :frame_carry, edit rng)
+  expect asked.map(question => question.is_programme()) == [false, false, false]
+}
+
+test "a save isn't loaded if it needs a programme sum with no slip, or has more right than asked" {
+  var drill = Drill()
+  answer_rightly(edit drill)
+  saved = json.encode(drill)
+  (sound, damaged) = each(
+    (`"needs_programme":false`, `"needs_programme":true`),
+    (`"right":0,"asked":0`, `"right":1,"asked":0`),
+  )
+
+  expect saved.contains(sound) and json.try_decode<Drill>(saved.replace(sound, damaged)) is none
 }

@@ -67,3 +67,26 @@ test "two clean rounds make every boundary solid" {
   expect text_of(tab, "#score") == "12 of 12 right" and tab.count(css(".is-solid")) == 5
   expect text_of(tab, "#outlook").starts_with("Every boundary is solid.")
 }
+
+test "the last nine of two clean rounds are programme sums, which are counted until Start over" {
+  set_time_limit(120s)
+  tab = open_tab("/")
+  finish_round(tab, 1)
+  tab.click("Next round")
+  for number in 1..=12 {
+    expect text_of(tab, ".reason") == if number > 3 { "Programme sum" } else { "" }
+    get_right(tab)
+    tab.click(if number == 12 { "See the round" } else { "Next question" })
+  }
+
+  tab.reload()
+  expect text_of(tab, ".programmes")
+    == "Programme sums come while all five are solid, and to clear a trouble spot that one has found. 9 right of 9"
+  tab.click("Filmstrip for question 12")
+  expect text_of(tab, "dialog :is(.on-paper, .working) .caption") == "By hand | In whole frames"
+  expect text_of(tab, "dialog #verdict") == "Right. It’s {text_of(tab, ".conclusion b")}."
+  tab.click("Close")
+  tab.click("Start over")
+  tab.click("Clear my progress")
+  expect text_of(tab, ".programmes b") == "0 right of 0"
+}

@@ -36,3 +36,6 @@ h3 { font-size: 0.98rem }
 .record { display: flex; flex-wrap: wrap; justify-content: space-between; column-gap: 0.5rem; font-size: 0.8rem }
 .record b { color: var(--tone); font-weight: 600 }
 .record span { color: var(--muted-foreground) }
+
+.programmes { margin-top: 0.6rem; color: var(--muted-foreground); font-size: 0.85rem }
+.programmes b { color: var(--foreground); font-weight: 600; white-space: nowrap }

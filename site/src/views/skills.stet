@@ -14,6 +14,10 @@ pub view Skills(coach: Coach) {
     <ul>
       for boundary in Boundary.all { <Tile coach={coach} boundary={boundary}/> }
     </ul>
+    <p class="programmes">
+      "Programme sums come while all five are solid, and to clear a trouble spot that one has found. "
+      <b>"{coach.programmes.right} right of {coach.programmes.asked}"</b>
+    </p>
   </section>
 }
 

@@ -14,6 +14,7 @@ pub view TurnCard(drill: Drill) {
   <section class="panel clapper" aria-labelledby="prompt">
     <header>
       <p class="caption progress">"Round {drill.round} · Question {@number} of {round_length}"</p>
+      if @turn.question.is_programme() { <p class="badge reason">"Programme sum"</p> }
       if asking.reason_for(@turn.plan) is some(reason) { <p class="badge reason">{reason}</p> }
       <Marks turns={drill.turns()}/>
     </header>

@@ -1,6 +1,5 @@
 // The words for the end of a round.
 import fields
-import ../rules/boundary { Boundary }
 import ../rules/coach { Coach }
 import ../rules/drill { Turn }
 import ../rules/question { Ask }
@@ -37,8 +36,8 @@ pub fn outlook(coach: Coach) -> Text {
     return "The next round works on {trouble.title.lower_ascii()}, with easier questions mixed in."
   }
 
-  if Boundary.all.all(boundary => coach.standing(boundary) == :solid) {
-    "Every boundary is solid. The next round mixes them all, mostly in long sums."
+  if coach.is_wholly_solid() {
+    "Every boundary is solid. The next round mixes them all, in programme sums."
   } else {
     "You have no trouble spots. The next round goes on with the boundaries that aren’t solid yet."
   }
