@@ -72,3 +72,8 @@ pub proof fn believed_places_number_back(habit: Habit, rate: Rate, place: Int) {
   require is_place(rate, place) and not habit.overlooks(rate, place)
   claim habit.place_numbered(rate, habit.number_of(rate, place)) == place
 }
+
+pub proof fn the_days_numbers_have_places(habit: Habit, rate: Rate, number: Int) {
+  require 0 <= number <= habit.number_of(rate, 24 * 60 * per_minute(rate) - 1)
+  claim habit.place_numbered(rate, number) is not none
+}

@@ -2,7 +2,7 @@
 import ./notation { Figure }
 import ./question { Question, end_frames }
 import ./rate { Rate }
-import ./timecode { Label, label_of, plain_count, plain_label }
+import ./timecode { Label, label_of, place_follows_label, plain_count, plain_label }
 
 // What one column comes to, what's written under it, and what goes to the next. A borrow is a
 // `carry` of -1.
@@ -40,6 +40,12 @@ pub fn longhand_of(question: Question) -> Longhand {
     == plain_count(question.rate, question.right_count())
 
   rate = question.rate
+  proof {
+    place_follows_label(rate, question.early)
+    place_follows_label(rate, question.late)
+    place_follows_label(rate, question.distance())
+  }
+
   (early, late) = (label_of(rate, question.early), label_of(rate, question.late))
   distance = label_of(rate, question.distance())
   (top, sign, bottom) = if question.ask == :length {
@@ -56,11 +62,20 @@ pub fn longhand_of(question: Question) -> Longhand {
   minutes = step(top.minutes + sign * bottom.minutes + seconds.carry, 60)
   hours = top.hours + sign * bottom.hours + minutes.carry
 
+  prove minute_of(early) <= minute_of(late) by { timecode.counts_follow_labels(rate, late, early) }
   film = skips_between(rate, minute_of(early), minute_of(late))
   length = skips_between(rate, 0, minute_of(distance))
   correction = sign * (film.labels - length.labels)
   place = ((hours * 60 + minutes.written) * 60 + seconds.written) * rate.per_second + frames.written
+  prove are_true(film, rate, question.early, question.late)
+  prove are_true(length, rate, 0, question.distance())
+  prove place == place_of(rate, top) + sign * place_of(rate, bottom) + end_frame by {
+    cases sign == 1
+  }
+
+  prove place + correction == plain_count(rate, question.right_count()) by { cases question.ask }
   answer = plain_label(rate, place + correction)
+  prove answer == label_of(rate, question.right_count())
   Longhand {
     top,
     sign,
@@ -78,6 +93,9 @@ pub fn longhand_of(question: Question) -> Longhand {
 }
 
 fn step(total: Int, base: Int) -> Step {
+  require 0 < base <= 60 and -base <= total < 2 * base
+  claim comes_to(result, total, base)
+
   carry = if total < 0 { -1 } else if total >= base { 1 } else { 0 }
   Step { total, written: total - carry * base, carry }
 }
@@ -85,6 +103,8 @@ fn step(total: Int, base: Int) -> Step {
 fn minute_of(label: Label) -> Int { 60 * label.hours + label.minutes }
 
 fn skips_between(rate: Rate, from: Int, to: Int) -> Skips {
+  require 0 <= from <= to < 24 * 60
+
   (minutes, tenths) = (to - from, to / 10 - from / 10)
   Skips { minutes, tenths, labels: (minutes - tenths) * rate.skipped }
 }
@@ -121,6 +141,10 @@ spec fn comes_to(column: Step, total: Int, base: Int) -> Bool {
     and column.written + column.carry * base == total
     and 0 <= column.written < base
     and -1 <= column.carry <= 1
+}
+
+spec fn place_of(rate: Rate, label: Label) -> Int {
+  (3600 * label.hours + 60 * label.minutes + label.seconds) * rate.per_second + label.frames
 }
 
 spec fn place_in(sum: Longhand, rate: Rate) -> Int {

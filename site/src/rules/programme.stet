@@ -7,7 +7,7 @@ import ./diagnosis { diagnose }
 import ./habit { Habit }
 import ./question { Question, Setting }
 import ./rate { Rate }
-import ./slip { Column, possible_miscounts }
+import ./slip { Column, can_be_made, possible_miscounts }
 import ./timecode { Label, count_of }
 
 // With no `setting`, the rate and the ending are left to chance.
@@ -74,9 +74,12 @@ table habit_to_catch(boundary: Boundary, rate: Rate) -> Habit? {
 }
 
 fn catches_its_habit(question: Question, boundary: Boundary) -> Bool {
+  claim never panics
+
   habit = habit_to_catch(boundary, question.rate) else return true
   miscount = possible_miscounts(question).first_where(made => made.slip == :counted_by(habit))
     else return false
+  prove can_be_made(miscount, question)
   answer = miscount.answer(question) else return false
   not question.is_right(answer) and diagnose(question, none, answer).miscount() == miscount
 }

@@ -23,6 +23,8 @@ pub fn Rate.per_day(self) -> Int { 24 * @per_hour() }
 
 // The count of a minute's first frame. `minute` is counted from midnight.
 pub fn Rate.start_of_minute(self, minute: Int) -> Int {
+  require 0 <= minute <= 24 * 60
+
   short_minutes = minute - minute.ceil_div(10)
   minute * 60 * @per_second - short_minutes * @skipped
 }

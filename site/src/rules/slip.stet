@@ -7,7 +7,9 @@ import ./habit { Habit, per_minute }
 import ./notation { Figure }
 import ./question { Question, figure_of }
 import ./rate { Rate }
-import ./timecode { Field, Label, label_of, plain_count, plain_label }
+import ./timecode {
+  Field, Label, label_of, minute_starts_at, place_follows_label, plain_count, plain_label,
+}
 
 pub type Column = frames | seconds | minutes
 
@@ -57,12 +59,45 @@ pub fn Miscount.habit(self) -> Habit? {
 pub fn possible_miscounts(question: Question) -> List<Miscount> {
   claim every miscount in result { can_be_made(miscount, question) }
   claim every miscount in result { not miscount.overlooks(question.rate, question.origin()) }
+  claim starts_in_order(result, question)
 
-  // The end frame comes first, and in a shorter question a skip that's ignored comes next.
-  claim if not question.ask.is_move { result.size > 0 and result[0].slip == :other_ending }
-  claim if not question.is_programme() and seam_of(question, :skipped_labels) is some(seam) {
-    result.get(if question.ask.is_move { 0 } else { 1 }) == Miscount { slip: :skipped(0), seam }
+  listed = usual_miscounts(question)
+  prove if not question.is_programme() and seam_of(question, :skipped_labels) is some(seam) {
+    not overlooks_given(Miscount { slip: :skipped(0), seam }, question)
   }
+
+  that_fit_the_figures(listed, question)
+}
+
+fn that_fit_the_figures(listed: [Miscount], question: Question) -> List<Miscount> {
+  claim every miscount in result {
+    listed.has(miscount) and not overlooks_given(miscount, question)
+  }
+
+  claim if listed.size > 0 and not overlooks_given(listed[0], question) {
+    result.get(0) == listed[0]
+      and (listed.size < 2 or overlooks_given(listed[1], question) or result.get(1) == listed[1])
+  }
+
+  listed.filter(miscount => not overlooks_given(miscount, question))
+}
+
+// The end frame comes first, and skips that are ignored come next.
+spec fn starts_in_order(miscounts: [Miscount], question: Question) -> Bool {
+  next = miscounts.get(if question.ask.is_move { 0 } else { 1 })
+  (question.ask.is_move or miscounts.first()?.slip == :other_ending)
+    and if question.is_programme() {
+      not question.rate.is_drop_frame() or next?.slip == :counted_by(:never_skips)
+    } else if seam_of(question, :skipped_labels) is some(seam) {
+      next == Miscount { slip: :skipped(0), seam }
+    } else {
+      true
+    }
+}
+
+fn usual_miscounts(question: Question) -> List<Miscount> {
+  claim every miscount in result { can_be_made(miscount, question) }
+  claim starts_in_order(result, question)
 
   var found = List<Miscount>()
   if seam_of(question, :end_frame) is some(seam) {
@@ -87,12 +122,7 @@ pub fn possible_miscounts(question: Question) -> List<Miscount> {
   }
 
   if question.ask != :length { found.push(Miscount { slip: :wrong_way, seam: first_step }) }
-  prove if not question.is_programme() and seam_of(question, :skipped_labels) is some(seam) {
-    found.get(if question.ask.is_move { 0 } else { 1 }) == Miscount { slip: :skipped(0), seam }
-      and not overlooks_given(Miscount { slip: :skipped(0), seam }, question)
-  }
-
-  found.filter(miscount => not overlooks_given(miscount, question))
+  found
 }
 
 // Each slip is put at a seam where it could be made.
@@ -155,12 +185,17 @@ spec fn is_first_minute(question: Question, is_tenth: Bool, seam: Int) -> Bool {
   rate = question.rate
   minute = plain_count(rate, seam) / per_minute(rate)
   given = plain_count(rate, question.origin()) / per_minute(rate)
-  (from, to) = if question.ask.looks_back { (minute + 1, given + 1) } else { (given + 1, minute) }
-  (minute % 10 == 0) == is_tenth and every passed in from..to { (passed % 10 == 0) != is_tenth }
+  nearest = if question.ask.looks_back { given } else { given + 1 }
+  passed = (minute - nearest).abs()
+  if is_tenth { return minute % 10 == 0 and passed < 10 }
+  minute % 10 != 0 and passed == if nearest % 10 == 0 { 1 } else { 0 }
 }
 
 // Nobody skips a label that the question itself shows.
 fn overlooks_given(miscount: Miscount, question: Question) -> Bool {
+  claim result or not miscount.overlooks(question.rate, question.origin())
+  claim if miscount.slip is :other_ending | :counted_by(:never_skips) { not result }
+
   rate = question.rate
   miscount.overlooks(rate, question.origin())
     or if question.ask == :length {
@@ -180,6 +215,10 @@ table programme_slips(rate: Rate) -> List<Slip> {
 
 fn slips_over_programme(question: Question) -> List<Miscount> {
   claim every miscount in result { can_be_made(miscount, question) }
+  claim question.is_programme() or result.is_empty()
+  claim if question.is_programme() and question.rate.is_drop_frame() {
+    result.first()?.slip == :counted_by(:never_skips)
+  }
 
   if not question.is_programme() { return [] }
   programme_slips(question.rate).filter_map(slip => {
@@ -190,6 +229,7 @@ fn slips_over_programme(question: Question) -> List<Miscount> {
 
 fn first_minute(question: Question, is_tenth: Bool) -> Int? {
   claim if result is some(seam) { is_first_minute(question, is_tenth, seam) }
+  claim if question.is_programme() and not is_tenth { result is not none }
 
   rate = question.rate
   first = plain_count(rate, question.early) / per_minute(rate) + 1
@@ -201,7 +241,20 @@ fn first_minute(question: Question, is_tenth: Bool) -> Int? {
     (true, true) => last / 10 * 10
   }
 
-  if first <= minute <= last { rate.start_of_minute(minute) } else { none }
+  proof {
+    place_follows_label(rate, question.early)
+    place_follows_label(rate, question.late)
+  }
+
+  if not (first <= minute <= last) { return none }
+  proof {
+    minute_starts_at(rate, minute)
+    place_follows_label(rate, rate.start_of_minute(minute))
+  }
+
+  prove question.early < rate.start_of_minute(minute) <= question.late
+  prove plain_count(rate, rate.start_of_minute(minute)) / per_minute(rate) == minute
+  rate.start_of_minute(minute)
 }
 
 // Only a slow rate is mistaken for drop-frame. Over a single minute, a habit is just one skip.
@@ -252,6 +305,14 @@ fn slips_at_hour(question: Question) -> List<Miscount> {
   hour = question.rate.per_hour()
   seam = hour
     * if question.ask.looks_back { question.early / hour + 1 } else { question.late / hour }
+  proof {
+    place_follows_label(question.rate, question.early)
+    place_follows_label(question.rate, question.late)
+  }
+
+  prove question.early / hour < question.late / hour
+  prove question.early < seam <= question.late
+  proof minute_starts_at(question.rate, seam / hour * 60)
   [Slip.lost_carry(:minutes), :wrong_base(:minutes, 100)].map(slip => Miscount { slip, seam })
 }
 
@@ -432,14 +493,19 @@ pub fn Miscount.label_for(self, question: Question, frame: Int) -> Label? {
   if rate.has_frame(named) { label_of(rate, named) } else { none }
 }
 
-// The person is out by whole tens of minutes, so they go on skipping just where the film does.
-fn Miscount.label_past_the_hour(self, question: Question, frame: Int) -> Label {
+// The person is out by an hour, or by the 40 minutes more that they give an hour. Either way, they
+// go on skipping just where the film does.
+fn Miscount.label_past_the_hour(self, question: Question, frame: Int) -> Label? {
   right = label_of(question.rate, frame)
-  sign = if question.ask.looks_back { 1 } else { -1 }
-  :wrong_base(_, base) = @slip else return Label { ..right, hours: right.hours + sign }
-  minutes = right.minutes + sign * (base - 60)
-  if minutes >= 0 { return Label { ..right, minutes } }
-  Label { ..right, hours: right.hours - 1, minutes: minutes + base }
+  (hours, minutes) = match (@slip is :lost_carry(_), question.ask.looks_back) {
+    (true, true) => (right.hours + 1, right.minutes)
+    (true, false) => (right.hours - 1, right.minutes)
+    (false, true) => (right.hours, right.minutes + 40)
+    (false, false) if right.minutes < 40 => (right.hours - 1, right.minutes + 60)
+    (false, false) => (right.hours, right.minutes - 40)
+  }
+
+  Label { ..right, hours: try Field.of(hours), minutes }
 }
 
 // The person goes round the same second or minute again. Going forward they haven't seen it

@@ -123,6 +123,45 @@ pub proof fn every_label_converts_back(rate: Rate, label: Label) {
   claim label_of(rate, count_of(rate, label)) == label
 }
 
+// A frame's place is its label read as plain columns, and is ahead of its count by the labels that
+// its short minutes have skipped.
+pub proof fn place_follows_label(rate: Rate, count: Int) {
+  spec label = label_of(rate, count)
+  spec minute = 60 * label.hours + label.minutes
+  spec place = plain_count(rate, count)
+
+  require rate.has_frame(count)
+
+  claim place == (60 * minute + label.seconds) * rate.per_second + label.frames
+  claim place == count + (minute - minute / 10) * rate.skipped
+  claim place / (60 * rate.per_second) == minute and place / (600 * rate.per_second) == minute / 10
+  claim rate.start_of_minute(minute) <= count < rate.start_of_minute(minute + 1)
+}
+
+// The labels on each side of a minute's start.
+pub proof fn minute_starts_at(rate: Rate, minute: Int) {
+  spec seam = rate.start_of_minute(minute)
+
+  require 0 < minute < 24 * 60
+
+  claim 0 < seam < rate.per_day()
+  claim label_of(rate, seam) == first_label_of(rate, minute / 60, minute % 60, 0)
+  claim label_of(rate, seam - 1) == Label {
+    hours: (minute - 1) / 60,
+    minutes: (minute - 1) % 60,
+    seconds: 59,
+    frames: rate.per_second - 1,
+  }
+
+  every_label_converts_back(rate, first_label_of(rate, minute / 60, minute % 60, 0))
+  every_label_converts_back(rate, Label {
+    hours: (minute - 1) / 60,
+    minutes: (minute - 1) % 60,
+    seconds: 59,
+    frames: rate.per_second - 1,
+  })
+}
+
 // Inside one second, each step moves just the frames field.
 pub proof fn steps_within_a_second(rate: Rate, label: Label, frames: Field) {
   spec other = Label { ..label, frames }
