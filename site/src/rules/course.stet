@@ -169,6 +169,59 @@ spec fn makes_up_for(turn: Turn, slip: Question) -> Bool {
   turn.is_right() and turn.question.rate == slip.rate and turn.question.ending == slip.ending
 }
 
+// Once a programme sum is blamed on a boundary, its trouble spot only clears on a right answer to a
+// programme sum on it. Anything may happen in between.
+pub fn only_a_programme_sum_clears_one(
+  take drill: Drill,
+  trouble: Boundary,
+  replies: [Given],
+  edit rng: Rng,
+) -> Bool {
+  require not drill.is_round_over
+  claim result
+
+  var was_blamed = false
+  for reply in replies {
+    invariant not drill.is_round_over
+    invariant if was_blamed {
+      skill = drill.coach.skill(trouble)
+      drill.current.reply != :waiting
+        and drill.coach.troubles.has(trouble)
+        and skill.needs_programme
+        and skill.streak < 3
+    }
+
+    turn = play_turn(edit drill, reply, edit rng)
+    if turn.question.is_programme() and turn.stray()?.boundary == trouble { was_blamed = true }
+    if was_blamed and not drill.coach.troubles.has(trouble) {
+      return turn.question.is_programme() and turn.is_right() and turn.plan.topic() == trouble
+    }
+  }
+
+  true
+}
+
+// While all five boundaries are solid, the next question is a programme sum that doesn't name its
+// boundary. Otherwise it can only be one as the third on a boundary that needs it.
+pub fn programme_sums_come_when_all_is_solid(take drill: Drill, edit rng: Rng) -> Bool {
+  require drill.current.reply != :waiting and not drill.is_round_over
+  claim result
+
+  before = copy drill.coach
+  is_solid = Boundary.all.all(boundary => before.standing(boundary) == :solid)
+  drill.move_on(edit rng)
+  drill.start_next_round(edit rng)
+  turn = drill.current
+  if is_solid {
+    return turn.question.is_programme() and turn.plan is :check(_)
+  }
+
+  not turn.question.is_programme()
+    or (turn.plan.topic() is some(topic)
+      and before.skill(topic).needs_programme
+      and before.skill(topic).streak == 2)
+}
+
 // From wherever a row starts afresh, with a slip or without, its boundary doesn't become solid
 // until three questions on it in a row were right and met its traps. The first may be on the screen
 // already, as it is in a new drill.

@@ -2,7 +2,10 @@
 import ./boundary { Boundary, is_crossed_at, seam_of }
 import ./notation { Figure }
 import ./question { Question }
-import ./slip { Miscount, Slip, blames_a_crossed_boundary, possible_miscounts }
+import ./slip {
+  Miscount, Slip, a_habit_gives_its_answer, blames_a_crossed_boundary, counted_with,
+  possible_miscounts,
+}
 import ./timecode { Flaw }
 
 // `slip` is none if no usual slip gives the answer, and `boundary` is none if no kind of boundary
@@ -37,6 +40,10 @@ pub fn diagnose(question: Question, topic: Boundary?, answer: Figure?) -> Stray 
     result.slip == :skipped(0) and seam_of(question, :skipped_labels) == result.seam
   }
 
+  claim if never_skipping_explains(question, answer) and result.slip != :other_ending {
+    result.slip == :counted_by(:never_skips)
+  }
+
   claim if result.miscount() is some(miscount) {
     result.boundary == miscount.boundary(question.rate)
   }
@@ -51,7 +58,16 @@ pub fn diagnose(question: Question, topic: Boundary?, answer: Figure?) -> Stray 
   claim question.early <= result.seam <= question.late + 1
 
   if answer is some(given) {
-    for miscount in possible_miscounts(question) {
+    listed = possible_miscounts(question)
+    proof if question.is_programme() and question.rate.is_drop_frame() {
+      a_habit_gives_its_answer(
+        question,
+        listed[if question.ask.is_move { 0 } else { 1 }],
+        :never_skips,
+      )
+    }
+
+    for miscount in listed {
       if miscount.answer(question) == given {
         proof blames_a_crossed_boundary(miscount, question)
         return Stray {
@@ -72,6 +88,13 @@ pub fn diagnose(question: Question, topic: Boundary?, answer: Figure?) -> Stray 
 spec fn explains(slip: Slip, boundary: Boundary, question: Question, answer: Figure?) -> Bool {
   seam = seam_of(question, boundary) else return false
   answer is not none and Miscount { slip, seam }.answer(question) == answer
+}
+
+spec fn never_skipping_explains(question: Question, answer: Figure?) -> Bool {
+  some(:timecode(typed)) = answer else return false
+  question.is_programme()
+    and question.rate.is_drop_frame()
+    and counted_with(:never_skips, question) == typed
 }
 
 // With no slip to go by, the blame goes to the boundary that an impossible label points to, or else

@@ -7,7 +7,7 @@ import ./diagnosis { diagnose }
 import ./habit { Habit }
 import ./question { Question, Setting }
 import ./rate { Rate }
-import ./slip { Column, can_be_made, possible_miscounts }
+import ./slip { Column, a_habit_gives_its_answer, can_be_made, counted_with, possible_miscounts }
 import ./timecode { Label, count_of }
 
 // With no `setting`, the rate and the ending are left to chance.
@@ -16,6 +16,18 @@ pub fn programme_about(boundary: Boundary, edit rng: Rng, setting: Setting? = no
   claim never panics
   claim result.is_programme() and seam_of(result, boundary) is not none
   claim setting is none or setting == result.setting()
+  claim if boundary == :skipped_labels { catches(result, :never_skips, boundary) }
+  claim if boundary == :tenth_minute {
+    catches(
+      result,
+      if result.rate == :drop_59_94 { :four_every_minute } else { :every_minute },
+      boundary,
+    )
+  }
+
+  claim if boundary == :rollover and result.rate == :fps_29_97 {
+    catches(result, :like_drop_frame, boundary)
+  }
 
   rate = setting?.rate else pick_rate(boundary, edit rng)
   ending = setting?.ending else pick_ending(edit rng)
@@ -30,6 +42,13 @@ pub fn programme_about(boundary: Boundary, edit rng: Rng, setting: Setting? = no
       return question
     }
   }
+}
+
+// Someone with this habit gives a wrong answer, which is blamed on this boundary.
+spec fn catches(question: Question, habit: Habit, boundary: Boundary) -> Bool {
+  typed = counted_with(habit, question) else return false
+  not question.is_right(:timecode(typed))
+    and diagnose(question, boundary, :timecode(typed)).boundary == boundary
 }
 
 // This is well away from midnight.
@@ -75,11 +94,16 @@ table habit_to_catch(boundary: Boundary, rate: Rate) -> Habit? {
 
 fn catches_its_habit(question: Question, boundary: Boundary) -> Bool {
   claim never panics
+  claim if result and habit_to_catch(boundary, question.rate) is some(habit) {
+    catches(question, habit, boundary)
+  }
 
   habit = habit_to_catch(boundary, question.rate) else return true
   miscount = possible_miscounts(question).first_where(made => made.slip == :counted_by(habit))
     else return false
   prove can_be_made(miscount, question)
   answer = miscount.answer(question) else return false
-  not question.is_right(answer) and diagnose(question, none, answer).miscount() == miscount
+  proof a_habit_gives_its_answer(question, miscount, habit)
+  stray = diagnose(question, boundary, answer)
+  not question.is_right(answer) and stray.slip == miscount.slip and stray.boundary == boundary
 }

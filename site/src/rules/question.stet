@@ -140,6 +140,16 @@ pub proof fn marking_is_fair(question: Question, answer: Figure) {
   claim question.is_right(answer) == follows_at(question.rate, question, answer)
 }
 
+// This goes by the length as it's written.
+pub proof fn a_programme_reads_from_6_minutes_to_3_hours(question: Question) {
+  spec length = label_of(question.rate, question.distance())
+
+  claim question.is_programme()
+    == (question.unit == :timecode and 6 <= 60 * length.hours + length.minutes < 180)
+
+  timecode.place_follows_label(question.rate, question.distance())
+}
+
 // Someone can take all the figures for 29.97 drop-frame, and then won't reach the right answer.
 pub spec fn drop_frame_gets_it_wrong(question: Question) -> Bool {
   shown = question.givens()

@@ -3,7 +3,7 @@
 // Most slips amount to believing in too many labels at one seam, or too few. Someone who counts on
 // to :29 at 25 fps believes in five extra labels, so past that seam they're always five frames out.
 import ./boundary { Boundary, crosses_one_drop_frame_minute, is_crossed_at, seam_of }
-import ./habit { Habit, per_minute }
+import ./habit { Habit, is_place, per_minute }
 import ./notation { Figure }
 import ./question { Question, figure_of }
 import ./rate { Rate }
@@ -59,6 +59,10 @@ pub fn Miscount.habit(self) -> Habit? {
 pub fn possible_miscounts(question: Question) -> List<Miscount> {
   claim every miscount in result { can_be_made(miscount, question) }
   claim every miscount in result { not miscount.overlooks(question.rate, question.origin()) }
+  claim every miscount in result {
+    question.ask != :length or not miscount.overlooks(question.rate, question.late)
+  }
+
   claim starts_in_order(result, question)
 
   listed = usual_miscounts(question)
@@ -194,6 +198,7 @@ spec fn is_first_minute(question: Question, is_tenth: Bool, seam: Int) -> Bool {
 // Nobody skips a label that the question itself shows.
 fn overlooks_given(miscount: Miscount, question: Question) -> Bool {
   claim result or not miscount.overlooks(question.rate, question.origin())
+  claim result or question.ask != :length or not miscount.overlooks(question.rate, question.late)
   claim if miscount.slip is :other_ending | :counted_by(:never_skips) { not result }
 
   rate = question.rate
@@ -555,4 +560,51 @@ pub proof fn blames_a_crossed_boundary(miscount: Miscount, question: Question) {
   claim if miscount.slip != :counted_origin and miscount.boundary(question.rate) is some(boundary) {
     is_crossed_at(question, boundary, miscount.seam)
   }
+}
+
+// What someone with this habit makes of a programme sum. It's written from their side, and uses
+// just the figures that are shown.
+pub spec fn counted_with(habit: Habit, question: Question) -> Label? {
+  (rate, shown) = (question.rate, question.givens())
+  (start, end) = (number_in(habit, rate, shown.start), number_in(habit, rate, shown.end))
+  (length, shift) = (number_in(habit, rate, shown.length), number_in(habit, rate, shown.shift))
+  after_clip = if question.ending == :included { 1 } else { 0 }
+  number = match question.ask {
+    :length => end + after_clip - start
+    :end => start + length - after_clip
+    :start => end + after_clip - length
+    :move_later => end + shift
+    :move_earlier => end - shift
+    :next_frame | :last_frame => -1
+  }
+
+  if is_place(rate, number) { habit.label_numbered(rate, number) } else { none }
+}
+
+spec fn number_in(habit: Habit, rate: Rate, figure: Figure?) -> Int {
+  some(:timecode(label)) = figure else return 0
+  place = ((60 * label.hours + label.minutes) * 60 + label.seconds) * rate.per_second + label.frames
+  if is_place(rate, place) { habit.number_of(rate, place) } else { 0 }
+}
+
+pub proof fn a_habit_gives_its_answer(question: Question, miscount: Miscount, habit: Habit) {
+  require question.is_programme() and miscount.slip == :counted_by(habit)
+  claim miscount.answer(question)
+    == counted_with(habit, question).map(label => Figure.timecode(label))
+
+  a_label_has_its_number(habit, question.rate, question.early)
+  a_label_has_its_number(habit, question.rate, question.late)
+  a_label_has_its_number(habit, question.rate, question.distance())
+  prove miscount.answer(question)
+      == counted_with(habit, question).map(label => Figure.timecode(label)) by {
+    cases question.ask
+  }
+}
+
+proof fn a_label_has_its_number(habit: Habit, rate: Rate, frame: Int) {
+  require rate.has_frame(frame)
+  claim number_in(habit, rate, :timecode(label_of(rate, frame)))
+    == habit.number_of(rate, plain_count(rate, frame))
+
+  place_follows_label(rate, frame)
 }

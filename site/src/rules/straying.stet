@@ -333,6 +333,38 @@ proof fn a_misread_length_gets_that_far(question: Question, miscount: Miscount, 
   }
 }
 
+// Someone who counts a programme's length by a habit sees what they typed under its end, or if
+// that's excluded, under the frame before.
+pub proof fn a_length_is_counted_to_what_was_typed(turn: Turn, miscount: Miscount, habit: Habit) {
+  spec (strip, question) = (strip_of(turn), turn.question)
+  spec last = strip.reading(question.late) else strip.reading(question.late - 1)
+
+  require strip.miscount == miscount
+    and miscount.slip == :counted_by(habit)
+    and question.ask == :length
+
+  claim last is some(:own_way(_, written)) and turn.reply == :answered(:timecode(written))
+
+  the_seam_starts_a_minute(question, miscount, habit)
+  a_length_ends_on_its_answer(strip, miscount, habit)
+}
+
+proof fn a_length_ends_on_its_answer(strip: Strip, miscount: Miscount, habit: Habit) {
+  spec question = strip.question
+  spec last = strip.reading(question.late) else strip.reading(question.late - 1)
+
+  require strip.miscount == miscount and has_habit(question, miscount, habit)
+  require miscount.slip is :counted_by(_) and question.ask == :length
+  require not miscount.overlooks(question.rate, question.late)
+
+  claim if miscount.answer(question) is some(answer) {
+    last is some(:own_way(_, written)) and answer == :timecode(written)
+  }
+
+  the_seam_starts_a_minute(question, miscount, habit)
+  prove miscount.extra_labels(question.rate) != 0
+}
+
 // A length that's taken for non-drop opens at the first skip, and has no count at any frame.
 pub proof fn a_non_drop_length_strays_nowhere(turn: Turn, miscount: Miscount, frame: Int) {
   spec strip = strip_of(turn)
