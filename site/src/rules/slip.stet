@@ -78,12 +78,26 @@ fn that_fit_the_figures(listed: [Miscount], question: Question) -> List<Miscount
     listed.has(miscount) and not overlooks_given(miscount, question)
   }
 
-  claim if listed.size > 0 and not overlooks_given(listed[0], question) {
-    result.get(0) == listed[0]
-      and (listed.size < 2 or overlooks_given(listed[1], question) or result.get(1) == listed[1])
+  claim starts_alike(result, listed, question)
+
+  var kept = List<Miscount>()
+  for at, miscount in listed {
+    invariant every earlier in kept {
+      listed.has(earlier) and not overlooks_given(earlier, question)
+    }
+
+    invariant kept.size <= at and starts_alike(kept, listed[..at], question)
+
+    if not overlooks_given(miscount, question) { kept.push(miscount) }
   }
 
-  listed.filter(miscount => not overlooks_given(miscount, question))
+  kept
+}
+
+spec fn starts_alike(kept: [Miscount], listed: [Miscount], question: Question) -> Bool {
+  if listed.is_empty() or overlooks_given(listed[0], question) { return true }
+  kept.get(0) == listed[0]
+    and (listed.size < 2 or overlooks_given(listed[1], question) or kept.get(1) == listed[1])
 }
 
 // The end frame comes first, and skips that are ignored come next.
