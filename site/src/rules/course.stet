@@ -182,7 +182,6 @@ pub fn only_a_programme_sum_clears_one(
 
   var was_blamed = false
   for reply in replies {
-    invariant not drill.is_round_over
     invariant if was_blamed {
       skill = drill.coach.skill(trouble)
       drill.current.reply != :waiting

@@ -146,8 +146,6 @@ pub proof fn a_programme_reads_from_6_minutes_to_3_hours(question: Question) {
 
   claim question.is_programme()
     == (question.unit == :timecode and 6 <= 60 * length.hours + length.minutes < 180)
-
-  timecode.place_follows_label(question.rate, question.distance())
 }
 
 // Someone can take all the figures for 29.97 drop-frame, and then won't reach the right answer.

@@ -609,10 +609,6 @@ pub proof fn a_habit_gives_its_answer(question: Question, miscount: Miscount, ha
   a_label_has_its_number(habit, question.rate, question.early)
   a_label_has_its_number(habit, question.rate, question.late)
   a_label_has_its_number(habit, question.rate, question.distance())
-  prove miscount.answer(question)
-      == counted_with(habit, question).map(label => Figure.timecode(label)) by {
-    cases question.ask
-  }
 }
 
 proof fn a_label_has_its_number(habit: Habit, rate: Rate, frame: Int) {

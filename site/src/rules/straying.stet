@@ -85,15 +85,9 @@ proof fn counts_agree_before_the_slip(strip: Strip, miscount: Miscount, frame: I
   the_seam_starts_a_minute(question, miscount, habit)
   a_habit_miscounts(question, miscount, habit)
   if question.ask != :length { a_misread_length_gets_that_far(question, miscount, habit) }
-  if is_reached_before(question, frame, question.origin()) {
-    prove strip.reading(frame) is none
-    return
-  }
-
+  if is_reached_before(question, frame, question.origin()) { return }
   nothing_is_skipped_before(question, miscount, habit, frame)
-  if question.ask == :length {
-    prove miscount.extra_by(question, frame) == 0 and strip.tally(frame) is not none
-  } else {
+  if question.ask != :length {
     believed_places_number_back(habit, question.rate, plain_count(question.rate, frame))
     prove miscount.label_for(question, frame) == label_of(question.rate, frame)
   }
@@ -111,9 +105,8 @@ proof fn counts_differ_at_the_slip(strip: Strip, miscount: Miscount) {
   if miscount.habit() is some(habit) {
     a_habit_miscounts(question, miscount, habit)
     a_habit_goes_astray(strip, miscount, habit)
-  } else {
-    prove question.early <= parting <= question.late
-    if question.ask != :length { one_slip_mislabels(question, miscount) }
+  } else if question.ask != :length {
+    one_slip_mislabels(question, miscount)
   }
 }
 
@@ -301,7 +294,6 @@ proof fn a_habit_mislabels(question: Question, miscount: Miscount, habit: Habit)
   number = number_at(rate, habit, last_right) + parting - last_right
   strays = minute_at(rate, miscount.seam)
   prove minute_at(rate, last_right) == if question.ask.looks_back { strays } else { strays - 1 }
-  prove 0 <= number <= habit.number_of(rate, 24 * 60 * per_minute(rate) - 1)
   the_days_numbers_have_places(habit, rate, number)
   place = habit.place_numbered(rate, number) else return
   prove place != plain_count(rate, parting)
@@ -362,7 +354,6 @@ proof fn a_length_ends_on_its_answer(strip: Strip, miscount: Miscount, habit: Ha
   }
 
   the_seam_starts_a_minute(question, miscount, habit)
-  prove miscount.extra_labels(question.rate) != 0
 }
 
 // A length that's taken for non-drop opens at the first skip, and has no count at any frame.
