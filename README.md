@@ -3,7 +3,8 @@
 A drill in adding and subtracting video timecodes. It asks for lengths, starts, ends, offsets and the
 next frame's label at seven rates, two of them drop-frame. Get one wrong, and a filmstrip opens at the
 boundary where your count strayed, with your count under the right one. The next questions work on that
-kind of boundary.
+kind of boundary. Once every kind is solid, the sums are as long as a programme, and it shows how to do
+them by hand.
 
 It's a web page with no server, written in Stet. Stet's pages are experimental, and this one has only
 been tried in Chromium.
@@ -60,8 +61,8 @@ been tried in Chromium.
   from chance. At 29.97 drop-frame, ignoring a skip and leaving out an included end frame can look just
   like one slip in the frames column. Then it names that, and practices frame carries.
 - These go unnamed too, unless another slip happens to give the same answer: skipping at just some of
-  several minutes or at 24, 25 or 50 fps, reading a non-drop length as drop-frame, a carry where none is
-  due, and a second that's taken to be so short that the frames carry twice.
+  several minutes or at 24, 25 or 50 fps, reading a non-drop length as drop-frame (but see slip 5 below),
+  a carry where none is due, and a second that's taken to be so short that the frames carry twice.
 - No question crosses midnight. Outside a programme sum, a drop-frame length is always under a minute.
 
 ## Programme sums
@@ -92,6 +93,24 @@ been tried in Chromium.
 - After any programme sum, and in its replay, the page shows how to do it by hand: the sum in columns,
   the labels that the film and the length skip, and the correction.
 
+These were left open.
+
+- The third on a trouble spot is headed "Programme sum", and names its boundary as all practice does. It
+  counts in the line by the tiles, and "Show me" counts there as one that wasn't right.
+- A wrong answer that's blamed elsewhere puts the boundary that was tested back "On the way", as any
+  question does. Three shorter questions make that one solid again.
+- Someone who misreads the length counts too many frames or too few. So their count on the filmstrip
+  ends on what they typed at another frame than the answer, and "To your answer" goes there. When they
+  measure a length, both counts are given in frames too.
+- A slip in a column is taken to leave the correction for skipped labels alone, unless it keeps the
+  person out of the last minute. A wrong number of frames to a second is left out if the length shows more.
+- A programme sum on frame carries has a carry in its frames, and one on minutes and hours has one in its
+  seconds or its minutes. Acts, episodes and films come up as often as each other.
+- The working counts minutes as far as the answer. If the correction ends in another minute than the
+  columns do, it says so.
+- The filmstrip only opens at a boundary that the film crosses. So slip 2 isn't named if its only tenth
+  minute is the one whose first labels hold the answer. The page never asks such a sum.
+
 ## The rules, and how they're checked
 
 These are proved for every input. The claims are in site/src/rules.
@@ -100,19 +119,25 @@ These are proved for every input. The claims are in site/src/rules.
 |-|-|
 | Each rate has just the labels that the standard gives it. Every label converts to a count and back unchanged, and so does every count of the day. A later label always has a higher count. | timecode.stet |
 | An answer is marked right exactly when it equals, in whole frames, what follows from the question's figures and its end frame. A skipped or uncarried label is never right. | question.stet |
-| No figure that a question gives is a skipped label. | question.stet |
+| No figure that a question gives is a skipped label, lengths included. | question.stet |
+| A question is a programme sum exactly when its length is timecode, and reads at least 6 minutes and under 3 hours. | question.stet |
+| The working by hand starts from the question's figures, each column adds up, and its minutes, tenths and skipped labels are those of the film and of the length. The correction is their difference, and leads to the answer that's marked right. Its words are only tested. | longhand.stet |
 | A question takes one reply, which can't be changed. | drill.stet |
 | A slip is named exactly when one on the page's list gives the answer, and then it's the first that does. Otherwise the blame goes by the impossible label or the topic, as above. | diagnosis.stet |
-| Three slips are always found: the other end frame in a length, a start or an end; a label that was counted across a drop-frame skip as if there were none; and frames that are too high in a question with a carry, which at least get the right boundary. | usual_slips.stet |
+| Three slips are always found: the other end frame in a length, a start or an end; a label that was counted across a shorter question's drop-frame skip as if there were none; and frames that are too high in a question with a carry, which at least get the right boundary. Never skipping in a programme sum is found too, unless the other end frame gives the same answer. | usual_slips.stet, diagnosis.stet |
 | The filmstrip opens at a place where the question has the boundary that's blamed. If the slip that's named is counting the frame that a move starts from, it opens at the first step. | diagnosis.stet, slip.stet, strip.stet |
-| If labels were miscounted, the person's count on the filmstrip is right up to that place, or up to any labels that they left out just before it. It's wrong at the next frame, unless that's an excluded end. If the answer is a position, their count ends on what they typed. | straying.stet |
+| If labels were miscounted, the person's count on the filmstrip is right up to that place, or up to any labels that they left out just before it. It's wrong at the next frame, unless that's an excluded end, or a count from 00:00:00;00 stops just before it. If the answer is a position, or a length with slip 1, 2, 3 or 5, their count ends on what they typed. | straying.stet |
+| Slip 4 opens at the first skip, and has no count at any frame. | slip.stet, straying.stet |
 | The boundary that an answer is blamed on becomes the latest trouble. A reply only clears trouble if it's right, is on that boundary and completes its streak, and then it always does. | drill.stet |
 | A boundary's "in a row" is never more than the questions on it that have been right since the last wrong one. | course.stet |
 | Of any three questions in a row while there's trouble, two cross the latest trouble's boundary, and one is short and crosses none. | drill.stet, course.stet |
 | After a slip, the last three questions on its boundary before it clears were all right, and each was longer than the last, both in frames and in playing time. | drill.stet, compose.stet, course.stet |
 | After a slip, its trouble spot doesn't clear until the first and the third of three were right at the rate, and with the ending, of the latest question that was blamed on it. A slip in an older save is left out. | drill.stet, compose.stet, course.stet |
 | Once a row starts afresh, its boundary is only solid after three right answers in a row that meet its traps. The non-drop question's figures all exist in drop-frame, and counted that way, they don't give its answer. | trap.stet, question.stet, course.stet |
-| Making a question, finding the slip, choosing where the filmstrip opens and working out the counts at any of its frames never panic. | compose.stet, diagnosis.stet, strip.stet, straying.stet |
+| While all five are solid, the next question is a programme sum that's asked as a check. Otherwise it's only one as the third on a boundary that needs it. Each reply to one is counted once, and as right only if it was. | drill.stet, course.stet |
+| Once a programme sum is blamed on a boundary, its trouble spot only clears on a right answer to a programme sum on it. | drill.stet, course.stet |
+| Slip 1, made from the figures that are shown, gets a programme sum on skipped labels wrong, and is blamed on that boundary. So does slip 2 on tenth minutes, and slip 5 on minutes and hours at 29.97 non-drop. This is checked on every call, since sums are drawn until one passes. That one soon does is only tested. | programme.stet |
+| Making a question, finding the slip, choosing where the filmstrip opens, working out the counts at any of its frames and doing a sum by hand never panic. | compose.stet, programme.stet, diagnosis.stet, strip.stet, straying.stet, longhand.stet |
 | Drop-frame labels stay within 0.15 s of the clock all day. | pace.stet |
 
 The proofs stop at the views. The rules about practice are proved of `Drill.reply`, `move_on` and
@@ -133,15 +158,17 @@ These are only tested.
 - **That the list has the other usual slips, and gives each the answer that a person would.** Two models
   make those slips in generated questions, one by counting and one in columns, and other wrong answers
   were worked out by hand. Every slip in columns on the list has to give the answer that the model does.
+  A third makes the five slips of a programme sum from its words, which checks their order and their minutes.
 - **The variety of questions:** that each boundary comes up at all of its rates, with each ask and ending,
   that what a slip or a trap leaves free still varies, and the order in which boundaries are checked and
   earlier troubles are taken up.
 - **That someone who keeps making a mistake never sees "Solid" on its boundary.** Four such people play
   ten rounds, counting by hand. One skips two labels at 59.94, one always includes the end frame, one always
   excludes it, and one counts 29.97 non-drop as drop-frame. Other habits, such as a wrong carry at just one
-  rate, can reach "Solid" before a question shows them up.
+  rate, can reach "Solid" before a question shows them up. Three more only make slip 1, 2 or 5 in programme
+  sums, and never see "Solid" on its boundary again once it has been blamed.
 - **All that's drawn or saved:** the filmstrip on the screen, its counts for an end frame that's taken the
-  other way, the explanations, the results, the light table, reloads, two tabs, and damaged or older saves.
+  other way, the explanations, the working by hand, the results, the light table, reloads, two tabs, and damaged or older saves.
 
 ## The code
 
@@ -150,6 +177,8 @@ views/ draws them, and session.stet saves the drill. Start with rules/timecode.s
 and rules/slip.stet. The page doesn't use course.stet, straying.stet or usual_slips.stet, which hold
 only proofs.
 
-The page uses Stet's look, icons, tabs, dialogs and data table. Two other parts might have fitted.
-extra/zoomable pans one finished picture, whereas the filmstrip moves by whole frames through millions,
-and draws only those in view. widgets/shortcuts wasn't needed, since Enter alone runs the drill.
+The page uses Stet's look, icons, tabs, dialogs and data table. The sum in columns is a plain table, since
+a data table's rows can be sorted and become cards on a phone, and these have to stay in line. Two other
+parts might have fitted. extra/zoomable pans one finished picture, whereas the filmstrip moves by whole
+frames through millions, and draws only those in view. widgets/shortcuts wasn't needed, since Enter alone
+runs the drill.

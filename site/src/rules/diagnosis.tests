@@ -286,3 +286,8 @@ test "nobody is said to have fumbled a borrow that a programme's end frame undoe
   expect length.right_answer() == label("00:20:10:00")
   expect diagnose(length, none, label(each("00:20:11:00", "00:20:10:75"))).slip is none
 }
+
+test "a tenth minute that the film doesn't cross isn't blamed, though counting back could skip it" {
+  start = long_sum(:drop_29_97, :start, "01:10:00;01", "01:17:20;10", :excluded)
+  expect found(start, label("01:09:59;29")).0 != :tenth_minute
+}

@@ -51,7 +51,8 @@ spec fn catches(question: Question, habit: Habit, boundary: Boundary) -> Bool {
     and diagnose(question, boundary, :timecode(typed)).boundary == boundary
 }
 
-// This is well away from midnight.
+// This is well away from midnight. Nor is it in a minute's first second, where someone who counts
+// back to it could skip labels at a minute that the film doesn't cross.
 fn pick_start(rate: Rate, edit rng: Rng) -> Int {
   claim rate.per_hour() <= result < 12 * rate.per_hour()
 
