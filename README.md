@@ -52,8 +52,8 @@ been tried in Chromium.
   minutes and hours, then frames, and last a move that counts its first frame or goes the wrong way. So a
   move that's one step short across a carry is blamed on the carry.
 - Skipping labels at minute after minute of a non-drop sum is one slip, and opens at the first minute
-  that was skipped. Any other slip that could have been made at several places opens at the one nearest
-  the answer, which is where a sum in columns carries.
+  that was skipped. Apart from a programme sum's five, any other slip that could have been made at several
+  places opens at the one nearest the answer, which is where a sum in columns carries.
 - If no single slip fits, the page says so and doesn't claim to know where you strayed. It blames the
   boundary that an impossible label points to, or else the one that the question was testing. An easier
   question tests none, so such an answer there brings no practice.
