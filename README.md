@@ -111,6 +111,24 @@ These were left open.
 - The filmstrip only opens at a boundary that the film crosses. So slip 2 isn't named if its only tenth
   minute is the one whose first labels hold the answer. The page never asks such a sum.
 
+## Slot sums
+
+- A slot is 11, 22, 24, 30, 44, 45, 52, 60, 90 or 120 minutes, with 00 for its seconds and its frames.
+  A question that gives one as its length says so under the length, as in "A 22-minute slot", and so does
+  its replay. A move doesn't, and nor does a question that asks for the length.
+- For someone who gets everything right, about one in five of the programme sums that ask for a start or
+  an end is a slot sum. In all else it's an ordinary programme sum.
+
+These follow from the rules above, which slot sums keep.
+
+- At drop-frame, the only slots are 30, 60, 90 and 120 minutes. The others would be skipped labels, such as
+  00:22:00;00, which no question shows. A length of 00:22:00;02 isn't a slot.
+- Slot sums are only drawn to test the end frame, at any rate, and minutes and hours, at 23.976, 24, 25 and
+  50 fps. A slot has no frames to carry, and slips 1, 2 and 5 either cancel in it or can't be made.
+  The third on a trouble spot can be one too.
+- A sum is an act, an episode or a film before it's given a slot. So the 11-minute slot, which is the only
+  act, comes up more often than the others.
+
 ## The rules, and how they're checked
 
 These are proved for every input. The claims are in site/src/rules.
