@@ -36,6 +36,7 @@ pub fn solve(tab: BrowserTab) -> Text {
   (names, values) = (tab.texts(css(".slate dt")), tab.texts(css(".slate dd")))
   var slate = Map<Text, Text>()
   for at, name in names { slate[name] = values[at] }
+  for note in tab.texts(css(".slot")) { slate["Length"] = slate["Length"].replace(" {note}", "") }
   by_hand.solve(text_of(tab, "#prompt"), slate)
 }
 

@@ -58,3 +58,20 @@ pub fn non_drop_episode() -> Question {
 pub fn film_at_25() -> Question {
   long_sum(:fps_25, :length, "09:58:30:20", "12:04:10:05", :included)
 }
+
+// These are the owner's slot sums.
+pub fn slot_22() -> Question {
+  long_sum(:fps_25, :end, "10:02:17:09", "10:24:17:08", :included)
+}
+
+pub fn slot_45() -> Question {
+  long_sum(:fps_23_976, :start, "02:25:06:00", "03:10:05:23", :included)
+}
+
+pub fn slot_30() -> Question {
+  long_sum(:drop_29_97, :end, "01:04:12;15", "01:34:12;15", :excluded)
+}
+
+pub fn slot_90() -> Question {
+  long_sum(:fps_50, :start, "09:45:40:31", "11:15:40:31", :excluded)
+}

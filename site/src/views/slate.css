@@ -32,6 +32,8 @@ dd { margin: 0.15rem 0 0 }
   white-space: nowrap;
 }
 
+.slot { display: block; font: 600 0.95rem / 1.4 var(--font-sans); white-space: normal }
+
 .term dd { font-size: 1.05rem; font-weight: 600; text-wrap: balance }
 .term b { display: inline-block; font-weight: inherit; text-transform: capitalize }
 .term small { display: block; color: var(--muted-foreground); font-size: 0.82rem; font-weight: 400 }

@@ -11,6 +11,7 @@ pub view Slate(question: Question) {
         <dd>
           if fact.frame is some(frame) { <span class="still"><Scene frame={frame}/></span> }
           {fact.value}
+          if fact.note is some(note) { " " <small class="slot">{note}</small> }
         </dd>
       </div>
     }

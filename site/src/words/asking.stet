@@ -2,6 +2,7 @@
 import ../rules/coach { Plan }
 import ../rules/notation { Figure, read_count, read_label, read_timecode_length }
 import ../rules/question { Ending, Question }
+import ../rules/slot { slot_of }
 
 pub fn prompt(question: Question) -> Str {
   match question.ask {
@@ -32,8 +33,8 @@ pub fn span_name(question: Question) -> Str {
   if question.ask.is_move { "move" } else { "length" }
 }
 
-// `frame` is the one that a position names, whose picture goes beside it.
-pub data Fact { key name: Text, value: Text, frame: Int? }
+// `frame` is the one that a position names, whose picture goes beside it. A `note` goes below.
+pub data Fact { key name: Text, value: Text, frame: Int?, note: Text? }
 
 pub fn facts(question: Question) -> List<Fact> {
   givens = question.givens()
@@ -42,15 +43,26 @@ pub fn facts(question: Question) -> List<Fact> {
   [
     fact(question, "Start", givens.start, is_position: true),
     fact(question, end_name, givens.end, is_position: true),
-    fact(question, "Length", givens.length),
+    fact(question, "Length", givens.length, note: slot_note(question)),
     fact(question, shift_name, givens.shift),
   ].filter_map(found => found)
 }
 
-fn fact(question: Question, name: Str, given: Figure?, is_position: Bool = false) -> Fact? {
+fn fact(
+  question: Question,
+  name: Str,
+  given: Figure?,
+  is_position: Bool = false,
+  note: Text? = none,
+) -> Fact? {
   figure = try given
   frame = if is_position { question.count_in(figure) } else { none }
-  Fact { name, value: figure.write(question.rate), frame }
+  Fact { name, value: figure.write(question.rate), frame, note }
+}
+
+fn slot_note(question: Question) -> Text? {
+  minutes = try slot_of(question)
+  "{if minutes == 11 { "An" } else { "A" }} {minutes}-minute slot"
 }
 
 // A check doesn't name its boundary, since that would give the answer away.
