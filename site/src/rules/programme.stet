@@ -4,10 +4,11 @@ import random { Rng }
 import ./boundary { Boundary, seam_of }
 import ./compose { pick, pick_ask, pick_ending, pick_rate }
 import ./diagnosis { diagnose }
-import ./habit { Habit }
-import ./question { Question, Setting }
+import ./habit { Habit, per_minute }
+import ./question { Question, Setting, end_frames }
 import ./rate { Rate }
 import ./slip { Column, a_habit_gives_its_answer, can_be_made, counted_with, possible_miscounts }
+import ./slot { slot_length, slots }
 import ./timecode { Label, count_of }
 
 // With no `setting`, the rate and the ending are left to chance.
@@ -32,9 +33,18 @@ pub fn programme_about(boundary: Boundary, edit rng: Rng, setting: Setting? = no
   rate = setting?.rate else pick_rate(boundary, edit rng)
   ending = setting?.ending else pick_ending(edit rng)
   ask = pick_ask(boundary, :long, edit rng)
+  takes_slots = ask is :start | :end and suits_slots(boundary, rate)
   loop {
     early = pick_start(rate, edit rng)
-    late = early + pick_span(rate, edit rng)
+
+    // Acts, episodes and films come up as often as each other.
+    (least, most) = pick([(6, 20), (20, 60), (60, 179)], edit rng)
+    late = if takes_slots and pick_slot(rate, least, most, edit rng) is some(length) {
+      early + length - end_frames(ask, ending)
+    } else {
+      early + rng.between(least * per_minute(rate), most * per_minute(rate))
+    }
+
     question = Question { rate, ask, ending, unit: :timecode, early, late }
     if has_its_carry(question, boundary)
         and catches_its_habit(question, boundary)
@@ -66,13 +76,20 @@ fn pick_start(rate: Rate, edit rng: Rng) -> Int {
   count_of(rate, label)
 }
 
-// Acts, episodes and films come up as often as each other.
-fn pick_span(rate: Rate, edit rng: Rng) -> Int {
-  claim 6 * 60 * rate.per_second <= result <= 179 * 60 * rate.per_second
+// A slot has no frames to carry. Nor can it catch a habit, whose errors cancel over every ten
+// minutes, and which takes the other slots for skipped labels.
+fn suits_slots(boundary: Boundary, rate: Rate) -> Bool {
+  boundary != :frame_carry and habit_to_catch(boundary, rate) is none
+}
 
-  minute = 60 * rate.per_second
-  (least, most) = pick([(6, 20), (20, 60), (60, 179)], edit rng)
-  rng.between(least * minute, most * minute)
+// The frames in a slot from `least` minutes up to `most`, or none if the length is to be ragged.
+// Most sums don't suit a slot, so giving one to two in three makes a fifth of all starts and ends.
+fn pick_slot(rate: Rate, least: Int, most: Int, edit rng: Rng) -> Int? {
+  lengths = slots
+    .filter(minutes => least <= minutes < most)
+    .filter_map(minutes => slot_length(rate, minutes))
+  if lengths.is_empty() or rng.below(3) == 0 { return none }
+  pick(lengths, edit rng)
 }
 
 fn has_its_carry(question: Question, boundary: Boundary) -> Bool {
