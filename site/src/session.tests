@@ -86,3 +86,15 @@ test "a wholly solid save from before programme sums opens as it was left, and t
   tab.click("Next question")
   expect text_of(tab, ".reason") == "Programme sum"
 }
+
+// The page saved this before it had slot sums.
+const programme_save: Str = embed "programme_save.json"
+
+test "a save from before slot sums opens with its question and its progress" {
+  tab = open_saved(programme_save)
+  expect text_of(tab, ".progress") == "Round 3 · Question 3 of 12"
+    and tab.count(css(".is-solid")) == 5
+  expect text_of(tab, ".figure dd") == "06:36:14;18 | 08:39:13;52"
+  get_right(tab)
+  expect text_of(tab, ".programmes b") == "12 right of 12"
+}
