@@ -4,7 +4,7 @@ A drill in adding and subtracting video timecodes. It asks for lengths, starts, 
 next frame's label at seven rates, two of them drop-frame. Get one wrong, and a filmstrip opens at the
 boundary where your count strayed, with your count under the right one. The next questions work on that
 kind of boundary. Once every kind is solid, the sums are as long as a programme, and it shows how to do
-them by hand.
+them by hand. Some have the round lengths that schedules use.
 
 It's a web page with no server, written in Stet. Stet's pages are experimental, and this one has only
 been tried in Chromium.
@@ -124,7 +124,7 @@ These follow from the rules above, which slot sums keep.
 - At drop-frame, the only slots are 30, 60, 90 and 120 minutes. The others would be skipped labels, such as
   00:22:00;00, which no question shows. A length of 00:22:00;02 isn't a slot.
 - Slot sums are only drawn to test the end frame, at any rate, and minutes and hours, at 23.976, 24, 25 and
-  50 fps. A slot has no frames to carry, and slips 1, 2 and 5 either cancel in it or can't be made.
+  50 fps. A slot adds no frames to carry, and slips 1, 2 and 5 either cancel in it or can't be made.
   The third on a trouble spot can be one too.
 - A sum is an act, an episode or a film before it's given a slot. So the 11-minute slot, which is the only
   act, comes up more often than the others.
@@ -139,6 +139,7 @@ These are proved for every input. The claims are in site/src/rules.
 | An answer is marked right exactly when it equals, in whole frames, what follows from the question's figures and its end frame. A skipped or uncarried label is never right. | question.stet |
 | No figure that a question gives is a skipped label, lengths included. | question.stet |
 | A question is a programme sum exactly when its length is timecode, and reads at least 6 minutes and under 3 hours. | question.stet |
+| A question has a slot exactly when the length that it shows is one of the ten, and then it has that one. Its clip is that long to the frame. Putting the slot into words is only tested. | slot.stet |
 | The working by hand starts from the question's figures, each column adds up, and its minutes, tenths and skipped labels are those of the film and of the length. The correction is their difference, and leads to the answer that's marked right. Its words are only tested. | longhand.stet |
 | A question takes one reply, which can't be changed. | drill.stet |
 | A slip is named exactly when one on the page's list gives the answer, and then it's the first that does. Otherwise the blame goes by the impossible label or the topic, as above. | diagnosis.stet |
@@ -180,6 +181,8 @@ These are only tested.
 - **The variety of questions:** that each boundary comes up at all of its rates, with each ask and ending,
   that what a slip or a trap leaves free still varies, and the order in which boundaries are checked and
   earlier troubles are taken up.
+- **How often slot sums come, and their variety,** over 5,000 right answers, and that a question and its
+  replay name the slot legibly on a phone.
 - **That someone who keeps making a mistake never sees "Solid" on its boundary.** Four such people play
   ten rounds, counting by hand. One skips two labels at 59.94, one always includes the end frame, one always
   excludes it, and one counts 29.97 non-drop as drop-frame. Other habits, such as a wrong carry at just one
