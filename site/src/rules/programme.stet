@@ -4,7 +4,7 @@ import random { Rng }
 import ./boundary { Boundary, seam_of }
 import ./compose { pick, pick_ask, pick_ending, pick_rate }
 import ./diagnosis { diagnose }
-import ./habit { Habit, per_minute }
+import ./habit { Habit }
 import ./question { Question, Setting, end_frames }
 import ./rate { Rate }
 import ./slip { Column, a_habit_gives_its_answer, can_be_made, counted_with, possible_miscounts }
@@ -36,15 +36,7 @@ pub fn programme_about(boundary: Boundary, edit rng: Rng, setting: Setting? = no
   takes_slots = ask is :start | :end and suits_slots(boundary, rate)
   loop {
     early = pick_start(rate, edit rng)
-
-    // Acts, episodes and films come up as often as each other.
-    (least, most) = pick([(6, 20), (20, 60), (60, 179)], edit rng)
-    late = if takes_slots and pick_slot(rate, least, most, edit rng) is some(length) {
-      early + length - end_frames(ask, ending)
-    } else {
-      early + rng.between(least * per_minute(rate), most * per_minute(rate))
-    }
-
+    late = early + pick_span(rate, takes_slots, end_frames(ask, ending), edit rng)
     question = Question { rate, ask, ending, unit: :timecode, early, late }
     if has_its_carry(question, boundary)
         and catches_its_habit(question, boundary)
@@ -74,6 +66,20 @@ fn pick_start(rate: Rate, edit rng: Rng) -> Int {
   }
 
   count_of(rate, label)
+}
+
+// Acts, episodes and films come up as often as each other. A slot's length counts the `end_frame`.
+fn pick_span(rate: Rate, takes_slots: Bool, end_frame: Int, edit rng: Rng) -> Int {
+  require 0 <= end_frame <= 1
+  claim 6 * 60 * rate.per_second <= result <= 179 * 60 * rate.per_second
+
+  minute = 60 * rate.per_second
+  (least, most) = pick([(6, 20), (20, 60), (60, 179)], edit rng)
+  if takes_slots and pick_slot(rate, least, most, edit rng) is some(length) {
+    return length - end_frame
+  }
+
+  rng.between(least * minute, most * minute)
 }
 
 // A slot has no frames to carry. Nor can it catch a habit, whose errors cancel over every ten
