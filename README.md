@@ -131,37 +131,55 @@ These follow from the rules above, which slot sums keep.
 
 ## The rules, and how they're checked
 
-These are proved for every input. The claims are in site/src/rules.
+The rules in these four tables are proved for every input. The claims are in site/src/rules.
 
-| Rule | Where |
+| Labels, questions and marking | Where |
 |-|-|
 | Each rate has just the labels that the standard gives it. Every label converts to a count and back unchanged, and so does every count of the day. A later label always has a higher count. | timecode.stet |
+| Drop-frame labels stay within 0.15 s of the clock all day. | pace.stet |
 | An answer is marked right exactly when it equals, in whole frames, what follows from the question's figures and its end frame. A skipped or uncarried label is never right. | question.stet |
 | No figure that a question gives is a skipped label, lengths included. | question.stet |
-| A question is a programme sum exactly when its length is timecode, and reads at least 6 minutes and under 3 hours. | question.stet |
-| A question has a slot exactly when the length that it shows is one of the ten, and then it has that one. Its clip is that long to the frame. Putting the slot into words is only tested. | slot.stet |
-| The working by hand starts from the question's figures, each column adds up, and its minutes, tenths and skipped labels are those of the film and of the length. The correction is their difference, and leads to the answer that's marked right. Its words are only tested. | longhand.stet |
 | A question takes one reply, which can't be changed. | drill.stet |
-| A slip is named exactly when one on the page's list gives the answer, and then it's the first that does. Otherwise the blame goes by the impossible label or the topic, as above. | diagnosis.stet |
-| Three slips are always found: the other end frame in a length, a start or an end; a label that was counted across a shorter question's drop-frame skip as if there were none; and frames that are too high in a question with a carry, which at least get the right boundary. Never skipping in a programme sum is found too, unless the other end frame gives the same answer. | usual_slips.stet, diagnosis.stet |
-| The filmstrip opens at a place where the question has the boundary that's blamed. If the slip that's named is counting the frame that a move starts from, it opens at the first step. | diagnosis.stet, slip.stet, strip.stet |
-| If labels were miscounted, the person's count on the filmstrip is right up to that place, or up to any labels that they left out just before it. It's wrong at the next frame, unless that's an excluded end, or a count from 00:00:00;00 stops just before it. If the answer is a position, or a length with slip 1, 2, 3 or 5, their count ends on what they typed. | straying.stet |
-| Slip 4 opens at the first skip, and has no count at any frame. | slip.stet, straying.stet |
-| The boundary that an answer is blamed on becomes the latest trouble. A reply only clears trouble if it's right, is on that boundary and completes its streak, and then it always does. | drill.stet |
+| A question is a programme sum exactly when its length is timecode, and reads at least 6 minutes and under 3 hours. | question.stet |
+| A question names a slot exactly when the length that it shows is one of the ten, and it names that one. Its clip is that long to the frame, in timecode and not by the clock. | slot.stet |
+| The working by hand starts from the question's figures, and each column adds up. It counts the labels that the film and the length skip rightly, and their difference corrects the columns to the right answer. | longhand.stet |
+| Making a question, finding the slip, opening the filmstrip, working out its counts and doing a sum by hand never panic, which is Stet's word for a crash. | compose.stet, programme.stet, diagnosis.stet, strip.stet, straying.stet, longhand.stet |
+
+| Finding the slip | Where |
+|-|-|
+| The page makes a list of slips for each question, and names the first that gives exactly what was typed. If none does, it blames the boundary that an impossible label points to, or else the one that was being tested. | diagnosis.stet |
+| Taking the end frame the other way is always named, in a length, a start or an end. | usual_slips.stet |
+| Never skipping is always named in a programme sum, unless the other end frame gives the same answer. In a shorter question, it's always named if the answer is a position. For a length, that's only tested. | usual_slips.stet, diagnosis.stet |
+| An answer whose frames are too high is always blamed on frame carries, if the question crosses a second. | usual_slips.stet |
+| Slip 1 gets a programme sum that's made for skipped labels wrong, and is blamed on that boundary. So does slip 2 for tenth minutes, and slip 5 for minutes and hours at 29.97 non-drop. This is checked on every call, since sums are drawn until one passes. That one soon does is only tested. | programme.stet |
+
+Beyond those cases, it isn't proved that a question's list has the slip that you made. One that's known to be
+missing is a lost carry that only the end frame's 1 makes (see REVIEWS.md).
+
+| The filmstrip | Where |
+|-|-|
+| It opens at a boundary of the kind that's blamed. If no slip is named, that needn't be the place where you strayed. If the slip is counting the frame that a move starts from, it opens at the first step. | diagnosis.stet, slip.stet, strip.stet |
+| If the slip that's named miscounts labels, your count is right until it reaches that boundary, or any labels that you left out just before it. It's wrong at the next frame, unless the count stops first, as at an excluded end. | straying.stet |
+| After such a slip, your count ends on what you typed, if that's a position. For a length, this is only proved of slips 1, 2, 3 and 5. | straying.stet |
+| Slip 4 opens at the first skip, and shows no count of yours. | slip.stet, straying.stet |
+
+| Practice | Where |
+|-|-|
+| The boundary that an answer is blamed on becomes the latest trouble spot. That clears exactly when a right answer on it completes its three in a row. | drill.stet |
 | A boundary's "in a row" is never more than the questions on it that have been right since the last wrong one. | course.stet |
 | Of any three questions in a row while there's trouble, two cross the latest trouble's boundary, and one is short and crosses none. | drill.stet, course.stet |
-| After a slip, the last three questions on its boundary before it clears were all right, and each was longer than the last, both in frames and in playing time. | drill.stet, compose.stet, course.stet |
-| After a slip, its trouble spot doesn't clear until the first and the third of three were right at the rate, and with the ending, of the latest question that was blamed on it. A slip in an older save is left out. | drill.stet, compose.stet, course.stet |
-| Once a row starts afresh, its boundary is only solid after three right answers in a row that meet its traps. The non-drop question's figures all exist in drop-frame, and counted that way, they don't give its answer. | trap.stet, question.stet, course.stet |
-| While all five are solid, the next question is a programme sum that's asked as a check. Otherwise it's only one as the third on a boundary that needs it. Each reply to one is counted once, and as right only if it was. | drill.stet, course.stet |
-| Once a programme sum is blamed on a boundary, its trouble spot only clears on a right answer to a programme sum on it. | drill.stet, course.stet |
-| Slip 1, made from the figures that are shown, gets a programme sum on skipped labels wrong, and is blamed on that boundary. So does slip 2 on tenth minutes, and slip 5 on minutes and hours at 29.97 non-drop. This is checked on every call, since sums are drawn until one passes. That one soon does is only tested. | programme.stet |
-| Making a question, finding the slip, choosing where the filmstrip opens, working out the counts at any of its frames and doing a sum by hand never panic. | compose.stet, programme.stet, diagnosis.stet, strip.stet, straying.stet, longhand.stet |
-| Drop-frame labels stay within 0.15 s of the clock all day. | pace.stet |
+| The three that clear a trouble spot were all right, and each was longer than the last, both in frames and in playing time. | drill.stet, compose.stet, course.stet |
+| The first and the third of them had the rate and the ending of the latest question that was blamed on it. | drill.stet, compose.stet, course.stet |
+| A boundary only becomes solid after three right answers in a row that meet its traps. Someone who takes the 29.97 non-drop trap for drop-frame always gets it wrong. | trap.stet, question.stet, course.stet |
+| While all five are solid, the next question is a programme sum. Otherwise one only comes as the third on a trouble spot that a programme sum was blamed on, and that only clears on a right answer to one. | drill.stet, course.stet |
+| Each reply to a programme sum is counted once, and as right only if it was. | drill.stet, course.stet |
 
-The proofs stop at the views. The rules about practice are proved of `Drill.reply`, `move_on` and
-`start_next_round`, and it's only tested that the buttons call those. Apart from the row about panics,
-they say nothing of a call that panics.
+The rules about the three in a row leave out a slip that was made, or a row that had begun, in a save from
+before slips and traps were kept.
+
+The proofs stop short of the screen. Reading what you type, the words that are shown, and that the buttons
+call the proved code are only tested. Apart from the rule about panics, the proofs say nothing of a call that
+panics.
 
 A saved drill is checked when it's loaded, so that its questions stay inside the day, its streaks are
 in range, and each boundary can be asked in the way that it has kept. That its history could really have
