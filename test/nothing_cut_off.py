@@ -1,0 +1,155 @@
+#!/usr/bin/env python3
+"""Looks for words that are cut off, in the built page.
+
+This drives Chromium itself, since a page test can't change the browser's font size.
+"""
+import functools
+import http.server
+import json
+import os
+import shutil
+import subprocess
+import sys
+import tempfile
+import threading
+
+# The words in `scope` that stick out of the window, or of any box around them. A box that scrolls
+# sideways counts, since nothing says that there's more in it. Words for screen readers don't.
+FIND_CUT_OFF = """async scope => {
+  await new Promise(done => requestAnimationFrame(() => requestAnimationFrame(done)))
+  const cut = []
+  const walker = document.createTreeWalker(document.querySelector(scope), NodeFilter.SHOW_TEXT)
+  for (let text; text = walker.nextNode();) {
+    if (!text.data.trim() || text.parentElement.closest(".sr-only")) continue
+    const range = document.createRange()
+    range.selectNode(text)
+    const words = range.getBoundingClientRect()
+    if (words.width == 0) continue
+    let fits = words.left >= 0 && words.right <= document.documentElement.clientWidth
+    for (let around = text.parentElement; around; around = around.parentElement) {
+      const box = around.getBoundingClientRect(), style = getComputedStyle(around)
+      if (style.display == "contents") continue
+      const inset = style.textOverflow == "ellipsis" ? parseFloat(style.paddingRight) : 0
+      fits &&= words.left >= box.left - 0.5 && words.right <= box.right - inset + 0.5
+      if (style.overflowY == "hidden" || style.overflowY == "clip") {
+        fits &&= words.top >= box.top - 1 && words.bottom <= box.bottom + 1
+      }
+      if (around.matches("dialog")) break
+    }
+    if (!fits) cut.push(text.data)
+  }
+  return cut
+}"""
+
+WAIT_FOR = """async selector => {
+  while (!document.querySelector(selector)) await new Promise(done => setTimeout(done, 10))
+  await Promise.allSettled(document.getAnimations().map(animation => animation.finished))
+}"""
+
+
+class Site(http.server.SimpleHTTPRequestHandler):
+    def log_message(self, *_):
+        pass
+
+
+class Tab:
+    """Chromium's only tab, driven through the pipes that it expects at 3 and 4."""
+
+    def __init__(self, chromium, profile, address):
+        flags = ["--headless", "--remote-debugging-pipe", f"--user-data-dir={profile}"]
+        if os.geteuid() == 0:
+            flags.append("--no-sandbox")  # Chromium won't start for root otherwise.
+        self.browser = subprocess.Popen(
+            ["sh", "-c", 'exec "$@" 3<&0 4>&1 >/dev/null 2>&1', "sh", chromium, *flags],
+            stdin=subprocess.PIPE,
+            stdout=subprocess.PIPE,
+        )
+        self.address, self.unread, self.calls, self.session = address, b"", 0, {}
+        target = self.call("Target.createTarget", url="about:blank")
+        self.session = self.call("Target.attachToTarget", flatten=True, **target)
+        self.call("Page.enable")
+        self.visit()
+
+    def close(self):
+        self.browser.stdin.close()
+        self.browser.wait()
+
+    def receive(self, is_wanted):
+        while True:
+            while b"\0" not in self.unread:
+                self.unread += self.browser.stdout.read1() or sys.exit("Chromium has stopped.")
+            text, _, self.unread = self.unread.partition(b"\0")
+            if is_wanted(message := json.loads(text)):
+                return message
+
+    def call(self, method, **params):
+        self.calls += 1
+        request = {"id": self.calls, "method": method, "params": params, **self.session}
+        self.browser.stdin.write(json.dumps(request).encode() + b"\0")
+        self.browser.stdin.flush()
+        reply = self.receive(lambda message: message.get("id") == self.calls)
+        assert "result" in reply and "exceptionDetails" not in reply["result"], reply
+        return reply["result"]
+
+    def run(self, function, argument=None):
+        code = f"({function})({json.dumps(argument)})"
+        reply = self.call("Runtime.evaluate", expression=code, awaitPromise=True, returnByValue=True)
+        return reply["result"].get("value")
+
+    def visit(self):
+        self.call("Page.navigate", url=self.address)
+        self.receive(lambda message: message.get("method") == "Page.loadEventFired")
+
+    def open_saved(self, drill):
+        self.run("saved => localStorage.setItem('drill', saved)", json.dumps(drill))
+        self.visit()
+        self.run(WAIT_FOR, ".panel")
+
+    def text_of(self, selector):
+        return self.run("selector => document.querySelector(selector).innerText", selector)
+
+    def cut_off(self, scope, font, widths):
+        """A line for each width at which some words in `scope` are cut off."""
+        self.call("Page.setFontSizes", fontSizes={"standard": font})
+        assert self.run("() => getComputedStyle(document.documentElement).fontSize") == f"{font}px"
+        for width in widths:
+            window = {"width": width, "height": 800, "deviceScaleFactor": 1, "mobile": False}
+            self.call("Emulation.setDeviceMetricsOverride", **window)
+            if words := self.run(FIND_CUT_OFF, scope):
+                yield f"{scope}, {width} px wide, {font} px font: {' | '.join(dict.fromkeys(words))}"
+
+
+def turn(rate, ask, ending, unit, early, late, reply="waiting"):
+    question = dict(rate=rate, ask=ask, ending=ending, unit=unit, early=early, late=late)
+    return {"plan": "easier", "question": question, "reply": reply}
+
+
+def a_larger_font_leaves_the_end_frame_in_view(tab):
+    tab.open_saved({"current": turn("drop_29_97", "length", "excluded", "frames", 115459, 115463)})
+    for words in ["01:04:12;15", "01:04:12;19", "29.97 fps drop-frame", "Excluded"]:
+        assert words in tab.text_of(".slate"), words
+    yield from tab.cut_off(".slate", 24, [1150, 1366, 1440])
+    yield from tab.cut_off(".slate", 20, [1200])
+
+
+CHECKS = [a_larger_font_leaves_the_end_frame_in_view]
+
+
+def main():
+    names = [os.environ.get("CHROME_PATH", ""), "chromium", "chromium-browser", "google-chrome"]
+    chromium = next(filter(None, map(shutil.which, names)), None) or sys.exit("Chromium is missing.")
+    site = functools.partial(Site, directory=os.environ["SITE"])
+    server = http.server.ThreadingHTTPServer(("127.0.0.1", 0), site)
+    threading.Thread(target=server.serve_forever, daemon=True).start()
+    with tempfile.TemporaryDirectory(ignore_cleanup_errors=True) as profile:
+        tab = Tab(chromium, profile, f"http://127.0.0.1:{server.server_port}/")
+        try:
+            faults = [f"{check.__name__}: {fault}" for check in CHECKS for fault in check(tab)]
+        finally:
+            tab.close()
+    if faults:
+        sys.exit("\n".join([*faults[:20], f"Words are cut off in {len(faults)} layouts."]))
+
+
+if __name__ == "__main__":
+    main()
