@@ -13,14 +13,18 @@ import sys
 import tempfile
 import threading
 
+FONTS = [16, 20, 24]
+WIDTHS = range(320, 1921, 40)
+
 # The words in `scope` that stick out of the window, or of any box around them. A box that scrolls
 # sideways counts, since nothing says that there's more in it. Words for screen readers don't.
 FIND_CUT_OFF = """async scope => {
-  await new Promise(done => requestAnimationFrame(() => requestAnimationFrame(done)))
-  const cut = []
-  const walker = document.createTreeWalker(document.querySelector(scope), NodeFilter.SHOW_TEXT)
+  await new Promise(requestAnimationFrame)
+  if (!document.querySelector(scope)) throw Error(`There's no ${scope}.`)
+  const cut = [], walker = document.createTreeWalker(document.body, NodeFilter.SHOW_TEXT)
   for (let text; text = walker.nextNode();) {
-    if (!text.data.trim() || text.parentElement.closest(".sr-only")) continue
+    if (!text.data.trim() || !text.parentElement.closest(scope)) continue
+    if (text.parentElement.closest(".sr-only")) continue
     const range = document.createRange()
     range.selectNode(text)
     const words = range.getBoundingClientRect()
@@ -105,6 +109,10 @@ class Tab:
         self.visit()
         self.run(WAIT_FOR, ".panel")
 
+    def open_replay(self, number):
+        self.run("button => document.querySelector(button).click()", f"[aria-label$=' {number}']")
+        self.run(WAIT_FOR, "dialog[open]")
+
     def text_of(self, selector):
         return self.run("selector => document.querySelector(selector).innerText", selector)
 
@@ -124,6 +132,20 @@ def turn(rate, ask, ending, unit, early, late, reply="waiting"):
     return {"plan": "easier", "question": question, "reply": reply}
 
 
+def finished_round(turns):
+    return {"earlier": turns[:-1], "current": turns[-1], "is_round_over": True}
+
+
+# Each arrangement of figures that a question can have, with the longest words for it.
+QUESTIONS = [
+    ("drop_29_97", "next_frame", "included", "frames", 1799, 1800),
+    ("drop_59_94", "length", "excluded", "timecode", 230000, 460000),
+    ("drop_59_94", "end", "excluded", "timecode", 230000, 661568),  # A 120-minute slot.
+    ("fps_29_97", "start", "included", "frames", 110000, 210000),
+    ("drop_29_97", "move_earlier", "excluded", "timecode", 110000, 210000),
+]
+
+
 def a_larger_font_leaves_the_end_frame_in_view(tab):
     tab.open_saved({"current": turn("drop_29_97", "length", "excluded", "frames", 115459, 115463)})
     for words in ["01:04:12;15", "01:04:12;19", "29.97 fps drop-frame", "Excluded"]:
@@ -132,7 +154,18 @@ def a_larger_font_leaves_the_end_frame_in_view(tab):
     yield from tab.cut_off(".slate", 20, [1200])
 
 
-CHECKS = [a_larger_font_leaves_the_end_frame_in_view]
+def every_question_and_its_replay_is_whole(tab):
+    for question in QUESTIONS:
+        tab.open_saved({"current": turn(*question)})
+        for font in FONTS:
+            yield from tab.cut_off(".panel", font, WIDTHS)
+        tab.open_saved(finished_round([turn(*question, reply="asked_to_see")]))
+        tab.open_replay(1)
+        for font in FONTS:
+            yield from tab.cut_off("dialog :is(h2, .slate, .length-note, .outcome)", font, WIDTHS)
+
+
+CHECKS = [a_larger_font_leaves_the_end_frame_in_view, every_question_and_its_replay_is_whole]
 
 
 def main():
