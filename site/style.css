@@ -34,6 +34,7 @@ body { background: var(--room) }
 .masthead p { color: var(--muted-foreground); font-size: 0.92rem }
 
 .panel {
+  container-type: inline-size;
   display: grid;
   grid-template-columns: minmax(0, 1fr);
   gap: 1rem;

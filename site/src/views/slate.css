@@ -27,12 +27,9 @@ dt {
 
 dd { margin: 0.15rem 0 0 }
 
-.figure dd {
-  font: 500 clamp(1.1rem, 5.4vw, 1.85rem) / 1.25 var(--mono);
-  white-space: nowrap;
-}
+.figure dd { font: 500 clamp(1.1rem, 5.4vw, 1.85rem) / 1.25 var(--mono) }
 
-.slot { display: block; font: 600 0.95rem / 1.4 var(--font-sans); white-space: normal }
+.slot { display: block; font: 600 0.95rem / 1.4 var(--font-sans) }
 
 .term dd { font-size: 1.05rem; font-weight: 600; text-wrap: balance }
 .term b { display: inline-block; font-weight: inherit; text-transform: capitalize }
@@ -47,10 +44,10 @@ dd { margin: 0.15rem 0 0 }
   .still { display: block; position: absolute; top: 50%; left: 0.9rem; width: 5.4rem; translate: 0 -50% }
 }
 
-@media (width >= 1150px) {
-  .slate { flex-wrap: nowrap }
-  .slate > .figure, .slate > .rate { flex-shrink: 0 }
+/* One row, if the panel has room for it at the browser's font size. What doesn't fit still wraps. */
+@container (width >= 64rem) {
   .slate > div, .slate > .figure:first-child:has(+ .term) { flex: 1 1 auto }
+  .slate > .ending { flex: 4 1 8rem }
 }
 
 @media (width < 560px) {
