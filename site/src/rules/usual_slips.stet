@@ -2,8 +2,9 @@
 // their own terms, and doesn't go by the list of slips or by how their answers are worked out.
 import ./boundary { Boundary, is_crossed_at, seam_of }
 import ./diagnosis { diagnose }
+import ./longhand { longhand_of }
 import ./question { Question }
-import ./slip { Miscount }
+import ./slip { Column, Miscount }
 import ./timecode { Label, plain_count, plain_label }
 
 // The person gives what would be the right answer if the question said the opposite about its end
@@ -35,6 +36,27 @@ pub proof fn finds_ignored_skips(question: Question, topic: Boundary?, seam: Int
 pub proof fn finds_uncarried_frames(question: Question, topic: Boundary?, typed: Label) {
   require typed.frames >= question.rate.per_second and seam_of(question, :frame_carry) is not none
   claim diagnose(question, topic, :timecode(typed)).boundary == :frame_carry
+}
+
+// The person follows a programme sum's working, correction included, but forgets one column's carry
+// or borrow. Some slip that gives that very answer is named.
+pub proof fn finds_a_forgotten_carry(
+  question: Question,
+  topic: Boundary?,
+  column: Column,
+  typed: Label,
+) {
+  require question.is_programme() and column != :frames and forgets_carry(question, column, typed)
+  claim diagnose(question, topic, :timecode(typed)).slip is not none
+}
+
+spec fn forgets_carry(question: Question, column: Column, typed: Label) -> Bool {
+  (sum, second) = (longhand_of(question), question.rate.per_second)
+  seconds = sum.seconds.written - (if column == :frames { sum.frames.carry } else { 0 })
+  minutes = sum.minutes.written - (if column == :seconds { sum.seconds.carry } else { 0 })
+  hours = sum.hours - (if column == :minutes { sum.minutes.carry } else { 0 })
+  place = ((hours * 60 + minutes) * 60 + seconds) * second + sum.frames.written + sum.correction
+  0 <= place < 25 * 3600 * second and typed == plain_label(question.rate, place) and typed != sum.answer
 }
 
 spec fn is_twin(twin: Question, question: Question) -> Bool {
