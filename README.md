@@ -106,13 +106,24 @@ These were left open.
   ends on what they typed at another frame than the answer, and "To your answer" goes there. When they
   measure a length, both counts are given in frames too.
 - A slip in a column is taken to leave the correction for skipped labels alone, unless it keeps the
-  person out of the last minute. A wrong number of frames to a second is left out if the length shows more.
+  person out of the last minute. A forgotten carry is named either way. A wrong number of frames to a
+  second is left out if the length shows more.
 - A programme sum on frame carries has a carry in its frames, and one on minutes and hours has one in its
   seconds or its minutes. Acts, episodes and films come up as often as each other.
 - The working counts minutes as far as the answer. If the correction ends in another minute than the
   columns do, it says so.
-- The filmstrip only opens at a boundary that the film crosses. So slip 2 isn't named if its only tenth
+- Those five slips only open at a boundary that the film crosses. So slip 2 isn't named if its only tenth
   minute is the one whose first labels hold the answer. The page never asks such a sum.
+
+## Forgotten carries
+
+- If you follow a programme sum's working, correction included, but forget a carry or a borrow in its seconds
+  or its minutes, the page names that, unless a slip that's tried earlier gives the same answer.
+- That's blamed on minutes and hours. It opens at the new minute or hour on the film that's nearest the
+  answer, or the end for a length, and your count from there ends on what you typed.
+- The film doesn't make a carry that only the end frame's 1 makes, or reach a minute that the correction goes
+  back across. Those open where the columns carry, which is the clip's edge or a few frames from it, and show
+  no count of yours.
 
 ## Slot sums
 

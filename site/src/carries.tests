@@ -31,3 +31,35 @@ test "a forgotten carry into the minutes is named at drop-frame, with the last s
   tab.click("To the answer")
   expect tab.texts(css(".reading")).last() == "You {typed}"
 }
+
+test "a carry that the correction goes back across opens just past the answer, with no count" {
+  tab = open_with(long_sum(:drop_59_94, :end, "01:05:30;00", "01:11:59;56", :excluded))
+  answer(tab, "01:10:59;56")
+  expect tab.has_text(css(".steps"), "01:12:00;00 − 4 = 01:11:59;56")
+  opened = diagnosis(tab)
+  expect opened == [
+    "You get that by forgetting to carry one to the minutes.",
+    "Minutes and hours",
+    "01:11:59;59 01:12:00;04",
+  ]
+
+  expect text_of(tab, ".seam") == "The boundary" and tab.count(css(".reading")) == 0
+  tab.click("Back a frame")
+  tab.click("Forward a frame")
+  expect diagnosis(tab) == opened
+}
+
+test "a carry can be forgotten at either end of the day" {
+  first = long_sum(:drop_29_97, :start, "00:00:00;00", "00:21:59;29", :included)
+  last = long_sum(:fps_25, :length, "22:00:00:00", "23:59:59:24", :included)
+  (question, typed, rule) = each(
+    (first, "01:00:00;00", "So 23:59:59;29 is followed by 00:00:00;00."),
+    (last, "01:00:00:00", "So 23:59:59:24 is followed by 00:00:00:00."),
+  )
+
+  tab = open_with(question)
+  answer(tab, typed)
+  expect text_of(tab, ".why strong").ends_with(" the hours.")
+    and text_of(tab, ".why").ends_with(rule)
+  expect tab.count(css(".flag")) == 1 and tab.count(css(".reading")) == 0
+}

@@ -77,6 +77,14 @@ pub spec fn is_crossed_at(question: Question, boundary: Boundary, seam: Int) -> 
   }
 }
 
+// A sum's columns can wrap round just outside its film: at the clip's edge, or where the correction
+// for skipped labels starts from. That can even be midnight.
+pub spec fn is_near_target_at(question: Question, boundary: Boundary, seam: Int) -> Bool {
+  rate = question.rate
+  if (seam - question.target()).abs() > rate.per_second { return false }
+  seam == 0 or seam == rate.per_day() or (rate.has_frame(seam) and is_at(rate, seam, boundary))
+}
+
 pub proof fn crosses_one_drop_frame_minute(question: Question, one: Int, other: Int) {
   require question.rate.is_drop_frame() and not question.is_programme()
   require is_crossed_at(question, :rollover, one) and is_crossed_at(question, :rollover, other)

@@ -1,5 +1,5 @@
 // Works out where a wrong answer strayed.
-import ./boundary { Boundary, is_crossed_at, seam_of }
+import ./boundary { Boundary, is_crossed_at, is_near_target_at, seam_of }
 import ./notation { Figure }
 import ./question { Question }
 import ./slip {
@@ -14,8 +14,8 @@ pub data Stray { boundary: Boundary?, seam: Int, slip: Slip? }
 
 pub fn Stray.miscount(self) -> Miscount? { Miscount { slip: try @slip, seam: @seam } }
 
-// Whether a slip was made at the seam. A length that's taken for non-drop isn't wrong at any frame.
-pub fn Stray.is_on_film(self) -> Bool { @slip is not none and @slip != :non_drop_length }
+// Whether a slip was made at the seam.
+pub fn Stray.is_on_film(self) -> Bool { @slip is some(slip) and slip.is_on_film() }
 
 // `topic` is the boundary that the question was made to test, which takes the blame if the answer
 // points to no other. Someone who asked to be shown has no answer.
@@ -50,12 +50,18 @@ pub fn diagnose(question: Question, topic: Boundary?, answer: Figure?) -> Stray 
 
   claim if result.slip is none { is_best_guess(result, question, topic, answer) }
 
-  // The question really has the boundary that's blamed, at the seam that's given.
+  // The question really has the boundary that's blamed, at the seam that's given. A carry that
+  // the film doesn't make is within a second of the answer, or of the end for a length.
+  spec is_off_film = result.slip is some(:lost_off_film(_, _))
   claim if result.boundary is some(boundary) {
-    result.slip == :counted_origin or is_crossed_at(question, boundary, result.seam)
+    if is_off_film {
+      is_near_target_at(question, boundary, result.seam)
+    } else {
+      result.slip == :counted_origin or is_crossed_at(question, boundary, result.seam)
+    }
   }
 
-  claim question.early <= result.seam <= question.late + 1
+  claim is_off_film or question.early <= result.seam <= question.late + 1
 
   if answer is some(given) {
     listed = possible_miscounts(question)
@@ -69,7 +75,10 @@ pub fn diagnose(question: Question, topic: Boundary?, answer: Figure?) -> Stray 
 
     for miscount in listed {
       if miscount.answer(question) == given {
-        proof blames_a_crossed_boundary(miscount, question)
+        proof if miscount.slip is not :lost_off_film(_, _) {
+          blames_a_crossed_boundary(miscount, question)
+        }
+
         return Stray {
           boundary: miscount.boundary(question.rate),
           seam: miscount.seam,

@@ -278,7 +278,12 @@ test "any answer to any question can be diagnosed" (
   topic: Boundary?,
   answer: Figure?,
 ) {
-  expect question.early <= diagnose(question, topic, answer).seam <= question.late + 1
+  stray = diagnose(question, topic, answer)
+  if stray.slip is some(:lost_off_film(_, _)) {
+    expect (stray.seam - question.target()).abs() <= question.rate.per_second
+  } else {
+    expect question.early <= stray.seam <= question.late + 1
+  }
 }
 
 test "nobody is said to have fumbled a borrow that a programme's end frame undoes" {

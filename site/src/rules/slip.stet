@@ -2,13 +2,17 @@
 //
 // Most slips amount to believing in too many labels at one seam, or too few. Someone who counts on
 // to :29 at 25 fps believes in five extra labels, so past that seam they're always five frames out.
-import ./boundary { Boundary, crosses_one_drop_frame_minute, is_crossed_at, seam_of }
+import ./boundary {
+  Boundary, crosses_one_drop_frame_minute, is_crossed_at, is_near_target_at, seam_of,
+}
 import ./habit { Habit, is_place, per_minute }
+import ./longhand { longhand_of }
 import ./notation { Figure }
 import ./question { Question, figure_of }
 import ./rate { Rate }
 import ./timecode {
-  Field, Label, label_of, minute_starts_at, place_follows_label, plain_count, plain_label,
+  Field, Label, first_label_of, label_of, minute_starts_at, place_follows_label, plain_count,
+  plain_label,
 }
 
 pub type Column = frames | seconds | minutes
@@ -21,8 +25,17 @@ pub type Slip =
   | counted_by(Habit)  // Counted a whole programme by this habit, and its length too.
   | non_drop_length  // Counted a programme rightly, but took its length for non-drop.
   | lost_carry(Column)  // Wrapped the column round, but left the one before it unchanged.
+  | lost_in_working(Column)  // Did that too, but went on to allow for every skipped label.
+  | lost_off_film(Column, carry: Int)  // The same, for a carry that no count along the film makes.
   | wrong_base(Column, base: Int)  // Wrapped the column round at this number.
   | wrong_way
+
+pub fn Slip.is_forgotten_carry(self) -> Bool {
+  self is :lost_carry(_) | :lost_in_working(_) | :lost_off_film(_, _)
+}
+
+// Whether it's made at a frame of the film, so that the person's own count can be followed.
+pub fn Slip.is_on_film(self) -> Bool { self is not :non_drop_length | :lost_off_film(_, _) }
 
 // How many values a column has before it wraps round.
 pub fn Column.base(self, rate: Rate) -> Int {
@@ -37,15 +50,43 @@ fn Column.frames_in_one(self, rate: Rate) -> Int {
   }
 }
 
+fn Column.cycle(self, rate: Rate) -> Int { @base(rate) * @frames_in_one(rate) }
+
+fn Column.boundary(self) -> Boundary {
+  if self == :frames { :frame_carry } else { :rollover }
+}
+
+// The seams on each side of this frame where the column wraps round.
+fn Column.wraps_around(self, rate: Rate, frame: Int) -> (Int, Int) {
+  require rate.has_frame(frame)
+
+  label = label_of(rate, frame)
+  minute = 60 * label.hours + label.minutes
+  match self {
+    :frames => {
+      skipped = first_label_of(rate, label.hours, label.minutes, label.seconds).frames
+      (frame - label.frames + skipped, frame - label.frames + rate.per_second)
+    }
+    :seconds => (rate.start_of_minute(minute), rate.start_of_minute(minute + 1))
+    :minutes => (label.hours * rate.per_hour(), (label.hours + 1) * rate.per_hour())
+  }
+}
+
 // Whether a sum in columns carries out of this one. Adding whole minutes crosses several of them
 // with no carry from the seconds. A programme's length can have any frames, so its end frame and
 // its skipped labels can make a carry or undo one.
 pub fn Column.carries_in(self, question: Question) -> Bool {
   rate = question.rate
-  cycle = @base(rate) * @frames_in_one(rate)
+  cycle = @cycle(rate)
+  if question.is_programme() { return @extra_wraps_in(question) == 1 }
+  plain_count(rate, question.late) % cycle < plain_count(rate, question.early) % cycle
+}
+
+// How many more times the column wraps round along the film than it does in the length.
+fn Column.extra_wraps_in(self, question: Question) -> Int {
+  (rate, cycle) = (question.rate, @cycle(question.rate))
   (early, late) = (plain_count(rate, question.early), plain_count(rate, question.late))
-  if not question.is_programme() { return late % cycle < early % cycle }
-  late / cycle == early / cycle + plain_count(rate, question.distance()) / cycle + 1
+  late / cycle - early / cycle - plain_count(rate, question.distance()) / cycle
 }
 
 // A slip, at the seam where it's made. For one that's repeated, that's the first.
@@ -133,6 +174,7 @@ fn usual_miscounts(question: Question) -> List<Miscount> {
 
   found += slips_at_hour(question)
   if seam_of(question, :frame_carry) is some(seam) { found += slips_at_second(question, seam) }
+  found += [Column.minutes, :seconds].filter_map(column => slip_in_working(question, column))
 
   first_step = if question.ask.looks_back { question.late } else { question.early + 1 }
   if question.ask.is_move {
@@ -162,7 +204,9 @@ pub spec fn can_be_made(miscount: Miscount, question: Question) -> Bool {
       and is_first_minute(question, not habit.spares_tenths, seam)
     :non_drop_length =>
       question.is_programme() and rate.is_drop_frame() and is_first_minute(question, false, seam)
-    :lost_carry(column) => wraps_at(question, column, seam)
+    :lost_carry(column) | :lost_in_working(column) => wraps_at(question, column, seam)
+    :lost_off_film(column, carry) =>
+      carry.abs() == 1 and is_near_target_at(question, column.boundary(), seam)
     :wrong_base(column, base) => wraps_at(question, column, seam)
       and base != column.base(rate)
       and (base == 100 or (column == :frames and 23 <= base <= 61))
@@ -170,7 +214,7 @@ pub spec fn can_be_made(miscount: Miscount, question: Question) -> Bool {
 }
 
 spec fn wraps_at(question: Question, column: Column, seam: Int) -> Bool {
-  is_crossed_at(question, if column == :frames { :frame_carry } else { :rollover }, seam)
+  is_crossed_at(question, column.boundary(), seam)
     and (column != :minutes or label_of(question.rate, seam).minutes == 0)
 }
 
@@ -350,6 +394,36 @@ fn slips_at_second(question: Question, seam: Int) -> List<Miscount> {
   slips.map(slip => Miscount { slip, seam })
 }
 
+// Forgetting what the working by hand carries out of this column, or borrows for it.
+fn slip_in_working(question: Question, column: Column) -> Miscount? {
+  claim if result is some(miscount) { can_be_made(miscount, question) }
+
+  if not question.is_programme() { return none }
+  sum = longhand_of(question)
+  carry = match column {
+    :frames => sum.frames.carry
+    :seconds => sum.seconds.carry
+    :minutes => sum.minutes.carry
+  }
+
+  if carry == 0 { return none }
+  target = question.target()
+  (before, after) = column.wraps_around(question.rate, target)
+
+  // The film stops short of a carry that only the end frame's 1 makes, which goes against the sum's
+  // sign. It also stops short of a minute that the correction goes back across.
+  is_undone = question.ask != :length and column.extra_wraps_in(question) < 1
+  if carry != sum.sign or is_undone {
+    seam = if after - target <= target - before { after } else { before }
+    return Miscount { slip: :lost_off_film(column, carry), seam }
+  }
+
+  Miscount {
+    slip: :lost_in_working(column),
+    seam: if question.ask.looks_back { after } else { before },
+  }
+}
+
 // A length is only looked at in a programme sum, so that shorter ones are diagnosed as they were.
 fn highest_frames_shown(question: Question) -> Int {
   given = label_of(question.rate, question.origin()).frames
@@ -374,6 +448,11 @@ pub fn Miscount.answer(self, question: Question) -> Figure? {
     :non_drop_length if question.ask == :length =>
       return :timecode(plain_label(question.rate, question.distance()))
     :non_drop_length => @last_frame(question)
+    :lost_off_film(column, carry) => {
+      place =
+        plain_count(question.rate, question.right_count()) - carry * column.cycle(question.rate)
+      return if place < 0 { none } else { :timecode(plain_label(question.rate, place)) }
+    }
     _ if question.ask == :length => question.distance() + @extra_by(question, question.late)
     else => return :timecode(try @label_for(question, @last_frame(question)))
   }
@@ -414,7 +493,7 @@ pub fn Miscount.last_frame(self, question: Question) -> Int {
 pub fn Miscount.length_in_columns(self, rate: Rate, length: Int) -> Label? {
   require rate.has_frame(length)
 
-  if @slip is not :lost_carry(_) | :wrong_base(_, _) { return none }
+  if @slip is not :lost_carry(_) | :lost_in_working(_) | :wrong_base(_, _) { return none }
   @overfull_length(rate, length)
     else plain_label(rate, plain_count(rate, length) + @extra_labels(rate))
 }
@@ -445,11 +524,11 @@ fn other_ending_error(question: Question) -> Int {
 // leave some out.
 pub fn Miscount.extra_labels(self, rate: Rate) -> Int {
   match @slip {
-    :other_ending | :wrong_way | :non_drop_length => 0
+    :other_ending | :wrong_way | :non_drop_length | :lost_off_film(_, _) => 0
     :counted_origin => 1
     :skipped(labels) => label_of(rate, @seam).frames - labels
     :kept_skipping(habit) | :counted_by(habit) => label_of(rate, @seam).frames - habit.skips
-    :lost_carry(column) => column.base(rate) * column.frames_in_one(rate)
+    :lost_carry(column) | :lost_in_working(column) => column.cycle(rate)
     :wrong_base(column, base) => (base - column.base(rate)) * column.frames_in_one(rate)
   }
 }
@@ -501,6 +580,10 @@ pub fn Miscount.label_for(self, question: Question, frame: Int) -> Label? {
 
   if steps_past >= 0 and @slip is :lost_carry(_) {
     return @label_after_lost_carry(question, steps_past)
+  }
+
+  if steps_past >= 0 and @slip is :lost_in_working(_) {
+    return plain_label(rate, plain_count(rate, frame) + (if looks_back { extra } else { -extra }))
   }
 
   if 0 <= steps_past < extra {
@@ -558,18 +641,17 @@ pub fn Miscount.boundary(self, rate: Rate) -> Boundary? {
     :counted_by(habit) => if habit.spares_tenths { :skipped_labels } else { :tenth_minute }
     :non_drop_length => :skipped_labels
     :skipped(_) => if label_of(rate, @seam).frames > 0 { :skipped_labels } else { :tenth_minute }
-    :lost_carry(column) | :wrong_base(column, _) => if column == :frames {
-      :frame_carry
-    } else {
-      :rollover
-    }
+    :lost_carry(column)
+      | :lost_in_working(column)
+      | :lost_off_film(column, _)
+      | :wrong_base(column, _) => column.boundary()
     :wrong_way => none
   }
 }
 
 // A move has no clip's edge to cross, though counting its origin is practiced with the end frame.
 pub proof fn blames_a_crossed_boundary(miscount: Miscount, question: Question) {
-  require can_be_made(miscount, question)
+  require can_be_made(miscount, question) and miscount.slip is not :lost_off_film(_, _)
   claim question.early <= miscount.seam <= question.late + 1
   claim if miscount.slip != :counted_origin and miscount.boundary(question.rate) is some(boundary) {
     is_crossed_at(question, boundary, miscount.seam)

@@ -26,6 +26,8 @@ pub fn opening_seam(turn: Turn) -> Int {
   claim never panics
   claim turn.question.rate.has_frame(result)
   claim turn.question.early <= result <= turn.question.late + 1
+    or (turn.stray()?.slip is some(:lost_off_film(_, _))
+      and (result - turn.question.target()).abs() <= turn.question.rate.per_second)
   claim if turn.stray() is some(stray) and turn.question.rate.has_frame(stray.seam) {
     result == stray.seam
   }
@@ -104,7 +106,7 @@ pub fn Strip.reading(self, frame: Int) -> Reading? {
   match @miscount {
     some(Miscount { slip: :other_ending, .. }) if @question.ask is :length | :start =>
       @with_other_ending(frame)
-    some(Miscount { slip: :non_drop_length, .. }) => none
+    some(miscount) if not miscount.slip.is_on_film() => none
     some(miscount) if miscount.extra_labels(@question.rate) != 0 => @with_miscount(miscount, frame)
     else => if @named == frame { :their_answer } else { none }
   }

@@ -56,7 +56,9 @@ spec fn forgets_carry(question: Question, column: Column, typed: Label) -> Bool 
   minutes = sum.minutes.written - (if column == :seconds { sum.seconds.carry } else { 0 })
   hours = sum.hours - (if column == :minutes { sum.minutes.carry } else { 0 })
   place = ((hours * 60 + minutes) * 60 + seconds) * second + sum.frames.written + sum.correction
-  0 <= place < 25 * 3600 * second and typed == plain_label(question.rate, place) and typed != sum.answer
+  0 <= place < 25 * 3600 * second
+    and typed == plain_label(question.rate, place)
+    and typed != sum.answer
 }
 
 spec fn is_twin(twin: Question, question: Question) -> Bool {

@@ -4,7 +4,8 @@ import ../rules/strip { Strip, opening_seam, strip_of }
 import ../words/captions
 import ./filmstrip { Filmstrip, Frame }
 
-// The strip runs this many frames past each end of the question, or of the person's count.
+// The strip runs this many frames past each end of the question, or of the person's count. It goes
+// further if that's where it opens.
 const run_off = 3
 
 pub view Replay(turn: Turn) {
@@ -14,11 +15,13 @@ pub view Replay(turn: Turn) {
   live strip = strip_of(turn)
   live (rate, early, late) = (turn.question.rate, turn.question.early, turn.question.late)
   live own_stop = @strip.own_stop()
+  live first = min(min(@early, @own_stop else @early) - run_off, @opening)
+  live last = max(max(@late, @own_stop else @late) + run_off, @opening)
 
   <Filmstrip
     rate={@rate}
-    first={max(min(@early, @own_stop else @early) - run_off, 0)}
-    last={min(max(@late, @own_stop else @late) + run_off, @rate.per_day() - 1)}
+    first={max(@first, 0)}
+    last={min(@last, @rate.per_day() - 1)}
     seam={edit @seam}
   >
     view frame(count) {

@@ -1,12 +1,12 @@
 // Says what went wrong with an answer, what the rule is, and how the sum works in whole frames.
-import ../rules/boundary { Boundary, is_at }
+import ../rules/boundary { Boundary }
 import ../rules/diagnosis { Stray }
 import ../rules/habit { Habit }
 import ../rules/notation { Figure, write_frames, write_label }
 import ../rules/question { Question }
 import ../rules/rate { Rate }
 import ../rules/slip { Column, Miscount, Slip }
-import ../rules/timecode { label_of }
+import ../rules/timecode { label_of, labels_skipped_at }
 import ./asking { span_name }
 
 fn label_at(rate: Rate, count: Int) -> Text { write_label(rate, label_of(rate, count)) }
@@ -48,9 +48,9 @@ fn making(question: Question, slip: Slip) -> Text {
       "counting the film rightly, but writing the length as non-drop"
     :non_drop_length =>
       "counting the film rightly, but reading the {span_name(question)} as non-drop"
-    :lost_carry(column) if question.ask.looks_back or question.ask == :length =>
-      "borrowing without taking one off the {column_before(column)}"
-    :lost_carry(column) => "forgetting to carry one to the {column_before(column)}"
+    :lost_carry(column) | :lost_in_working(column) =>
+      forgetting(column, is_borrow: question.ask.looks_back or question.ask == :length)
+    :lost_off_film(column, carry) => forgetting(column, is_borrow: carry < 0)
     :wrong_base(column, 100) => "treating the {column.name} as an ordinary number, which runs to 99"
     :wrong_base(_, base) =>
       "letting a second’s frames run to {write_frames(question.rate, base - 1)}"
@@ -63,6 +63,14 @@ fn keeping(rate: Rate, habit: Habit) -> Text {
   if habit == :never_skips { return "never skipping a label" }
   if not habit.spares_tenths { return "skipping labels at tenth minutes too" }
   "skipping {habit.skips} labels at a time instead of {rate.skipped}"
+}
+
+fn forgetting(column: Column, is_borrow: Bool) -> Text {
+  if is_borrow {
+    return "borrowing without taking one off the {column_before(column)}"
+  }
+
+  "forgetting to carry one to the {column_before(column)}"
 }
 
 table column_before(column: Column) -> Str {
@@ -83,10 +91,13 @@ pub fn rule(question: Question, boundary: Boundary, seam: Int) -> Text {
     :rollover => "Seconds and minutes run from 00 to 59, and this rate never skips a label."
   }
 
+  // A carry that's just off the film can be at midnight.
+  (before, after) = ((seam - 1).floor_mod(rate.per_day()), seam % rate.per_day())
+
   // A carry alone would lead to a label that's skipped.
-  also_skips = boundary != :skipped_labels and is_at(rate, seam, :skipped_labels)
+  also_skips = boundary != :skipped_labels and not labels_skipped_at(rate, after).is_empty()
   rules = if also_skips { "{general} {skip_rule(rate)}" } else { general }
-  "{rules} So {label_at(rate, seam - 1)} is followed by {label_at(rate, seam)}."
+  "{rules} So {label_at(rate, before)} is followed by {label_at(rate, after)}."
 }
 
 pub fn frames_rule(rate: Rate) -> Text {
