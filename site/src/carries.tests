@@ -1,7 +1,7 @@
 // Forgotten carries and borrows, as they're read off the page.
 import test_tabs { BrowserTab, css }
 import ./page_helpers { answer, open_with, text_of }
-import ./rules/helpers { long_sum }
+import ./rules/helpers { long_sum, slot_45 }
 
 with test_tabs
 
@@ -62,4 +62,54 @@ test "a carry can be forgotten at either end of the day" {
   expect text_of(tab, ".why strong").ends_with(" the hours.")
     and text_of(tab, ".why").ends_with(rule)
   expect tab.count(css(".flag")) == 1 and tab.count(css(".reading")) == 0
+}
+
+const lost_carry = "You get that by forgetting to carry one to the seconds."
+const lost_borrow = "You get that by borrowing without taking one off the seconds."
+
+test "a carry that only the end frame's 1 makes is named, and opens at the clip's edge with no count" {
+  end = long_sum(:fps_24, :end, "01:47:16:00", "02:09:15:23", :included)
+  length = long_sum(:fps_25, :length, "01:00:10:00", "01:20:30:24", :included)
+  short = long_sum(:fps_25, :length, "01:00:10:00", "01:00:13:24", :included)
+  (question, typed, cause, seam) = each(
+    (slot_45(), "02:25:05:00", lost_carry, "02:25:05:23 02:25:06:00"),
+    (end, "02:09:16:23", lost_borrow, "02:09:15:23 02:09:16:00"),
+    (length, "00:20:20:00", lost_carry, "01:20:30:24 01:20:31:00"),
+    (short, "00:00:03:00", lost_carry, "01:00:13:24 01:00:14:00"),
+  )
+
+  tab = open_with(question, plan: :check(:end_frame))
+  answer(tab, typed)
+  expect diagnosis(tab) == [cause, "Frame carries", seam]
+  expect text_of(tab, ".seam") == "The boundary" and tab.count(css(".reading")) == 0
+}
+
+test "frames that the end frame's 1 leaves too high open at the clip's edge too" {
+  tab = open_with(slot_45(), plan: :check(:end_frame))
+  answer(tab, "02:25:05:24")
+  expect diagnosis(tab)[1..] == ["Frame carries", "02:25:05:23 02:25:06:00"]
+  expect text_of(tab, ".why").ends_with("So 02:25:05:23 is followed by 02:25:06:00.")
+}
+
+test "leaving that 1 out is still the other end frame" {
+  tab = open_with(slot_45(), plan: :check(:frame_carry))
+  answer(tab, "02:25:05:23")
+  expect diagnosis(tab)[..2]
+    == ["You get that by taking the end frame as excluded.", "The end frame"]
+}
+
+test "a carry of the frames is named though the correction goes back across its second" {
+  end = long_sum(:drop_29_97, :end, "04:28:13;16", "04:42:35;28", :excluded)
+  start = long_sum(:drop_59_94, :start, "03:32:03;00", "04:31:05;13", :excluded)
+  (question, length, typed, cause, seam) = each(
+    (end, "00:14:22;14", "04:42:34;28", lost_carry, "04:42:34;29 04:42:35;00"),
+    (start, "00:59:02;17", "03:32:04;00", lost_borrow, "03:32:03;59 03:32:04;00"),
+  )
+
+  tab = open_with(question, plan: :check(:skipped_labels))
+  expect text_of(tab, ".figure dd").ends_with(length)
+  answer(tab, typed)
+  expect diagnosis(tab) == [cause, "Frame carries", seam]
+  tab.click("To the answer")
+  expect text_of(tab, "li:has(.flag-answer) .reading") == "You {typed}"
 }
