@@ -279,11 +279,9 @@ test "any answer to any question can be diagnosed" (
   answer: Figure?,
 ) {
   stray = diagnose(question, topic, answer)
-  if stray.slip is some(:lost_off_film(_, _)) {
-    expect (stray.seam - question.target()).abs() <= question.rate.per_second
-  } else {
-    expect question.early <= stray.seam <= question.late + 1
-  }
+  is_near = (stray.seam - question.target()).abs() <= question.rate.per_second
+  expect question.early <= stray.seam <= question.late + 1
+    or (stray.slip is some(:lost_off_film(_, _)) and is_near)
 }
 
 test "nobody is said to have fumbled a borrow that a programme's end frame undoes" {

@@ -4,6 +4,7 @@ import random { Rng }
 import ../words/captions
 import ../words/explaining
 import ./compose { pick }
+import ./diagnosis { diagnose }
 import ./drill { Turn }
 import ./notation { Figure }
 import ./question { Ask, Ending, Question, end_frames }
@@ -28,15 +29,18 @@ fn pick_count(rate: Rate, hours: Int, edit rng: Rng) -> Int? {
   if label.exists(rate) { count_of(rate, label) } else { none }
 }
 
-fn pick_sum(edit rng: Rng) -> Question? {
+fn pick_sum(is_programme: Bool, edit rng: Rng) -> Question? {
   rate = pick(Rate.all[..] + [Rate.drop_29_97, :drop_29_97, :drop_59_94], edit rng)
   ask = pick([Ask.length, :end, :start, :move_later, :move_earlier], edit rng)
   ending = pick(Ending.all, edit rng)
   given = try pick_count(rate, pick_field(24, edit rng), edit rng)
-  length = try pick_count(rate, rng.below(3), edit rng)
+  drawn = try pick_count(rate, rng.below(3), edit rng)
+  limit = if rate.is_drop_frame() { 59 } else { 300 }
+  length = if is_programme { drawn } else { drawn % (limit * rate.per_second) }
   span = length - end_frames(ask, ending)
   (early, late) = if ask.looks_back { (given - span, given) } else { (given, given + span) }
-  if length < rate.start_of_minute(6) or early < 0 or late >= rate.per_day() { return none }
+  if not (0 <= early < late < rate.per_day()) { return none }
+  if is_programme and length < rate.start_of_minute(6) { return none }
   Question { rate, ask, ending, unit: :timecode, early, late }
 }
 
@@ -134,13 +138,35 @@ test "a carry or a borrow that's forgotten in the working is named, and opens wh
 ) {
   var rng = random.new(seed)
   for _ in 0..20 {
-    question = pick_sum(edit rng) else continue
+    question = pick_sum(true, edit rng) else continue
     expect work_out(question, none) == (label_of(question.rate, question.right_count()), 0)
-    for column in [Column.seconds, :minutes] {
+    for column in Column.all {
       (typed, carry) = work_out(question, column) else continue
       if carry == 0 { continue }
       turn = Turn { plan: :easier, question, reply: :answered(:timecode(typed)) }
       expect_named(turn, typed, column, carry)
+    }
+  }
+}
+
+// That's a carry in a subtraction, or a borrow in an addition.
+test "a carry that only the end frame's 1 makes is found in any sum, forgotten or left too high" (
+  seed: u32,
+  is_programme: Bool,
+) {
+  var rng = random.new(seed)
+  for _ in 0..100 {
+    question = pick_sum(is_programme, edit rng) else continue
+    against = if question.ask == :length or question.ask.looks_back { 1 } else { -1 }
+    for column in Column.all {
+      (typed, carry) = work_out(question, column) else continue
+      if carry != against { continue }
+      turn = Turn { plan: :easier, question, reply: :answered(:timecode(typed)) }
+      expect_named(turn, typed, column, carry)
+      if column != :frames { continue }
+      too_high = Label { ..typed, frames: if carry > 0 { question.rate.per_second } else { 99 } }
+      stray = diagnose(question, :end_frame, :timecode(too_high))
+      expect stray.boundary == :frame_carry and (stray.seam - question.target()).abs() <= 9
     }
   }
 }

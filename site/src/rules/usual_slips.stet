@@ -46,7 +46,7 @@ pub proof fn finds_a_forgotten_carry(
   column: Column,
   typed: Label,
 ) {
-  require question.is_programme() and column != :frames and forgets_carry(question, column, typed)
+  require question.is_programme() and forgets_carry(question, column, typed)
   claim diagnose(question, topic, :timecode(typed)).slip is not none
 }
 
