@@ -117,13 +117,17 @@ These were left open.
 
 ## Forgotten carries
 
-- If you follow a programme sum's working, correction included, but forget a carry or a borrow in its seconds
-  or its minutes, the page names that, unless a slip that's tried earlier gives the same answer.
-- That's blamed on minutes and hours. It opens at the new minute or hour on the film that's nearest the
-  answer, or the end for a length, and your count from there ends on what you typed.
+- If you follow a programme sum's working, correction included, but forget one of its columns' carries or
+  borrows, the page names that, unless a slip that's tried earlier gives the same answer. In a shorter sum
+  of two timecodes, it also names one that only the end frame's 1 makes.
+- One in the frames is blamed on frame carries, and any other on minutes and hours. It opens at the new
+  second, minute or hour on the film that's nearest the answer, or the end for a length, and your count from
+  there ends on what you typed.
 - The film doesn't make a carry that only the end frame's 1 makes, or reach a minute that the correction goes
   back across. Those open where the columns carry, which is the clip's edge or a few frames from it, and show
-  no count of yours.
+  no count of yours. An answer whose frames are too high opens there too, if the end frame's 1 carries them.
+- A shorter drop-frame sum has no working. Someone who forgets to carry into its new minute is taken to skip
+  nothing there, so an answer that's exactly a minute short goes unnamed.
 
 ## Slot sums
 
@@ -167,8 +171,7 @@ The rules in these four tables are proved for every input. The claims are in sit
 | An answer whose frames are too high is always blamed on frame carries, if the question crosses a second. | usual_slips.stet |
 | Slip 1 gets a programme sum that's made for skipped labels wrong, and is blamed on that boundary. So does slip 2 for tenth minutes, and slip 5 for minutes and hours at 29.97 non-drop. This is checked on every call, since sums are drawn until one passes. That one soon does is only tested. | programme.stet |
 
-Beyond those cases, it isn't proved that a question's list has the slip that you made. One that's known to be
-missing is a lost carry that only the end frame's 1 makes (see REVIEWS.md).
+Beyond those cases, it isn't proved that a question's list has the slip that you made.
 
 | The filmstrip | Where |
 |-|-|

@@ -4,7 +4,7 @@ import ./notation { Figure }
 import ./question { Question }
 import ./slip {
   Miscount, Slip, a_habit_gives_its_answer, blames_a_crossed_boundary, counted_with,
-  possible_miscounts,
+  possible_miscounts, slip_in_working,
 }
 import ./timecode { Flaw }
 
@@ -53,6 +53,7 @@ pub fn diagnose(question: Question, topic: Boundary?, answer: Figure?) -> Stray 
   // The question really has the boundary that's blamed, at the seam that's given. A carry that
   // the film doesn't make is within a second of the answer, or of the end for a length.
   spec is_off_film = result.slip is some(:lost_off_film(_, _))
+    or (result.slip is none and uncarried_at_edge(question, answer) is not none)
   claim if result.boundary is some(boundary) {
     if is_off_film {
       is_near_target_at(question, boundary, result.seam)
@@ -87,6 +88,10 @@ pub fn diagnose(question: Question, topic: Boundary?, answer: Figure?) -> Stray 
       }
     }
 
+    if uncarried_at_edge(question, given) is some(seam) {
+      return Stray { boundary: :frame_carry, seam, slip: none }
+    }
+
     if at_boundary(question, boundary_behind_flaw(question, given)) is some(stray) { return stray }
   }
 
@@ -109,6 +114,10 @@ spec fn never_skipping_explains(question: Question, answer: Figure?) -> Bool {
 // With no slip to go by, the blame goes to the boundary that an impossible label points to, or else
 // to the topic, provided that the question crosses it.
 spec fn is_best_guess(stray: Stray, question: Question, topic: Boundary?, answer: Figure?) -> Bool {
+  if uncarried_at_edge(question, answer) is some(edge) {
+    return stray.boundary == :frame_carry and stray.seam == edge
+  }
+
   flaw = if answer is some(:timecode(label)) { label.flaw(question.rate) } else { none }
   suspect: Boundary? = match flaw {
     some(:frames_too_high) => :frame_carry
@@ -132,6 +141,13 @@ spec fn is_best_guess(stray: Stray, question: Question, topic: Boundary?, answer
 
 fn at_boundary(question: Question, boundary: Boundary?) -> Stray? {
   Stray { boundary, seam: try seam_of(question, try boundary), slip: none }
+}
+
+// Where the end frame's 1 makes a carry of the frames, if it does and the answer's are too high.
+fn uncarried_at_edge(question: Question, answer: Figure?) -> Int? {
+  if boundary_behind_flaw(question, try answer) != :frame_carry { return none }
+  miscount = try slip_in_working(question, :frames)
+  if miscount.slip.is_on_film() { none } else { miscount.seam }
 }
 
 // A label that doesn't exist gives away the boundary that was missed, even if the rest is wrong

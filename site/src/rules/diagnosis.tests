@@ -281,7 +281,7 @@ test "any answer to any question can be diagnosed" (
   stray = diagnose(question, topic, answer)
   is_near = (stray.seam - question.target()).abs() <= question.rate.per_second
   expect question.early <= stray.seam <= question.late + 1
-    or (stray.slip is some(:lost_off_film(_, _)) and is_near)
+    or (stray.boundary is some(:frame_carry | :rollover) and is_near)
 }
 
 test "nobody is said to have fumbled a borrow that a programme's end frame undoes" {

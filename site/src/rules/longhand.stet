@@ -29,7 +29,7 @@ pub data Longhand {
 }
 
 pub fn longhand_of(question: Question) -> Longhand {
-  proved require question.is_programme()
+  proved require question.has_columns()
   claim never panics
   claim question.is_right(:timecode(result.answer))
   claim has_the_given_figures(result, question) and columns_add_up(result, question.rate)

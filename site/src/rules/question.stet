@@ -46,6 +46,11 @@ fn is_programme_length(rate: Rate, unit: Unit, frames: Int) -> Bool {
 
 pub fn Question.is_programme(self) -> Bool { is_programme_length(@rate, @unit, @distance()) }
 
+// Whether it's a sum of two timecodes, which can be done in columns.
+pub fn Question.has_columns(self) -> Bool {
+  @unit == :timecode and @ask is not :next_frame | :last_frame
+}
+
 // The two things that every question states beside its figures.
 pub data Setting { rate: Rate, ending: Ending }
 

@@ -174,7 +174,9 @@ fn usual_miscounts(question: Question) -> List<Miscount> {
 
   found += slips_at_hour(question)
   if seam_of(question, :frame_carry) is some(seam) { found += slips_at_second(question, seam) }
-  found += [Column.minutes, :seconds].filter_map(column => slip_in_working(question, column))
+  found += [Column.minutes, :seconds, :frames].filter_map(
+    column => slip_in_working(question, column)
+  )
 
   first_step = if question.ask.looks_back { question.late } else { question.early + 1 }
   if question.ask.is_move {
@@ -395,10 +397,10 @@ fn slips_at_second(question: Question, seam: Int) -> List<Miscount> {
 }
 
 // Forgetting what the working by hand carries out of this column, or borrows for it.
-fn slip_in_working(question: Question, column: Column) -> Miscount? {
+pub fn slip_in_working(question: Question, column: Column) -> Miscount? {
   claim if result is some(miscount) { can_be_made(miscount, question) }
 
-  if not question.is_programme() { return none }
+  if not question.has_columns() { return none }
   sum = longhand_of(question)
   carry = match column {
     :frames => sum.frames.carry
@@ -406,13 +408,15 @@ fn slip_in_working(question: Question, column: Column) -> Miscount? {
     :minutes => sum.minutes.carry
   }
 
-  if carry == 0 { return none }
+  // Only the end frame's 1 makes a carry against the sum's sign. A shorter sum is shown no working,
+  // so its other carries are left to `lost_carry`.
+  if carry == 0 or (carry == sum.sign and not question.is_programme()) { return none }
   target = question.target()
   (before, after) = column.wraps_around(question.rate, target)
 
-  // The film stops short of a carry that only the end frame's 1 makes, which goes against the sum's
-  // sign. It also stops short of a minute that the correction goes back across.
-  is_undone = question.ask != :length and column.extra_wraps_in(question) < 1
+  // The film doesn't make the end frame's carry, or one that the correction undoes. For frames, the
+  // film's last new second is still near enough to count from.
+  is_undone = column != :frames and question.ask != :length and column.extra_wraps_in(question) < 1
   if carry != sum.sign or is_undone {
     seam = if after - target <= target - before { after } else { before }
     return Miscount { slip: :lost_off_film(column, carry), seam }

@@ -26,7 +26,7 @@ pub fn opening_seam(turn: Turn) -> Int {
   claim never panics
   claim turn.question.rate.has_frame(result)
   claim turn.question.early <= result <= turn.question.late + 1
-    or (turn.stray()?.slip is some(:lost_off_film(_, _))
+    or (turn.stray()?.boundary is some(:frame_carry | :rollover)
       and (result - turn.question.target()).abs() <= turn.question.rate.per_second)
   claim if turn.stray() is some(stray) and turn.question.rate.has_frame(stray.seam) {
     result == stray.seam
