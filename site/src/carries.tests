@@ -113,3 +113,10 @@ test "a carry of the frames is named though the correction goes back across its 
   tab.click("To the answer")
   expect text_of(tab, "li:has(.flag-answer) .reading") == "You {typed}"
 }
+
+test "a count ends on what was typed, though the borrow falls just before an excluded end" {
+  tab = open_with(long_sum(:fps_25, :length, "01:00:10:05", "01:00:13:00", :excluded))
+  answer(tab, "3:20")
+  expect diagnosis(tab) == [lost_borrow, "Frame carries", "01:00:12:24 01:00:13:00"]
+  expect tab.texts(css(".reading"))[6..] == ["You 2s 20f", "You 3s 20f"]
+}
