@@ -356,6 +356,21 @@ proof fn a_length_ends_on_its_answer(strip: Strip, miscount: Miscount, habit: Ha
   the_seam_starts_a_minute(question, miscount, habit)
 }
 
+// So does someone who forgets a carry or a borrow in a length, if they're shown a count at all.
+pub proof fn a_forgotten_carry_is_counted_to_what_was_typed(turn: Turn, miscount: Miscount) {
+  spec (strip, question) = (strip_of(turn), turn.question)
+  spec last = strip.reading(question.late) else strip.reading(question.late - 1)
+
+  require strip.miscount == miscount and question.ask == :length
+  require miscount.slip.is_forgotten_carry() and miscount.slip.is_on_film()
+
+  claim match last {
+    some(:in_columns(written)) => turn.reply == :answered(:timecode(written))
+    some(:tally(count)) => turn.reply == :answered(:frames(count))
+    else => false
+  }
+}
+
 // A length that's taken for non-drop opens at the first skip, and has no count at any frame.
 pub proof fn a_non_drop_length_strays_nowhere(turn: Turn, miscount: Miscount, frame: Int) {
   spec strip = strip_of(turn)
