@@ -144,13 +144,14 @@ fn Strip.with_miscount(self, miscount: Miscount, frame: Int) -> Reading? {
   :tally(tally + extra)
 }
 
-// A programme's excluded end can be the very frame after a slip. It has no tally of its own, so it
-// shows the length that the person reached.
+// An excluded end can be the very frame after a slip. It has no tally of its own, so in a programme
+// or after a forgotten carry, it shows the length that the person reached.
 fn Strip.tally_to_show(self, miscount: Miscount, frame: Int) -> Int? {
   if @tally(frame) is some(tally) { return tally }
   is_just_past = miscount.overlooks(@question.rate, frame - 1)
     or miscount.extra_by(@question, frame) != miscount.extra_by(@question, frame - 1)
-  if @question.is_programme() and is_just_past { @question.distance() } else { none }
+  shows_end = @question.is_programme() or miscount.slip.is_forgotten_carry()
+  if shows_end and is_just_past { @question.distance() } else { none }
 }
 
 pub fn Strip.is_astray(self, frame: Int) -> Bool {
