@@ -132,6 +132,11 @@ def turn(rate, ask, ending, unit, early, late, reply="waiting"):
     return {"plan": "easier", "question": question, "reply": reply}
 
 
+def typed(hours, minutes, seconds, frames):
+    label = dict(hours=hours, minutes=minutes, seconds=seconds, frames=frames)
+    return {"answered": {"timecode": label}}
+
+
 def finished_round(turns):
     return {"earlier": turns[:-1], "current": turns[-1], "is_round_over": True}
 
@@ -165,7 +170,19 @@ def every_question_and_its_replay_is_whole(tab):
             yield from tab.cut_off("dialog :is(h2, .slate, .length-note, .outcome)", font, WIDTHS)
 
 
-CHECKS = [a_larger_font_leaves_the_end_frame_in_view, every_question_and_its_replay_is_whole]
+def a_tablet_shows_the_frames_in_the_results(tab):
+    slot = turn("fps_25", "end", "included", "timecode", 903434, 936433, typed(10, 24, 17, 9))
+    tab.open_saved(finished_round([slot, turn(*QUESTIONS[-1], reply="asked_to_see")]))
+    for words in ["10:24:17:09", "10:24:17:08", "The end frame"]:
+        assert words in tab.text_of("tbody tr"), words
+    yield from tab.cut_off("table", 16, [770, 800, 1024])
+
+
+CHECKS = [
+    a_larger_font_leaves_the_end_frame_in_view,
+    every_question_and_its_replay_is_whole,
+    a_tablet_shows_the_frames_in_the_results,
+]
 
 
 def main():
