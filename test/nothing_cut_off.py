@@ -17,7 +17,8 @@ FONTS = [16, 20, 24]
 WIDTHS = range(320, 1921, 40)
 
 # The words in `scope` that stick out of the window, or of any box around them. A box that scrolls
-# sideways counts, since nothing says that there's more in it. Words for screen readers don't.
+# sideways counts, since nothing says that there's more in it. So does a timecode that's broken over
+# two lines. Words for screen readers don't.
 FIND_CUT_OFF = """async scope => {
   await new Promise(requestAnimationFrame)
   if (!document.querySelector(scope)) throw Error(`There's no ${scope}.`)
@@ -30,6 +31,7 @@ FIND_CUT_OFF = """async scope => {
     const words = range.getBoundingClientRect()
     if (words.width == 0) continue
     let fits = words.left >= 0 && words.right <= document.documentElement.clientWidth
+    if (/^[0-9:;]{11}$/.test(text.data)) fits &&= range.getClientRects().length == 1
     for (let around = text.parentElement; around; around = around.parentElement) {
       const box = around.getBoundingClientRect(), style = getComputedStyle(around)
       if (style.display == "contents") continue
@@ -178,10 +180,26 @@ def a_tablet_shows_the_frames_in_the_results(tab):
     yield from tab.cut_off("table", 16, [770, 800, 1024])
 
 
+def every_heading_and_entry_in_the_results_is_whole(tab):
+    move = ("drop_29_97", "move_earlier", "excluded", "frames", 1790, 1810)
+    length = ("drop_59_94", "length", "excluded", "frames", 230000, 230010)
+    turns = [turn(*question, reply="asked_to_see") for question in QUESTIONS * 2]
+    turns.append(turn(*move, reply=typed(0, 1, 59, 20)))  # "Minutes and hours" is the longest result.
+    for count in [12, 2**63 - 1]:
+        tab.open_saved(finished_round([turn(*length, reply={"answered": {"frames": count}}), *turns]))
+        for font in FONTS:
+            yield from tab.cut_off(".panel", font, WIDTHS)
+        assert "Minutes and hours" in tab.text_of("tbody tr:last-of-type")
+        tab.open_replay(1)
+        for font in FONTS:
+            yield from tab.cut_off("dialog .outcome", font, WIDTHS)
+
+
 CHECKS = [
     a_larger_font_leaves_the_end_frame_in_view,
     every_question_and_its_replay_is_whole,
     a_tablet_shows_the_frames_in_the_results,
+    every_heading_and_entry_in_the_results_is_whole,
 ]
 
 
