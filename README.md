@@ -24,8 +24,8 @@ been tried in Chromium.
 - A round has twelve questions. Its results can replay any of them.
 - The light table is a whole day of film at any rate. It converts labels and counts, and shows how far
   the labels are from the clock.
-- From 320 to 1,920 px wide, with the browser's font at 16, 20 or 24 px, nothing that a question states is
-  cut off.
+- From 320 to 1,920 px wide, with the browser's font at 16, 20 or 24 px, nothing that a question states and
+  nothing in a round's results is cut off. Where the results have no room for a table, each row is a card.
 - Progress is kept in the browser and shared by its tabs, until you choose "Start over". A browser that's
   killed can lose the last minute of it, and a save that can't be read gives a new drill.
 
@@ -223,8 +223,8 @@ These are only tested.
   excludes it, and one counts 29.97 non-drop as drop-frame. Other habits, such as a wrong carry at just one
   rate, can reach "Solid" before a question shows them up. Three more only make slip 1, 2 or 5 in programme
   sums, and never see "Solid" on its boundary again once it has been blamed.
-- **That nothing is cut off.** test/nothing_cut_off.py measures every word of each kind of question and its
-  replay in Chromium, at the three font sizes and at every 40 px of width.
+- **That nothing is cut off.** test/nothing_cut_off.py measures the words of each kind of question, of its
+  replay and of a round's results in Chromium, at the three font sizes and at every 40 px of width.
 - **All that's drawn or saved:** the filmstrip on the screen, its counts for an end frame that's taken the
   other way, the explanations, the working by hand, the results, the light table, reloads, two tabs, and damaged or older saves.
 

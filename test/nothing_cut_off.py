@@ -44,6 +44,11 @@ FIND_CUT_OFF = """async scope => {
     }
     if (!fits) cut.push(text.data)
   }
+  for (const cell of document.querySelectorAll(`:is(${scope}) td`)) {
+    // A card's heading isn't text. It hangs in its cell's padding.
+    const hang = -parseFloat(getComputedStyle(cell, "::before").marginLeft)
+    if (hang > parseFloat(getComputedStyle(cell).paddingLeft)) cut.push(cell.dataset.label)
+  }
   return cut
 }"""
 

@@ -13,17 +13,19 @@ import ./verdict { Outcome }
 pub view RoundResults(drill: Drill) {
   var reviewed: Turn? = none
   live turns = drill.turns()
+
+  // A column with a width cuts its text short, and so does an unpaged table. A round fits on a
+  // page.
   live columns = [
-    data_table.column("number", "No.", width: 72),
+    data_table.column("number", "No."),
     data_table.column("question", "Question"),
-    data_table.column("rate", "Rate", width: 200),
+    data_table.column("rate", "Rate"),
     data_table.column("given", "You said", sortable: false),
     data_table.column("right", "Answer", sortable: false),
     data_table.column("result", "Result"),
-    data_table.actions_column("Filmstrip", width: 124),
+    data_table.Column { ..data_table.actions_column("Filmstrip"), width: none },
   ]
-  live table =
-    data_table.table(results.rows(@turns), row => "{row.number}", @columns, is_paged: false)
+  live table = data_table.table(results.rows(@turns), row => "{row.number}", @columns)
 
   <section class="panel clapper" aria-labelledby="score">
     <header>
@@ -41,7 +43,7 @@ pub view RoundResults(drill: Drill) {
         "Next round"
       </button>
     </header>
-    <data_table.Table table={@table} label="This round’s questions">
+    <data_table.Table table={@table} label="This round’s questions" class="in-pane">
       view cell(row, field) {
         turn = @turns[row.number - 1]
         match field {

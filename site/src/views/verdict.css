@@ -3,6 +3,6 @@
 .outcome.right > :global(svg) { color: var(--right) }
 .outcome p { flex: 1 1 14rem; font-size: 1.2rem }
 
-b { color: var(--right); font-family: var(--mono); font-weight: 600; white-space: nowrap }
+b { color: var(--right); font-family: var(--mono); font-weight: 600; overflow-wrap: anywhere }
 b.given { color: var(--wrong) }
 .outcome > button { height: 2.75rem }
