@@ -23,7 +23,7 @@ test "each row says what was asked, what was answered and what went wrong" {
     == [
       "1 | Length | 11 frames | 11 frames | Right",
       "2 | End | 00:00:11:06 | 00:00:11:05 | The end frame",
-      "3 | Start | Shown | 00:00:10:20 | Miscounted",
+      "3 | Start | Shown | 00:00:10:20 | Not answered",
       "4 | Move later | 00:00:10:10 | 00:00:11:05 | Miscounted",
       "5 | Move earlier | 00:00:11:20 | 00:00:10:20 | Frame carries",
       "6 | Next frame | 00:00:10:25 | 00:00:11:00 | Frame carries",
