@@ -37,3 +37,16 @@ test "of two trouble spots, the outlook names the latest, which is the one that'
   coach.note_slip(:frame_carry, drop_frame_step())
   expect outlook(coach) == "The next round works on frame carries, with easier questions mixed in."
 }
+
+test "only a typed answer is said to be right or miscounted, and a boundary keeps its name" (
+  played: Turn,
+) {
+  result = row(1, played).result
+  if played.stray()?.boundary is some(blamed) {
+    expect result == blamed.title
+  } else if played.reply is :answered(typed) {
+    expect result == if played.question.is_right(typed) { "Right" } else { "Miscounted" }
+  } else {
+    expect result == "Not answered"
+  }
+}
