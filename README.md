@@ -21,7 +21,8 @@ been tried in Chromium.
   semicolon is never required. What can't be read isn't marked.
 - Drag the filmstrip, or use its slider and buttons. "Show me" opens it without an answer, and counts
   as a slip.
-- A round has twelve questions. Its results can replay any of them.
+- A round has twelve questions. Its results can replay any of them. They name the boundary that each slip was
+  blamed on. If there's none, a wrong answer is "Miscounted", and "Show me" is "Not answered".
 - The light table is a whole day of film at any rate. It converts labels and counts, and shows how far
   the labels are from the clock.
 - From 320 to 1,920 px wide, with the browser's font at 16, 20 or 24 px, nothing that a question states and

@@ -54,7 +54,8 @@ test "trouble is carried into the next round" {
     == "The next round works on skipped labels, with easier questions mixed in."
   expect tab.texts(css(".status")).count(result => result == "Skipped labels") == 9
   expect tab.texts(css(".status")).count(result => result == "Not answered") == 3
-  expect text_of(tab, "tbody tr:nth-of-type(4) :is(td:nth-child(4), .status)") == "Shown | Not answered"
+  expect text_of(tab, "tbody tr:nth-of-type(4) :is(td:nth-child(4), .status)")
+    == "Shown | Not answered"
   tab.click("Next round")
   expect text_of(tab, ".progress") == "Round 2 · Question 1 of 12"
   expect text_of(tab, ".is-trouble .record") == "Trouble spot 0 right, 9 slips"

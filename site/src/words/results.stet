@@ -17,8 +17,14 @@ fn row(number: Int, turn: Turn) -> Row {
     rate: rate.title,
     given: turn.answer()?.write(rate) else "Shown",
     right: turn.question.right_answer().write(rate),
-    result: if turn.is_right() { "Right" } else { turn.stray()?.boundary?.title else "Miscounted" },
+    result: result_of(turn),
   }
+}
+
+fn result_of(turn: Turn) -> Str {
+  if turn.is_right() { return "Right" }
+  if turn.stray()?.boundary is some(blamed) { return blamed.title }
+  if turn.answer() is none { "Not answered" } else { "Miscounted" }
 }
 
 table ask_name(ask: Ask) -> Str {
