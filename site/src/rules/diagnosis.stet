@@ -3,7 +3,7 @@ import ./boundary { Boundary, is_crossed_at, is_near_target_at, seam_of }
 import ./notation { Figure }
 import ./question { Question }
 import ./slip {
-  Miscount, Slip, a_habit_gives_its_answer, blames_a_crossed_boundary, counted_with,
+  Column, Miscount, Slip, a_habit_gives_its_answer, blames_a_crossed_boundary, counted_with,
   possible_miscounts, slip_in_working,
 }
 import ./timecode { Flaw }
@@ -42,6 +42,10 @@ pub fn diagnose(question: Question, topic: Boundary?, answer: Figure?) -> Stray 
 
   claim if never_skipping_explains(question, answer) and result.slip != :other_ending {
     result.slip == :counted_by(:never_skips)
+  }
+
+  claim every column: Column {
+    if forgetting_explains(column, question, answer) { result.slip is not none }
   }
 
   claim if result.miscount() is some(miscount) {
@@ -109,6 +113,11 @@ spec fn never_skipping_explains(question: Question, answer: Figure?) -> Bool {
   question.is_programme()
     and question.rate.is_drop_frame()
     and counted_with(:never_skips, question) == typed
+}
+
+spec fn forgetting_explains(column: Column, question: Question, answer: Figure?) -> Bool {
+  miscount = slip_in_working(question, column) else return false
+  answer is not none and miscount.answer(question) == answer
 }
 
 // With no slip to go by, the blame goes to the boundary that an impossible label points to, or else

@@ -125,7 +125,7 @@ spec fn has_the_given_figures(sum: Longhand, question: Question) -> Bool {
   }
 }
 
-spec fn columns_add_up(sum: Longhand, rate: Rate) -> Bool {
+pub spec fn columns_add_up(sum: Longhand, rate: Rate) -> Bool {
   (top, bottom, sign) = (sum.top, sum.bottom, sum.sign)
   comes_to(sum.frames, top.frames + sign * bottom.frames + sum.end_frame, rate.per_second)
     and comes_to(sum.seconds, top.seconds + sign * bottom.seconds + sum.frames.carry, 60)

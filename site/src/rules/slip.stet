@@ -3,12 +3,12 @@
 // Most slips amount to believing in too many labels at one seam, or too few. Someone who counts on
 // to :29 at 25 fps believes in five extra labels, so past that seam they're always five frames out.
 import ./boundary {
-  Boundary, crosses_one_drop_frame_minute, is_crossed_at, is_near_target_at, seam_of,
+  Boundary, crosses_one_drop_frame_minute, is_at, is_crossed_at, is_near_target_at, seam_of,
 }
 import ./habit { Habit, is_place, per_minute }
-import ./longhand { longhand_of }
+import ./longhand { Longhand, columns_add_up, longhand_of }
 import ./notation { Figure }
-import ./question { Question, figure_of }
+import ./question { Question, end_frames, figure_of }
 import ./rate { Rate }
 import ./timecode {
   Field, Label, first_label_of, label_of, minute_starts_at, place_follows_label, plain_count,
@@ -72,6 +72,24 @@ fn Column.wraps_around(self, rate: Rate, frame: Int) -> (Int, Int) {
   }
 }
 
+// What the working carries out of this column. A borrow is -1.
+pub fn Column.carry_in(self, sum: Longhand) -> Int {
+  match self {
+    :frames => sum.frames.carry
+    :seconds => sum.seconds.carry
+    :minutes => sum.minutes.carry
+  }
+}
+
+// What's written for this count if the column's carry never reaches the one before it. It's none if
+// that's less than nothing.
+pub fn Column.without_carry(self, rate: Rate, count: Int, carry: Int) -> Label? {
+  require rate.has_frame(count) and -1 <= carry <= 1
+
+  place = plain_count(rate, count) - carry * @cycle(rate)
+  if place < 0 { none } else { plain_label(rate, place) }
+}
+
 // Whether a sum in columns carries out of this one. Adding whole minutes crosses several of them
 // with no carry from the seconds. A programme's length can have any frames, so its end frame and
 // its skipped labels can make a carry or undo one.
@@ -105,6 +123,7 @@ pub fn possible_miscounts(question: Question) -> List<Miscount> {
   }
 
   claim starts_in_order(result, question)
+  claim has_the_workings_slips(result, question)
 
   listed = usual_miscounts(question)
   prove if not question.is_programme() and seam_of(question, :skipped_labels) is some(seam) {
@@ -119,6 +138,7 @@ fn that_fit_the_figures(listed: [Miscount], question: Question) -> List<Miscount
     listed.has(miscount) and not overlooks_given(miscount, question)
   }
 
+  claim every miscount in listed { result.has(miscount) or overlooks_given(miscount, question) }
   claim starts_alike(result, listed, question)
 
   var kept = List<Miscount>()
@@ -127,6 +147,7 @@ fn that_fit_the_figures(listed: [Miscount], question: Question) -> List<Miscount
       listed.has(earlier) and not overlooks_given(earlier, question)
     }
 
+    invariant every seen in listed[..at] { kept.has(seen) or overlooks_given(seen, question) }
     invariant kept.size <= at and starts_alike(kept, listed[..at], question)
 
     if not overlooks_given(miscount, question) { kept.push(miscount) }
@@ -157,6 +178,7 @@ spec fn starts_in_order(miscounts: [Miscount], question: Question) -> Bool {
 fn usual_miscounts(question: Question) -> List<Miscount> {
   claim every miscount in result { can_be_made(miscount, question) }
   claim starts_in_order(result, question)
+  claim has_the_workings_slips(result, question)
 
   var found = List<Miscount>()
   if seam_of(question, :end_frame) is some(seam) {
@@ -174,9 +196,7 @@ fn usual_miscounts(question: Question) -> List<Miscount> {
 
   found += slips_at_hour(question)
   if seam_of(question, :frame_carry) is some(seam) { found += slips_at_second(question, seam) }
-  found += [Column.minutes, :seconds, :frames].filter_map(
-    column => slip_in_working(question, column)
-  )
+  found += slips_in_working(question)
 
   first_step = if question.ask.looks_back { question.late } else { question.early + 1 }
   if question.ask.is_move {
@@ -260,6 +280,7 @@ fn overlooks_given(miscount: Miscount, question: Question) -> Bool {
   claim result or not miscount.overlooks(question.rate, question.origin())
   claim result or question.ask != :length or not miscount.overlooks(question.rate, question.late)
   claim if miscount.slip is :other_ending | :counted_by(:never_skips) { not result }
+  claim if miscount.slip.is_forgotten_carry() { not result }
 
   rate = question.rate
   miscount.overlooks(rate, question.origin())
@@ -396,23 +417,41 @@ fn slips_at_second(question: Question, seam: Int) -> List<Miscount> {
   slips.map(slip => Miscount { slip, seam })
 }
 
+fn slips_in_working(question: Question) -> List<Miscount> {
+  claim every miscount in result { can_be_made(miscount, question) }
+  claim has_the_workings_slips(result, question)
+
+  var found = List<Miscount>()
+  if slip_in_working(question, :minutes) is some(miscount) { found.push(miscount) }
+  if slip_in_working(question, :seconds) is some(miscount) { found.push(miscount) }
+  if slip_in_working(question, :frames) is some(miscount) { found.push(miscount) }
+  found
+}
+
+spec fn has_the_workings_slips(miscounts: [Miscount], question: Question) -> Bool {
+  every column: Column {
+    if slip_in_working(question, column) is some(miscount) { miscounts.has(miscount) }
+  }
+}
+
 // Forgetting what the working by hand carries out of this column, or borrows for it.
 pub fn slip_in_working(question: Question, column: Column) -> Miscount? {
   claim if result is some(miscount) { can_be_made(miscount, question) }
 
   if not question.has_columns() { return none }
   sum = longhand_of(question)
-  carry = match column {
-    :frames => sum.frames.carry
-    :seconds => sum.seconds.carry
-    :minutes => sum.minutes.carry
-  }
+  carry = column.carry_in(sum)
 
   // Only the end frame's 1 makes a carry against the sum's sign. A shorter sum is shown no working,
   // so its other carries are left to `lost_carry`.
   if carry == 0 or (carry == sum.sign and not question.is_programme()) { return none }
   target = question.target()
   (before, after) = column.wraps_around(question.rate, target)
+  proof {
+    the_column_wraps_on_each_side(column, question.rate, target)
+    the_wraps_enclose_a_cycle(column, question.rate, target, question.origin())
+    a_carry_is_crossed_or_near(question, column, carry)
+  }
 
   // The film doesn't make the end frame's carry, or one that the correction undoes. For frames, the
   // film's last new second is still near enough to count from.
@@ -426,6 +465,199 @@ pub fn slip_in_working(question: Question, column: Column) -> Miscount? {
     slip: :lost_in_working(column),
     seam: if question.ask.looks_back { after } else { before },
   }
+}
+
+spec fn is_wrap(column: Column, rate: Rate, seam: Int) -> Bool {
+  if not (0 < seam < rate.per_day()) { return seam == 0 or seam == rate.per_day() }
+  last = label_of(rate, seam - 1)
+  is_at(rate, seam, column.boundary())
+    and last.frames == rate.per_second - 1
+    and (column == :frames or last.seconds == 59)
+    and (column != :minutes or label_of(rate, seam).minutes == 0)
+}
+
+proof fn the_column_wraps_on_each_side(column: Column, rate: Rate, frame: Int) {
+  spec (before, after) = (column.wraps_around(rate, frame).0, column.wraps_around(rate, frame).1)
+  spec label = label_of(rate, frame)
+
+  require rate.has_frame(frame)
+
+  claim is_wrap(column, rate, before) and is_wrap(column, rate, after)
+
+  place_follows_label(rate, frame)
+  minute = 60 * label.hours + label.minutes
+  match column {
+    :frames => {
+      second = 60 * minute + label.seconds
+      a_second_starts_at(rate, second, before)
+      a_second_starts_at(rate, second + 1, after)
+    }
+    :seconds => {
+      a_second_starts_at(rate, 60 * minute, before)
+      a_second_starts_at(rate, 60 * minute + 60, after)
+    }
+    :minutes => {
+      a_second_starts_at(rate, 3600 * label.hours, before)
+      a_second_starts_at(rate, 3600 * label.hours + 3600, after)
+    }
+  }
+}
+
+// `second` is counted from midnight.
+proof fn a_second_starts_at(rate: Rate, second: Int, seam: Int) {
+  spec minute = second / 60
+
+  require 0 <= second <= 24 * 3600
+  require seam
+    == if second % 60 == 0 {
+      rate.start_of_minute(minute)
+    } else {
+      second * rate.per_second - (minute - minute / 10) * rate.skipped
+    }
+
+  claim is_wrap(:frames, rate, seam)
+  claim if second % 60 == 0 { is_wrap(:seconds, rate, seam) }
+  claim if second % 3600 == 0 { is_wrap(:minutes, rate, seam) }
+
+  if second == 0 or second == 24 * 3600 { return }
+  if second % 60 == 0 {
+    minute_starts_at(rate, minute)
+    return
+  }
+
+  first = Label { hours: minute / 60, minutes: minute % 60, seconds: second % 60, frames: 0 }
+  last = Label { ..first, seconds: first.seconds - 1, frames: rate.per_second - 1 }
+  timecode.every_label_converts_back(rate, first)
+  timecode.every_label_converts_back(rate, last)
+  prove label_of(rate, seam) == first and label_of(rate, seam - 1) == last
+}
+
+proof fn the_wraps_enclose_a_cycle(column: Column, rate: Rate, frame: Int, other: Int) {
+  spec (before, after) = (column.wraps_around(rate, frame).0, column.wraps_around(rate, frame).1)
+  spec (place, cycle) = (plain_count(rate, frame), column.cycle(rate))
+
+  require rate.has_frame(frame) and rate.has_frame(other)
+
+  claim 0 <= frame - before <= place % cycle and 0 < after - frame <= cycle - place % cycle
+  claim if plain_count(rate, other) / cycle < place / cycle { other < before }
+  claim if plain_count(rate, other) / cycle > place / cycle { other >= after }
+
+  place_follows_label(rate, frame)
+  place_follows_label(rate, other)
+}
+
+// How far into the column's cycle a label is.
+spec fn rest_of(column: Column, rate: Rate, label: Label) -> Int {
+  match column {
+    :frames => label.frames
+    :seconds => label.seconds * rate.per_second + label.frames
+    :minutes => (60 * label.minutes + label.seconds) * rate.per_second + label.frames
+  }
+}
+
+proof fn the_rest_follows_the_label(column: Column, rate: Rate, frame: Int) {
+  spec rest = rest_of(column, rate, label_of(rate, frame))
+
+  require rate.has_frame(frame)
+
+  claim plain_count(rate, frame) % column.cycle(rate) == rest
+
+  place_follows_label(rate, frame)
+  prove plain_count(rate, frame) % column.cycle(rate) == rest by { cases column }
+}
+
+// A column carries just if it and those to its right come to a whole cycle.
+proof fn a_carry_follows_the_rests(column: Column, rate: Rate, sum: Longhand) {
+  spec total =
+    rest_of(column, rate, sum.top) + sum.sign * rest_of(column, rate, sum.bottom) + sum.end_frame
+  spec carry = if total < 0 { -1 } else if total >= column.cycle(rate) { 1 } else { 0 }
+
+  require columns_add_up(sum, rate) and sum.sign.abs() == 1
+
+  claim column.carry_in(sum) == carry
+
+  prove column.carry_in(sum) == carry by { cases rate }
+}
+
+proof fn a_carry_is_crossed_or_near(question: Question, column: Column, carry: Int) {
+  spec (rate, cycle) = (question.rate, column.cycle(question.rate))
+  spec rest = plain_count(rate, question.target()) % cycle
+  spec is_onward = carry == longhand_of(question).sign
+
+  require question.has_columns() and carry == column.carry_in(longhand_of(question)) and carry != 0
+
+  claim if not is_onward or (question.ask != :length and column.extra_wraps_in(question) < 1) {
+    rest <= 12 or cycle - rest <= 12
+  }
+
+  claim if is_onward
+      and question.is_programme()
+      and (column == :frames or question.ask == :length or column.extra_wraps_in(question) >= 1) {
+    plain_count(rate, question.early) / cycle < plain_count(rate, question.late) / cycle
+  }
+
+  (early, late) = (plain_count(rate, question.early), plain_count(rate, question.late))
+  length = plain_count(rate, question.distance())
+  ends = end_frames(question.ask, question.ending)
+  sum = longhand_of(question)
+  the_rest_follows_the_label(column, rate, question.early)
+  the_rest_follows_the_label(column, rate, question.late)
+  the_rest_follows_the_label(column, rate, question.distance())
+  a_carry_follows_the_rests(column, rate, sum)
+  the_correction_is_small(question)
+  prove (late - early + ends - length).abs() <= 8 and early < late
+  prove sum.sign == if question.ask == :length or question.ask.looks_back { -1 } else { 1 }
+  total = if question.ask == :length {
+    late % cycle - early % cycle + ends
+  } else if question.ask.looks_back {
+    late % cycle - length % cycle + ends
+  } else {
+    early % cycle + length % cycle - ends
+  }
+
+  prove carry == if total < 0 { -1 } else if total >= cycle { 1 } else { 0 } by {
+    cases question.ask
+  }
+
+  the_rests_add_up(cycle, early, late, length)
+  prove if question.is_programme() and column == :frames { early / cycle < late / cycle } by {
+    cases rate
+  }
+}
+
+proof fn the_rests_add_up(cycle: Int, early: Int, late: Int, length: Int) {
+  spec wraps = late / cycle - early / cycle - length / cycle
+  spec gap = (late - early - length) - (late % cycle - early % cycle - length % cycle)
+
+  require cycle >= 24 and 0 <= early < late and length >= 0
+
+  claim if wraps < 1 { gap <= 0 } else { early / cycle < late / cycle }
+  claim if wraps < 0 { gap <= -cycle }
+  claim if wraps == 0 { gap == 0 }
+  claim if wraps > 0 { gap >= cycle }
+  claim if wraps == 1 { gap == cycle }
+  claim if wraps > 1 { gap >= 2 * cycle }
+  claim if late % cycle < early % cycle { early / cycle < late / cycle }
+
+  prove gap == cycle * wraps
+}
+
+proof fn the_correction_is_small(question: Question) {
+  spec (rate, length) = (question.rate, question.distance())
+  spec film = plain_count(rate, question.late)
+    - plain_count(rate, question.early)
+    - (question.late - question.early)
+
+  claim question.late - question.early <= film + question.late - question.early
+  claim (film - (plain_count(rate, length) - length)).abs() <= 2 * rate.skipped
+
+  place_follows_label(rate, question.early)
+  place_follows_label(rate, question.late)
+  place_follows_label(rate, length)
+  minutes = plain_count(rate, question.late) / per_minute(rate)
+    - plain_count(rate, question.early) / per_minute(rate)
+    - plain_count(rate, length) / per_minute(rate)
+  prove -1 <= minutes <= 2 by { cases rate }
 }
 
 // A length is only looked at in a programme sum, so that shorter ones are diagnosed as they were.
@@ -452,11 +684,8 @@ pub fn Miscount.answer(self, question: Question) -> Figure? {
     :non_drop_length if question.ask == :length =>
       return :timecode(plain_label(question.rate, question.distance()))
     :non_drop_length => @last_frame(question)
-    :lost_off_film(column, carry) => {
-      place =
-        plain_count(question.rate, question.right_count()) - carry * column.cycle(question.rate)
-      return if place < 0 { none } else { :timecode(plain_label(question.rate, place)) }
-    }
+    :lost_off_film(column, carry) =>
+      return :timecode(try column.without_carry(question.rate, question.right_count(), carry))
     _ if question.ask == :length => question.distance() + @extra_by(question, question.late)
     else => return :timecode(try @label_for(question, @last_frame(question)))
   }
@@ -586,8 +815,8 @@ pub fn Miscount.label_for(self, question: Question, frame: Int) -> Label? {
     return @label_after_lost_carry(question, steps_past)
   }
 
-  if steps_past >= 0 and @slip is :lost_in_working(_) {
-    return plain_label(rate, plain_count(rate, frame) + (if looks_back { extra } else { -extra }))
+  if steps_past >= 0 and @slip is :lost_in_working(column) {
+    return column.without_carry(rate, frame, if looks_back { -1 } else { 1 })
   }
 
   if 0 <= steps_past < extra {

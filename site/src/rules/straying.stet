@@ -15,7 +15,7 @@ pub proof fn opens_where_the_counts_part(turn: Turn, miscount: Miscount, frame: 
   spec parting = first_wrong_frame(question, miscount)
 
   require strip.miscount == miscount
-  require miscount.slip is not :other_ending | :wrong_way | :non_drop_length
+  require miscount.slip is not :other_ending | :wrong_way and miscount.slip.is_on_film()
 
   claim opening_seam(turn) == miscount.seam
   claim if is_reached_before(question, frame, parting) { not strip.is_astray(frame) }
@@ -67,7 +67,8 @@ spec fn is_reached_before(question: Question, frame: Int, other: Int) -> Bool {
 spec fn shows_miscounted_labels(strip: Strip, miscount: Miscount) -> Bool {
   question = strip.question
   strip.miscount == miscount
-    and miscount.slip is not :other_ending | :wrong_way | :non_drop_length
+    and miscount.slip is not :other_ending | :wrong_way
+    and miscount.slip.is_on_film()
     and can_be_made(miscount, question)
     and not miscount.overlooks(question.rate, question.origin())
 }
@@ -147,7 +148,7 @@ proof fn one_slip_mislabels(question: Question, miscount: Miscount) {
 
   require can_be_made(miscount, question)
     and not miscount.overlooks(question.rate, question.origin())
-  require miscount.slip is not :other_ending | :wrong_way | :non_drop_length
+  require miscount.slip is not :other_ending | :wrong_way and miscount.slip.is_on_film()
   require miscount.habit() is none
 
   claim miscount.label_for(question, parting) is some(label)
@@ -381,6 +382,12 @@ pub proof fn a_non_drop_length_strays_nowhere(turn: Turn, miscount: Miscount, fr
   claim strip.reading(frame) is none
 }
 
+// Nor has a carry that the film doesn't make.
+pub proof fn a_carry_off_the_film_has_no_count(turn: Turn, frame: Int) {
+  require turn.stray()?.slip is some(:lost_off_film(_, _))
+  claim strip_of(turn).reading(frame) is none
+}
+
 // Works out all that the filmstrip shows under a frame, as its view does.
 pub fn any_frame_can_be_counted(turn: Turn, frame: Int) -> Reading? {
   require turn.question.rate.has_frame(frame)
@@ -389,7 +396,8 @@ pub fn any_frame_can_be_counted(turn: Turn, frame: Int) -> Reading? {
 
   strip = strip_of(turn)
   prove if strip.miscount is some(miscount) { can_be_made(miscount, strip.question) }
-  proof if strip.miscount is some(miscount) and miscount.slip is :lost_carry(_) {
+  proof if strip.miscount is some(miscount)
+      and miscount.slip is :lost_carry(_) | :lost_in_working(_) {
     a_lost_carry_stays_in_the_day(strip.question, miscount)
   }
 
@@ -400,7 +408,7 @@ pub fn any_frame_can_be_counted(turn: Turn, frame: Int) -> Reading? {
 proof fn a_lost_carry_stays_in_the_day(question: Question, miscount: Miscount) {
   spec (rate, before) = (question.rate, plain_count(question.rate, miscount.seam - 1))
 
-  require can_be_made(miscount, question) and miscount.slip is :lost_carry(_)
+  require can_be_made(miscount, question) and miscount.slip is :lost_carry(_) | :lost_in_working(_)
 
   claim miscount.extra_labels(rate) <= before + 1 <= 24 * 3600 * rate.per_second
 }

@@ -4,7 +4,7 @@ import ./boundary { Boundary, is_crossed_at, seam_of }
 import ./diagnosis { diagnose }
 import ./longhand { longhand_of }
 import ./question { Question }
-import ./slip { Column, Miscount }
+import ./slip { Column, Miscount, can_be_made, slip_in_working }
 import ./timecode { Label, plain_count, plain_label }
 
 // The person gives what would be the right answer if the question said the opposite about its end
@@ -48,6 +48,8 @@ pub proof fn finds_a_forgotten_carry(
 ) {
   require question.is_programme() and forgets_carry(question, column, typed)
   claim diagnose(question, topic, :timecode(typed)).slip is not none
+
+  forgetting_gives_the_answer(question, column, typed)
 }
 
 spec fn forgets_carry(question: Question, column: Column, typed: Label) -> Bool {
@@ -70,6 +72,20 @@ spec fn is_twin(twin: Question, question: Question) -> Bool {
 spec fn without_skipping(question: Question) -> Label {
   start = plain_count(question.rate, question.origin())
   plain_label(question.rate, start + question.target() - question.origin())
+}
+
+proof fn forgetting_gives_the_answer(question: Question, column: Column, typed: Label) {
+  require question.is_programme() and forgets_carry(question, column, typed)
+  claim slip_in_working(question, column) is some(miscount)
+    and miscount.answer(question) == :timecode(typed)
+
+  (rate, sum) = (question.rate, longhand_of(question))
+  carry = column.carry_in(sum)
+  prove column.without_carry(rate, question.right_count(), carry) == typed by { cases column }
+  prove carry != 0
+  miscount = slip_in_working(question, column) else return
+  prove can_be_made(miscount, question)
+  prove miscount.answer(question) == :timecode(typed) by { cases question.ask }
 }
 
 proof fn other_ending_gives_the_twin(question: Question, twin: Question, seam: Int) {
