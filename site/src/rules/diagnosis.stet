@@ -1,9 +1,10 @@
 // Works out where a wrong answer strayed.
 import ./boundary { Boundary, is_crossed_at, is_near_target_at, seam_of }
+import ./column { Column }
 import ./notation { Figure }
 import ./question { Question }
 import ./slip {
-  Column, Miscount, Slip, a_habit_gives_its_answer, blames_a_crossed_boundary, counted_with,
+  Miscount, Slip, a_habit_gives_its_answer, blames_a_crossed_boundary, counted_with,
   possible_miscounts, slip_in_working,
 }
 import ./timecode { Flaw }

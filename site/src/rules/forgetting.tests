@@ -3,13 +3,13 @@
 import random { Rng }
 import ../words/captions
 import ../words/explaining
+import ./column { Column }
 import ./compose { pick }
 import ./diagnosis { diagnose }
 import ./drill { Turn }
 import ./notation { Figure }
 import ./question { Ask, Ending, Question, end_frames }
 import ./rate { Rate }
-import ./slip { Column }
 import ./strip { opening_seam, strip_of }
 import ./timecode { Label, count_of, label_of }
 

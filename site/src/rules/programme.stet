@@ -2,12 +2,13 @@
 // until one is a fair test of the boundary that's wanted. About one in four is, at the worst.
 import random { Rng }
 import ./boundary { Boundary, seam_of }
+import ./column { Column }
 import ./compose { pick, pick_ask, pick_ending, pick_rate }
 import ./diagnosis { diagnose }
 import ./habit { Habit }
 import ./question { Question, Setting, end_frames }
 import ./rate { Rate }
-import ./slip { Column, a_habit_gives_its_answer, can_be_made, counted_with, possible_miscounts }
+import ./slip { a_habit_gives_its_answer, can_be_made, counted_with, possible_miscounts }
 import ./slot { slot_length, slots }
 import ./timecode { Label, count_of }
 

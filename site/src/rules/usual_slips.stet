@@ -1,10 +1,11 @@
 // Proofs that the brief's three kinds of trouble are always found. Each says what the person did in
 // their own terms, and doesn't go by the list of slips or by how their answers are worked out.
 import ./boundary { Boundary, is_crossed_at, seam_of }
+import ./column { Column }
 import ./diagnosis { diagnose }
 import ./longhand { longhand_of }
 import ./question { Question }
-import ./slip { Column, Miscount, can_be_made, slip_in_working }
+import ./slip { Miscount, can_be_made, slip_in_working }
 import ./timecode { Label, plain_count, plain_label }
 
 // The person gives what would be the right answer if the question said the opposite about its end

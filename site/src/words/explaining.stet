@@ -1,11 +1,12 @@
 // Says what went wrong with an answer, what the rule is, and how the sum works in whole frames.
 import ../rules/boundary { Boundary }
+import ../rules/column { Column }
 import ../rules/diagnosis { Stray }
 import ../rules/habit { Habit }
 import ../rules/notation { Figure, write_frames, write_label }
 import ../rules/question { Question }
 import ../rules/rate { Rate }
-import ../rules/slip { Column, Miscount, Slip }
+import ../rules/slip { Miscount, Slip }
 import ../rules/timecode { label_of, labels_skipped_at }
 import ./asking { span_name }
 
