@@ -177,7 +177,6 @@ proof fn the_rest_follows_the_label(column: Column, rate: Rate, frame: Int) {
   claim plain_count(rate, frame) % column.cycle(rate) == rest
 
   place_follows_label(rate, frame)
-  prove plain_count(rate, frame) % column.cycle(rate) == rest by { cases column }
 }
 
 // A column carries just if it and those to its right come to a whole cycle.
@@ -189,8 +188,6 @@ proof fn a_carry_follows_the_rests(column: Column, rate: Rate, sum: Longhand) {
   require columns_add_up(sum, rate) and sum.sign.abs() == 1
 
   claim column.carry_in(sum) == carry
-
-  prove column.carry_in(sum) == carry by { cases rate }
 }
 
 // A carry in the working falls on the film, or else within a few frames of where the counting
@@ -231,14 +228,8 @@ pub proof fn a_carry_is_crossed_or_near(question: Question, column: Column, carr
     early % cycle + length % cycle - ends
   }
 
-  prove carry == if total < 0 { -1 } else if total >= cycle { 1 } else { 0 } by {
-    cases question.ask
-  }
-
+  prove carry == if total < 0 { -1 } else if total >= cycle { 1 } else { 0 }
   the_rests_add_up(cycle, early, late, length)
-  prove if question.is_programme() and column == :frames { early / cycle < late / cycle } by {
-    cases rate
-  }
 }
 
 proof fn the_rests_add_up(cycle: Int, early: Int, late: Int, length: Int) {
@@ -255,6 +246,7 @@ proof fn the_rests_add_up(cycle: Int, early: Int, late: Int, length: Int) {
   claim if wraps > 1 { gap >= 2 * cycle }
   claim if late % cycle < early % cycle { early / cycle < late / cycle }
 
+  // What's left once the rests are taken away is a whole number of cycles.
   prove gap == cycle * wraps
 }
 
@@ -265,7 +257,7 @@ proof fn the_correction_is_small(question: Question) {
     - plain_count(rate, question.early)
     - (question.late - question.early)
 
-  claim question.late - question.early <= film + question.late - question.early
+  claim film >= 0
   claim (film - (plain_count(rate, length) - length)).abs() <= 2 * rate.skipped
 
   place_follows_label(rate, question.early)

@@ -68,7 +68,6 @@ pub fn longhand_of(question: Question) -> Longhand {
   correction = sign * (film.labels - length.labels)
   place = ((hours * 60 + minutes.written) * 60 + seconds.written) * rate.per_second + frames.written
   prove are_true(film, rate, question.early, question.late)
-  prove are_true(length, rate, 0, question.distance())
   prove place == place_of(rate, top) + sign * place_of(rate, bottom) + end_frame
   prove place + correction == plain_count(rate, question.right_count())
   answer = plain_label(rate, place + correction)

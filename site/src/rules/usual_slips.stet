@@ -82,11 +82,11 @@ proof fn forgetting_gives_the_answer(question: Question, column: Column, typed: 
 
   (rate, sum) = (question.rate, longhand_of(question))
   carry = column.carry_in(sum)
-  prove column.without_carry(rate, question.right_count(), carry) == typed by { cases column }
+  prove column.without_carry(rate, question.right_count(), carry) == typed
   prove carry != 0
   miscount = slip_in_working(question, column) else return
   prove can_be_made(miscount, question)
-  prove miscount.answer(question) == :timecode(typed) by { cases question.ask }
+  prove miscount.answer(question) == :timecode(typed)
 }
 
 proof fn other_ending_gives_the_twin(question: Question, twin: Question, seam: Int) {
