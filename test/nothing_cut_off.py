@@ -177,6 +177,19 @@ def every_question_and_its_replay_is_whole(tab):
             yield from tab.cut_off("dialog :is(h2, .slate, .length-note, .outcome)", font, WIDTHS)
 
 
+def a_replays_filmstrip_and_working_are_whole(tab):
+    # The film runs off both sides of the window, so this looks at the frame that it opens on.
+    scope = "dialog :is(.why, li:has(.seam) :is(.label, .notes), .transport, .on-paper, .working)"
+    for played in [
+        turn("drop_59_94", "end", "included", "timecode", 452742, 547825, typed(2, 31, 19, 33)),
+        turn("fps_23_976", "start", "included", "timecode", 208944, 273743, typed(2, 25, 5, 0)),
+    ]:
+        tab.open_saved(finished_round([played]))
+        tab.open_replay(1)
+        for font in FONTS:
+            yield from tab.cut_off(scope, font, WIDTHS)
+
+
 def a_tablet_shows_the_frames_in_the_results(tab):
     slot = turn("fps_25", "end", "included", "timecode", 903434, 936433, typed(10, 24, 17, 9))
     tab.open_saved(finished_round([slot, turn(*QUESTIONS[-1], reply="asked_to_see")]))
@@ -203,6 +216,7 @@ def every_heading_and_entry_in_the_results_is_whole(tab):
 CHECKS = [
     a_larger_font_leaves_the_end_frame_in_view,
     every_question_and_its_replay_is_whole,
+    a_replays_filmstrip_and_working_are_whole,
     a_tablet_shows_the_frames_in_the_results,
     every_heading_and_entry_in_the_results_is_whole,
 ]
