@@ -27,6 +27,7 @@ been tried in Chromium.
   the labels are from the clock.
 - From 320 to 1,920 px wide, with the browser's font at 16, 20 or 24 px, nothing that a question states and
   nothing in a round's results is cut off. Where the results have no room for a table, each row is a card.
+  The filmstrip's frames have one size, and so do the labels and counts under them.
 - Progress is kept in the browser and shared by its tabs, until you choose "Start over". A browser that's
   killed can lose the last minute of it, and a save that can't be read gives a new drill.
 

@@ -12,13 +12,15 @@ ol {
 
 ol.held { cursor: grabbing }
 
-/* Every frame starts in the middle, and is moved out by its distance from the seam. */
+/* Every frame starts in the middle, and is moved out by its distance from the seam. Its width is
+   fixed, so the words that have to fit under it don't follow the browser's font. */
 li {
   position: relative;
   grid-area: 1 / 1;
   width: var(--frame-width);
   margin: 0 0 0 50%;
   translate: calc(var(--place) * 100%);
+  font-size: 16px;
 }
 
 @media (prefers-reduced-motion: no-preference) {
@@ -38,7 +40,7 @@ li {
 
 .stock:not(.lit) .picture { filter: grayscale(1) brightness(0.42) }
 
-.label { margin: 3px 0 0; color: #b9b2a6; font: 0.85rem / 1.3 var(--mono); text-align: center }
+.label { margin: 3px 0 0; color: #b9b2a6; font: 0.85em / 1.3 var(--mono); text-align: center }
 .label b { color: #fff }
 
 .skipped {

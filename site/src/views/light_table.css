@@ -6,7 +6,7 @@ input { font-family: var(--mono) }
 
 .rules { color: #cfc8bb; line-height: 1.5 }
 
-.count { padding-block: 0.2rem; border-radius: 0 0 6px 6px; color: var(--muted-foreground); font: 0.82rem / 1.4 var(--mono); text-align: center }
+.count { padding-block: 0.2rem; border-radius: 0 0 6px 6px; color: var(--muted-foreground); font: 0.82em / 1.4 var(--mono); text-align: center }
 .count.chosen { background: var(--amber); color: var(--well); font-weight: 700 }
 
 .readout { display: flex; flex-wrap: wrap; gap: 0.6rem; margin: 0 }

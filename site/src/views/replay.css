@@ -44,7 +44,7 @@
 .notes { display: flex; flex-direction: column; gap: 4px; height: 4.4rem; padding: 4px 4px 0; text-align: center }
 .notes.tall { height: 6.4rem }
 
-.tally { border-top: 3px solid var(--amber); margin-inline: -4px; color: var(--amber); font: 600 0.85rem / 1.5 var(--mono) }
+.tally { border-top: 3px solid var(--amber); margin-inline: -4px; color: var(--amber); font: 600 0.85em / 1.5 var(--mono) }
 
 .reading {
   margin-top: auto;
@@ -52,7 +52,7 @@
   border-radius: 6px;
   background: #2b2825;
   color: #cfc8bb;
-  font: 0.82rem / 1.25 var(--mono);
+  font: 0.82em / 1.25 var(--mono);
 }
 
 .reading small { display: block; color: inherit; font: var(--caption); font-size: 0.62rem; letter-spacing: 0.09em; text-transform: uppercase }
@@ -60,8 +60,8 @@
 .reading.stop { box-shadow: inset 0 0 0 2px var(--wrong) }
 
 /* A count such as "−2h 44m 30s 10f" has to fit under one frame. */
-.long .tally { font-size: 0.75rem; line-height: 1.7; white-space: nowrap; word-spacing: -0.2em }
-.long .reading { font-size: 0.78rem; white-space: nowrap; word-spacing: -0.25em }
+.long .tally { font-size: 0.75em; line-height: 1.7; white-space: nowrap; word-spacing: -0.2em }
+.long .reading { font-size: 0.78em; white-space: nowrap; word-spacing: -0.25em }
 
-.frames { display: block; font: 0.72rem / 1.2 var(--mono); word-spacing: -0.2em }
+.frames { display: block; font: 11.5px / 1.2 var(--mono); word-spacing: -0.2em }
 .tally + .frames { margin-top: -4px; color: var(--amber) }
