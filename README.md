@@ -111,7 +111,8 @@ These were left open.
   person out of the last minute. A forgotten carry is named either way. A wrong number of frames to a
   second is left out if the length shows more.
 - A programme sum on frame carries has a carry in its frames, and one on minutes and hours has one in its
-  seconds or its minutes. Acts, episodes and films come up as often as each other.
+  seconds or its minutes. At drop-frame, that may come only in the correction, and not in the columns.
+  Acts, episodes and films come up as often as each other.
 - The working counts minutes as far as the answer. If the correction ends in another minute than the
   columns do, it says so.
 - Those five slips only open at a boundary that the film crosses. So slip 2 isn't named if its only tenth
@@ -144,8 +145,9 @@ These follow from the rules above, which slot sums keep.
 - At drop-frame, the only slots are 30, 60, 90 and 120 minutes. The others would be skipped labels, such as
   00:22:00;00, which no question shows. A length of 00:22:00;02 isn't a slot.
 - Slot sums are only drawn to test the end frame, at any rate, and minutes and hours, at 23.976, 24, 25 and
-  50 fps. A slot adds no frames to carry, and slips 1, 2 and 5 either cancel in it or can't be made.
-  The third on a trouble spot can be one too.
+  50 fps. A slot has no frames of its own to carry, and slips 1, 2 and 5 either cancel in it or can't be made.
+  The third on a trouble spot can be one too. That keeps its slip's rate, so there a slot sum may test
+  minutes and hours at drop-frame.
 - A sum is an act, an episode or a film before it's given a slot. So the 11-minute slot, which is the only
   act, comes up more often than the others.
 
@@ -170,6 +172,7 @@ The rules in these four tables are proved for every input. The claims are in sit
 | The page makes a list of slips for each question, and names the first that gives exactly what was typed. If none does, it blames the boundary that an impossible label points to, or else the one that was being tested. | diagnosis.stet |
 | Taking the end frame the other way is always named, in a length, a start or an end. | usual_slips.stet |
 | Never skipping is always named in a programme sum, unless the other end frame gives the same answer. In a shorter question, it's always named if the answer is a position. For a length, that's only tested. | usual_slips.stet, diagnosis.stet |
+| If you follow a programme sum's working but forget one of its carries or borrows, a slip that gives exactly your answer is always named. That it's the forgotten carry, unless an earlier slip fits, is only tested. | usual_slips.stet |
 | An answer whose frames are too high is always blamed on frame carries, if the question crosses a second. | usual_slips.stet |
 | Slip 1 gets a programme sum that's made for skipped labels wrong, and is blamed on that boundary. So does slip 2 for tenth minutes, and slip 5 for minutes and hours at 29.97 non-drop. This is checked on every call, since sums are drawn until one passes. That one soon does is only tested. | programme.stet |
 
@@ -177,10 +180,10 @@ Beyond those cases, it isn't proved that a question's list has the slip that you
 
 | The filmstrip | Where |
 |-|-|
-| It opens at a boundary of the kind that's blamed. If no slip is named, that needn't be the place where you strayed. If the slip is counting the frame that a move starts from, it opens at the first step. | diagnosis.stet, slip.stet, strip.stet |
-| If the slip that's named miscounts labels, your count is right until it reaches that boundary, or any labels that you left out just before it. It's wrong at the next frame, unless the count stops first, as at an excluded end. | straying.stet |
-| After such a slip, your count ends on what you typed, if that's a position. For a length, this is only proved of slips 1, 2, 3 and 5. | straying.stet |
-| Slip 4 opens at the first skip, and shows no count of yours. | slip.stet, straying.stet |
+| It opens at a boundary of the kind that's blamed. The film crosses that, or else it's a carry within a second of the answer, or of the end for a length. If no slip is named, that needn't be the place where you strayed. If the slip is counting the frame that a move starts from, it opens at the first step. | diagnosis.stet, slip.stet, strip.stet |
+| If the slip that's named miscounts labels on the film, your count is right until it reaches that boundary, or any labels that you left out just before it. It's wrong at the next frame, unless the count stops first, as at an excluded end. | straying.stet |
+| After such a slip, your count ends on what you typed, if that's a position. For a length, this is only proved of slips 1, 2, 3 and 5, and of a forgotten carry. | straying.stet |
+| Slip 4 opens at the first skip, and shows no count of yours. Nor does a carry that the film doesn't make. | slip.stet, straying.stet |
 
 | Practice | Where |
 |-|-|
@@ -215,6 +218,7 @@ These are only tested.
   make those slips in generated questions, one by counting and one in columns, and other wrong answers
   were worked out by hand. Every slip in columns on the list has to give the answer that the model does.
   A third makes the five slips of a programme sum from its words, which checks their order and their minutes.
+  A fourth forgets each carry of the working, which checks its name, its blame and that it opens at the nearest place.
 - **The variety of questions:** that each boundary comes up at all of its rates, with each ask and ending,
   that what a slip or a trap leaves free still varies, and the order in which boundaries are checked and
   earlier troubles are taken up.

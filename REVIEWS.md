@@ -113,3 +113,7 @@ and is 00:22:00:00 long, included, type 10:24:17:09.
 - **Should a programme sum on frame carries always carry in its columns?** README.md says that it "has a carry
   in its frames". In 16 of 370 at drop-frame, only the correction crosses a second, as in 01:15:45;26 moved later
   by 00:23:50;02 at 29.97. Someone who only loses carries in the columns gets those right.
+
+## Since then
+
+The bugs in both reviews are mended, and the owner has answered their questions. README.md has the rules as they now stand.

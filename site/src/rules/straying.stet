@@ -396,8 +396,7 @@ pub fn any_frame_can_be_counted(turn: Turn, frame: Int) -> Reading? {
 
   strip = strip_of(turn)
   prove if strip.miscount is some(miscount) { can_be_made(miscount, strip.question) }
-  proof if strip.miscount is some(miscount)
-      and miscount.slip is :lost_carry(_) | :lost_in_working(_) {
+  proof if strip.miscount is some(miscount) and miscount.slip is :lost_carry(_) {
     a_lost_carry_stays_in_the_day(strip.question, miscount)
   }
 
@@ -408,7 +407,7 @@ pub fn any_frame_can_be_counted(turn: Turn, frame: Int) -> Reading? {
 proof fn a_lost_carry_stays_in_the_day(question: Question, miscount: Miscount) {
   spec (rate, before) = (question.rate, plain_count(question.rate, miscount.seam - 1))
 
-  require can_be_made(miscount, question) and miscount.slip is :lost_carry(_) | :lost_in_working(_)
+  require can_be_made(miscount, question) and miscount.slip is :lost_carry(_)
 
   claim miscount.extra_labels(rate) <= before + 1 <= 24 * 3600 * rate.per_second
 }
