@@ -1,17 +1,13 @@
 // Forgotten carries and borrows, as they're read off the page.
 import test_tabs { BrowserTab, css }
-import ./page_helpers { answer, open_with, text_of }
+import ./page_helpers { answer, from_middle, middle, open_with, text_of }
 import ./rules/helpers { long_sum, slot_45 }
 
 with test_tabs
 
 // What the page says was done, what it practices, and the labels on each side of where it opens.
 fn diagnosis(tab: BrowserTab) -> List<Text> {
-  [
-    text_of(tab, ".why strong"),
-    text_of(tab, ".is-trouble h3"),
-    tab.texts(css(".label"))[6..8].join(" "),
-  ]
+  [text_of(tab, ".why strong"), text_of(tab, ".is-trouble h3"), middle(tab)]
 }
 
 test "a forgotten carry into the minutes is named at drop-frame, with the last skip or without" {
@@ -118,5 +114,5 @@ test "a count ends on what was typed, though the borrow falls just before an exc
   tab = open_with(long_sum(:fps_25, :length, "01:00:10:05", "01:00:13:00", :excluded))
   answer(tab, "3:20")
   expect diagnosis(tab) == [lost_borrow, "Frame carries", "01:00:12:24 01:00:13:00"]
-  expect tab.texts(css(".reading"))[6..] == ["You 2s 20f", "You 3s 20f"]
+  expect from_middle(tab, ".reading") == ["You 2s 20f", "You 3s 20f"]
 }

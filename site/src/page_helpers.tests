@@ -60,3 +60,23 @@ pub fn get_right(tab: BrowserTab) {
   answer(tab, solve(tab))
   expect text_of(tab, "#verdict").starts_with("Right.")
 }
+
+// Calls `reply` with the number of each question that's left in the round, and goes on to the next.
+pub fn finish_round(tab: BrowserTab, reply: fn(Int), from: Int = 1) {
+  for number in from..=12 {
+    reply(number)
+    tab.click(if number == 12 { "See the round" } else { "Next question" })
+  }
+}
+
+// The filmstrip draws this many frames before the seam that's in its middle.
+const frames_before_middle = 7
+
+// What's written under each frame, from the one just before the middle of the strip. Every frame
+// before that has to have such a text too, or they're miscounted.
+pub fn from_middle(tab: BrowserTab, selector: Str) -> List<Text> {
+  tab.texts(css(selector))[frames_before_middle - 1..]
+}
+
+// The labels on each side of the middle of the strip, which is where it opens.
+pub fn middle(tab: BrowserTab) -> Text { from_middle(tab, ".label")[..2].join(" ") }

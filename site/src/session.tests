@@ -1,12 +1,10 @@
-import test_tabs { css, open_blank_tab, open_tab }
+import test_tabs { css, open_tab }
 import ./page_helpers { answer, get_right, open_saved, solid_save, text_of }
 
 with test_tabs
 
 test "a save that can't be read gives a new drill" {
-  tab = open_blank_tab()
-  tab.store(:local, "drill", each("", "[1, 2", `{"round": -1}`))
-  tab.visit("/")
+  tab = open_saved(each("", "[1, 2", `{"round": -1}`))
   expect text_of(tab, ".progress") == "Round 1 · Question 1 of 12"
   get_right(tab)
 }
@@ -15,9 +13,7 @@ test "a save that can't be read gives a new drill" {
 const first_save: Str = embed "first_save.json"
 
 test "a save from the first version opens as it was left, and its rows go on from their counts" {
-  tab = open_blank_tab()
-  tab.store(:local, "drill", first_save)
-  tab.visit("/")
+  tab = open_saved(first_save)
   expect text_of(tab, ".progress") == "Round 2 · Question 4 of 12"
   expect tab.attribute(css(".marks"), "aria-label") == "2 of 3 right so far"
   expect text_of(tab, ".slate dd")

@@ -1,6 +1,6 @@
 // Slot sums, as they're read off the page.
 import test_tabs { BrowserTab, css }
-import ./page_helpers { answer, get_right, open_with, text_of }
+import ./page_helpers { answer, finish_round, get_right, open_with, text_of }
 import ./rules/helpers { long_sum, slot_22, slot_30, slot_45, slot_90 }
 import ./rules/question { Question }
 
@@ -110,11 +110,7 @@ test "a slot is named in its replay too, and both are legible on a phone" {
   tab = open_with(question)
   tab.resize(320, 740)
   expect_legible(tab, ".slate")
-  for number in 1..=12 {
-    get_right(tab)
-    tab.click(if number == 12 { "See the round" } else { "Next question" })
-  }
-
+  finish_round(tab, _ => get_right(tab))
   tab.reload()
   tab.click("Filmstrip for question 1")
   expect text_of(tab, "dialog .slot") == words

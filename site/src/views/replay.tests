@@ -1,13 +1,10 @@
 import test_tabs { BrowserTab, css, open_tab }
-import ../page_helpers { answer, open_with, text_of }
+import ../page_helpers { answer, from_middle, middle, open_with, text_of }
 import ../rules/helpers {
   act, between, episode, film, long_move, long_sum, non_drop_episode, round_episode,
 }
 
 with test_tabs
-
-// The labels on each side of the middle of the strip.
-fn middle(tab: BrowserTab) -> Text { tab.texts(css(".label"))[6..8].join(" ") }
 
 fn label_under(tab: BrowserTab, mark: Str) -> Text { text_of(tab, "li:has({mark}) .label") }
 
@@ -40,7 +37,7 @@ test "skipping at several non-drop minutes opens at the first, and the gap grows
   expect text_of(tab, ".why")
     == "You get that by skipping 2 labels at each new minute but the tenths, as drop-frame does. Seconds and minutes run from 00 to 59, and this rate never skips a label. So 06:58:59:29 is followed by 06:59:00:00."
   expect middle(tab) == "06:58:59:29 06:59:00:00" and text_of(tab, ".seam") == "You strayed here"
-  expect tab.texts(css(".reading"))[6..8] == ["You 06:58:59:29", "You 06:59:00:02"]
+  expect from_middle(tab, ".reading")[..2] == ["You 06:58:59:29", "You 06:59:00:02"]
   tab.click("To the answer")
   expect text_of(tab, "li:has(.flag-answer) .reading") == "You 07:01:58:12"
   expect text_of(tab, ".is-trouble h3") == "Minutes and hours"
@@ -84,7 +81,7 @@ test "a length that borrows 100 frames is counted in the person's own columns" {
   expect text_of(tab, ".why")
     .starts_with("You get that by treating the frames as an ordinary number")
   expect middle(tab) == "01:00:13:24 01:00:14:00"
-  expect tab.texts(css(".reading"))[6..] == ["You 3s 8f", "You 3s 84f", "You 3s 85f"]
+  expect from_middle(tab, ".reading") == ["You 3s 8f", "You 3s 84f", "You 3s 85f"]
 }
 
 test "the strip steps and scrubs, and stops a little past the question" {
@@ -196,7 +193,7 @@ test "a slip that runs through a programme opens at its first minute, with the p
   tab = open_with(question)
   answer(tab, typed)
   expect middle(tab) == seam and text_of(tab, ".seam.strayed") == "You strayed here"
-  expect tab.texts(css(".reading"))[6..8].join(" | ") == counts
+  expect from_middle(tab, ".reading")[..2].join(" | ") == counts
 }
 
 test "a misread length takes the person's count to another frame, where it's what they typed" {

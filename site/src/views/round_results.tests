@@ -1,15 +1,7 @@
 import test_tabs { BrowserTab, css, open_tab }
-import ../page_helpers { answer, get_right, text_of }
+import ../page_helpers { answer, finish_round, get_right, text_of }
 
 with test_tabs
-
-// Answers the rest of the round rightly, from this question on.
-fn finish_round(tab: BrowserTab, from: Int) {
-  for number in from..=12 {
-    get_right(tab)
-    tab.click(if number == 12 { "See the round" } else { "Next question" })
-  }
-}
 
 fn first_row(tab: BrowserTab) -> List<Text> { tab.texts(css("tbody td"))[..6] }
 
@@ -18,7 +10,7 @@ test "the results list every question, and any can be played again" {
   tab = open_tab("/")
   answer(tab, "00010000")
   tab.click("Next question")
-  finish_round(tab, 2)
+  finish_round(tab, _ => get_right(tab), from: 2)
   expect text_of(tab, "#score") == "11 of 12 right"
   expect text_of(tab, "#outlook").starts_with("You have no trouble spots.")
   expect text_of(tab, ".status") == "Skipped labels" + " | Right".repeat(11)
@@ -43,11 +35,7 @@ test "the results list every question, and any can be played again" {
 test "trouble is carried into the next round" {
   set_time_limit(120s)
   tab = open_tab("/")
-  for number in 1..=12 {
-    tab.click("Show me")
-    tab.click(if number == 12 { "See the round" } else { "Next question" })
-  }
-
+  finish_round(tab, _ => tab.click("Show me"))
   tab.reload()
   expect text_of(tab, "#score") == "0 of 12 right" and first_row(tab)[3] == "Shown"
   expect text_of(tab, "#outlook")
@@ -64,9 +52,9 @@ test "trouble is carried into the next round" {
 test "two clean rounds make every boundary solid" {
   set_time_limit(120s)
   tab = open_tab("/")
-  finish_round(tab, 1)
+  finish_round(tab, _ => get_right(tab))
   tab.click("Next round")
-  finish_round(tab, 1)
+  finish_round(tab, _ => get_right(tab))
   expect text_of(tab, "#score") == "12 of 12 right" and tab.count(css(".is-solid")) == 5
   expect text_of(tab, "#outlook").starts_with("Every boundary is solid.")
 }
@@ -74,13 +62,12 @@ test "two clean rounds make every boundary solid" {
 test "the last nine of two clean rounds are programme sums, which are counted until Start over" {
   set_time_limit(120s)
   tab = open_tab("/")
-  finish_round(tab, 1)
+  finish_round(tab, _ => get_right(tab))
   tab.click("Next round")
-  for number in 1..=12 {
+  finish_round(tab, number => {
     expect text_of(tab, ".reason") == if number > 3 { "Programme sum" } else { "" }
     get_right(tab)
-    tab.click(if number == 12 { "See the round" } else { "Next question" })
-  }
+  })
 
   tab.reload()
   expect text_of(tab, ".programmes")
