@@ -1,9 +1,9 @@
 // People who make one mistake wherever they can, get all else right, and never learn.
 import random
 import ./by_hand { Mistake }
-import ./page_helpers { count_out, count_with }
 import ./rules/boundary { Boundary }
 import ./rules/drill { Drill, round_length }
+import ./rules/helpers { count_out, count_with, go_on }
 import ./rules/notation { Figure }
 import ./rules/question { Question }
 
@@ -42,8 +42,7 @@ test "someone who keeps making a mistake never sees Solid on its boundary" (
     question = copy drill.current.question
     drill.reply(question, :answered(learner.answer(question)))
     expect drill.coach.standing(learner.weak_on) != :solid
-    drill.move_on(edit rng)
-    drill.start_next_round(edit rng)
+    go_on(edit drill, edit rng)
   }
 
   expect drill.round == 11 and drill.coach.troubles == [learner.weak_on]
@@ -77,8 +76,7 @@ test "once a programme sum has found someone's mistake, they never see Solid on 
     drill.reply(question, :answered(crammer.answer(question)))
     is_found = is_found or drill.coach.troubles.has(crammer.weak_on)
     expect not is_found or drill.coach.standing(crammer.weak_on) == :trouble
-    drill.move_on(edit rng)
-    drill.start_next_round(edit rng)
+    go_on(edit drill, edit rng)
   }
 
   expect is_found or crammer != :never_skips

@@ -1,20 +1,15 @@
 // Steps that the page tests share.
 import json
 import test_tabs { BrowserTab, css, open_blank_tab }
-import ./by_hand { Mistake }
+import ./by_hand
 import ./rules/coach { Plan }
 import ./rules/drill { Drill, Turn }
-import ./rules/notation { Figure }
-import ./rules/question { Ending, Question }
-import ./words/asking
+import ./rules/question { Question }
 
 // Opens a new drill whose first question is this one.
 pub fn open_with(question: Question, plan: Plan = :easier) -> BrowserTab {
   open_saved(json.fill(`{"current": ?}`, Turn { plan, question }))
 }
-
-// The page saved this, wholly solid, before it had programme sums.
-pub const solid_save: Str = embed "solid_save.json"
 
 pub fn open_saved(saved: Str) -> BrowserTab {
   tab = open_blank_tab()
@@ -38,22 +33,6 @@ pub fn solve(tab: BrowserTab) -> Text {
   for at, name in names { slate[name] = values[at] }
   for note in tab.texts(css(".slot")) { slate["Length"] = slate["Length"].replace(" {note}", "") }
   by_hand.solve(text_of(tab, "#prompt"), slate)
-}
-
-// The same, from a question's words with no page. A mistaken person goes by their own `ending` or
-// `skips`, whatever the question says.
-pub fn count_out(question: Question, ending: Ending? = none, skips: Int? = none) -> Figure {
-  count_with(question, Mistake { skips }, ending: ending) else panic("a figure is a skipped label")
-}
-
-// It's none if the question shows a figure that doesn't exist for this person.
-pub fn count_with(question: Question, mistake: Mistake, ending: Ending? = none) -> Figure? {
-  var slate = Map.of(asking.facts(question), shown => (shown.name, shown.value))
-  slate["Rate"] = question.rate.title
-  slate["End frame"] = (ending else question.ending).name
-  if not by_hand.can_read(slate, mistake) { return none }
-  typed = by_hand.solve(asking.prompt(question), slate, mistake: mistake)
-  asking.format_for(question).read(typed) else panic("{typed} can't be read")
 }
 
 pub fn get_right(tab: BrowserTab) {

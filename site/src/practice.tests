@@ -1,9 +1,9 @@
 // Which questions follow a slip, as they're read off the page.
 import json
 import test_tabs { BrowserTab, css, open_tab }
-import ./page_helpers { answer, get_right, open_saved, open_with, solid_save, text_of }
+import ./page_helpers { answer, get_right, open_saved, open_with, text_of }
 import ./rules/drill { Drill, Turn }
-import ./rules/helpers { between, episode }
+import ./rules/helpers { between, episode, solid_save }
 
 with test_tabs
 

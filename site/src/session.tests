@@ -1,5 +1,6 @@
 import test_tabs { css, open_tab }
-import ./page_helpers { answer, get_right, open_saved, solid_save, text_of }
+import ./page_helpers { answer, get_right, open_saved, text_of }
+import ./rules/helpers { solid_save }
 
 with test_tabs
 

@@ -1,10 +1,5 @@
 import ./coach { Score, Skill }
-import ./helpers { between, drop_frame_step, episode, label }
-
-fn answer_rightly(edit drill: Drill) {
-  question = copy drill.current.question
-  drill.reply(question, :answered(question.right_answer()))
-}
+import ./helpers { answer_rightly, between, drop_frame_step, episode, go_on, label }
 
 test "a round ends after twelve questions, and the next keeps what the coach has learned" {
   var drill = Drill(), rng = random.new(1)
@@ -24,8 +19,7 @@ test "fifteen right answers make all five boundaries solid" (seed: u32) {
   var drill = Drill(), rng = random.new(seed)
   for _ in 0..15 {
     answer_rightly(edit drill)
-    drill.move_on(edit rng)
-    drill.start_next_round(edit rng)
+    go_on(edit drill, edit rng)
   }
 
   expect Boundary.all.all(boundary => drill.coach.standing(boundary) == :solid)
@@ -176,11 +170,6 @@ test "a saved answer that's a negative count isn't loaded, since nobody can type
   saved = json.encode(drill)
   expect json.try_decode<Drill>(saved) is not none
   expect json.try_decode<Drill>(saved.replace("4242", "-9223372036854775808")) is none
-}
-
-fn go_on(edit drill: Drill, edit rng: Rng) {
-  drill.move_on(edit rng)
-  drill.start_next_round(edit rng)
 }
 
 test "someone who's always right gets fifteen shorter questions, and then programme sums" (

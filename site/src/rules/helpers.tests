@@ -1,4 +1,9 @@
-// Lets tests write their questions and answers as timecode.
+// What tests share that needs no page: questions that are written as timecode, sample sums, and
+// steps that answer a question or play the drill.
+import random { Rng }
+import ../by_hand { Mistake }
+import ../words/asking
+import ./drill { Drill }
 import ./notation { Figure, Unit, read_label }
 import ./question { Ask, Ending, Question }
 import ./rate { Rate }
@@ -74,4 +79,34 @@ pub fn slot_30() -> Question {
 
 pub fn slot_90() -> Question {
   long_sum(:fps_50, :start, "09:45:40:31", "11:15:40:31", :excluded)
+}
+
+// Works out the answer from a question's words alone, by stepping from label to label. A mistaken
+// person goes by their own `ending` or `skips`, whatever the question says.
+pub fn count_out(question: Question, ending: Ending? = none, skips: Int? = none) -> Figure {
+  count_with(question, Mistake { skips }, ending: ending) else panic("a figure is a skipped label")
+}
+
+// It's none if the question shows a figure that doesn't exist for this person.
+pub fn count_with(question: Question, mistake: Mistake, ending: Ending? = none) -> Figure? {
+  var slate = Map.of(asking.facts(question), shown => (shown.name, shown.value))
+  slate["Rate"] = question.rate.title
+  slate["End frame"] = (ending else question.ending).name
+  if not by_hand.can_read(slate, mistake) { return none }
+  typed = by_hand.solve(asking.prompt(question), slate, mistake: mistake)
+  asking.format_for(question).read(typed) else panic("{typed} can't be read")
+}
+
+// The page saved this, wholly solid, before it had programme sums.
+pub const solid_save: Str = embed "../solid_save.json"
+
+pub fn answer_rightly(edit drill: Drill) {
+  question = copy drill.current.question
+  drill.reply(question, :answered(question.right_answer()))
+}
+
+// Goes on to the next question, through the round's results if they come first.
+pub fn go_on(edit drill: Drill, edit rng: Rng) {
+  drill.move_on(edit rng)
+  drill.start_next_round(edit rng)
 }

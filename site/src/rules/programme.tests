@@ -1,6 +1,6 @@
 import random
 import ../by_hand { Mistake }
-import ../page_helpers { count_with }
+import ./helpers { count_with }
 import ./longhand { longhand_of }
 import ./question { Ask, Ending }
 import ./timecode { label_of }

@@ -2,10 +2,10 @@
 // questions, and the diagnosis has to say what it did and where.
 import random
 import ../by_hand { Mistake }
-import ../page_helpers { count_with }
 import ./compose { Level, question_about }
 import ./diagnosis { Stray, diagnose }
 import ./drill { Turn }
+import ./helpers { count_with }
 import ./programme { programme_about }
 import ./strip { opening_seam, strip_of }
 

@@ -1,7 +1,7 @@
 import json
 import random
-import ../page_helpers { solid_save }
 import ./drill { Drill }
+import ./helpers { answer_rightly, go_on, solid_save }
 import ./question { Question }
 import ./timecode { label_of }
 
@@ -9,11 +9,9 @@ import ./timecode { label_of }
 fn programme_sums(count: Int, seed: Int) -> List<Question> {
   var drill = json.decode<Drill>(solid_save), rng = random.new(seed), asked = List<Question>()
   while asked.size < count {
-    question = copy drill.current.question
-    if question.is_programme() { asked.push(question) }
-    drill.reply(question, :answered(question.right_answer()))
-    drill.move_on(edit rng)
-    drill.start_next_round(edit rng)
+    if drill.current.question.is_programme() { asked.push(drill.current.question) }
+    answer_rightly(edit drill)
+    go_on(edit drill, edit rng)
   }
 
   asked

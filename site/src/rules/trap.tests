@@ -1,7 +1,6 @@
 import random
-import ../page_helpers { count_out }
 import ./compose { Focus, Level, question_about }
-import ./helpers { between }
+import ./helpers { between, count_out }
 import ./question { Ask, Setting }
 
 test "a non-drop question is only a trap if drop-frame would be sure to get it wrong" {

@@ -1,7 +1,7 @@
 import random
-import ../page_helpers { count_out }
 import ../rules/boundary { Boundary }
 import ../rules/compose { Focus, Level, easy_question, question_about }
+import ../rules/helpers { count_out }
 import ../rules/programme { programme_about }
 
 fn is_solved_by_hand(question: Question) -> Bool { question.is_right(count_out(question)) }
