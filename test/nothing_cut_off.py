@@ -7,6 +7,7 @@ import functools
 import http.server
 import json
 import os
+import re
 import shutil
 import subprocess
 import sys
@@ -15,6 +16,15 @@ import threading
 
 FONTS = [16, 20, 24]
 WIDTHS = range(320, 1921, 40)
+
+# The labels in a second, and how many of them are skipped at the start of most minutes.
+RATES = {
+    "fps_23_976": (24, 0),
+    "fps_25": (25, 0),
+    "fps_29_97": (30, 0),
+    "drop_29_97": (30, 2),
+    "drop_59_94": (60, 4),
+}
 
 # The words in `scope` that stick out of the window, or of any box around them. A box that scrolls
 # sideways counts, since nothing says that there's more in it. So does a timecode that's broken over
@@ -134,32 +144,47 @@ class Tab:
                 yield f"{scope}, {width} px wide, {font} px font: {' | '.join(dict.fromkeys(words))}"
 
 
+def fields_of(label):
+    return [int(field) for field in re.split("[:;]", label)]
+
+
+def count_of(rate, label):
+    """A save keeps a label as the number of frames that come before it."""
+    per_second, skipped = RATES[rate]
+    hours, minutes, seconds, frames = fields_of(label)
+    minute = 60 * hours + minutes
+    return (60 * minute + seconds) * per_second + frames - (minute - minute // 10) * skipped
+
+
 def turn(rate, ask, ending, unit, early, late, reply="waiting"):
-    question = dict(rate=rate, ask=ask, ending=ending, unit=unit, early=early, late=late)
+    question = dict(rate=rate, ask=ask, ending=ending, unit=unit)
+    question.update(early=count_of(rate, early), late=count_of(rate, late))
     return {"plan": "easier", "question": question, "reply": reply}
 
 
-def typed(hours, minutes, seconds, frames):
-    label = dict(hours=hours, minutes=minutes, seconds=seconds, frames=frames)
-    return {"answered": {"timecode": label}}
+def typed(label):
+    fields = zip(["hours", "minutes", "seconds", "frames"], fields_of(label))
+    return {"answered": {"timecode": dict(fields)}}
 
 
 def finished_round(turns):
     return {"earlier": turns[:-1], "current": turns[-1], "is_round_over": True}
 
 
-# Each arrangement of figures that a question can have, with the longest words for it.
+# Each arrangement of figures that a question can have, with the longest words for it. The two
+# labels are the ends of the stretch that it's about, whichever of them it shows.
 QUESTIONS = [
-    ("drop_29_97", "next_frame", "included", "frames", 1799, 1800),
-    ("drop_59_94", "length", "excluded", "timecode", 230000, 460000),
-    ("drop_59_94", "end", "excluded", "timecode", 230000, 661568),  # A 120-minute slot.
-    ("fps_29_97", "start", "included", "frames", 110000, 210000),
-    ("drop_29_97", "move_earlier", "excluded", "timecode", 110000, 210000),
+    ("drop_29_97", "next_frame", "included", "frames", "00:00:59;29", "00:01:00;02"),
+    ("drop_59_94", "length", "excluded", "timecode", "01:03:57;08", "02:07:54;20"),
+    ("drop_59_94", "end", "excluded", "timecode", "01:03:57;08", "03:03:57;08"),  # A 120-minute slot.
+    ("fps_29_97", "start", "included", "frames", "01:01:06:20", "01:56:40:00"),
+    ("drop_29_97", "move_earlier", "excluded", "timecode", "01:01:10;10", "01:56:47;00"),
 ]
 
 
 def a_larger_font_leaves_the_end_frame_in_view(tab):
-    tab.open_saved({"current": turn("drop_29_97", "length", "excluded", "frames", 115459, 115463)})
+    clip = turn("drop_29_97", "length", "excluded", "frames", "01:04:12;15", "01:04:12;19")
+    tab.open_saved({"current": clip})
     for words in ["01:04:12;15", "01:04:12;19", "29.97 fps drop-frame", "Excluded"]:
         assert words in tab.text_of(".slate"), words
     yield from tab.cut_off(".slate", 24, [1150, 1366, 1440])
@@ -180,10 +205,9 @@ def every_question_and_its_replay_is_whole(tab):
 def a_replays_filmstrip_and_working_are_whole(tab):
     # The film runs off both sides of the window, so this looks at the frame that it opens on.
     scope = "dialog :is(.why, li:has(.seam) :is(.label, .notes), .transport, .on-paper, .working)"
-    for played in [
-        turn("drop_59_94", "end", "included", "timecode", 452742, 547825, typed(2, 31, 19, 33)),
-        turn("fps_23_976", "start", "included", "timecode", 208944, 273743, typed(2, 25, 5, 0)),
-    ]:
+    end = ("drop_59_94", "end", "included", "timecode", "02:05:53;14", "02:32:19;33")
+    start = ("fps_23_976", "start", "included", "timecode", "02:25:06:00", "03:10:05:23")
+    for played in [turn(*end, typed("02:31:19;33")), turn(*start, typed("02:25:05:00"))]:
         tab.open_saved(finished_round([played]))
         tab.open_replay(1)
         for font in FONTS:
@@ -191,7 +215,8 @@ def a_replays_filmstrip_and_working_are_whole(tab):
 
 
 def a_tablet_shows_the_frames_in_the_results(tab):
-    slot = turn("fps_25", "end", "included", "timecode", 903434, 936433, typed(10, 24, 17, 9))
+    question = ("fps_25", "end", "included", "timecode", "10:02:17:09", "10:24:17:08")
+    slot = turn(*question, reply=typed("10:24:17:09"))
     tab.open_saved(finished_round([slot, turn(*QUESTIONS[-1], reply="asked_to_see")]))
     for words in ["10:24:17:09", "10:24:17:08", "The end frame"]:
         assert words in tab.text_of("tbody tr"), words
@@ -199,10 +224,11 @@ def a_tablet_shows_the_frames_in_the_results(tab):
 
 
 def every_heading_and_entry_in_the_results_is_whole(tab):
-    move = ("drop_29_97", "move_earlier", "excluded", "frames", 1790, 1810)
-    length = ("drop_59_94", "length", "excluded", "frames", 230000, 230010)
+    move = ("drop_29_97", "move_earlier", "excluded", "frames", "00:00:59;20", "00:01:00;12")
+    length = ("drop_59_94", "length", "excluded", "frames", "01:03:57;08", "01:03:57;18")
     turns = [turn(*question, reply="asked_to_see") for question in QUESTIONS * 2]
-    turns.append(turn(*move, reply=typed(0, 1, 59, 20)))  # "Minutes and hours" is the longest result.
+    # This is blamed on "Minutes and hours", which is the longest result.
+    turns.append(turn(*move, reply=typed("00:01:59;20")))
     for count in [12, 2**63 - 1]:
         tab.open_saved(finished_round([turn(*length, reply={"answered": {"frames": count}}), *turns]))
         for font in FONTS:
