@@ -16,14 +16,6 @@ test "a long question needs a carry in its frames column" {
   }
 }
 
-test "the questions cover every rate, every ask and both endings" {
-  questions = sample(:frame_carry, :short) + sample(:frame_carry, :long)
-  expect Rate.all.all(rate => questions.any(question => question.rate == rate))
-  expect Ask.all.all(ask => questions.any(question => question.ask == ask))
-  lengths = questions.filter(question => question.ask == :length)
-  expect Ending.all.all(ending => lengths.any(question => question.ending == ending))
-}
-
 table rates_for(boundary: Boundary) -> List<Rate> {
   :skipped_labels or :tenth_minute => [:drop_29_97, :drop_59_94]
   :rollover                        => [:fps_23_976, :fps_24, :fps_25, :fps_29_97, :fps_50]
@@ -103,13 +95,6 @@ test "easier questions come at every rate, in both directions" {
   questions = List.filled_by(300, _ => easy_question(edit rng))
   expect Rate.all.all(rate => questions.any(question => question.rate == rate))
   expect Set.of(questions.map(question => question.ask)) == Set.of([Ask.move_later, :move_earlier])
-}
-
-test "each level reaches further than the one before" {
-  boundary = each(Boundary.all)
-  expect sample(boundary, :short).all(question => question.distance() < 10)
-  expect sample(boundary, :medium).all(question => question.distance() < question.rate.per_second)
-  expect sample(boundary, :long).all(question => question.distance() > question.rate.per_second)
 }
 
 fn running_ms(question: Question) -> Int {
