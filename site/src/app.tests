@@ -76,6 +76,31 @@ test "a length as timecode can be typed in short" {
   expect text_of(tab, "#verdict") == "Right. It’s 00:00:03:12."
 }
 
+test "a length that's typed in the other unit isn't marked, and the page says which it wants" {
+  (question, unreadable, advice, typed, right) = each(
+    (
+      between(:fps_24, :length, "01:00:10:20", "01:00:14:07", unit: :timecode),
+      "312",
+      "Type the length as timecode, such as 00:00:03:12, or 3:12 for short.",
+      "3:12",
+      "00:00:03:12",
+    ),
+    (
+      between(:fps_24, :length, "01:00:10:20", "01:00:11:07"),
+      "0:12",
+      "Type a whole number of frames, such as 12.",
+      "12",
+      "12 frames",
+    ),
+  )
+
+  tab = open_with(question)
+  answer(tab, unreadable)
+  expect text_of(tab, "[role=alert]") == "That can’t be marked yet. {advice}"
+  answer(tab, typed)
+  expect text_of(tab, "#verdict") == "Right. It’s {right}."
+}
+
 test "a wrong answer is shown beside the right one, and explained" {
   tab = open_tab("/")
   answer(tab, "00010000")

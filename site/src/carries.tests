@@ -28,6 +28,44 @@ test "a forgotten carry into the minutes is named at drop-frame, with the last s
   expect tab.texts(css(".reading")).last() == "You {typed}"
 }
 
+test "a shorter drop-frame sum's forgotten carry is only named if its skip is missed too" {
+  (typed, cause, blamed, caption) = each(
+    (
+      "01:00:10;10",
+      "You get that by forgetting to carry one to the minutes.",
+      "Minutes and hours",
+      "You strayed here",
+    ),
+    (
+      "01:00:10;12",
+      "That’s 1,798 frames too early, and none of the usual slips gives it.",
+      "Skipped labels",
+      "The boundary",
+    ),
+  )
+
+  move = long_sum(:drop_29_97, :move_later, "01:00:50;10", "01:01:10;12", :included)
+  tab = open_with(move, plan: :check(:skipped_labels))
+  expect text_of(tab, ".figure dd") == "01:00:50;10 | 00:00:20;00"
+  answer(tab, typed)
+  expect diagnosis(tab) == [cause, blamed, "01:00:59;29 01:01:00;02"]
+  expect text_of(tab, ".seam") == caption
+}
+
+test "a borrow that's never taken off the hours opens at the hour, and is counted back from there" {
+  tab = open_with(long_sum(:drop_29_97, :move_earlier, "02:23:10;05", "03:05:20;10", :included))
+  expect text_of(tab, ".figure dd") == "03:05:20;10 | 00:42:10;05"
+  answer(tab, "03:23:10;05")
+  expect diagnosis(tab) == [
+    "You get that by borrowing without taking one off the hours.",
+    "Minutes and hours",
+    "02:59:59;29 03:00:00;00",
+  ]
+
+  tab.click("To the answer")
+  expect text_of(tab, "li:has(.flag-answer) .reading") == "You 03:23:10;05"
+}
+
 test "a carry that the correction goes back across opens just past the answer, with no count" {
   tab = open_with(long_sum(:drop_59_94, :end, "01:05:30;00", "01:11:59;56", :excluded))
   answer(tab, "01:10:59;56")
@@ -84,7 +122,8 @@ test "frames that the end frame's 1 leaves too high open at the clip's edge too"
   tab = open_with(slot_45(), plan: :check(:end_frame))
   answer(tab, "02:25:05:24")
   expect diagnosis(tab)[1..] == ["Frame carries", "02:25:05:23 02:25:06:00"]
-  expect text_of(tab, ".why").ends_with("So 02:25:05:23 is followed by 02:25:06:00.")
+  expect text_of(tab, ".why")
+    == "There’s no such timecode at 23.976 fps. At 23.976 fps, a second’s frames run from :00 to :23. So 02:25:05:23 is followed by 02:25:06:00."
 }
 
 test "leaving that 1 out is still the other end frame" {

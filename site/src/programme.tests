@@ -1,8 +1,9 @@
 // Programme sums, as they're read off the page.
 import test_tabs
-import ./page_helpers { get_right, open_with, text_of }
+import ./page_helpers { answer, get_right, open_with, text_of }
 import ./rules/helpers {
-  act, drop_frame_step, episode, film, film_at_25, long_move, non_drop_episode, round_episode,
+  act, drop_frame_step, episode, film, film_at_25, long_move, long_sum, non_drop_episode,
+  round_episode,
 }
 
 with test_tabs
@@ -40,4 +41,26 @@ test "a drop-frame programme sum says how its length is written, and no other qu
   )
 
   expect text_of(open_with(question), ".length-note") == note
+}
+
+test "a length that shows :32 rules out 30 frames to a second in a programme sum, and only there" {
+  (start, length, typed, cause) = each(
+    (
+      "01:20:10:28",
+      "00:00:03:32",
+      "01:20:10:08",
+      "You get that by letting a second’s frames run to :29.",
+    ),
+    (
+      "01:10:10:28",
+      "00:10:03:32",
+      "01:10:10:08",
+      "That’s 20 frames too early, and none of the usual slips gives it.",
+    ),
+  )
+
+  tab = open_with(long_sum(:fps_50, :start, start, "01:20:14:10", :excluded))
+  expect text_of(tab, ".figure dd") == "01:20:14:10 | {length}"
+  answer(tab, typed)
+  expect text_of(tab, ".why strong") == cause
 }

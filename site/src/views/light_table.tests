@@ -16,6 +16,19 @@ fn look_up(tab: BrowserTab, text: Str) {
 
 fn readout(tab: BrowserTab) -> Text { text_of(tab, ".readout dd") }
 
+test "it opens at 29.97 drop-frame, which keeps pace with the clock where 23.976 falls behind" {
+  tab = open_light_table()
+  expect text_of(tab, ".rules").starts_with("At 29.97 fps drop-frame,")
+  expect text_of(tab, ".rules")
+    .ends_with("No pictures are lost, and the labels keep pace with the clock.")
+  tab.click("At 1 second")
+  expect readout(tab) == "00:00:01;00 | 30 | 0.001 s behind"
+  tab.click("At 10 minutes")
+  expect readout(tab) == "00:10:00;00 | 17,982 | On time"
+  tab.type("Rate", "23.976 fps")
+  expect readout(tab) == "00:10:00:00 | 14,400 | 0.600 s behind"
+}
+
 test "a label and its count lead to the same frame" {
   tab = open_light_table()
   look_up(tab, each("00:10:00;00", "00100000", "17982", "17,982"))

@@ -152,6 +152,15 @@ test "frames that a length missed are said to be left out" {
   expect text_of(tab, ".reading") == "You 1 | You left it out | You left it out | You 2"
 }
 
+test "a shorter length that leaves out frames up to its excluded end shows nothing under that end" {
+  tab = open_with(between(:drop_29_97, :length, "01:09:59;29", "01:10:00;02", ending: :excluded))
+  answer(tab, "1")
+  expect text_of(tab, ".why strong") == "You get that by skipping 2 labels at the new minute."
+  expect text_of(tab, ".is-trouble h3") == "Tenth minutes"
+  expect text_of(tab, ".reading") == "You 1 | You left it out | You left it out"
+  expect tab.count(css("li:has(.flag-end) .reading")) == 0
+}
+
 test "a programme is counted in drop-frame lengths" {
   tab = open_with(episode())
   answer(tab, "00:22:30;09")
