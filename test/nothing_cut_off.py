@@ -202,9 +202,9 @@ def every_question_and_its_replay_is_whole(tab):
             yield from tab.cut_off("dialog :is(h2, .slate, .length-note, .outcome)", font, WIDTHS)
 
 
-def a_replays_filmstrip_and_working_are_whole(tab):
+def a_replays_filmstrip_and_solution_are_whole(tab):
     # The film runs off both sides of the window, so this looks at the frame that it opens on.
-    scope = "dialog :is(.why, li:has(.seam) :is(.label, .notes), .transport, .on-paper, .working)"
+    scope = "dialog :is(.why, li:has(.seam) :is(.label, .notes), .transport, .longhand, .whole-frames)"
     end = ("drop_59_94", "end", "included", "timecode", "02:05:53;14", "02:32:19;33")
     start = ("fps_23_976", "start", "included", "timecode", "02:25:06:00", "03:10:05:23")
     for played in [turn(*end, typed("02:31:19;33")), turn(*start, typed("02:25:05:00"))]:
@@ -242,7 +242,7 @@ def every_heading_and_entry_in_the_results_is_whole(tab):
 CHECKS = [
     a_larger_font_leaves_the_end_frame_in_view,
     every_question_and_its_replay_is_whole,
-    a_replays_filmstrip_and_working_are_whole,
+    a_replays_filmstrip_and_solution_are_whole,
     a_tablet_shows_the_frames_in_the_results,
     every_heading_and_entry_in_the_results_is_whole,
 ]

@@ -107,7 +107,7 @@ test "a wrong answer is shown beside the right one, and explained" {
   expect text_of(tab, "#verdict") == "It’s 00:01:00;02, not 00:01:00;00."
   expect text_of(tab, ".why")
     == "You get that by counting labels that are skipped. Drop-frame skips the labels ;00 and ;01 at the start of each minute, except every tenth. So 00:00:59;29 is followed by 00:01:00;02."
-  expect text_of(tab, ".working li")
+  expect text_of(tab, ".whole-frames li")
     == "00:00:59;29 is frame 1,799 | 1,799 + 1 = 1,800 | which is 00:01:00;02"
 }
 

@@ -1,11 +1,11 @@
 // People who make one mistake wherever they can, get all else right, and never learn.
 import random
-import ./by_hand { Mistake }
 import ./rules/boundary { Boundary }
 import ./rules/drill { Drill, round_length }
 import ./rules/helpers { count_out, count_with, go_on }
 import ./rules/notation { Figure }
 import ./rules/question { Question }
+import ./stepping { Mistake }
 
 table Learner        | weak_on: Boundary {
   skips_two_at_59_94 | :skipped_labels

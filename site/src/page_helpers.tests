@@ -1,10 +1,10 @@
 // Steps that the page tests share.
 import json
 import test_tabs { BrowserTab, css, open_blank_tab }
-import ./by_hand
 import ./rules/coach { Plan }
 import ./rules/drill { Drill, Turn }
 import ./rules/question { Question }
+import ./stepping
 
 // Opens a new drill whose first question is this one.
 pub fn open_with(question: Question, plan: Plan = :easier) -> BrowserTab {
@@ -32,7 +32,7 @@ pub fn solve(tab: BrowserTab) -> Text {
   var slate = Map<Text, Text>()
   for at, name in names { slate[name] = values[at] }
   for note in tab.texts(css(".slot")) { slate["Length"] = slate["Length"].replace(" {note}", "") }
-  by_hand.solve(text_of(tab, "#prompt"), slate)
+  stepping.solve(text_of(tab, "#prompt"), slate)
 }
 
 pub fn get_right(tab: BrowserTab) {

@@ -76,7 +76,7 @@ fn steps_for(question: Question) -> List<Text> {
   tab.texts(css(".steps p"))
 }
 
-test "a slot's working can carry its end frame, and borrow an hour" {
+test "a slot's longhand can carry its end frame, and borrow an hour" {
   expect steps_for(slot_45()) == [
     "Frames: 23 − 0 + 1 = 24. Carry a second of 24 frames, and write 0.",
     "Minutes: 10 − 45 = −35. Borrow an hour, and write 25.",

@@ -46,7 +46,7 @@ pub fn Column.wraps_around(self, rate: Rate, frame: Int) -> (Int, Int) {
   }
 }
 
-// What the working carries out of this column. A borrow is -1.
+// What the longhand carries out of this column. A borrow is -1.
 pub fn Column.carry_in(self, sum: Longhand) -> Int {
   match self {
     :frames => sum.frames.carry
@@ -190,7 +190,7 @@ proof fn a_carry_follows_the_rests(column: Column, rate: Rate, sum: Longhand) {
   claim column.carry_in(sum) == carry
 }
 
-// A carry in the working falls on the film, or else within a few frames of where the counting
+// A carry in the longhand falls on the film, or else within a few frames of where the counting
 // stops.
 pub proof fn a_carry_is_crossed_or_near(question: Question, column: Column, carry: Int) {
   spec (rate, cycle) = (question.rate, column.cycle(question.rate))

@@ -1,4 +1,4 @@
-// A model of someone who does a sum in columns and corrects it, as the working says, but forgets
+// A model of someone who does a sum in columns and corrects it, as the longhand says, but forgets
 // one carry or borrow. It reads the question's figures, and shares no arithmetic with the page.
 import random { Rng }
 import ../words/captions
@@ -133,7 +133,7 @@ fn expect_count_to_end_on(turn: Turn, typed: Label) {
   }
 }
 
-test "a carry or a borrow that's forgotten in the working is named, and opens where it falls" (
+test "a carry or a borrow that's forgotten in the longhand is named, and opens where it falls" (
   seed: u32,
 ) {
   var rng = random.new(seed)

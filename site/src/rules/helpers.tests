@@ -1,7 +1,7 @@
 // What tests share that needs no page: questions that are written as timecode, sample sums, and
 // steps that answer a question or play the drill.
 import random { Rng }
-import ../by_hand { Mistake }
+import ../stepping { Mistake }
 import ../words/asking
 import ./drill { Drill }
 import ./notation { Figure, Unit, read_label }
@@ -104,8 +104,8 @@ pub fn count_with(question: Question, mistake: Mistake, ending: Ending? = none) 
   var slate = Map.of(asking.facts(question), shown => (shown.name, shown.value))
   slate["Rate"] = question.rate.title
   slate["End frame"] = (ending else question.ending).name
-  if not by_hand.can_read(slate, mistake) { return none }
-  typed = by_hand.solve(asking.prompt(question), slate, mistake: mistake)
+  if not stepping.can_read(slate, mistake) { return none }
+  typed = stepping.solve(asking.prompt(question), slate, mistake: mistake)
   asking.format_for(question).read(typed) else panic("{typed} can't be read")
 }
 

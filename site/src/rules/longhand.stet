@@ -1,4 +1,5 @@
-// A sum as it's done on paper: in columns, as if nothing were skipped, and then corrected.
+// A sum's longhand is how it's done with a pencil: in columns, as if nothing were skipped, and then
+// corrected. Any sum of two timecodes has one, though the page only shows a programme sum's.
 import ./notation { Figure }
 import ./question { Question, end_frames }
 import ./rate { Rate }

@@ -18,7 +18,7 @@ fn skips_seen(rate: Rate, from: Int, to: Int) -> Skips {
   seen
 }
 
-test "the working has the skips that are seen along the film, and ends on the right answer" (
+test "the longhand has the skips that are seen along the film, and ends on the right answer" (
   seed: u32,
   boundary: Boundary,
 ) {

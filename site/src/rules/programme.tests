@@ -1,5 +1,5 @@
 import random
-import ../by_hand { Mistake }
+import ../stepping { Mistake }
 import ./helpers { count_with }
 import ./longhand { longhand_of }
 import ./question { Ask, Ending }
@@ -59,7 +59,7 @@ test "a programme sum on a carry needs one in its columns" {
   }
 }
 
-test "someone who makes a boundary's mistake by hand gets its programme sum wrong, and is told why" (
+test "someone who counts with a boundary's mistake gets its programme sum wrong, and is told why" (
   seed: u32,
   ending: Ending,
 ) {

@@ -1,7 +1,7 @@
 // Models of someone who slips, which share no arithmetic with slip.stet. Each answers generated
 // questions, and the diagnosis has to say what it did and where.
 import random
-import ../by_hand { Mistake }
+import ../stepping { Mistake }
 import ./compose { Level, question_about }
 import ./diagnosis { Stray, diagnose }
 import ./drill { Turn }

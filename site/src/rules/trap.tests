@@ -17,7 +17,7 @@ test "a non-drop question is only a trap if drop-frame would be sure to get it w
   expect Trap.none_skipped.is_in(between(:fps_29_97, ask, early, late, unit: :timecode)) == is_trap
 }
 
-test "someone who counts the non-drop trap by hand, in drop-frame, gets it wrong" (
+test "someone who counts out the non-drop trap in drop-frame gets it wrong" (
   seed: u32,
   level: Level,
   ending: Ending,

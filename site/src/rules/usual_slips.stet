@@ -39,8 +39,8 @@ pub proof fn finds_uncarried_frames(question: Question, topic: Boundary?, typed:
   claim diagnose(question, topic, :timecode(typed)).boundary == :frame_carry
 }
 
-// The person follows a programme sum's working, correction included, but forgets one column's carry
-// or borrow. Some slip that gives that very answer is named.
+// The person follows a programme sum's longhand, correction included, but forgets one column's
+// carry or borrow. Some slip that gives that very answer is named.
 pub proof fn finds_a_forgotten_carry(
   question: Question,
   topic: Boundary?,

@@ -2,7 +2,7 @@
 .why:empty { display: none }
 .why strong { color: var(--foreground) }
 
-.working {
+.whole-frames {
   display: flex;
   flex-wrap: wrap;
   align-items: baseline;

@@ -2,7 +2,7 @@
 import ../rules/drill { Turn }
 import ../rules/question { Question }
 import ../words/explaining
-import ./on_paper { OnPaper }
+import ./longhand { Longhand }
 import ./replay { Replay }
 
 pub view Explanation(turn: Turn) {
@@ -15,15 +15,16 @@ pub view Explanation(turn: Turn) {
     </p>
   }
   <div id="replay"><Replay turn={turn}/></div>
-  <Workings question={turn.question}/>
+  <Solution question={turn.question}/>
 }
 
-pub view Workings(question: Question) {
-  <OnPaper question={question}/>
-  <div class="working">
+// How the right answer is reached: in longhand for a programme sum, and always in whole frames.
+pub view Solution(question: Question) {
+  <Longhand question={question}/>
+  <div class="whole-frames">
     <p class="caption">"In whole frames"</p>
     <ol>
-      for at, line in explaining.working(question) key at { <li>{line}</li> }
+      for at, line in explaining.in_whole_frames(question) key at { <li>{line}</li> }
     </ol>
   </div>
 }

@@ -73,7 +73,8 @@ test "the last nine of two clean rounds are programme sums, which are counted un
   expect text_of(tab, ".programmes")
     == "Programme sums come while all five are solid, and to clear a trouble spot that one has found. 9 right of 9"
   tab.click("Filmstrip for question 12")
-  expect text_of(tab, "dialog :is(.on-paper, .working) .caption") == "By hand | In whole frames"
+  expect text_of(tab, "dialog :is(.longhand, .whole-frames) .caption")
+    == "By hand | In whole frames"
   expect text_of(tab, "dialog #verdict") == "Right. It’s {text_of(tab, ".conclusion b")}."
   tab.click("Close")
   tab.click("Start over")

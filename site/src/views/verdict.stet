@@ -1,7 +1,7 @@
 // Says whether an answer was right, and opens the filmstrip if it wasn't.
 import icons { Icon }
 import ../rules/drill { Turn }
-import ./explanation { Explanation, Workings }
+import ./explanation { Explanation, Solution }
 
 // `children` is the button that leads on.
 pub view Verdict(turn: Turn, children: view()) {
@@ -24,7 +24,7 @@ pub view Verdict(turn: Turn, children: view()) {
   if not turn.is_right() or @is_curious {
     <Explanation turn={turn}/>
   } else if turn.question.is_programme() {
-    <Workings question={turn.question}/>
+    <Solution question={turn.question}/>
   }
 }
 

@@ -131,7 +131,7 @@ fn ending_rule(question: Question) -> Text {
 }
 
 // The sum as it's marked: each figure as a count, the arithmetic, and the way back to timecode.
-pub fn working(question: Question) -> List<Text> {
+pub fn in_whole_frames(question: Question) -> List<Text> {
   rate = question.rate
   as_count = "{label_at(rate, question.origin())} is frame {question.origin().with_commas()}"
   var lines: List<Text> = [as_count]

@@ -128,27 +128,27 @@ test "an answer that no slip gives is measured" {
   expect explained(end, label("25:00:00:02")) == "There’s no such timecode at 25 fps."
 }
 
-test "the working adds up for each ask and ending" {
+test "the sum in whole frames adds up for each ask and ending" {
   clip = between(:fps_25, :length, "00:01:00:20", "00:01:02:05")
   excluded = Question { ..clip, ending: :excluded }
-  expect working(clip)
+  expect in_whole_frames(clip)
     == ["00:01:00:20 is frame 1,520", "00:01:02:05 is frame 1,555", "1,555 − 1,520 + 1 = 36"]
-  expect working(excluded)[2] == "1,555 − 1,520 = 35"
-  expect working(Question { ..clip, ask: :end, unit: :timecode }) == [
+  expect in_whole_frames(excluded)[2] == "1,555 − 1,520 = 35"
+  expect in_whole_frames(Question { ..clip, ask: :end, unit: :timecode }) == [
     "00:01:00:20 is frame 1,520",
     "00:00:01:11 is 36 frames",
     "1,520 + 36 − 1 = 1,555",
     "which is 00:01:02:05",
   ]
-  expect working(Question { ..excluded, ask: :end })[1] == "1,520 + 35 = 1,555"
-  expect working(Question { ..clip, ask: :start })[1] == "1,555 − 36 + 1 = 1,520"
-  expect working(Question { ..excluded, ask: :start })[1] == "1,555 − 35 = 1,520"
-  expect working(Question { ..clip, ask: :move_earlier })[1] == "1,555 − 35 = 1,520"
+  expect in_whole_frames(Question { ..excluded, ask: :end })[1] == "1,520 + 35 = 1,555"
+  expect in_whole_frames(Question { ..clip, ask: :start })[1] == "1,555 − 36 + 1 = 1,520"
+  expect in_whole_frames(Question { ..excluded, ask: :start })[1] == "1,555 − 35 = 1,520"
+  expect in_whole_frames(Question { ..clip, ask: :move_earlier })[1] == "1,555 − 35 = 1,520"
 }
 
 test "any reply to any question can be explained and drawn" (turn: Turn) {
   question = copy turn.question
-  expect working(question).size >= 2
+  expect in_whole_frames(question).size >= 2
   if turn.stray() is some(stray) {
     if turn.answer() is some(answer) { expect cause(question, answer, stray).ends_with(".") }
     if stray.boundary is some(boundary) {

@@ -15,7 +15,7 @@ fn shown(question: Question) -> BrowserTab {
 
 // An empty cell is a dot.
 fn columns(tab: BrowserTab) -> List<Text> {
-  cells = tab.texts(css(".on-paper tbody :is(th, td)"))
+  cells = tab.texts(css(".longhand tbody :is(th, td)"))
   cells
     .map(cell => if cell.is_empty() { "." } else { cell })
     .chunks(6)
@@ -35,7 +35,7 @@ test "a length is worked in columns, and the difference in skips is taken off" {
     "00:22:30;10 − 2 = 00:22:30;08",
     "Answer: 00:22:30;08",
   ]
-  expect tab.texts(css(".working li"))[2..]
+  expect tab.texts(css(".whole-frames li"))[2..]
     == ["149,570 − 109,102 = 40,468", "which is 00:22:30;08"]
 }
 
@@ -116,20 +116,20 @@ test "a correction that crosses a minute says which minutes were counted" {
   ]
 }
 
-test "the working comes above the whole frames, after a right answer too, and only for a programme" {
+test "the longhand comes above the whole frames, after a right answer too, and only for a programme" {
   (question, right, captions) = each(
     (episode(), "00:22:30;08", "By hand | In whole frames"),
     (drop_frame_step(), "00:01:00;02", ""),
   )
 
   tab = open_with(question)
-  expect tab.count(css(".on-paper")) == 0
+  expect tab.count(css(".longhand")) == 0
   answer(tab, right)
-  expect text_of(tab, ":is(.on-paper, .working) .caption") == captions
+  expect text_of(tab, ":is(.longhand, .whole-frames) .caption") == captions
   expect tab.count(css(".filmstrip")) == 0
   tab.click("Filmstrip")
-  expect tab.count(css(".working")) == 1 and tab.count(css(".filmstrip")) == 1
-  expect tab.count(css(".on-paper")) == if captions.is_empty() { 0 } else { 1 }
+  expect tab.count(css(".whole-frames")) == 1 and tab.count(css(".filmstrip")) == 1
+  expect tab.count(css(".longhand")) == if captions.is_empty() { 0 } else { 1 }
 }
 
 test "on a phone, the columns line up and nothing overflows" {
@@ -137,10 +137,10 @@ test "on a phone, the columns line up and nothing overflows" {
   tab.resize(320, 740)
   tab.click("Show me")
   expect not tab.overflows_horizontally(css("html"))
-    and not tab.overflows_horizontally(css(".on-paper"))
+    and not tab.overflows_horizontally(css(".longhand"))
   for column in 3..=6 {
     total = tab.bounding_box(css(".is-total > :nth-child({column})"))
-    expect tab.bounding_box(css(".on-paper tbody tr:first-child > :nth-child({column})")).x
+    expect tab.bounding_box(css(".longhand tbody tr:first-child > :nth-child({column})")).x
       == total.x
   }
 }

@@ -1,4 +1,4 @@
-.on-paper { display: flex; flex-wrap: wrap; align-items: start; gap: 0.7rem 2.2rem; padding-top: 0.9rem; border-top: 1px solid var(--line) }
+.longhand { display: flex; flex-wrap: wrap; align-items: start; gap: 0.7rem 2.2rem; padding-top: 0.9rem; border-top: 1px solid var(--line) }
 .caption { flex-basis: 100% }
 
 /* The columns have to stay in line, so they shrink to fit a narrow panel. */

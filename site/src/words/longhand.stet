@@ -1,4 +1,4 @@
-// The words for a programme sum that's done by hand.
+// The words for a programme sum's longhand.
 import ../rules/longhand { Longhand, Skips, Step }
 import ../rules/notation { write_frames, write_label }
 import ../rules/question { Ask, Question }

@@ -1,15 +1,15 @@
-// How to do a programme sum by hand.
+// A programme sum's longhand, which the page heads "By hand". No other question shows one.
 import ../rules/longhand { longhand_of }
 import ../rules/notation { write_label }
 import ../rules/question { Question }
-import ../words/on_paper as words
+import ../words/longhand as words
 
-pub view OnPaper(question: Question) {
+pub view Longhand(question: Question) {
   if not question.is_programme() { return }
 
   sum = longhand_of(question)
 
-  <section class="on-paper" aria-label="By hand">
+  <section class="longhand" aria-label="By hand">
     <p class="caption">"By hand"</p>
     <table>
       <caption>"In columns, as if nothing were skipped"</caption>
