@@ -3,8 +3,8 @@
 
 data Counting { per_second: Int, skips: Int, skips_tenths: Bool }
 
-// `place` has the hours, minutes, seconds and frames.
-data Counter { place: List<Int>, rate: Counting }
+// `fields` are the hours, minutes, seconds and frames.
+data Counter { fields: List<Int>, rate: Counting }
 
 // Someone who's wrong about the rate skips `skips` labels, or skips at tenth minutes too, in the
 // film and in a length alike. Or else they're only wrong about lengths.
@@ -24,11 +24,11 @@ fn counting_at(rate: Str, mistake: Mistake) -> Counting {
 }
 
 fn read_counter(text: Str, rate: Counting) -> Counter {
-  place = text.replace(";", ":")
+  fields = text.replace(";", ":")
     .split(':')
     .list()
     .map(field => field.to_int() else panic("that isn't a label"))
-  Counter { place, rate }
+  Counter { fields, rate }
 }
 
 fn counter_at(text: Str, rate: Counting) -> Counter {
@@ -38,17 +38,17 @@ fn counter_at(text: Str, rate: Counting) -> Counter {
 }
 
 fn Counter.is_on_skipped_label(self) -> Bool {
-  is_short = @place[1] % 10 != 0 or (@rate.skips_tenths and @place[0] + @place[1] > 0)
-  is_short and @place[2] == 0 and @place[3] < @rate.skips
+  is_short = @fields[1] % 10 != 0 or (@rate.skips_tenths and @fields[0] + @fields[1] > 0)
+  is_short and @fields[2] == 0 and @fields[3] < @rate.skips
 }
 
 // `direction` is 1 or -1.
 fn Counter.step(edit self, direction: Int) {
   sizes = [24, 60, 60, @rate.per_second]
   for column in reverse 0..4 {
-    moved = @place[column] + direction
-    @place[column] = moved.floor_mod(sizes[column])
-    if @place[column] == moved { break }
+    moved = @fields[column] + direction
+    @fields[column] = moved.floor_mod(sizes[column])
+    if @fields[column] == moved { break }
   }
 
   if @is_on_skipped_label() { @step(direction) }
@@ -60,7 +60,7 @@ fn walk(from: Str, steps: Int, rate: Counting) -> Text {
     counter.step(if steps < 0 { -1 } else { 1 })
   }
 
-  counter.place.map(field => field.zero_pad(2)).join(":")
+  counter.fields.map(field => field.zero_pad(2)).join(":")
 }
 
 fn steps_between(from: Str, to: Str, rate: Counting) -> Int {

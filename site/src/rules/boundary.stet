@@ -1,6 +1,6 @@
 // The kinds of boundary that people trip on, and where they fall in a question.
 //
-// A boundary lies between two frames. Such a place is called a seam, and goes by the count of the
+// A boundary lies at a seam, which is the gap between two frames. A seam goes by the count of the
 // frame that follows it.
 import ./question { Question }
 import ./rate { Rate }

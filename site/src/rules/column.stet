@@ -5,7 +5,7 @@ import ./longhand { Longhand, columns_add_up, longhand_of }
 import ./question { Question, end_frames }
 import ./rate { Rate }
 import ./timecode {
-  Label, first_label_of, label_of, minute_starts_at, place_follows_label, plain_count, plain_label,
+  Label, first_label_of, label_at_place, label_of, minute_starts_at, place_follows_label, place_of,
 }
 
 pub type Column = frames | seconds | minutes
@@ -60,8 +60,8 @@ pub fn Column.carry_in(self, sum: Longhand) -> Int {
 pub fn Column.without_carry(self, rate: Rate, count: Int, carry: Int) -> Label? {
   require rate.has_frame(count) and -1 <= carry <= 1
 
-  place = plain_count(rate, count) - carry * @cycle(rate)
-  if place < 0 { none } else { plain_label(rate, place) }
+  place = place_of(rate, count) - carry * @cycle(rate)
+  if place < 0 { none } else { label_at_place(rate, place) }
 }
 
 // Whether a sum in columns carries out of this one. Adding whole minutes crosses several of them
@@ -71,14 +71,14 @@ pub fn Column.carries_in(self, question: Question) -> Bool {
   rate = question.rate
   cycle = @cycle(rate)
   if question.is_programme() { return @extra_wraps_in(question) == 1 }
-  plain_count(rate, question.late) % cycle < plain_count(rate, question.early) % cycle
+  place_of(rate, question.late) % cycle < place_of(rate, question.early) % cycle
 }
 
 // How many more times the column wraps round along the film than it does in the length.
 pub fn Column.extra_wraps_in(self, question: Question) -> Int {
   (rate, cycle) = (question.rate, @cycle(question.rate))
-  (early, late) = (plain_count(rate, question.early), plain_count(rate, question.late))
-  late / cycle - early / cycle - plain_count(rate, question.distance()) / cycle
+  (early, late) = (place_of(rate, question.early), place_of(rate, question.late))
+  late / cycle - early / cycle - place_of(rate, question.distance()) / cycle
 }
 
 spec fn is_wrap(column: Column, rate: Rate, seam: Int) -> Bool {
@@ -148,13 +148,13 @@ proof fn a_second_starts_at(rate: Rate, second: Int, seam: Int) {
 
 pub proof fn the_wraps_enclose_a_cycle(column: Column, rate: Rate, frame: Int, other: Int) {
   spec (before, after) = (column.wraps_around(rate, frame).0, column.wraps_around(rate, frame).1)
-  spec (place, cycle) = (plain_count(rate, frame), column.cycle(rate))
+  spec (place, cycle) = (place_of(rate, frame), column.cycle(rate))
 
   require rate.has_frame(frame) and rate.has_frame(other)
 
   claim 0 <= frame - before <= place % cycle and 0 < after - frame <= cycle - place % cycle
-  claim if plain_count(rate, other) / cycle < place / cycle { other < before }
-  claim if plain_count(rate, other) / cycle > place / cycle { other >= after }
+  claim if place_of(rate, other) / cycle < place / cycle { other < before }
+  claim if place_of(rate, other) / cycle > place / cycle { other >= after }
 
   place_follows_label(rate, frame)
   place_follows_label(rate, other)
@@ -174,7 +174,7 @@ proof fn the_rest_follows_the_label(column: Column, rate: Rate, frame: Int) {
 
   require rate.has_frame(frame)
 
-  claim plain_count(rate, frame) % column.cycle(rate) == rest
+  claim place_of(rate, frame) % column.cycle(rate) == rest
 
   place_follows_label(rate, frame)
 }
@@ -194,7 +194,7 @@ proof fn a_carry_follows_the_rests(column: Column, rate: Rate, sum: Longhand) {
 // stops.
 pub proof fn a_carry_is_crossed_or_near(question: Question, column: Column, carry: Int) {
   spec (rate, cycle) = (question.rate, column.cycle(question.rate))
-  spec rest = plain_count(rate, question.target()) % cycle
+  spec rest = place_of(rate, question.target()) % cycle
   spec is_onward = carry == longhand_of(question).sign
 
   require question.has_columns() and carry == column.carry_in(longhand_of(question)) and carry != 0
@@ -206,11 +206,11 @@ pub proof fn a_carry_is_crossed_or_near(question: Question, column: Column, carr
   claim if is_onward
       and question.is_programme()
       and (column == :frames or question.ask == :length or column.extra_wraps_in(question) >= 1) {
-    plain_count(rate, question.early) / cycle < plain_count(rate, question.late) / cycle
+    place_of(rate, question.early) / cycle < place_of(rate, question.late) / cycle
   }
 
-  (early, late) = (plain_count(rate, question.early), plain_count(rate, question.late))
-  length = plain_count(rate, question.distance())
+  (early, late) = (place_of(rate, question.early), place_of(rate, question.late))
+  length = place_of(rate, question.distance())
   ends = end_frames(question.ask, question.ending)
   sum = longhand_of(question)
   the_rest_follows_the_label(column, rate, question.early)
@@ -253,18 +253,18 @@ proof fn the_rests_add_up(cycle: Int, early: Int, late: Int, length: Int) {
 // A film skips nearly as many labels as its length does.
 proof fn the_correction_is_small(question: Question) {
   spec (rate, length) = (question.rate, question.distance())
-  spec film = plain_count(rate, question.late)
-    - plain_count(rate, question.early)
+  spec film = place_of(rate, question.late)
+    - place_of(rate, question.early)
     - (question.late - question.early)
 
   claim film >= 0
-  claim (film - (plain_count(rate, length) - length)).abs() <= 2 * rate.skipped
+  claim (film - (place_of(rate, length) - length)).abs() <= 2 * rate.skipped
 
   place_follows_label(rate, question.early)
   place_follows_label(rate, question.late)
   place_follows_label(rate, length)
-  minutes = plain_count(rate, question.late) / per_minute(rate)
-    - plain_count(rate, question.early) / per_minute(rate)
-    - plain_count(rate, length) / per_minute(rate)
+  minutes = place_of(rate, question.late) / per_minute(rate)
+    - place_of(rate, question.early) / per_minute(rate)
+    - place_of(rate, length) / per_minute(rate)
   prove -1 <= minutes <= 2 by { cases rate }
 }

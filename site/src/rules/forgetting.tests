@@ -44,8 +44,8 @@ fn pick_sum(is_programme: Bool, edit rng: Rng) -> Question? {
   Question { rate, ask, ending, unit: :timecode, early, late }
 }
 
-// From the right, as a sum is done.
-fn fields_of(rate: Rate, count: Int) -> List<Int> {
+// That's the order in which a sum is done.
+fn fields_from_right(rate: Rate, count: Int) -> List<Int> {
   label = label_of(rate, count)
   [label.frames, label.seconds, label.minutes, label.hours]
 }
@@ -59,8 +59,8 @@ fn skipped_by(rate: Rate, fields: [Int]) -> Int {
 // comes to less than nothing.
 fn work_out(question: Question, forgotten: Column?) -> (Label, Int)? {
   (rate, ask) = (question.rate, question.ask)
-  (early, late) = (fields_of(rate, question.early), fields_of(rate, question.late))
-  length = fields_of(rate, question.distance())
+  (early, late) = (fields_from_right(rate, question.early), fields_from_right(rate, question.late))
+  length = fields_from_right(rate, question.distance())
   sign = if ask == :length or ask.looks_back { -1 } else { 1 }
   top = if sign == 1 { early } else { late }
   bottom = if ask == :length { early } else { length }
@@ -115,9 +115,9 @@ fn expect_nearest_wrap(question: Question, column: Column, seam: Int) {
   (rate, target) = (question.rate, question.target())
   (first, last) = (min(seam, target), max(seam - 1, target))
   before = Int(column) + 1
-  expect fields_of(rate, (seam - 1).floor_mod(rate.per_day()))[before]
-    != fields_of(rate, seam % rate.per_day())[before]
-  expect fields_of(rate, first)[before..] == fields_of(rate, last)[before..]
+  expect fields_from_right(rate, (seam - 1).floor_mod(rate.per_day()))[before]
+    != fields_from_right(rate, seam % rate.per_day())[before]
+  expect fields_from_right(rate, first)[before..] == fields_from_right(rate, last)[before..]
   expect (seam - target).abs() <= rate.per_second
     or (column != :frames and question.early < seam <= question.late)
 }

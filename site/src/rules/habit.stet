@@ -1,9 +1,10 @@
 // Habits of skipping labels at minute after minute, whatever the rate really does.
 //
-// A label's place is what its count would be if nothing were skipped. Someone with a habit numbers
-// just the places that they believe in, and their sums are right in that numbering.
+// Someone with a habit numbers just the labels that they believe in, and their sums are right in
+// that numbering. They may believe in a skipped label, so labels go by their places
+// (timecode.stet).
 import ./rate { Rate }
-import ./timecode { Label, plain_label }
+import ./timecode { Label, label_at_place }
 
 pub table Habit     | skips: Int | spares_tenths: Bool {
   like_drop_frame   | 2          | true
@@ -58,7 +59,7 @@ pub fn Habit.place_numbered(self, rate: Rate, number: Int) -> Int? {
 
 // The label that the person writes for this number, as a position or as a length.
 pub fn Habit.label_numbered(self, rate: Rate, number: Int) -> Label? {
-  plain_label(rate, try @place_numbered(rate, number))
+  label_at_place(rate, try @place_numbered(rate, number))
 }
 
 // The numbering goes up by one at each place that's believed in, and at no other.

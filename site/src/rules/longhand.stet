@@ -3,7 +3,7 @@
 import ./notation { Figure }
 import ./question { Question, end_frames }
 import ./rate { Rate }
-import ./timecode { Label, label_of, place_follows_label, plain_count, plain_label }
+import ./timecode { Label, label_at_place, label_of, place_follows_label, place_of }
 
 // What one column comes to, what's written under it, and what goes to the next. A borrow is a
 // `carry` of -1.
@@ -38,7 +38,7 @@ pub fn longhand_of(question: Question) -> Longhand {
   claim are_true(result.length, question.rate, 0, question.distance())
   claim result.correction == result.sign * (result.film.labels - result.length.labels)
   claim place_in(result, question.rate) + result.correction
-    == plain_count(question.rate, question.right_count())
+    == place_of(question.rate, question.right_count())
 
   rate = question.rate
   proof {
@@ -69,9 +69,9 @@ pub fn longhand_of(question: Question) -> Longhand {
   correction = sign * (film.labels - length.labels)
   place = ((hours * 60 + minutes.written) * 60 + seconds.written) * rate.per_second + frames.written
   prove are_true(film, rate, question.early, question.late)
-  prove place == place_of(rate, top) + sign * place_of(rate, bottom) + end_frame
-  prove place + correction == plain_count(rate, question.right_count())
-  answer = plain_label(rate, place + correction)
+  prove place == place_written(rate, top) + sign * place_written(rate, bottom) + end_frame
+  prove place + correction == place_of(rate, question.right_count())
+  answer = label_at_place(rate, place + correction)
   prove answer == label_of(rate, question.right_count())
   Longhand {
     top,
@@ -140,7 +140,7 @@ spec fn comes_to(column: Step, total: Int, base: Int) -> Bool {
     and -1 <= column.carry <= 1
 }
 
-spec fn place_of(rate: Rate, label: Label) -> Int {
+spec fn place_written(rate: Rate, label: Label) -> Int {
   (3600 * label.hours + 60 * label.minutes + label.seconds) * rate.per_second + label.frames
 }
 
@@ -152,7 +152,7 @@ spec fn place_in(sum: Longhand, rate: Rate) -> Int {
 // The labels that are skipped between two frames are those that the labels advance by, beyond the
 // frames themselves.
 spec fn are_true(skips: Skips, rate: Rate, from: Int, to: Int) -> Bool {
-  (first, last) = (plain_count(rate, from), plain_count(rate, to))
+  (first, last) = (place_of(rate, from), place_of(rate, to))
   minute = 60 * rate.per_second
   skips.minutes == last / minute - first / minute
     and skips.tenths == last / (10 * minute) - first / (10 * minute)

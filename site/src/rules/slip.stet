@@ -14,7 +14,7 @@ import ./notation { Figure }
 import ./question { Question, figure_of }
 import ./rate { Rate }
 import ./timecode {
-  Field, Label, label_of, minute_starts_at, place_follows_label, plain_count, plain_label,
+  Field, Label, label_at_place, label_of, minute_starts_at, place_follows_label, place_of,
 }
 
 pub type Slip =
@@ -197,8 +197,8 @@ spec fn is_wrong_at(rate: Rate, habit: Habit) -> Bool {
 spec fn is_first_minute(question: Question, is_tenth: Bool, seam: Int) -> Bool {
   if not is_crossed_at(question, :rollover, seam) { return false }
   rate = question.rate
-  minute = plain_count(rate, seam) / per_minute(rate)
-  given = plain_count(rate, question.origin()) / per_minute(rate)
+  minute = place_of(rate, seam) / per_minute(rate)
+  given = place_of(rate, question.origin()) / per_minute(rate)
   nearest = if question.ask.looks_back { given } else { given + 1 }
   passed = (minute - nearest).abs()
   if is_tenth { return minute % 10 == 0 and passed < 10 }
@@ -248,8 +248,8 @@ fn first_minute(question: Question, is_tenth: Bool) -> Int? {
   claim if question.is_programme() and not is_tenth { result is not none }
 
   rate = question.rate
-  first = plain_count(rate, question.early) / per_minute(rate) + 1
-  last = plain_count(rate, question.late) / per_minute(rate)
+  first = place_of(rate, question.early) / per_minute(rate) + 1
+  last = place_of(rate, question.late) / per_minute(rate)
   minute = match (question.ask.looks_back, is_tenth) {
     (false, false) => if first % 10 == 0 { first + 1 } else { first }
     (true, false) => if last % 10 == 0 { last - 1 } else { last }
@@ -269,7 +269,7 @@ fn first_minute(question: Question, is_tenth: Bool) -> Int? {
   }
 
   prove question.early < rate.start_of_minute(minute) <= question.late
-  prove plain_count(rate, rate.start_of_minute(minute)) / per_minute(rate) == minute
+  prove place_of(rate, rate.start_of_minute(minute)) / per_minute(rate) == minute
   rate.start_of_minute(minute)
 }
 
@@ -419,7 +419,7 @@ pub fn Miscount.answer(self, question: Question) -> Figure? {
     :other_ending => question.right_count() + other_ending_error(question)
     :wrong_way => 2 * question.origin() - question.target()
     :non_drop_length if question.ask == :length =>
-      return :timecode(plain_label(question.rate, question.distance()))
+      return :timecode(label_at_place(question.rate, question.distance()))
     :non_drop_length => @last_frame(question)
     :lost_off_film(column, carry) =>
       return :timecode(try column.without_carry(question.rate, question.right_count(), carry))
@@ -443,7 +443,7 @@ pub fn Miscount.answer(self, question: Question) -> Figure? {
 
 // How many frames the person takes the question's length or move to be.
 pub fn Miscount.distance_read(self, question: Question) -> Int {
-  place = plain_count(question.rate, question.distance())
+  place = place_of(question.rate, question.distance())
   match @slip {
     _ if question.ask == :length => question.distance()
     :counted_by(habit) => habit.number_of(question.rate, place)
@@ -465,7 +465,7 @@ pub fn Miscount.length_in_columns(self, rate: Rate, length: Int) -> Label? {
 
   if @slip is not :lost_carry(_) | :lost_in_working(_) | :wrong_base(_, _) { return none }
   @overfull_length(rate, length)
-    else plain_label(rate, plain_count(rate, length) + @extra_labels(rate))
+    else label_at_place(rate, place_of(rate, length) + @extra_labels(rate))
 }
 
 // It's none unless they borrow so much that a column is left too high, as in 00:00:03:87.
@@ -507,8 +507,8 @@ pub fn Miscount.extra_labels(self, rate: Rate) -> Int {
 pub fn Miscount.extra_by(self, question: Question, frame: Int) -> Int {
   (rate, early) = (question.rate, question.early)
   if @habit() is some(habit) {
-    counted = habit.number_of(rate, plain_count(rate, frame))
-      - habit.number_of(rate, plain_count(rate, early))
+    counted =
+      habit.number_of(rate, place_of(rate, frame)) - habit.number_of(rate, place_of(rate, early))
     return counted - (frame - early)
   }
 
@@ -516,7 +516,7 @@ pub fn Miscount.extra_by(self, question: Question, frame: Int) -> Int {
 }
 
 pub fn Miscount.overlooks(self, rate: Rate, frame: Int) -> Bool {
-  if @habit() is some(habit) { return habit.overlooks(rate, plain_count(rate, frame)) }
+  if @habit() is some(habit) { return habit.overlooks(rate, place_of(rate, frame)) }
   (from, to) = @overlooked(rate)
   from <= frame < to
 }
@@ -536,7 +536,7 @@ pub fn Miscount.overlooked(self, rate: Rate) -> (Int, Int) {
 pub fn Miscount.label_for(self, question: Question, frame: Int) -> Label? {
   rate = question.rate
   if @habit() is some(habit) {
-    given = habit.number_of(rate, plain_count(rate, question.origin()))
+    given = habit.number_of(rate, place_of(rate, question.origin()))
     return habit.label_numbered(rate, given + frame - question.origin())
   }
 
@@ -584,9 +584,9 @@ fn Miscount.label_past_the_hour(self, question: Question, frame: Int) -> Label? 
 // end, so they skip nothing. Going back, they've passed any skipped labels before they borrow.
 fn Miscount.label_after_lost_carry(self, question: Question, steps_past: Int) -> Label {
   rate = question.rate
-  before = plain_count(rate, @seam - 1)
+  before = place_of(rate, @seam - 1)
   moved = steps_past - @extra_labels(rate)
-  plain_label(rate, if question.ask.looks_back { before - moved } else { before + 1 + moved })
+  label_at_place(rate, if question.ask.looks_back { before - moved } else { before + 1 + moved })
 }
 
 // One of the extra labels, in order, or none if the person goes over a real label a second time.
@@ -666,7 +666,7 @@ pub proof fn a_habit_gives_its_answer(question: Question, miscount: Miscount, ha
 proof fn a_label_has_its_number(habit: Habit, rate: Rate, frame: Int) {
   require rate.has_frame(frame)
   claim number_in(habit, rate, :timecode(label_of(rate, frame)))
-    == habit.number_of(rate, plain_count(rate, frame))
+    == habit.number_of(rate, place_of(rate, frame))
 
   place_follows_label(rate, frame)
 }

@@ -14,34 +14,34 @@ fn sample(boundary: Boundary, level: Level, seed: u32) -> Question {
   question_about(boundary, level, edit rng)
 }
 
-// `place` has a label's hours, minutes, seconds and frames.
-fn place_of(rate: Rate, count: Int) -> List<Int> {
+// A label's hours, minutes, seconds and frames.
+fn fields_of(rate: Rate, count: Int) -> List<Int> {
   label = label_of(rate, count)
   [label.hours, label.minutes, label.seconds, label.frames]
 }
 
-fn label_at(place: [Int]) -> Label {
-  Label { hours: place[0], minutes: place[1], seconds: place[2], frames: place[3] }
+fn label_at(fields: [Int]) -> Label {
+  Label { hours: fields[0], minutes: fields[1], seconds: fields[2], frames: fields[3] }
 }
 
 // Adds, or with a `sign` of -1 subtracts, from the right. The carry out of column `lost` is
 // forgotten.
 fn in_columns(from: [Int], sign: Int, amount: [Int], bases: [Int], lost: Int? = none) -> List<Int> {
-  var place = List.filled(4, 0), carry = 0
+  var fields = List.filled(4, 0), carry = 0
   for column in reverse 0..4 {
     total = from[column] + sign * amount[column] + carry
-    place[column] = total.floor_mod(bases[column])
+    fields[column] = total.floor_mod(bases[column])
     carry = if lost == column { 0 } else { total.floor_div(bases[column]) }
   }
 
-  place
+  fields
 }
 
 // This person counts from label to label, and is wrong about which are skipped.
 data Belief { skips: Int, spares_tenths: Bool }
 
-fn Belief.leaves_out(self, place: [Int]) -> Bool {
-  place[2] == 0 and place[3] < @skips and not (@spares_tenths and place[1] % 10 == 0)
+fn Belief.leaves_out(self, fields: [Int]) -> Bool {
+  fields[2] == 0 and fields[3] < @skips and not (@spares_tenths and fields[1] % 10 == 0)
 }
 
 fn Belief.step(self, rate: Rate, from: [Int], sign: Int) -> List<Int> {
@@ -71,7 +71,7 @@ test "someone who's wrong about skips is shown their own count, from the minute 
   if question.ask == :length { return }
   (rate, sign) = (question.rate, if question.ask.looks_back { -1 } else { 1 })
   for belief in wrong_beliefs(rate) {
-    var counted = [place_of(rate, question.origin())].list()
+    var counted = [fields_of(rate, question.origin())].list()
     if belief.leaves_out(counted[0]) { continue }
     for step in 0..question.late - question.early {
       counted.push(belief.step(rate, counted[step], sign))
@@ -79,7 +79,7 @@ test "someone who's wrong about skips is shown their own count, from the minute 
 
     frames = List.filled_by(counted.size, step => question.origin() + sign * step)
     astray = frames.find_where(
-      frame => counted[(frame - question.origin()).abs()] != place_of(rate, frame)
+      frame => counted[(frame - question.origin()).abs()] != fields_of(rate, frame)
     ) else continue
 
     turn = Turn {
@@ -100,7 +100,7 @@ test "someone who's wrong about skips is shown their own count, from the minute 
 // Counting back, someone goes wrong on one side of a minute's start or the other.
 fn start_of_minute_near(rate: Rate, frame: Int) -> Int {
   var start = frame + 1
-  while place_of(rate, start)[1] == place_of(rate, start - 1)[1] { start -= 1 }
+  while fields_of(rate, start)[1] == fields_of(rate, start - 1)[1] { start -= 1 }
   start
 }
 
@@ -112,13 +112,13 @@ test "someone who's wrong about skips has their length explained" (
   question = Question { ..sample(boundary, level, seed), ask: :length }
   rate = question.rate
   for belief in wrong_beliefs(rate) {
-    var place = place_of(rate, question.early), steps = 0, astray: Int? = none
-    end = place_of(rate, question.late)
-    if belief.leaves_out(place) or belief.leaves_out(end) { continue }
-    while place != end {
-      place = belief.step(rate, place, 1)
+    var fields = fields_of(rate, question.early), steps = 0, astray: Int? = none
+    end = fields_of(rate, question.late)
+    if belief.leaves_out(fields) or belief.leaves_out(end) { continue }
+    while fields != end {
+      fields = belief.step(rate, fields, 1)
       steps += 1
-      if astray is none and place != place_of(rate, question.early + steps) {
+      if astray is none and fields != fields_of(rate, question.early + steps) {
         astray = question.early + steps
       }
     }
@@ -155,13 +155,13 @@ fn bases_with(slip: Slip?, rate: Rate) -> List<Int> {
 fn terms_of(question: Question) -> (List<Int>, Int, List<Int>) {
   rate = question.rate
   if question.ask == :length {
-    return (place_of(rate, question.late), -1, place_of(rate, question.early))
+    return (fields_of(rate, question.late), -1, fields_of(rate, question.early))
   }
 
   (
-    place_of(rate, question.origin()),
+    fields_of(rate, question.origin()),
     if question.ask.looks_back { -1 } else { 1 },
-    place_of(rate, question.late - question.early),
+    fields_of(rate, question.late - question.early),
   )
 }
 
@@ -174,7 +174,8 @@ fn written_with(slip: Slip?, question: Question) -> List<Int> {
   plain = in_columns(from, sign, amount, bases, lost)
   if sign == 1 and plain[..2] == from[..2] { return plain }
 
-  (early, late) = (place_of(question.rate, question.early), place_of(question.rate, question.late))
+  (early, late) =
+    (fields_of(question.rate, question.early), fields_of(question.rate, question.late))
   skips = if late[1] != early[1] and late[1] % 10 != 0 { question.rate.skipped } else { 0 }
   counts_end = if question.ask == :length and question.ending == :included { 1 } else { 0 }
   in_columns(from, sign, amount[..3] + [amount[3] + skips - counts_end], bases, lost)
@@ -187,12 +188,12 @@ fn sum_with(slip: Slip?, question: Question) -> List<Int>? {
   written_with(slip, question)
 }
 
-// Where the column wraps round, nearest the answer. It's none if the question has no such place.
+// Where the column wraps round, nearest the answer. It's none if the question has no such seam.
 fn carry_seam(question: Question, column: Column) -> Int? {
   (rate, before) = (question.rate, 2 - Int(column))
   seams = List
     .filled_by(question.late - question.early, step => question.early + 1 + step)
-    .filter(seam => place_of(rate, seam)[before] != place_of(rate, seam - 1)[before])
+    .filter(seam => fields_of(rate, seam)[before] != fields_of(rate, seam - 1)[before])
   if question.ask.looks_back { seams.first() } else { seams.last() }
 }
 
@@ -235,7 +236,7 @@ test "a slip in any column of a sum is named, at that column's carry" (
 ) {
   question = sample(boundary, level, seed)
   if question.ask == :length { return }
-  right = place_of(question.rate, question.target())
+  right = fields_of(question.rate, question.target())
   expect sum_with(none, question) == right
   for column in Column.all {
     seam = carry_seam(question, column) else continue
@@ -256,7 +257,7 @@ test "a slip in any column of a length is put at that column's borrow" (
   boundary: Boundary,
 ) {
   question = Question { ..sample(boundary, :long, seed), ask: :length, ending: :excluded }
-  right = place_of(question.rate, question.distance())
+  right = fields_of(question.rate, question.distance())
   expect sum_with(none, question) == right
   for column in Column.all {
     seam = carry_seam(question, column) else continue
@@ -276,8 +277,8 @@ test "a slip in any column of a length is put at that column's borrow" (
 // above, a slip that keeps them out of the last minute keeps them from its skip.
 fn programme_with(slip: Slip?, question: Question) -> List<Int> {
   (rate, is_length) = (question.rate, question.ask == :length)
-  (early, late) = (place_of(rate, question.early), place_of(rate, question.late))
-  length = place_of(rate, question.distance())
+  (early, late) = (fields_of(rate, question.early), fields_of(rate, question.late))
+  length = fields_of(rate, question.distance())
   skips =
     rate.skipped * (short_minutes_to(late) - short_minutes_to(early) - short_minutes_to(length))
   counts_end = if question.ending == :included and not question.ask.is_move { 1 } else { 0 }
@@ -298,8 +299,8 @@ fn programme_with(slip: Slip?, question: Question) -> List<Int> {
   in_columns(from, sign, amount[..3] + [amount[3] + correction], bases, lost)
 }
 
-fn short_minutes_to(place: [Int]) -> Int {
-  List.filled_by(60 * place[0] + place[1], before => before + 1).count(minute => minute % 10 != 0)
+fn short_minutes_to(fields: [Int]) -> Int {
+  List.filled_by(60 * fields[0] + fields[1], before => before + 1).count(minute => minute % 10 != 0)
 }
 
 test "each slip in a programme sum's columns gives just the answer that the page says" (

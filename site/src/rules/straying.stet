@@ -5,7 +5,7 @@ import ./question { Question }
 import ./rate { Rate }
 import ./slip { Miscount, can_be_made }
 import ./strip { Reading, Strip, opening_seam, strip_of }
-import ./timecode { label_of, place_follows_label, plain_count, plain_label }
+import ./timecode { label_at_place, label_of, place_follows_label, place_of }
 
 // Where the labels were miscounted, the person's count on the filmstrip is right at every frame
 // until it reaches the seam that's opened, and wrong at the next.
@@ -89,7 +89,7 @@ proof fn counts_agree_before_the_slip(strip: Strip, miscount: Miscount, frame: I
   if is_reached_before(question, frame, question.origin()) { return }
   nothing_is_skipped_before(question, miscount, habit, frame)
   if question.ask != :length {
-    believed_places_number_back(habit, question.rate, plain_count(question.rate, frame))
+    believed_places_number_back(habit, question.rate, place_of(question.rate, frame))
     prove miscount.label_for(question, frame) == label_of(question.rate, frame)
   }
 }
@@ -163,10 +163,10 @@ spec fn has_habit(question: Question, miscount: Miscount, habit: Habit) -> Bool 
 
 // The number that the person gives this frame's label.
 spec fn number_at(rate: Rate, habit: Habit, frame: Int) -> Int {
-  habit.number_of(rate, plain_count(rate, frame))
+  habit.number_of(rate, place_of(rate, frame))
 }
 
-spec fn minute_at(rate: Rate, frame: Int) -> Int { plain_count(rate, frame) / per_minute(rate) }
+spec fn minute_at(rate: Rate, frame: Int) -> Int { place_of(rate, frame) / per_minute(rate) }
 
 // How many labels the rate skips at this minute, and how many the person does.
 spec fn skipped_at(rate: Rate, minute: Int) -> Int {
@@ -191,8 +191,8 @@ proof fn a_frame_drifts_with_its_minute(rate: Rate, habit: Habit, frame: Int) {
 
   claim 0 <= minute < 24 * 60
   claim rate.start_of_minute(minute) <= frame < rate.start_of_minute(minute + 1)
-  claim plain_count(rate, frame) == minute * per_minute(rate) + rest
-  claim habit.overlooks(rate, plain_count(rate, frame)) == (rest < left_out_at(habit, minute))
+  claim place_of(rate, frame) == minute * per_minute(rate) + rest
+  claim habit.overlooks(rate, place_of(rate, frame)) == (rest < left_out_at(habit, minute))
   claim rest < left_out_at(habit, minute)
     or number_at(rate, habit, frame) == frame + drift(rate, habit, minute)
 
@@ -297,8 +297,8 @@ proof fn a_habit_mislabels(question: Question, miscount: Miscount, habit: Habit)
   prove minute_at(rate, last_right) == if question.ask.looks_back { strays } else { strays - 1 }
   the_days_numbers_have_places(habit, rate, number)
   place = habit.place_numbered(rate, number) else return
-  prove place != plain_count(rate, parting)
-  prove plain_label(rate, place) != label_of(rate, parting)
+  prove place != place_of(rate, parting)
+  prove label_at_place(rate, place) != label_of(rate, parting)
 }
 
 proof fn a_misread_length_gets_that_far(question: Question, miscount: Miscount, habit: Habit) {
@@ -405,7 +405,7 @@ pub fn any_frame_can_be_counted(turn: Turn, frame: Int) -> Reading? {
 }
 
 proof fn a_lost_carry_stays_in_the_day(question: Question, miscount: Miscount) {
-  spec (rate, before) = (question.rate, plain_count(question.rate, miscount.seam - 1))
+  spec (rate, before) = (question.rate, place_of(question.rate, miscount.seam - 1))
 
   require can_be_made(miscount, question) and miscount.slip is :lost_carry(_)
 

@@ -1,4 +1,8 @@
 // Converts between a frame's label and its count. All the drill's sums are done on counts.
+//
+// A label also has a place, which is what its count would be if no label were skipped. At 29.97
+// drop-frame, 00:01:00;02 has the count 1,800 and the place 1,802. A skipped label has only a
+// place.
 import ./rate { Rate }
 
 pub type Field = Int where 0 <= it <= 99
@@ -34,18 +38,18 @@ pub fn label_of(rate: Rate, count: Int) -> Label {
   claim result.exists(rate)
   claim count_of(rate, result) == count
 
-  plain_label(rate, plain_count(rate, count))
+  label_at_place(rate, place_of(rate, count))
 }
 
-// What this frame's count would be if the labels that are skipped had frames too.
-pub fn plain_count(rate: Rate, count: Int) -> Int {
+// The place of this frame's label.
+pub fn place_of(rate: Rate, count: Int) -> Int {
   require rate.has_frame(count)
 
   count + skipped_before(rate, count)
 }
 
-// Writes a number of frames in columns, with no thought for skipped labels or for midnight.
-pub fn plain_label(rate: Rate, place: Int) -> Label {
+// The label may be one that's skipped, or be past midnight.
+pub fn label_at_place(rate: Rate, place: Int) -> Label {
   require 0 <= place < 100 * 3600 * rate.per_second
 
   seconds = place / rate.per_second
@@ -128,7 +132,7 @@ pub proof fn every_label_converts_back(rate: Rate, label: Label) {
 pub proof fn place_follows_label(rate: Rate, count: Int) {
   spec label = label_of(rate, count)
   spec minute = 60 * label.hours + label.minutes
-  spec place = plain_count(rate, count)
+  spec place = place_of(rate, count)
 
   require rate.has_frame(count)
 

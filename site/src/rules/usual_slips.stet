@@ -6,7 +6,7 @@ import ./diagnosis { diagnose }
 import ./longhand { longhand_of }
 import ./question { Question }
 import ./slip { Miscount, can_be_made, slip_in_working }
-import ./timecode { Label, plain_count, plain_label }
+import ./timecode { Label, label_at_place, place_of }
 
 // The person gives what would be the right answer if the question said the opposite about its end
 // frame.
@@ -60,7 +60,7 @@ spec fn forgets_carry(question: Question, column: Column, typed: Label) -> Bool 
   hours = sum.hours - (if column == :minutes { sum.minutes.carry } else { 0 })
   place = ((hours * 60 + minutes) * 60 + seconds) * second + sum.frames.written + sum.correction
   0 <= place < 25 * 3600 * second
-    and typed == plain_label(question.rate, place)
+    and typed == label_at_place(question.rate, place)
     and typed != sum.answer
 }
 
@@ -71,8 +71,8 @@ spec fn is_twin(twin: Question, question: Question) -> Bool {
 }
 
 spec fn without_skipping(question: Question) -> Label {
-  start = plain_count(question.rate, question.origin())
-  plain_label(question.rate, start + question.target() - question.origin())
+  start = place_of(question.rate, question.origin())
+  label_at_place(question.rate, start + question.target() - question.origin())
 }
 
 proof fn forgetting_gives_the_answer(question: Question, column: Column, typed: Label) {
@@ -129,6 +129,6 @@ proof fn only_this_skip_is_crossed(question: Question, seam: Int, frame: Int) {
   require is_crossed_at(question, :skipped_labels, seam)
     and question.early - 4 <= frame <= question.late + 4
 
-  claim plain_count(rate, frame) - frame
-    == plain_count(rate, seam) - seam - (if frame < seam { rate.skipped } else { 0 })
+  claim place_of(rate, frame) - frame
+    == place_of(rate, seam) - seam - (if frame < seam { rate.skipped } else { 0 })
 }

@@ -19,7 +19,7 @@ li {
   grid-area: 1 / 1;
   width: var(--frame-width);
   margin: 0 0 0 50%;
-  translate: calc(var(--place) * 100%);
+  translate: calc(var(--offset) * 100%);
   font-size: 16px;
 }
 

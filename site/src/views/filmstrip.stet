@@ -44,7 +44,7 @@ pub view Filmstrip(
       on.pointercancel={@grip = none}
     >
       for count in max(@seam - frames_each_side, 0)..min(@seam + frames_each_side, rate.per_day()) {
-        <li style.--place="{count - @seam}">frame(count)</li>
+        <li style.--offset="{count - @seam}">frame(count)</li>
       }
     </ol>
     <div class="transport">

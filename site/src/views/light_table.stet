@@ -7,24 +7,24 @@ import ../words/looking_up
 import ./filmstrip { Filmstrip, Frame }
 
 var rate = Rate.drop_29_97
-var place = 1800
+var selected = 1800
 var note = ""
 
-// A note is about one place, so it goes when the strip is moved.
-var noted_place = 0
+// A note is about one frame, so it goes when the strip is moved.
+var noted = 0
 
 fn set_rate(chosen: Rate) {
-  (@rate, @place, @note) = (chosen, same_label_at(chosen, @rate, @place), "")
+  (@rate, @selected, @note) = (chosen, same_label_at(chosen, @rate, @selected), "")
 }
 
 fn go_to(text: Str) {
   found = looking_up.look_up(@rate, text)
-  @place = found.count else @place
-  (@note, @noted_place) = (found.note, @place)
+  @selected = found.count else @selected
+  (@note, @noted) = (found.note, @selected)
 }
 
 fn jump(hours: Int, minutes: Int, seconds: Int) {
-  @place = count_of(@rate, first_label_of(@rate, hours, minutes, seconds))
+  @selected = count_of(@rate, first_label_of(@rate, hours, minutes, seconds))
 }
 
 pub view LightTable() {
@@ -34,10 +34,10 @@ pub view LightTable() {
     <p class="rules">
       "{explaining.frames_rule(@rate)} {explaining.skip_rule(@rate)} {looking_up.pace_rule(@rate)}"
     </p>
-    <Filmstrip key={@rate} rate={@rate} first={0} last={@rate.per_day() - 1} seam={edit @place}>
+    <Filmstrip key={@rate} rate={@rate} first={0} last={@rate.per_day() - 1} seam={edit @selected}>
       view frame(count) {
         <Frame rate={@rate} count={count}/>
-        <p class="count" class.chosen={count == @place}>{count.with_commas()}</p>
+        <p class="count" class.chosen={count == @selected}>{count.with_commas()}</p>
       }
       <button class="small" on.click={jump(0, 0, 1)}>"At 1 second"</button>
       <button class="small" on.click={jump(0, 1, 0)}>"At 1 minute"</button>
@@ -46,11 +46,11 @@ pub view LightTable() {
     </Filmstrip>
     <dl class="readout">
       <div>
-        <dt class="caption">"Label"</dt><dd>{write_label(@rate, label_of(@rate, @place))}</dd>
+        <dt class="caption">"Label"</dt><dd>{write_label(@rate, label_of(@rate, @selected))}</dd>
       </div>
-      <div><dt class="caption">"Frames before it"</dt><dd>{@place.with_commas()}</dd></div>
+      <div><dt class="caption">"Frames before it"</dt><dd>{@selected.with_commas()}</dd></div>
       <div>
-        <dt class="caption">"Against the clock"</dt><dd>{looking_up.pace(@rate, @place)}</dd>
+        <dt class="caption">"Against the clock"</dt><dd>{looking_up.pace(@rate, @selected)}</dd>
       </div>
     </dl>
   </section>
@@ -78,7 +78,7 @@ view Controls() {
     </label>
     <button>"Go"</button>
     <p class="note" role="status">
-      if @noted_place == @place { {@note} }
+      if @noted == @selected { {@note} }
     </p>
   </form>
 }
