@@ -1,6 +1,5 @@
 // The columns of a sum that can carry, and where on the film each one wraps round.
 import ./boundary { Boundary, is_at }
-import ./habit { per_minute }
 import ./longhand { Longhand, columns_add_up, longhand_of }
 import ./question { Question, end_frames }
 import ./rate { Rate }
@@ -19,7 +18,7 @@ pub fn Column.frames_in_one(self, rate: Rate) -> Int {
   match self {
     :frames => 1
     :seconds => rate.per_second
-    :minutes => 60 * rate.per_second
+    :minutes => rate.per_minute()
   }
 }
 
@@ -35,7 +34,7 @@ pub fn Column.wraps_around(self, rate: Rate, frame: Int) -> (Int, Int) {
   require rate.has_frame(frame)
 
   label = label_of(rate, frame)
-  minute = 60 * label.hours + label.minutes
+  minute = label.minute_of_day()
   match self {
     :frames => {
       skipped = first_label_of(rate, label.hours, label.minutes, label.seconds).frames
@@ -263,8 +262,8 @@ proof fn the_correction_is_small(question: Question) {
   place_follows_label(rate, question.early)
   place_follows_label(rate, question.late)
   place_follows_label(rate, length)
-  minutes = place_of(rate, question.late) / per_minute(rate)
-    - place_of(rate, question.early) / per_minute(rate)
-    - place_of(rate, length) / per_minute(rate)
+  minutes = place_of(rate, question.late) / rate.per_minute()
+    - place_of(rate, question.early) / rate.per_minute()
+    - place_of(rate, length) / rate.per_minute()
   prove -1 <= minutes <= 2 by { cases rate }
 }

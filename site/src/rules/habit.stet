@@ -14,9 +14,7 @@ pub table Habit     | skips: Int | spares_tenths: Bool {
   four_every_minute | 4          | false
 }
 
-pub fn per_minute(rate: Rate) -> Int { 60 * rate.per_second }
-
-pub fn is_place(rate: Rate, place: Int) -> Bool { 0 <= place < 24 * 60 * per_minute(rate) }
+pub fn is_place(rate: Rate, place: Int) -> Bool { 0 <= place < 24 * 60 * rate.per_minute() }
 
 // `minute` is counted from midnight.
 pub fn Habit.skips_at(self, minute: Int) -> Bool {
@@ -24,14 +22,14 @@ pub fn Habit.skips_at(self, minute: Int) -> Bool {
 }
 
 pub fn Habit.overlooks(self, rate: Rate, place: Int) -> Bool {
-  @skips_at(place / per_minute(rate)) and place % per_minute(rate) < @skips
+  @skips_at(place / rate.per_minute()) and place % rate.per_minute() < @skips
 }
 
 // How many of the places before this one the person believes in.
 pub fn Habit.number_of(self, rate: Rate, place: Int) -> Int {
   require is_place(rate, place)
 
-  (minute, rest) = (place / per_minute(rate), place % per_minute(rate))
+  (minute, rest) = (place / rate.per_minute(), place % rate.per_minute())
   short_minutes = if @spares_tenths { minute - minute / 10 } else { minute }
   yet_to_skip = if @overlooks(rate, place) { @skips - rest } else { 0 }
   place - short_minutes * @skips + yet_to_skip
@@ -44,8 +42,8 @@ pub fn Habit.place_numbered(self, rate: Rate, number: Int) -> Int? {
   }
 
   if not is_place(rate, number) { return none }
-  per_short_minute = per_minute(rate) - @skips
-  per_ten_minutes = per_minute(rate) + 9 * per_short_minute
+  per_short_minute = rate.per_minute() - @skips
+  per_ten_minutes = rate.per_minute() + 9 * per_short_minute
   (tens, rest) = if @spares_tenths {
     (number / per_ten_minutes, number % per_ten_minutes)
   } else {
@@ -75,6 +73,6 @@ pub proof fn believed_places_number_back(habit: Habit, rate: Rate, place: Int) {
 }
 
 pub proof fn the_days_numbers_have_places(habit: Habit, rate: Rate, number: Int) {
-  require 0 <= number <= habit.number_of(rate, 24 * 60 * per_minute(rate) - 1)
+  require 0 <= number <= habit.number_of(rate, 24 * 60 * rate.per_minute() - 1)
   claim habit.place_numbered(rate, number) is not none
 }

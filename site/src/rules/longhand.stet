@@ -3,7 +3,9 @@
 import ./notation { Figure }
 import ./question { Question, end_frames }
 import ./rate { Rate }
-import ./timecode { Label, label_at_place, label_of, place_follows_label, place_of }
+import ./timecode {
+  Label, label_at_place, label_of, place_follows_label, place_of, place_of_fields,
+}
 
 // What one column comes to, what's written under it, and what goes to the next. A borrow is a
 // `carry` of -1.
@@ -49,25 +51,22 @@ pub fn longhand_of(question: Question) -> Longhand {
 
   (early, late) = (label_of(rate, question.early), label_of(rate, question.late))
   distance = label_of(rate, question.distance())
-  (top, sign, bottom) = if question.ask == :length {
-    (late, -1, early)
-  } else if question.ask.looks_back {
-    (late, -1, distance)
-  } else {
-    (early, 1, distance)
-  }
-
+  (top, sign) = if question.subtracts() { (late, -1) } else { (early, 1) }
+  bottom = if question.ask == :length { early } else { distance }
   end_frame = -sign * end_frames(question.ask, question.ending)
   frames = step(top.frames + sign * bottom.frames + end_frame, rate.per_second)
   seconds = step(top.seconds + sign * bottom.seconds + frames.carry, 60)
   minutes = step(top.minutes + sign * bottom.minutes + seconds.carry, 60)
   hours = top.hours + sign * bottom.hours + minutes.carry
 
-  prove minute_of(early) <= minute_of(late) by { timecode.counts_follow_labels(rate, late, early) }
-  film = skips_between(rate, minute_of(early), minute_of(late))
-  length = skips_between(rate, 0, minute_of(distance))
+  prove early.minute_of_day() <= late.minute_of_day() by {
+    timecode.counts_follow_labels(rate, late, early)
+  }
+
+  film = skips_between(rate, early.minute_of_day(), late.minute_of_day())
+  length = skips_between(rate, 0, distance.minute_of_day())
   correction = sign * (film.labels - length.labels)
-  place = ((hours * 60 + minutes.written) * 60 + seconds.written) * rate.per_second + frames.written
+  place = place_of_fields(rate, hours, minutes.written, seconds.written, frames.written)
   prove are_true(film, rate, question.early, question.late)
   prove place == place_written(rate, top) + sign * place_written(rate, bottom) + end_frame
   prove place + correction == place_of(rate, question.right_count())
@@ -96,8 +95,6 @@ fn step(total: Int, base: Int) -> Step {
   carry = if total < 0 { -1 } else if total >= base { 1 } else { 0 }
   Step { total, written: total - carry * base, carry }
 }
-
-fn minute_of(label: Label) -> Int { 60 * label.hours + label.minutes }
 
 fn skips_between(rate: Rate, from: Int, to: Int) -> Skips {
   require 0 <= from <= to < 24 * 60

@@ -1,6 +1,6 @@
 // How well a rate's labels keep pace with the clock.
 import ./rate { Rate }
-import ./timecode { label_of }
+import ./timecode { label_of, place_of }
 
 // How many milliseconds the label is behind a clock that was started at 00:00:00:00. It's negative
 // if the label is ahead, and is rounded toward zero.
@@ -11,11 +11,8 @@ pub fn lag_ms(rate: Rate, count: Int) -> Int {
   claim if rate.is_drop_frame() { -150 < result < 150 }
   claim if not rate.runs_slow { result == 0 }
 
-  label = label_of(rate, count)
-  labeled =
-    ((label.hours * 60 + label.minutes) * 60 + label.seconds) * rate.per_second + label.frames
   played = count * (if rate.runs_slow { 1001 } else { 1000 })
-  (played - labeled * 1000) / rate.per_second
+  (played - place_of(rate, count) * 1000) / rate.per_second
 }
 
 // This goes by the label and the clock alone, since the claims above would hold of a `lag_ms` that

@@ -74,7 +74,7 @@ fn pick_span(rate: Rate, takes_slots: Bool, end_frame: Int, edit rng: Rng) -> In
   require 0 <= end_frame <= 1
   claim 6 * 60 * rate.per_second <= result <= 179 * 60 * rate.per_second
 
-  minute = 60 * rate.per_second
+  minute = rate.per_minute()
   (least, most) = pick([(6, 20), (20, 60), (60, 179)], edit rng)
   if takes_slots and pick_slot(rate, least, most, edit rng) is some(length) {
     return length - end_frame

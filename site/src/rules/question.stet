@@ -51,6 +51,9 @@ pub fn Question.has_columns(self) -> Bool {
   @unit == :timecode and @ask is not :next_frame | :last_frame
 }
 
+// A length is its end less its start, so it's a subtraction even though it's counted forward.
+pub fn Question.subtracts(self) -> Bool { @ask == :length or @ask.looks_back }
+
 // The two things that every question states beside its figures.
 pub data Setting { rate: Rate, ending: Ending }
 

@@ -14,6 +14,9 @@ pub table Rate | title: Str             | per_second: Int | skipped: Int | runs_
 
 pub fn Rate.is_drop_frame(self) -> Bool { @skipped > 0 }
 
+// The labels in a whole minute, where none are skipped. The longer spans below count frames.
+pub fn Rate.per_minute(self) -> Int { 60 * @per_second }
+
 // Drop-frame repeats every ten minutes, of which the first is whole and the other nine are short.
 pub fn Rate.per_ten_minutes(self) -> Int { 600 * @per_second - 9 * @skipped }
 

@@ -8,7 +8,7 @@ import ./boundary {
 import ./column {
   Column, a_carry_is_crossed_or_near, the_column_wraps_on_each_side, the_wraps_enclose_a_cycle,
 }
-import ./habit { Habit, is_place, per_minute }
+import ./habit { Habit, is_place }
 import ./longhand { longhand_of }
 import ./notation { Figure }
 import ./question { Question, figure_of }
@@ -172,7 +172,7 @@ spec fn wraps_at(question: Question, column: Column, seam: Int) -> Bool {
 
 // A habit that spares the nearest minute skips at the one beyond it.
 spec fn is_first_skip(habit: Habit, question: Question, seam: Int) -> Bool {
-  length = per_minute(question.rate)
+  length = question.rate.per_minute()
   minute = seam / length
   nearest = if question.ask.looks_back {
     question.late / length
@@ -197,8 +197,8 @@ spec fn is_wrong_at(rate: Rate, habit: Habit) -> Bool {
 spec fn is_first_minute(question: Question, is_tenth: Bool, seam: Int) -> Bool {
   if not is_crossed_at(question, :rollover, seam) { return false }
   rate = question.rate
-  minute = place_of(rate, seam) / per_minute(rate)
-  given = place_of(rate, question.origin()) / per_minute(rate)
+  minute = place_of(rate, seam) / rate.per_minute()
+  given = place_of(rate, question.origin()) / rate.per_minute()
   nearest = if question.ask.looks_back { given } else { given + 1 }
   passed = (minute - nearest).abs()
   if is_tenth { return minute % 10 == 0 and passed < 10 }
@@ -248,8 +248,8 @@ fn first_minute(question: Question, is_tenth: Bool) -> Int? {
   claim if question.is_programme() and not is_tenth { result is not none }
 
   rate = question.rate
-  first = place_of(rate, question.early) / per_minute(rate) + 1
-  last = place_of(rate, question.late) / per_minute(rate)
+  first = place_of(rate, question.early) / rate.per_minute() + 1
+  last = place_of(rate, question.late) / rate.per_minute()
   minute = match (question.ask.looks_back, is_tenth) {
     (false, false) => if first % 10 == 0 { first + 1 } else { first }
     (true, false) => if last % 10 == 0 { last - 1 } else { last }
@@ -269,7 +269,7 @@ fn first_minute(question: Question, is_tenth: Bool) -> Int? {
   }
 
   prove question.early < rate.start_of_minute(minute) <= question.late
-  prove place_of(rate, rate.start_of_minute(minute)) / per_minute(rate) == minute
+  prove place_of(rate, rate.start_of_minute(minute)) / rate.per_minute() == minute
   rate.start_of_minute(minute)
 }
 
@@ -279,12 +279,12 @@ fn habits_over_minutes(question: Question) -> List<Miscount> {
   claim every miscount in result { can_be_made(miscount, question) }
 
   rate = question.rate
-  (first, last) = (question.early / per_minute(rate) + 1, question.late / per_minute(rate))
+  (first, last) = (question.early / rate.per_minute() + 1, question.late / rate.per_minute())
   if rate.is_drop_frame() or not rate.runs_slow or last <= first { return [] }
   (nearest, next) = if question.ask.looks_back { (last, last - 1) } else { (first, first + 1) }
   [Habit.like_drop_frame, :every_minute].map(habit => Miscount {
     slip: :kept_skipping(habit),
-    seam: (if habit.skips_at(nearest) { nearest } else { next }) * per_minute(rate),
+    seam: (if habit.skips_at(nearest) { nearest } else { next }) * rate.per_minute(),
   })
 }
 
@@ -409,8 +409,7 @@ fn carries_twice(question: Question, base: Int) -> Bool {
   if question.ask == :length and not question.is_programme() { return false }
   reached = label_of(question.rate, question.right_count()).frames
   missing = question.rate.per_second - base
-  borrows = question.ask.looks_back or question.ask == :length
-  if borrows { reached < missing } else { reached + missing >= base }
+  if question.subtracts() { reached < missing } else { reached + missing >= base }
 }
 
 // The answer that this miscount leads to, or none if that would lie outside the day.

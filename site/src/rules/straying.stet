@@ -1,6 +1,6 @@
 // Proofs that the filmstrip opens where an answer strayed, and can be moved anywhere from there.
 import ./drill { Turn }
-import ./habit { Habit, believed_places_number_back, per_minute, the_days_numbers_have_places }
+import ./habit { Habit, believed_places_number_back, the_days_numbers_have_places }
 import ./question { Question }
 import ./rate { Rate }
 import ./slip { Miscount, can_be_made }
@@ -166,7 +166,7 @@ spec fn number_at(rate: Rate, habit: Habit, frame: Int) -> Int {
   habit.number_of(rate, place_of(rate, frame))
 }
 
-spec fn minute_at(rate: Rate, frame: Int) -> Int { place_of(rate, frame) / per_minute(rate) }
+spec fn minute_at(rate: Rate, frame: Int) -> Int { place_of(rate, frame) / rate.per_minute() }
 
 // How many labels the rate skips at this minute, and how many the person does.
 spec fn skipped_at(rate: Rate, minute: Int) -> Int {
@@ -191,7 +191,7 @@ proof fn a_frame_drifts_with_its_minute(rate: Rate, habit: Habit, frame: Int) {
 
   claim 0 <= minute < 24 * 60
   claim rate.start_of_minute(minute) <= frame < rate.start_of_minute(minute + 1)
-  claim place_of(rate, frame) == minute * per_minute(rate) + rest
+  claim place_of(rate, frame) == minute * rate.per_minute() + rest
   claim habit.overlooks(rate, place_of(rate, frame)) == (rest < left_out_at(habit, minute))
   claim rest < left_out_at(habit, minute)
     or number_at(rate, habit, frame) == frame + drift(rate, habit, minute)
@@ -318,7 +318,7 @@ proof fn a_misread_length_gets_that_far(question: Question, miscount: Miscount, 
     a_frame_drifts_with_its_minute(rate, habit, question.distance())
     reach = (parting - question.origin()).abs()
     if habit.spares_tenths {
-      prove reach <= 2 * per_minute(rate) + 4
+      prove reach <= 2 * rate.per_minute() + 4
     } else {
       prove reach <= rate.per_ten_minutes() - (if question.origin() == 0 { 0 } else { 1 })
       prove miscount.distance_read(question) >= min(question.distance(), rate.per_ten_minutes())

@@ -24,13 +24,16 @@ pub fn Label.flaw(self, rate: Rate) -> Flaw? {
 
 pub fn Label.exists(self, rate: Rate) -> Bool { @flaw(rate) is none }
 
+pub fn Label.minute_of_day(self) -> Int { 60 * @hours + @minutes }
+
 pub fn count_of(rate: Rate, label: Label) -> Int {
   require label.exists(rate)
   claim rate.has_frame(result)
 
-  minutes = label.hours * 60 + label.minutes
-  short_minutes = minutes - minutes / 10
-  (minutes * 60 + label.seconds) * rate.per_second + label.frames - short_minutes * rate.skipped
+  minute = label.minute_of_day()
+  short_minutes = minute - minute / 10
+  place = place_of_fields(rate, label.hours, label.minutes, label.seconds, label.frames)
+  place - short_minutes * rate.skipped
 }
 
 pub fn label_of(rate: Rate, count: Int) -> Label {
@@ -46,6 +49,19 @@ pub fn place_of(rate: Rate, count: Int) -> Int {
   require rate.has_frame(count)
 
   count + skipped_before(rate, count)
+}
+
+// The fields come one by one, since a sum's hours can be -1 until it's corrected.
+pub fn place_of_fields(
+  rate: Rate,
+  hours: Int,
+  minutes: Field,
+  seconds: Field,
+  frames: Field,
+) -> Int {
+  require -100 < hours < 100
+
+  ((hours * 60 + minutes) * 60 + seconds) * rate.per_second + frames
 }
 
 // The label may be one that's skipped, or be past midnight.
@@ -95,7 +111,7 @@ fn skipped_before(rate: Rate, count: Int) -> Int {
 
   blocks = count / rate.per_ten_minutes()
   rest = count % rate.per_ten_minutes()
-  per_short_minute = 60 * rate.per_second - rate.skipped
+  per_short_minute = rate.per_minute() - rate.skipped
   (9 * blocks + max(rest - rate.skipped, 0) / per_short_minute) * rate.skipped
 }
 

@@ -34,7 +34,7 @@ fn in_columns(question: Question, length: Label) -> Text {
     return "{length.hours}h {length.minutes}m {rest}"
   }
 
-  minutes = length.hours * 60 + length.minutes
+  minutes = length.minute_of_day()
   if minutes > 0 { "{minutes}m {rest}" } else { rest }
 }
 

@@ -50,7 +50,7 @@ fn making(question: Question, slip: Slip) -> Text {
     :non_drop_length =>
       "counting the film rightly, but reading the {span_name(question)} as non-drop"
     :lost_carry(column) | :lost_in_working(column) =>
-      forgetting(column, is_borrow: question.ask.looks_back or question.ask == :length)
+      forgetting(column, is_borrow: question.subtracts())
     :lost_off_film(column, carry) => forgetting(column, is_borrow: carry < 0)
     :wrong_base(column, 100) => "treating the {column.name} as an ordinary number, which runs to 99"
     :wrong_base(_, base) =>
