@@ -1,12 +1,11 @@
 // Works out where a wrong answer strayed.
 import ./boundary { Boundary, is_crossed_at, is_near_target_at, seam_of }
 import ./column { Column }
+import ./habit_answer { a_habit_gives_its_answer, counted_with }
 import ./notation { Figure }
 import ./question { Question }
-import ./slip {
-  Miscount, Slip, a_habit_gives_its_answer, blames_a_crossed_boundary, counted_with,
-  possible_miscounts, slip_in_working,
-}
+import ./slip { Miscount, Slip }
+import ./slip_list { blames_a_crossed_boundary, possible_miscounts, slip_in_working }
 import ./timecode { Flaw }
 
 // `slip` is none if no usual slip gives the answer, and `boundary` is none if no kind of boundary

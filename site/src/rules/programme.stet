@@ -6,9 +6,10 @@ import ./column { Column }
 import ./compose { pick, pick_ask, pick_ending, pick_rate }
 import ./diagnosis { diagnose }
 import ./habit { Habit }
+import ./habit_answer { a_habit_gives_its_answer, counted_with }
 import ./question { Question, Setting, end_frames }
 import ./rate { Rate }
-import ./slip { a_habit_gives_its_answer, can_be_made, counted_with, possible_miscounts }
+import ./slip_list { can_be_made, possible_miscounts }
 import ./slot { slot_length, slots }
 import ./timecode { Label, count_of }
 

@@ -1,21 +1,18 @@
-// The usual ways to miscount, and the answer that each one leads to.
+// The usual ways to miscount, and the boundary that each is blamed on.
 //
-// Most slips amount to believing in too many labels at one seam, or too few. Someone who counts on
-// to :29 at 25 fps believes in five extra labels, so past that seam they're always five frames out.
-import ./boundary {
-  Boundary, crosses_one_drop_frame_minute, is_crossed_at, is_near_target_at, seam_of,
-}
-import ./column {
-  Column, a_carry_is_crossed_or_near, the_column_wraps_on_each_side, the_wraps_enclose_a_cycle,
-}
-import ./habit { Habit, is_place }
-import ./longhand { longhand_of }
+// slip_list.stet says which of them a question allows. This module's two parts say what a slip
+// does: slip_answer.stet gives the answer that it leads to, and slip_count.stet counts along the
+// film.
+import ./boundary { Boundary }
+import ./column { Column }
+import ./habit { Habit }
 import ./notation { Figure }
 import ./question { Question, figure_of }
 import ./rate { Rate }
-import ./timecode {
-  Field, Label, label_at_place, label_of, minute_starts_at, place_follows_label, place_of,
-}
+import ./timecode { Field, Label, label_at_place, label_of, place_of }
+
+part slip_answer
+part slip_count
 
 pub type Slip =
   | other_ending  // Took an included end frame as excluded, or the reverse.
@@ -44,562 +41,6 @@ pub fn Miscount.habit(self) -> Habit? {
   if @slip is :kept_skipping(habit) | :counted_by(habit) { habit } else { none }
 }
 
-// The slips that could be made in a question, with the likelier ones first.
-pub fn possible_miscounts(question: Question) -> List<Miscount> {
-  claim every miscount in result { can_be_made(miscount, question) }
-  claim every miscount in result { not miscount.overlooks(question.rate, question.origin()) }
-  claim every miscount in result {
-    question.ask != :length or not miscount.overlooks(question.rate, question.late)
-  }
-
-  claim starts_in_order(result, question)
-  claim has_the_workings_slips(result, question)
-
-  listed = usual_miscounts(question)
-  prove if not question.is_programme() and seam_of(question, :skipped_labels) is some(seam) {
-    not overlooks_given(Miscount { slip: :skipped(0), seam }, question)
-  }
-
-  that_fit_the_figures(listed, question)
-}
-
-fn that_fit_the_figures(listed: [Miscount], question: Question) -> List<Miscount> {
-  claim every miscount in result {
-    listed.has(miscount) and not overlooks_given(miscount, question)
-  }
-
-  claim every miscount in listed { result.has(miscount) or overlooks_given(miscount, question) }
-  claim starts_alike(result, listed, question)
-
-  var kept = List<Miscount>()
-  for at, miscount in listed {
-    invariant every earlier in kept {
-      listed.has(earlier) and not overlooks_given(earlier, question)
-    }
-
-    invariant every seen in listed[..at] { kept.has(seen) or overlooks_given(seen, question) }
-    invariant kept.size <= at and starts_alike(kept, listed[..at], question)
-
-    if not overlooks_given(miscount, question) { kept.push(miscount) }
-  }
-
-  kept
-}
-
-spec fn starts_alike(kept: [Miscount], listed: [Miscount], question: Question) -> Bool {
-  if listed.is_empty() or overlooks_given(listed[0], question) { return true }
-  kept.get(0) == listed[0]
-    and (listed.size < 2 or overlooks_given(listed[1], question) or kept.get(1) == listed[1])
-}
-
-// The end frame comes first, and skips that are ignored come next.
-spec fn starts_in_order(miscounts: [Miscount], question: Question) -> Bool {
-  next = miscounts.get(if question.ask.is_move { 0 } else { 1 })
-  (question.ask.is_move or miscounts.first()?.slip == :other_ending)
-    and if question.is_programme() {
-      not question.rate.is_drop_frame() or next?.slip == :counted_by(:never_skips)
-    } else if seam_of(question, :skipped_labels) is some(seam) {
-      next == Miscount { slip: :skipped(0), seam }
-    } else {
-      true
-    }
-}
-
-fn usual_miscounts(question: Question) -> List<Miscount> {
-  claim every miscount in result { can_be_made(miscount, question) }
-  claim starts_in_order(result, question)
-  claim has_the_workings_slips(result, question)
-
-  var found = List<Miscount>()
-  if seam_of(question, :end_frame) is some(seam) {
-    found.push(Miscount { slip: :other_ending, seam })
-  }
-
-  found += slips_over_programme(question)
-  if seam_of(question, :rollover) is some(seam) {
-    proof if not question.is_programme() and seam_of(question, :skipped_labels) is some(skip) {
-      crosses_one_drop_frame_minute(question, seam, skip)
-    }
-
-    found += habits_over_minutes(question) + slips_at_minute(question, seam)
-  }
-
-  found += slips_at_hour(question)
-  if seam_of(question, :frame_carry) is some(seam) { found += slips_at_second(question, seam) }
-  found += slips_in_working(question)
-
-  first_step = if question.ask.looks_back { question.late } else { question.early + 1 }
-  if question.ask.is_move {
-    found.push(Miscount { slip: :counted_origin, seam: first_step })
-  }
-
-  if question.ask != :length { found.push(Miscount { slip: :wrong_way, seam: first_step }) }
-  found
-}
-
-// Each slip is put at a seam where it could be made.
-pub spec fn can_be_made(miscount: Miscount, question: Question) -> Bool {
-  (rate, seam) = (question.rate, miscount.seam)
-  is_first_step = seam == if question.ask.looks_back { question.late } else { question.early + 1 }
-  match miscount.slip {
-    :other_ending => not question.ask.is_move and is_crossed_at(question, :end_frame, seam)
-    :counted_origin => question.ask.is_move and is_first_step
-    :wrong_way => question.ask != :length and is_first_step
-    :skipped(labels) => is_crossed_at(question, :rollover, seam)
-      and labels <= 4
-      and labels != label_of(rate, seam).frames
-    :kept_skipping(habit) => is_crossed_at(question, :rollover, seam)
-      and habit.skips == 2
-      and is_first_skip(habit, question, seam)
-    :counted_by(habit) => question.is_programme()
-      and is_wrong_at(rate, habit)
-      and is_first_minute(question, not habit.spares_tenths, seam)
-    :non_drop_length =>
-      question.is_programme() and rate.is_drop_frame() and is_first_minute(question, false, seam)
-    :lost_carry(column) | :lost_in_working(column) => wraps_at(question, column, seam)
-    :lost_off_film(column, carry) =>
-      carry.abs() == 1 and is_near_target_at(question, column.boundary(), seam)
-    :wrong_base(column, base) => wraps_at(question, column, seam)
-      and base != column.base(rate)
-      and (base == 100 or (column == :frames and 23 <= base <= 61))
-  }
-}
-
-spec fn wraps_at(question: Question, column: Column, seam: Int) -> Bool {
-  is_crossed_at(question, column.boundary(), seam)
-    and (column != :minutes or label_of(question.rate, seam).minutes == 0)
-}
-
-// A habit that spares the nearest minute skips at the one beyond it.
-spec fn is_first_skip(habit: Habit, question: Question, seam: Int) -> Bool {
-  length = question.rate.per_minute()
-  minute = seam / length
-  nearest = if question.ask.looks_back {
-    question.late / length
-  } else {
-    question.early / length + 1
-  }
-
-  not question.rate.is_drop_frame()
-    and seam % length == 0
-    and habit.skips_at(minute)
-    and (minute == nearest or ((minute - nearest).abs() == 1 and not habit.skips_at(nearest)))
-}
-
-// A habit is wrong about the tenth minutes, or else about all the others.
-spec fn is_wrong_at(rate: Rate, habit: Habit) -> Bool {
-  if not rate.is_drop_frame() { return rate == :fps_29_97 and habit == :like_drop_frame }
-  (habit.skips == rate.skipped) != habit.spares_tenths
-}
-
-// Counting from the question's origin, the seam starts the first minute that's a tenth, or else the
-// first that isn't.
-spec fn is_first_minute(question: Question, is_tenth: Bool, seam: Int) -> Bool {
-  if not is_crossed_at(question, :rollover, seam) { return false }
-  rate = question.rate
-  minute = place_of(rate, seam) / rate.per_minute()
-  given = place_of(rate, question.origin()) / rate.per_minute()
-  nearest = if question.ask.looks_back { given } else { given + 1 }
-  passed = (minute - nearest).abs()
-  if is_tenth { return minute % 10 == 0 and passed < 10 }
-  minute % 10 != 0 and passed == if nearest % 10 == 0 { 1 } else { 0 }
-}
-
-// Nobody skips a label that the question itself shows.
-fn overlooks_given(miscount: Miscount, question: Question) -> Bool {
-  claim result or not miscount.overlooks(question.rate, question.origin())
-  claim result or question.ask != :length or not miscount.overlooks(question.rate, question.late)
-  claim if miscount.slip is :other_ending | :counted_by(:never_skips) { not result }
-  claim if miscount.slip.is_forgotten_carry() { not result }
-
-  rate = question.rate
-  miscount.overlooks(rate, question.origin())
-    or if question.ask == :length {
-      miscount.overlooks(rate, question.target())
-    } else {
-      miscount.slip is :counted_by(_) and miscount.overlooks(rate, question.distance())
-    }
-}
-
-// The slips that run right through a programme, in the order that they're tried.
-table programme_slips(rate: Rate) -> List<Slip> {
-  :drop_29_97 => [:counted_by(:never_skips), :counted_by(:every_minute), :counted_by(:skips_four), :non_drop_length]
-  :drop_59_94 => [:counted_by(:never_skips), :counted_by(:four_every_minute), :counted_by(:like_drop_frame), :non_drop_length]
-  :fps_29_97  => [:counted_by(:like_drop_frame)]
-  else        => []
-}
-
-fn slips_over_programme(question: Question) -> List<Miscount> {
-  claim every miscount in result { can_be_made(miscount, question) }
-  claim question.is_programme() or result.is_empty()
-  claim if question.is_programme() and question.rate.is_drop_frame() {
-    result.first()?.slip == :counted_by(:never_skips)
-  }
-
-  if not question.is_programme() { return [] }
-  programme_slips(question.rate).filter_map(slip => {
-    is_tenth = slip is :counted_by(habit) and not habit.spares_tenths
-    Miscount { slip, seam: try first_minute(question, is_tenth) }
-  })
-}
-
-fn first_minute(question: Question, is_tenth: Bool) -> Int? {
-  claim if result is some(seam) { is_first_minute(question, is_tenth, seam) }
-  claim if question.is_programme() and not is_tenth { result is not none }
-
-  rate = question.rate
-  first = place_of(rate, question.early) / rate.per_minute() + 1
-  last = place_of(rate, question.late) / rate.per_minute()
-  minute = match (question.ask.looks_back, is_tenth) {
-    (false, false) => if first % 10 == 0 { first + 1 } else { first }
-    (true, false) => if last % 10 == 0 { last - 1 } else { last }
-    (false, true) => first.ceil_div(10) * 10
-    (true, true) => last / 10 * 10
-  }
-
-  proof {
-    place_follows_label(rate, question.early)
-    place_follows_label(rate, question.late)
-  }
-
-  if not (first <= minute <= last) { return none }
-  proof {
-    minute_starts_at(rate, minute)
-    place_follows_label(rate, rate.start_of_minute(minute))
-  }
-
-  prove question.early < rate.start_of_minute(minute) <= question.late
-  prove place_of(rate, rate.start_of_minute(minute)) / rate.per_minute() == minute
-  rate.start_of_minute(minute)
-}
-
-// Only a slow rate is mistaken for drop-frame. Over a single minute, a habit is just one skip.
-fn habits_over_minutes(question: Question) -> List<Miscount> {
-  claim if question.rate.is_drop_frame() { result.is_empty() }
-  claim every miscount in result { can_be_made(miscount, question) }
-
-  rate = question.rate
-  (first, last) = (question.early / rate.per_minute() + 1, question.late / rate.per_minute())
-  if rate.is_drop_frame() or not rate.runs_slow or last <= first { return [] }
-  (nearest, next) = if question.ask.looks_back { (last, last - 1) } else { (first, first + 1) }
-  [Habit.like_drop_frame, :every_minute].map(habit => Miscount {
-    slip: :kept_skipping(habit),
-    seam: (if habit.skips_at(nearest) { nearest } else { next }) * rate.per_minute(),
-  })
-}
-
-fn slips_at_minute(question: Question, seam: Int) -> List<Miscount> {
-  proved require is_crossed_at(question, :rollover, seam)
-  claim every miscount in result { can_be_made(miscount, question) }
-  claim if is_crossed_at(question, :skipped_labels, seam) {
-    result.first() == Miscount { slip: :skipped(0), seam }
-  }
-
-  rate = question.rate
-  after = label_of(rate, seam)
-  skips: List<Field> = if rate.is_drop_frame() {
-    [0, 2, 4]
-  } else if rate.runs_slow {
-    [2]
-  } else {
-    []
-  }
-
-  var slips = skips.filter(labels => labels != after.frames).map(labels => Slip.skipped(labels))
-  if Column.seconds.carries_in(question) {
-    slips += [:lost_carry(:seconds), :wrong_base(:seconds, 100)]
-  }
-
-  slips.map(slip => Miscount { slip, seam })
-}
-
-// The hour that's nearest the answer needn't be the minute that's nearest it.
-fn slips_at_hour(question: Question) -> List<Miscount> {
-  claim every miscount in result { can_be_made(miscount, question) }
-
-  if not Column.minutes.carries_in(question) { return [] }
-  hour = question.rate.per_hour()
-  seam = hour
-    * if question.ask.looks_back { question.early / hour + 1 } else { question.late / hour }
-  proof {
-    place_follows_label(question.rate, question.early)
-    place_follows_label(question.rate, question.late)
-  }
-
-  prove question.early / hour < question.late / hour
-  prove question.early < seam <= question.late
-  proof minute_starts_at(question.rate, seam / hour * 60)
-  [Slip.lost_carry(:minutes), :wrong_base(:minutes, 100)].map(slip => Miscount { slip, seam })
-}
-
-// Nobody takes a second to have 25 frames if the question shows a frame numbered :28.
-fn slips_at_second(question: Question, seam: Int) -> List<Miscount> {
-  proved require is_crossed_at(question, :frame_carry, seam)
-  claim every miscount in result { can_be_made(miscount, question) }
-
-  if not Column.frames.carries_in(question) { return [] }
-  right = question.rate.per_second
-  shown = highest_frames_shown(question)
-  bases = [right + 1, 100, 30, 25, 24, 60, 50, right - 1].filter(
-    base => base != right and base > shown and not carries_twice(question, base)
-  )
-  slips = [Slip.lost_carry(:frames)] + bases.map(base => Slip.wrong_base(:frames, base))
-  slips.map(slip => Miscount { slip, seam })
-}
-
-fn slips_in_working(question: Question) -> List<Miscount> {
-  claim every miscount in result { can_be_made(miscount, question) }
-  claim has_the_workings_slips(result, question)
-
-  var found = List<Miscount>()
-  if slip_in_working(question, :minutes) is some(miscount) { found.push(miscount) }
-  if slip_in_working(question, :seconds) is some(miscount) { found.push(miscount) }
-  if slip_in_working(question, :frames) is some(miscount) { found.push(miscount) }
-  found
-}
-
-spec fn has_the_workings_slips(miscounts: [Miscount], question: Question) -> Bool {
-  every column: Column {
-    if slip_in_working(question, column) is some(miscount) { miscounts.has(miscount) }
-  }
-}
-
-// Forgetting what the working by hand carries out of this column, or borrows for it.
-pub fn slip_in_working(question: Question, column: Column) -> Miscount? {
-  claim if result is some(miscount) { can_be_made(miscount, question) }
-
-  if not question.has_columns() { return none }
-  sum = longhand_of(question)
-  carry = column.carry_in(sum)
-
-  // Only the end frame's 1 makes a carry against the sum's sign. A shorter sum is shown no working,
-  // so its other carries are left to `lost_carry`.
-  if carry == 0 or (carry == sum.sign and not question.is_programme()) { return none }
-  target = question.target()
-  (before, after) = column.wraps_around(question.rate, target)
-  proof {
-    the_column_wraps_on_each_side(column, question.rate, target)
-    the_wraps_enclose_a_cycle(column, question.rate, target, question.origin())
-    a_carry_is_crossed_or_near(question, column, carry)
-  }
-
-  // The film doesn't make the end frame's carry, or one that the correction undoes. For frames, the
-  // film's last new second is still near enough to count from.
-  is_undone = column != :frames and question.ask != :length and column.extra_wraps_in(question) < 1
-  if carry != sum.sign or is_undone {
-    seam = if after - target <= target - before { after } else { before }
-    return Miscount { slip: :lost_off_film(column, carry), seam }
-  }
-
-  Miscount {
-    slip: :lost_in_working(column),
-    seam: if question.ask.looks_back { after } else { before },
-  }
-}
-
-// A length is only looked at in a programme sum, so that shorter ones are diagnosed as they were.
-fn highest_frames_shown(question: Question) -> Int {
-  given = label_of(question.rate, question.origin()).frames
-  if question.ask == :length or not question.is_programme() { return given }
-  max(given, label_of(question.rate, question.distance()).frames)
-}
-
-// With too few frames to a second, a sum can carry two seconds, which isn't a slip at one seam.
-fn carries_twice(question: Question, base: Int) -> Bool {
-  if question.ask == :length and not question.is_programme() { return false }
-  reached = label_of(question.rate, question.right_count()).frames
-  missing = question.rate.per_second - base
-  if question.subtracts() { reached < missing } else { reached + missing >= base }
-}
-
-// The answer that this miscount leads to, or none if that would lie outside the day.
-pub fn Miscount.answer(self, question: Question) -> Figure? {
-  count = match @slip {
-    :other_ending => question.right_count() + other_ending_error(question)
-    :wrong_way => 2 * question.origin() - question.target()
-    :non_drop_length if question.ask == :length =>
-      return :timecode(label_at_place(question.rate, question.distance()))
-    :non_drop_length => @last_frame(question)
-    :lost_off_film(column, carry) =>
-      return :timecode(try column.without_carry(question.rate, question.right_count(), carry))
-    _ if question.ask == :length => question.distance() + @extra_by(question, question.late)
-    else => return :timecode(try @label_for(question, @last_frame(question)))
-  }
-
-  if @slip is :counted_by(habit) {
-    return :timecode(try habit.label_numbered(question.rate, count))
-  }
-
-  if not question.rate.has_frame(count) { return none }
-  if question.ask == :length
-      and question.unit == :timecode
-      and @length_in_columns(question.rate, question.distance()) is some(written) {
-    return :timecode(written)
-  }
-
-  figure_of(question.rate, question.answer_unit(), count)
-}
-
-// How many frames the person takes the question's length or move to be.
-pub fn Miscount.distance_read(self, question: Question) -> Int {
-  place = place_of(question.rate, question.distance())
-  match @slip {
-    _ if question.ask == :length => question.distance()
-    :counted_by(habit) => habit.number_of(question.rate, place)
-    :non_drop_length => place
-    else => question.distance()
-  }
-}
-
-// Where the person stops counting. Someone who misreads the length doesn't stop at the answer.
-pub fn Miscount.last_frame(self, question: Question) -> Int {
-  beyond = @distance_read(question) - question.distance()
-  question.target() + if question.ask.looks_back { -beyond } else { beyond }
-}
-
-// How the person writes this length after a slip in a column, or none if their slip is another
-// kind. What goes wrong in a column doesn't change how many labels they allow for as skipped.
-pub fn Miscount.length_in_columns(self, rate: Rate, length: Int) -> Label? {
-  require rate.has_frame(length)
-
-  if @slip is not :lost_carry(_) | :lost_in_working(_) | :wrong_base(_, _) { return none }
-  @overfull_length(rate, length)
-    else label_at_place(rate, place_of(rate, length) + @extra_labels(rate))
-}
-
-// It's none unless they borrow so much that a column is left too high, as in 00:00:03:87.
-fn Miscount.overfull_length(self, rate: Rate, length: Int) -> Label? {
-  require rate.has_frame(length)
-
-  :wrong_base(column, base) = @slip else return none
-  right = label_of(rate, length)
-  surplus = base - column.base(rate)
-  written = match column {
-    :frames => Label { ..right, frames: try Field.of(right.frames + surplus) }
-    :seconds => Label { ..right, seconds: try Field.of(right.seconds + surplus) }
-    :minutes => Label { ..right, minutes: try Field.of(right.minutes + surplus) }
-  }
-
-  if written.flaw(rate) is some(:frames_too_high | :clock_too_high) { written } else { none }
-}
-
-fn other_ending_error(question: Question) -> Int {
-  // Taking an included end frame as excluded cuts a frame off the clip, and the reverse adds one.
-  edge_moves = if question.ending == :included { -1 } else { 1 }
-  if question.ask == :end { -edge_moves } else { edge_moves }
-}
-
-// How many more labels the person believes in at the seam than there are. It's negative if they
-// leave some out.
-pub fn Miscount.extra_labels(self, rate: Rate) -> Int {
-  match @slip {
-    :other_ending | :wrong_way | :non_drop_length | :lost_off_film(_, _) => 0
-    :counted_origin => 1
-    :skipped(labels) => label_of(rate, @seam).frames - labels
-    :kept_skipping(habit) | :counted_by(habit) => label_of(rate, @seam).frames - habit.skips
-    :lost_carry(column) | :lost_in_working(column) => column.cycle(rate)
-    :wrong_base(column, base) => (base - column.base(rate)) * column.frames_in_one(rate)
-  }
-}
-
-// How far ahead of the right count the person's has got by this frame, as they measure a length.
-pub fn Miscount.extra_by(self, question: Question, frame: Int) -> Int {
-  (rate, early) = (question.rate, question.early)
-  if @habit() is some(habit) {
-    counted =
-      habit.number_of(rate, place_of(rate, frame)) - habit.number_of(rate, place_of(rate, early))
-    return counted - (frame - early)
-  }
-
-  if frame < @overlooked(rate).0 { 0 } else { @extra_labels(rate) }
-}
-
-pub fn Miscount.overlooks(self, rate: Rate, frame: Int) -> Bool {
-  if @habit() is some(habit) { return habit.overlooks(rate, place_of(rate, frame)) }
-  (from, to) = @overlooked(rate)
-  from <= frame < to
-}
-
-// The frames at the seam, from one count up to another, whose labels the person doesn't believe in.
-// If there are none, both counts are the seam.
-pub fn Miscount.overlooked(self, rate: Rate) -> (Int, Int) {
-  missing = max(-@extra_labels(rate), 0)
-  if @slip is :skipped(_) | :kept_skipping(_) | :counted_by(_) {
-    (@seam, @seam + missing)
-  } else {
-    (@seam - missing, @seam)
-  }
-}
-
-// The label that the person gives a frame, as they count to it from the question's origin.
-pub fn Miscount.label_for(self, question: Question, frame: Int) -> Label? {
-  rate = question.rate
-  if @habit() is some(habit) {
-    given = habit.number_of(rate, place_of(rate, question.origin()))
-    return habit.label_numbered(rate, given + frame - question.origin())
-  }
-
-  extra = @extra_labels(rate)
-  (from, to) = @overlooked(rate)
-  looks_back = question.ask.looks_back
-  steps_past = if looks_back { to - 1 - frame } else { frame - from }
-  if steps_past >= 0 and @slip is :lost_carry(:minutes) | :wrong_base(:minutes, _) {
-    return @label_past_the_hour(question, frame)
-  }
-
-  if steps_past >= 0 and @slip is :lost_carry(_) {
-    return @label_after_lost_carry(question, steps_past)
-  }
-
-  if steps_past >= 0 and @slip is :lost_in_working(column) {
-    return column.without_carry(rate, frame, if looks_back { -1 } else { 1 })
-  }
-
-  if 0 <= steps_past < extra {
-    index = if looks_back { extra - 1 - steps_past } else { steps_past }
-    if @imagined_label(rate, index) is some(label) { return label }
-  }
-
-  named = if steps_past < 0 { frame } else if looks_back { frame + extra } else { frame - extra }
-  if rate.has_frame(named) { label_of(rate, named) } else { none }
-}
-
-// The person is out by an hour, or by the 40 minutes more that they give an hour. Either way, they
-// go on skipping just where the film does.
-fn Miscount.label_past_the_hour(self, question: Question, frame: Int) -> Label? {
-  right = label_of(question.rate, frame)
-  (hours, minutes) = match (@slip is :lost_carry(_), question.ask.looks_back) {
-    (true, true) => (right.hours + 1, right.minutes)
-    (true, false) => (right.hours - 1, right.minutes)
-    (false, true) => (right.hours, right.minutes + 40)
-    (false, false) if right.minutes < 40 => (right.hours - 1, right.minutes + 60)
-    (false, false) => (right.hours, right.minutes - 40)
-  }
-
-  Label { ..right, hours: try Field.of(hours), minutes }
-}
-
-// The person goes round the same second or minute again. Going forward they haven't seen it
-// end, so they skip nothing. Going back, they've passed any skipped labels before they borrow.
-fn Miscount.label_after_lost_carry(self, question: Question, steps_past: Int) -> Label {
-  rate = question.rate
-  before = place_of(rate, @seam - 1)
-  moved = steps_past - @extra_labels(rate)
-  label_at_place(rate, if question.ask.looks_back { before - moved } else { before + 1 + moved })
-}
-
-// One of the extra labels, in order, or none if the person goes over a real label a second time.
-fn Miscount.imagined_label(self, rate: Rate, index: Int) -> Label? {
-  before = label_of(rate, @seam - 1)
-  (seconds, frames) = (index / rate.per_second, index % rate.per_second)
-  match @slip {
-    :skipped(labels) => Label { ..label_of(rate, @seam), frames: labels + index }
-    :wrong_base(:frames, _) => Label { ..before, frames: rate.per_second + index }
-    :wrong_base(:seconds, _) => Label { ..before, seconds: 60 + seconds, frames }
-    else => none
-  }
-}
-
 // The kind of boundary that needs practice after this miscount. Someone who skips labels at a
 // non-drop rate needs more non-drop minutes, and not more drop-frame.
 pub fn Miscount.boundary(self, rate: Rate) -> Boundary? {
@@ -616,56 +57,4 @@ pub fn Miscount.boundary(self, rate: Rate) -> Boundary? {
       | :wrong_base(column, _) => column.boundary()
     :wrong_way => none
   }
-}
-
-// A move has no clip's edge to cross, though counting its origin is practiced with the end frame.
-pub proof fn blames_a_crossed_boundary(miscount: Miscount, question: Question) {
-  require can_be_made(miscount, question) and miscount.slip is not :lost_off_film(_, _)
-  claim question.early <= miscount.seam <= question.late + 1
-  claim if miscount.slip != :counted_origin and miscount.boundary(question.rate) is some(boundary) {
-    is_crossed_at(question, boundary, miscount.seam)
-  }
-}
-
-// What someone with this habit makes of a programme sum. It's written from their side, and uses
-// just the figures that are shown.
-pub spec fn counted_with(habit: Habit, question: Question) -> Label? {
-  (rate, shown) = (question.rate, question.givens())
-  (start, end) = (number_in(habit, rate, shown.start), number_in(habit, rate, shown.end))
-  (length, shift) = (number_in(habit, rate, shown.length), number_in(habit, rate, shown.shift))
-  after_clip = if question.ending == :included { 1 } else { 0 }
-  number = match question.ask {
-    :length => end + after_clip - start
-    :end => start + length - after_clip
-    :start => end + after_clip - length
-    :move_later => end + shift
-    :move_earlier => end - shift
-    :next_frame | :last_frame => -1
-  }
-
-  if is_place(rate, number) { habit.label_numbered(rate, number) } else { none }
-}
-
-spec fn number_in(habit: Habit, rate: Rate, figure: Figure?) -> Int {
-  some(:timecode(label)) = figure else return 0
-  place = ((60 * label.hours + label.minutes) * 60 + label.seconds) * rate.per_second + label.frames
-  if is_place(rate, place) { habit.number_of(rate, place) } else { 0 }
-}
-
-pub proof fn a_habit_gives_its_answer(question: Question, miscount: Miscount, habit: Habit) {
-  require question.is_programme() and miscount.slip == :counted_by(habit)
-  claim miscount.answer(question)
-    == counted_with(habit, question).map(label => Figure.timecode(label))
-
-  a_label_has_its_number(habit, question.rate, question.early)
-  a_label_has_its_number(habit, question.rate, question.late)
-  a_label_has_its_number(habit, question.rate, question.distance())
-}
-
-proof fn a_label_has_its_number(habit: Habit, rate: Rate, frame: Int) {
-  require rate.has_frame(frame)
-  claim number_in(habit, rate, :timecode(label_of(rate, frame)))
-    == habit.number_of(rate, place_of(rate, frame))
-
-  place_follows_label(rate, frame)
 }

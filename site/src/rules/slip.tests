@@ -1,4 +1,4 @@
-// Models of someone who slips, which share no arithmetic with slip.stet. Each answers generated
+// Models of someone who slips, which share no arithmetic with the page. Each answers generated
 // questions, and the diagnosis has to say what it did and where.
 import random
 import ../stepping { Mistake }
@@ -7,6 +7,7 @@ import ./diagnosis { Stray, diagnose }
 import ./drill { Turn }
 import ./helpers { count_with }
 import ./programme { programme_about }
+import ./slip_list { possible_miscounts }
 import ./strip { opening_seam, strip_of }
 
 fn sample(boundary: Boundary, level: Level, seed: u32) -> Question {

@@ -3,7 +3,8 @@ import ./drill { Turn }
 import ./habit { Habit, believed_places_number_back, the_days_numbers_have_places }
 import ./question { Question }
 import ./rate { Rate }
-import ./slip { Miscount, can_be_made }
+import ./slip { Miscount }
+import ./slip_list { can_be_made }
 import ./strip { Reading, Strip, opening_seam, strip_of }
 import ./timecode { label_at_place, label_of, place_follows_label, place_of }
 

@@ -4,7 +4,7 @@ import ./compose { Level, question_about }
 import ./helpers { between, label, long_sum }
 import ./notation { Figure }
 import ./programme { programme_about }
-import ./slip { possible_miscounts }
+import ./slip_list { possible_miscounts }
 
 fn answered(question: Question, answer: Figure) -> Turn {
   Turn { plan: :easier, question, reply: :answered(answer) }

@@ -5,7 +5,8 @@ import ./column { Column }
 import ./diagnosis { diagnose }
 import ./longhand { longhand_of }
 import ./question { Question }
-import ./slip { Miscount, can_be_made, slip_in_working }
+import ./slip { Miscount }
+import ./slip_list { can_be_made, slip_in_working }
 import ./timecode { Label, label_at_place, place_of }
 
 // The person gives what would be the right answer if the question said the opposite about its end
