@@ -1,10 +1,9 @@
 // The columns of a sum that can carry, and where on the film each one wraps round.
 import ./boundary { Boundary, is_at }
-import ./longhand { Longhand, columns_add_up, longhand_of }
-import ./question { Question, end_frames }
+import ./question { Question }
 import ./rate { Rate }
 import ./timecode {
-  Label, first_label_of, label_at_place, label_of, minute_starts_at, place_follows_label, place_of,
+  Label, first_label_of, label_of, minute_starts_at, place_follows_label, place_of,
 }
 
 pub type Column = frames | seconds | minutes
@@ -45,28 +44,14 @@ pub fn Column.wraps_around(self, rate: Rate, frame: Int) -> (Int, Int) {
   }
 }
 
-// What the longhand carries out of this column. A borrow is -1.
-pub fn Column.carry_in(self, sum: Longhand) -> Int {
-  match self {
-    :frames => sum.frames.carry
-    :seconds => sum.seconds.carry
-    :minutes => sum.minutes.carry
-  }
-}
-
-// What's written for this count if the column's carry never reaches the one before it. It's none if
-// that's less than nothing.
-pub fn Column.without_carry(self, rate: Rate, count: Int, carry: Int) -> Label? {
-  require rate.has_frame(count) and -1 <= carry <= 1
-
-  place = place_of(rate, count) - carry * @cycle(rate)
-  if place < 0 { none } else { label_at_place(rate, place) }
-}
-
-// Whether a sum in columns carries out of this one. Adding whole minutes crosses several of them
-// with no carry from the seconds. A programme's length can have any frames, so its end frame and
-// its skipped labels can make a carry or undo one.
-pub fn Column.carries_in(self, question: Question) -> Bool {
+// Whether it takes a carry or a borrow here to get from the question's figures to the right answer.
+// Adding whole minutes crosses several of them with no carry from the seconds. A programme's length
+// can have any frames, so its end frame and its skipped labels can make a carry or undo one.
+//
+// This goes by the answer, whereas `Longhand.carry_from` goes by the columns before they're
+// corrected. At 29.97 drop-frame, 04:28:13;16 plus 00:14:22;14 carries a second in its longhand.
+// The correction takes that back to 04:42:35;28, which needs no carry.
+pub fn Column.needs_carry(self, question: Question) -> Bool {
   rate = question.rate
   cycle = @cycle(rate)
   if question.is_programme() { return @extra_wraps_in(question) == 1 }
@@ -157,113 +142,4 @@ pub proof fn the_wraps_enclose_a_cycle(column: Column, rate: Rate, frame: Int, o
 
   place_follows_label(rate, frame)
   place_follows_label(rate, other)
-}
-
-// How far into the column's cycle a label is.
-spec fn rest_of(column: Column, rate: Rate, label: Label) -> Int {
-  match column {
-    :frames => label.frames
-    :seconds => label.seconds * rate.per_second + label.frames
-    :minutes => (60 * label.minutes + label.seconds) * rate.per_second + label.frames
-  }
-}
-
-proof fn the_rest_follows_the_label(column: Column, rate: Rate, frame: Int) {
-  spec rest = rest_of(column, rate, label_of(rate, frame))
-
-  require rate.has_frame(frame)
-
-  claim place_of(rate, frame) % column.cycle(rate) == rest
-
-  place_follows_label(rate, frame)
-}
-
-// A column carries just if it and those to its right come to a whole cycle.
-proof fn a_carry_follows_the_rests(column: Column, rate: Rate, sum: Longhand) {
-  spec total =
-    rest_of(column, rate, sum.top) + sum.sign * rest_of(column, rate, sum.bottom) + sum.end_frame
-  spec carry = if total < 0 { -1 } else if total >= column.cycle(rate) { 1 } else { 0 }
-
-  require columns_add_up(sum, rate) and sum.sign.abs() == 1
-
-  claim column.carry_in(sum) == carry
-}
-
-// A carry in the longhand falls on the film, or else within a few frames of where the counting
-// stops.
-pub proof fn a_carry_is_crossed_or_near(question: Question, column: Column, carry: Int) {
-  spec (rate, cycle) = (question.rate, column.cycle(question.rate))
-  spec rest = place_of(rate, question.target()) % cycle
-  spec is_onward = carry == longhand_of(question).sign
-
-  require question.has_columns() and carry == column.carry_in(longhand_of(question)) and carry != 0
-
-  claim if not is_onward or (question.ask != :length and column.extra_wraps_in(question) < 1) {
-    rest <= 12 or cycle - rest <= 12
-  }
-
-  claim if is_onward
-      and question.is_programme()
-      and (column == :frames or question.ask == :length or column.extra_wraps_in(question) >= 1) {
-    place_of(rate, question.early) / cycle < place_of(rate, question.late) / cycle
-  }
-
-  (early, late) = (place_of(rate, question.early), place_of(rate, question.late))
-  length = place_of(rate, question.distance())
-  ends = end_frames(question.ask, question.ending)
-  sum = longhand_of(question)
-  the_rest_follows_the_label(column, rate, question.early)
-  the_rest_follows_the_label(column, rate, question.late)
-  the_rest_follows_the_label(column, rate, question.distance())
-  a_carry_follows_the_rests(column, rate, sum)
-  the_correction_is_small(question)
-  prove (late - early + ends - length).abs() <= 8 and early < late
-  prove sum.sign == if question.ask == :length or question.ask.looks_back { -1 } else { 1 }
-  total = if question.ask == :length {
-    late % cycle - early % cycle + ends
-  } else if question.ask.looks_back {
-    late % cycle - length % cycle + ends
-  } else {
-    early % cycle + length % cycle - ends
-  }
-
-  prove carry == if total < 0 { -1 } else if total >= cycle { 1 } else { 0 }
-  the_rests_add_up(cycle, early, late, length)
-}
-
-proof fn the_rests_add_up(cycle: Int, early: Int, late: Int, length: Int) {
-  spec wraps = late / cycle - early / cycle - length / cycle
-  spec gap = (late - early - length) - (late % cycle - early % cycle - length % cycle)
-
-  require cycle >= 24 and 0 <= early < late and length >= 0
-
-  claim if wraps < 1 { gap <= 0 } else { early / cycle < late / cycle }
-  claim if wraps < 0 { gap <= -cycle }
-  claim if wraps == 0 { gap == 0 }
-  claim if wraps > 0 { gap >= cycle }
-  claim if wraps == 1 { gap == cycle }
-  claim if wraps > 1 { gap >= 2 * cycle }
-  claim if late % cycle < early % cycle { early / cycle < late / cycle }
-
-  // What's left once the rests are taken away is a whole number of cycles.
-  prove gap == cycle * wraps
-}
-
-// A film skips nearly as many labels as its length does.
-proof fn the_correction_is_small(question: Question) {
-  spec (rate, length) = (question.rate, question.distance())
-  spec film = place_of(rate, question.late)
-    - place_of(rate, question.early)
-    - (question.late - question.early)
-
-  claim film >= 0
-  claim (film - (place_of(rate, length) - length)).abs() <= 2 * rate.skipped
-
-  place_follows_label(rate, question.early)
-  place_follows_label(rate, question.late)
-  place_follows_label(rate, length)
-  minutes = place_of(rate, question.late) / rate.per_minute()
-    - place_of(rate, question.early) / rate.per_minute()
-    - place_of(rate, length) / rate.per_minute()
-  prove -1 <= minutes <= 2 by { cases rate }
 }

@@ -5,7 +5,7 @@ import ./habit_answer { a_habit_gives_its_answer, counted_with }
 import ./notation { Figure }
 import ./question { Question }
 import ./slip { Miscount, Slip }
-import ./slip_list { blames_a_crossed_boundary, possible_miscounts, slip_in_working }
+import ./slip_list { blames_a_crossed_boundary, possible_miscounts, carry_forgotten_in_column }
 import ./timecode { Flaw }
 
 // `slip` is none if no usual slip gives the answer, and `boundary` is none if no kind of boundary
@@ -14,8 +14,7 @@ pub data Stray { boundary: Boundary?, seam: Int, slip: Slip? }
 
 pub fn Stray.miscount(self) -> Miscount? { Miscount { slip: try @slip, seam: @seam } }
 
-// Whether a slip was made at the seam.
-pub fn Stray.is_on_film(self) -> Bool { @slip is some(slip) and slip.is_on_film() }
+pub fn Stray.is_made_at_seam(self) -> Bool { @slip is some(slip) and slip.is_made_at_seam() }
 
 // `topic` is the boundary that the question was made to test, which takes the blame if the answer
 // points to no other. Someone who asked to be shown has no answer.
@@ -56,8 +55,8 @@ pub fn diagnose(question: Question, topic: Boundary?, answer: Figure?) -> Stray 
 
   // The question really has the boundary that's blamed, at the seam that's given. A carry that
   // the film doesn't make is within a second of the answer, or of the end for a length.
-  spec is_off_film = result.slip is some(:lost_off_film(_, _))
-    or (result.slip is none and uncarried_at_edge(question, answer) is not none)
+  spec opened_for = result.miscount() else carry_behind_high_frames(question, answer)
+  spec is_off_film = opened_for is some(opened) and opened.slip.is_off_film()
   claim if result.boundary is some(boundary) {
     if is_off_film {
       is_near_target_at(question, boundary, result.seam)
@@ -80,9 +79,7 @@ pub fn diagnose(question: Question, topic: Boundary?, answer: Figure?) -> Stray 
 
     for miscount in listed {
       if miscount.answer(question) == given {
-        proof if miscount.slip is not :lost_off_film(_, _) {
-          blames_a_crossed_boundary(miscount, question)
-        }
+        proof if not miscount.slip.is_off_film() { blames_a_crossed_boundary(miscount, question) }
 
         return Stray {
           boundary: miscount.boundary(question.rate),
@@ -92,8 +89,8 @@ pub fn diagnose(question: Question, topic: Boundary?, answer: Figure?) -> Stray 
       }
     }
 
-    if uncarried_at_edge(question, given) is some(seam) {
-      return Stray { boundary: :frame_carry, seam, slip: none }
+    if carry_behind_high_frames(question, given) is some(carry) {
+      return Stray { boundary: :frame_carry, seam: carry.seam, slip: none }
     }
 
     if at_boundary(question, boundary_behind_flaw(question, given)) is some(stray) { return stray }
@@ -116,15 +113,15 @@ spec fn never_skipping_explains(question: Question, answer: Figure?) -> Bool {
 }
 
 spec fn forgetting_explains(column: Column, question: Question, answer: Figure?) -> Bool {
-  miscount = slip_in_working(question, column) else return false
+  miscount = carry_forgotten_in_column(question, column) else return false
   answer is not none and miscount.answer(question) == answer
 }
 
 // With no slip to go by, the blame goes to the boundary that an impossible label points to, or else
 // to the topic, provided that the question crosses it.
 spec fn is_best_guess(stray: Stray, question: Question, topic: Boundary?, answer: Figure?) -> Bool {
-  if uncarried_at_edge(question, answer) is some(edge) {
-    return stray.boundary == :frame_carry and stray.seam == edge
+  if carry_behind_high_frames(question, answer) is some(carry) {
+    return stray.boundary == :frame_carry and stray.seam == carry.seam
   }
 
   flaw = if answer is some(:timecode(label)) { label.flaw(question.rate) } else { none }
@@ -152,11 +149,12 @@ fn at_boundary(question: Question, boundary: Boundary?) -> Stray? {
   Stray { boundary, seam: try seam_of(question, try boundary), slip: none }
 }
 
-// Where the end frame's 1 makes a carry of the frames, if it does and the answer's are too high.
-fn uncarried_at_edge(question: Question, answer: Figure?) -> Int? {
+// Frames that are too high were never carried. If the sum's carry is off the film, that's where to
+// open, and not at a second that the film crosses.
+fn carry_behind_high_frames(question: Question, answer: Figure?) -> Miscount? {
   if boundary_behind_flaw(question, try answer) != :frame_carry { return none }
-  miscount = try slip_in_working(question, :frames)
-  if miscount.slip.is_on_film() { none } else { miscount.seam }
+  miscount = try carry_forgotten_in_column(question, :frames)
+  if miscount.slip.is_off_film() { miscount } else { none }
 }
 
 // A label that doesn't exist gives away the boundary that was missed, even if the rest is wrong

@@ -1,5 +1,6 @@
 import random
 import ./compose { Level, question_about }
+import ./forgotten_carry { ForgottenCarry }
 import ./habit { Habit }
 import ./helpers {
   act, round_episode, between, episode, film, film_at_25, frame, label, non_drop_episode, long_sum,
@@ -10,6 +11,14 @@ import ./rate { Rate }
 fn found(question: Question, answer: Figure) -> (Boundary?, Slip?) {
   stray = diagnose(question, none, answer)
   (stray.boundary, stray.slip)
+}
+
+fn forgot_carry(column: Column) -> Slip {
+  :forgot_carry(ForgottenCarry { column, is_borrow: false, lapse: :in_counting })
+}
+
+fn forgot_borrow(column: Column) -> Slip {
+  :forgot_carry(ForgottenCarry { column, is_borrow: true, lapse: :in_counting })
 }
 
 // Every wrong answer below was worked out by hand, by making the slip.
@@ -36,12 +45,12 @@ test "slips in the frames column are found" {
   expect found(later, label("00:00:11:02")) == (:frame_carry, :wrong_base(:frames, 30))
   expect found(later, label("00:00:11:06")) == (:frame_carry, :wrong_base(:frames, 26))
   expect found(later, label("00:00:11:08")) == (:frame_carry, :wrong_base(:frames, 24))
-  expect found(later, label("00:00:10:07")) == (:frame_carry, :lost_carry(:frames))
+  expect found(later, label("00:00:10:07")) == (:frame_carry, forgot_carry(:frames))
 
   earlier = between(:fps_25, :move_earlier, "00:00:10:23", "00:00:11:03")
   expect found(earlier, label("00:00:10:28")) == (:frame_carry, :wrong_base(:frames, 30))
   expect found(earlier, label("00:00:10:22")) == (:frame_carry, :wrong_base(:frames, 24))
-  expect found(earlier, label("00:00:11:23")) == (:frame_carry, :lost_carry(:frames))
+  expect found(earlier, label("00:00:11:23")) == (:frame_carry, forgot_borrow(:frames))
 }
 
 test "a long sum strays at the carry nearest its answer" {
@@ -108,32 +117,30 @@ test "nobody is said to have skipped a label that the question shows" {
 test "slips in the seconds and minutes columns are found" {
   hour = between(:fps_25, :move_later, "00:59:58:00", "01:00:03:00", unit: :timecode)
   expect found(hour, label("00:59:63:00")) == (:rollover, :wrong_base(:seconds, 100))
-  expect found(hour, label("00:59:03:00")) == (:rollover, :lost_carry(:seconds))
+  expect found(hour, label("00:59:03:00")) == (:rollover, forgot_carry(:seconds))
   expect found(hour, label("00:60:03:00")) == (:rollover, :wrong_base(:minutes, 100))
-  expect found(hour, label("00:00:03:00")) == (:rollover, :lost_carry(:minutes))
+  expect found(hour, label("00:00:03:00")) == (:rollover, forgot_carry(:minutes))
   length = Question { ..hour, ask: :length, ending: :excluded }
   expect found(length, label("00:00:45:00")) == (:rollover, :wrong_base(:seconds, 100))
 }
 
 test "a slip at the hour is found there, though other minutes come between it and the answer" {
   question = between(:fps_29_97, :move_earlier, "04:58:10:21", "05:00:51:06", unit: :timecode)
-  (typed, slip) = each(
-    ("05:58:10:21", Slip.lost_carry(:minutes)),
-    ("04:98:10:21", Slip.wrong_base(:minutes, 100)),
-  )
+  (typed, slip) =
+    each(("05:58:10:21", forgot_borrow(:minutes)), ("04:98:10:21", Slip.wrong_base(:minutes, 100)))
   expect diagnose(question, none, label(typed))
     == Stray { boundary: :rollover, seam: frame(:fps_29_97, "05:00:00:00"), slip }
 }
 
-test "a lost carry is found in drop-frame, where minutes and hours are short" {
+test "a forgotten carry is found in drop-frame, where minutes and hours are short" {
   later = between(:drop_59_94, :move_later, "09:59:59;58", "10:00:00;01")
-  expect found(later, label("09:59:00;01")) == (:rollover, :lost_carry(:seconds))
-  expect found(later, label("09:00:00;01")) == (:rollover, :lost_carry(:minutes))
+  expect found(later, label("09:59:00;01")) == (:rollover, forgot_carry(:seconds))
+  expect found(later, label("09:00:00;01")) == (:rollover, forgot_carry(:minutes))
   expect found(Question { ..later, ask: :move_earlier }, label("10:59:59;58"))
-    == (:rollover, :lost_carry(:minutes))
+    == (:rollover, forgot_borrow(:minutes))
   length =
     between(:drop_29_97, :length, "00:09:58;10", "00:10:01;20", ending: :excluded, unit: :timecode)
-  expect found(length, label("00:01:03;10")) == (:rollover, :lost_carry(:seconds))
+  expect found(length, label("00:01:03;10")) == (:rollover, forgot_borrow(:seconds))
 }
 
 test "nobody is said to have fumbled a carry that the sum doesn't have" {
@@ -168,10 +175,10 @@ test "a length that borrows the wrong amount is known by what's written in its c
   expect found(seconds, label("00:01:13:18")) == (none, none)
 }
 
-test "a lost borrow at a skip is found, though the skip itself was got right" {
+test "a forgotten borrow at a skip is found, though the skip itself was got right" {
   last = between(:drop_29_97, :last_frame, "00:02:59;29", "00:03:00;02", ending: :excluded)
-  expect found(last, label("00:03:59;29")) == (:rollover, :lost_carry(:seconds))
-  expect found(last, label("00:03:00;29")) == (:frame_carry, :lost_carry(:frames))
+  expect found(last, label("00:03:59;29")) == (:rollover, forgot_borrow(:seconds))
+  expect found(last, label("00:03:00;29")) == (:frame_carry, forgot_borrow(:frames))
   expect found(last, label("00:03:01;01")) == (none, none)
 }
 
@@ -236,18 +243,18 @@ test "the usual slips are found in a programme sum, with its length written as d
   (start, length) = (Question { ..end, ask: :start }, Question { ..end, ask: :length })
   (question, typed, slip, seam) = each(
     (episode(), "00:22:30;09", Slip.other_ending, "01:23:10;20"),
-    (episode(), "00:23:30;08", Slip.lost_carry(:seconds), "01:23:00;02"),
+    (episode(), "00:23:30;08", forgot_borrow(:seconds), "01:23:00;02"),
     (episode(), "00:22:70;08", Slip.wrong_base(:seconds, 100), "01:23:00;02"),
     (film(), "01:02:40;17", Slip.other_ending, "02:47:10;30"),
-    (end, "03:23:10;10", Slip.lost_carry(:minutes), "04:00:00;00"),
+    (end, "03:23:10;10", forgot_carry(:minutes), "04:00:00;00"),
     (end, "03:83:10;10", Slip.wrong_base(:minutes, 100), "04:00:00;00"),
-    (end, "04:23:09;10", Slip.lost_carry(:frames), "04:23:10;00"),
-    (start, "02:50:40;20", Slip.lost_carry(:minutes), "02:00:00;00"),
+    (end, "04:23:09;10", forgot_carry(:frames), "04:23:10;00"),
+    (start, "02:50:40;20", forgot_borrow(:minutes), "02:00:00;00"),
     (start, "01:90:40;20", Slip.wrong_base(:minutes, 100), "02:00:00;00"),
-    (length, "03:32:29;18", Slip.lost_carry(:minutes), "04:00:00;00"),
+    (length, "03:32:29;18", forgot_borrow(:minutes), "04:00:00;00"),
     (length, "02:72:29;18", Slip.wrong_base(:minutes, 100), "04:00:00;00"),
     (length, "02:32:29;88", Slip.wrong_base(:frames, 100), "04:23:10;00"),
-    (film_at_25(), "03:05:39:11", Slip.lost_carry(:minutes), "12:00:00:00"),
+    (film_at_25(), "03:05:39:11", forgot_borrow(:minutes), "12:00:00:00"),
     (non_drop_episode(), "01:23:12:02", Slip.kept_skipping(:like_drop_frame), "01:01:00:00"),
   )
 

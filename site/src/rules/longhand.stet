@@ -1,5 +1,6 @@
 // A sum's longhand is how it's done with a pencil: in columns, as if nothing were skipped, and then
 // corrected. Any sum of two timecodes has one, though the page only shows a programme sum's.
+import ./column { Column }
 import ./notation { Figure }
 import ./question { Question, end_frames }
 import ./rate { Rate }
@@ -101,6 +102,15 @@ fn skips_between(rate: Rate, from: Int, to: Int) -> Skips {
 
   (minutes, tenths) = (to - from, to / 10 - from / 10)
   Skips { minutes, tenths, labels: (minutes - tenths) * rate.skipped }
+}
+
+// What's carried out of this column, before the correction. A borrow is -1.
+pub fn Longhand.carry_from(self, column: Column) -> Int {
+  match column {
+    :frames => @frames.carry
+    :seconds => @seconds.carry
+    :minutes => @minutes.carry
+  }
 }
 
 // The minutes are counted as far as the answer, which the columns alone can miss by one.

@@ -34,3 +34,9 @@ test "the columns can fall before midnight, and are corrected back into the day"
   sum = longhand_of(long_sum(:drop_29_97, :start, "00:00:00;00", "00:21:59;29", :included))
   expect sum.hours == -1 and label("00:00:00;00") == :timecode(sum.answer)
 }
+
+test "the correction can undo a column's carry, so that the answer needs none" {
+  end = long_sum(:drop_29_97, :end, "04:28:13;16", "04:42:35;28", :excluded)
+  expect end.givens().length == label("00:14:22;14")
+  expect longhand_of(end).carry_from(:frames) == 1 and not Column.frames.needs_carry(end)
+}

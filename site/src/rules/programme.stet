@@ -102,8 +102,8 @@ fn pick_slot(rate: Rate, least: Int, most: Int, edit rng: Rng) -> Int? {
 
 fn has_its_carry(question: Question, boundary: Boundary) -> Bool {
   match boundary {
-    :frame_carry => Column.frames.carries_in(question)
-    :rollover => Column.seconds.carries_in(question) or Column.minutes.carries_in(question)
+    :frame_carry => Column.frames.needs_carry(question)
+    :rollover => Column.seconds.needs_carry(question) or Column.minutes.needs_carry(question)
     :skipped_labels | :tenth_minute | :end_frame => true
   }
 }

@@ -5,6 +5,7 @@
 // film.
 import ./boundary { Boundary }
 import ./column { Column }
+import ./forgotten_carry { ForgottenCarry }
 import ./habit { Habit }
 import ./notation { Figure }
 import ./question { Question, figure_of }
@@ -15,24 +16,22 @@ part slip_answer
 part slip_count
 
 pub type Slip =
-  | other_ending  // Took an included end frame as excluded, or the reverse.
-  | counted_origin  // Counted the frame that a move starts from as its first step.
-  | skipped(labels: Field)  // Skipped this many labels at a new minute.
-  | kept_skipping(Habit)  // Skipped labels at several non-drop minutes.
-  | counted_by(Habit)  // Counted a whole programme by this habit, and its length too.
-  | non_drop_length  // Counted a programme rightly, but took its length for non-drop.
-  | lost_carry(Column)  // Wrapped the column round, but left the one before it unchanged.
-  | lost_in_working(Column)  // Did that too, but went on to allow for every skipped label.
-  | lost_off_film(Column, carry: Int)  // The same, for a carry that no count along the film makes.
+  | other_ending                   // Took an included end frame as excluded, or the reverse.
+  | counted_origin                 // Counted the frame that a move starts from as its first step.
+  | skipped(labels: Field)         // Skipped this many labels at a new minute.
+  | kept_skipping(Habit)           // Skipped labels at several non-drop minutes.
+  | counted_by(Habit)              // Counted a whole programme by this habit, and its length too.
+  | non_drop_length                // Counted a programme rightly, but took its length for non-drop.
+  | forgot_carry(ForgottenCarry)   // Wrapped a column round, but left the one before it unchanged.
   | wrong_base(Column, base: Int)  // Wrapped the column round at this number.
   | wrong_way
 
-pub fn Slip.is_forgotten_carry(self) -> Bool {
-  self is :lost_carry(_) | :lost_in_working(_) | :lost_off_film(_, _)
-}
+// Whether it's a carry that the film doesn't make, so that its seam can be outside the question.
+pub fn Slip.is_off_film(self) -> Bool { self is :forgot_carry(carry) and carry.lapse == :off_film }
 
-// Whether it's made at a frame of the film, so that the person's own count can be followed.
-pub fn Slip.is_on_film(self) -> Bool { self is not :non_drop_length | :lost_off_film(_, _) }
+// Whether the filmstrip can say that the person strayed at the seam, and show their own count.
+// Someone who takes a length for non-drop has a seam on the film, but counts the film rightly.
+pub fn Slip.is_made_at_seam(self) -> Bool { self != :non_drop_length and not @is_off_film() }
 
 // A slip, at the seam where it's made. For one that's repeated, that's the first.
 pub data Miscount { slip: Slip, seam: Int }
@@ -51,10 +50,8 @@ pub fn Miscount.boundary(self, rate: Rate) -> Boundary? {
     :counted_by(habit) => if habit.spares_tenths { :skipped_labels } else { :tenth_minute }
     :non_drop_length => :skipped_labels
     :skipped(_) => if label_of(rate, @seam).frames > 0 { :skipped_labels } else { :tenth_minute }
-    :lost_carry(column)
-      | :lost_in_working(column)
-      | :lost_off_film(column, _)
-      | :wrong_base(column, _) => column.boundary()
+    :forgot_carry(carry) => carry.column.boundary()
+    :wrong_base(column, _) => column.boundary()
     :wrong_way => none
   }
 }

@@ -132,19 +132,30 @@ test "someone who's wrong about skips has their length explained" (
   }
 }
 
-fn slips_in(column: Column, rate: Rate) -> List<Slip> {
+fn slips_in(column: Column, question: Question) -> List<Slip> {
+  rate = question.rate
   bases: List<Int> = if column == :frames {
     [100, 24, 25, 30, 50, 60, rate.per_second - 1, rate.per_second + 1]
   } else {
     [100]
   }
 
-  [Slip.lost_carry(column)] + bases.map(base => Slip.wrong_base(column, base))
+  carry = ForgottenCarry { column, is_borrow: terms_of(question).1 < 0, lapse: :in_counting }
+  [Slip.forgot_carry(carry)] + bases.map(base => Slip.wrong_base(column, base))
 }
 
 fn blamed_for(column: Column) -> Boundary {
   if column == :frames { :frame_carry } else { :rollover }
 }
+
+// The column, from the left, whose carry is forgotten in counting. forgotten_carry.tests has the
+// model for the other two lapses.
+fn carry_lost_by(slip: Slip?) -> Int? {
+  some(:forgot_carry(carry)) = slip else return none
+  if carry.lapse == :in_counting { 3 - Int(carry.column) } else { none }
+}
+
+fn is_modeled(slip: Slip) -> Bool { slip is :wrong_base(_, _) or carry_lost_by(slip) is not none }
 
 fn bases_with(slip: Slip?, rate: Rate) -> List<Int> {
   var bases: List<Int> = [24, 60, 60, rate.per_second]
@@ -171,7 +182,7 @@ fn terms_of(question: Question) -> (List<Int>, Int, List<Int>) {
 fn written_with(slip: Slip?, question: Question) -> List<Int> {
   (from, sign, amount) = terms_of(question)
   bases = bases_with(slip, question.rate)
-  lost: Int? = if slip is some(:lost_carry(column)) { 3 - Int(column) } else { none }
+  lost = carry_lost_by(slip)
   plain = in_columns(from, sign, amount, bases, lost)
   if sign == 1 and plain[..2] == from[..2] { return plain }
 
@@ -217,7 +228,7 @@ test "each slip in columns that the page could name gives just the answer that i
   for level in Level.all {
     question = sample(boundary, level, seed)
     for miscount in possible_miscounts(question) {
-      if miscount.slip is not :lost_carry(_) | :wrong_base(_, _) { continue }
+      if not is_modeled(miscount.slip) { continue }
       written = written_with(miscount.slip, question)
       bases = bases_with(miscount.slip, question.rate)
       expect miscount.answer(question) == match question.answer_unit() {
@@ -241,7 +252,7 @@ test "a slip in any column of a sum is named, at that column's carry" (
   expect sum_with(none, question) == right
   for column in Column.all {
     seam = carry_seam(question, column) else continue
-    for slip in slips_in(column, question.rate) {
+    for slip in slips_in(column, question) {
       written = sum_with(slip, question) else continue
       if written == right { continue }
       answer = Figure.timecode(label_at(written))
@@ -262,7 +273,7 @@ test "a slip in any column of a length is put at that column's borrow" (
   expect sum_with(none, question) == right
   for column in Column.all {
     seam = carry_seam(question, column) else continue
-    for slip in slips_in(column, question.rate) {
+    for slip in slips_in(column, question) {
       written = sum_with(slip, question) else continue
       if written == right { continue }
       answer = Figure.timecode(label_at(written))
@@ -291,7 +302,7 @@ fn programme_with(slip: Slip?, question: Question) -> List<Int> {
     (early, 1, length)
   }
 
-  lost: Int? = if slip is some(:lost_carry(column)) { 3 - Int(column) } else { none }
+  lost = carry_lost_by(slip)
   bases = bases_with(slip, rate)
   correction = skips - counts_end
   last_skip = if late[1] % 10 != 0 { rate.skipped } else { 0 }
@@ -312,7 +323,7 @@ test "each slip in a programme sum's columns gives just the answer that the page
   question = programme_about(boundary, edit rng)
   expect question.is_right(:timecode(label_at(programme_with(none, question))))
   for miscount in possible_miscounts(question) {
-    if miscount.slip is not :lost_carry(_) | :wrong_base(_, _) { continue }
+    if not is_modeled(miscount.slip) { continue }
     expect miscount.answer(question) == :timecode(label_at(programme_with(miscount.slip, question)))
   }
 }

@@ -9,8 +9,8 @@ pub fn Miscount.answer(self, question: Question) -> Figure? {
     :non_drop_length if question.ask == :length =>
       return :timecode(label_at_place(question.rate, question.distance()))
     :non_drop_length => @last_frame(question)
-    :lost_off_film(column, carry) =>
-      return :timecode(try column.without_carry(question.rate, question.right_count(), carry))
+    :forgot_carry(carry) if @slip.is_off_film() =>
+      return :timecode(try carry.label_for(question.rate, question.right_count(), @seam))
     _ if question.ask == :length => question.distance() + @extra_by(question, question.late)
     else => return :timecode(try @label_for(question, @last_frame(question)))
   }
@@ -51,7 +51,7 @@ pub fn Miscount.last_frame(self, question: Question) -> Int {
 pub fn Miscount.length_in_columns(self, rate: Rate, length: Int) -> Label? {
   require rate.has_frame(length)
 
-  if @slip is not :lost_carry(_) | :lost_in_working(_) | :wrong_base(_, _) { return none }
+  if @slip is not :forgot_carry(_) | :wrong_base(_, _) or @slip.is_off_film() { return none }
   @overfull_length(rate, length)
     else label_at_place(rate, place_of(rate, length) + @extra_labels(rate))
 }

@@ -8,11 +8,11 @@ part of slip
 // leave some out.
 pub fn Miscount.extra_labels(self, rate: Rate) -> Int {
   match @slip {
-    :other_ending | :wrong_way | :non_drop_length | :lost_off_film(_, _) => 0
+    :other_ending | :wrong_way | :non_drop_length => 0
     :counted_origin => 1
     :skipped(labels) => label_of(rate, @seam).frames - labels
     :kept_skipping(habit) | :counted_by(habit) => label_of(rate, @seam).frames - habit.skips
-    :lost_carry(column) | :lost_in_working(column) => column.cycle(rate)
+    :forgot_carry(carry) => if @slip.is_off_film() { 0 } else { carry.column.cycle(rate) }
     :wrong_base(column, base) => (base - column.base(rate)) * column.frames_in_one(rate)
   }
 }
@@ -58,49 +58,25 @@ pub fn Miscount.label_for(self, question: Question, frame: Int) -> Label? {
   (from, to) = @overlooked(rate)
   looks_back = question.ask.looks_back
   steps_past = if looks_back { to - 1 - frame } else { frame - from }
-  if steps_past >= 0 and @slip is :lost_carry(:minutes) | :wrong_base(:minutes, _) {
-    return @label_past_the_hour(question, frame)
-  }
-
-  if steps_past >= 0 and @slip is :lost_carry(_) {
-    return @label_after_lost_carry(question, steps_past)
-  }
-
-  if steps_past >= 0 and @slip is :lost_in_working(column) {
-    return column.without_carry(rate, frame, if looks_back { -1 } else { 1 })
-  }
-
-  if 0 <= steps_past < extra {
+  if steps_past < 0 { return label_of(rate, frame) }
+  if @slip is :forgot_carry(carry) { return carry.label_for(rate, frame, @seam) }
+  if @slip is :wrong_base(:minutes, _) { return label_in_long_hours(question, frame) }
+  if steps_past < extra {
     index = if looks_back { extra - 1 - steps_past } else { steps_past }
     if @imagined_label(rate, index) is some(label) { return label }
   }
 
-  named = if steps_past < 0 { frame } else if looks_back { frame + extra } else { frame - extra }
+  named = if looks_back { frame + extra } else { frame - extra }
   if rate.has_frame(named) { label_of(rate, named) } else { none }
 }
 
-// The person is out by an hour, or by the 40 minutes more that they give an hour. Either way, they
-// go on skipping just where the film does.
-fn Miscount.label_past_the_hour(self, question: Question, frame: Int) -> Label? {
+// The person gives an hour 100 minutes, so they're out by 40. They go on skipping just where the
+// film does.
+fn label_in_long_hours(question: Question, frame: Int) -> Label? {
   right = label_of(question.rate, frame)
-  (hours, minutes) = match (@slip is :lost_carry(_), question.ask.looks_back) {
-    (true, true) => (right.hours + 1, right.minutes)
-    (true, false) => (right.hours - 1, right.minutes)
-    (false, true) => (right.hours, right.minutes + 40)
-    (false, false) if right.minutes < 40 => (right.hours - 1, right.minutes + 60)
-    (false, false) => (right.hours, right.minutes - 40)
-  }
-
-  Label { ..right, hours: try Field.of(hours), minutes }
-}
-
-// The person goes round the same second or minute again. Going forward they haven't seen it
-// end, so they skip nothing. Going back, they've passed any skipped labels before they borrow.
-fn Miscount.label_after_lost_carry(self, question: Question, steps_past: Int) -> Label {
-  rate = question.rate
-  before = place_of(rate, @seam - 1)
-  moved = steps_past - @extra_labels(rate)
-  label_at_place(rate, if question.ask.looks_back { before - moved } else { before + 1 + moved })
+  if question.ask.looks_back { return Label { ..right, minutes: right.minutes + 40 } }
+  if right.minutes >= 40 { return Label { ..right, minutes: right.minutes - 40 } }
+  Label { ..right, hours: try Field.of(right.hours - 1), minutes: right.minutes + 60 }
 }
 
 // One of the extra labels, in order, or none if the person goes over a real label a second time.

@@ -1,9 +1,8 @@
 // Lists the slips that could be made in a question, each at its seam, in the order that they're
 // tried.
 import ./boundary { crosses_one_drop_frame_minute, is_crossed_at, is_near_target_at, seam_of }
-import ./column {
-  Column, a_carry_is_crossed_or_near, the_column_wraps_on_each_side, the_wraps_enclose_a_cycle,
-}
+import ./column { Column, the_column_wraps_on_each_side, the_wraps_enclose_a_cycle }
+import ./forgotten_carry { ForgottenCarry, a_carry_is_crossed_or_near }
 import ./habit { Habit }
 import ./longhand { longhand_of }
 import ./question { Question }
@@ -20,7 +19,7 @@ pub fn possible_miscounts(question: Question) -> List<Miscount> {
   }
 
   claim starts_in_order(result, question)
-  claim has_the_workings_slips(result, question)
+  claim has_each_columns_carry(result, question)
 
   listed = usual_miscounts(question)
   prove if not question.is_programme() and seam_of(question, :skipped_labels) is some(seam) {
@@ -75,7 +74,7 @@ spec fn starts_in_order(miscounts: [Miscount], question: Question) -> Bool {
 fn usual_miscounts(question: Question) -> List<Miscount> {
   claim every miscount in result { can_be_made(miscount, question) }
   claim starts_in_order(result, question)
-  claim has_the_workings_slips(result, question)
+  claim has_each_columns_carry(result, question)
 
   var found = List<Miscount>()
   if seam_of(question, :end_frame) is some(seam) {
@@ -93,7 +92,7 @@ fn usual_miscounts(question: Question) -> List<Miscount> {
 
   found += slips_at_hour(question)
   if seam_of(question, :frame_carry) is some(seam) { found += slips_at_second(question, seam) }
-  found += slips_in_working(question)
+  found += carries_forgotten_in_columns(question)
 
   first_step = if question.ask.looks_back { question.late } else { question.early + 1 }
   if question.ask.is_move {
@@ -123,9 +122,10 @@ pub spec fn can_be_made(miscount: Miscount, question: Question) -> Bool {
       and is_first_minute(question, not habit.spares_tenths, seam)
     :non_drop_length =>
       question.is_programme() and rate.is_drop_frame() and is_first_minute(question, false, seam)
-    :lost_carry(column) | :lost_in_working(column) => wraps_at(question, column, seam)
-    :lost_off_film(column, carry) =>
-      carry.abs() == 1 and is_near_target_at(question, column.boundary(), seam)
+    :forgot_carry(carry) if miscount.slip.is_off_film() =>
+      is_near_target_at(question, carry.column.boundary(), seam)
+    :forgot_carry(carry) => wraps_at(question, carry.column, seam)
+      and carry.is_borrow == (question.ask == :length or question.ask.looks_back)
     :wrong_base(column, base) => wraps_at(question, column, seam)
       and base != column.base(rate)
       and (base == 100 or (column == :frames and 23 <= base <= 61))
@@ -177,7 +177,7 @@ fn overlooks_given(miscount: Miscount, question: Question) -> Bool {
   claim result or not miscount.overlooks(question.rate, question.origin())
   claim result or question.ask != :length or not miscount.overlooks(question.rate, question.late)
   claim if miscount.slip is :other_ending | :counted_by(:never_skips) { not result }
-  claim if miscount.slip.is_forgotten_carry() { not result }
+  claim if miscount.slip is :forgot_carry(_) { not result }
 
   rate = question.rate
   miscount.overlooks(rate, question.origin())
@@ -273,8 +273,8 @@ fn slips_at_minute(question: Question, seam: Int) -> List<Miscount> {
   }
 
   var slips = skips.filter(labels => labels != after.frames).map(labels => Slip.skipped(labels))
-  if Column.seconds.carries_in(question) {
-    slips += [:lost_carry(:seconds), :wrong_base(:seconds, 100)]
+  if Column.seconds.needs_carry(question) {
+    slips += [forgotten_in_counting(question, :seconds), :wrong_base(:seconds, 100)]
   }
 
   slips.map(slip => Miscount { slip, seam })
@@ -284,7 +284,7 @@ fn slips_at_minute(question: Question, seam: Int) -> List<Miscount> {
 fn slips_at_hour(question: Question) -> List<Miscount> {
   claim every miscount in result { can_be_made(miscount, question) }
 
-  if not Column.minutes.carries_in(question) { return [] }
+  if not Column.minutes.needs_carry(question) { return [] }
   hour = question.rate.per_hour()
   seam = hour
     * if question.ask.looks_back { question.early / hour + 1 } else { question.late / hour }
@@ -296,7 +296,8 @@ fn slips_at_hour(question: Question) -> List<Miscount> {
   prove question.early / hour < question.late / hour
   prove question.early < seam <= question.late
   proof minute_starts_at(question.rate, seam / hour * 60)
-  [Slip.lost_carry(:minutes), :wrong_base(:minutes, 100)].map(slip => Miscount { slip, seam })
+  slips = [forgotten_in_counting(question, :minutes), :wrong_base(:minutes, 100)]
+  slips.map(slip => Miscount { slip, seam })
 }
 
 // Nobody takes a second to have 25 frames if the question shows a frame numbered :28.
@@ -304,43 +305,48 @@ fn slips_at_second(question: Question, seam: Int) -> List<Miscount> {
   proved require is_crossed_at(question, :frame_carry, seam)
   claim every miscount in result { can_be_made(miscount, question) }
 
-  if not Column.frames.carries_in(question) { return [] }
+  if not Column.frames.needs_carry(question) { return [] }
   right = question.rate.per_second
   shown = highest_frames_shown(question)
   bases = [right + 1, 100, 30, 25, 24, 60, 50, right - 1].filter(
     base => base != right and base > shown and not carries_twice(question, base)
   )
-  slips = [Slip.lost_carry(:frames)] + bases.map(base => Slip.wrong_base(:frames, base))
+  slips =
+    [forgotten_in_counting(question, :frames)] + bases.map(base => Slip.wrong_base(:frames, base))
   slips.map(slip => Miscount { slip, seam })
 }
 
-fn slips_in_working(question: Question) -> List<Miscount> {
+fn forgotten_in_counting(question: Question, column: Column) -> Slip {
+  :forgot_carry(ForgottenCarry { column, is_borrow: question.subtracts(), lapse: :in_counting })
+}
+
+fn carries_forgotten_in_columns(question: Question) -> List<Miscount> {
   claim every miscount in result { can_be_made(miscount, question) }
-  claim has_the_workings_slips(result, question)
+  claim has_each_columns_carry(result, question)
 
   var found = List<Miscount>()
-  if slip_in_working(question, :minutes) is some(miscount) { found.push(miscount) }
-  if slip_in_working(question, :seconds) is some(miscount) { found.push(miscount) }
-  if slip_in_working(question, :frames) is some(miscount) { found.push(miscount) }
+  if carry_forgotten_in_column(question, :minutes) is some(miscount) { found.push(miscount) }
+  if carry_forgotten_in_column(question, :seconds) is some(miscount) { found.push(miscount) }
+  if carry_forgotten_in_column(question, :frames) is some(miscount) { found.push(miscount) }
   found
 }
 
-spec fn has_the_workings_slips(miscounts: [Miscount], question: Question) -> Bool {
+spec fn has_each_columns_carry(miscounts: [Miscount], question: Question) -> Bool {
   every column: Column {
-    if slip_in_working(question, column) is some(miscount) { miscounts.has(miscount) }
+    if carry_forgotten_in_column(question, column) is some(miscount) { miscounts.has(miscount) }
   }
 }
 
-// Forgetting what the working by hand carries out of this column, or borrows for it.
-pub fn slip_in_working(question: Question, column: Column) -> Miscount? {
+// Forgetting what this column carries or borrows, when two timecodes are added or subtracted.
+pub fn carry_forgotten_in_column(question: Question, column: Column) -> Miscount? {
   claim if result is some(miscount) { can_be_made(miscount, question) }
 
   if not question.has_columns() { return none }
   sum = longhand_of(question)
-  carry = column.carry_in(sum)
+  carry = sum.carry_from(column)
 
-  // Only the end frame's 1 makes a carry against the sum's sign. A shorter sum is shown no working,
-  // so its other carries are left to `lost_carry`.
+  // Only the end frame's 1 makes a carry against the sum's sign. A shorter sum is shown no longhand
+  // to follow, so its other carries can only be forgotten in counting.
   if carry == 0 or (carry == sum.sign and not question.is_programme()) { return none }
   target = question.target()
   (before, after) = column.wraps_around(question.rate, target)
@@ -353,13 +359,14 @@ pub fn slip_in_working(question: Question, column: Column) -> Miscount? {
   // The film doesn't make the end frame's carry, or one that the correction undoes. For frames, the
   // film's last new second is still near enough to count from.
   is_undone = column != :frames and question.ask != :length and column.extra_wraps_in(question) < 1
+  forgotten = ForgottenCarry { column, is_borrow: carry < 0, lapse: :in_longhand }
   if carry != sum.sign or is_undone {
     seam = if after - target <= target - before { after } else { before }
-    return Miscount { slip: :lost_off_film(column, carry), seam }
+    return Miscount { slip: :forgot_carry(ForgottenCarry { ..forgotten, lapse: :off_film }), seam }
   }
 
   Miscount {
-    slip: :lost_in_working(column),
+    slip: :forgot_carry(forgotten),
     seam: if question.ask.looks_back { after } else { before },
   }
 }
@@ -381,7 +388,7 @@ fn carries_twice(question: Question, base: Int) -> Bool {
 
 // A move has no clip's edge to cross, though counting its origin is practiced with the end frame.
 pub proof fn blames_a_crossed_boundary(miscount: Miscount, question: Question) {
-  require can_be_made(miscount, question) and miscount.slip is not :lost_off_film(_, _)
+  require can_be_made(miscount, question) and not miscount.slip.is_off_film()
   claim question.early <= miscount.seam <= question.late + 1
   claim if miscount.slip != :counted_origin and miscount.boundary(question.rate) is some(boundary) {
     is_crossed_at(question, boundary, miscount.seam)

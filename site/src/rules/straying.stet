@@ -16,7 +16,7 @@ pub proof fn opens_where_the_counts_part(turn: Turn, miscount: Miscount, frame: 
   spec parting = first_wrong_frame(question, miscount)
 
   require strip.miscount == miscount
-  require miscount.slip is not :other_ending | :wrong_way and miscount.slip.is_on_film()
+  require miscount.slip is not :other_ending | :wrong_way and miscount.slip.is_made_at_seam()
 
   claim opening_seam(turn) == miscount.seam
   claim if is_reached_before(question, frame, parting) { not strip.is_astray(frame) }
@@ -69,7 +69,7 @@ spec fn shows_miscounted_labels(strip: Strip, miscount: Miscount) -> Bool {
   question = strip.question
   strip.miscount == miscount
     and miscount.slip is not :other_ending | :wrong_way
-    and miscount.slip.is_on_film()
+    and miscount.slip.is_made_at_seam()
     and can_be_made(miscount, question)
     and not miscount.overlooks(question.rate, question.origin())
 }
@@ -149,7 +149,7 @@ proof fn one_slip_mislabels(question: Question, miscount: Miscount) {
 
   require can_be_made(miscount, question)
     and not miscount.overlooks(question.rate, question.origin())
-  require miscount.slip is not :other_ending | :wrong_way and miscount.slip.is_on_film()
+  require miscount.slip is not :other_ending | :wrong_way and miscount.slip.is_made_at_seam()
   require miscount.habit() is none
 
   claim miscount.label_for(question, parting) is some(label)
@@ -364,7 +364,7 @@ pub proof fn a_forgotten_carry_is_counted_to_what_was_typed(turn: Turn, miscount
   spec last = strip.reading(question.late) else strip.reading(question.late - 1)
 
   require strip.miscount == miscount and question.ask == :length
-  require miscount.slip.is_forgotten_carry() and miscount.slip.is_on_film()
+  require miscount.slip is :forgot_carry(_) and miscount.slip.is_made_at_seam()
 
   claim match last {
     some(:in_columns(written)) => turn.reply == :answered(:timecode(written))
@@ -385,7 +385,7 @@ pub proof fn a_non_drop_length_strays_nowhere(turn: Turn, miscount: Miscount, fr
 
 // Nor has a carry that the film doesn't make.
 pub proof fn a_carry_off_the_film_has_no_count(turn: Turn, frame: Int) {
-  require turn.stray()?.slip is some(:lost_off_film(_, _))
+  require turn.stray()?.slip is some(slip) and slip.is_off_film()
   claim strip_of(turn).reading(frame) is none
 }
 
@@ -397,18 +397,6 @@ pub fn any_frame_can_be_counted(turn: Turn, frame: Int) -> Reading? {
 
   strip = strip_of(turn)
   prove if strip.miscount is some(miscount) { can_be_made(miscount, strip.question) }
-  proof if strip.miscount is some(miscount) and miscount.slip is :lost_carry(_) {
-    a_lost_carry_stays_in_the_day(strip.question, miscount)
-  }
-
   _ = (strip.flag(frame), strip.tally(frame), strip.is_astray(frame))
   strip.reading(frame)
-}
-
-proof fn a_lost_carry_stays_in_the_day(question: Question, miscount: Miscount) {
-  spec (rate, before) = (question.rate, place_of(question.rate, miscount.seam - 1))
-
-  require can_be_made(miscount, question) and miscount.slip is :lost_carry(_)
-
-  claim miscount.extra_labels(rate) <= before + 1 <= 24 * 3600 * rate.per_second
 }

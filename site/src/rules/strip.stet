@@ -106,7 +106,7 @@ pub fn Strip.reading(self, frame: Int) -> Reading? {
   match @miscount {
     some(Miscount { slip: :other_ending, .. }) if @question.ask is :length | :start =>
       @with_other_ending(frame)
-    some(miscount) if not miscount.slip.is_on_film() => none
+    some(miscount) if not miscount.slip.is_made_at_seam() => none
     some(miscount) if miscount.extra_labels(@question.rate) != 0 => @with_miscount(miscount, frame)
     else => if @named == frame { :their_answer } else { none }
   }
@@ -150,7 +150,7 @@ fn Strip.tally_to_show(self, miscount: Miscount, frame: Int) -> Int? {
   if @tally(frame) is some(tally) { return tally }
   is_just_past = miscount.overlooks(@question.rate, frame - 1)
     or miscount.extra_by(@question, frame) != miscount.extra_by(@question, frame - 1)
-  shows_end = @question.is_programme() or miscount.slip.is_forgotten_carry()
+  shows_end = @question.is_programme() or miscount.slip is :forgot_carry(_)
   if shows_end and is_just_past { @question.distance() } else { none }
 }
 

@@ -19,8 +19,7 @@ fn readings(question: Question, answer: Figure) -> List<Reading?> {
 fn shows_length(strip: Strip, miscount: Miscount, frame: Int, length: Figure) -> Bool {
   reading = strip.reading(frame)
   match (miscount.slip, length) {
-    (:lost_carry(_) | :lost_in_working(_) | :wrong_base(_, _), :timecode(typed)) =>
-      reading == :in_columns(typed)
+    (:forgot_carry(_) | :wrong_base(_, _), :timecode(typed)) => reading == :in_columns(typed)
     (:counted_by(_), :timecode(typed)) => reading is some(:own_way(_, written)) and written == typed
     else => reading is some(:tally(count)) and strip.question.count_in(length) == count
   }

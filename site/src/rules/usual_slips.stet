@@ -6,7 +6,7 @@ import ./diagnosis { diagnose }
 import ./longhand { longhand_of }
 import ./question { Question }
 import ./slip { Miscount }
-import ./slip_list { can_be_made, slip_in_working }
+import ./slip_list { can_be_made, carry_forgotten_in_column }
 import ./timecode { Label, label_at_place, place_of }
 
 // The person gives what would be the right answer if the question said the opposite about its end
@@ -78,14 +78,15 @@ spec fn without_skipping(question: Question) -> Label {
 
 proof fn forgetting_gives_the_answer(question: Question, column: Column, typed: Label) {
   require question.is_programme() and forgets_carry(question, column, typed)
-  claim slip_in_working(question, column) is some(miscount)
+  claim carry_forgotten_in_column(question, column) is some(miscount)
     and miscount.answer(question) == :timecode(typed)
 
   (rate, sum) = (question.rate, longhand_of(question))
-  carry = column.carry_in(sum)
-  prove column.without_carry(rate, question.right_count(), carry) == typed
+  carry = sum.carry_from(column)
+  prove typed
+    == label_at_place(rate, place_of(rate, question.right_count()) - carry * column.cycle(rate))
   prove carry != 0
-  miscount = slip_in_working(question, column) else return
+  miscount = carry_forgotten_in_column(question, column) else return
   prove can_be_made(miscount, question)
   prove miscount.answer(question) == :timecode(typed)
 }

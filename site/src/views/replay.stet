@@ -27,7 +27,7 @@ pub view Replay(turn: Turn) {
     view frame(count) {
       <div class="headroom">
         if count == @opening and @caption is some(caption) {
-          <p class="seam" class.strayed={turn.stray()?.is_on_film() == true}>
+          <p class="seam" class.strayed={turn.stray()?.is_made_at_seam() == true}>
             <span>{caption}</span>
           </p>
         }

@@ -8,7 +8,7 @@ import ../rules/timecode { Label, label_of }
 // The seam is only called the place where someone strayed if a slip there gives their answer.
 pub fn seam(turn: Turn) -> Str? {
   stray = turn.stray() else return turn.plan.topic().map(_ => "The boundary")
-  if stray.is_on_film() { return "You strayed here" }
+  if stray.is_made_at_seam() { return "You strayed here" }
   stray.boundary.map(_ => "The boundary")
 }
 

@@ -49,9 +49,9 @@ fn making(question: Question, slip: Slip) -> Text {
       "counting the film rightly, but writing the length as non-drop"
     :non_drop_length =>
       "counting the film rightly, but reading the {span_name(question)} as non-drop"
-    :lost_carry(column) | :lost_in_working(column) =>
-      forgetting(column, is_borrow: question.subtracts())
-    :lost_off_film(column, carry) => forgetting(column, is_borrow: carry < 0)
+    :forgot_carry(carry) if carry.is_borrow =>
+      "borrowing without taking one off the {column_before(carry.column)}"
+    :forgot_carry(carry) => "forgetting to carry one to the {column_before(carry.column)}"
     :wrong_base(column, 100) => "treating the {column.name} as an ordinary number, which runs to 99"
     :wrong_base(_, base) =>
       "letting a second’s frames run to {write_frames(question.rate, base - 1)}"
@@ -64,14 +64,6 @@ fn keeping(rate: Rate, habit: Habit) -> Text {
   if habit == :never_skips { return "never skipping a label" }
   if not habit.spares_tenths { return "skipping labels at tenth minutes too" }
   "skipping {habit.skips} labels at a time instead of {rate.skipped}"
-}
-
-fn forgetting(column: Column, is_borrow: Bool) -> Text {
-  if is_borrow {
-    return "borrowing without taking one off the {column_before(column)}"
-  }
-
-  "forgetting to carry one to the {column_before(column)}"
 }
 
 table column_before(column: Column) -> Str {

@@ -3,15 +3,12 @@
 import random { Rng }
 import ../words/captions
 import ../words/explaining
-import ./column { Column }
 import ./compose { pick }
 import ./diagnosis { diagnose }
 import ./drill { Turn }
-import ./notation { Figure }
-import ./question { Ask, Ending, Question, end_frames }
-import ./rate { Rate }
+import ./question { Ask, Ending }
 import ./strip { opening_seam, strip_of }
-import ./timecode { Label, count_of, label_of }
+import ./timecode { count_of }
 
 // Carries are made and undone at the ends of a column, so most fields are drawn from there.
 fn pick_field(base: Int, edit rng: Rng) -> Int {
