@@ -44,13 +44,14 @@ pub fn Column.wraps_around(self, rate: Rate, frame: Int) -> (Int, Int) {
   }
 }
 
-// Whether it takes a carry or a borrow here to get from the question's figures to the right answer.
-// Adding whole minutes crosses several of them with no carry from the seconds. A programme's length
-// can have any frames, so its end frame and its skipped labels can make a carry or undo one.
+// Whether it takes a carry or a borrow here to reach the right answer. Adding whole minutes crosses
+// several of them with no carry from the seconds. A shorter question goes by its two labels alone.
+// A programme's length can have any frames, so its end frame and its skipped labels can make a
+// carry or undo one.
 //
-// This goes by the answer, whereas `Longhand.carry_from` goes by the columns before they're
-// corrected. At 29.97 drop-frame, 04:28:13;16 plus 00:14:22;14 carries a second in its longhand.
-// The correction takes that back to 04:42:35;28, which needs no carry.
+// `Longhand.carry_from` can disagree, since it goes by the columns before they're corrected. At
+// 29.97 drop-frame, 04:28:13;16 plus 00:14:22;14 carries a second there. The correction takes that
+// back to 04:42:35;28, which needs no carry.
 pub fn Column.needs_carry(self, question: Question) -> Bool {
   rate = question.rate
   cycle = @cycle(rate)

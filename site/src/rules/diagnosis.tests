@@ -166,6 +166,12 @@ test "nobody is said to have counted to a frame that their own seconds don't hav
   expect found(earlier, label("04:21:15;59")) == (none, none)
 }
 
+test "a shorter length's wrong base is named, even if a skip takes the answer into another second" {
+  length = long_sum(:drop_59_94, :length, "01:00:58;23", "01:01:02;01", :excluded)
+  expect length.right_answer() == label("00:00:03;34")
+  expect found(length, label("00:00:02;58")) == (:frame_carry, :wrong_base(:frames, 24))
+}
+
 test "a length that borrows the wrong amount is known by what's written in its columns" {
   frames = between(:fps_25, :length, "01:00:10:17", "01:00:14:09", unit: :timecode)
   expect found(frames, label("00:00:03:93")) == (:frame_carry, :wrong_base(:frames, 100))

@@ -62,11 +62,12 @@ proof fn a_carry_follows_the_rests(column: Column, rate: Rate, sum: Longhand) {
   claim sum.carry_from(column) == carry
 }
 
-// A carry in the longhand falls on the film, or else within a few frames of where the counting
-// stops.
+// A carry in the longhand falls on the film, or else near where the counting stops. Only the end
+// frame's 1 and the correction can part the two, so they're all that `reach` has to allow for.
 pub proof fn a_carry_is_crossed_or_near(question: Question, column: Column, carry: Int) {
   spec (rate, cycle) = (question.rate, column.cycle(question.rate))
   spec rest = place_of(rate, question.target()) % cycle
+  spec reach = 1 + largest_correction(rate)
   spec is_onward = carry == longhand_of(question).sign
 
   require question.has_columns()
@@ -74,7 +75,7 @@ pub proof fn a_carry_is_crossed_or_near(question: Question, column: Column, carr
     and carry != 0
 
   claim if not is_onward or (question.ask != :length and column.extra_wraps_in(question) < 1) {
-    rest <= 12 or cycle - rest <= 12
+    rest <= reach or cycle - rest <= reach
   }
 
   claim if is_onward
@@ -92,7 +93,7 @@ pub proof fn a_carry_is_crossed_or_near(question: Question, column: Column, carr
   the_rest_follows_the_label(column, rate, question.distance())
   a_carry_follows_the_rests(column, rate, sum)
   the_correction_is_small(question)
-  prove (late - early + ends - length).abs() <= 8 and early < late
+  prove (late - early + ends - length).abs() <= largest_correction(rate) and early < late
   prove sum.sign == if question.ask == :length or question.ask.looks_back { -1 } else { 1 }
   total = if question.ask == :length {
     late % cycle - early % cycle + ends
@@ -124,7 +125,10 @@ proof fn the_rests_add_up(cycle: Int, early: Int, late: Int, length: Int) {
   prove gap == cycle * wraps
 }
 
-// A film skips nearly as many labels as its length does.
+// A film skips nearly as many labels as its length does. They can differ by a new minute and by a
+// tenth minute, according to where the film starts, which is 8 labels at 59.94.
+spec fn largest_correction(rate: Rate) -> Int { 2 * rate.skipped }
+
 proof fn the_correction_is_small(question: Question) {
   spec (rate, length) = (question.rate, question.distance())
   spec film = place_of(rate, question.late)
@@ -132,7 +136,7 @@ proof fn the_correction_is_small(question: Question) {
     - (question.late - question.early)
 
   claim film >= 0
-  claim (film - (place_of(rate, length) - length)).abs() <= 2 * rate.skipped
+  claim (film - (place_of(rate, length) - length)).abs() <= largest_correction(rate)
 
   place_follows_label(rate, question.early)
   place_follows_label(rate, question.late)

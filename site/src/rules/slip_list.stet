@@ -300,7 +300,6 @@ fn slips_at_hour(question: Question) -> List<Miscount> {
   slips.map(slip => Miscount { slip, seam })
 }
 
-// Nobody takes a second to have 25 frames if the question shows a frame numbered :28.
 fn slips_at_second(question: Question, seam: Int) -> List<Miscount> {
   proved require is_crossed_at(question, :frame_carry, seam)
   claim every miscount in result { can_be_made(miscount, question) }
@@ -371,7 +370,10 @@ pub fn carry_forgotten_in_column(question: Question, column: Column) -> Miscount
   }
 }
 
-// A length is only looked at in a programme sum, so that shorter ones are diagnosed as they were.
+// Nobody takes a second to have 25 frames if the question shows a frame numbered :28. The rule is
+// to look at the frame that the counting starts from, and only in a programme sum at the length or
+// the move too. So at 50 fps, a length of 00:10:03:32 rules out 30 frames to a second, and one of
+// 00:00:03:32 doesn't.
 fn highest_frames_shown(question: Question) -> Int {
   given = label_of(question.rate, question.origin()).frames
   if question.ask == :length or not question.is_programme() { return given }
@@ -379,6 +381,9 @@ fn highest_frames_shown(question: Question) -> Int {
 }
 
 // With too few frames to a second, a sum can carry two seconds, which isn't a slip at one seam.
+// The rule is that this never rules out a slip when a shorter question asks for a length. Its
+// columns borrow at most once, since its start's frames are below the base. A skip can still take
+// the answer into another second, and then the slip is named all the same.
 fn carries_twice(question: Question, base: Int) -> Bool {
   if question.ask == :length and not question.is_programme() { return false }
   reached = label_of(question.rate, question.right_count()).frames

@@ -144,8 +144,10 @@ fn Strip.with_miscount(self, miscount: Miscount, frame: Int) -> Reading? {
   :tally(tally + extra)
 }
 
-// An excluded end can be the very frame after a slip. It has no tally of its own, so in a programme
-// or after a forgotten carry, it shows the length that the person reached.
+// An excluded end can be the very frame after a slip. It has no tally of its own, so the person's
+// count would stop without reaching what they typed. In a programme sum, and after a forgotten
+// carry in any question, that end shows the length that they reached. For other slips in a shorter
+// question, the rule is that it shows nothing, so their count may stop on "left it out".
 fn Strip.tally_to_show(self, miscount: Miscount, frame: Int) -> Int? {
   if @tally(frame) is some(tally) { return tally }
   is_just_past = miscount.overlooks(@question.rate, frame - 1)
