@@ -1,7 +1,7 @@
 // Proves that the page gives a habit the answer that someone with that habit would reach.
 import ./habit { Habit, is_place }
 import ./notation { Figure }
-import ./question { Question }
+import ./question { Question, end_frames }
 import ./rate { Rate }
 import ./slip { Miscount }
 import ./timecode { Label, label_of, place_follows_label, place_of }
@@ -39,6 +39,23 @@ pub proof fn a_habit_gives_its_answer(question: Question, miscount: Miscount, ha
   a_label_has_its_number(habit, question.rate, question.early)
   a_label_has_its_number(habit, question.rate, question.late)
   a_label_has_its_number(habit, question.rate, question.distance())
+  rate = question.rate
+  early = habit.number_of(rate, place_of(rate, question.early))
+  late = habit.number_of(rate, place_of(rate, question.late))
+  length = habit.number_of(rate, place_of(rate, question.distance()))
+  ends = end_frames(question.ask, question.ending)
+  number = if question.ask == :length {
+    late - early + ends
+  } else if question.ask.looks_back {
+    late - length + ends
+  } else {
+    early + length - ends
+  }
+
+  prove question.has_columns()
+  prove counted_with(habit, question) == habit.label_numbered(rate, number)
+  prove miscount.answer(question)
+    == habit.label_numbered(rate, number).map(label => Figure.timecode(label))
 }
 
 proof fn a_label_has_its_number(habit: Habit, rate: Rate, frame: Int) {

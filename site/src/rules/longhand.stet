@@ -70,6 +70,10 @@ pub fn longhand_of(question: Question) -> Longhand {
   place = place_of_fields(rate, hours, minutes.written, seconds.written, frames.written)
   prove are_true(film, rate, question.early, question.late)
   prove place == place_written(rate, top) + sign * place_written(rate, bottom) + end_frame
+  prove place_written(rate, early) == place_of(rate, question.early)
+  prove place_written(rate, late) == place_of(rate, question.late)
+  prove place_written(rate, distance) == question.distance() + length.labels
+  prove place_written(rate, distance) == place_of(rate, question.distance())
   prove place + correction == place_of(rate, question.right_count())
   answer = label_at_place(rate, place + correction)
   prove answer == label_of(rate, question.right_count())

@@ -3,11 +3,12 @@
 import ./boundary { Boundary, is_crossed_at, seam_of }
 import ./column { Column }
 import ./diagnosis { diagnose }
-import ./longhand { longhand_of }
+import ./forgotten_carry { ForgottenCarry }
+import ./longhand { Longhand, longhand_of }
 import ./question { Question }
 import ./slip { Miscount }
 import ./slip_list { can_be_made, carry_forgotten_in_column }
-import ./timecode { Label, label_at_place, place_of }
+import ./timecode { Label, label_at_place, label_of, place_of }
 
 // The person gives what would be the right answer if the question said the opposite about its end
 // frame.
@@ -47,15 +48,17 @@ pub proof fn finds_a_forgotten_carry(
   topic: Boundary?,
   column: Column,
   typed: Label,
+  sum: Longhand,
 ) {
-  require question.is_programme() and forgets_carry(question, column, typed)
+  require question.is_programme() and sum == longhand_of(question)
+  require forgets_carry(question, sum, column, typed)
   claim diagnose(question, topic, :timecode(typed)).slip is not none
 
-  forgetting_gives_the_answer(question, column, typed)
+  forgetting_gives_the_answer(question, column, typed, sum)
 }
 
-spec fn forgets_carry(question: Question, column: Column, typed: Label) -> Bool {
-  (sum, second) = (longhand_of(question), question.rate.per_second)
+spec fn forgets_carry(question: Question, sum: Longhand, column: Column, typed: Label) -> Bool {
+  second = question.rate.per_second
   seconds = sum.seconds.written - (if column == :frames { sum.frames.carry } else { 0 })
   minutes = sum.minutes.written - (if column == :seconds { sum.seconds.carry } else { 0 })
   hours = sum.hours - (if column == :minutes { sum.minutes.carry } else { 0 })
@@ -76,19 +79,45 @@ spec fn without_skipping(question: Question) -> Label {
   label_at_place(question.rate, start + question.target() - question.origin())
 }
 
-proof fn forgetting_gives_the_answer(question: Question, column: Column, typed: Label) {
-  require question.is_programme() and forgets_carry(question, column, typed)
+proof fn forgetting_gives_the_answer(
+  question: Question,
+  column: Column,
+  typed: Label,
+  sum: Longhand,
+) {
+  require question.is_programme()
+    and sum == longhand_of(question)
+    and forgets_carry(question, sum, column, typed)
   claim carry_forgotten_in_column(question, column) is some(miscount)
     and miscount.answer(question) == :timecode(typed)
 
-  (rate, sum) = (question.rate, longhand_of(question))
-  carry = sum.carry_from(column)
-  prove typed
-    == label_at_place(rate, place_of(rate, question.right_count()) - carry * column.cycle(rate))
-  prove carry != 0
+  (rate, carry) = (question.rate, sum.carry_from(column))
+  cycle = column.cycle(rate)
+  place = place_of(rate, question.right_count()) + (if carry < 0 { cycle } else { -cycle })
+  timecode.every_label_converts_back(rate, sum.answer)
+  prove sum.answer == label_of(rate, question.right_count())
+  prove carry != 0 by { cases column }
+  prove place >= 0 and typed == label_at_place(rate, place) by { cases column }
   miscount = carry_forgotten_in_column(question, column) else return
-  prove can_be_made(miscount, question)
-  prove miscount.answer(question) == :timecode(typed)
+  :forgot_carry(forgotten) = miscount.slip else return
+  prove forgotten.column == column and forgotten.is_borrow == (carry < 0)
+  the_answer_is_out_by_a_cycle(question, miscount, forgotten)
+}
+
+// Whether it's on the film or off it, a carry that's forgotten in the columns misses no skip.
+proof fn the_answer_is_out_by_a_cycle(
+  question: Question,
+  miscount: Miscount,
+  carry: ForgottenCarry,
+) {
+  spec (rate, cycle) = (question.rate, carry.column.cycle(question.rate))
+  spec place =
+    place_of(rate, question.right_count()) + (if carry.is_borrow { cycle } else { -cycle })
+
+  require question.is_programme() and can_be_made(miscount, question)
+  require miscount.slip == :forgot_carry(carry) and carry.lapse != :in_counting and place >= 0
+
+  claim miscount.answer(question) == :timecode(label_at_place(rate, place))
 }
 
 proof fn other_ending_gives_the_twin(question: Question, twin: Question, seam: Int) {
