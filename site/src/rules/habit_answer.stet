@@ -53,7 +53,11 @@ pub proof fn a_habit_gives_its_answer(question: Question, miscount: Miscount, ha
   }
 
   prove question.has_columns()
+
+  // The person adds or subtracts the figures' numbers, and writes the label that the result has.
   prove counted_with(habit, question) == habit.label_numbered(rate, number)
+
+  // The page gets there by counting along the film.
   prove miscount.answer(question)
     == habit.label_numbered(rate, number).map(label => Figure.timecode(label))
 }

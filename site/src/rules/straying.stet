@@ -298,7 +298,6 @@ proof fn a_habit_mislabels(question: Question, miscount: Miscount, habit: Habit)
   prove minute_at(rate, last_right) == if question.ask.looks_back { strays } else { strays - 1 }
   the_days_numbers_have_places(habit, rate, number)
   place = habit.place_numbered(rate, number) else return
-  prove place != place_of(rate, parting)
   prove label_at_place(rate, place) != label_of(rate, parting)
 }
 

@@ -96,8 +96,8 @@ proof fn forgetting_gives_the_answer(
   place = place_of(rate, question.right_count()) + (if carry < 0 { cycle } else { -cycle })
   timecode.every_label_converts_back(rate, sum.answer)
   prove sum.answer == label_of(rate, question.right_count())
-  prove carry != 0 by { cases column }
-  prove place >= 0 and typed == label_at_place(rate, place) by { cases column }
+  prove carry != 0
+  prove place >= 0 and typed == label_at_place(rate, place)
   miscount = carry_forgotten_in_column(question, column) else return
   :forgot_carry(forgotten) = miscount.slip else return
   prove forgotten.column == column and forgotten.is_borrow == (carry < 0)
