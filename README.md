@@ -1,248 +1,275 @@
 # Timecode Sums
 
-A drill in adding and subtracting video timecodes. It asks for lengths, starts, ends, offsets and the
-next frame's label at seven rates, two of them drop-frame. Get one wrong, and a filmstrip opens at the
-boundary where your count strayed, with your count under the right one. The next questions work on that
-kind of boundary. Once every kind is solid, the sums are as long as a programme, and it shows how to do
-them by hand. Some have the round lengths that schedules use.
+Timecode Sums is a drill in adding and subtracting video timecodes, for people who check where clips start
+and end. When you get a sum wrong, it says what slip gives your answer, opens a filmstrip where your count
+strayed, and then asks more questions of that kind. It's a web page with no server, written in Stet.
 
-It's a web page with no server, written in Stet. Stet's pages are experimental, and this one has only
-been tried in Chromium.
+A timecode gives each frame a **label** of hours, minutes, seconds and frames. At 25 fps, 01:02:03:24 is
+followed by 01:02:04:00. Two more things make the sums hard.
 
-    stet run --watch       # serves the page, and needs Node 22.15 or later
+- **Drop-frame** skips some labels, so that the labels keep pace with the clock. No pictures are lost. At
+  29.97 fps it skips ;00 and ;01 at the start of each minute, and at 59.94 fps it skips ;00 to ;03. Every tenth
+  minute keeps all its labels. So at 29.97, 00:00:59;29 is followed by 00:01:00;02, but 00:09:59;29 is
+  followed by 00:10:00;00.
+- **An included end frame** is the clip's last frame, and an excluded one is the first frame after the clip. A
+  clip from 00:00:00:10 to 00:00:00:12 has 3 frames if its end is included, and 2 if it's excluded.
+
+## Try it
+
+Run this in the project's folder, and open http://127.0.0.1:8080. It needs Node 22.15 or later. Stet's pages
+are experimental, and this one has only been tried in Chromium.
+
+    stet run --watch
+
+Everyone gets the same first question. If you've been here before, choose "Start over" to see it.
+
+> What’s the label of the next frame after this clip?
+
+The clip ends at 00:00:59;29, at 29.97 fps drop-frame, and its end frame is included. Type `00:01:00;00`, which
+is wrong, and press Enter. The page says:
+
+> It’s 00:01:00;02, not 00:01:00;00.
+>
+> You get that by counting labels that are skipped. Drop-frame skips the labels ;00 and ;01 at the start of each
+> minute, except every tenth. So 00:00:59;29 is followed by 00:01:00;02.
+
+Below that, the filmstrip marks "You strayed here" between those two frames, with your count under the right
+one. Choose "Next question", and the next one is headed "Practice: skipped labels".
+
+These are the other commands.
+
     stet test              # runs the tests, some of which need Chromium
     stet test --scripts    # also looks for words that are cut off, and needs Python 3.10 or later
     stet prove             # proves the claims
     stet release           # writes the site to site/dist
 
-## Using it
+## The rules
 
-- Type an answer and press Enter. `01:02:03:04`, `1.2.3.4` and `01020304` are the same label, and a
-  semicolon is never required. What can't be read isn't marked.
-- Drag the filmstrip, or use its slider and buttons. "Show me" opens it without an answer, and counts
-  as a slip.
-- A round has twelve questions. Its results can replay any of them. They name the boundary that each slip was
-  blamed on. If there's none, a wrong answer is "Miscounted", and "Show me" is "Not answered".
-- The light table is a whole day of film at any rate. It converts labels and counts, and shows how far
-  the labels are from the clock.
-- From 320 to 1,920 px wide, with the browser's font at 16, 20 or 24 px, nothing that a question states and
-  nothing in a round's results is cut off. Where the results have no room for a table, each row is a card.
-  The filmstrip's frames have one size, and so do the labels and counts under them.
-- Progress is kept in the browser and shared by its tabs, until you choose "Start over". A browser that's
-  killed can lose the last minute of it, and a save that can't be read gives a new drill.
+### Questions and answers
 
-## What the brief left open
+- A question asks for a length, a start, an end, where a moved clip ends, or the label of the next or the last
+  frame. It says whether its end frame is included, never shows a skipped label, and never crosses midnight.
+- The rates are 23.976, 24, 25, 29.97 non-drop, 29.97 drop-frame, 50 and 59.94 drop-frame.
+- Most questions test one of five kinds of **boundary**: skipped labels, frame carries, the end frame, minutes
+  and hours, and drop-frame's tenth minutes. An **easier question** is short, and crosses none.
+- A **programme sum** spans at least 6 minutes and under 3 hours. Any other is a **shorter question**, and at
+  drop-frame it's always under a minute long.
+- `01:02:03:04`, `1.2.3.4` and `01020304` are the same label, and a semicolon is never required. A length in
+  timecode can be shortened to `3:12`, and a length in frames is a whole number. What can't be read isn't marked.
+- Answers are marked in whole frames, and a question takes one reply. "Show me" opens the filmstrip without an
+  answer, and counts as a wrong one.
+- A round has twelve questions, and its results can replay any of them. They name the boundary that each wrong
+  reply was blamed on. If there's none, a wrong answer is "Miscounted", and "Show me" is "Not answered".
 
-- There are five kinds of boundary: skipped labels, frame carries, the end frame, minutes and hours,
-  and drop-frame's tenth minutes.
-- A slip makes its boundary a trouble spot until three questions on it in a row are right, each longer
-  than the last. The latest trouble is practiced first, and every third question is an easier one.
-- A trouble spot keeps the rate and the ending of the latest question that was blamed on it, whatever
-  that was asked for, and "Show me" counts. The first and the third of its three have that rate and
-  ending. It keeps them until it clears, or until you start over.
-- Any three that make a boundary solid meet its traps, with a slip or without: both drop-frame rates for
-  skipped labels, both endings for the end frame, and for minutes and hours, a question at 29.97 non-drop
-  that counting in drop-frame gets wrong. A trap is left to chance until the last question that's free to
-  meet it, which is the second after a slip, and otherwise the third.
-- A non-drop question only counts as that trap if it's under a minute long, and shows no label that
-  drop-frame skips. Reading a longer length as drop-frame can cancel the mistake.
-- A drill that was saved before slips and traps were kept still has what's solid, and its rows keep
-  their counts. A row that had begun can finish without its traps, and a trouble spot keeps nothing until
-  its next slip.
-- Any wrong answer to a question on a boundary starts its three again, even if it's blamed on another
-  boundary or on none, which leaves what it keeps alone. So one that was solid goes back to "On the way".
-  A wrong answer to any other question only starts the three of the boundary that it's blamed on.
-- The page can't see how an answer was reached. It tries the usual slips, and names the first that
-  gives exactly that answer. Two can give the same one, and then the other end frame is preferred, then
-  minutes and hours, then frames, and last a move that counts its first frame or goes the wrong way. So a
-  move that's one step short across a carry is blamed on the carry.
-- Skipping labels at minute after minute of a non-drop sum is one slip, and opens at the first minute
-  that was skipped. Apart from a programme sum's five, any other slip that could have been made at several
-  places opens at the one nearest the answer, which is where a sum in columns carries.
-- If no single slip fits, the page says so and doesn't claim to know where you strayed. It blames the
-  boundary that an impossible label points to, or else the one that the question was testing. An easier
-  question tests none, so such an answer there brings no practice.
-- The page doesn't look for two slips at once, since one answer can't tell them from a single slip or
-  from chance. At 29.97 drop-frame, ignoring a skip and leaving out an included end frame can look just
-  like one slip in the frames column. Then it names that, and practices frame carries.
-- These go unnamed too, unless another slip happens to give the same answer: skipping at just some of
-  several minutes or at 24, 25 or 50 fps, reading a non-drop length as drop-frame (but see slip 5 below),
-  a carry where none is due, and a second that's taken to be so short that the frames carry twice.
-- No question crosses midnight. Outside a programme sum, a drop-frame length is always under a minute.
+### Programme sums and slots
 
-## Programme sums
+- A programme sum asks about a length, a start, an end or a move, in timecode. A drop-frame length or move is
+  written as the label that its count of frames has, from 00:00:00;00, and the question says so.
+- Acts (under 20 minutes), episodes (under an hour) and films come up as often as each other.
+- One that tests frame carries has a carry in its frames, and one that tests minutes and hours has a carry in
+  its seconds or its minutes. At drop-frame, that may come only in the correction for skipped labels.
+- After any programme sum, and in its replay, the page shows its **longhand**, under the heading "By hand".
+  That's the sum in columns, the labels that the film and the length skip, and the correction. It counts minutes
+  as far as the answer, and says so if the correction ends in another minute than the columns do.
+- A **slot** is a length of 11, 22, 24, 30, 44, 45, 52, 60, 90 or 120 minutes, with 00 for its seconds and its
+  frames. At drop-frame only 30, 60, 90 and 120 are slots, since the others would be skipped labels, and
+  00:22:00;02 isn't one.
+- A question that gives a slot as its length says so, as in "A 22-minute slot", and so does its replay. A move
+  doesn't, and nor does a question that asks for the length. In all else it's an ordinary programme sum.
+- For someone who gets everything right, about one in five of the programme sums that ask for a start or an end
+  has a slot. The 11-minute slot comes up most, since it's the only act.
+- Slots are only drawn to test the end frame, at any rate, and minutes and hours, at 23.976, 24, 25 and 50 fps.
+  Practice that goes back to a drop-frame rate can also test minutes and hours with one.
 
-- A programme sum spans at least 6 minutes and under 3 hours. It asks for a length, a start, an end or a
-  move, in timecode. A drop-frame length or move is written as the label that its count of frames has,
-  from 00:00:00;00, and the question says so.
-- While all five boundaries are solid, every new question is one, and tests a boundary without naming it.
-  A line by the tiles counts those that were right, until you start over.
-- Once one is blamed on a boundary, "Show me" included, the third of that trouble spot's three is a
-  programme sum too, through later slips, until it clears.
-- After the other end frame, and before the slips above, the page tries these in order. It leaves out a
-  slip under which a given figure wouldn't exist.
+### Naming the slip
 
-  | Slip | Blamed on |
-  |-|-|
-  | 1. Never skipping | Skipped labels |
-  | 2. Skipping at tenth minutes too | Tenth minutes |
-  | 3. Skipping two labels at 59.94, or four at 29.97 drop-frame | Skipped labels |
-  | 4. Counting the film rightly, but the length as non-drop | Skipped labels |
-  | 5. Counting 29.97 non-drop as drop-frame | Minutes and hours |
+The page can't see how an answer was reached. It tries the usual **slips** in this order, names the first that
+gives exactly what you typed, and blames a boundary for it. So a move that's one step short across a carry is
+blamed on the carry.
 
-- In all but the fourth, the person treats the length that way too, and the filmstrip opens at the first
-  minute where the slip matters, counting from the given frame, or from the start for a length. The fourth
-  opens at the first skip, and shows no count of theirs.
-- Slip 1 gets every programme sum on skipped labels wrong, and is blamed on that boundary. So does slip 2
-  on tenth minutes, and slip 5 on minutes and hours at 29.97 non-drop.
-- After any programme sum, and in its replay, the page shows how to do it by hand: the sum in columns,
-  the labels that the film and the length skip, and the correction.
+| Slip | Blamed on |
+|-|-|
+| Taking the end frame the other way | The end frame |
+| In a programme sum, never skipping | Skipped labels |
+| In a programme sum, skipping at tenth minutes too | Tenth minutes |
+| In a programme sum, skipping two labels at 59.94, or four at 29.97 drop-frame | Skipped labels |
+| In a programme sum, counting the film rightly, but the length as non-drop | Skipped labels |
+| In a programme sum, counting 29.97 non-drop as drop-frame | Minutes and hours |
+| Skipping at minute after minute, at 23.976 or 29.97 non-drop | Minutes and hours |
+| Skipping the wrong number of labels at one minute | Skipped labels or tenth minutes, or at non-drop, minutes and hours |
+| Forgetting a carry of the seconds or the minutes, or letting them run to 99 | Minutes and hours |
+| Forgetting a carry of the frames, or giving a second the wrong number of them | Frame carries |
+| Forgetting a carry that the longhand makes | Frame carries for the frames, and otherwise minutes and hours |
+| Counting the frame that a move starts from | The end frame |
+| Counting in the wrong direction | No boundary |
 
-These were left open.
+- Of a programme sum's five slips, all but the non-drop length run right through it, in the film and the length
+  alike.
+- A programme sum that tests skipped labels always catches someone who never skips, and blames that boundary.
+  Likewise one on tenth minutes catches skipping there too, and one on minutes and hours at 29.97 non-drop
+  catches counting in drop-frame.
+- A slip is left out if a given figure wouldn't exist under it. For a wrong number of frames to a second, the
+  page looks at the label that the counting starts from, and only in a programme sum at the length or the move.
+- A forgotten borrow counts as a forgotten carry. Any carry in a programme sum's longhand is named if you forget
+  it and follow the rest. In a shorter sum of two timecodes, so is one that only the end frame's 1 makes.
+- A slip in a column is taken to leave the correction for skipped labels alone, unless it keeps the person out
+  of the last minute. In a programme sum, a forgotten carry is named either way.
+- If no slip fits, the page says so, or says "There’s no such timecode" of an impossible label. It blames the
+  boundary that such a label points to, or else the one that was being tested. An easier question tests none,
+  so there a wrong answer may bring no practice.
 
-- The third on a trouble spot is headed "Programme sum", and names its boundary as all practice does. It
-  counts in the line by the tiles, and "Show me" counts there as one that wasn't right.
-- A wrong answer that's blamed elsewhere puts the boundary that was tested back "On the way", as any
-  question does. Three shorter questions make that one solid again.
-- Someone who misreads the length counts too many frames or too few. So their count on the filmstrip
-  ends on what they typed at another frame than the answer, and "To your answer" goes there. When they
-  measure a length, both counts are given in frames too.
-- A slip in a column is taken to leave the correction for skipped labels alone, unless it keeps the
-  person out of the last minute. A forgotten carry is named either way. A wrong number of frames to a
-  second is left out if the length shows more.
-- A programme sum on frame carries has a carry in its frames, and one on minutes and hours has one in its
-  seconds or its minutes. At drop-frame, that may come only in the correction, and not in the columns.
-  Acts, episodes and films come up as often as each other.
-- The working counts minutes as far as the answer. If the correction ends in another minute than the
-  columns do, it says so.
-- Those five slips only open at a boundary that the film crosses. So slip 2 isn't named if its only tenth
-  minute is the one whose first labels hold the answer. The page never asks such a sum.
+These mistakes go unnamed, unless a slip happens to give the same answer.
 
-## Forgotten carries
+- The page doesn't look for two slips at once, since one answer can't tell them from a single slip or from
+  chance. If ignoring a skip and an included end frame looks like one slip in the frames, it names that one.
+- It doesn't look for skipping at just some of several minutes, or at 24, 25 or 50 fps. Nor does it look for a
+  non-drop length that's read as drop-frame while the film is counted rightly, or a carry where none is due.
+- It leaves out a second that's taken to be so short that the frames carry twice, except when a shorter question
+  asks for a length.
+- In a shorter drop-frame sum, someone who forgets to carry into a new minute is taken to skip nothing there. So
+  an answer that's exactly a minute short goes unnamed.
+- Skipping at tenth minutes isn't named if the only tenth minute is the one whose first labels hold the answer,
+  since the film doesn't cross it. The page never asks such a sum.
 
-- If you follow a programme sum's working, correction included, but forget one of its columns' carries or
-  borrows, the page names that, unless a slip that's tried earlier gives the same answer. In a shorter sum
-  of two timecodes, it also names one that only the end frame's 1 makes.
-- One in the frames is blamed on frame carries, and any other on minutes and hours. It opens at the new
-  second, minute or hour on the film that's nearest the answer, or the end for a length, and your count from
-  there ends on what you typed.
+### The filmstrip
+
+You can drag the filmstrip, or use its slider and buttons. Where it opens depends on the slip.
+
+| After | It opens at |
+|-|-|
+| The other end frame | The clip's edge |
+| One of a programme sum's five, or skipping at minute after minute | The first minute where the slip matters, counting from the given frame, or from the start for a length |
+| A slip at one minute or in one column, such as a forgotten carry | The new second, minute or hour on the film that's nearest the answer, or the end for a length |
+| A forgotten carry that the film doesn't make | The point where the columns carry, which is the clip's edge or a few frames from it, and may be outside the clip |
+| Counting a move's first frame, or in the wrong direction | The first step |
+| No slip that's named | The boundary that's blamed, or the answer if there's none |
+
 - The film doesn't make a carry that only the end frame's 1 makes, or reach a minute that the correction goes
-  back across. Those open where the columns carry, which is the clip's edge or a few frames from it, and show
-  no count of yours. An answer whose frames are too high opens there too, if the end frame's 1 carries them.
-- A shorter drop-frame sum has no working. Someone who forgets to carry into its new minute is taken to skip
-  nothing there, so an answer that's exactly a minute short goes unnamed.
+  back across. An answer whose frames are too high also opens where the columns carry, if the end frame's 1
+  carries them.
+- After a slip, the strip says "You strayed here". If you miscounted labels, your count runs under the right one,
+  and ends on what you typed. After a non-drop length, a carry that the film doesn't make, or no named slip, it
+  shows no count of yours, and only marks "The boundary".
+- Someone who misreads a programme's length counts too many frames or too few. So their count ends at another
+  frame than the answer, and "To your answer" goes there. When they measure a length, both counts are given in
+  frames too.
+- If a slip falls just before a length's excluded end, that end shows the length that you reached. In a shorter
+  question it only does so after a forgotten carry, and otherwise shows nothing.
 
-## Slot sums
+### Practice
 
-- A slot is 11, 22, 24, 30, 44, 45, 52, 60, 90 or 120 minutes, with 00 for its seconds and its frames.
-  A question that gives one as its length says so under the length, as in "A 22-minute slot", and so does
-  its replay. A move doesn't, and nor does a question that asks for the length.
-- For someone who gets everything right, about one in five of the programme sums that ask for a start or
-  an end is a slot sum. In all else it's an ordinary programme sum.
+- A boundary becomes **solid** after three right answers on it in a row. One that's blamed becomes a **trouble
+  spot** until then, and each of its three is longer than the last. The latest trouble is practiced first, and
+  every third question is an easier one.
+- A trouble spot keeps the rate and the ending of the latest question that was blamed on it, whatever that was
+  asked for. The first and the third of its three have that rate and ending.
+- Any wrong reply to a question on a boundary starts its three again, so one that was solid goes back to "On the
+  way". That holds even if the reply is blamed elsewhere or on nothing, which leaves the kept rate and ending
+  alone. A wrong reply to any other question only restarts the boundary that it's blamed on.
+- Any three that make a boundary solid meet its **traps**. Those are both drop-frame rates for skipped labels, and
+  both endings for the end frame. For minutes and hours, it's a question at 29.97 non-drop that counting in
+  drop-frame gets wrong, which has to be under a minute long and show no label that drop-frame skips.
+- A trap is left to chance until the last question that's free to meet it. That's the second on a trouble spot,
+  and otherwise the third.
+- While all five boundaries are solid, every new question is a programme sum, and tests a boundary without
+  naming it.
+- Once a programme sum is blamed on a boundary, the third on that trouble spot is a programme sum too, through
+  any later slips, until it clears. That one is headed "Programme sum", and names its boundary as all practice
+  does. A boundary that was tested but not blamed is made solid again by three shorter questions.
+- A line by the boundaries' tiles counts the programme sums that you've replied to, and those that were right.
 
-These follow from the rules above, which slot sums keep.
+### The light table, saving and layout
 
-- At drop-frame, the only slots are 30, 60, 90 and 120 minutes. The others would be skipped labels, such as
-  00:22:00;00, which no question shows. A length of 00:22:00;02 isn't a slot.
-- Slot sums are only drawn to test the end frame, at any rate, and minutes and hours, at 23.976, 24, 25 and
-  50 fps. A slot has no frames of its own to carry, and slips 1, 2 and 5 either cancel in it or can't be made.
-  The third on a trouble spot can be one too. That keeps its slip's rate, so there a slot sum may test
-  minutes and hours at drop-frame.
-- A sum is an act, an episode or a film before it's given a slot. So the 11-minute slot, which is the only
-  act, comes up more often than the others.
+- The light table is a whole day of film at any rate. It converts labels and counts, and shows how far the labels
+  are from the clock.
+- Progress is kept in the browser and shared by its tabs, until you choose "Start over". A browser that's killed
+  can lose the last minute of it, and a save that can't be read gives a new drill.
+- A save is only loaded if its questions stay inside the day, its rows are in range, and each boundary can be
+  asked at the rate that it has kept. Whether its history could really have happened isn't checked.
+- A save from before slips and traps were kept still has what's solid, and its rows keep their counts. A row that
+  had begun can finish without its traps, and a trouble spot keeps no rate or ending until its next slip.
+- From 320 to 1,920 px wide, with the browser's font at 16, 20 or 24 px, nothing that a question states and
+  nothing in a round's results is cut off. Where the results have no room for a table, each row is a card. The
+  filmstrip's frames have one size, and so do the labels and counts under them.
 
-## The rules, and how they're checked
+## What's proved, and what's only tested
 
-The rules in these four tables are proved for every input. The claims are in site/src/rules.
+These are proved for every input, by claims in the files of site/src/rules that are named.
 
-| Labels, questions and marking | Where |
-|-|-|
-| Each rate has just the labels that the standard gives it. Every label converts to a count and back unchanged, and so does every count of the day. A later label always has a higher count. | timecode.stet |
-| Drop-frame labels stay within 0.15 s of the clock all day. | pace.stet |
-| An answer is marked right exactly when it equals, in whole frames, what follows from the question's figures and its end frame. A skipped or uncarried label is never right. | question.stet |
-| No figure that a question gives is a skipped label, lengths included. | question.stet |
-| A question takes one reply, which can't be changed. | drill.stet |
-| A question is a programme sum exactly when its length is timecode, and reads at least 6 minutes and under 3 hours. | question.stet |
-| A question names a slot exactly when the length that it shows is one of the ten, and it names that one. Its clip is that long to the frame, in timecode and not by the clock. | slot.stet |
-| The working by hand starts from the question's figures, and each column adds up. It counts the labels that the film and the length skip rightly, and their difference corrects the columns to the right answer. | longhand.stet |
-| Making a question, finding the slip, opening the filmstrip, working out its counts and doing a sum by hand never panic, which is Stet's word for a crash. | compose.stet, programme.stet, diagnosis.stet, strip.stet, straying.stet, longhand.stet |
+- **Labels** (timecode.stet, pace.stet). Each rate has just the labels that the standard gives it. Every label
+  converts to a count and back unchanged, and so does every count of the day. A later label has a higher count.
+  Drop-frame stays within 0.15 s of the clock all day.
+- **Marking** (question.stet, drill.stet). An answer is right exactly when it follows from the question's figures
+  and its end frame. A skipped or uncarried label is never right, and never given. A reply can't be changed.
+- **Programme sums** (question.stet, slot.stet, longhand.stet). Just the questions within the limits above are
+  programme sums. A slot is named exactly when the length shown is one, and its clip is that long to the frame,
+  in timecode. The longhand starts from the question's figures, adds up, counts the skipped labels rightly and
+  ends on the right answer.
+- **Naming the slip** (diagnosis.stet, usual_slips.stet). The first slip on the question's list that gives your
+  answer is named, and if there's none, the blame falls as described above. The other end frame is always named
+  in a length, a start or an end. Never skipping is always named in a programme sum, unless the other end frame
+  gives the same answer, and in a shorter question whose answer is a position. If you forget a carry in a
+  programme sum's longhand, some slip that gives your answer is named. Frames that are too high are blamed on
+  frame carries, if the question crosses a second.
+- **Where the filmstrip opens** (diagnosis.stet, slip_list.stet, strip.stet). It's a boundary of the kind that's
+  blamed, which the film crosses, or else a carry within a second of the answer, or of the end for a length.
+  Counting a move's first frame opens at the first step, and a non-drop length at the first skip.
+- **Your count** (straying.stet). After a slip that miscounts labels, it's right until that boundary, or any labels
+  that you left out just before it. It's wrong at the next frame, unless it stops first. It ends on what you typed
+  if that's a position, and for a length, after a slip that runs through a programme or a forgotten carry. A
+  non-drop length and a carry that the film doesn't make show none.
+- **Trouble spots** (drill.stet, compose.stet, course.stet). A blamed boundary becomes the latest trouble spot,
+  and clears exactly when its three in a row are right. Each is longer than the last, in frames and in playing
+  time, and the first and third have the kept rate and ending. Of any three questions while there's trouble, two
+  cross the latest trouble's boundary, and one is an easier one.
+- **Becoming solid** (trap.stet, drill.stet, course.stet). A row never counts more than the right answers since the
+  last wrong one, and only makes a boundary solid if it meets the traps. Counting the non-drop trap as drop-frame
+  always gets it wrong. Programme sums come just when the rules above say, a trouble spot that one found only
+  clears on one, and each reply to one is counted once, and as right only if it was.
+- **No panics,** which is Stet's word for crashes. There are none in making a question, finding the slip, opening
+  the filmstrip, working out its counts or doing the longhand. The other proofs say nothing of a call that panics.
 
-| Finding the slip | Where |
-|-|-|
-| The page makes a list of slips for each question, and names the first that gives exactly what was typed. If none does, it blames the boundary that an impossible label points to, or else the one that was being tested. | diagnosis.stet |
-| Taking the end frame the other way is always named, in a length, a start or an end. | usual_slips.stet |
-| Never skipping is always named in a programme sum, unless the other end frame gives the same answer. In a shorter question, it's always named if the answer is a position. For a length, that's only tested. | usual_slips.stet, diagnosis.stet |
-| If you follow a programme sum's working but forget one of its carries or borrows, a slip that gives exactly your answer is always named. That it's the forgotten carry, unless an earlier slip fits, is only tested. | usual_slips.stet |
-| An answer whose frames are too high is always blamed on frame carries, if the question crosses a second. | usual_slips.stet |
-| Slip 1 gets a programme sum that's made for skipped labels wrong, and is blamed on that boundary. So does slip 2 for tenth minutes, and slip 5 for minutes and hours at 29.97 non-drop. This is checked on every call, since sums are drawn until one passes. That one soon does is only tested. | programme.stet |
-
-Beyond those cases, it isn't proved that a question's list has the slip that you made.
-
-| The filmstrip | Where |
-|-|-|
-| It opens at a boundary of the kind that's blamed. The film crosses that, or else it's a carry within a second of the answer, or of the end for a length. If no slip is named, that needn't be the place where you strayed. If the slip is counting the frame that a move starts from, it opens at the first step. | diagnosis.stet, slip.stet, strip.stet |
-| If the slip that's named miscounts labels on the film, your count is right until it reaches that boundary, or any labels that you left out just before it. It's wrong at the next frame, unless the count stops first, as at an excluded end. | straying.stet |
-| After such a slip, your count ends on what you typed, if that's a position. For a length, this is only proved of slips 1, 2, 3 and 5, and of a forgotten carry. | straying.stet |
-| Slip 4 opens at the first skip, and shows no count of yours. Nor does a carry that the film doesn't make. | slip.stet, straying.stet |
-
-| Practice | Where |
-|-|-|
-| The boundary that an answer is blamed on becomes the latest trouble spot. That clears exactly when a right answer on it completes its three in a row. | drill.stet |
-| A boundary's "in a row" is never more than the questions on it that have been right since the last wrong one. | course.stet |
-| Of any three questions in a row while there's trouble, two cross the latest trouble's boundary, and one is short and crosses none. | drill.stet, course.stet |
-| The three that clear a trouble spot were all right, and each was longer than the last, both in frames and in playing time. | drill.stet, compose.stet, course.stet |
-| The first and the third of them had the rate and the ending of the latest question that was blamed on it. | drill.stet, compose.stet, course.stet |
-| A boundary only becomes solid after three right answers in a row that meet its traps. Someone who takes the 29.97 non-drop trap for drop-frame always gets it wrong. | trap.stet, question.stet, course.stet |
-| While all five are solid, the next question is a programme sum. Otherwise one only comes as the third on a trouble spot that a programme sum was blamed on, and that only clears on a right answer to one. | drill.stet, course.stet |
-| Each reply to a programme sum is counted once, and as right only if it was. | drill.stet, course.stet |
-
-The rules about the three in a row leave out a slip that was made, or a row that had begun, in a save from
-before slips and traps were kept.
-
-The proofs stop short of the screen. Reading what you type, the words that are shown, and that the buttons
-call the proved code are only tested. Apart from the rule about panics, the proofs say nothing of a call that
-panics.
-
-A saved drill is checked when it's loaded, so that its questions stay inside the day, its streaks are
-in range, and each boundary can be asked in the way that it has kept. That its history could really have
-happened isn't checked.
+The proofs about rows leave out a slip that was made, or a row that had begun, in a save from before slips and
+traps were kept. That a programme sum catches the slip that it's made for is checked on every call, since
+programme.stet draws sums until one does. That one soon does is only tested.
 
 These are only tested.
 
-- **Writing and reading timecode, and the words of a question.** A model that shares no code with the
-  page reads generated questions, steps from label to label, and has to be marked right. Every label of
-  the day is also written and read back, at every rate.
-- **That each question says whether its end frame is included.** A question can't be made without an
-  ending, and that model won't answer one on the page that doesn't show it.
-- **That the list has the other usual slips, and gives each the answer that a person would.** Two models
-  make those slips in generated questions, one by counting and one in columns, and other wrong answers
-  were worked out by hand. Every slip in columns on the list has to give the answer that the model does.
-  A third makes the five slips of a programme sum from its words, which checks their order and their minutes.
-  A fourth forgets each carry of the working, which checks its name, its blame and that it opens at the nearest place.
-- **The variety of questions:** that each boundary comes up at all of its rates, with each ask and ending,
-  that what a slip or a trap leaves free still varies, and the order in which boundaries are checked and
-  earlier troubles are taken up.
-- **How often slot sums come, and their variety,** over 5,000 right answers, and that a question and its
-  replay name the slot legibly on a phone.
-- **That someone who keeps making a mistake never sees "Solid" on its boundary.** Four such people play
-  ten rounds, counting by hand. One skips two labels at 59.94, one always includes the end frame, one always
-  excludes it, and one counts 29.97 non-drop as drop-frame. Other habits, such as a wrong carry at just one
-  rate, can reach "Solid" before a question shows them up. Three more only make slip 1, 2 or 5 in programme
-  sums, and never see "Solid" on its boundary again once it has been blamed.
-- **That nothing is cut off.** test/nothing_cut_off.py measures the words of each kind of question, of its
-  replay and of a round's results in Chromium, at the three font sizes and at every 40 px of width.
-- **All that's drawn or saved:** the filmstrip on the screen, its counts for an end frame that's taken the
-  other way, the explanations, the working by hand, the results, the light table, reloads, two tabs, and damaged or older saves.
+- **Reading what you type, and a question's words.** A model that shares no code with the page reads generated
+  questions, steps from label to label, and has to be marked right. It won't answer one that doesn't state its end
+  frame. Every label of the day is also written and read back, at every rate.
+- **That the list has your slip,** beyond the cases above, and that a forgotten carry is named as one. Four models
+  make slips in generated questions: by counting, in columns, right through a programme, and in the longhand. They
+  check each slip's answer, name and blame, and where it opens.
+- **The variety of questions.** That covers rates, asks and endings, what a slip or a trap leaves free, the order
+  in which boundaries are taken up, and how often slots come in 5,000 right answers.
+- **That a steady mistake keeps its boundary from being solid.** Seven such people play ten rounds each, in
+  learners.tests. Other habits, such as a wrong carry at just one rate, can reach "Solid" before a question shows
+  them up.
+- **All that's drawn or saved,** and that the buttons call the proved code. That includes the explanations, the
+  counts for the other end frame, the results, the light table, reloads, two tabs, and damaged or older saves.
+  test/nothing_cut_off.py looks for cut-off words in Chromium, at the three font sizes and every 40 px of width.
 
-## The code
+## Reading the code
 
-In site/src, rules/ has plain functions with their claims, words/ turns their results into sentences,
-views/ draws them, and session.stet saves the drill. Start with rules/timecode.stet, rules/question.stet
-and rules/slip.stet. The page doesn't use course.stet, straying.stet or usual_slips.stet, which hold
-only proofs.
+In site/src, rules/ has plain functions with their claims, words/ turns their results into sentences, views/ draws
+them, and session.stet saves the drill. Read rules/ in this order.
 
-The page uses Stet's look, icons, tabs, dialogs and data table. The sum in columns is a plain table, since
-a data table's rows can be sorted and become cards on a phone, and these have to stay in line. Two other
-parts might have fitted. extra/zoomable pans one finished picture, whereas the filmstrip moves by whole
-frames through millions, and draws only those in view. widgets/shortcuts wasn't needed, since Enter alone
-runs the drill.
+1. timecode.stet turns a label into a *count*, which is how many frames come before it. A label's *place* is what
+   its count would be if nothing were skipped.
+2. question.stet says what a question is and marks it. boundary.stet finds its boundaries, each at a *seam*
+   between two frames.
+3. slip.stet names the slips. slip_list.stet lists those that a question allows, slip_answer.stet gives each one's
+   answer, and slip_count.stet counts along the film. habit.stet and forgotten_carry.stet describe two families of
+   them.
+4. diagnosis.stet chooses the slip that fits an answer, and strip.stet says what the filmstrip shows.
+5. drill.stet plays a round, coach.stet chooses what to practice, and compose.stet and programme.stet make up the
+   questions.
+
+course.stet, straying.stet, usual_slips.stet and habit_answer.stet hold only proofs, so you can leave them until
+last. To write a test, start from rules/helpers.tests, or from page_helpers.tests if it needs the page.
+
+The page uses Stet's look, icons, tabs, dialogs and data table. The longhand's columns are a plain table, since a
+data table's rows can be sorted and become cards on a phone, and these have to stay in line. Two other parts might
+have fitted. extra/zoomable pans one finished picture, whereas the filmstrip moves by whole frames through
+millions, and draws only those in view. widgets/shortcuts wasn't needed, since Enter alone runs the drill.
