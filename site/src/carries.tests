@@ -98,18 +98,18 @@ test "a carry can be forgotten at either end of the day" {
   expect tab.count(css(".flag")) == 1 and tab.count(css(".reading")) == 0
 }
 
-const lost_carry = "You get that by forgetting to carry one to the seconds."
-const lost_borrow = "You get that by borrowing without taking one off the seconds."
+const forgot_carry = "You get that by forgetting to carry one to the seconds."
+const forgot_borrow = "You get that by borrowing without taking one off the seconds."
 
 test "a carry that only the end frame's 1 makes is named, and opens at the clip's edge with no count" {
   end = long_sum(:fps_24, :end, "01:47:16:00", "02:09:15:23", :included)
   length = long_sum(:fps_25, :length, "01:00:10:00", "01:20:30:24", :included)
   short = long_sum(:fps_25, :length, "01:00:10:00", "01:00:13:24", :included)
   (question, typed, cause, seam) = each(
-    (slot_45(), "02:25:05:00", lost_carry, "02:25:05:23 02:25:06:00"),
-    (end, "02:09:16:23", lost_borrow, "02:09:15:23 02:09:16:00"),
-    (length, "00:20:20:00", lost_carry, "01:20:30:24 01:20:31:00"),
-    (short, "00:00:03:00", lost_carry, "01:00:13:24 01:00:14:00"),
+    (slot_45(), "02:25:05:00", forgot_carry, "02:25:05:23 02:25:06:00"),
+    (end, "02:09:16:23", forgot_borrow, "02:09:15:23 02:09:16:00"),
+    (length, "00:20:20:00", forgot_carry, "01:20:30:24 01:20:31:00"),
+    (short, "00:00:03:00", forgot_carry, "01:00:13:24 01:00:14:00"),
   )
 
   tab = open_with(question, plan: :check(:end_frame))
@@ -137,8 +137,8 @@ test "a carry of the frames is named though the correction goes back across its 
   end = long_sum(:drop_29_97, :end, "04:28:13;16", "04:42:35;28", :excluded)
   start = long_sum(:drop_59_94, :start, "03:32:03;00", "04:31:05;13", :excluded)
   (question, length, typed, cause, seam) = each(
-    (end, "00:14:22;14", "04:42:34;28", lost_carry, "04:42:34;29 04:42:35;00"),
-    (start, "00:59:02;17", "03:32:04;00", lost_borrow, "03:32:03;59 03:32:04;00"),
+    (end, "00:14:22;14", "04:42:34;28", forgot_carry, "04:42:34;29 04:42:35;00"),
+    (start, "00:59:02;17", "03:32:04;00", forgot_borrow, "03:32:03;59 03:32:04;00"),
   )
 
   tab = open_with(question, plan: :check(:skipped_labels))
@@ -152,6 +152,6 @@ test "a carry of the frames is named though the correction goes back across its 
 test "a count ends on what was typed, though the borrow falls just before an excluded end" {
   tab = open_with(long_sum(:fps_25, :length, "01:00:10:05", "01:00:13:00", :excluded))
   answer(tab, "3:20")
-  expect diagnosis(tab) == [lost_borrow, "Frame carries", "01:00:12:24 01:00:13:00"]
+  expect diagnosis(tab) == [forgot_borrow, "Frame carries", "01:00:12:24 01:00:13:00"]
   expect from_middle(tab, ".reading") == ["You 2s 20f", "You 3s 20f"]
 }

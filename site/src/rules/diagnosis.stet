@@ -5,7 +5,7 @@ import ./habit_answer { a_habit_gives_its_answer, counted_with }
 import ./notation { Figure }
 import ./question { Question }
 import ./slip { Miscount, Slip }
-import ./slip_list { blames_a_crossed_boundary, possible_miscounts, carry_forgotten_in_column }
+import ./slip_list { blames_a_crossed_boundary, carry_forgotten_in_column, possible_miscounts }
 import ./timecode { Flaw }
 
 // `slip` is none if no usual slip gives the answer, and `boundary` is none if no kind of boundary
